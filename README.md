@@ -1,0 +1,3 @@
+# promptbook
+
+Reads plain-text scripts by their indentation, and sets a later draft into replacement pages.
