@@ -1,0 +1,129 @@
+// What a line's words suggest, wherever it stands. These are only hints: position decides.
+import unicode
+
+// A line that a typist adds at a page break, and that isn't part of the play.
+pub type Notice =
+  | more       // The speech goes on overleaf.
+  | continued  // The scene or the speech goes on, or has been going on.
+  | omitted    // The page keeps its number, but its text has been cut.
+
+pub const more_notice = "(MORE)"
+pub const continued_mark = "(CONT'D)"
+pub const omitted_notice = "(PAGE OMITTED)"
+
+pub fn is_bracketed(text: Str) -> Bool {
+  (text.starts_with("(") and text.ends_with(")")) or (text.starts_with("[") and text.ends_with("]"))
+}
+
+pub fn opens_bracket(text: Str) -> Bool { text.starts_with("(") or text.starts_with("[") }
+
+fn letters_of(text: Str) -> Text {
+  var letters = ""
+  for char in text.chars {
+    if unicode.is_letter(char) { letters.push_char(unicode.upper_char(char)) }
+  }
+
+  letters
+}
+
+fn says_continued(text: Str) -> Bool { letters_of(text) is "CONT" | "CONTD" | "CONTINUED" }
+
+// A notice needs its brackets or its colon, since a bare MORE could be a shout.
+pub fn notice(text: Str) -> Notice? {
+  if not is_bracketed(text) {
+    return if text.contains("CONTINUED:") and says_continued(text) { :continued } else { none }
+  }
+
+  match letters_of(text) {
+    "MORE" => :more
+    "PAGEOMITTED" => :omitted
+    else => if says_continued(text) { :continued } else { none }
+  }
+}
+
+// Turns "ANN (V.O.) (CONT'D)" into "ANN (V.O.)". It's none for a cue with no such mark.
+pub fn without_continued_mark(cue: Str) -> Text? {
+  var opened: Size? = none
+  for at, byte in cue.bytes {
+    if byte is '(' | '[' { opened = at }
+    if byte is ')' | ']' and opened is some(start) and says_continued(cue[start..at]) {
+      return cue[..start].trim_end() + cue[at + 1..]
+    }
+  }
+
+  none
+}
+
+const opening_brackets = ascii_set("([")
+const name_endings = ascii_set(" .:")
+
+fn before_brackets(text: Str) -> Str { text.cut_in(opening_brackets).0.trim_end() }
+
+// The speaker that a cue names: ANN for "ANN (V.O.)", "ANN:" or "ANN.".
+pub fn name_in(cue: Str) -> Str { before_brackets(cue).trim_end_chars(name_endings) }
+
+fn has_char(text: Str, is_wanted: fn(Char) -> Bool) -> Bool {
+  for char in text.chars {
+    if is_wanted(char) { return true }
+  }
+
+  false
+}
+
+pub fn starts_in_lower_case(text: Str) -> Bool { has_char(text.first_chars(1), unicode.is_lower) }
+
+pub fn ends_sentence(text: Str) -> Bool {
+  (words, _) = unicode.split_suffix_where(text, char => char is '"' | '\'' | '”' | '’' | '»')
+  [".", "!", "?", ")", "]", "--", "—", "…"].any(stop => words.ends_with(stop))
+}
+
+// Rules out what can't name a speaker even in the names' column, such as "(He sits)" or "He sits.".
+pub fn could_be_name(text: Str) -> Bool {
+  name = before_brackets(text)
+  last_word = name.cut_last(' ').1 else ""
+  is_sentence = ends_sentence(name) and starts_in_lower_case(last_word)
+  has_char(name, char => unicode.is_letter(char) or char.is_digit())
+    and not (is_sentence or name.has(')') or name.has(']') or is_heading(text))
+}
+
+// How much a line looks like a name, from 0 to 5.
+pub fn name_likeness(text: Str) -> Int {
+  name = before_brackets(text)
+  if not could_be_name(text) { return 0 }
+  if name.words().count() > 4 or name.has('!') or name.has('?') { return 1 }
+
+  var likeness = 1
+  if not has_char(name, unicode.is_lower) { likeness += 2 }
+  if not ends_sentence(name) and not name.ends_with(",") { likeness += 2 }
+  likeness
+}
+
+const sluglines: List<Text> = ["INT.", "EXT.", "INT ", "EXT ", "INT/", "EXT/", "I/E"]
+const divisions: List<Text> = ["ACT", "SCENE"]
+const unnumbered_divisions: List<Text> = ["PROLOGUE", "EPILOGUE", "INDUCTION"]
+const number_words = """
+  ONE TWO THREE FOUR FIVE SIX SEVEN EIGHT NINE TEN ELEVEN TWELVE THIRTEEN FOURTEEN FIFTEEN SIXTEEN
+  SEVENTEEN EIGHTEEN NINETEEN TWENTY THIRTY FORTY FIFTY SIXTY SEVENTY EIGHTY NINETY
+  FIRST SECOND THIRD FOURTH FIFTH
+  """
+const numeral_endings = ascii_set(".,:;-")
+
+fn starts_with_digit(word: Str) -> Bool { word.get(0) is some(first) and first.is_digit() }
+
+fn is_numeral(word: Str) -> Bool {
+  stem = word.cut_in(numeral_endings).0.upper_ascii()
+  is_roman = not stem.is_empty() and stem.bytes.all(byte => byte is 'I' | 'V' | 'X' | 'L')
+  starts_with_digit(stem) or is_roman or number_words.words().any(number => number == stem)
+}
+
+// Whether a line reads like "ACT II", "Scene 3. A field", "PROLOGUE" or "12 INT. KITCHEN - DAY".
+pub fn is_heading(text: Str) -> Bool {
+  (first, others) = text.cut(' ')
+  rest = (others else "").trim_start()
+  slug = if starts_with_digit(first) { rest } else { text }
+  sluglines.any(start => slug.starts_with(start))
+    or (divisions.has(first.upper_ascii())
+      and not starts_in_lower_case(first)
+      and is_numeral(rest.cut(' ').0))
+    or unnumbered_divisions.has(text.trim_end_chars(name_endings))
+}

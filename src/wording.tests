@@ -1,0 +1,26 @@
+test "a notice needs its brackets or its colon" {
+  expect notice(each("(MORE)", "(more)", "[More...]")) == :more
+  expect notice(each("(CONTINUED)", "(cont’d)", "CONTINUED:", "12 CONTINUED: (2) 12")) == :continued
+  expect notice(omitted_notice) == :omitted
+  expect notice(each("MORE", "MORE!", "CONTINUED", "(more quietly)", "IT CONTINUED:", "()")) is none
+}
+
+test "a cue's marks aren't part of the name" {
+  expect name_in(each("ANN", "ANN.", "ANN:", "ANN (V.O.) (CONT'D)", "ANN [aside]")) == "ANN"
+  expect name_in("MRS. O'DAY") == "MRS. O'DAY"
+  expect without_continued_mark(each("ANN (CONT'D)", "ANN (cont.)", "ANN[Continued]")) == "ANN"
+  expect without_continued_mark(each("ZOË (V.O.) (CONT’D)", "ZOË (CONT'D) (V.O.)")) == "ZOË (V.O.)"
+  expect without_continued_mark(each("ANN", "ANN (V.O.)", "CONT'D)")) is none
+}
+
+test "names needn't be in capitals, but directions aren't names" {
+  expect could_be_name(each("ANN", "Lady Macbeth", "Ham.", "ann", "1ST WITCH", "2", "花子"))
+  expect not could_be_name(each("(He sits)", "He sits.", "the door)", "* * *", "ACT ONE", ""))
+  expect name_likeness("ANN") > name_likeness(each("Ann", "NO.", "STOP!"))
+}
+
+test "headings" {
+  expect is_heading(each("ACT II", "Scene 3. A field", "ACT ONE, SCENE TWO", "SCENE TWENTY-ONE"))
+  expect is_heading(each("PROLOGUE", "INT. KITCHEN - DAY", "12A   EXT. PIER   12A"))
+  expect not is_heading(each("ACT NOW", "ACT", "INTO THE BOAT", "scene two was better", "12", ""))
+}
