@@ -1,0 +1,118 @@
+// Page numbers such as 12, 12A and II-3-45, with room for a new one between any two.
+import unicode
+
+// 1 to 26 are A to Z. 0 is a small a, which sorts before A, so that 12aA fits between 12 and 12A.
+pub type Letter = Int where 0 <= it <= 26
+
+// Nothing would fit between 12 and 12a, so the small a never comes last.
+pub type Letters = List<Letter> where it.is_empty() or it[it.size - 1] != 0
+
+pub data PageNumber {
+  section: Text = "",  // the act and scene, as in "II-3-"
+  number: Int,
+  letters: Letters = [],
+}
+
+const alphabet = "aABCDEFGHIJKLMNOPQRSTUVWXYZ"
+
+pub PageNumber is Shown {
+  fn text(self) -> Text {
+    letters = @letters.map(letter => alphabet[letter..letter + 1]).join("")
+    "{@section}{@number}{letters}"
+  }
+}
+
+fn is_section(text: Str) -> Bool {
+  parts = text.strip_suffix("-") else return text.is_empty()
+  parts.split('-').all(part => {
+    not part.is_empty() and part.bytes.all(byte => byte is '0'..='9' | 'I' | 'V' | 'X')
+  })
+}
+
+pub fn parse(text: Str) -> PageNumber? {
+  (stem, suffix) = unicode.split_suffix_where(text, char => not char.is_digit())
+  (section, digits) = unicode.split_suffix_where(stem, char => char.is_digit())
+  if not is_section(section) { return none }
+
+  var letters = List<Letter>()
+  for byte in suffix.bytes { letters.push(try alphabet.find(byte)) }
+
+  // A u32 leaves room to count on from any number.
+  number = try u32.of(try digits.parse_digits(10))
+  PageNumber { section, number, letters: try Letters.of(letters) }
+}
+
+// Whether two numbers differ only in their letters, as 12 and 12B do.
+pub fn PageNumber.shares_stem(self, other: PageNumber) -> Bool {
+  @section == other.section and @number == other.number
+}
+
+// Only numbers in the same section have an order.
+pub fn PageNumber.is_before(self, other: PageNumber) -> Bool {
+  @section == other.section
+    and (@number < other.number or (@number == other.number and @letters < other.letters))
+}
+
+fn letters_between(low: Letters, high: Letters?) -> Letters {
+  require if high is some(limit) { low < limit }
+
+  if low.last() is some(last) and last < 26 {
+    next: Letters = low[..low.size - 1] + [last + 1]
+    if not (high is some(limit) and limit <= next) { return next }
+  }
+
+  var longer: List<Letter> = low + [1]
+  while high is some(limit) and limit <= longer { longer.insert(low.size, 0) }
+  longer
+}
+
+// The number for an overflow page that goes after this page, and before `next`.
+pub fn PageNumber.overflow(self, next: PageNumber?) -> PageNumber {
+  limit: Letters? = if next is some(page) and @shares_stem(page) and @is_before(page) {
+    page.letters
+  } else {
+    none
+  }
+
+  PageNumber { ..self, letters: letters_between(@letters, limit) }
+}
+
+// Gives a number to each page that shows none. Pages count back from the next number that's shown,
+// or on from the last one. Those that don't fit are lettered, and front matter starts at 0.
+pub fn fill_in(shown: [PageNumber?]) -> List<PageNumber> {
+  var numbers = List<PageNumber>(), next_shown = 0
+  for at, own in shown {
+    if own is some(number) {
+      numbers.push(number)
+      continue
+    }
+
+    next_shown = max(next_shown, at)
+    while next_shown < shown.size and shown[next_shown] is none { next_shown += 1 }
+    next: PageNumber? = if next_shown < shown.size { shown[next_shown] } else { none }
+    numbers.push(implied(numbers.last(), next, next_shown - at))
+  }
+
+  numbers
+}
+
+fn implied(previous: PageNumber?, next_shown: PageNumber?, distance: Int) -> PageNumber {
+  last = previous else PageNumber { number: 0 }
+  next = next_shown else return PageNumber { section: last.section, number: last.number + 1 }
+
+  // Page 12A is one page after 12, as page 13 is.
+  number = next.number - distance + (if next.letters.is_empty() { 0 } else { 1 })
+  counted_back = PageNumber { section: next.section, number: max(number, 0) }
+  if previous is none or last.is_before(counted_back) { counted_back } else { last.overflow(next) }
+}
+
+// The first number that repeats an earlier one of its section, or runs backwards.
+pub fn first_out_of_order(numbers: [PageNumber]) -> PageNumber? {
+  var latest = Map<Text, PageNumber>()
+  for number in numbers {
+    if latest.get(number.section) is some(last) and not last.is_before(number) { return number }
+    latest[number.section] = number
+  }
+
+  none
+}
