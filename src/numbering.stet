@@ -1,0 +1,144 @@
+// Learns how a script shows its page numbers, so that a spoken "12." isn't taken for one.
+import unicode
+import ./page_number { PageNumber }
+import ./rows { Row }
+import ./wording
+
+pub type Edge = head | foot
+
+// What's written around a number, as in "12.", "- 12 -" or "Page 12".
+pub data Ornament { before: Text, after: Text }
+
+pub data Style {
+  edge: Edge = :head,
+  ornament: Ornament = Ornament { before: "", after: "." },
+  column: Int = 60,
+}
+
+pub fn Style.row(self, number: PageNumber) -> Text {
+  "{" ".repeat(@column)}{@ornament.before}{number}{@ornament.after}"
+}
+
+// A row that reads like a page number.
+pub data Mark { number: PageNumber, ornament: Ornament, column: Int }
+
+// No speech starts this far to the right.
+const far_column = 40
+
+// Two plain numbers with fewer rows than this between them are more likely a count than pages.
+const min_page_rows = 10
+
+fn is_flourish(char: Char) -> Bool { char is ' ' | '.' | '-' | '–' | '—' | '=' | '[' | ']' }
+
+fn parse_mark(text: Str, column: Int) -> Mark? {
+  (_, worded) = unicode.split_prefix_where(text, char => is_flourish(char) and char != '.')
+  rest = worded.trim_prefix("Page ").trim_prefix("PAGE ").trim_prefix("page ").trim_prefix("p. ")
+  (number, after) = unicode.split_suffix_where(rest, is_flourish)
+  ornament = Ornament { before: text[..text.size - rest.size], after }
+  Mark { number: try page_number.parse(number), ornament, column }
+}
+
+// Reads a number that has its row to itself, or that stands far to the right of a running title.
+pub fn mark_in(row: Row) -> Mark? {
+  (_, some(last)) = row.text.cut_last_text("   ") else return parse_mark(row.text, row.indent)
+  mark = try parse_mark(last, rows.column_after(row.source.cut_last_text(last).0))
+  is_scene_number = mark.ornament == Ornament { before: "", after: "" }
+    and (wording.is_heading(row.text) or row.text.starts_with("{last} "))
+  if mark.column >= far_column and not is_scene_number { mark } else { none }
+}
+
+pub data Found { sheet: Size, row: Size, mark: Mark, is_clear_of_text: Bool }
+
+fn candidate(sheets: [List<Row>], sheet: Size, row: Size) -> Found? {
+  all_rows = sheets[sheet]
+  mark = try mark_in(all_rows[row])
+  (above, below) = (all_rows[..row].last_items(8), all_rows[row + 1..].first_items(8))
+  is_clear_of_text = mark.column >= far_column
+    or not (uses_column(above, mark.column) or uses_column(below, mark.column))
+
+  // A number that's directly under other text is most likely spoken.
+  stands_alone = not rows.has_text(above.last_items(1))
+    and (is_clear_of_text or not rows.has_text(below.first_items(1)))
+  if stands_alone or mark.column >= far_column {
+    Found { sheet, row, mark, is_clear_of_text }
+  } else {
+    none
+  }
+}
+
+fn uses_column(near: [Row], column: Int) -> Bool {
+  near.any(row => not row.is_blank() and (row.indent - column).abs() <= 1)
+}
+
+fn candidates_at(edge: Edge, sheets: [List<Row>]) -> List<Found> {
+  var found = List<Found>()
+  for at, sheet in sheets {
+    row = match edge {
+      :head => sheet.find_where(each => not each.is_blank())
+      :foot => sheet.find_last_where(each => not each.is_blank())
+    }
+
+    found.push(candidate(sheets, at, row else continue) else continue)
+  }
+
+  found
+}
+
+fn Found.follows(self, earlier: Found) -> Bool {
+  is_close = @sheet == earlier.sheet and @row - earlier.row < min_page_rows
+  not (is_close and @mark.ornament.before.is_empty())
+    and earlier.mark.number.is_before(@mark.number)
+    and @mark.number.number - earlier.mark.number.number <= 1
+}
+
+// The limit keeps out the year on a title page.
+fn Found.convinces_alone(self) -> Bool { @is_clear_of_text and @mark.number.number < 1000 }
+
+fn evidence(series: [Found]) -> Int {
+  var total = series.count(found => found.convinces_alone())
+  for at in 1..series.size {
+    if series[at].follows(series[at - 1]) { total += 1 }
+  }
+
+  total
+}
+
+fn usual_column(series: [Found]) -> Int {
+  require not series.is_empty()
+
+  has_clear = series.any(found => found.is_clear_of_text)
+  trusted = series.filter(found => found.is_clear_of_text or not has_clear)
+  trusted.map(found => found.mark.column).sorted()[trusted.size / 2]
+}
+
+// The candidates that share the likeliest ornament, less any that are in a speech's column.
+fn likeliest_series(candidates: [Found]) -> List<Found> {
+  groups = candidates.group_by(found => found.mark.ornament).values()
+  series = groups.max_by(group => evidence(group)) else return []
+  if evidence(series) == 0 { return [] }
+  column = usual_column(series)
+  series.filter(found => found.mark.column >= far_column or (found.mark.column - column).abs() <= 8)
+}
+
+pub data Numbering { style: Style = Style {}, found: List<Found> = [] }
+
+fn Numbering.new(edge: Edge, take found: List<Found>) -> Numbering {
+  if found.is_empty() { return Numbering {} }
+  style = Style { edge, ornament: found[0].mark.ornament, column: usual_column(found) }
+  Numbering { style, found }
+}
+
+// Between form feeds, a number is the first row or the last. Without them, it may be any row.
+pub fn learn(sheets: [List<Row>]) -> Numbering {
+  if sheets is [only] {
+    var anywhere = List<Found>()
+    for row in 0..only.size { anywhere.push(candidate(sheets, 0, row) else continue) }
+    series = likeliest_series(anywhere)
+    ends_script = series.last() is some(last) and not rows.has_text(only[last.row + 1..])
+    return Numbering(if ends_script { :foot } else { :head }, series)
+  }
+
+  heads = likeliest_series(candidates_at(:head, sheets))
+  feet = likeliest_series(candidates_at(:foot, sheets))
+  if evidence(feet) > evidence(heads) { Numbering(:foot, feet) } else { Numbering(:head, heads) }
+}

@@ -1,0 +1,81 @@
+// Splits a script into its numbered pages.
+import ./numbering { Numbering, Style }
+import ./page_number { PageNumber }
+import ./rows { Row }
+
+pub data Page {
+  number: PageNumber,
+  rows: List<Row>,
+  number_row: Size?,  // none if the page doesn't show its number
+}
+
+pub data Book { pages: List<Page>, style: Style }
+
+// A row with text in it, and how many blank rows are above it. At the top of a page, nobody knows.
+pub data TextRow { line_number: Int, indent: Int, text: Text, gap: Size? }
+
+pub fn Page.body(self) -> List<TextRow> {
+  var body = List<TextRow>(), previous: Size? = none
+  for at, row in @rows {
+    if row.is_blank() or @number_row == at { continue }
+    gap: Size? = if previous is some(above) { at - above - 1 } else { none }
+    body.push(TextRow { line_number: row.line_number, indent: row.indent, text: row.text, gap })
+    previous = at
+  }
+
+  body
+}
+
+// A page whose number may have to be worked out from its neighbors'.
+data Leaf { rows: List<Row> = [], shown: PageNumber? = none, number_row: Size? = none }
+
+fn leaves_between_form_feeds(take sheets: List<List<Row>>, numbers: Numbering) -> List<Leaf> {
+  var leaves = List<Leaf>()
+  for sheet in take sheets { leaves.push(Leaf { rows: sheet }) }
+  for found in numbers.found {
+    leaves[found.sheet].shown = found.mark.number
+    leaves[found.sheet].number_row = found.row
+  }
+
+  leaves
+}
+
+fn leaves_between_numbers(all_rows: [Row], numbers: Numbering) -> List<Leaf> {
+  shown_at = Map.of(numbers.found, found => (found.row, found.mark.number))
+  var leaves = List<Leaf>(), leaf = Leaf {}
+  for at, row in all_rows {
+    number = shown_at.get(at) else {
+      leaf.rows.push(row)
+      continue
+    }
+
+    if numbers.style.edge is :head { leaves.push(replace(edit leaf, Leaf {})) }
+    leaf.shown = number
+    leaf.number_row = leaf.rows.size
+    leaf.rows.push(row)
+    if numbers.style.edge is :foot { leaves.push(replace(edit leaf, Leaf {})) }
+  }
+
+  leaves.push(leaf)
+  leaves.retain(each => rows.has_text(each.rows))
+  leaves
+}
+
+// Pages end at form feeds, or at their numbers in a script that has no form feeds.
+pub fn split(text: Str) -> Book {
+  sheets = rows.sheets(text)
+  numbers = numbering.learn(sheets)
+  leaves = if sheets.size == 1 {
+    leaves_between_numbers(sheets[0], numbers)
+  } else {
+    leaves_between_form_feeds(sheets, numbers)
+  }
+
+  filled_in = page_number.fill_in(leaves.map(leaf => leaf.shown))
+  var pages = List<Page>()
+  for at, leaf in take leaves {
+    pages.push(Page { number: filled_in[at], number_row: leaf.number_row, rows: leaf.rows })
+  }
+
+  Book { pages, style: numbers.style }
+}

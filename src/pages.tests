@@ -1,0 +1,52 @@
+// Each page's number and text, as in "1: ANN/Hello. | 2: BOB/Yes."
+fn summary(text: Str) -> Text {
+  split(text).pages
+    .map(page => "{page.number}: {page.body().map(row => row.text).join("/")}")
+    .join(" | ")
+}
+
+const ann = "        ANN\n    Hello.\n"
+const bob = "        BOB\n    Yes.\n"
+const right = " ".repeat(50)
+const middle = " ".repeat(25)
+
+test "form feeds end pages, but not at either end" {
+  expect summary("\u{c}{ann}\u{c}\u{c}{bob}\u{c}\n") == "1: ANN/Hello. | 2:  | 3: BOB/Yes."
+  expect summary(each("", "\n", "\u{c}")) == ""
+}
+
+test "numbers at the head, with or without form feeds" {
+  number = each("7.", "7", "Page 7", "- 7 -", "[7]")
+  start = each(right, middle, "THE LIGHT{right}")
+  expect summary("{ann}{each("\u{c}", "\n")}{start}{number}\n\n{bob}")
+    == "6: ANN/Hello. | 7: BOB/Yes."
+}
+
+test "numbers at the foot, with or without form feeds" {
+  text = "{ann}\n{middle}- 4 -\n{each("\u{c}", "\n")}{bob}\n{middle}- 4A -\n"
+  expect summary(text) == "4: ANN/Hello. | 4A: BOB/Yes."
+  expect split(text).style.edge == :foot
+  expect split(text).style.row(PageNumber { number: 5 }) == "{middle}- 5 -"
+}
+
+test "a spoken count isn't a run of pages" {
+  count = "        ANN\n    1.\n\n    2.\n\n    3.\n"
+  expect summary(count) == "1: ANN/1./2./3."
+  expect summary("{count}{each("\u{c}", "\n")}{right}2.\n\n{bob}")
+    == "1: ANN/1./2./3. | 2: BOB/Yes."
+  expect summary("ANN\n    1.\n\u{c}BOB\n    2.\n") == "1: ANN/1. | 2: BOB/2."
+}
+
+test "a year and a scene's number aren't page numbers" {
+  expect summary("THE LIGHT\n\n{middle}1984\n\u{c}{ann}") == "1: THE LIGHT/1984 | 2: ANN/Hello."
+  expect split("{ann}\n7   INT. HALL{right}7\n\n{bob}").pages.size == 1
+}
+
+test "tabs, wide spaces, CR LF and a byte order mark" {
+  book = split("\u{feff}  \tANN \r\n\r\n\u{a0}\u{a0}Hello.\r\n\u{c}BOB")
+  expect book.pages[0].body() == [
+    TextRow { line_number: 1, indent: 8, text: "ANN", gap: none },
+    TextRow { line_number: 3, indent: 2, text: "Hello.", gap: 1 },
+  ]
+  expect book.pages[1].body() == [TextRow { line_number: 4, indent: 0, text: "BOB", gap: none }]
+}
