@@ -1,0 +1,158 @@
+// Learns a script's indentation levels. Each is measured from the dialogue's column, which is
+// called the margin, so the levels hold however far a page drifts.
+import unicode
+import ./pages { TextRow }
+import ./wording
+
+pub type Position = name | dialogue | elsewhere
+
+// Where names stand: by their left ends, or by their middles.
+pub data NameLevel { offset: Int, is_centered: Bool } where offset != 0
+
+// Directions in brackets often have a level that plain ones don't use.
+pub data DirectionLevel { offset: Int, is_bracketed: Bool }
+
+pub data Layout {
+  names: NameLevel,
+  gap_below_name: Int = 0,
+  cast: Map<Text, Int> = Map(),                  // how many cues each name has
+  directions: Map<DirectionLevel, Int> = Map(),  // how many rows stand at each level
+}
+
+// How far a row is from where a name would stand. A name may be centered with or without its marks.
+fn NameLevel.distance(self, row: TextRow, margin: Int) -> Int {
+  whole = (row.indent - margin - @start_of(row.text)).abs()
+  if not @is_centered { return whole }
+  min(whole, (row.indent - margin - @start_of(wording.name_in(row.text))).abs())
+}
+
+pub fn NameLevel.start_of(self, cue: Str) -> Int {
+  if @is_centered { @offset - unicode.display_width(cue) / 2 } else { @offset }
+}
+
+// A row may miss its level by a column, unless the levels are too close for that.
+pub fn Layout.slack(self) -> Int {
+  if @names.offset.abs() >= 3 { 1 } else { 0 }
+}
+
+pub fn Layout.cue_count(self, cue: Str) -> Int { @cast.get(wording.name_in(cue)) else 0 }
+
+pub fn Layout.position(self, row: TextRow, margin: Int) -> Position {
+  // Only its indentation says whether a row stands as dialogue, and never its wording.
+  claim (result is :dialogue) == (margin - @slack() <= row.indent <= margin + @slack())
+  claim if row.indent == margin { result is :dialogue }
+
+  from_dialogue = (row.indent - margin).abs()
+  if from_dialogue <= @slack() { return :dialogue }
+
+  // A name from the cast may stray further, while it's nearer to the names than to the dialogue.
+  from_names = @names.distance(row, margin)
+  is_stray = 2 * from_names < @names.offset.abs() and @cue_count(row.text) > 0
+  if from_names <= @slack() or is_stray { :name } else { :elsewhere }
+}
+
+pub fn Layout.has_direction_level(self, row: TextRow, margin: Int) -> Bool {
+  is_bracketed = wording.opens_bracket(row.text)
+  for miss in -@slack()..=@slack() {
+    if @directions.has(DirectionLevel { offset: row.indent - margin + miss, is_bracketed }) {
+      return true
+    }
+  }
+
+  false
+}
+
+// A row that may be a name, with the column of the row that would start its speech.
+data Pair { name: read TextRow, margin: Int, gap: Int, weight: Int }
+
+fn pair_at(body: [TextRow], at: Size) -> Pair? {
+  name = body[at]
+  likeness = wording.name_likeness(name.text)
+  continues_paragraph = at > 0 and name.gap == 0 and body[at - 1].indent == name.indent
+  if likeness == 0 or continues_paragraph { return none }
+
+  below = body[at + 1..].first_items(4)
+  speech = try below.first_where(
+    row => not wording.opens_bracket(row.text) and not row.text.ends_with(")")
+  )
+  if speech.indent == name.indent or wording.is_heading(speech.text) { return none }
+
+  gap = below[0].gap else 0
+  Pair { name, margin: speech.indent, gap, weight: if gap == 0 { 2 * likeness } else { likeness } }
+}
+
+fn pairs_in(body: [TextRow]) -> List<Pair> {
+  var pairs = List<Pair>()
+  for at in 0..body.size { pairs.push(pair_at(body, at) else continue) }
+  pairs
+}
+
+fn Layout.fits(self, pair: Pair) -> Bool { @names.distance(pair.name, pair.margin) <= @slack() }
+
+// The keys of a tally, the highest first.
+pub fn ranked<K: Key + Copy>(tally: Map<K, Int>) -> List<K> {
+  tally.entry_list().sorted_by(entry => -entry.value).map(entry => entry.key)
+}
+
+// How well the pairs bear a level out. Centering has to do clearly better, as it's the rarer style.
+fn support(names: NameLevel, pairs: [Pair]) -> Int {
+  layout = Layout { names }
+  near = pairs.sum(pair => if layout.fits(pair) { pair.weight } else { 0 })
+  exact =
+    pairs.sum(pair => if names.distance(pair.name, pair.margin) == 0 { pair.weight } else { 0 })
+  (3 * near + exact) * (if names.is_centered { 9 } else { 10 })
+}
+
+// The step from a name to its speech is the same on every page, so each likely pair votes for one.
+fn learn_names(pairs: [Pair]) -> NameLevel? {
+  var votes = Map<NameLevel, Int>()
+  for pair in pairs {
+    left = pair.name.indent - pair.margin
+    middle = left + unicode.display_width(pair.name.text) / 2
+    votes.get_or_insert(NameLevel { offset: left, is_centered: false }, 0) += pair.weight
+    if left > 0 {
+      votes.get_or_insert(NameLevel { offset: middle, is_centered: true }, 0) += pair.weight
+    }
+  }
+
+  ranked(votes).first_items(8).max_by(level => support(level, pairs))
+}
+
+// Adds the names and levels of one page, if it has a speech to measure them from.
+fn Layout.learn_page(edit self, body: [TextRow]) {
+  cues = pairs_in(body).filter(pair => @fits(pair))
+  var votes = Map<Int, Int>()
+  for cue in cues { votes.get_or_insert(cue.margin, 0) += cue.weight }
+  margin = ranked(votes).first() else return
+
+  for cue in cues {
+    if (cue.margin - margin).abs() <= @slack() { @cast.increment(wording.name_in(cue.name.text)) }
+  }
+
+  for row in body {
+    is_direction = match @position(row, margin) {
+      :dialogue => false
+      :name => not wording.could_be_name(row.text)
+      :elsewhere => true
+    }
+
+    if is_direction and wording.notice(row.text) is none {
+      is_bracketed = wording.opens_bracket(row.text)
+      @directions.increment(DirectionLevel { offset: row.indent - margin, is_bracketed })
+    }
+  }
+}
+
+// It's none if nothing in the script looks like a name with a speech at another indentation.
+pub fn learn(bodies: [List<TextRow>]) -> Layout? {
+  var pairs = List<Pair>()
+  for body in bodies { pairs.append(pairs_in(body)) }
+  var layout = Layout { names: try learn_names(pairs) }, gaps = Map<Int, Int>()
+  for pair in pairs {
+    if layout.fits(pair) { gaps.get_or_insert(pair.gap, 0) += pair.weight }
+  }
+
+  layout.gap_below_name = ranked(gaps)[0]
+  for body in bodies { layout.learn_page(body) }
+  layout
+}
