@@ -63,7 +63,7 @@ pub fn Layout.has_direction_level(self, row: TextRow, margin: Int) -> Bool {
 }
 
 // A row that may be a name, with the column of the row that would start its speech.
-data Pair { name: read TextRow, margin: Int, gap: Int, weight: Int }
+pub data Pair { name: read TextRow, margin: Int, gap: Int, weight: Int }
 
 fn pair_at(body: [TextRow], at: Size) -> Pair? {
   name = body[at]
@@ -88,6 +88,20 @@ fn pairs_in(body: [TextRow]) -> List<Pair> {
 }
 
 fn Layout.fits(self, pair: Pair) -> Bool { @names.distance(pair.name, pair.margin) <= @slack() }
+
+// The pairs whose two rows are the right distance apart, wherever the margin may be.
+pub fn Layout.likely_cues(self, body: [TextRow]) -> List<Pair> {
+  from body
+
+  pairs_in(body).filter(pair => @fits(pair))
+}
+
+// The margin that most of a page's cues agree on.
+pub fn voted_margin(cues: [Pair]) -> Int? {
+  var votes = Map<Int, Int>()
+  for cue in cues { votes.get_or_insert(cue.margin, 0) += cue.weight }
+  ranked(votes).first()
+}
 
 // The keys of a tally, the highest first.
 pub fn ranked<K: Key + Copy>(tally: Map<K, Int>) -> List<K> {
@@ -120,10 +134,8 @@ fn learn_names(pairs: [Pair]) -> NameLevel? {
 
 // Adds the names and levels of one page, if it has a speech to measure them from.
 fn Layout.learn_page(edit self, body: [TextRow]) {
-  cues = pairs_in(body).filter(pair => @fits(pair))
-  var votes = Map<Int, Int>()
-  for cue in cues { votes.get_or_insert(cue.margin, 0) += cue.weight }
-  margin = ranked(votes).first() else return
+  cues = @likely_cues(body)
+  margin = voted_margin(cues) else return
 
   for cue in cues {
     if (cue.margin - margin).abs() <= @slack() { @cast.increment(wording.name_in(cue.name.text)) }
