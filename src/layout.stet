@@ -15,6 +15,7 @@ pub data DirectionLevel { offset: Int, is_bracketed: Bool }
 pub data Layout {
   names: NameLevel,
   gap_below_name: Int = 0,
+  names_end_in_stops: Bool = false,              // as in "Ham."
   cast: Map<Text, Int> = Map(),                  // how many cues each name has
   directions: Map<DirectionLevel, Int> = Map(),  // how many rows stand at each level
 }
@@ -60,6 +61,11 @@ pub fn Layout.has_direction_level(self, row: TextRow, margin: Int) -> Bool {
   }
 
   false
+}
+
+// In the usual stage format, speeches start at the page's left edge, and so may headings.
+pub fn Layout.has_dialogue_at_edge(self) -> Bool {
+  @names.offset > 0 and @directions.all((level, _) => level.offset > 0)
 }
 
 // A row that may be a name, with the column of the row that would start its speech.
@@ -160,11 +166,11 @@ pub fn learn(bodies: [List<TextRow>]) -> Layout? {
   var pairs = List<Pair>()
   for body in bodies { pairs.append(pairs_in(body)) }
   var layout = Layout { names: try learn_names(pairs) }, gaps = Map<Int, Int>()
-  for pair in pairs {
-    if layout.fits(pair) { gaps.get_or_insert(pair.gap, 0) += pair.weight }
-  }
+  pairs.retain(pair => layout.fits(pair))
+  for pair in pairs { gaps.get_or_insert(pair.gap, 0) += pair.weight }
 
   layout.gap_below_name = ranked(gaps)[0]
+  layout.names_end_in_stops = 2 * pairs.count(pair => pair.name.text.ends_with(".")) > pairs.size
   for body in bodies { layout.learn_page(body) }
   layout
 }

@@ -86,6 +86,11 @@ pub fn could_be_name(text: Str) -> Bool {
     and not (is_sentence or name.has(')') or name.has(']') or is_heading(text))
 }
 
+// Whether a line could as well be a sentence as a name, like "Pause." or "Enter Ann.".
+pub fn could_be_sentence(text: Str) -> Bool {
+  text.ends_with(".") and has_char(text.cut(' ').0, unicode.is_lower)
+}
+
 // How much a line looks like a name, from 0 to 5.
 pub fn name_likeness(text: Str) -> Int {
   name = before_brackets(text)
@@ -100,7 +105,11 @@ pub fn name_likeness(text: Str) -> Int {
 
 const sluglines: List<Text> = ["INT.", "EXT.", "INT ", "EXT ", "INT/", "EXT/", "I/E"]
 const divisions: List<Text> = ["ACT", "SCENE"]
-const unnumbered_divisions: List<Text> = ["PROLOGUE", "EPILOGUE", "INDUCTION"]
+
+const unnumbered_divisions: List<Text> = [
+  "PROLOGUE", "EPILOGUE", "INDUCTION", "CHARACTERS", "CAST OF CHARACTERS", "DRAMATIS PERSONAE",
+]
+
 const number_words = """
   ONE TWO THREE FOUR FIVE SIX SEVEN EIGHT NINE TEN ELEVEN TWELVE THIRTEEN FOURTEEN FIFTEEN SIXTEEN
   SEVENTEEN EIGHTEEN NINETEEN TWENTY THIRTY FORTY FIFTY SIXTY SEVENTY EIGHTY NINETY

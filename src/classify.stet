@@ -1,0 +1,99 @@
+// Decides what each row is, from its position and its neighbors.
+import ./layout { Layout }
+import ./margins { Placed }
+import ./wording { Notice }
+
+pub type Kind = heading | direction | cue | dialogue
+pub type Role = text(Kind) | notice(Notice)
+
+// What a row may be, going by what's above it.
+type Hint = heading | name | speech | other | notice(Notice)
+
+// A row in the dialogue's column is only a heading if it stands apart from any speech above it.
+fn is_set_apart(placed: Placed, above: Placed, levels: Layout) -> Bool {
+  if above.position is :name and levels.cue_count(above.row.text) > 0 { return false }
+  gap = placed.row.gap
+    else return above.position is not :dialogue or wording.ends_sentence(above.row.text)
+  gap > 0
+}
+
+// Directions may share the names' column, so a row there also has to read like a name.
+fn may_be_cue(placed: Placed, is_in_paragraph: Bool, levels: Layout) -> Bool {
+  text = placed.row.text
+  wording.could_be_name(text)
+    and (levels.names_end_in_stops or not wording.could_be_sentence(text))
+    and (not is_in_paragraph
+      or levels.cue_count(text) > 0
+      or not wording.starts_in_lower_case(text))
+}
+
+fn hint_at(rows: [Placed], at: Size, levels: Layout, has_dialogue_at_edge: Bool) -> Hint {
+  require at < rows.size
+
+  placed = rows[at]
+  text = placed.row.text
+  if wording.notice(text) is some(notice) { return :notice(notice) }
+
+  match placed.position {
+    :dialogue => {
+      is_heading = has_dialogue_at_edge
+        and wording.is_heading(text)
+        and not (text.has('!') or text.has('?'))
+        and (at == 0 or is_set_apart(placed, rows[at - 1], levels))
+      if is_heading { :heading } else { :speech }
+    }
+    _ if wording.is_heading(text) => :heading
+    :name => {
+      is_in_paragraph = at > 0 and placed.row.gap == 0 and rows[at - 1].position is :name
+      if may_be_cue(placed, is_in_paragraph, levels) { :name } else { :other }
+    }
+    :elsewhere => :other
+  }
+}
+
+// Whether dialogue comes next, after any directions and notices.
+fn leads_to_speech(below: [Hint]) -> Bool {
+  below.first_where(hint => hint is :speech | :name | :heading) is some(:speech)
+}
+
+fn settle(hints: [Hint]) -> List<Role> {
+  var roles = List<Role>(), has_speaker = false
+  for at, hint in hints {
+    role: Role = match hint {
+      :notice(notice) => :notice(notice)
+      :heading => :text(:heading)
+      :name if leads_to_speech(hints[at + 1..]) => :text(:cue)
+      :speech if has_speaker => :text(:dialogue)
+      :name | :speech | :other => :text(:direction)
+    }
+
+    if role is :text(:cue) { has_speaker = true }
+    if role is :text(:heading) { has_speaker = false }
+    roles.push(role)
+  }
+
+  roles
+}
+
+pub fn roles(rows: [Placed], levels: Layout) -> List<Role> {
+  claim result.size == rows.size
+
+  // A shout never becomes a speaker: only a row in a name's position does.
+  claim every at, placed in rows {
+    if result[at] is :text(:cue) { placed.position is :name }
+  }
+
+  // Whatever its words, a row in the dialogue's position that's directly under a name or a spoken
+  // row is spoken, unless it's a notice.
+  claim every at in 1..rows.size {
+    if result[at - 1] is :text(:cue | :dialogue)
+        and rows[at].position is :dialogue
+        and rows[at].row.gap == 0
+        and wording.notice(rows[at].row.text) is none {
+      result[at] is :text(:dialogue)
+    }
+  }
+
+  has_dialogue_at_edge = levels.has_dialogue_at_edge()
+  settle(List.filled_by(rows.size, at => hint_at(rows, at, levels, has_dialogue_at_edge)))
+}
