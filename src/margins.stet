@@ -69,7 +69,7 @@ fn Stretch.cue_worth(self, cue: Pair, margin: Int) -> Int {
     } else {
       0
     }
-    :name if wording.without_continued_mark(text) is not none => continued_name_worth
+    :name if wording.unmarked(text) != text => continued_name_worth
     :name if cue.gap != @levels.gap_below_name => 0
     :name if @levels.cue_count(text) > 1 and not text.has('!') => known_name_worth
     :name => if is_typical { new_name_worth } else { 0 }

@@ -41,8 +41,8 @@ pub fn notice(text: Str) -> Notice? {
   }
 }
 
-// Turns "ANN (V.O.) (CONT'D)" into "ANN (V.O.)". It's none for a cue with no such mark.
-pub fn without_continued_mark(cue: Str) -> Text? {
+// Turns "ANN (V.O.) (CONT'D)" into "ANN (V.O.)".
+pub fn unmarked(cue: Str) -> Text {
   var opened: Size? = none
   for at, byte in cue.bytes {
     if byte is '(' | '[' { opened = at }
@@ -51,7 +51,7 @@ pub fn without_continued_mark(cue: Str) -> Text? {
     }
   }
 
-  none
+  cue
 }
 
 const opening_brackets = ascii_set("([")

@@ -8,9 +8,10 @@ test "a notice needs its brackets or its colon" {
 test "a cue's marks aren't part of the name" {
   expect name_in(each("ANN", "ANN.", "ANN:", "ANN (V.O.) (CONT'D)", "ANN [aside]")) == "ANN"
   expect name_in("MRS. O'DAY") == "MRS. O'DAY"
-  expect without_continued_mark(each("ANN (CONT'D)", "ANN (cont.)", "ANN[Continued]")) == "ANN"
-  expect without_continued_mark(each("ZOË (V.O.) (CONT’D)", "ZOË (CONT'D) (V.O.)")) == "ZOË (V.O.)"
-  expect without_continued_mark(each("ANN", "ANN (V.O.)", "CONT'D)")) is none
+  expect unmarked(each("ANN (CONT'D)", "ANN (cont.)", "ANN[Continued]")) == "ANN"
+  expect unmarked(each("ZOË (V.O.) (CONT’D)", "ZOË (CONT'D) (V.O.)")) == "ZOË (V.O.)"
+  plain = each("ANN", "ANN (V.O.)", "CONT'D)")
+  expect unmarked(plain) == plain
 }
 
 test "names needn't be in capitals, but directions aren't names" {
