@@ -57,8 +57,21 @@ fn leads_to_speech(below: [Hint]) -> Bool {
 }
 
 fn settle(hints: [Hint]) -> List<Role> {
+  claim result.size == hints.size
+  claim every at, hint in hints {
+    if result[at] is :text(:cue) { hint is :name }
+  }
+
+  claim every at in 1..hints.size {
+    if result[at - 1] is :text(:cue | :dialogue) and hints[at] is :speech {
+      result[at] is :text(:dialogue)
+    }
+  }
+
   var roles = List<Role>(), has_speaker = false
   for at, hint in hints {
+    invariant if roles.last() is some(:text(:cue | :dialogue)) { has_speaker }
+
     role: Role = match hint {
       :notice(notice) => :notice(notice)
       :heading => :text(:heading)
