@@ -3,12 +3,14 @@ import cli
 import io
 import json
 import system
+import ./explain
 import ./outline { Outline }
 import ./script { Script }
 
 // Reads plain-text scripts by their indentation, and sets revisions into their fixed pages.
 type Command =
   | read(script: cli.FileOrDash, ReadOptions)  // print the scenes, speeches and directions
+  | explain(script: cli.FileOrDash)  // print the levels that were learned, and each line's role
 
 data ReadOptions {
   json: Bool,  // print them as JSON
@@ -25,10 +27,16 @@ fn read_text(file: cli.FileOrDash) -> Text {
 }
 
 fn read_script(file: cli.FileOrDash) -> Script {
-  script.parse(read_text(file)) else fail Refusal {
+  play = script.parse(read_text(file)) else fail Refusal {
     file: file.text(),
     reason: "found no name with a speech below it at another indentation",
   }
+
+  for doubt in explain.doubts(play) {
+    io.print_error("promptbook: {file.text()}:{doubt.line_number}: warning: {doubt.reason}")
+  }
+
+  play
 }
 
 fn run(command: Command) -> Text {
@@ -37,6 +45,7 @@ fn run(command: Command) -> Text {
       play = Outline(read_script(file).text())
       if options.json { "{json.pretty(json.encode(play))}\n" } else { play.text() }
     }
+    :explain(file) => explain.report(read_script(file))
   }
 }
 

@@ -77,3 +77,37 @@ test "input that isn't a script is refused" with scenarios {
       == CommandResult { exit_code: 2, stderr: "promptbook: \"x\": no such file or folder\n" }
   })
 }
+
+test "explain shows the levels, the margins and the roles" with scenarios {
+  input = "ANN\n        (low)\n    Come\n(MORE)\n\u{c}  ANN (CONT'D)\n      in.\n"
+  expected = """
+    names: 4 left of the dialogue
+    bracketed directions: 4 right of the dialogue
+
+    page 1: dialogue is indented by 4
+        1 cue       |ANN
+        2 direction |        (low)
+        3 dialogue  |    Come
+        4 notice    |(MORE)
+
+    page 2: dialogue is indented by 6
+        5 cue       |  ANN (CONT'D)
+        6 dialogue  |      in.
+
+    """
+  with_samples(() => {
+    expect run_command("explain -", input: input) == CommandResult { stdout: expected }
+  })
+}
+
+test "a doubtful reading gets a warning" with scenarios {
+  opening = "ANN\n    Come in.\n        He does.\nBOB\n    Thanks.\nANN\n    Sit.\n"
+  with_samples(() => {
+    expect run_command("read -", input: "{opening}\u{c}      Silence.\n").stderr
+      == "promptbook: -:8: warning: this page's margin is a guess, "
+        + "so check which of its lines are spoken\n"
+    expect run_command("read -", input: "{opening}            BOB\n                No.\n").stderr
+      == "promptbook: -:8: warning: BOB is away from this page's other names, "
+        + "so it was read as a direction\n"
+  })
+}

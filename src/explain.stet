@@ -1,0 +1,73 @@
+// Shows how a script was read, and where the reading is in doubt.
+import ./classify { Role }
+import ./layout { Layout }
+import ./rejoin { Classified }
+import ./script { Script }
+import ./wording
+
+fn describe(offset: Int) -> Text {
+  "{offset.abs()} {if offset < 0 { "left" } else { "right" }} of the dialogue"
+}
+
+fn name_of(role: Role) -> Str {
+  if role is :text(kind) { kind.name } else { "notice" }
+}
+
+// The levels that were learned, and then each row with its line number and its role.
+pub fn report(play: Script) -> Text {
+  names = play.levels.names
+  var text = "names: {if names.is_centered { "centered " } else { "" }}{describe(names.offset)}\n"
+  for level in layout.ranked(play.levels.directions) {
+    text.add(
+      "{if level.is_bracketed { "bracketed " } else { "" }}directions: {describe(level.offset)}\n"
+    )
+  }
+
+  for stretch in play.rows.chunks_by(row => (row.placed.page, row.placed.margin)) {
+    top = stretch[0].placed
+    text.add("\npage {play.book.pages[top.page].number}: dialogue is indented by {top.margin}\n")
+    for classified in stretch {
+      row = classified.placed.row
+      label = "{"{row.line_number}".pad_start(5)} {name_of(classified.role).pad_end(9)}"
+      text.add("{label} |{" ".repeat(row.indent)}{row.text}\n")
+    }
+  }
+
+  text
+}
+
+pub data Doubt { line_number: Int, reason: Text }
+
+// Whether a speaker's name was read as a direction, though it seems to have a speech below it. That
+// happens if the margin moves in the middle of a page.
+fn is_missed_cue(name: Classified, below: Classified, levels: Layout) -> Bool {
+  row = name.placed.row
+  name.role is :text(:direction)
+    and below.role is :text(:direction)
+    and levels.cue_count(row.text) > 0
+    and wording.name_likeness(row.text) >= 3
+    and below.placed.row.gap == levels.gap_below_name
+    and levels.position(row, below.placed.row.indent) is :name
+}
+
+pub fn doubts(play: Script) -> List<Doubt> {
+  var found = List<Doubt>(), has_speaker = false
+  for at, classified in play.rows {
+    row = classified.placed.row
+
+    // Front matter is all directions, wherever its margin is.
+    if classified.placed.starts_guess and has_speaker {
+      reason = "this page's margin is a guess, so check which of its lines are spoken"
+      found.push(Doubt { line_number: row.line_number, reason })
+    }
+
+    if play.rows.get(at + 1) is some(below) and is_missed_cue(classified, below, play.levels) {
+      reason = "{row.text} is away from this page's other names, so it was read as a direction"
+      found.push(Doubt { line_number: row.line_number, reason })
+    }
+
+    if classified.role is :text(:cue) { has_speaker = true }
+  }
+
+  found
+}
