@@ -3,14 +3,18 @@ import cli
 import io
 import json
 import system
+import ./collate
 import ./explain
 import ./outline { Outline }
+import ./page_number
+import ./pages
 import ./script { Script }
 
 // Reads plain-text scripts by their indentation, and sets revisions into their fixed pages.
 type Command =
-  | read(script: cli.FileOrDash, ReadOptions)  // print the scenes, speeches and directions
-  | explain(script: cli.FileOrDash)  // print the levels that were learned, and each line's role
+  | read(script: cli.FileOrDash, ReadOptions)        // print the scenes, speeches and directions
+  | explain(script: cli.FileOrDash)                  // print the levels, and each line's role
+  | insert(script: cli.File, pages: cli.FileOrDash)  // print the script with the pages put in
 
 data ReadOptions {
   json: Bool,  // print them as JSON
@@ -21,31 +25,54 @@ Command is cli.Cli
 // An input that the command can't work with, and why.
 type Refusal { file: Text, reason: Text }
 
-fn read_text(file: cli.FileOrDash) -> Text {
-  io.reader_or_stdin(file.path()).read_all().into_text()
-    else fail Refusal { file: file.text(), reason: "it isn't UTF-8 text" }
+// A file, or standard input if it has no path.
+data Input { name: Text, path: Path? }
+
+fn named(file: cli.File) -> Input { Input { name: file.text(), path: file.path() } }
+fn named_or_piped(file: cli.FileOrDash) -> Input { Input { name: file.text(), path: file.path() } }
+
+fn Input.refusal(self, reason: Str) -> Refusal { Refusal { file: @name, reason } }
+
+fn Input.read_text(self) -> Text {
+  io.reader_or_stdin(@path).read_all().into_text() else fail @refusal("it isn't UTF-8 text")
 }
 
-fn read_script(file: cli.FileOrDash) -> Script {
-  play = script.parse(read_text(file)) else fail Refusal {
-    file: file.text(),
-    reason: "found no name with a speech below it at another indentation",
-  }
-
+fn Input.read_script(self) -> Script {
+  play = script.parse(@read_text())
+    else fail @refusal("found no name with a speech below it at another indentation")
   for doubt in explain.doubts(play) {
-    io.print_error("promptbook: {file.text()}:{doubt.line_number}: warning: {doubt.reason}")
+    io.print_error("promptbook: {@name}:{doubt.line_number}: warning: {doubt.reason}")
   }
 
   play
 }
 
+fn insert_pages(original: Input, packet: Input) -> Text {
+  book = pages.split(original.read_text())
+  replacements = pages.split_replacements(packet.read_text(), book.style)
+    else fail packet.refusal("each page needs its number at the {book.style.edge.name}")
+  original.check_numbers(book.pages)
+  packet.check_numbers(replacements)
+  pages.join(collate.insert(book.pages, replacements)) catch e {
+    fail packet.refusal("{original.name} has no place for page {e.number}")
+  }
+}
+
+// A page can only be replaced if its number tells it from all the others.
+fn Input.check_numbers(self, book: [pages.Page]) {
+  if page_number.first_out_of_order(book.map(page => page.number)) is some(number) {
+    fail @refusal("page {number} is repeated or out of order")
+  }
+}
+
 fn run(command: Command) -> Text {
   match command {
     :read(file, options) => {
-      play = Outline(read_script(file).text())
+      play = Outline(named_or_piped(file).read_script().text())
       if options.json { "{json.pretty(json.encode(play))}\n" } else { play.text() }
     }
-    :explain(file) => explain.report(read_script(file))
+    :explain(file) => explain.report(named_or_piped(file).read_script())
+    :insert(original, packet) => insert_pages(named(original), named_or_piped(packet))
   }
 }
 

@@ -111,3 +111,31 @@ test "a doubtful reading gets a warning" with scenarios {
         + "so it was read as a direction\n"
   })
 }
+
+// Pages that each hold their number and one word, as in `numbered("1:a 2:b")`.
+fn numbered(contents: Str) -> Text {
+  contents.words().map(page => "{" ".repeat(50)}{page.replace(":", ".\n\n")} \r\n").join("\u{c}")
+}
+
+test "insert replaces pages, adds lettered ones and leaves the rest as they were" with scenarios {
+  with_samples(() => {
+    write_file("book", numbered("1:a 2:b 2A:c 3:d"))
+    expect run_command("insert book -", input: numbered("2:B 2aA:X 2B:Y 3A:Z"))
+      == CommandResult { stdout: numbered("1:a 2:B 2aA:X 2A:c 2B:Y 3:d 3A:Z") }
+    expect run_command("insert old -", input: "").stdout.bytes == old_script
+  })
+}
+
+test "insert refuses pages that have no single place" with scenarios {
+  with_samples(() => {
+    expect run_command("insert old -", input: numbered("7A:x"))
+      == refusal("-: old has no place for page 7A")
+    expect run_command("insert old -", input: numbered("2:x 2:y"))
+      == refusal("-: page 2 is repeated or out of order")
+    expect run_command("insert old -", input: "Hello.")
+      == refusal("-: each page needs its number at the head")
+    write_file("book", numbered("1:a 2:b 1:c"))
+    expect run_command("insert book -", input: numbered("1:x"))
+      == refusal("book: page 1 is repeated or out of order")
+  })
+}

@@ -6,6 +6,14 @@ import ./wording
 
 pub type Edge = head | foot
 
+// The row of text that's nearest this edge.
+pub fn Edge.row_in(self, sheet: [Row]) -> Size? {
+  match self {
+    :head => sheet.find_where(row => not row.is_blank())
+    :foot => sheet.find_last_where(row => not row.is_blank())
+  }
+}
+
 // What's written around a number, as in "12.", "- 12 -" or "Page 12".
 pub data Ornament { before: Text, after: Text }
 
@@ -73,12 +81,7 @@ fn uses_column(near: [Row], column: Int) -> Bool {
 fn candidates_at(edge: Edge, sheets: [List<Row>]) -> List<Found> {
   var found = List<Found>()
   for at, sheet in sheets {
-    row = match edge {
-      :head => sheet.find_where(each => not each.is_blank())
-      :foot => sheet.find_last_where(each => not each.is_blank())
-    }
-
-    found.push(candidate(sheets, at, row else continue) else continue)
+    found.push(candidate(sheets, at, edge.row_in(sheet) else continue) else continue)
   }
 
   found

@@ -79,3 +79,20 @@ pub fn split(text: Str) -> Book {
 
   Book { pages, style: numbers.style }
 }
+
+// Reads replacement pages, whose numbers needn't run on. It's none if a page shows no number.
+pub fn split_replacements(text: Str, style: Style) -> List<Page>? {
+  var pages = List<Page>()
+  for sheet in rows.sheets(text) {
+    number_row = try style.edge.row_in(sheet)
+    mark = try numbering.mark_in(sheet[number_row])
+    pages.push(Page { number: mark.number, rows: sheet, number_row })
+  }
+
+  pages
+}
+
+// The pages as they were written, with a form feed between each and the next.
+pub fn join(pages: [Page]) -> Text {
+  pages.map(page => page.rows.map(row => "{row.source}\n").join("")).join(rows.form_feed)
+}
