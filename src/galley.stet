@@ -1,0 +1,148 @@
+// A draft's lines set as one long column, in the levels of the script that they'll be put into.
+import ./classify { Kind }
+import ./layout
+import ./pages { TextRow }
+import ./rejoin { Content, Line }
+import ./script { Script }
+import ./wording
+
+pub data SetLine {
+  content: Content,
+  offset: Int,  // from the margin
+  gap: Int,
+  cue: Text,  // the latest one, without its (CONT'D)
+  restates_cue: Bool,
+  runs_on: Bool = false,     // a page break above it would interrupt a speech
+  needs_next: Bool = false,  // a page break below it would strand a name or a heading
+}
+
+// What the spacing between two lines usually depends on.
+data Joint { above: Kind, below: Kind, is_after_sentence: Bool, opens_bracket: Bool }
+
+fn Joint.new(above: Content, below: Content) -> Joint {
+  Joint {
+    above: above.kind,
+    below: below.kind,
+    is_after_sentence: below.kind is :direction and wording.ends_sentence(above.text),
+    opens_bracket: wording.opens_bracket(below.text),
+  }
+}
+
+// The commonest value that's paired with each key.
+fn commonest<K: Key + Copy>(samples: [(K, Int)]) -> Map<K, Int> {
+  var tally = Map<(K, Int), Int>(), best = Map<K, Int>()
+  for sample in samples { tally.increment(sample) }
+  for (key, value) in layout.ranked(tally) { _ = best.get_or_insert(key, value) }
+  best
+}
+
+// The blank rows above each line. Where a page break hid them, they follow the draft's habit.
+fn gaps(lines: [Line]) -> List<Int> {
+  var known = List<(Joint, Int)>()
+  for at in 1..lines.size {
+    known.push((Joint(lines[at - 1].content, lines[at].content), lines[at].gap else continue))
+  }
+
+  usual = commonest(known)
+  List.filled_by(lines.size, at => {
+    if at == 0 { return 0 }
+    joint = Joint(lines[at - 1].content, lines[at].content)
+    lines[at].gap else usual.get(joint) else if joint.below is :dialogue { 0 } else { 1 }
+  })
+}
+
+// Each of these usually has a level to itself.
+type Unspoken = heading | bracketed_direction | plain_direction
+
+fn unspoken_sorts(lines: [Line]) -> List<Unspoken?> {
+  var sorts = List<Unspoken?>(), is_in_brackets = false
+  for line in lines {
+    text = line.content.text
+    is_in_brackets =
+      line.content.kind is :direction and (is_in_brackets or wording.opens_bracket(text))
+    sorts.push(match line.content.kind {
+      :heading => :heading
+      :direction => if is_in_brackets { :bracketed_direction } else { :plain_direction }
+      :cue | :dialogue => none
+    })
+
+    if text.ends_with(")") or text.ends_with("]") { is_in_brackets = false }
+  }
+
+  sorts
+}
+
+fn usual_offsets(play: Script) -> Map<Unspoken, Int> {
+  var samples = List<(Unspoken, Int)>()
+  for at, sort in unspoken_sorts(play.lines) {
+    offset = play.lines[at].offset
+    if offset.abs() > play.levels.slack() { samples.push((sort else continue, offset)) }
+  }
+
+  commonest(samples)
+}
+
+// A level that neither the dialogue nor the names use.
+fn spare_offset(names: layout.NameLevel) -> Int {
+  if names.offset >= 9 { names.offset / 3 } else { max(names.offset, 0) + 4 }
+}
+
+// Moves the headings and directions of a draft that was typed differently to the target's levels.
+fn adopt_levels(edit lines: [SetLine], sorts: [Unspoken?], target: Script) {
+  usual = usual_offsets(target)
+  spare = spare_offset(target.levels.names)
+  for at, edit line in lines {
+    offset = usual.get(sorts[at] else continue) else spare
+    row = TextRow { line_number: 0, indent: offset, text: line.content.text, gap: none }
+    looks_like_cue =
+      line.runs_on and target.levels.position(row, 0) is :name and wording.could_be_name(row.text)
+    line.offset = if looks_like_cue { spare } else { offset }
+  }
+}
+
+fn mark_breaks(edit lines: [SetLine]) {
+  var needs_speaker = false
+  for at in reverse 0..lines.size {
+    edit line = lines[at]
+    if line.content.kind is :dialogue { needs_speaker = true }
+    if line.content.kind is :cue | :heading or line.restates_cue { needs_speaker = false }
+    line.runs_on = needs_speaker
+  }
+
+  var awaits_dialogue = false
+  for edit line in lines {
+    if line.content.kind is :cue or line.restates_cue { awaits_dialogue = true }
+    if line.content.kind is :dialogue { awaits_dialogue = false }
+    line.needs_next = awaits_dialogue or line.content.kind is :heading
+  }
+}
+
+pub fn set(draft: Script, target: Script) -> List<SetLine> {
+  spacing = gaps(draft.lines)
+  var lines = List<SetLine>(), cue = ""
+  for at, line in draft.lines {
+    if line.content.kind is :cue { cue = wording.unmarked(line.content.text) }
+    offset = match line.content.kind {
+      :cue => target.levels.names.start_of(line.content.text)
+      :dialogue => 0
+      :heading | :direction => line.offset
+    }
+
+    is_below_name = lines.last()?.content.kind == :cue
+    gap = if is_below_name { target.levels.gap_below_name } else { spacing[at] }
+    lines.push(SetLine {
+      content: line.content,
+      offset,
+      gap,
+      cue: copy cue,
+      restates_cue: line.restates_cue,
+    })
+  }
+
+  mark_breaks(edit lines)
+  if draft.levels.names != target.levels.names {
+    adopt_levels(edit lines, unspoken_sorts(draft.lines), target)
+  }
+
+  lines
+}
