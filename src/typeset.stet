@@ -1,0 +1,101 @@
+// Cuts a galley into pages, and writes them with their numbers and continuation notices.
+import ./galley { SetLine }
+import ./page_number { PageNumber }
+import ./script { Script }
+import ./wording
+
+// Rows to a page, apart from its number. Fewer couldn't hold a name, a line and the notices.
+pub type PageLength = Int where it >= 5
+
+// The galley's lines from `start`, up to but not including `end`.
+pub data Span { start: Size, end: Size } where start <= end
+
+pub fn Span.is_empty(self) -> Bool { @start == @end }
+
+pub data Typesetter { lines: List<SetLine>, target: read Script }
+
+pub fn Typesetter.new(draft: Script, target: Script) -> Typesetter {
+  Typesetter { lines: galley.set(draft, target), target }
+}
+
+// Whether a page that ends above this line interrupts a speech.
+pub fn Typesetter.runs_on(self, at: Size) -> Bool { @lines.get(at) is some(line) and line.runs_on }
+
+// Whether a page that ends above this line leaves a name or a heading at its foot.
+pub fn Typesetter.strands(self, at: Size) -> Bool {
+  0 < at < @lines.size and @lines[at - 1].needs_next
+}
+
+// A row of text, and the blank rows above it.
+data Printed { gap: Int, offset: Int, text: Text }
+
+fn Typesetter.in_name_column(self, gap: Int, text: Str) -> Printed {
+  Printed { gap, offset: @target.levels.names.start_of(text), text }
+}
+
+fn Typesetter.print_line(self, at: Size, is_first: Bool) -> List<Printed> {
+  line = @lines[at]
+  gap = if is_first { 0 } else { line.gap }
+  own = Printed { gap, offset: line.offset, text: line.content.text }
+  if not line.restates_cue and not (is_first and line.runs_on) { return [own] }
+
+  cue = @in_name_column(gap, "{line.cue} {wording.continued_mark}")
+  [cue, Printed { ..own, gap: @target.levels.gap_below_name }]
+}
+
+fn Typesetter.print(self, span: Span) -> List<Printed> {
+  if span.is_empty() { return [@in_name_column(0, wording.omitted_notice)] }
+
+  var rows = List<Printed>()
+  for at in span.start..span.end { rows.append(@print_line(at, at == span.start)) }
+  if @runs_on(span.end) { rows.push(@in_name_column(0, wording.more_notice)) }
+  rows
+}
+
+fn height_of(rows: [Printed]) -> Int { rows.sum(row => row.gap + 1) }
+
+pub fn Typesetter.height(self, span: Span) -> Int { height_of(@print(span)) }
+
+// Where the first page of these lines ends. It strands a name only if nothing else would fit.
+fn Typesetter.first_break(self, span: Span, length: PageLength) -> Size {
+  require not span.is_empty()
+  claim span.start < result <= span.end
+
+  var used = 0, last_fit: Size = span.start + 1, last_good: Size? = none
+  for at in span.start..span.end {
+    used += height_of(@print_line(at, at == span.start))
+    if used + (if @runs_on(at + 1) { 1 } else { 0 }) > length { break }
+    last_fit = at + 1
+    if last_fit == span.end or not @strands(last_fit) { last_good = last_fit }
+  }
+
+  last_good else last_fit
+}
+
+// Shares lines among as few pages as will hold them.
+pub fn Typesetter.paginate(self, span: Span, length: PageLength) -> List<Span> {
+  var spans = List<Span>(), start = span.start
+  while start < span.end {
+    end = @first_break(Span { start, end: span.end }, length)
+    spans.push(Span { start, end })
+    start = end
+  }
+
+  spans
+}
+
+// Writes one page. A number at the foot goes below `foot_row` rows, in line with the other pages'.
+pub fn Typesetter.page(self, number: PageNumber, span: Span, margin: Int, foot_row: Int) -> Text {
+  rows = @print(span)
+  var left = margin, body = ""
+  for row in rows { left = max(left, -row.offset) }
+  for row in rows {
+    body.add("{"\n".repeat(row.gap)}{" ".repeat(left + row.offset)}{row.text}\n")
+  }
+
+  style = @target.book.style
+  match style.edge {
+    :head => "{style.row(number)}\n\n{body}"
+    :foot => "{body}{"\n".repeat(max(foot_row - height_of(rows), 0))}\n{style.row(number)}\n"
+  }
+}
