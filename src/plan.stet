@@ -1,0 +1,163 @@
+// Decides which of a draft's lines each of the old pages gets, and which pages have to be printed.
+import ./align
+import ./page_number { PageNumber }
+import ./script { Script }
+import ./typeset { PageLength, Span, Typesetter }
+
+// A page to print, in place of old page `parent` or as overflow from it.
+pub data Sheet { number: PageNumber, parent: Size, span: Span }
+
+pub data Planner {
+  before: Typesetter,
+  after: Typesetter,
+  old_breaks: List<Size>,  // each page's first line, and then the end
+  estimates: List<Size>,   // where those breaks seem to fall in the draft
+  says_more: Set<Size>,    // the old pages that have a (MORE)
+}
+
+pub fn Planner.new(original: Script, draft: Script) -> Planner {
+  old_breaks: List<Size> = List.filled_by(original.book.pages.size + 1, page => {
+    original.lines.partition_point(line => line.page < page)
+  })
+
+  Planner {
+    before: Typesetter(original, original),
+    after: Typesetter(draft, original),
+    estimates: align.carry_over(old_breaks, original.text(), draft.text()),
+    old_breaks,
+    says_more: Set.of(original.rows.filter_map(row => if row.role is :notice(:more) {
+      row.placed.page
+    } else {
+      none
+    })),
+  }
+}
+
+fn Planner.page_count(self) -> Size { @old_breaks.size - 1 }
+
+fn Planner.old_span(self, page: Size) -> Span {
+  Span { start: @old_breaks[page], end: @old_breaks[page + 1] }
+}
+
+// The length of the old script's fullest page.
+pub fn Planner.usual_length(self) -> PageLength {
+  var length: PageLength = 5
+  for page in 0..@page_count() { length = max(length, @before.height(@old_span(page))) }
+  length
+}
+
+// The draft's lines from `start`, if they're just what this old page has.
+fn Planner.copy_at(self, page: Size, start: Size) -> Span? {
+  was = @before.lines[@old_breaks[page]..@old_breaks[page + 1]]
+  if was.size > @after.lines.size - start { return none }
+  for at, line in was {
+    now = @after.lines[start + at]
+
+    // A speech's cue is repeated on each of its pages, so a new (V.O.) changes them all.
+    if now.content != line.content or (line.content.kind is :dialogue and now.cue != line.cue) {
+      return none
+    }
+  }
+
+  Span { start, end: start + was.size }
+}
+
+// Looks for each old page whole, near its estimate. Finding one settles both of its breaks.
+fn Planner.find_copies(self) -> List<Span?> {
+  var copies = List<Span?>(), taken: Size = 0
+  for page in 0..@page_count() {
+    size = @old_breaks[page + 1] - @old_breaks[page]
+    var found: Span? = none
+    for start in max(taken, @estimates[page] - size)..=@estimates[page + 1] {
+      if size > 0 and @copy_at(page, start) is some(span) {
+        found = span
+        taken = span.end
+        break
+      }
+    }
+
+    copies.push(found)
+  }
+
+  copies
+}
+
+// Moves a break up if it would strand a name or a heading, unless it always did.
+fn Planner.unstranded(self, page: Size, estimate: Size) -> Size {
+  var at = estimate
+  while @after.strands(at) and not @before.strands(@old_breaks[page]) { at -= 1 }
+  at
+}
+
+// Where each page starts in the draft, and then where the draft ends.
+fn Planner.new_breaks(self, length: PageLength) -> List<Size> {
+  copies = @find_copies()
+  var floors = List<Size>(), floor: Size = 0
+  for found in copies {
+    floors.push(floor)
+    floor = found?.end else floor
+  }
+
+  var breaks: List<Size> = List.filled(@page_count() + 1, @after.lines.size)
+  breaks[0] = 0
+  for page in reverse 1..@page_count() {
+    end = breaks[page + 1]
+    var start = copies[page]?.start else max(@estimates[page], floors[page])
+
+    // A page that's printed anyway takes any new lines above it, if that spares the page before.
+    if copies[page] is none
+        and copies[page - 1] is some(kept)
+        and kept.end <= end
+        and @after.height(Span { start: kept.end, end }) <= length {
+      start = kept.end
+    }
+
+    breaks[page] = min(@unstranded(page, start), end)
+  }
+
+  breaks
+}
+
+fn goes_on(setter: Typesetter, at: Size) -> Bool {
+  setter.lines[at..].first_where(line => line.content.kind is not :direction)?.content.kind
+    == :dialogue
+}
+
+// If the old page can stay, returns the lines of its share that come after it.
+fn Planner.lines_after_kept(self, page: Size, share: Span, length: PageLength) -> Span? {
+  kept = try @copy_at(page, share.start)
+  says_more = @says_more.has(page) and goes_on(@before, @old_breaks[page + 1])
+  if kept.end > share.end or (says_more and not goes_on(@after, kept.end)) { return none }
+
+  // New lines go on the page itself if they fit, or if they lengthen its last speech.
+  added = Span { start: kept.end, end: share.end }
+  needs_page = kept.is_empty()
+    or @after.height(share) <= length
+    or (@after.runs_on(kept.end) and not says_more)
+  if added.is_empty() or not needs_page { added } else { none }
+}
+
+pub fn Planner.sheets(self, length: PageLength) -> List<Sheet> {
+  old_pages = @before.target.book.pages
+  breaks = @new_breaks(length)
+  var sheets = List<Sheet>()
+  for parent, page in old_pages {
+    share = Span { start: breaks[parent], end: breaks[parent + 1] }
+    added = @lines_after_kept(parent, share, length)
+    var spans = @after.paginate(added else share, length), number = page.number
+    if added is none {
+      sheets.push(Sheet {
+        number,
+        parent,
+        span: if spans.is_empty() { share } else { spans.remove(0) },
+      })
+    }
+
+    for span in spans {
+      number = number.overflow(old_pages.get(parent + 1)?.number)
+      sheets.push(Sheet { number: copy number, parent, span })
+    }
+  }
+
+  sheets
+}

@@ -1,0 +1,62 @@
+// A word in capitals is a name, a bar ends a page, a plus is (MORE), and any other word is a line.
+fn play(outline: Str) -> Script {
+  text = outline.words().map(word => match word {
+    "|" => "\u{c}"
+    "+" => "(MORE)\n"
+    else => if word == word.upper_ascii() { "{word}\n" } else { "    {word} {word} {word}.\n" }
+  })
+
+  script.parse(text.join("")) else panic("no layout")
+}
+
+fn planned(before: Str, after: Str) -> Text {
+  (original, draft) = (play(before), play(after))
+  planner = Planner(original, draft)
+  sheets = planner.sheets(planner.usual_length()).map(sheet => {
+    words = draft.lines[sheet.span.start..sheet.span.end].map(line => line.content.text.cut(' ').0)
+    "{sheet.number}: {words.join(" ")}"
+  })
+
+  sheets.join(" | ")
+}
+
+const book = "ANN a BOB b ANN c | BOB d ANN e | BOB f ANN g BOB h"
+
+test "a draft that's only paged differently needs no pages" {
+  expect planned(book, "ANN a BOB b | ANN c BOB d ANN e BOB f | ANN g BOB h") == ""
+}
+
+test "only the page that changed is printed" {
+  expect planned(book, "ANN a BOB b ANN c BOB x ANN e BOB f ANN g BOB h") == "2: BOB x ANN e"
+}
+
+test "what doesn't fit goes on lettered pages" {
+  expect planned(book, "ANN a BOB x ANN y BOB b ANN c BOB d ANN e BOB f ANN g BOB h")
+    == "1: ANN a BOB x ANN y | 1A: BOB b ANN c"
+}
+
+test "a speech that's added between two pages takes one sheet" {
+  expect planned(book, "ANN a BOB b ANN c BOB x BOB d ANN e BOB f ANN g BOB h") == "1A: BOB x"
+  expect planned(book, "ANN a BOB b ANN c BOB d ANN e BOB x BOB f ANN g BOB h")
+    == "2: BOB d ANN e BOB x"
+  expect planned(book, "ANN a BOB b ANN c BOB x BOB d ANN y BOB f ANN g BOB h")
+    == "2: BOB x BOB d ANN y"
+}
+
+test "a page that's cut keeps its number" {
+  expect planned(book, "ANN a BOB b ANN c BOB f ANN g BOB h") == "2: "
+}
+
+const broken = "BOB a ANN b + | ANN c BOB d"
+
+test "a speech that changes hands changes each of its pages" {
+  expect planned(broken, "BOB a EVE b c BOB d") == "1: BOB a EVE b | 2: c BOB d"
+}
+
+test "a (MORE) that's no longer true is taken off" {
+  expect planned(broken, "BOB a ANN b BOB d") == "1: BOB a ANN b | 2: BOB d"
+}
+
+test "a name moves to the page that has what's left of its speech" {
+  expect planned(broken, "BOB a ANN c BOB d") == "1: BOB a | 2: ANN c BOB d"
+}
