@@ -8,16 +8,27 @@ import ./explain
 import ./outline { Outline }
 import ./page_number
 import ./pages
+import ./revise
 import ./script { Script }
+import ./typeset { PageLength }
 
 // Reads plain-text scripts by their indentation, and sets revisions into their fixed pages.
 type Command =
-  | read(script: cli.FileOrDash, ReadOptions)        // print the scenes, speeches and directions
-  | explain(script: cli.FileOrDash)                  // print the levels, and each line's role
-  | insert(script: cli.File, pages: cli.FileOrDash)  // print the script with the pages put in
+  // print the scenes, speeches and directions
+  | read(script: cli.FileOrDash, ReadOptions)
+  // print the levels that were learned, and each line's role
+  | explain(script: cli.FileOrDash)
+  // print the pages that bring the script up to the draft
+  | revise(script: cli.File, draft: cli.FileOrDash, ReviseOptions)
+  // print the script with those pages put in
+  | insert(script: cli.File, pages: cli.FileOrDash)
 
 data ReadOptions {
   json: Bool,  // print them as JSON
+}
+
+data ReviseOptions {
+  lines: PageLength?,  // lines to a page, apart from its number (default: as on the fullest page)
 }
 
 Command is cli.Cli
@@ -47,6 +58,18 @@ fn Input.read_script(self) -> Script {
   play
 }
 
+fn revise_pages(original: Input, draft: Input, options: ReviseOptions) -> Text {
+  before = original.read_script()
+  original.check_numbers(before.book.pages)
+  after = draft.read_script()
+  packet = revise.replacement_pages(before, after, options.lines) catch _ {
+    fail draft.refusal("its pages would be misread in {original.name}, so none were printed")
+  }
+
+  if packet.is_empty() { io.print_error("promptbook: no page has changed") }
+  packet
+}
+
 fn insert_pages(original: Input, packet: Input) -> Text {
   book = pages.split(original.read_text())
   replacements = pages.split_replacements(packet.read_text(), book.style)
@@ -72,6 +95,8 @@ fn run(command: Command) -> Text {
       if options.json { "{json.pretty(json.encode(play))}\n" } else { play.text() }
     }
     :explain(file) => explain.report(named_or_piped(file).read_script())
+    :revise(original, draft, options) =>
+      revise_pages(named(original), named_or_piped(draft), options)
     :insert(original, packet) => insert_pages(named(original), named_or_piped(packet))
   }
 }

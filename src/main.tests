@@ -2,10 +2,12 @@
 import server/scenarios { CommandResult, run_command, write_file }
 
 const old_script: [u8] = embed "../samples/old.txt"
+const new_draft: [u8] = embed "../samples/new.txt"
 
 fn with_samples(scene: fn()) {
   scenarios.run(main, autostart: false, () => {
     write_file("old", old_script)
+    write_file("new", new_draft)
     scene()
   })
 }
@@ -137,5 +139,26 @@ test "insert refuses pages that have no single place" with scenarios {
     write_file("book", numbered("1:a 2:b 1:c"))
     expect run_command("insert book -", input: numbered("1:x"))
       == refusal("book: page 1 is repeated or out of order")
+  })
+}
+
+test "revise prints only the pages that bring the script up to the draft" with scenarios {
+  with_samples(() => {
+    revised = run_command("revise old new")
+    expect revised.exit_code == 0 and revised.stderr == ""
+    expect revised.stdout.split_text("\u{c}").map(page => page.lines()[0].trim()) == ["2A."]
+
+    write_file("both", run_command("insert old -", input: revised.stdout).stdout)
+    expect run_command("read both") == run_command("read new")
+    expect run_command("revise both new")
+      == CommandResult { stderr: "promptbook: no page has changed\n" }
+  })
+}
+
+test "--lines sets the page length" with scenarios {
+  with_samples(() => {
+    packet = run_command("revise old new --lines 40").stdout
+    expect packet.split_text("\u{c}").map(page => page.lines()[0].trim()) == ["2."]
+    expect run_command("revise old new --lines 4").exit_code == 2
   })
 }

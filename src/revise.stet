@@ -1,0 +1,46 @@
+// Makes the replacement pages that bring an old script up to a new draft.
+import ./collate
+import ./pages
+import ./plan { Planner }
+import ./rows
+import ./script { Script }
+import ./typeset { PageLength }
+
+// The pages wouldn't read as the draft does, once they were put in.
+pub data Unfaithful {}
+
+// Does what the cast will do: puts the printed pages into the old script, and reads that.
+fn collated(original: Script, packet: Str) -> Script? {
+  replacements = try pages.split_replacements(packet, original.book.style)
+  book = collate.insert(original.book.pages, replacements) catch _ { return none }
+  script.parse(pages.join(book))
+}
+
+fn is_faithful(original: Script, packet: Str, draft: Script) -> Bool {
+  revised = collated(original, packet) else return false
+  numbers = Set.of(revised.book.pages.map(page => page.number))
+  revised.text() == draft.text() and original.book.pages.all(page => numbers.has(page.number))
+}
+
+// The margin that an old page starts with. A blank page takes that of the next page with text.
+fn margin_of(original: Script, page: Size) -> Int {
+  first = original.rows.partition_point(row => row.placed.page < page)
+  original.rows[min(first, original.rows.size - 1)].placed.margin
+}
+
+// The pages are parted by form feeds. With no `length`, they're as long as the fullest old page.
+pub fn replacement_pages(original: Script, draft: Script, length: PageLength?) -> Text {
+  // Putting the pages in gives exactly the draft's text, and loses no page number.
+  claim if succeeds { is_faithful(original, result, draft) }
+
+  planner = Planner(original, draft)
+  page_length = length else planner.usual_length()
+  packet = planner.sheets(page_length)
+    .map(sheet => {
+      planner.after.page(sheet.number, sheet.span, margin_of(original, sheet.parent), page_length)
+    })
+    .join(rows.form_feed)
+
+  if not is_faithful(original, packet, draft) { fail Unfaithful {} }
+  packet
+}
