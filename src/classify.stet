@@ -7,7 +7,7 @@ pub type Kind = heading | direction | cue | dialogue
 pub type Role = text(Kind) | notice(Notice)
 
 // What a row may be, going by what's above it.
-type Hint = heading | name | speech | other | notice(Notice)
+type Hint = heading | name(Text) | speech | other | notice(Notice)
 
 // A row in the dialogue's column is only a heading if it stands apart from any speech above it.
 fn is_set_apart(placed: Placed, above: Placed, levels: Layout) -> Bool {
@@ -27,7 +27,7 @@ fn may_be_cue(placed: Placed, is_in_paragraph: Bool, levels: Layout) -> Bool {
       or not wording.starts_in_lower_case(text))
 }
 
-fn hint_at(rows: [Placed], at: Size, levels: Layout, has_dialogue_at_edge: Bool) -> Hint {
+fn hint_at(rows: [Placed], at: Size, levels: Layout, allows_edge_headings: Bool) -> Hint {
   require at < rows.size
 
   placed = rows[at]
@@ -36,7 +36,7 @@ fn hint_at(rows: [Placed], at: Size, levels: Layout, has_dialogue_at_edge: Bool)
 
   match placed.position {
     :dialogue => {
-      is_heading = has_dialogue_at_edge
+      is_heading = allows_edge_headings
         and wording.is_heading(text)
         and not (text.has('!') or text.has('?'))
         and (at == 0 or is_set_apart(placed, rows[at - 1], levels))
@@ -44,22 +44,26 @@ fn hint_at(rows: [Placed], at: Size, levels: Layout, has_dialogue_at_edge: Bool)
     }
     _ if wording.is_heading(text) => :heading
     :name => {
-      is_in_paragraph = at > 0 and placed.row.gap == 0 and rows[at - 1].position is :name
-      if may_be_cue(placed, is_in_paragraph, levels) { :name } else { :other }
+      is_in_paragraph =
+        at > 0 and placed.row.gap is none | some(0) and rows[at - 1].position is :name
+      if may_be_cue(placed, is_in_paragraph, levels) { :name(text) } else { :other }
     }
     :elsewhere => :other
   }
 }
 
-// Whether dialogue comes next, after any directions and notices.
-fn leads_to_speech(below: [Hint]) -> Bool {
-  below.first_where(hint => hint is :speech | :name | :heading) is some(:speech)
+// Whether dialogue comes next, after any directions, or a page break repeats the name before it.
+fn leads_to_speech(cue: Str, below: [Hint]) -> Bool {
+  next = below.find_where(hint => hint is :speech | :name(_) | :heading) else return false
+  :name(repeat) = below[next] else return below[next] is :speech
+  wording.name_in(repeat) == wording.name_in(cue)
+    and (wording.unmarked(repeat) != repeat or below[..next].has(:notice(:more)))
 }
 
 fn settle(hints: [Hint]) -> List<Role> {
   claim result.size == hints.size
   claim every at, hint in hints {
-    if result[at] is :text(:cue) { hint is :name }
+    if result[at] is :text(:cue) { hint is :name(_) }
   }
 
   claim every at in 1..hints.size {
@@ -75,9 +79,9 @@ fn settle(hints: [Hint]) -> List<Role> {
     role: Role = match hint {
       :notice(notice) => :notice(notice)
       :heading => :text(:heading)
-      :name if leads_to_speech(hints[at + 1..]) => :text(:cue)
+      :name(cue) if leads_to_speech(cue, hints[at + 1..]) => :text(:cue)
       :speech if has_speaker => :text(:dialogue)
-      :name | :speech | :other => :text(:direction)
+      :name(_) | :speech | :other => :text(:direction)
     }
 
     if role is :text(:cue) { has_speaker = true }
@@ -107,6 +111,6 @@ pub fn roles(rows: [Placed], levels: Layout) -> List<Role> {
     }
   }
 
-  has_dialogue_at_edge = levels.has_dialogue_at_edge()
-  settle(List.filled_by(rows.size, at => hint_at(rows, at, levels, has_dialogue_at_edge)))
+  allows_edge_headings = levels.allows_edge_headings()
+  settle(List.filled_by(rows.size, at => hint_at(rows, at, levels, allows_edge_headings)))
 }

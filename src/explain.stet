@@ -17,10 +17,8 @@ fn name_of(role: Role) -> Str {
 pub fn report(play: Script) -> Text {
   names = play.levels.names
   var text = "names: {if names.is_centered { "centered " } else { "" }}{describe(names.offset)}\n"
-  for level in layout.ranked(play.levels.directions) {
-    text.add(
-      "{if level.is_bracketed { "bracketed " } else { "" }}directions: {describe(level.offset)}\n"
-    )
+  for level in layout.ranked(play.levels.unspoken) {
+    text.add("{level.sort.plural}: {describe(level.offset)}\n")
   }
 
   for stretch in play.rows.chunks_by(row => (row.placed.page, row.placed.margin)) {

@@ -1,6 +1,6 @@
 // A draft's lines set as one long column, in the levels of the script that they'll be put into.
 import ./classify { Kind }
-import ./layout
+import ./layout { Unspoken }
 import ./pages { TextRow }
 import ./rejoin { Content, Line }
 import ./script { Script }
@@ -51,9 +51,7 @@ fn gaps(lines: [Line]) -> List<Int> {
   })
 }
 
-// Each of these usually has a level to itself.
-type Unspoken = heading | bracketed_direction | plain_direction
-
+// A bracketed direction may run over several lines.
 fn unspoken_sorts(lines: [Line]) -> List<Unspoken?> {
   var sorts = List<Unspoken?>(), is_in_brackets = false
   for line in lines {

@@ -9,15 +9,27 @@ pub type Position = name | dialogue | elsewhere
 // Where names stand: by their left ends, or by their middles.
 pub data NameLevel { offset: Int, is_centered: Bool } where offset != 0
 
-// Directions in brackets often have a level that plain ones don't use.
-pub data DirectionLevel { offset: Int, is_bracketed: Bool }
+// What's neither a name nor spoken. Each of these often has a level to itself.
+pub table Unspoken    | plural: Str {
+  heading             | "headings"
+  bracketed_direction | "bracketed directions"
+  plain_direction     | "directions"
+}
+
+fn Unspoken.new(text: Str) -> Unspoken {
+  if wording.is_heading(text) { return :heading }
+  if wording.opens_bracket(text) { :bracketed_direction } else { :plain_direction }
+}
+
+pub data UnspokenLevel { offset: Int, sort: Unspoken }
 
 pub data Layout {
   names: NameLevel,
   gap_below_name: Int = 0,
-  names_end_in_stops: Bool = false,              // as in "Ham."
-  cast: Map<Text, Int> = Map(),                  // how many cues each name has
-  directions: Map<DirectionLevel, Int> = Map(),  // how many rows stand at each level
+  names_end_in_stops: Bool = false,  // as in "Ham."
+  has_edge_heading: Bool = false,  // one stands below a blank row, in the dialogue's column
+  cast: Map<Text, Int> = Map(),  // how many cues each name has
+  unspoken: Map<UnspokenLevel, Int> = Map(),  // how many rows stand at each level
 }
 
 // How far a row is from where a name would stand. A name may be centered with or without its marks.
@@ -36,6 +48,12 @@ pub fn Layout.slack(self) -> Int {
   if @names.offset.abs() >= 3 { 1 } else { 0 }
 }
 
+// How far a page has to drift before its dialogue could pass for names or for plain directions.
+pub fn Layout.step(self) -> Int {
+  plain = ranked(@unspoken).first_where(level => level.sort is :plain_direction)?.offset
+  min(@names.offset.abs(), (plain else @names.offset).abs())
+}
+
 pub fn Layout.cue_count(self, cue: Str) -> Int { @cast.get(wording.name_in(cue)) else 0 }
 
 pub fn Layout.position(self, row: TextRow, margin: Int) -> Position {
@@ -52,20 +70,26 @@ pub fn Layout.position(self, row: TextRow, margin: Int) -> Position {
   if from_names <= @slack() or is_stray { :name } else { :elsewhere }
 }
 
-pub fn Layout.has_direction_level(self, row: TextRow, margin: Int) -> Bool {
-  is_bracketed = wording.opens_bracket(row.text)
+pub fn Layout.has_unspoken_level(self, row: TextRow, margin: Int) -> Bool {
+  sort = Unspoken(row.text)
   for miss in -@slack()..=@slack() {
-    if @directions.has(DirectionLevel { offset: row.indent - margin + miss, is_bracketed }) {
-      return true
-    }
+    if @unspoken.has(UnspokenLevel { offset: row.indent - margin + miss, sort }) { return true }
   }
 
   false
 }
 
+// Whether the script has shown where any row of this sort stands.
+pub fn Layout.has_any_level_for(self, row: TextRow) -> Bool {
+  sort = Unspoken(row.text)
+  @unspoken.any((level, _) => level.sort == sort)
+}
+
 // In the usual stage format, speeches start at the page's left edge, and so may headings.
-pub fn Layout.has_dialogue_at_edge(self) -> Bool {
-  @names.offset > 0 and @directions.all((level, _) => level.offset > 0)
+pub fn Layout.allows_edge_headings(self) -> Bool {
+  is_dialogue_at_edge = @names.offset > 0 and @unspoken.all((level, _) => level.offset > 0)
+  is_dialogue_at_edge
+    and (@has_edge_heading or not @unspoken.any((level, _) => level.sort is :heading))
 }
 
 // A row that may be a name, with the column of the row that would start its speech.
@@ -81,7 +105,9 @@ fn pair_at(body: [TextRow], at: Size) -> Pair? {
   speech = try below.first_where(
     row => not wording.opens_bracket(row.text) and not row.text.ends_with(")")
   )
-  if speech.indent == name.indent or wording.is_heading(speech.text) { return none }
+  if speech.indent == name.indent or (speech.gap != 0 and wording.is_heading(speech.text)) {
+    return none
+  }
 
   gap = below[0].gap else 0
   Pair { name, margin: speech.indent, gap, weight: if gap == 0 { 2 * likeness } else { likeness } }
@@ -114,13 +140,13 @@ pub fn ranked<K: Key + Copy>(tally: Map<K, Int>) -> List<K> {
   tally.entry_list().sorted_by(entry => -entry.value).map(entry => entry.key)
 }
 
-// How well the pairs bear a level out. Centering has to do clearly better, as it's the rarer style.
+// How well the pairs bear a level out. Centering loses a tie, as it's the rarer style.
 fn support(names: NameLevel, pairs: [Pair]) -> Int {
   layout = Layout { names }
   near = pairs.sum(pair => if layout.fits(pair) { pair.weight } else { 0 })
   exact =
     pairs.sum(pair => if names.distance(pair.name, pair.margin) == 0 { pair.weight } else { 0 })
-  (3 * near + exact) * (if names.is_centered { 9 } else { 10 })
+  2 * (3 * near + exact) - (if names.is_centered { 1 } else { 0 })
 }
 
 // The step from a name to its speech is the same on every page, so each likely pair votes for one.
@@ -148,15 +174,19 @@ fn Layout.learn_page(edit self, body: [TextRow]) {
   }
 
   for row in body {
-    is_direction = match @position(row, margin) {
+    if row.indent == margin and (row.gap else 0) > 0 and wording.is_heading(row.text) {
+      @has_edge_heading = true
+    }
+
+    is_unspoken = match @position(row, margin) {
       :dialogue => false
       :name => not wording.could_be_name(row.text)
       :elsewhere => true
     }
 
-    if is_direction and wording.notice(row.text) is none {
-      is_bracketed = wording.opens_bracket(row.text)
-      @directions.increment(DirectionLevel { offset: row.indent - margin, is_bracketed })
+    if is_unspoken and wording.notice(row.text) is none {
+      sort = Unspoken(row.text)
+      @unspoken.increment(UnspokenLevel { offset: row.indent - margin, sort })
     }
   }
 }

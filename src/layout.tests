@@ -15,7 +15,7 @@ test "the levels hold across pages that drift" {
     else panic("no layout")
   expect layout.names == NameLevel { offset: 10, is_centered: false }
   expect layout.cast.keys() == ["ANN", "BOB"]
-  expect layout.directions.keys().map(level => level.offset) == [-10, 5]
+  expect layout.unspoken.keys().map(level => level.offset) == [-10, 5]
 }
 
 test "names may be left of their speeches, in any case, with no blank lines" {

@@ -11,17 +11,19 @@ pub data Placed {
   starts_guess: Bool = false,  // another margin would fit the rows from here nearly as well
 }
 
-// A margin's score is in points, where drifting by the step from dialogue to names costs 100. One
-// name is worth less than that, so its capitals alone can't pull the margin over.
+// A margin's score is in points, where drifting by a step, from one level to the next, costs 100.
+// One name is worth less than that, so its capitals alone can't pull the margin over.
 const step_cost = 100
 const new_name_worth = 30
 const known_name_worth = 80
 const continued_name_worth = 300
 const unknown_level_cost = 120
+const first_level_cost = 70
 const misplaced_row_cost = 200
 const broken_sentence_cost = 80
 const interruption_cost = 50
-const sudden_shout_cost = 40
+const spoken_heading_cost = 50
+const sudden_speech_cost = 40
 const close_call = 30
 
 // How the previous page ended.
@@ -36,7 +38,8 @@ fn ending_of(above: [Placed], levels: Layout) -> Ending {
     }
 
     if placed.position is :name and levels.cue_count(text) > 0 { return :in_speech }
-    if wording.ends_sentence(text) { return :at_rest }
+    is_shout = wording.is_in_capitals(text) and text.words().count() <= 2
+    if wording.ends_sentence(text) or is_shout { return :at_rest }
     return if placed.position is :dialogue { :mid_sentence } else { :mid_direction }
   }
 
@@ -48,14 +51,17 @@ data Stretch {
   rows: List<TextRow>,  // without notices
   cues: List<Pair>,
   levels: read Layout,
+  step: Int,
   previous_margin: Int,
+  widest_drift: Int,
+  marks_breaks: Bool,  // an earlier speech was broken with a (MORE)
   ending: Ending,
 }
 
 // Beyond two steps, one drift is hardly less likely than another.
 fn Stretch.drift_cost(self, margin: Int) -> Int {
   drift = (margin - @previous_margin).abs()
-  min(drift * step_cost / max(@levels.names.offset.abs(), 4), 2 * step_cost + drift)
+  min(drift * step_cost / @step, 2 * step_cost + drift)
 }
 
 fn Stretch.cue_worth(self, cue: Pair, margin: Int) -> Int {
@@ -76,30 +82,49 @@ fn Stretch.cue_worth(self, cue: Pair, margin: Int) -> Int {
   }
 }
 
-fn Stretch.misfit_cost(self, margin: Int) -> Int {
-  var unknown_levels = Set<Int>()
-  for row in @rows {
-    fits = match @levels.position(row, margin) {
-      :dialogue => not wording.is_bracketed(row.text) or not @cues.is_empty()
-      :name => wording.could_be_name(row.text) or @levels.has_direction_level(row, margin)
-      :elsewhere => @levels.has_direction_level(row, margin)
+fn Stretch.row_cost(self, row: TextRow, margin: Int) -> Int {
+  match @levels.position(row, margin) {
+    :dialogue if wording.is_heading(row.text) => spoken_heading_cost
+    :dialogue => if @cues.is_empty() and wording.is_bracketed(row.text) {
+      unknown_level_cost
+    } else {
+      0
     }
+    :name if wording.could_be_name(row.text) => 0
+    _ if @levels.has_unspoken_level(row, margin) => 0
+    :name | :elsewhere => if @levels.has_any_level_for(row) {
+      unknown_level_cost
+    } else {
+      first_level_cost
+    }
+  }
+}
 
-    if not fits { unknown_levels.add(row.indent) }
+// A column is charged once, for its worst row, since a long direction is no odder than a short one.
+fn Stretch.misfit_cost(self, margin: Int) -> Int {
+  var costs = Map<Int, Int>()
+  for row in @rows {
+    edit cost = costs.get_or_insert(row.indent, 0)
+    cost = max(cost, @row_cost(row, margin))
   }
 
-  unknown_level_cost * unknown_levels.size
+  costs.values().sum()
 }
 
 // The cost of a first row that doesn't follow from how the previous page ended.
 fn Stretch.opening_cost(self, margin: Int) -> Int {
   first = @rows.first() else return 0
+  starts_mid_sentence =
+    wording.starts_in_lower_case(first.text) and @levels.cue_count(first.text) == 0
   match (@ending, @levels.position(first, margin)) {
     (_, :elsewhere) if wording.opens_bracket(first.text) => 0
     (:in_speech, :elsewhere) => misplaced_row_cost
+    (:mid_sentence, :elsewhere | :name) | (:mid_direction, :dialogue) if starts_mid_sentence =>
+      misplaced_row_cost
     (:mid_sentence, :elsewhere) | (:mid_direction, :dialogue) => broken_sentence_cost
     (:mid_sentence, :name) => interruption_cost
-    (:at_rest, :dialogue) if @levels.cue_count(first.text) > 0 => sudden_shout_cost
+    (:at_rest, :dialogue) if @marks_breaks or @levels.cue_count(first.text) > 0 =>
+      sudden_speech_cost
     else => 0
   }
 }
@@ -113,7 +138,7 @@ fn Stretch.score(self, margin: Int) -> Int {
 
 // The previous margin, and each one that would put some row on one of the commonest levels.
 fn Stretch.candidates(self) -> List<Int> {
-  directions = layout.ranked(@levels.directions)
+  directions = layout.ranked(@levels.unspoken)
   var margins = Set.of([@previous_margin])
   for row in @rows {
     margins.extend([row.indent, row.indent - @levels.slack(), row.indent + @levels.slack()])
@@ -138,9 +163,12 @@ fn Stretch.choose(self) -> Choice {
   scores = Map.of(@candidates(), margin => (margin, @score(margin)))
   best = layout.ranked(scores)[0]
   columns = @dialogue_columns(best)
-  is_guess = scores.any(
-    (rival, score) => scores[best] - score <= close_call and @dialogue_columns(rival) != columns
-  )
+  is_guess = scores.any((rival, score) => {
+    // A drift that the script has shown before is no reason to rule a rival out.
+    is_usual_drift = (rival - @previous_margin).abs() <= @widest_drift
+    allowance = if is_usual_drift { max(@drift_cost(rival) - @drift_cost(best), 0) } else { 0 }
+    scores[best] - score < close_call + allowance and @dialogue_columns(rival) != columns
+  })
 
   // Slack lets a margin that's a column off score as well as the true one.
   Choice { margin: if columns.keys() is [only] { only } else { best }, is_guess }
@@ -163,7 +191,10 @@ fn first_margin(bodies: [List<TextRow>], levels: Layout) -> Int {
 }
 
 pub fn place(bodies: [List<TextRow>], levels: Layout) -> List<Placed> {
+  // Pages drift by a few columns, however close together or far apart their levels are.
+  step = levels.step().clamp(4, 10)
   var placed = List<Placed>(), margin = first_margin(bodies, levels)
+  var widest_drift = 0, marks_breaks = false
   for page, body in bodies {
     var rest = body[..]
     while not rest.is_empty() {
@@ -173,10 +204,15 @@ pub fn place(bodies: [List<TextRow>], levels: Layout) -> List<Placed> {
         rows: rows.filter(row => wording.notice(row.text) is none),
         cues: levels.likely_cues(rows),
         levels,
+        step,
         previous_margin: margin,
+        widest_drift,
+        marks_breaks,
         ending: ending_of(placed, levels),
       }.choose()
 
+      widest_drift = max(widest_drift, (choice.margin - margin).abs())
+      marks_breaks = marks_breaks or wording.notice(rows[rows.size - 1].text) == :more
       margin = choice.margin
       for at, row in rows {
         position = levels.position(row, margin)

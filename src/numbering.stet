@@ -30,7 +30,8 @@ pub fn Style.row(self, number: PageNumber) -> Text {
 // A row that reads like a page number.
 pub data Mark { number: PageNumber, ornament: Ornament, column: Int }
 
-// No speech starts this far to the right.
+// Speeches seldom start as far right as the first of these, and never as far as the second.
+const middle_column = 25
 const far_column = 40
 
 // Two plain numbers with fewer rows than this between them are more likely a count than pages.
@@ -60,7 +61,7 @@ pub data Found { sheet: Size, row: Size, mark: Mark, is_clear_of_text: Bool }
 fn candidate(sheets: [List<Row>], sheet: Size, row: Size) -> Found? {
   all_rows = sheets[sheet]
   mark = try mark_in(all_rows[row])
-  (above, below) = (all_rows[..row].last_items(8), all_rows[row + 1..].first_items(8))
+  (above, below) = (all_rows[..row].last_items(25), all_rows[row + 1..].first_items(25))
   is_clear_of_text = mark.column >= far_column
     or not (uses_column(above, mark.column) or uses_column(below, mark.column))
 
@@ -94,8 +95,13 @@ fn Found.follows(self, earlier: Found) -> Bool {
     and @mark.number.number - earlier.mark.number.number <= 1
 }
 
-// The limit keeps out the year on a title page.
-fn Found.convinces_alone(self) -> Bool { @is_clear_of_text and @mark.number.number < 1000 }
+// This keeps out the year on a title page, and a spoken number that's the only speech on its page.
+fn Found.convinces_alone(self) -> Bool {
+  could_be_spoken = @mark.ornament.before.is_empty() and @mark.column < middle_column
+  @is_clear_of_text
+    and not could_be_spoken
+    and (@mark.number.number < 1000 or @mark.column >= far_column)
+}
 
 fn evidence(series: [Found]) -> Int {
   var total = series.count(found => found.convinces_alone())
@@ -119,8 +125,27 @@ fn likeliest_series(candidates: [Found]) -> List<Found> {
   groups = candidates.group_by(found => found.mark.ornament).values()
   series = groups.max_by(group => evidence(group)) else return []
   if evidence(series) == 0 { return [] }
+  without_strays(series)
+}
+
+// A number that's far from the others' column only counts if it fills a gap in their sequence.
+fn without_strays(series: [Found]) -> List<Found> {
   column = usual_column(series)
-  series.filter(found => found.mark.column >= far_column or (found.mark.column - column).abs() <= 8)
+  taken = Set.of(series.filter(found => found.is_near(column)).map(found => found.mark.number))
+  var kept = List<Found>()
+  for at, found in series {
+    fills_gap = not taken.has(found.mark.number)
+      and (found.is_clear_of_text or not found.mark.ornament.before.is_empty())
+      and ((at > 0 and found.follows(series[at - 1]))
+        or (series.get(at + 1) is some(next) and next.follows(found)))
+    if found.is_near(column) or fills_gap { kept.push(found) }
+  }
+
+  kept
+}
+
+fn Found.is_near(self, column: Int) -> Bool {
+  @mark.column >= far_column or (@mark.column - column).abs() <= 8
 }
 
 pub data Numbering { style: Style = Style {}, found: List<Found> = [] }

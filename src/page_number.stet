@@ -61,7 +61,8 @@ fn letters_between(low: Letters, high: Letters?) -> Letters {
     if not (high is some(limit) and limit <= next) { return next }
   }
 
-  var longer: List<Letter> = low + [1]
+  var longer: List<Letter> = copy low
+  longer.push(1)
   while high is some(limit) and limit <= longer { longer.insert(low.size, 0) }
   longer
 }
@@ -103,7 +104,15 @@ fn implied(previous: PageNumber?, next_shown: PageNumber?, distance: Int) -> Pag
   // Page 12A is one page after 12, as page 13 is.
   number = next.number - distance + (if next.letters.is_empty() { 0 } else { 1 })
   counted_back = PageNumber { section: next.section, number: max(number, 0) }
-  if previous is none or last.is_before(counted_back) { counted_back } else { last.overflow(next) }
+  if previous is none or last.is_before(counted_back) { return counted_back }
+
+  // Page 0A is still 0A after 0aA has been put in before it.
+  next_letter = PageNumber { ..last, letters: [min((last.letters.first() else 0) + 1, 26)] }
+  if last.is_before(next_letter) and next_letter.is_before(next) {
+    next_letter
+  } else {
+    last.overflow(next)
+  }
 }
 
 // The first number that repeats an earlier one of its section, or runs backwards.

@@ -39,6 +39,7 @@ test "pages that show no number are counted" {
   expect filled_in("_ _ _") == "1 2 3"
   expect filled_in("_ _ _ 2 _") == "0 0A 1 2 3"
   expect filled_in("5 _ 6 _ 8") == "5 5A 6 7 8"
+  expect filled_in("0 0aA _ 0AA _ _ 2") == "0 0aA 0A 0AA 0B 1 2"
   expect filled_in("_ _ 2A _") == "1 2 2A 3"
 }
 

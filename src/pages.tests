@@ -50,3 +50,8 @@ test "tabs, wide spaces, CR LF and a byte order mark" {
   ]
   expect book.pages[1].body() == [TextRow { line_number: 4, indent: 0, text: "BOB", gap: none }]
 }
+
+test "a number drifts with its page" {
+  expect summary("{ann}\n{middle}4\n\u{c}{bob}\n{middle}            5\n")
+    == "4: ANN/Hello. | 5: BOB/Yes."
+}

@@ -84,8 +84,15 @@ fn Planner.find_copies(self) -> List<Span?> {
 
 // Moves a break up if it would strand a name or a heading, unless it always did.
 fn Planner.unstranded(self, page: Size, estimate: Size) -> Size {
+  old_break = @old_breaks[page]
+  if @before.strands(old_break)
+      and @after.strands(estimate)
+      and @before.lines[old_break - 1].content == @after.lines[estimate - 1].content {
+    return estimate
+  }
+
   var at = estimate
-  while @after.strands(at) and not @before.strands(@old_breaks[page]) { at -= 1 }
+  while @after.strands(at) { at -= 1 }
   at
 }
 

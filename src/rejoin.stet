@@ -83,7 +83,12 @@ pub fn rejoin(rows: [Classified]) -> List<Line> {
     if kind is :cue {
       name = wording.name_in(text)
       if name == speaker and opening_cue is some(opening) and carries_on(rows, at, opening) {
-        if not follows_more(rows[..at]) and not follows_dialogue(rows[..at]) { restated = at }
+        has_spoken =
+          lines.last_where(line => line.content.kind is not :direction)?.content.kind == :dialogue
+        if has_spoken and not follows_more(rows[..at]) and not follows_dialogue(rows[..at]) {
+          restated = at
+        }
+
         continue
       }
 

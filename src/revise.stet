@@ -28,19 +28,44 @@ fn margin_of(original: Script, page: Size) -> Int {
   original.rows[min(first, original.rows.size - 1)].placed.margin
 }
 
+// A page with hardly any names is read by the margin of the page before. So it's safest with that
+// margin, unless the page after it is one of the same sort that depends on its old margin.
+type SparsePage = follows_previous | keeps_margin
+
+fn print_sheets(
+  planner: Planner,
+  original: Script,
+  length: PageLength,
+  sparse: SparsePage,
+) -> Text {
+  sheets = planner.sheets(length)
+  var printed = List<Text>(), margin = 0
+  for at, sheet in sheets {
+    is_overflow = sheet.number != original.book.pages[sheet.parent].number
+    above = if is_overflow { sheet.parent } else { max(sheet.parent - 1, 0) }
+    if at == 0 or sheets[at - 1].parent != above { margin = margin_of(original, above) }
+
+    lines = planner.after.lines[sheet.span.start..sheet.span.end]
+    if sparse is :keeps_margin or lines.count(line => line.content.kind is :cue) >= 2 {
+      margin = margin_of(original, sheet.parent)
+    }
+
+    printed.push(planner.after.page(sheet.number, sheet.span, margin, length))
+  }
+
+  printed.join(rows.form_feed)
+}
+
 // The pages are parted by form feeds. With no `length`, they're as long as the fullest old page.
 pub fn replacement_pages(original: Script, draft: Script, length: PageLength?) -> Text {
   // Putting the pages in gives exactly the draft's text, and loses no page number.
   claim if succeeds { is_faithful(original, result, draft) }
 
   planner = Planner(original, draft)
-  page_length = length else planner.usual_length()
-  packet = planner.sheets(page_length)
-    .map(sheet => {
-      planner.after.page(sheet.number, sheet.span, margin_of(original, sheet.parent), page_length)
-    })
-    .join(rows.form_feed)
+  for sparse in SparsePage.all {
+    packet = print_sheets(planner, original, length else planner.usual_length(), sparse)
+    if is_faithful(original, packet, draft) { return packet }
+  }
 
-  if not is_faithful(original, packet, draft) { fail Unfaithful {} }
-  packet
+  fail Unfaithful {}
 }

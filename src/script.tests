@@ -1,3 +1,6 @@
+import random
+import ./typist { Habits }
+
 const name = " ".repeat(20)
 const speech = " ".repeat(10)
 
@@ -43,4 +46,38 @@ test "the same speaker may start a new speech" {
     == "<ANN> ANN: Look. <{cue}> ANN: There."
   expect summary("{name}ANN\n{speech}Look.\n\nEXT. PIER\n\n{name}ANN (CONT'D)\n{speech}There.")
     == "<ANN> ANN: Look. [EXT. PIER] <ANN (CONT'D)> ANN: There."
+}
+
+test "a name is kept when a page breaks before its first word" {
+  foot = each("", "{name}(MORE)\n")
+  expect summary("{name}ANN\n{speech}     (low)\n{foot}\u{c}{name}ANN (CONT'D)\n{speech}Look.")
+    == "<ANN> [(low)] ANN: Look."
+}
+
+test "a spoken heading or number that has a page to itself stays spoken" {
+  word = each("ACT TWO", "2.")
+  expect summary("{name}ACT ONE\n\n{name}ANN\nWhat's next?\n\u{c}{word}\n")
+    == "[ACT ONE] <ANN> ANN: What's next? ANN: {word}"
+}
+
+test "a script's only direction may have a page to itself" {
+  expect summary("{name}ANN\n{speech}Look.\n\u{c}She points.\n") == "<ANN> ANN: Look. [She points.]"
+}
+
+test "rows may be a column out of line, and a known name further" {
+  text = " {name}ANN\n{speech}One,\n {speech}two.\n\n{name}BOB\n{speech}No.\n\n    {name}ANN\n{speech}Yes."
+  expect summary(text) == "<ANN> ANN: One, ANN: two. <BOB> BOB: No. <ANN> ANN: Yes."
+}
+
+test "a made-up play is read as it was written" (
+  habits: Habits,
+  lettering: typist.Lettering,
+  seed: u32,
+) {
+  var rng = random.new(seed)
+  var play = typist.invent(edit rng)
+  lettering.apply(edit play)
+  script = parse(habits.type_out(play, edit rng)) else panic("no layout")
+  expect script.text().map(line => (copy line.kind.name, line.speaker, line.text))
+    == typist.reading(play)
 }

@@ -70,6 +70,8 @@ fn has_char(text: Str, is_wanted: fn(Char) -> Bool) -> Bool {
   false
 }
 
+pub fn is_in_capitals(text: Str) -> Bool { not has_char(text, unicode.is_lower) }
+
 pub fn starts_in_lower_case(text: Str) -> Bool { has_char(text.first_chars(1), unicode.is_lower) }
 
 pub fn ends_sentence(text: Str) -> Bool {
@@ -98,7 +100,7 @@ pub fn name_likeness(text: Str) -> Int {
   if name.words().count() > 4 or name.has('!') or name.has('?') { return 1 }
 
   var likeness = 1
-  if not has_char(name, unicode.is_lower) { likeness += 2 }
+  if is_in_capitals(name) { likeness += 2 }
   if not ends_sentence(name) and not name.ends_with(",") { likeness += 2 }
   likeness
 }

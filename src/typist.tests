@@ -1,0 +1,170 @@
+// Makes up plays, edits them and types them out, so that tests know the right reading. It uses
+// nothing of the program's.
+import random { Rng }
+
+// Each format's columns.
+pub table Format | heading: Int | action: Int | aside: Int | cue: Int | dialogue: Int | gap: Int {
+  screen         | 0            | 0           | 15         | 20       | 10            | 1
+  stage          | 26           | 12          | 18         | 26       | 0             | 1
+  centered       | 24           | 8           | 8          | 30       | 0             | 1
+  hanging        | 20           | 8           | 8          | 0        | 4             | 1
+  dense          | 0            | 14          | 14         | 0        | 6             | 0
+}
+
+pub type Numbers = unshown | head | foot | head_alone | foot_alone  // "alone": with no form feeds
+pub type Notices = absent | continued | more_and_continued
+pub type Drift = Int where 0 <= it <= 12
+pub type Length = Int where 16 <= it <= 30
+
+pub data Habits { format: Format, numbers: Numbers, notices: Notices, drift: Drift, length: Length }
+
+pub type Sort = heading | action | aside | name | dialogue
+pub data Entry { sort: Sort, text: Text }
+
+// A heading, a direction or a whole speech.
+pub data Block { entries: List<Entry> }
+
+const cast: List<Text> = ["ANN", "BOB", "MRS. O'DAY", "ZOË", "THE HARBOR MASTER"]
+const shouts: List<Text> = ["ANN", "BOB", "GET OUT!", "MORE", "ACT TWO", "CONTINUED", "2.", "NO"]
+const vocabulary = "the light oil sea is was never burns we you keep dark boat rock and all night"
+
+fn pick(edit rng: Rng, choices: [Text]) -> Text { choices[rng.below(choices.size)] }
+
+fn sentence(edit rng: Rng, sort: Sort, line_count: Int) -> List<Entry> {
+  words: List<Text> = vocabulary.words().map(word => copy word)
+  var entries = List<Entry>()
+  for at in 0..line_count {
+    var text: Text = if at == 0 { "So" } else { "so" }
+    for _ in 0..rng.between(2, 6) { text.add(" {pick(edit rng, words)}") }
+    entries.push(Entry { sort, text: if at == line_count - 1 { "{text}." } else { text } })
+  }
+
+  entries
+}
+
+fn speech(edit rng: Rng) -> Block {
+  var entries: List<Entry> = [Entry { sort: :name, text: pick(edit rng, cast) }]
+  for _ in 0..=rng.below(2) {
+    if rng.chance(0.2) { entries.push(Entry { sort: :aside, text: "(softly)" }) }
+    if rng.chance(0.2) {
+      entries.push(Entry { sort: :dialogue, text: pick(edit rng, shouts) })
+    } else {
+      line_count = 1 + rng.below(3)
+      entries.append(sentence(edit rng, :dialogue, line_count))
+    }
+  }
+
+  Block { entries }
+}
+
+fn block(edit rng: Rng) -> Block {
+  match rng.below(12) {
+    0 => Block { entries: [Entry { sort: :heading, text: "SCENE {1 + rng.below(99)}" }] }
+    1 | 2 => Block { entries: sentence(edit rng, :action, 2) }
+    else => speech(edit rng)
+  }
+}
+
+pub fn invent(edit rng: Rng) -> List<Block> {
+  var play: List<Block> = [Block { entries: [Entry { sort: :heading, text: "ACT ONE" }] }]
+  for _ in 0..20 + rng.below(20) { play.push(block(edit rng)) }
+  play
+}
+
+// Adds and cuts runs of blocks, and lengthens and reassigns speeches.
+pub fn rewrite(edit play: List<Block>, edit rng: Rng) {
+  for _ in 0..=rng.below(4) {
+    at = 1 + rng.below(play.size - 1)
+    is_speech = play[at].entries[0].sort is :name
+    match rng.below(4) {
+      0 if play.size > 25 => play.remove_range(at, min(at + 1 + rng.below(12), play.size))
+      1 if is_speech => play[at].entries.append(sentence(edit rng, :dialogue, 2))
+      2 if is_speech => play[at].entries[0].text = pick(edit rng, cast)
+      else => for _ in 0..=rng.below(10) { play.insert(at, block(edit rng)) }
+    }
+  }
+}
+
+pub type Lettering = usual | all_capitals | lower_case_names
+
+pub fn Lettering.apply(self, edit play: [Block]) {
+  for edit each in play {
+    for edit entry in each.entries {
+      if self is :all_capitals { entry.text = entry.text.upper_ascii() }
+      if self is :lower_case_names and entry.sort is :name {
+        entry.text = in_title_case(entry.text)
+      }
+    }
+  }
+}
+
+fn in_title_case(name: Str) -> Text {
+  name.words().map(word => word[..1] + word[1..].lower_ascii()).join(" ")
+}
+
+// Each line as (kind, speaker, text).
+pub fn reading(play: [Block]) -> List<(Text, Text, Text)> {
+  play.flat_map(each => each.entries.map(entry => match entry.sort {
+    :heading => (copy "heading", copy "", entry.text)
+    :action | :aside => (copy "direction", copy "", entry.text)
+    :name => (copy "cue", copy "", entry.text)
+    :dialogue => (copy "dialogue", each.entries[0].text, entry.text)
+  }))
+}
+
+fn Format.row(self, sort: Sort, text: Str) -> Text {
+  column = match sort {
+    :heading => @heading
+    :action => @action
+    :aside => @aside
+    :name => if self is :centered { @cue - text.char_count() / 2 } else { @cue }
+    :dialogue => @dialogue
+  }
+
+  " ".repeat(column) + text
+}
+
+fn Format.is_cue(self, row: Str) -> Bool {
+  cast.any(name => row.upper_ascii() == @row(:name, name))
+}
+
+fn Habits.break_into_pages(self, play: [Block]) -> List<List<Text>> {
+  var pages = List<List<Text>>(), page = List<Text>()
+  for each in play {
+    if not page.is_empty() { page.grow_by(@format.gap, "") }
+    for at, entry in each.entries {
+      is_in_speech = at > 0 and each.entries[at - 1].sort is :dialogue
+      if page.size >= @length and (at == 0 or is_in_speech) {
+        if is_in_speech and @notices is :more_and_continued {
+          page.push(@format.row(:name, "(MORE)"))
+        }
+
+        pages.push(replace(edit page, []))
+        if is_in_speech and @notices is not :absent {
+          page.push(@format.row(:name, "{each.entries[0].text} (CONT'D)"))
+        }
+      }
+
+      page.push(@format.row(entry.sort, entry.text))
+    }
+  }
+
+  pages.push(page)
+  pages
+}
+
+pub fn Habits.type_out(self, play: [Block], edit rng: Rng) -> Text {
+  var sheets = List<Text>(), margin = ""
+  for at, page in @break_into_pages(play) {
+    // With only a name or two, a page that drifts by a whole level has two valid readings.
+    if page.count(row => @format.is_cue(row)) >= 3 { margin = " ".repeat(rng.below(@drift + 1)) }
+    body = page.map(row => "{margin}{row}\n").join("")
+    sheets.push(match @numbers {
+      :head | :head_alone if at > 0 => "{margin}{" ".repeat(55)}{at + 1}.\n\n{body}"
+      :foot | :foot_alone => "{body}\n{margin}{" ".repeat(30)}- {at + 1} -\n"
+      :head | :head_alone | :unshown => body
+    })
+  }
+
+  sheets.join(if @numbers is :head_alone | :foot_alone { "\n" } else { "\u{c}" })
+}
