@@ -52,12 +52,13 @@ fn Alignment.rewrite_around(self, word: Size) -> Rewrite {
 
   // The last words before a change start no shared phrase, though they haven't changed.
   while start.was < word
-      and start.now < end.now
+      and start.now < @after.all.size
       and @before.all[start.was] == @after.all[start.now] {
     start = Match { was: start.was + 1, now: start.now + 1 }
   }
 
-  Rewrite { start, end }
+  // If those words overtake the next match, it was only a chance one.
+  Rewrite { start, end: Match { was: end.was, now: max(end.now, start.now) } }
 }
 
 // If a rewrite grew, the earlier page takes the growth. If it shrank, both pages share the loss.

@@ -34,3 +34,7 @@ test "a speech that grew at its start stays on its page" {
 test "a rewrite is shared among the pages that it replaces" {
   check("a b/c d/|e f/g h", "w/x/|y/z")
 }
+
+test "a line stays on its page though it ends like one that was cut" {
+  check("ANN/a b c/d e f/|BOB/x y f", "ANN/a b c/d e f/|")
+}

@@ -89,3 +89,11 @@ test "indentation alone is enough" {
     s     NO
     """)
 }
+
+test "a name may stand directly under a heading, in its column" {
+  check("""
+    h ACT ONE
+    c ANN
+    s       BOB
+    """)
+}

@@ -98,7 +98,10 @@ pub data Pair { name: read TextRow, margin: Int, gap: Int, weight: Int }
 fn pair_at(body: [TextRow], at: Size) -> Pair? {
   name = body[at]
   likeness = wording.name_likeness(name.text)
-  continues_paragraph = at > 0 and name.gap == 0 and body[at - 1].indent == name.indent
+  continues_paragraph = at > 0
+    and name.gap == 0
+    and body[at - 1].indent == name.indent
+    and not wording.is_heading(body[at - 1].text)
   if likeness == 0 or continues_paragraph { return none }
 
   below = body[at + 1..].first_items(4)

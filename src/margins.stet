@@ -27,9 +27,10 @@ const sudden_speech_cost = 40
 const close_call = 30
 
 // How the previous page ended.
-type Ending = in_speech | mid_sentence | mid_direction | at_rest
+type Ending = nothing | in_speech | mid_sentence | mid_direction | at_rest
 
 fn ending_of(above: [Placed], levels: Layout) -> Ending {
+  if above.is_empty() { return :nothing }
   for placed in reverse above.last_items(3) {
     text = placed.row.text
     if wording.notice(text) is some(notice) {
@@ -118,7 +119,7 @@ fn Stretch.opening_cost(self, margin: Int) -> Int {
     wording.starts_in_lower_case(first.text) and @levels.cue_count(first.text) == 0
   match (@ending, @levels.position(first, margin)) {
     (_, :elsewhere) if wording.opens_bracket(first.text) => 0
-    (:in_speech, :elsewhere) => misplaced_row_cost
+    (:in_speech, :elsewhere) | (:nothing, :dialogue) => misplaced_row_cost
     (:mid_sentence, :elsewhere | :name) | (:mid_direction, :dialogue) if starts_mid_sentence =>
       misplaced_row_cost
     (:mid_sentence, :elsewhere) | (:mid_direction, :dialogue) => broken_sentence_cost

@@ -136,11 +136,9 @@ fn Planner.lines_after_kept(self, page: Size, share: Span, length: PageLength) -
   says_more = @says_more.has(page) and goes_on(@before, @old_breaks[page + 1])
   if kept.end > share.end or (says_more and not goes_on(@after, kept.end)) { return none }
 
-  // New lines go on the page itself if they fit, or if they lengthen its last speech.
+  // It takes one sheet either way, so new lines go on the page itself if they fit.
   added = Span { start: kept.end, end: share.end }
-  needs_page = kept.is_empty()
-    or @after.height(share) <= length
-    or (@after.runs_on(kept.end) and not says_more)
+  needs_page = kept.is_empty() or @after.height(share) <= length
   if added.is_empty() or not needs_page { added } else { none }
 }
 

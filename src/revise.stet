@@ -42,8 +42,9 @@ fn print_sheets(
   var printed = List<Text>(), margin = 0
   for at, sheet in sheets {
     is_overflow = sheet.number != original.book.pages[sheet.parent].number
-    above = if is_overflow { sheet.parent } else { max(sheet.parent - 1, 0) }
-    if at == 0 or sheets[at - 1].parent != above { margin = margin_of(original, above) }
+    old_lines_above = planner.old_breaks[if is_overflow { sheet.parent + 1 } else { sheet.parent }]
+    above = original.lines[..old_lines_above].last()?.page else 0
+    if at == 0 or sheets[at - 1].parent < above { margin = margin_of(original, above) }
 
     lines = planner.after.lines[sheet.span.start..sheet.span.end]
     if sparse is :keeps_margin or lines.count(line => line.content.kind is :cue) >= 2 {

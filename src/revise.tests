@@ -1,3 +1,10 @@
+import random
+import ./explain
+import ./outline { Outline }
+import ./page_number { PageNumber }
+import ./rejoin { Content }
+import ./typist { Habits }
+
 fn parsed(text: Str) -> Script { script.parse(text) else panic("no layout") }
 
 test "the last check turns down a wrong word, a wrong speaker and a missing page" {
@@ -13,4 +20,92 @@ test "the last check turns down a wrong word, a wrong speaker and a missing page
     "9.\nBOB\n    Three.\n",
   )
   expect not is_faithful(original, wrong, draft)
+}
+
+fn lines_on(play: Script, number: PageNumber) -> List<Content> {
+  play.lines.filter(line => play.book.pages[line.page].number == number).map(line => line.content)
+}
+
+// The page of each line that's long enough not to have been made up twice.
+fn pages_of_long_lines(play: Script) -> Map<Text, PageNumber> {
+  long = play.lines.filter(line => line.content.text.words().count() >= 7)
+  Map.of(long, line => (line.content.text, play.book.pages[line.page].number))
+}
+
+fn check_pages(original: Script, packet: Str, revised: Script) {
+  printed = pages.split_replacements(packet, original.book.style) else panic("unnumbered")
+  expect page_number.first_out_of_order(revised.book.pages.map(page => page.number)) is none
+  for page in original.book.pages {
+    now = revised.book.pages.first_where(each => each.number == page.number) else panic("lost")
+    if printed.any(each => each.number == page.number) {
+      lost_more = pages.join([page]).contains("(MORE)") and not pages.join([now]).contains("(MORE)")
+      expect lines_on(revised, page.number) != lines_on(original, page.number) or lost_more
+    } else {
+      expect pages.join([now]) == pages.join([page])
+    }
+  }
+
+  // A line that survives is on its old page, or on one that's lettered after it.
+  moved_to = pages_of_long_lines(revised)
+  for text, was in pages_of_long_lines(original) {
+    if moved_to.get(text) is some(now) { expect now.shares_stem(was) and not now.is_before(was) }
+  }
+}
+
+fn revise_twice(first: Habits, later: Habits, seed: Int) {
+  var rng = random.new(seed)
+  var play = typist.invent(edit rng)
+  var original = parsed(first.type_out(play, edit rng))
+  for _ in 0..2 {
+    typist.rewrite(edit play, edit rng)
+    draft = parsed(later.type_out(play, edit rng))
+    packet = replacement_pages(original, draft, none)
+    revised = collated(original, packet) else panic("unreadable")
+    expect revised.text().map(line => (copy line.kind.name, line.speaker, line.text))
+      == typist.reading(play)
+    check_pages(original, packet, revised)
+    original = revised
+  }
+}
+
+test "two rounds of revisions give the draft's text, on the old pages" (
+  first: Habits,
+  later: Habits,
+  seed: u32,
+) {
+  revise_twice(first, later, seed)
+}
+
+test "a play that's only typed again needs no pages" (first: Habits, later: Habits, seed: u32) {
+  var rng = random.new(seed)
+  play = typist.invent(edit rng)
+  original = parsed(first.type_out(play, edit rng))
+  expect replacement_pages(original, parsed(later.type_out(play, edit rng)), none) == ""
+}
+
+table Scrap | text: Str {
+  blank     | ""
+  form_feed | "\u{c}"
+  cue       | "ANN"
+  continued | "ANN (CONT'D)"
+  words     | "é so."
+  aside     | "(low)"
+  more      | "(MORE)"
+  heading   | "ACT I"
+  number    | "2."
+  lettered  | "- 1A -"
+}
+
+fn jumble(scraps: [(u8, Scrap)]) -> Text {
+  scraps.map(((level, scrap)) => "{"     ".repeat(level % 10)}{scrap.text}\n").join("")
+}
+
+test "a jumble is read or refused, but never crashes" (
+  first: List<(u8, Scrap)>,
+  later: List<(u8, Scrap)>,
+) {
+  original = script.parse(jumble(first)) else return
+  _ = (Outline(original.text()).text(), explain.report(original), explain.doubts(original))
+  draft = script.parse(jumble(later)) else return
+  _ = replacement_pages(original, draft, none) catch _ { return }
 }
