@@ -162,3 +162,14 @@ test "--lines sets the page length" with scenarios {
     expect run_command("revise old new --lines 4").exit_code == 2
   })
 }
+
+test "revise prints nothing if its pages couldn't be trusted" with scenarios {
+  with_samples(() => {
+    // The stray (MORE), on a page that stays, would run the draft's two speeches together.
+    write_file("stray", "ANN\n    One.\n(MORE)\n\u{c}BOB\n    Two.\n")
+    expect run_command("revise stray -", input: "ANN\n    One.\nANN\n    Two.\n")
+      == refusal("-: its pages would be misread in stray, so none were printed")
+    write_file("twice", concat([old_script, "\u{c}", old_script]))
+    expect run_command("revise twice new") == refusal("twice: page 2 is repeated or out of order")
+  })
+}

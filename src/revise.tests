@@ -109,3 +109,9 @@ test "a jumble is read or refused, but never crashes" (
   draft = script.parse(jumble(later)) else return
   _ = replacement_pages(original, draft, none) catch _ { return }
 }
+
+test "a cue's new mark reaches each page of its speech" {
+  original = parsed("ANN\n    One,\n(MORE)\n\u{c}ANN (CONT'D)\n    two.\n")
+  packet = replacement_pages(original, parsed("ANN (OFF)\n    One,\n    two.\n"), none)
+  expect packet.contains("ANN (OFF)\n") and packet.contains("ANN (OFF) (CONT'D)\n")
+}

@@ -1,0 +1,37 @@
+#!/bin/sh
+# Revises a script of 2,000 drifting pages with the built program, $PROGRAM.
+set -eu
+
+# Types 26,000 speeches, $1 to a page. With $2 set to 1, page 700 gains a long speech, a word on
+# page 1,200 changes, and page 1,500 is cut.
+type_script() {
+  awk -v per_page="$1" -v revised="$2" '
+    function row(indent, text) { printf "%" (margin + indent + length(text)) "s\n", text }
+    BEGIN {
+      for (n = 0; n < 26000; n++) {
+        if (n % per_page == 0) {
+          page++
+          margin = page * 5 % 11
+          printf "%s%60d.\n\n", (n ? "\f" : ""), page
+        }
+        if (revised && int(n / 13) == 1499) continue
+        row(20, n % 2 ? "TOMAS" : "MARTA")
+        row(10, "This is " (revised && n == 15590 ? "line " : "speech ") n ", and then")
+        row(10, "A SHOUT")
+        if (revised && n == 9090) for (i = 0; i < 70; i++) row(10, "and new line " i ".")
+        print ""
+      }
+    }'
+}
+
+type_script 13 0 > old
+type_script 17 1 > new
+"$PROGRAM" revise old new > pages
+numbers=$(tr -d '\f' < pages | awk '/^ *[0-9]+[A-Z]*\.$/ { printf "%s ", $1 }')
+[ "$numbers" = '700. 700A. 700B. 1200. 1500. ' ] || { echo "printed pages $numbers"; exit 1; }
+
+"$PROGRAM" insert old pages > collated
+"$PROGRAM" read collated > actual
+"$PROGRAM" read new > expected
+cmp actual expected
+[ "$(grep -c '^    A SHOUT$' actual)" = 25987 ]
