@@ -11,6 +11,11 @@ pub data Placed {
   starts_guess: Bool = false,  // another margin would fit the rows from here nearly as well
 }
 
+// Whether a row is placed as dialogue just when its indentation says so.
+pub spec fn Placed.goes_by_indent(self, levels: Layout) -> Bool {
+  (@position is :dialogue) == ((@row.indent - @margin).abs() <= levels.slack())
+}
+
 // A margin's score is in points, where drifting by a step, from one level to the next, costs 100.
 // One name is worth less than that, so its capitals alone can't pull the margin over.
 const step_cost = 100
@@ -192,6 +197,8 @@ fn first_margin(bodies: [List<TextRow>], levels: Layout) -> Int {
 }
 
 pub fn place(bodies: [List<TextRow>], levels: Layout) -> List<Placed> {
+  claim every each in result { each.goes_by_indent(levels) }
+
   // Pages drift by a few columns, however close together or far apart their levels are.
   step = levels.step().clamp(4, 10)
   var placed = List<Placed>(), margin = first_margin(bodies, levels)

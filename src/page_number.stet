@@ -55,6 +55,8 @@ pub fn PageNumber.is_before(self, other: PageNumber) -> Bool {
 
 fn letters_between(low: Letters, high: Letters?) -> Letters {
   require if high is some(limit) { low < limit }
+  claim low < result
+  claim if high is some(limit) { result < limit }
 
   if low.last() is some(last) and last < 26 {
     next: Letters = low[..low.size - 1] + [last + 1]
@@ -69,6 +71,10 @@ fn letters_between(low: Letters, high: Letters?) -> Letters {
 
 // The number for an overflow page that goes after this page, and before `next`.
 pub fn PageNumber.overflow(self, next: PageNumber?) -> PageNumber {
+  // It only adds letters, and falls strictly between the two, so it takes nobody's number.
+  claim @shares_stem(result) and @is_before(result) and result != self
+  claim if next is some(page) and @is_before(page) { result.is_before(page) and result != page }
+
   limit: Letters? = if next is some(page) and @shares_stem(page) and @is_before(page) {
     page.letters
   } else {

@@ -26,7 +26,7 @@ spec fn last_named(rows: [Classified]) -> Str {
   }
 }
 
-spec fn spoken_in_rows(rows: [Classified]) -> [(Str, Str)] {
+pub spec fn spoken_in_rows(rows: [Classified]) -> [(Str, Str)] {
   row = rows.last() else return []
   above = rows[..rows.size - 1]
   if row.role is :text(:dialogue) {
