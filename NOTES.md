@@ -4,6 +4,12 @@
 - What is a draft's "text"? Here it's the lines in order, each with its kind and its speaker.
   Margins, blank lines, page numbers and continuation notices aren't text. Line breaks are, since
   they matter in verse, so a speech that's only wrapped differently counts as changed.
+- Is "(beat)" in the dialogue's own column a direction? Here position wins, and it stays in the
+  speech, so that a spoken line in brackets is never lost.
+- On a page with no other names, a bare name above a differently indented line may be a shout above
+  a direction, or a cue that has drifted. Here the size of the drift, the cast and how the page
+  before ended decide where the margin is, and a close call gets a warning.
+- Should two speeches side by side, or two names stacked over one speech, be read? They aren't.
 
 ## Rules that must always hold
 1. A shouted line in capitals never becomes a speaker when its position says it's dialogue.
@@ -11,3 +17,25 @@
 3. Inserting the replacement pages into the old script gives exactly the new draft's text.
 4. The cast's page numbers still hold: none is lost, moved or used twice.
 5. A page that hasn't changed isn't printed again.
+
+## Other rules
+- A text with no name and speech at different indentations is refused. Tab stops are 8 apart.
+- A line may miss its level by one column, if names and dialogue are at least 3 apart.
+- A heading is ACT or SCENE with a number, an INT. or EXT. line, PROLOGUE, EPILOGUE, INDUCTION or a
+  cast list's title, in English. Each starts a scene, and acts don't nest them.
+- Whatever isn't a heading, a name or spoken is a direction, including a title page. So is a name
+  with no speech, and text in the dialogue's column before a scene's first name.
+- A notice needs brackets, or the colon of "CONTINUED:". A bare MORE is a word like any other.
+- NAME (CONT'D) carries on that speaker's speech, even after a direction, but not after a heading.
+- A running title is only recognized on the page number's own line, and new pages don't repeat it.
+- Pages that show no number are counted from their neighbors. Those before page 1 are 0, 0A and so
+  on. A script with neither form feeds nor numbers is one page.
+- `revise` and `insert` refuse a script whose page numbers repeat or run backwards.
+- Overflow runs 12A to 12Z, then 12ZA. A later draft puts 12AA between 12A and 12B, and 12aA between
+  12 and 12A. Pages added after the last one are lettered too.
+- A page whose text is all cut is replaced by one that says (PAGE OMITTED).
+- Lines added between two pages go on the later one if it has changed and has room, or else on the
+  earlier one if that has room, or else on a lettered page.
+- A page counts as changed if a speech on it gets a new cue, or its (MORE) is no longer true. It
+  isn't printed again just to add a (MORE).
+- `insert` leaves the other pages as they were written, with a form feed between each two.

@@ -65,7 +65,8 @@ test "a script's only direction may have a page to itself" {
 }
 
 test "rows may be a column out of line, and a known name further" {
-  text = " {name}ANN\n{speech}One,\n {speech}two.\n\n{name}BOB\n{speech}No.\n\n    {name}ANN\n{speech}Yes."
+  text = " {name}ANN\n{speech}One,\n {speech}two.\n\n{name}BOB\n{speech}No.\n\n"
+    + "    {name}ANN\n{speech}Yes."
   expect summary(text) == "<ANN> ANN: One, ANN: two. <BOB> BOB: No. <ANN> ANN: Yes."
 }
 
