@@ -22,7 +22,10 @@ test "overflow pages are lettered" {
   expect page("I-9").overflow(page("II-9A")) == page("I-9A")
 }
 
-test "there's always room for another page" (places: List<u8>) {
+// Each draft may lengthen a number by a letter, so thousands of them would make this test slow.
+type Places = List<u8> where it.size <= 200
+
+test "there's always room for another page" (places: Places) {
   var numbers: List<PageNumber> = [page("1"), page("2")]
   for place in places {
     at = Int(place) % numbers.size
