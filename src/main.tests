@@ -173,3 +173,105 @@ test "revise prints nothing if its pages couldn't be trusted" with scenarios {
     expect run_command("revise twice new") == refusal("twice: page 2 is repeated or out of order")
   })
 }
+
+// The fullest page has six rows, and a speech runs over both page breaks with no notice.
+const gate_bodies: List<Text> = [
+  """
+                ANN
+        Who left the gate open?
+
+                BOB
+        I came home by the river,
+        and I saw the lamp lit,
+
+    """,
+  """
+        and I thought of the boat,
+        and the rope we never mended,
+        and the salt on the stairs,
+        and the letter you hid,
+        and the black bag,
+        and the bread going stale,
+
+    """,
+  """
+        and I forgot the gate.
+
+                ANN
+        You always do.
+
+    """,
+]
+
+const gate_draft = gate_bodies.join("")
+
+const gate_script = headed("1", gate_bodies[0])
+  + "\u{c}{headed("2", gate_bodies[1])}\u{c}{headed("3", gate_bodies[2])}"
+
+const bob_continues = "            BOB (CONT'D)\n"
+const more = "            (MORE)\n"
+
+fn number_row(number: Str) -> Text { "{" ".repeat(40)}{number}.\n" }
+fn headed(number: Str, body: Str) -> Text { "{number_row(number)}\n{body}" }
+
+fn expect_pages(original: Str, draft: Str, expected: Str, options: Str = "") {
+  scenarios.run(main, autostart: false, () => {
+    write_file("old", original)
+    write_file("new", draft)
+    expect run_command("revise old new{options}") == CommandResult { stdout: expected }
+  })
+}
+
+test "a full page is corrected without notices, unless both fit" with scenarios {
+  body = gate_bodies[1].replace("black", "brown")
+  (options, expected) = each(
+    (copy "", body),
+    (copy " --lines 7", body),
+    (copy " --lines 8", "{bob_continues}{body}{more}"),
+  )
+  expect_pages(gate_script, gate_draft.replace("black", "brown"), headed("2", expected), options)
+}
+
+test "a page gets a notice if there's room, and does without if that saves a page" with scenarios {
+  (reply, notice) = each(
+    (copy "You never do.", copy bob_continues),
+    (copy "You never do.\n    The goats are gone.\n    The hens are gone.", copy ""),
+  )
+  expect_pages(
+    gate_script,
+    gate_draft.replace("You always do.", reply),
+    headed("3", notice + gate_bodies[2].replace("You always do.", reply)),
+  )
+}
+
+test "a page that overflows anyway has all its notices, within the limit" with scenarios {
+  added = "    The goats are gone.\n    The hens are gone.\n    Go and find them.\n"
+  expect_pages(
+    gate_script,
+    gate_draft.replace("always", "never") + added,
+    headed("3", "{bob_continues}{gate_bodies[2].replace("always", "never")}{more}")
+      + "\u{c}{headed("3A", "            ANN (CONT'D)\n{added}")}",
+  )
+}
+
+test "a number at the foot stands below the limit and one blank row" with scenarios {
+  original = "{gate_bodies[0]}\n{number_row("1")}\u{c}{gate_bodies[1]}\n{number_row("2")}"
+    + "\u{c}{gate_bodies[2]}\n\n\n{number_row("3")}"
+  expect_pages(
+    original,
+    gate_draft.replace("always", "never"),
+    "{bob_continues}{gate_bodies[2].replace("always", "never")}\n\n{number_row("3")}",
+  )
+}
+
+test "a notice that's really there counts towards the limit" with scenarios {
+  first = "            ANN\n    Who left the gate open?\n\n"
+    + "            BOB\n    I did.\n    I was thinking.\n\n"
+  second = "            ANN\n    About what?\n\n            BOB\n    The boat.\n"
+  longer = "{second}    The rope.\n    The salt.\n    The letter.\n"
+  expect_pages(
+    "{headed("1", "{first}{" ".repeat(24)}(CONTINUED)\n")}\u{c}{headed("2", second)}",
+    first + longer,
+    headed("2", longer),
+  )
+}
