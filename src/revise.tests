@@ -76,6 +76,34 @@ test "two rounds of revisions give the draft's text, on the old pages" (
   revise_twice(first, later, seed)
 }
 
+type Lines = Int where 5 <= it <= 40
+
+fn fullest(play: Script) -> Int {
+  typist.page_lengths(pages.join(play.book.pages)).max() else panic("no pages")
+}
+
+test "no page outgrows the script or --lines, draft after draft" (
+  first: Habits,
+  later: Habits,
+  lines: Lines?,
+  seed: u32,
+) {
+  var rng = random.new(seed)
+  var play = typist.invent(edit rng)
+  var original = parsed(first.type_out(play, edit rng))
+  for _ in 0..3 {
+    typist.rewrite(edit play, edit rng)
+    limit = lines else max(fullest(original), 5)
+    packet = replacement_pages(original, parsed(later.type_out(play, edit rng)), lines)
+    expect typist.page_lengths(packet).all(length => length <= limit)
+    if first.numbers is :foot | :foot_alone and not packet.is_empty() {
+      expect packet.split_text("\u{c}").all(page => page.lines().size == limit + 2)
+    }
+
+    original = collated(original, packet) else panic("unreadable")
+  }
+}
+
 test "a play that's only typed again needs no pages" (first: Habits, later: Habits, seed: u32) {
   var rng = random.new(seed)
   play = typist.invent(edit rng)

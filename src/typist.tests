@@ -168,3 +168,12 @@ pub fn Habits.type_out(self, play: [Block], edit rng: Rng) -> Text {
 
   sheets.join(if @numbers is :head_alone | :foot_alone { "\n" } else { "\u{c}" })
 }
+
+fn is_number_row(row: Str) -> Bool { row.starts_with(" ".repeat(55)) or row.ends_with(" -") }
+
+// The length of each page between form feeds, from its first row of text to its last.
+pub fn page_lengths(text: Str) -> List<Int> {
+  text.split_text("\u{c}").map(page => {
+    page.lines().filter(row => not is_number_row(row)).join("\n").trim().lines().size
+  })
+}
