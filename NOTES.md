@@ -17,6 +17,9 @@
 3. Inserting the replacement pages into the old script gives exactly the new draft's text.
 4. The cast's page numbers still hold: none is lost, moved or used twice.
 5. A page that hasn't changed isn't printed again.
+6. No replacement page is longer than the old script's fullest (or 5 rows, if that's more), or than
+   `--lines` if it's given, however many drafts there have been.
+7. Changing one word within a line prints just that page, unless `--lines` is too short for it.
 
 ## Other rules
 - A text with no name and speech at different indentations is refused. Tab stops are 8 apart.
@@ -35,7 +38,9 @@
   12 and 12A. Pages added after the last one are lettered too.
 - A page whose text is all cut is replaced by one that says (PAGE OMITTED).
 - Lines added between two pages go on the later one if it has changed and has room, or else on the
-  earlier one if that has room, or else on a lettered page.
+  earlier one if that has room, or else on a lettered page. Leaving off added notices makes room.
+- Any notice at an old page's edge, even (CONTINUED), means that the NAME (CONT'D) or (MORE) there
+  isn't an added one, so it's never left off.
 - A page counts as changed if a speech on it gets a new cue, or its (MORE) is no longer true. It
   isn't printed again just to add a (MORE).
 - `insert` leaves the other pages as they were written, with a form feed between each two.

@@ -29,8 +29,17 @@ The sample draft adds an exchange that doesn't fit on page 2, so `tmp/pages.txt`
            The flame goes out.
 
 For the next draft, revise `tmp/revised.txt`. The draft's own pages and margins don't matter, as its
-lines are set in the old script's levels. Pages are as long as the old script's fullest, unless you
-give `--lines N`. The last file may be `-`, for standard input. No file is ever changed.
+lines are set in the old script's levels. The last file may be `-`, for standard input. No file is
+ever changed.
+
+No printed page is longer than the limit, which is the length of the old script's fullest page and
+at least 5, or else `--lines N`. A page's length is its rows as typed, from the first with text to
+the last, with its blank rows and notices but not its number. A number at the foot stands below as
+many rows as the limit, and one blank row.
+
+Where an old page began or ended in the middle of a speech with no notice, its replacement gets
+`NAME (CONT'D)` or `(MORE)` there. If its lines only fit on one page without those added notices,
+it has neither.
 
 Scripts are UTF-8. Pages end at form feeds or, if there are none, at page numbers such as `12.`,
 `- 12 -`, `Page 12` or `II-3-45`, at the head or the foot.

@@ -275,3 +275,20 @@ test "a notice that's really there counts towards the limit" with scenarios {
     headed("2", longer),
   )
 }
+
+test "a notice that the old page had is never left off" with scenarios {
+  (head, foot) = each((copy bob_continues, copy ""), (copy "", copy more))
+  original = gate_script.replace(gate_bodies[1], head + gate_bodies[1] + foot)
+  body = gate_bodies[1].replace("black", "brown")
+  expect_pages(original, gate_draft.replace("black", "brown"), headed("2", head + body + foot))
+
+  // One more line would only fit in that notice's place.
+  longer = gate_bodies[1].replace("stairs,\n", "stairs,\n    and the tar,\n")
+  cut = longer.find_bytes("    and the black bag") else panic("no bag")
+  expect_pages(
+    original,
+    gate_draft.replace(gate_bodies[1], longer),
+    headed("2", "{bob_continues}{longer[..cut]}{more}")
+      + "\u{c}{headed("2A", "{bob_continues}{longer[cut..]}{more}")}",
+  )
+}

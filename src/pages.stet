@@ -26,6 +26,9 @@ pub fn Page.body(self) -> List<TextRow> {
   body
 }
 
+// Its rows as typed, from the first with text to the last. The number isn't text, but a notice is.
+pub fn Page.length(self) -> Int { @body().sum(row => (row.gap else 0) + 1) }
+
 // A page whose number may have to be worked out from its neighbors'.
 data Leaf { rows: List<Row> = [], shown: PageNumber? = none, number_row: Size? = none }
 

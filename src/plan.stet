@@ -2,10 +2,10 @@
 import ./align
 import ./page_number { PageNumber }
 import ./script { Script }
-import ./typeset { PageLength, Span, Typesetter }
+import ./typeset { Bare, PageLength, Printed, Span, Typesetter }
 
 // A page to print, in place of old page `parent` or as overflow from it.
-pub data Sheet { number: PageNumber, parent: Size, span: Span }
+pub data Sheet { number: PageNumber, parent: Size, span: Span, rows: List<Printed> }
 
 pub data Planner {
   before: Typesetter,
@@ -42,8 +42,27 @@ fn Planner.old_span(self, page: Size) -> Span {
 // The length of the old script's fullest page.
 pub fn Planner.usual_length(self) -> PageLength {
   var length: PageLength = 5
-  for page in 0..@page_count() { length = max(length, @before.height(@old_span(page))) }
+  for page in @before.target.book.pages { length = max(length, page.length()) }
   length
+}
+
+// Where an old page began or ended in the middle of a speech, with no notice there.
+fn Planner.bare_ends(self, page: Size) -> Bare {
+  original = @before.target
+  span = @old_span(page)
+  if span.is_empty() { return Bare {} }
+
+  above = original.rows.get(original.lines[span.start].row - 1)
+  below = original.rows.get(original.lines[span.end - 1].row + 1)
+  Bare {
+    head: above?.placed.page != page and goes_on(@before, span.start),
+    foot: below?.placed.page != page and goes_on(@before, span.end),
+  }
+}
+
+// The page that replaces an old one with all of these lines, if they can be made to fit.
+fn Planner.fit(self, page: Size, share: Span, length: PageLength) -> List<Printed>? {
+  @after.fit(share, @bare_ends(page), length)
 }
 
 // The draft's lines from `start`, if they're just what this old page has.
@@ -115,7 +134,7 @@ fn Planner.new_breaks(self, length: PageLength) -> List<Size> {
     if copies[page] is none
         and copies[page - 1] is some(kept)
         and kept.end <= end
-        and @after.height(Span { start: kept.end, end }) <= length {
+        and @fit(page, Span { start: kept.end, end }, length) is not none {
       start = kept.end
     }
 
@@ -138,8 +157,8 @@ fn Planner.lines_after_kept(self, page: Size, share: Span, length: PageLength) -
 
   // It takes one sheet either way, so new lines go on the page itself if they fit.
   added = Span { start: kept.end, end: share.end }
-  needs_page = kept.is_empty() or @after.height(share) <= length
-  if added.is_empty() or not needs_page { added } else { none }
+  if added.is_empty() { return added }
+  if kept.is_empty() or @fit(page, share, length) is not none { none } else { added }
 }
 
 pub fn Planner.sheets(self, length: PageLength) -> List<Sheet> {
@@ -149,18 +168,16 @@ pub fn Planner.sheets(self, length: PageLength) -> List<Sheet> {
   for parent, page in old_pages {
     share = Span { start: breaks[parent], end: breaks[parent + 1] }
     added = @lines_after_kept(parent, share, length)
-    var spans = @after.paginate(added else share, length), number = page.number
-    if added is none {
-      sheets.push(Sheet {
-        number,
-        parent,
-        span: if spans.is_empty() { share } else { spans.remove(0) },
-      })
+    var number = page.number
+    if added is none and @fit(parent, share, length) is some(rows) {
+      sheets.push(Sheet { number, parent, span: share, rows })
+      continue
     }
 
-    for span in spans {
-      number = number.overflow(old_pages.get(parent + 1)?.number)
-      sheets.push(Sheet { number: copy number, parent, span })
+    for at, span in @after.paginate(added else share, length) {
+      is_overflow = at > 0 or added is not none
+      if is_overflow { number = number.overflow(old_pages.get(parent + 1)?.number) }
+      sheets.push(Sheet { number: copy number, parent, span, rows: @after.print(span) })
     }
   }
 

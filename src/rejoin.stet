@@ -11,6 +11,7 @@ pub data Content { kind: Kind, text: Text, speaker: Text }  // Only dialogue has
 pub data Line {
   content: Content,
   page: Size,
+  row: Size,    // among the rows that it was rejoined from
   offset: Int,  // from the page's margin
   gap: Size?,
   restates_cue: Bool,  // NAME (CONT'D) stood above it, to resume the speech after a direction
@@ -101,6 +102,7 @@ pub fn rejoin(rows: [Classified]) -> List<Line> {
     lines.push(Line {
       content: Content { kind, text, speaker: if kind is :dialogue { speaker } else { "" } },
       page: row.placed.page,
+      row: at,
       offset: row.placed.row.indent - row.placed.margin,
       gap: if top == after_last_line { rows[top].placed.row.gap } else { none },
       restates_cue: restated is not none,

@@ -51,7 +51,7 @@ fn print_sheets(
       margin = margin_of(original, sheet.parent)
     }
 
-    printed.push(planner.after.page(sheet.number, sheet.span, margin, length))
+    printed.push(planner.after.page(sheet.number, sheet.rows, margin, length))
   }
 
   printed.join(rows.form_feed)

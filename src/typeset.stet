@@ -4,7 +4,8 @@ import ./page_number { PageNumber }
 import ./script { Script }
 import ./wording
 
-// Rows to a page, apart from its number. Fewer couldn't hold a name, a line and the notices.
+// Rows to a page, with its notices but not its number. Fewer couldn't hold a name, a line and the
+// notices.
 pub type PageLength = Int where it >= 5
 
 // The galley's lines from `start`, up to but not including `end`.
@@ -27,34 +28,46 @@ pub fn Typesetter.strands(self, at: Size) -> Bool {
 }
 
 // A row of text, and the blank rows above it.
-data Printed { gap: Int, offset: Int, text: Text }
+pub data Printed { gap: Int, offset: Int, text: Text }
 
 fn Typesetter.in_name_column(self, gap: Int, text: Str) -> Printed {
   Printed { gap, offset: @target.levels.names.start_of(text), text }
 }
 
-fn Typesetter.print_line(self, at: Size, is_first: Bool) -> List<Printed> {
+// The ends of a page that go without a notice, even in the middle of a speech.
+pub data Bare { head: Bool = false, foot: Bool = false }
+
+fn Typesetter.print_line(self, at: Size, is_first: Bool, bare: Bare = Bare {}) -> List<Printed> {
   line = @lines[at]
   gap = if is_first { 0 } else { line.gap }
   own = Printed { gap, offset: line.offset, text: line.content.text }
-  if not line.restates_cue and not (is_first and line.runs_on) { return [own] }
+  needs_cue = line.restates_cue or (is_first and line.runs_on)
+  if not needs_cue or (is_first and bare.head) { return [own] }
 
   cue = @in_name_column(gap, "{line.cue} {wording.continued_mark}")
   [cue, Printed { ..own, gap: @target.levels.gap_below_name }]
 }
 
-fn Typesetter.print(self, span: Span) -> List<Printed> {
+pub fn Typesetter.print(self, span: Span, bare: Bare = Bare {}) -> List<Printed> {
   if span.is_empty() { return [@in_name_column(0, wording.omitted_notice)] }
 
   var rows = List<Printed>()
-  for at in span.start..span.end { rows.append(@print_line(at, at == span.start)) }
-  if @runs_on(span.end) { rows.push(@in_name_column(0, wording.more_notice)) }
+  for at in span.start..span.end { rows.append(@print_line(at, at == span.start, bare)) }
+  if @runs_on(span.end) and not bare.foot { rows.push(@in_name_column(0, wording.more_notice)) }
   rows
 }
 
 fn height_of(rows: [Printed]) -> Int { rows.sum(row => row.gap + 1) }
 
-pub fn Typesetter.height(self, span: Span) -> Int { height_of(@print(span)) }
+// These lines as one page, if they fit. The `optional` ends go bare if that's what it takes.
+pub fn Typesetter.fit(self, span: Span, optional: Bare, length: PageLength) -> List<Printed>? {
+  for bare in [Bare {}, optional] {
+    rows = @print(span, bare)
+    if height_of(rows) <= length { return rows }
+  }
+
+  none
+}
 
 // Where the first page of these lines ends. It strands a name only if nothing else would fit.
 fn Typesetter.first_break(self, span: Span, length: PageLength) -> Size {
@@ -84,9 +97,14 @@ pub fn Typesetter.paginate(self, span: Span, length: PageLength) -> List<Span> {
   spans
 }
 
-// Writes one page. A number at the foot goes below `foot_row` rows, in line with the other pages'.
-pub fn Typesetter.page(self, number: PageNumber, span: Span, margin: Int, foot_row: Int) -> Text {
-  rows = @print(span)
+// Writes one page. A number at the foot goes below `length` rows, in line with the other pages'.
+pub fn Typesetter.page(
+  self,
+  number: PageNumber,
+  rows: [Printed],
+  margin: Int,
+  length: Int,
+) -> Text {
   var left = margin, body = ""
   for row in rows { left = max(left, -row.offset) }
   for row in rows {
@@ -96,6 +114,6 @@ pub fn Typesetter.page(self, number: PageNumber, span: Span, margin: Int, foot_r
   style = @target.book.style
   match style.edge {
     :head => "{style.row(number)}\n\n{body}"
-    :foot => "{body}{"\n".repeat(max(foot_row - height_of(rows), 0))}\n{style.row(number)}\n"
+    :foot => "{body}{"\n".repeat(max(length - height_of(rows), 0))}\n{style.row(number)}\n"
   }
 }

@@ -6,7 +6,7 @@ fn set_pages(text: Str, length: PageLength) -> List<Text> {
   play = parsed(text)
   setter = Typesetter(play, play)
   spans = setter.paginate(Span { start: 0, end: play.lines.size }, length)
-  spans.map(span => setter.page(PageNumber { number: 7 }, span, 4, length))
+  spans.map(span => setter.page(PageNumber { number: 7 }, setter.print(span), 4, length))
 }
 
 test "a name stays with its speech, and a broken speech gets its notices" {
@@ -26,7 +26,8 @@ test "a page is numbered as the script's own are" {
 
 test "a page with no lines says so, and a margin widens if it has to" {
   play = parsed(scene)
-  page = Typesetter(play, play).page(PageNumber { number: 7 }, Span { start: 2, end: 2 }, 0, 5)
+  setter = Typesetter(play, play)
+  page = setter.page(PageNumber { number: 7 }, setter.print(Span { start: 2, end: 2 }), 0, 5)
   expect page == "{" ".repeat(60)}7.\n\n(PAGE OMITTED)\n"
 }
 
