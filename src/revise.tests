@@ -143,3 +143,9 @@ test "a cue's new mark reaches each page of its speech" {
   packet = replacement_pages(original, parsed("ANN (OFF)\n    One,\n    two.\n"), none)
   expect packet.contains("ANN (OFF)\n") and packet.contains("ANN (OFF) (CONT'D)\n")
 }
+
+test "wide spacing under names doesn't push a page past the limit" {
+  original = parsed("ANN\n\n\n\n    One.\n")
+  packet = replacement_pages(original, parsed("ANN\n    One,\n    two,\n    three.\n"), none)
+  expect typist.page_lengths(packet).max() == 5
+}
