@@ -162,6 +162,9 @@ fn Planner.lines_after_kept(self, page: Size, share: Span, length: PageLength) -
 }
 
 pub fn Planner.sheets(self, length: PageLength) -> List<Sheet> {
+  // No page is longer than the limit, with its blank rows and its notices.
+  claim every sheet in result { typeset.height_of(sheet.rows) <= length }
+
   old_pages = @before.target.book.pages
   breaks = @new_breaks(length)
   var sheets = List<Sheet>()

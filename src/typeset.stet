@@ -57,7 +57,7 @@ pub fn Typesetter.print(self, span: Span, bare: Bare = Bare {}) -> List<Printed>
   rows
 }
 
-fn height_of(rows: [Printed]) -> Int { rows.sum(row => row.gap + 1) }
+pub fn height_of(rows: [Printed]) -> Int { rows.sum(row => row.gap + 1) }
 
 // These lines as one page, if they fit. The `optional` ends go bare if that's what it takes.
 pub fn Typesetter.fit(self, span: Span, optional: Bare, length: PageLength) -> List<Printed>? {
