@@ -62,6 +62,8 @@ fn Planner.bare_ends(self, page: Size) -> Bare {
 
 // The page that replaces an old one with all of these lines, if they can be made to fit.
 fn Planner.fit(self, page: Size, share: Span, length: PageLength) -> List<Printed>? {
+  claim if result is some(rows) { typeset.height_of(rows) <= length }
+
   @after.fit(share, @bare_ends(page), length)
 }
 
@@ -177,10 +179,10 @@ pub fn Planner.sheets(self, length: PageLength) -> List<Sheet> {
       continue
     }
 
-    for at, span in @after.paginate(added else share, length) {
+    for at, (span, rows) in @after.paginate(added else share, length) {
       is_overflow = at > 0 or added is not none
       if is_overflow { number = number.overflow(old_pages.get(parent + 1)?.number) }
-      sheets.push(Sheet { number: copy number, parent, span, rows: @after.print(span) })
+      sheets.push(Sheet { number: copy number, parent, span, rows })
     }
   }
 

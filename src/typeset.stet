@@ -28,9 +28,9 @@ pub fn Typesetter.strands(self, at: Size) -> Bool {
 }
 
 // A row of text, and the blank rows above it.
-pub data Printed { gap: Int, offset: Int, text: Text }
+pub data Printed { gap: Size, offset: Int, text: Text }
 
-fn Typesetter.in_name_column(self, gap: Int, text: Str) -> Printed {
+fn Typesetter.in_name_column(self, gap: Size, text: Str) -> Printed {
   Printed { gap, offset: @target.levels.names.start_of(text), text }
 }
 
@@ -61,6 +61,8 @@ pub fn height_of(rows: [Printed]) -> Int { rows.sum(row => row.gap + 1) }
 
 // These lines as one page, if they fit. The `optional` ends go bare if that's what it takes.
 pub fn Typesetter.fit(self, span: Span, optional: Bare, length: PageLength) -> List<Printed>? {
+  claim if result is some(rows) { height_of(rows) <= length }
+
   for bare in [Bare {}, optional] {
     rows = @print(span, bare)
     if height_of(rows) <= length { return rows }
@@ -86,15 +88,22 @@ fn Typesetter.first_break(self, span: Span, length: PageLength) -> Size {
 }
 
 // Shares lines among as few pages as will hold them.
-pub fn Typesetter.paginate(self, span: Span, length: PageLength) -> List<Span> {
-  var spans = List<Span>(), start = span.start
+pub fn Typesetter.paginate(self, span: Span, length: PageLength) -> List<(Span, List<Printed>)> {
+  claim every page in result { height_of(page.1) <= length }
+
+  var pages = List<(Span, List<Printed>)>(), start = span.start
   while start < span.end {
     end = @first_break(Span { start, end: span.end }, length)
-    spans.push(Span { start, end })
+    var rows = @print(Span { start, end })
+
+    // Only a page with one line can be too long, when there are many blank rows under its name.
+    excess = height_of(rows) - length
+    if excess > 0 { rows[1].gap -= excess }
+    pages.push((Span { start, end }, rows))
     start = end
   }
 
-  spans
+  pages
 }
 
 // Writes one page. A number at the foot goes below `length` rows, in line with the other pages'.

@@ -5,8 +5,8 @@ fn parsed(text: Str) -> Script { script.parse(text) else panic("no layout") }
 fn set_pages(text: Str, length: PageLength) -> List<Text> {
   play = parsed(text)
   setter = Typesetter(play, play)
-  spans = setter.paginate(Span { start: 0, end: play.lines.size }, length)
-  spans.map(span => setter.page(PageNumber { number: 7 }, setter.print(span), 4, length))
+  pages = setter.paginate(Span { start: 0, end: play.lines.size }, length)
+  pages.map(((_, rows)) => setter.page(PageNumber { number: 7 }, rows, 4, length))
 }
 
 test "a name stays with its speech, and a broken speech gets its notices" {
@@ -33,5 +33,7 @@ test "a page with no lines says so, and a margin widens if it has to" {
 
 test "no page is too long" {
   length = each(5..12)
-  expect set_pages(scene.repeat(3), length).all(page => page.lines().size <= length + 2)
+  gap = "\n".repeat(each(0..12))
+  text = scene.replace("ANN\n", "ANN\n{gap}").replace("BOB\n", "BOB\n{gap}")
+  expect set_pages(text.repeat(3), length).all(page => page.lines().size <= length + 2)
 }
