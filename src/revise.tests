@@ -149,3 +149,35 @@ test "wide spacing under names doesn't push a page past the limit" {
   packet = replacement_pages(original, parsed("ANN\n    One,\n    two,\n    three.\n"), none)
   expect typist.page_lengths(packet).max() == 5
 }
+
+fn printed_numbers(original: Script, draft: Script) -> List<Text> {
+  packet = replacement_pages(original, draft, none)
+  printed = pages.split_replacements(packet, original.book.style) else panic("unnumbered")
+  printed.map(page => "{page.number}")
+}
+
+fn pages_for_word(text: Str, was: Str, now: Str) -> List<Text> {
+  printed_numbers(parsed(text), parsed(text.replace(was, now)))
+}
+
+test "a corrected word costs one page, however the draft is spaced" {
+  original = parsed("ANN\n    One.\nBOB\n        (low)\n    Two.\n\u{c}ANN\n    Three.\n")
+  middle = each("\nBOB\n        (low)\n", "BOB\n        (low)\n\u{c}BOB (CONT'D)\n")
+  draft = parsed("ANN\n    Won.\n{middle}    Two.\nANN\n    Three.\n")
+  expect printed_numbers(original, draft) == ["1"]
+}
+
+test "a corrected word costs one page, though that page was typed tighter than the rest" {
+  airy = "ANN\n\n    One.\n\u{c}BOB\n\n    Two.\n\u{c}".repeat(2)
+  tight = each("ANN\n    Three,\n", "(CONTINUED)\n    Three,\n")
+  expect pages_for_word("{airy}{tight}    four,\n    five,\n    six.\n", "five", "jive") == ["5"]
+}
+
+test "a corrected word costs one page, in a heading at the foot or in a chorus" {
+  stranded = "ANN\n    One.\n\n        SCENE 2\n\u{c}BOB\n    Two.\n"
+  expect pages_for_word(stranded, "SCENE 2", "SCENE 3") == ["1"]
+
+  chorus = "ANN\n    Row, row.\nBOB\n    Your boat.\n\u{c}"
+  draft = parsed(chorus.replace("boat", "goat") + chorus)
+  expect printed_numbers(parsed(chorus + chorus), draft) == ["1"]
+}
