@@ -52,6 +52,10 @@ fn check_pages(original: Script, packet: Str, revised: Script) {
   }
 }
 
+fn reading(play: Script) -> List<(Text, Text, Text)> {
+  play.text().map(line => (copy line.kind.name, line.speaker, line.text))
+}
+
 fn revise_twice(first: Habits, later: Habits, seed: Int) {
   var rng = random.new(seed)
   var play = typist.invent(edit rng)
@@ -61,8 +65,7 @@ fn revise_twice(first: Habits, later: Habits, seed: Int) {
     draft = parsed(later.type_out(play, edit rng))
     packet = replacement_pages(original, draft, none)
     revised = collated(original, packet) else panic("unreadable")
-    expect revised.text().map(line => (copy line.kind.name, line.speaker, line.text))
-      == typist.reading(play)
+    expect reading(revised) == typist.reading(play)
     check_pages(original, packet, revised)
     original = revised
   }
@@ -180,4 +183,30 @@ test "a corrected word costs one page, in a heading at the foot or in a chorus" 
   chorus = "ANN\n    Row, row.\nBOB\n    Your boat.\n\u{c}"
   draft = parsed(chorus.replace("boat", "goat") + chorus)
   expect printed_numbers(parsed(chorus + chorus), draft) == ["1"]
+}
+
+// With no habits, the play is typed by hand. That can leave a page with hardly any names, which has
+// two readings, and it's none if the other one was taken.
+fn typed(play: [typist.Block], habits: Habits?, edit rng: random.Rng) -> Script? {
+  if habits is some(usual) { return parsed(usual.type_out(play, edit rng)) }
+
+  read = parsed(typist.type_unevenly(play, edit rng))
+  if reading(read) == typist.reading(play) { read } else { none }
+}
+
+test "changing any one word prints just its page, within the limit" (
+  first: Habits?,
+  later: Habits?,
+  is_song: Bool,
+  seed: u32,
+) {
+  var rng = random.new(seed)
+  var play = if is_song { typist.invent_song(edit rng) } else { typist.invent(edit rng) }
+  original = typed(play, first, edit rng) else return
+  line = typist.correct(edit play, edit rng)
+  draft = typed(play, later, edit rng) else return
+  page = original.book.pages[original.lines[line].page]
+  expect printed_numbers(original, draft) == ["{page.number}"]
+  expect typist.page_lengths(replacement_pages(original, draft, none))[0]
+    <= max(fullest(original), 5)
 }

@@ -177,3 +177,61 @@ pub fn page_lengths(text: Str) -> List<Int> {
     page.lines().filter(row => not is_number_row(row)).join("\n").trim().lines().size
   })
 }
+
+// A play that's a few blocks over and over, so that whole pages may be alike.
+pub fn invent_song(edit rng: Rng) -> List<Block> {
+  chorus = [Entry { sort: :name, text: "ANN" }, Entry { sort: :dialogue, text: "So row the boat." }]
+  verses = [Block { entries: chorus }, block(edit rng), block(edit rng)]
+  var play: List<Block> = [Block { entries: [Entry { sort: :heading, text: "ACT ONE" }] }]
+  for _ in 0..12 { play.extend(verses[..1 + rng.below(3)]) }
+  play
+}
+
+// Changes a word in any line but a name, and returns that line's place in the reading.
+pub fn correct(edit play: [Block], edit rng: Rng) -> Size {
+  at = rng.below(play.size)
+  first = if play[at].entries[0].sort is :name { 1 } else { 0 }
+  line = first + rng.below(play[at].entries.size - first)
+  edit entry = play[at].entries[line]
+  entry.text = match entry.sort {
+    :heading => "SCENE 100"
+    :aside => "(loudly)"
+    else => {
+      var words: List<Text> = entry.text.words().map(word => copy word)
+      words[rng.below(words.size)] = "gull"
+      words.join(" ")
+    }
+  }
+
+  play[..at].sum(each => each.entries.size) + line
+}
+
+// Types a screenplay by hand: unevenly spaced, and broken anywhere, with or without notices.
+pub fn type_unevenly(play: [Block], edit rng: Rng) -> Text {
+  format = Format.screen
+  gap_below_name = rng.below(3)
+  var text = "", page = 1
+  for each in play {
+    for at, entry in each.entries {
+      is_in_speech = at > 0 and each.entries[0].sort is :name
+      if not text.is_empty() and rng.chance(0.15) {
+        // Directly under a name, this would say that the speech itself is continued.
+        continued: Text = if is_in_speech and at == 1 { "" } else { "(CONTINUED)" }
+        foot = pick(edit rng, ["", "", continued, if is_in_speech { "(MORE)" } else { "" }])
+        cue: Text = if is_in_speech { "{each.entries[0].text} (CONT'D)" } else { "" }
+        head = pick(edit rng, ["", continued, cue])
+        page += 1
+        text.add("{format.row(:name, foot)}\n\u{c}{" ".repeat(55)}{page}.\n\n")
+        text.add("{format.row(:name, head)}\n")
+      } else if at == 0 or rng.chance(0.1) {
+        text.add("\n".repeat(rng.below(3)))
+      } else if at == 1 and is_in_speech {
+        text.add("\n".repeat(gap_below_name))
+      }
+
+      text.add("{format.row(entry.sort, entry.text)}\n")
+    }
+  }
+
+  text
+}
