@@ -12,6 +12,7 @@ pub data SetLine {
   gap: Int,
   cue: Text,  // the latest one, without its (CONT'D)
   restates_cue: Bool,
+  gap_below_cue: Int,        // in place of `gap`, if that cue is repeated above it
   runs_on: Bool = false,     // a page break above it would interrupt a speech
   needs_next: Bool = false,  // a page break below it would strand a name or a heading
 }
@@ -134,6 +135,7 @@ pub fn set(draft: Script, target: Script) -> List<SetLine> {
       gap,
       cue: copy cue,
       restates_cue: line.restates_cue,
+      gap_below_cue: target.levels.gap_below_name,
     })
   }
 

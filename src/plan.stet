@@ -60,11 +60,35 @@ fn Planner.bare_ends(self, page: Size) -> Bare {
   }
 }
 
+// If the draft answers an old page line for line, those lines with the spacing that it was typed
+// in, so that they take no more rows than it did.
+fn Planner.respaced(self, page: Size, share: Span) -> Typesetter? {
+  original = @before.target
+  was = original.lines[@old_breaks[page]..@old_breaks[page + 1]]
+  if was.size != share.end - share.start { return none }
+
+  // The line after them says whether the page ends in the middle of a speech.
+  var lines = copy @after.lines[share.start..].first_items(was.size + 1)
+  for at, line in was {
+    edit now = lines[at]
+    if now.content.kind != line.content.kind { return none }
+
+    // Where the gap isn't known, there was a notice, which has left a row free.
+    now.gap = line.gap else min(now.gap, 1)
+    now.restates_cue = line.restates_cue
+    now.gap_below_cue = original.rows[line.row].placed.row.gap else now.gap_below_cue
+  }
+
+  Typesetter { lines, target: original }
+}
+
 // The page that replaces an old one with all of these lines, if they can be made to fit.
 fn Planner.fit(self, page: Size, share: Span, length: PageLength) -> List<Printed>? {
   claim if result is some(rows) { typeset.height_of(rows) <= length }
 
-  @after.fit(share, @bare_ends(page), length)
+  bare = @bare_ends(page)
+  whole = Span { start: 0, end: share.end - share.start }
+  @after.fit(share, bare, length) else (try @respaced(page, share)).fit(whole, bare, length)
 }
 
 // The draft's lines from `start`, if they're just what this old page has.

@@ -45,7 +45,7 @@ fn Typesetter.print_line(self, at: Size, is_first: Bool, bare: Bare = Bare {}) -
   if not needs_cue or (is_first and bare.head) { return [own] }
 
   cue = @in_name_column(gap, "{line.cue} {wording.continued_mark}")
-  [cue, Printed { ..own, gap: @target.levels.gap_below_name }]
+  [cue, Printed { ..own, gap: line.gap_below_cue }]
 }
 
 pub fn Typesetter.print(self, span: Span, bare: Bare = Bare {}) -> List<Printed> {
