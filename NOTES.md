@@ -9,6 +9,8 @@
 - On a page with no other names, a bare name above a differently indented line may be a shout above
   a direction, or a cue that has drifted. Here the size of the drift, the cast and how the page
   before ended decide where the margin is, and a close call gets a warning.
+- Is a speaker's name a "line" in rule 7? Here a new name or (V.O.) changes every page that its
+  speech is on, even one that doesn't repeat the name, since those words have changed hands.
 - Should two speeches side by side, or two names stacked over one speech, be read? They aren't.
 
 ## Rules that must always hold

@@ -141,8 +141,24 @@ fn Planner.unstranded(self, page: Size, estimate: Size) -> Size {
   at
 }
 
+// Whether the draft differs from the old script only in the words of one line.
+fn Planner.is_correction(self) -> Bool {
+  if @after.lines.size != @before.lines.size { return false }
+
+  var changes = 0
+  for at, line in @before.lines {
+    now = @after.lines[at].content
+    if now.kind != line.content.kind { return false }
+    if now != line.content { changes += 1 }
+  }
+
+  changes == 1
+}
+
 // Where each page starts in the draft, and then where the draft ends.
 fn Planner.new_breaks(self, length: PageLength) -> List<Size> {
+  if @is_correction() { return @old_breaks }
+
   copies = @find_copies()
   var floors = List<Size>(), floor: Size = 0
   for found in copies {
