@@ -210,3 +210,10 @@ test "changing any one word prints just its page, within the limit" (
   expect typist.page_lengths(replacement_pages(original, draft, none))[0]
     <= max(fullest(original), 5)
 }
+
+test "a blank row in the draft doesn't turn a shout into a heading, and stop a correction" {
+  (name, speech) = (" ".repeat(20), " ".repeat(10))
+  original = parsed("{name}ACT ONE\n\n\n{name}ANN\nWhat's next?\nACT TWO\n")
+  draft = parsed("ACT ONE\n\n{name}ANN\n{speech}What's left?\n\n{speech}ACT TWO\n")
+  expect printed_numbers(original, draft) == ["1"]
+}
