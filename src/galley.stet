@@ -90,7 +90,15 @@ fn spare_offset(names: layout.NameLevel) -> Int {
 fn adopt_levels(edit lines: [SetLine], sorts: [Unspoken?], target: Script) {
   usual = usual_offsets(target)
   spare = spare_offset(target.levels.names)
+  is_dialogue_at_edge = target.levels.is_dialogue_at_edge()
   for at, edit line in lines {
+    // At the page's edge, a blank row above it would make a shouted ACT TWO a heading.
+    if is_dialogue_at_edge
+        and line.content.kind is :dialogue
+        and wording.is_heading(line.content.text) {
+      line.gap = 0
+    }
+
     offset = usual.get(sorts[at] else continue) else spare
     row = TextRow { line_number: 0, indent: offset, text: line.content.text, gap: none }
     looks_like_cue =

@@ -85,10 +85,13 @@ pub fn Layout.has_any_level_for(self, row: TextRow) -> Bool {
   @unspoken.any((level, _) => level.sort == sort)
 }
 
+pub fn Layout.is_dialogue_at_edge(self) -> Bool {
+  @names.offset > 0 and @unspoken.all((level, _) => level.offset > 0)
+}
+
 // In the usual stage format, speeches start at the page's left edge, and so may headings.
 pub fn Layout.allows_edge_headings(self) -> Bool {
-  is_dialogue_at_edge = @names.offset > 0 and @unspoken.all((level, _) => level.offset > 0)
-  is_dialogue_at_edge
+  @is_dialogue_at_edge()
     and (@has_edge_heading or not @unspoken.any((level, _) => level.sort is :heading))
 }
 
