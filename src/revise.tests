@@ -223,3 +223,11 @@ test "a blank row in the draft doesn't turn a shout into a heading, and stop a c
   draft = parsed("ACT ONE\n\n{name}ANN\n{speech}What's left?\n\n{speech}ACT TWO\n")
   expect printed_numbers(original, draft) == ["1"]
 }
+
+test "a correction goes without its added (MORE), if that would get a later page misread" {
+  rest = "\u{c}    two.\n\n        She sits.\n\nBOB\n    Three.\n\u{c}      Four.\n"
+  original = parsed("ANN\n    One,\n{rest}")
+  expect original.lines.last()?.content.speaker == "BOB"
+  expect replacement_pages(original, parsed("ANN\n    Won,\n{rest}"), none)
+    == "{" ".repeat(60)}1.\n\nANN\n    Won,\n"
+}
