@@ -39,7 +39,8 @@ many rows as the limit, and one blank row.
 
 Where an old page began or ended in the middle of a speech with no notice, its replacement gets
 `NAME (CONT'D)` or `(MORE)` there. If its lines only fit on one page without those added notices,
-it has neither.
+it has neither. Changing one word within a line prints just that page, unless `--lines` is too short
+for it.
 
 Scripts are UTF-8. Pages end at form feeds or, if there are none, at page numbers such as `12.`,
 `- 12 -`, `Page 12` or `II-3-45`, at the head or the foot.
@@ -65,11 +66,13 @@ output was lost.
 
 **Checked on every run.** Before `revise` prints anything, it inserts its pages and reads the result
 again. Unless that reads exactly as the draft does, and has every old page number, it prints no
-pages and says so.
+pages and says so. Each page's rows are also counted against the limit before it's written.
 
 **Only tested**
 - Finding pages, levels and margins, recognizing notices, headings and the name in a cue, the rest
   of classifying, and printing scenes. Tests read made-up plays in five formats, with drift.
 - That `revise` finds pages which pass its check, prints no unchanged page, keeps pages in order,
   and leaves each surviving line on its old page or a lettered one after it.
+- That the limit is the old script's fullest page, over several drafts, where notices and numbers
+  stand, and that changing one word prints just its page.
 - A script of 2,000 pages, which takes about a second to revise.

@@ -10,9 +10,10 @@ pub data Sheet { number: PageNumber, parent: Size, span: Span, rows: List<Printe
 pub data Planner {
   before: Typesetter,
   after: Typesetter,
-  old_breaks: List<Size>,  // each page's first line, and then the end
-  estimates: List<Size>,   // where those breaks seem to fall in the draft
-  says_more: Set<Size>,    // the old pages that have a (MORE)
+  old_breaks: List<Size>,     // each page's first line, and then the end
+  estimates: List<Size>,      // where those breaks seem to fall in the draft
+  says_more: Set<Size>,       // the old pages that have a (MORE)
+  adds_notices: Bool = true,  // where an old page had none, if there's room
 }
 
 pub fn Planner.new(original: Script, draft: Script) -> Planner {
@@ -87,8 +88,9 @@ fn Planner.fit(self, page: Size, share: Span, length: PageLength) -> List<Printe
   claim if result is some(rows) { typeset.height_of(rows) <= length }
 
   bare = @bare_ends(page)
+  choices: List<Bare> = if @adds_notices { [Bare {}, bare] } else { [bare] }
   whole = Span { start: 0, end: share.end - share.start }
-  @after.fit(share, bare, length) else (try @respaced(page, share)).fit(whole, bare, length)
+  @after.fit(share, choices, length) else (try @respaced(page, share)).fit(whole, choices, length)
 }
 
 // The draft's lines from `start`, if they're just what this old page has.

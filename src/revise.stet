@@ -62,10 +62,16 @@ pub fn replacement_pages(original: Script, draft: Script, length: PageLength?) -
   // Putting the pages in gives exactly the draft's text, and loses no page number.
   claim if succeeds { is_faithful(original, result, draft) }
 
-  planner = Planner(original, draft)
-  for sparse in SparsePage.all {
-    packet = print_sheets(planner, original, length else planner.usual_length(), sparse)
-    if is_faithful(original, packet, draft) { return packet }
+  var planner = Planner(original, draft)
+  limit = length else planner.usual_length()
+
+  // In a script with no (MORE), adding one can change how a later page is read.
+  for adds_notices in [true, false] {
+    planner.adds_notices = adds_notices
+    for sparse in SparsePage.all {
+      packet = print_sheets(planner, original, limit, sparse)
+      if is_faithful(original, packet, draft) { return packet }
+    }
   }
 
   fail Unfaithful {}

@@ -59,11 +59,11 @@ pub fn Typesetter.print(self, span: Span, bare: Bare = Bare {}) -> List<Printed>
 
 pub fn height_of(rows: [Printed]) -> Int { rows.sum(row => row.gap + 1) }
 
-// These lines as one page, if they fit. The `optional` ends go bare if that's what it takes.
-pub fn Typesetter.fit(self, span: Span, optional: Bare, length: PageLength) -> List<Printed>? {
+// These lines as one page, with the first choice of bare ends that lets them fit.
+pub fn Typesetter.fit(self, span: Span, choices: [Bare], length: PageLength) -> List<Printed>? {
   claim if result is some(rows) { height_of(rows) <= length }
 
-  for bare in [Bare {}, optional] {
+  for bare in choices {
     rows = @print(span, bare)
     if height_of(rows) <= length { return rows }
   }
