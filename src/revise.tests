@@ -231,3 +231,12 @@ test "a correction goes without its added (MORE), if that would get a later page
   expect replacement_pages(original, parsed("ANN\n    Won,\n{rest}"), none)
     == "{" ".repeat(60)}1.\n\nANN\n    Won,\n"
 }
+
+test "a full page keeps its added (MORE) and overflows, if the next would be misread without it" {
+  (name, speech) = (" ".repeat(20), " ".repeat(10))
+  first = "{name}ANN\n{speech}One.\nShe sits.\n{name}BOB\n{speech}Two,\n"
+  original = parsed("{first}\u{c}    Three.\n")
+  expect original.lines.last()?.content.speaker == "BOB"
+  expect printed_numbers(original, parsed("{first.replace("Two,", "Two.")}{speech}Three.\n"))
+    == ["1", "1A"]
+}
