@@ -43,7 +43,8 @@
   earlier one if that has room, or else on a lettered page. Leaving off added notices makes room.
 - Any notice at an old page's edge, even (CONTINUED), means that the NAME (CONT'D) or (MORE) there
   isn't an added one, so it's never left off.
-- Added notices are also left off if the script would be misread with them, as rule 3 comes first.
+- Rule 3 comes before rule 7. Added notices are left off if the script would be misread with them,
+  and kept, at the cost of a lettered page, if it would be misread without them.
 - A page is spaced as the draft is. If it then doesn't fit, but has a line of the same kind for each
   of the old page's, it keeps the old page's spacing instead.
 - If a page couldn't otherwise hold a name, one line and (MORE), it has fewer blank rows under the

@@ -7,13 +7,16 @@ import ./typeset { Bare, PageLength, Printed, Span, Typesetter }
 // A page to print, in place of old page `parent` or as overflow from it.
 pub data Sheet { number: PageNumber, parent: Size, span: Span, rows: List<Printed> }
 
+// Whether a replacement gets notices where the old page broke a speech without them.
+pub type AddedNotices = if_room | left_off | always
+
 pub data Planner {
   before: Typesetter,
   after: Typesetter,
-  old_breaks: List<Size>,     // each page's first line, and then the end
-  estimates: List<Size>,      // where those breaks seem to fall in the draft
-  says_more: Set<Size>,       // the old pages that have a (MORE)
-  adds_notices: Bool = true,  // where an old page had none, if there's room
+  old_breaks: List<Size>,  // each page's first line, and then the end
+  estimates: List<Size>,   // where those breaks seem to fall in the draft
+  says_more: Set<Size>,    // the old pages that have a (MORE)
+  added_notices: AddedNotices = :if_room,
 }
 
 pub fn Planner.new(original: Script, draft: Script) -> Planner {
@@ -88,7 +91,12 @@ fn Planner.fit(self, page: Size, share: Span, length: PageLength) -> List<Printe
   claim if result is some(rows) { typeset.height_of(rows) <= length }
 
   bare = @bare_ends(page)
-  choices: List<Bare> = if @adds_notices { [Bare {}, bare] } else { [bare] }
+  choices: List<Bare> = match @added_notices {
+    :if_room => [Bare {}, bare]
+    :left_off => [bare]
+    :always => [Bare {}]
+  }
+
   whole = Span { start: 0, end: share.end - share.start }
   @after.fit(share, choices, length) else (try @respaced(page, share)).fit(whole, choices, length)
 }

@@ -1,7 +1,7 @@
 // Makes the replacement pages that bring an old script up to a new draft.
 import ./collate
 import ./pages
-import ./plan { Planner }
+import ./plan { AddedNotices, Planner }
 import ./rows
 import ./script { Script }
 import ./typeset { PageLength }
@@ -65,9 +65,9 @@ pub fn replacement_pages(original: Script, draft: Script, length: PageLength?) -
   var planner = Planner(original, draft)
   limit = length else planner.usual_length()
 
-  // In a script with no (MORE), adding one can change how a later page is read.
-  for adds_notices in [true, false] {
-    planner.adds_notices = adds_notices
+  // Adding a notice, or leaving it off, can change how a later page is read.
+  for added_notices in AddedNotices.all {
+    planner.added_notices = added_notices
     for sparse in SparsePage.all {
       packet = print_sheets(planner, original, limit, sparse)
       if is_faithful(original, packet, draft) { return packet }
