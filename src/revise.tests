@@ -98,10 +98,10 @@ test "no page outgrows the script or --lines, draft after draft" (
     typist.rewrite(edit play, edit rng)
     limit = lines else max(fullest(original), 5)
     draft = parsed(later.type_out(play, edit rng))
-    packet = replacement_pages(original, draft, lines) catch _ {
+    packet = replacement_pages(original, draft, lines) catch e {
       // A very short page may hold just a direction, at a level that the script has never used.
-      expect limit < 10
-      return
+      if limit < 10 { return }
+      fail e
     }
 
     expect typist.page_lengths(packet).all(length => length <= limit)

@@ -112,8 +112,10 @@ pub fn Typesetter.page(
   number: PageNumber,
   rows: [Printed],
   margin: Int,
-  length: Int,
+  length: PageLength,
 ) -> Text {
+  require height_of(rows) <= length
+
   var left = margin, body = ""
   for row in rows { left = max(left, -row.offset) }
   for row in rows {
@@ -123,6 +125,6 @@ pub fn Typesetter.page(
   style = @target.book.style
   match style.edge {
     :head => "{style.row(number)}\n\n{body}"
-    :foot => "{body}{"\n".repeat(max(length - height_of(rows), 0))}\n{style.row(number)}\n"
+    :foot => "{body}{"\n".repeat(length - height_of(rows))}\n{style.row(number)}\n"
   }
 }

@@ -30,6 +30,10 @@ type_script 17 1 > new
 numbers=$(tr -d '\f' < pages | awk '/^ *[0-9]+[A-Z]*\.$/ { printf "%s ", $1 }')
 [ "$numbers" = '700. 700A. 700B. 1200. 1500. ' ] || { echo "printed pages $numbers"; exit 1; }
 
+# An old page has 13 speeches of three rows, with 12 blank rows between. Two more are the number's.
+longest=$(awk '/^\f/ { rows = 0 } ++rows > most { most = rows } END { print most }' pages)
+[ "$longest" = 53 ] || { echo "the longest page has $longest rows"; exit 1; }
+
 "$PROGRAM" insert old pages > collated
 "$PROGRAM" read collated > actual
 "$PROGRAM" read new > expected
