@@ -37,6 +37,9 @@ const far_column = 40
 // Two plain numbers with fewer rows than this between them are more likely a count than pages.
 const min_page_rows = 10
 
+// A title page, a cast list and page 1 often show no number.
+const usual_unnumbered_pages = 3
+
 fn is_flourish(char: Char) -> Bool { char is ' ' | '.' | '-' | '–' | '—' | '=' | '[' | ']' }
 
 fn parse_mark(text: Str, column: Int) -> Mark? {
@@ -56,33 +59,66 @@ pub fn mark_in(row: Row) -> Mark? {
   if mark.column >= far_column and not is_scene_number { mark } else { none }
 }
 
-pub data Found { sheet: Size, row: Size, mark: Mark, is_clear_of_text: Bool }
+// The columns in which speeches seem to start, going by what stands below anything like a name.
+fn speech_columns(sheets: [List<Row>]) -> Set<Int> {
+  var columns = Set<Int>()
+  for sheet in sheets {
+    var above: read Row? = none
+    for row in sheet {
+      if row.is_blank() or wording.opens_bracket(row.text) { continue }
+      if not columns.has(row.indent) and above is some(name) and starts_speech(row, name) {
+        columns.add(row.indent)
+      }
 
-fn candidate(sheets: [List<Row>], sheet: Size, row: Size) -> Found? {
+      above = row
+    }
+  }
+
+  columns
+}
+
+fn starts_speech(row: Row, above: Row) -> Bool {
+  row.indent != above.indent
+    and wording.name_likeness(above.text) >= 3
+    and wording.name_likeness(row.text) < 3
+    and mark_in(row) is none
+}
+
+pub data Found {
+  sheet: Size,
+  row: Size,
+  mark: Mark,
+  is_clear_of_text: Bool,
+  is_in_speech_column: Bool,
+  is_alone: Bool,  // its sheet has no other text
+}
+
+fn candidate(sheets: [List<Row>], sheet: Size, row: Size, speeches: Set<Int>) -> Found? {
   all_rows = sheets[sheet]
   mark = try mark_in(all_rows[row])
   (above, below) = (all_rows[..row].last_items(25), all_rows[row + 1..].first_items(25))
-  is_clear_of_text = mark.column >= far_column
-    or not (uses_column(above, mark.column) or uses_column(below, mark.column))
+  is_far = mark.column >= far_column
+  is_clear_of_text =
+    is_far or not (uses_column(above, mark.column) or uses_column(below, mark.column))
 
   // A number that's directly under other text is most likely spoken.
   stands_alone = not rows.has_text(above.last_items(1))
     and (is_clear_of_text or not rows.has_text(below.first_items(1)))
-  if stands_alone or mark.column >= far_column {
-    Found { sheet, row, mark, is_clear_of_text }
-  } else {
-    none
-  }
+  if not (stands_alone or is_far) { return none }
+
+  is_in_speech_column = not is_far and [-1, 0, 1].any(miss => speeches.has(mark.column + miss))
+  is_alone = not (rows.has_text(all_rows[..row]) or rows.has_text(all_rows[row + 1..]))
+  Found { sheet, row, mark, is_clear_of_text, is_in_speech_column, is_alone }
 }
 
 fn uses_column(near: [Row], column: Int) -> Bool {
   near.any(row => not row.is_blank() and (row.indent - column).abs() <= 1)
 }
 
-fn candidates_at(edge: Edge, sheets: [List<Row>]) -> List<Found> {
+fn candidates_at(edge: Edge, sheets: [List<Row>], speeches: Set<Int>) -> List<Found> {
   var found = List<Found>()
   for at, sheet in sheets {
-    found.push(candidate(sheets, at, edge.row_in(sheet) else continue) else continue)
+    found.push(candidate(sheets, at, edge.row_in(sheet) else continue, speeches) else continue)
   }
 
   found
@@ -95,18 +131,28 @@ fn Found.follows(self, earlier: Found) -> Bool {
     and @mark.number.number - earlier.mark.number.number <= 1
 }
 
-// This keeps out the year on a title page, and a spoken number that's the only speech on its page.
-fn Found.convinces_alone(self) -> Bool {
-  could_be_spoken = @mark.ornament.before.is_empty() and @mark.column < middle_column
-  @is_clear_of_text
-    and not could_be_spoken
-    and (@mark.number.number < 1000 or @mark.column >= far_column)
+// A page that has drifted may have a speech where no other page does.
+fn Found.could_be_spoken(self) -> Bool {
+  @is_in_speech_column or (@mark.ornament.before.is_empty() and @mark.column < middle_column)
 }
 
-fn evidence(series: [Found]) -> Int {
+fn Found.is_unlike_speech(self) -> Bool { @is_clear_of_text and not @could_be_spoken() }
+
+// This keeps out the year on a title page, and a spoken number that's the only speech on its page.
+fn Found.convinces_alone(self) -> Bool {
+  @is_unlike_speech() and (@mark.number.number < 1000 or @mark.column >= far_column)
+}
+
+// Numbers that could be spoken may be a count that a page break split, unless most pages have one.
+fn evidence(series: [Found], sheet_count: Int) -> Int {
+  is_on_most_pages = 2 * series.size + usual_unnumbered_pages >= sheet_count
   var total = series.count(found => found.convinces_alone())
   for at in 1..series.size {
-    if series[at].follows(series[at - 1]) { total += 1 }
+    (earlier, later) = (series[at - 1], series[at])
+    is_count = earlier.could_be_spoken()
+      and later.could_be_spoken()
+      and (earlier.is_alone or later.is_alone or not is_on_most_pages)
+    if later.follows(earlier) and not is_count { total += 1 }
   }
 
   total
@@ -115,16 +161,16 @@ fn evidence(series: [Found]) -> Int {
 fn usual_column(series: [Found]) -> Int {
   require not series.is_empty()
 
-  has_clear = series.any(found => found.is_clear_of_text)
-  trusted = series.filter(found => found.is_clear_of_text or not has_clear)
+  has_sure = series.any(found => found.is_unlike_speech())
+  trusted = series.filter(found => found.is_unlike_speech() or not has_sure)
   trusted.map(found => found.mark.column).sorted()[trusted.size / 2]
 }
 
 // The candidates that share the likeliest ornament, less any that are in a speech's column.
-fn likeliest_series(candidates: [Found]) -> List<Found> {
+fn likeliest_series(candidates: [Found], sheet_count: Int) -> List<Found> {
   groups = candidates.group_by(found => found.mark.ornament).values()
-  series = groups.max_by(group => evidence(group)) else return []
-  if evidence(series) == 0 { return [] }
+  series = groups.max_by(group => evidence(group, sheet_count)) else return []
+  if evidence(series, sheet_count) == 0 { return [] }
   without_strays(series)
 }
 
@@ -135,6 +181,7 @@ fn without_strays(series: [Found]) -> List<Found> {
   var kept = List<Found>()
   for at, found in series {
     fills_gap = not taken.has(found.mark.number)
+      and not (found.is_in_speech_column or (found.is_alone and found.could_be_spoken()))
       and (found.is_clear_of_text or not found.mark.ornament.before.is_empty())
       and ((at > 0 and found.follows(series[at - 1]))
         or (series.get(at + 1) is some(next) and next.follows(found)))
@@ -158,15 +205,23 @@ fn Numbering.new(edge: Edge, take found: List<Found>) -> Numbering {
 
 // Between form feeds, a number is the first row or the last. Without them, it may be any row.
 pub fn learn(sheets: [List<Row>]) -> Numbering {
+  speeches = speech_columns(sheets)
   if sheets is [only] {
     var anywhere = List<Found>()
-    for row in 0..only.size { anywhere.push(candidate(sheets, 0, row) else continue) }
-    series = likeliest_series(anywhere)
+    for row in 0..only.size {
+      anywhere.push(candidate(sheets, 0, row, speeches) else continue)
+    }
+
+    series = likeliest_series(anywhere, 1)
     ends_script = series.last() is some(last) and not rows.has_text(only[last.row + 1..])
     return Numbering(if ends_script { :foot } else { :head }, series)
   }
 
-  heads = likeliest_series(candidates_at(:head, sheets))
-  feet = likeliest_series(candidates_at(:foot, sheets))
-  if evidence(feet) > evidence(heads) { Numbering(:foot, feet) } else { Numbering(:head, heads) }
+  heads = likeliest_series(candidates_at(:head, sheets, speeches), sheets.size)
+  feet = likeliest_series(candidates_at(:foot, sheets, speeches), sheets.size)
+  if evidence(feet, sheets.size) > evidence(heads, sheets.size) {
+    Numbering(:foot, feet)
+  } else {
+    Numbering(:head, heads)
+  }
 }

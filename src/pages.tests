@@ -55,3 +55,34 @@ test "a number drifts with its page" {
   expect summary("{ann}\n{middle}4\n\u{c}{bob}\n{middle}            5\n")
     == "4: ANN/Hello. | 5: BOB/Yes."
 }
+
+test "a spoken count isn't a run of pages, though each number has a page to itself" {
+  speech = " ".repeat(each(0, 4, 10, 25, 30))
+  drift = " ".repeat(each(0, 1))
+  (two, three) = each(("2.", "3."), ("2", "3"), ("Page 2", "Page 3"))
+  opening = "{speech}        ANN\n{speech}Count with me.\n"
+  expect summary("{opening}\u{c}{drift}{speech}{two}\n\u{c}{speech}{three}\n")
+    == "1: ANN/Count with me. | 2: {two} | 3: {three}"
+}
+
+test "a spoken count isn't a run of pages, where its pages drift or the others show a number" {
+  first = each("", "{right}1.\n\n")
+  speech = " ".repeat(each(4, 7))
+  expect summary("{first}{ann}\u{c}{speech}2.\n\u{c}{speech}3.\n")
+    == "1: ANN/Hello. | 2: 2. | 3: 3."
+}
+
+test "a spoken count at the top of two pages doesn't number a long script" {
+  book = split("{"{ann}\u{c}".repeat(6)}    2.\n\n{bob}\u{c}    3.\n\n{bob}")
+  expect book.pages.all(page => page.number_row is none)
+}
+
+test "numbers in the dialogue's column are page numbers if most pages have one" {
+  expect summary("THE LIGHT\n\u{c}{ann}\u{c}    2.\n\n{bob}\u{c}    3.\n\n{ann}\u{c}    4.\n")
+    == "0: THE LIGHT | 1: ANN/Hello. | 2: BOB/Yes. | 3: ANN/Hello. | 4: "
+}
+
+test "a spoken number doesn't fill a gap after the one page that shows its own" {
+  book = split("{right}1.\n\n{ann}\u{c}{bob}\u{c}    2.\n\n        ANN\n        (nods)\n")
+  expect book.pages.map(page => "{page.number}") == ["1", "2", "3"]
+}
