@@ -90,7 +90,8 @@ pub data Found {
   mark: Mark,
   is_clear_of_text: Bool,
   is_in_speech_column: Bool,
-  is_alone: Bool,  // its sheet has no other text
+  ends_line: Bool,  // its row could be a line of a speech, and not a running title
+  is_alone: Bool,   // its sheet has no other text
 }
 
 fn candidate(sheets: [List<Row>], sheet: Size, row: Size, speeches: Set<Int>) -> Found? {
@@ -106,9 +107,14 @@ fn candidate(sheets: [List<Row>], sheet: Size, row: Size, speeches: Set<Int>) ->
     and (is_clear_of_text or not rows.has_text(below.first_items(1)))
   if not (stands_alone or is_far) { return none }
 
-  is_in_speech_column = not is_far and [-1, 0, 1].any(miss => speeches.has(mark.column + miss))
+  indent = all_rows[row].indent
+  starts_as_speech = [-1, 0, 1].any(miss => speeches.has(indent + miss))
+  is_in_speech_column = starts_as_speech and not is_far
+  ends_line = starts_as_speech
+    and mark.column > indent
+    and (rows.has_text(above.last_items(1)) or rows.has_text(below.first_items(1)))
   is_alone = not (rows.has_text(all_rows[..row]) or rows.has_text(all_rows[row + 1..]))
-  Found { sheet, row, mark, is_clear_of_text, is_in_speech_column, is_alone }
+  Found { sheet, row, mark, is_clear_of_text, is_in_speech_column, ends_line, is_alone }
 }
 
 fn uses_column(near: [Row], column: Int) -> Bool {
@@ -133,7 +139,9 @@ fn Found.follows(self, earlier: Found) -> Bool {
 
 // A page that has drifted may have a speech where no other page does.
 fn Found.could_be_spoken(self) -> Bool {
-  @is_in_speech_column or (@mark.ornament.before.is_empty() and @mark.column < middle_column)
+  @is_in_speech_column
+    or @ends_line
+    or (@mark.ornament.before.is_empty() and @mark.column < middle_column)
 }
 
 fn Found.is_unlike_speech(self) -> Bool { @is_clear_of_text and not @could_be_spoken() }
@@ -180,11 +188,16 @@ fn without_strays(series: [Found]) -> List<Found> {
   taken = Set.of(series.filter(found => found.is_near(column)).map(found => found.mark.number))
   var kept = List<Found>()
   for at, found in series {
-    fills_gap = not taken.has(found.mark.number)
+    is_in_sequence = (at > 0 and found.follows(series[at - 1]))
+      or (series.get(at + 1) is some(next) and next.follows(found))
+
+    // Verse may have a line number in the right margin, which goes up in fives or tens.
+    if found.ends_line and not is_in_sequence { continue }
+
+    fills_gap = is_in_sequence
+      and not taken.has(found.mark.number)
       and not (found.is_in_speech_column or (found.is_alone and found.could_be_spoken()))
       and (found.is_clear_of_text or not found.mark.ornament.before.is_empty())
-      and ((at > 0 and found.follows(series[at - 1]))
-        or (series.get(at + 1) is some(next) and next.follows(found)))
     if found.is_near(column) or fills_gap { kept.push(found) }
   }
 

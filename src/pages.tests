@@ -86,3 +86,16 @@ test "a spoken number doesn't fill a gap after the one page that shows its own" 
   book = split("{right}1.\n\n{ann}\u{c}{bob}\u{c}    2.\n\n        ANN\n        (nods)\n")
   expect book.pages.map(page => "{page.number}") == ["1", "2", "3"]
 }
+
+test "a line of verse with a number in the right margin isn't a running title" {
+  verse =
+    "{ann}    Row,{right}5\n    row,\n{each("", "\u{c}")}    your boat,{right}10\n    gently.\n"
+  book = split(verse + each(copy "", "\u{c}{right}3\n\n{bob}"))
+  expect book.pages.sum(page => page.body().count(row => row.indent == 4 and row.text != "Yes."))
+    == 5
+}
+
+test "a running title may stand in the dialogue's column, directly above a speech" {
+  expect summary("{ann}\u{c}    THE LIGHT{right}2\n    Again.\n\u{c}    THE LIGHT{right}3\n{bob}")
+    == "1: ANN/Hello. | 2: Again. | 3: BOB/Yes."
+}
