@@ -2,6 +2,7 @@
 import ./classify { Role }
 import ./layout { Layout }
 import ./rejoin { Classified }
+import ./rows { Row }
 import ./script { Script }
 import ./wording
 
@@ -48,6 +49,34 @@ fn is_missed_cue(name: Classified, below: Classified, levels: Layout) -> Bool {
     and levels.position(row, below.placed.row.indent) is :name
 }
 
+// The rows that were taken for page numbers, though they start in the dialogue's column.
+fn numbers_placed_as_dialogue(play: Script) -> List<Row> {
+  var found = List<Row>()
+  for at, page in play.book.pages {
+    row = page.rows[page.number_row else continue]
+
+    // A page with nothing else on it goes by the margin of the one before.
+    end = play.rows.partition_point(each => each.placed.page <= at)
+    margin = play.rows[max(end - 1, 0)].placed.margin
+    if (row.indent - margin).abs() <= play.levels.slack() { found.push(row) }
+  }
+
+  found
+}
+
+fn title_in(row: Row) -> Str? {
+  (title, some(_)) = row.text.cut_last_text("   ") else return none
+  title.trim_end()
+}
+
+// The first of those that may be a spoken line. A running title isn't, if it's on several pages.
+fn number_that_may_be_spoken(play: Script) -> Row? {
+  suspects = numbers_placed_as_dialogue(play)
+  var titles = Map<Str, Int>()
+  for row in suspects { titles.increment(title_in(row) else continue) }
+  suspects.first_where(row => not (title_in(row) is some(title) and titles[title] > 1))
+}
+
 pub fn doubts(play: Script) -> List<Doubt> {
   var found = List<Doubt>(), has_speaker = false
   for at, classified in play.rows {
@@ -65,6 +94,12 @@ pub fn doubts(play: Script) -> List<Doubt> {
     }
 
     if classified.role is :text(:cue) { has_speaker = true }
+  }
+
+  if number_that_may_be_spoken(play) is some(row) {
+    reason =
+      "page numbers like this one stand in the dialogue's column, so check that none is spoken"
+    found.push(Doubt { line_number: row.line_number, reason })
   }
 
   found

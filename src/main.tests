@@ -114,6 +114,30 @@ test "a doubtful reading gets a warning" with scenarios {
   })
 }
 
+test "a spoken count that has pages to itself is read, and revised" with scenarios {
+  opening = "ANN\n    Count with me.\n"
+  with_samples(() => {
+    write_file("count", "{opening}\u{c}    2.\n\u{c}    3.\n")
+    expect run_command("read count") == CommandResult { stdout: "{opening}    2.\n    3.\n" }
+    expect run_command("revise count -", input: "{opening}    2.\n    4.\n")
+      == CommandResult { stdout: "{" ".repeat(60)}3.\n\nANN (CONT'D)\n    4.\n" }
+  })
+}
+
+test "page numbers get a warning if they could as well be spoken" with scenarios {
+  warning = "promptbook: -:3: warning: page numbers like this one stand in the dialogue's column, "
+    + "so check that none is spoken\n"
+  (start, expected) = each(
+    (copy "    ", copy warning),
+    (" ".repeat(50), copy ""),
+    ("    THE LIGHT".pad_end(50), copy ""),
+  )
+  input = "ANN\n    Count.\n\u{c}{start}2.\n\nBOB\n    No.\n\u{c}{start}3.\n\nANN\n    Yes.\n"
+  with_samples(() => {
+    expect run_command("read -", input: input).stderr == expected
+  })
+}
+
 // Pages that each hold their number and one word, as in `numbered("1:a 2:b")`.
 fn numbered(contents: Str) -> Text {
   contents.words().map(page => "{" ".repeat(50)}{page.replace(":", ".\n\n")} \r\n").join("\u{c}")
