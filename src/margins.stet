@@ -198,14 +198,22 @@ fn first_margin(bodies: [List<TextRow>], levels: Layout) -> Int {
 
 pub fn place(bodies: [List<TextRow>], levels: Layout) -> List<Placed> {
   claim every each in result { each.goes_by_indent(levels) }
+  claim result.map(each => each.row) == bodies.flat_map(body => body)
 
   // Pages drift by a few columns, however close together or far apart their levels are.
   step = levels.step().clamp(4, 10)
   var placed = List<Placed>(), margin = first_margin(bodies, levels)
   var widest_drift = 0, marks_breaks = false
   for page, body in bodies {
+    invariant every each in placed { each.goes_by_indent(levels) }
+    invariant placed.map(each => each.row) == bodies[..page].flat_map(each => each)
+
+    spec above = placed.map(each => each.row)
     var rest = body[..]
     while not rest.is_empty() {
+      invariant every each in placed { each.goes_by_indent(levels) }
+      invariant placed.map(each => each.row) + rest == above + body
+
       rows = rest[..stretch_size(rest)]
       rest = rest[rows.size..]
       choice = Stretch {
@@ -222,7 +230,11 @@ pub fn place(bodies: [List<TextRow>], levels: Layout) -> List<Placed> {
       widest_drift = max(widest_drift, (choice.margin - margin).abs())
       marks_breaks = marks_breaks or wording.notice(rows[rows.size - 1].text) == :more
       margin = choice.margin
+      spec before = placed.map(each => each.row)
       for at, row in rows {
+        invariant every each in placed { each.goes_by_indent(levels) }
+        invariant placed.map(each => each.row) == before + rows[..at]
+
         position = levels.position(row, margin)
         placed.push(Placed {
           page,

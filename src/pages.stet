@@ -14,7 +14,19 @@ pub data Book { pages: List<Page>, style: Style }
 // A row with text in it, and how many blank rows are above it. At the top of a page, nobody knows.
 pub data TextRow { line_number: Int, indent: Int, text: Text, gap: Size? }
 
+// The text of each row that has any, but for the one that shows the page's number.
+pub spec fn Page.texts(self) -> [Str] {
+  at = @number_row else return rows.texts(@rows)
+  if at < @rows.size {
+    rows.texts(@rows[..at]) + rows.texts(@rows[at + 1..])
+  } else {
+    rows.texts(@rows)
+  }
+}
+
 pub fn Page.body(self) -> List<TextRow> {
+  claim result.map(row => row.text[..]) == @texts()
+
   var body = List<TextRow>(), previous: Size? = none
   for at, row in @rows {
     if row.is_blank() or @number_row == at { continue }
@@ -33,6 +45,8 @@ pub fn Page.length(self) -> Int { @body().sum(row => (row.gap else 0) + 1) }
 data Leaf { rows: List<Row> = [], shown: PageNumber? = none, number_row: Size? = none }
 
 fn leaves_between_form_feeds(take sheets: List<List<Row>>, numbers: Numbering) -> List<Leaf> {
+  claim result.map(leaf => leaf.rows) == sheets
+
   var leaves = List<Leaf>()
   for sheet in take sheets { leaves.push(Leaf { rows: sheet }) }
   for found in numbers.found {
@@ -44,9 +58,14 @@ fn leaves_between_form_feeds(take sheets: List<List<Row>>, numbers: Numbering) -
 }
 
 fn leaves_between_numbers(all_rows: [Row], numbers: Numbering) -> List<Leaf> {
+  claim result.flat_map(leaf => rows.texts(leaf.rows)) == rows.texts(all_rows)
+
   shown_at = Map.of(numbers.found, found => (found.row, found.mark.number))
   var leaves = List<Leaf>(), leaf = Leaf {}
   for at, row in all_rows {
+    invariant leaves.flat_map(each => rows.texts(each.rows)) + rows.texts(leaf.rows)
+      == rows.texts(all_rows[..at])
+
     number = shown_at.get(at) else {
       leaf.rows.push(row)
       continue
@@ -60,27 +79,45 @@ fn leaves_between_numbers(all_rows: [Row], numbers: Numbering) -> List<Leaf> {
   }
 
   leaves.push(leaf)
+  proof filter_flat_map(leaves, each => rows.has_text(each.rows), each => rows.texts(each.rows))
   leaves.retain(each => rows.has_text(each.rows))
   leaves
 }
 
 // Pages end at form feeds, or at their numbers in a script that has no form feeds.
-pub fn split(text: Str) -> Book {
-  sheets = rows.sheets(text)
-  numbers = numbering.learn(sheets)
-  leaves = if sheets.size == 1 {
-    leaves_between_numbers(sheets[0], numbers)
-  } else {
-    leaves_between_form_feeds(sheets, numbers)
-  }
+fn leaves_of(take sheets: List<List<Row>>, numbers: Numbering) -> List<Leaf> {
+  claim result.flat_map(leaf => rows.texts(leaf.rows))
+    == sheets.flat_map(sheet => rows.texts(sheet))
+
+  if sheets is [only] { return leaves_between_numbers(only, numbers) }
+  spec all = sheets
+  leaves = leaves_between_form_feeds(sheets, numbers)
+  proof flat_map_same(leaves, leaf => rows.texts(leaf.rows), all, sheet => rows.texts(sheet))
+  leaves
+}
+
+fn numbered(take leaves: List<Leaf>) -> List<Page> {
+  claim result.flat_map(page => rows.texts(page.rows))
+    == leaves.flat_map(leaf => rows.texts(leaf.rows))
 
   filled_in = page_number.fill_in(leaves.map(leaf => leaf.shown))
   var pages = List<Page>()
   for at, leaf in take leaves {
+    invariant pages.flat_map(page => rows.texts(page.rows))
+      == (old leaves)[..at].flat_map(each => rows.texts(each.rows))
+
     pages.push(Page { number: filled_in[at], number_row: leaf.number_row, rows: leaf.rows })
   }
 
-  Book { pages, style: numbers.style }
+  pages
+}
+
+pub fn split(text: Str) -> Book {
+  claim result.pages.flat_map(page => rows.texts(page.rows)) == rows.texts_in_file(text)
+
+  sheets = rows.sheets(text)
+  numbers = numbering.learn(sheets)
+  Book { pages: numbered(leaves_of(sheets, numbers)), style: numbers.style }
 }
 
 // Reads replacement pages, whose numbers needn't run on. It's none if a page shows no number.

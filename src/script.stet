@@ -2,8 +2,9 @@
 import ./classify
 import ./layout { Layout }
 import ./margins { Placed }
-import ./pages { Book }
+import ./pages { Book, TextRow }
 import ./rejoin { Classified, Content, Line }
+import ./rows
 
 pub data Script {
   book: Book,
@@ -18,10 +19,26 @@ spec fn is_no_false_speaker(row: Classified, levels: Layout) -> Bool {
 
 fn classify_rows(placed: [Placed], levels: Layout) -> List<Classified> {
   proved require every each in placed { each.goes_by_indent(levels) }
+  claim result.map(row => row.placed) == placed
   claim every row in result { is_no_false_speaker(row, levels) }
 
   roles = classify.roles(placed, levels)
   List.filled_by(placed.size, at => Classified { placed: placed[at], role: roles[at] })
+}
+
+fn bodies_of(book: Book) -> List<List<TextRow>> {
+  claim result.flat_map(body => body).map(row => row.text[..])
+    == book.pages.flat_map(page => page.texts())
+
+  var bodies = List<List<TextRow>>()
+  for at, page in book.pages {
+    invariant bodies.flat_map(body => body).map(row => row.text[..])
+      == book.pages[..at].flat_map(each => each.texts())
+
+    bodies.push(page.body())
+  }
+
+  bodies
 }
 
 // It's none if there's no speech to learn the levels from.
@@ -31,17 +48,29 @@ pub fn parse(text: Str) -> Script? {
     every row in play.rows { is_no_false_speaker(row, play.levels) }
   }
 
+  // Every row of the file that has text is on a page, once and in order.
+  claim if result is some(play) {
+    play.book.pages.flat_map(page => rows.texts(page.rows)) == rows.texts_in_file(text)
+  }
+
+  // Every one of those is classified, but for the row that shows a page's number.
+  claim if result is some(play) {
+    play.rows.map(row => row.placed.row.text[..]) == play.book.pages.flat_map(page => page.texts())
+  }
+
   // Every spoken row keeps its order and its speaker.
   claim if result is some(play) {
     rejoin.spoken_in_lines(play.lines) == rejoin.spoken_in_rows(play.rows)
   }
 
   book = pages.split(text)
-  bodies = book.pages.map(page => page.body())
+  bodies = bodies_of(book)
   levels = try layout.learn(bodies)
-  rows = classify_rows(margins.place(bodies, levels), levels)
-  lines = rejoin.rejoin(rows)
-  Script { book, levels, rows, lines }
+  classified = classify_rows(margins.place(bodies, levels), levels)
+  prove classified.map(row => row.placed.row.text[..])
+    == classified.map(row => row.placed).map(each => each.row).map(row => row.text[..])
+  lines = rejoin.rejoin(classified)
+  Script { book, levels, rows: classified, lines }
 }
 
 pub fn Script.text(self) -> List<Content> { @lines.map(line => line.content) }
