@@ -66,6 +66,8 @@ fn settle(hints: [Hint]) -> List<Role> {
     if result[at] is :text(:cue) { hint is :name(_) }
   }
 
+  claim every at, hint in hints { (result[at] is :notice(_)) == (hint is :notice(_)) }
+
   claim every at in 1..hints.size {
     if result[at - 1] is :text(:cue | :dialogue) and hints[at] is :speech {
       result[at] is :text(:dialogue)
@@ -98,6 +100,10 @@ pub fn roles(rows: [Placed], levels: Layout) -> List<Role> {
   // A shout never becomes a speaker: only a row in a name's position does.
   claim every at, placed in rows {
     if result[at] is :text(:cue) { placed.position is :name }
+  }
+
+  claim every at, placed in rows {
+    if result[at] is :notice(_) { wording.notice(placed.row.text) is not none }
   }
 
   // Whatever its words, a row in the dialogue's position that's directly under a name or a spoken

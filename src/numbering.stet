@@ -59,6 +59,12 @@ pub fn mark_in(row: Row) -> Mark? {
   if mark.column >= far_column and not is_scene_number { mark } else { none }
 }
 
+pub spec fn shows(row: Row, number: PageNumber) -> Bool {
+  opaque
+
+  mark_in(row) is some(mark) and mark.number == number
+}
+
 // The columns in which speeches seem to start, going by what stands below anything like a name.
 fn speech_columns(sheets: [List<Row>]) -> Set<Int> {
   var columns = Set<Int>()
@@ -94,7 +100,14 @@ pub data Found {
   is_alone: Bool,   // its sheet has no other text
 }
 
+// Whether the row that it points to reads as its number.
+pub spec fn Found.is_in(self, sheets: [List<Row>]) -> Bool {
+  @sheet < sheets.size and @row < sheets[@sheet].size and shows(sheets[@sheet][@row], @mark.number)
+}
+
 fn candidate(sheets: [List<Row>], sheet: Size, row: Size, speeches: Set<Int>) -> Found? {
+  claim if result is some(found) { found.is_in(sheets) }
+
   all_rows = sheets[sheet]
   mark = try mark_in(all_rows[row])
   (above, below) = (all_rows[..row].last_items(25), all_rows[row + 1..].first_items(25))
@@ -122,6 +135,8 @@ fn uses_column(near: [Row], column: Int) -> Bool {
 }
 
 fn candidates_at(edge: Edge, sheets: [List<Row>], speeches: Set<Int>) -> List<Found> {
+  claim every found in result { found.is_in(sheets) }
+
   var found = List<Found>()
   for at, sheet in sheets {
     found.push(candidate(sheets, at, edge.row_in(sheet) else continue, speeches) else continue)
@@ -176,6 +191,8 @@ fn usual_column(series: [Found]) -> Int {
 
 // The candidates that share the likeliest ornament, less any that are in a speech's column.
 fn likeliest_series(candidates: [Found], sheet_count: Int) -> List<Found> {
+  claim every found in result { candidates.has(found) }
+
   groups = candidates.group_by(found => found.mark.ornament).values()
   series = groups.max_by(group => evidence(group, sheet_count)) else return []
   if evidence(series, sheet_count) == 0 { return [] }
@@ -184,6 +201,8 @@ fn likeliest_series(candidates: [Found], sheet_count: Int) -> List<Found> {
 
 // A number that's far from the others' column only counts if it fills a gap in their sequence.
 fn without_strays(series: [Found]) -> List<Found> {
+  claim every found in result { series.has(found) }
+
   column = usual_column(series)
   taken = Set.of(series.filter(found => found.is_near(column)).map(found => found.mark.number))
   var kept = List<Found>()
@@ -218,6 +237,8 @@ fn Numbering.new(edge: Edge, take found: List<Found>) -> Numbering {
 
 // Between form feeds, a number is the first row or the last. Without them, it may be any row.
 pub fn learn(sheets: [List<Row>]) -> Numbering {
+  claim every found in result.found { found.is_in(sheets) }
+
   speeches = speech_columns(sheets)
   if sheets is [only] {
     var anywhere = List<Found>()

@@ -87,6 +87,10 @@ pub fn PageNumber.overflow(self, next: PageNumber?) -> PageNumber {
 // Gives a number to each page that shows none. Pages count back from the next number that's shown,
 // or on from the last one. Those that don't fit are lettered, and front matter starts at 0.
 pub fn fill_in(shown: [PageNumber?]) -> List<PageNumber> {
+  // A number that's shown is never changed.
+  claim result.size == shown.size
+  claim every at, own in shown { own is none or own == result[at] }
+
   var numbers = List<PageNumber>(), next_shown = 0
   for at, own in shown {
     if own is some(number) {

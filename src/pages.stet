@@ -24,6 +24,12 @@ pub spec fn Page.texts(self) -> [Str] {
   }
 }
 
+// Whether the row that's set aside, if there is one, reads as this page's own number.
+pub spec fn Page.sets_aside_only_its_number(self) -> Bool {
+  at = @number_row else return true
+  at < @rows.size and numbering.shows(@rows[at], @number)
+}
+
 pub fn Page.body(self) -> List<TextRow> {
   claim result.map(row => row.text[..]) == @texts()
 
@@ -44,7 +50,14 @@ pub fn Page.length(self) -> Int { @body().sum(row => (row.gap else 0) + 1) }
 // A page whose number may have to be worked out from its neighbors'.
 data Leaf { rows: List<Row> = [], shown: PageNumber? = none, number_row: Size? = none }
 
+spec fn Leaf.sets_aside_only_its_number(self) -> Bool {
+  at = @number_row else return true
+  at < @rows.size and @shown is some(number) and numbering.shows(@rows[at], number)
+}
+
 fn leaves_between_form_feeds(take sheets: List<List<Row>>, numbers: Numbering) -> List<Leaf> {
+  proved require every found in numbers.found { found.is_in(sheets) }
+  claim every leaf in result { leaf.sets_aside_only_its_number() }
   claim result.map(leaf => leaf.rows) == sheets
 
   var leaves = List<Leaf>()
@@ -58,11 +71,18 @@ fn leaves_between_form_feeds(take sheets: List<List<Row>>, numbers: Numbering) -
 }
 
 fn leaves_between_numbers(all_rows: [Row], numbers: Numbering) -> List<Leaf> {
+  proved require every found in numbers.found {
+    found.row < all_rows.size and numbering.shows(all_rows[found.row], found.mark.number)
+  }
+
+  claim every leaf in result { leaf.sets_aside_only_its_number() }
   claim result.flat_map(leaf => rows.texts(leaf.rows)) == rows.texts(all_rows)
 
   shown_at = Map.of(numbers.found, found => (found.row, found.mark.number))
   var leaves = List<Leaf>(), leaf = Leaf {}
   for at, row in all_rows {
+    invariant leaf.sets_aside_only_its_number()
+    invariant every each in leaves { each.sets_aside_only_its_number() }
     invariant leaves.flat_map(each => rows.texts(each.rows)) + rows.texts(leaf.rows)
       == rows.texts(all_rows[..at])
 
@@ -86,6 +106,8 @@ fn leaves_between_numbers(all_rows: [Row], numbers: Numbering) -> List<Leaf> {
 
 // Pages end at form feeds, or at their numbers in a script that has no form feeds.
 fn leaves_of(take sheets: List<List<Row>>, numbers: Numbering) -> List<Leaf> {
+  proved require every found in numbers.found { found.is_in(sheets) }
+  claim every leaf in result { leaf.sets_aside_only_its_number() }
   claim result.flat_map(leaf => rows.texts(leaf.rows))
     == sheets.flat_map(sheet => rows.texts(sheet))
 
@@ -97,6 +119,8 @@ fn leaves_of(take sheets: List<List<Row>>, numbers: Numbering) -> List<Leaf> {
 }
 
 fn numbered(take leaves: List<Leaf>) -> List<Page> {
+  proved require every leaf in leaves { leaf.sets_aside_only_its_number() }
+  claim every page in result { page.sets_aside_only_its_number() }
   claim result.flat_map(page => rows.texts(page.rows))
     == leaves.flat_map(leaf => rows.texts(leaf.rows))
 
@@ -113,6 +137,7 @@ fn numbered(take leaves: List<Leaf>) -> List<Page> {
 }
 
 pub fn split(text: Str) -> Book {
+  claim every page in result.pages { page.sets_aside_only_its_number() }
   claim result.pages.flat_map(page => rows.texts(page.rows)) == rows.texts_in_file(text)
 
   sheets = rows.sheets(text)

@@ -47,6 +47,23 @@ pub spec fn spoken_in_lines(lines: [Line]) -> [(Str, Str)] {
   }
 }
 
+// The headings, the directions and the dialogue, each with its kind.
+pub spec fn kept_in_rows(rows: [Classified]) -> [(Kind, Str)] {
+  row = rows.last() else return []
+  above = kept_in_rows(rows[..rows.size - 1])
+  if row.role is :text(kind) and kind is not :cue {
+    above + [(kind, row.placed.row.text)]
+  } else {
+    above
+  }
+}
+
+pub spec fn kept_in_lines(lines: [Line]) -> [(Kind, Str)] {
+  line = lines.last() else return []
+  above = kept_in_lines(lines[..lines.size - 1])
+  if line.content.kind is :cue { above } else { above + [(line.content.kind, line.content.text)] }
+}
+
 fn follows_more(above: [Classified]) -> Bool {
   above.last_where(row => row.role is :text(_) | :notice(:more))?.role == :notice(:more)
 }
@@ -72,11 +89,15 @@ pub fn rejoin(rows: [Classified]) -> List<Line> {
   // Every spoken row comes out once, in order, with the name that stood last above it.
   claim spoken_in_lines(result) == spoken_in_rows(rows)
 
+  // So a spoken row that was misread as a direction or a heading still isn't lost.
+  claim kept_in_lines(result) == kept_in_rows(rows)
+
   var lines = List<Line>(), speaker = "", opening_cue: Text? = none
   var restated: Size? = none, after_last_line = 0
   for at, row in rows {
     invariant speaker == last_named(rows[..at])
     invariant spoken_in_lines(lines) == spoken_in_rows(rows[..at])
+    invariant kept_in_lines(lines) == kept_in_rows(rows[..at])
 
     :text(kind) = row.role else continue
     text = row.placed.row.text

@@ -5,6 +5,7 @@ import ./margins { Placed }
 import ./pages { Book, TextRow }
 import ./rejoin { Classified, Content, Line }
 import ./rows
+import ./wording
 
 pub data Script {
   book: Book,
@@ -17,10 +18,15 @@ spec fn is_no_false_speaker(row: Classified, levels: Layout) -> Bool {
   (row.placed.row.indent - row.placed.margin).abs() > levels.slack() or row.role is not :text(:cue)
 }
 
+spec fn is_no_false_notice(row: Classified) -> Bool {
+  row.role is :text(_) or wording.notice(row.placed.row.text) is not none
+}
+
 fn classify_rows(placed: [Placed], levels: Layout) -> List<Classified> {
   proved require every each in placed { each.goes_by_indent(levels) }
   claim result.map(row => row.placed) == placed
   claim every row in result { is_no_false_speaker(row, levels) }
+  claim every row in result { is_no_false_notice(row) }
 
   roles = classify.roles(placed, levels)
   List.filled_by(placed.size, at => Classified { placed: placed[at], role: roles[at] })
@@ -56,6 +62,19 @@ pub fn parse(text: Str) -> Script? {
   // Every one of those is classified, but for the row that shows a page's number.
   claim if result is some(play) {
     play.rows.map(row => row.placed.row.text[..]) == play.book.pages.flat_map(page => page.texts())
+  }
+
+  claim if result is some(play) {
+    every page in play.book.pages { page.sets_aside_only_its_number() }
+  }
+
+  // After that, only notices and repeated names are left out.
+  claim if result is some(play) {
+    every row in play.rows { is_no_false_notice(row) }
+  }
+
+  claim if result is some(play) {
+    rejoin.kept_in_lines(play.lines) == rejoin.kept_in_rows(play.rows)
   }
 
   // Every spoken row keeps its order and its speaker.
