@@ -87,6 +87,7 @@ fn starts_speech(row: Row, above: Row) -> Bool {
   row.indent != above.indent
     and wording.name_likeness(above.text) >= 3
     and wording.name_likeness(row.text) < 3
+    and not wording.is_heading(row.text)
     and mark_in(row) is none
 }
 
@@ -215,8 +216,9 @@ fn without_strays(series: [Found]) -> List<Found> {
 
     fills_gap = is_in_sequence
       and not taken.has(found.mark.number)
-      and not (found.is_in_speech_column or (found.is_alone and found.could_be_spoken()))
-      and (found.is_clear_of_text or not found.mark.ornament.before.is_empty())
+      and not (found.is_alone and found.could_be_spoken())
+      and ((found.is_clear_of_text and not found.is_in_speech_column)
+        or not found.mark.ornament.before.is_empty())
     if found.is_near(column) or fills_gap { kept.push(found) }
   }
 

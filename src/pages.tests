@@ -99,3 +99,9 @@ test "a running title may stand in the dialogue's column, directly above a speec
   expect summary("{ann}\u{c}    THE LIGHT{right}2\n    Again.\n\u{c}    THE LIGHT{right}3\n{bob}")
     == "1: ANN/Hello. | 2: Again. | 3: BOB/Yes."
 }
+
+test "a number that has drifted under a heading's column still fills its gap" {
+  first = "{ann}    STOP\n\n{middle}SCENE 2\n\n{bob}\n{middle}- 1 -\n"
+  later = "{bob}\n{middle}            - 2 -\n\u{c}{ann}\n{middle}            - 3 -\n"
+  expect split("{first}\u{c}{later}").pages.all(page => page.number_row is not none)
+}

@@ -1,10 +1,10 @@
 // Makes the replacement pages that bring an old script up to a new draft.
 import ./collate
 import ./pages
-import ./plan { AddedNotices, Planner }
+import ./plan { AddedNotices, Planner, Sheet }
 import ./rows
 import ./script { Script }
-import ./typeset { PageLength }
+import ./typeset { PageLength, Typesetter }
 
 // The pages wouldn't read as the draft does, once they were put in.
 pub data Unfaithful {}
@@ -32,14 +32,9 @@ fn margin_of(original: Script, page: Size) -> Int {
 // margin, unless the page after it is one of the same sort that depends on its old margin.
 type SparsePage = follows_previous | keeps_margin
 
-fn print_sheets(
-  planner: Planner,
-  original: Script,
-  length: PageLength,
-  sparse: SparsePage,
-) -> Text {
-  sheets = planner.sheets(length)
-  var printed = List<Text>(), margin = 0
+fn usual_margins(planner: Planner, sheets: [Sheet], sparse: SparsePage) -> List<Int> {
+  original = planner.before.target
+  var margins = List<Int>(), margin = 0
   for at, sheet in sheets {
     is_overflow = sheet.number != original.book.pages[sheet.parent].number
     old_lines_above = planner.old_breaks[if is_overflow { sheet.parent + 1 } else { sheet.parent }]
@@ -51,10 +46,62 @@ fn print_sheets(
       margin = margin_of(original, sheet.parent)
     }
 
-    printed.push(planner.after.page(sheet.number, sheet.rows, margin, length))
+    margins.push(margin)
+  }
+
+  margins
+}
+
+// The planned pages, with a margin for each.
+data Packet { setter: read Typesetter, sheets: List<Sheet>, margins: List<Int>, length: PageLength }
+
+fn Packet.new(planner: Planner, length: PageLength, sparse: SparsePage) -> Packet {
+  sheets = planner.sheets(length)
+  Packet { setter: planner.after, margins: usual_margins(planner, sheets, sparse), sheets, length }
+}
+
+fn Packet.text(self) -> Text {
+  var printed = List<Text>()
+  for at, sheet in @sheets {
+    printed.push(@setter.page(sheet.number, sheet.rows, @margins[at], @length))
   }
 
   printed.join(rows.form_feed)
+}
+
+// How many of the draft's lines would be read rightly, before the first that wouldn't.
+fn Packet.lines_read_rightly(self, draft: Script) -> Size {
+  revised = collated(@setter.target, @text()) else return 0
+  for at, line in draft.lines {
+    if revised.lines.get(at)?.content != line.content { return at }
+  }
+
+  draft.lines.size
+}
+
+// Each try reads the whole script again, so there are few, and the smallest come first.
+const shifts = [2, -2, 4, -4, 6, -6, 8, -8, 12, -12, 16, 24]
+
+// Moves the page that has this line, or one just before it, so that the line is read rightly.
+// Returns the next line that isn't, or none if no move helps.
+fn Packet.mend(edit self, misread: Size, draft: Script) -> Size? {
+  var suspects = List<Size>()
+  for at, sheet in @sheets {
+    if not sheet.span.is_empty() and sheet.span.start <= misread { suspects.push(at) }
+  }
+
+  for at in reverse suspects.last_items(2) {
+    usual = @margins[at]
+    for shift in shifts {
+      @margins[at] = usual + shift
+      next = @lines_read_rightly(draft)
+      if next > misread { return next }
+    }
+
+    @margins[at] = usual
+  }
+
+  none
 }
 
 // The pages are parted by form feeds. With no `length`, they're as long as the fullest old page.
@@ -69,10 +116,20 @@ pub fn replacement_pages(original: Script, draft: Script, length: PageLength?) -
   for added_notices in AddedNotices.all {
     planner.added_notices = added_notices
     for sparse in SparsePage.all {
-      packet = print_sheets(planner, original, limit, sparse)
-      if is_faithful(original, packet, draft) { return packet }
+      text = Packet(planner, limit, sparse).text()
+      if is_faithful(original, text, draft) { return text }
     }
   }
 
-  fail Unfaithful {}
+  // No one rule for margins suits all of these pages, so those that are misread move one by one.
+  planner.added_notices = :if_room
+  var packet = Packet(planner, limit, :follows_previous)
+  var misread = packet.lines_read_rightly(draft)
+  while misread < draft.lines.size {
+    misread = packet.mend(misread, draft) else fail Unfaithful {}
+  }
+
+  text = packet.text()
+  if not is_faithful(original, text, draft) { fail Unfaithful {} }
+  text
 }

@@ -240,3 +240,30 @@ test "a full page keeps its added (MORE) and overflows, if the next would be mis
   expect printed_numbers(original, parsed("{first.replace("Two,", "Two.")}{speech}Three.\n"))
     == ["1", "1A"]
 }
+
+// Directions at 0, dialogue at 4, asides at 8 and names at 12, from each page's own left edge.
+fn narrow(left: Int, rows: Str) -> Text {
+  rows.split('/')
+    .map(row => {
+      column = if row is "ANN" | "BOB" { 12 } else if row.starts_with("She") { 0 } else { 4 }
+      "{" ".repeat(left + column)}{row}\n"
+    })
+    .join("")
+}
+
+test "an overflow page that holds only a direction is moved until it's read as one" {
+  left = each(0, 3, 10)
+  speeches = "ANN/One./BOB/Two./ANN/Three."
+  original = parsed("{narrow(left, speeches)}\u{c}{narrow(4, "BOB/Four./ANN/Five.")}")
+  draft = parsed(narrow(0, "{speeches}/She sits./BOB/Four./ANN/Five."))
+  expect printed_numbers(original, draft) == ["1A"]
+}
+
+test "a page is moved if the unchanged page after it goes by its margin" {
+  (first, last) = ("ANN/One./She stands./BOB/Two.", "She sits.")
+  original = parsed(
+    "{narrow(0, first)}\u{c}{narrow(4, "ANN/Three./BOB/Four./ANN/Five.")}\u{c}{narrow(4, last)}"
+  )
+  draft = parsed(narrow(0, "{first.replace("One", "Won")}/{last}"))
+  expect printed_numbers(original, draft) == ["1", "2"]
+}
