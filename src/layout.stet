@@ -79,6 +79,10 @@ pub fn Layout.has_unspoken_level(self, row: TextRow, margin: Int) -> Bool {
   false
 }
 
+pub fn Layout.is_on_heading_level(self, row: TextRow, margin: Int) -> Bool {
+  @unspoken.has(UnspokenLevel { offset: row.indent - margin, sort: :heading })
+}
+
 // Whether the script has shown where any row of this sort stands.
 pub fn Layout.has_any_level_for(self, row: TextRow) -> Bool {
   sort = Unspoken(row.text)

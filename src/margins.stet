@@ -24,6 +24,7 @@ const known_name_worth = 80
 const continued_name_worth = 300
 const unknown_level_cost = 120
 const first_level_cost = 70
+const shared_level_cost = 30  // Directions often stand where headings do.
 const misplaced_row_cost = 200
 const broken_sentence_cost = 80
 const interruption_cost = 50
@@ -98,11 +99,9 @@ fn Stretch.row_cost(self, row: TextRow, margin: Int) -> Int {
     }
     :name if wording.could_be_name(row.text) => 0
     _ if @levels.has_unspoken_level(row, margin) => 0
-    :name | :elsewhere => if @levels.has_any_level_for(row) {
-      unknown_level_cost
-    } else {
-      first_level_cost
-    }
+    _ if @levels.has_any_level_for(row) => unknown_level_cost
+    _ if @levels.is_on_heading_level(row, margin) => shared_level_cost
+    :name | :elsewhere => first_level_cost
   }
 }
 

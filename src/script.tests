@@ -82,3 +82,8 @@ test "a made-up play is read as it was written" (
   expect script.text().map(line => (copy line.kind.name, line.speaker, line.text))
     == typist.reading(play)
 }
+
+test "a script's only direction may have a page to itself, in the headings' column" {
+  expect summary("ACT ONE\n\n            ANN\n    Look.\n\u{c}She points.\n")
+    == "[ACT ONE] <ANN> ANN: Look. [She points.]"
+}

@@ -9,6 +9,7 @@ pub table Format | heading: Int | action: Int | aside: Int | cue: Int | dialogue
   centered       | 24           | 8           | 8          | 30       | 0             | 1
   hanging        | 20           | 8           | 8          | 0        | 4             | 1
   dense          | 0            | 14          | 14         | 0        | 6             | 0
+  narrow         | 0            | 0           | 8          | 12       | 4             | 1
 }
 
 pub type Numbers = unshown | head | foot | head_alone | foot_alone  // "alone": with no form feeds
