@@ -28,6 +28,7 @@ pub data Layout {
   gap_below_name: Int = 0,
   names_end_in_stops: Bool = false,  // as in "Ham."
   has_edge_heading: Bool = false,  // one stands below a blank row, in the dialogue's column
+  has_outer_heading: Bool = false,  // one stands well to the left of every speech
   cast: Map<Text, Int> = Map(),  // how many cues each name has
   unspoken: Map<UnspokenLevel, Int> = Map(),  // how many rows stand at each level
 }
@@ -90,7 +91,7 @@ pub fn Layout.has_any_level_for(self, row: TextRow) -> Bool {
 }
 
 pub fn Layout.is_dialogue_at_edge(self) -> Bool {
-  @names.offset > 0 and @unspoken.all((level, _) => level.offset > 0)
+  @names.offset > 0 and not @has_outer_heading and @unspoken.all((level, _) => level.offset > 0)
 }
 
 // In the usual stage format, speeches start at the page's left edge, and so may headings.
@@ -212,5 +213,12 @@ pub fn learn(bodies: [List<TextRow>]) -> Layout? {
   layout.gap_below_name = ranked(gaps)[0]
   layout.names_end_in_stops = 2 * pairs.count(pair => pair.name.text.ends_with(".")) > pairs.size
   for body in bodies { layout.learn_page(body) }
+
+  // A heading on a page with no speech has no level, but may still show where the edge is.
+  leftmost = pairs.map(pair => pair.margin).min() else panic("the names were learned from a pair")
+  layout.has_outer_heading = bodies.any(body => body.any(row => {
+    2 * (leftmost - row.indent) > layout.names.offset.abs() and wording.is_heading(row.text)
+  }))
+
   layout
 }

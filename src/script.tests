@@ -87,3 +87,8 @@ test "a script's only direction may have a page to itself, in the headings' colu
   expect summary("ACT ONE\n\n            ANN\n    Look.\n\u{c}She points.\n")
     == "[ACT ONE] <ANN> ANN: Look. [She points.]"
 }
+
+test "a shouted heading stays spoken, though the only real one has a page to itself" {
+  expect summary("ACT ONE\n\u{c}{name}ANN\n{speech}What's next?\n\n{speech}ACT TWO\n")
+    == "[ACT ONE] <ANN> ANN: What's next? ANN: ACT TWO"
+}
