@@ -172,7 +172,7 @@ fn Stretch.choose(self) -> Choice {
     // A drift that the script has shown before is no reason to rule a rival out.
     is_usual_drift = (rival - @previous_margin).abs() <= @widest_drift
     allowance = if is_usual_drift { max(@drift_cost(rival) - @drift_cost(best), 0) } else { 0 }
-    scores[best] - score < close_call + allowance and @dialogue_columns(rival) != columns
+    scores[best] - score <= close_call + allowance and @dialogue_columns(rival) != columns
   })
 
   // Slack lets a margin that's a column off score as well as the true one.
