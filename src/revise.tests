@@ -1,4 +1,5 @@
 import random
+import ./binder { Binder }
 import ./explain
 import ./outline { Outline }
 import ./page_number { PageNumber }
@@ -59,7 +60,8 @@ fn reading(play: Script) -> List<(Text, Text, Text)> {
 fn revise_twice(first: Habits, later: Habits, seed: Int) {
   var rng = random.new(seed)
   var play = typist.invent(edit rng)
-  var original = parsed(first.type_out(play, edit rng))
+  sheets = first.type_sheets(play, edit rng)
+  var original = parsed(first.join(sheets)), binder = Binder(first.format, sheets)
   for _ in 0..2 {
     typist.rewrite(edit play, edit rng)
     draft = parsed(later.type_out(play, edit rng))
@@ -67,6 +69,10 @@ fn revise_twice(first: Habits, later: Habits, seed: Int) {
     revised = collated(original, packet) else panic("unreadable")
     expect reading(revised) == typist.reading(play)
     check_pages(original, packet, revised)
+
+    binder.file(packet)
+    binder.proofread(play)
+    expect revised.book.pages.map(page => "{page.number}") == binder.numbers()
     original = revised
   }
 }
@@ -93,7 +99,8 @@ test "no page outgrows the script or --lines, draft after draft" (
 ) {
   var rng = random.new(seed)
   var play = typist.invent(edit rng)
-  var original = parsed(first.type_out(play, edit rng))
+  sheets = first.type_sheets(play, edit rng)
+  var original = parsed(first.join(sheets)), binder = Binder(first.format, sheets)
   for _ in 0..3 {
     typist.rewrite(edit play, edit rng)
     limit = lines else max(fullest(original), 5)
@@ -109,6 +116,8 @@ test "no page outgrows the script or --lines, draft after draft" (
       expect packet.split_text("\u{c}").all(page => page.lines().size == limit + 2)
     }
 
+    binder.file(packet)
+    binder.proofread(play)
     original = collated(original, packet) else panic("unreadable")
   }
 }

@@ -113,17 +113,17 @@ pub fn reading(play: [Block]) -> List<(Text, Text, Text)> {
   }))
 }
 
-fn Format.row(self, sort: Sort, text: Str) -> Text {
-  column = match sort {
+pub fn Format.column(self, sort: Sort, text: Str) -> Int {
+  match sort {
     :heading => @heading
     :action => @action
     :aside => @aside
     :name => if self is :centered { @cue - text.char_count() / 2 } else { @cue }
     :dialogue => @dialogue
   }
-
-  " ".repeat(column) + text
 }
+
+fn Format.row(self, sort: Sort, text: Str) -> Text { " ".repeat(@column(sort, text)) + text }
 
 fn Format.is_cue(self, row: Str) -> Bool {
   cast.any(name => row.upper_ascii() == @row(:name, name))
@@ -154,7 +154,7 @@ fn Habits.break_into_pages(self, play: [Block]) -> List<List<Text>> {
   pages
 }
 
-pub fn Habits.type_out(self, play: [Block], edit rng: Rng) -> Text {
+pub fn Habits.type_sheets(self, play: [Block], edit rng: Rng) -> List<Text> {
   var sheets = List<Text>(), margin = ""
   for at, page in @break_into_pages(play) {
     // With only a name or two, a page that drifts by a whole level has two valid readings.
@@ -167,10 +167,18 @@ pub fn Habits.type_out(self, play: [Block], edit rng: Rng) -> Text {
     })
   }
 
+  sheets
+}
+
+pub fn Habits.join(self, sheets: [Text]) -> Text {
   sheets.join(if @numbers is :head_alone | :foot_alone { "\n" } else { "\u{c}" })
 }
 
-fn is_number_row(row: Str) -> Bool { row.starts_with(" ".repeat(55)) or row.ends_with(" -") }
+pub fn Habits.type_out(self, play: [Block], edit rng: Rng) -> Text {
+  @join(@type_sheets(play, edit rng))
+}
+
+pub fn is_number_row(row: Str) -> Bool { row.starts_with(" ".repeat(55)) or row.ends_with(" -") }
 
 // The length of each page between form feeds, from its first row of text to its last.
 pub fn page_lengths(text: Str) -> List<Int> {

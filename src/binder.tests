@@ -1,0 +1,86 @@
+// An actor's copy of a made-up play. It files replacement pages and proofreads the result against
+// the play itself. It uses nothing of the program's, so a slip in the reader can't hide one in the
+// pages.
+import ./typist { Block, Entry, Format }
+
+// Each page as it was typed, by its number.
+pub type Binder { format: Format, pages: Map<Text, Text> }
+
+pub fn Binder.new(format: Format, sheets: [Text]) -> Binder {
+  var pages = Map<Text, Text>()
+  for at, sheet in sheets { pages["{at + 1}"] = sheet }
+  Binder { format, pages }
+}
+
+// The small a sorts before the capitals, as a digit does.
+fn filing_order(number: Str) -> (Int, Text) {
+  digits = number.bytes.count(byte => byte.is_digit())
+  (number[..digits].to_int() else panic("not a number"), number[digits..].replace("a", "0"))
+}
+
+pub fn Binder.numbers(self) -> List<Text> {
+  @pages.keys().sorted_by(number => filing_order(number))
+}
+
+pub fn Binder.file(edit self, packet: Str) {
+  if packet.is_empty() { return }
+
+  var numbers = List<Text>()
+  for sheet in packet.split_text("\u{c}") {
+    [row] = sheet.lines().filter(typist.is_number_row) else panic("a page has one number")
+    number = row.trim_chars(ascii_set(" .-"))
+    expect not numbers.has(number)
+    numbers.push(number)
+    @pages[number] = sheet
+  }
+
+  expect numbers == numbers.sorted_by(number => filing_order(number))
+}
+
+// A line of the play, and the block that it's in.
+data Line { entry: read Entry, first: read Entry }
+
+fn is_in_speech(line: Line) -> Bool { line.entry.sort is :aside | :dialogue }
+
+// Expects the pages to have the play's lines in order, in the format's columns, with true notices.
+pub fn Binder.proofread(self, play: [Block]) {
+  var lines = List<Line>(), next = 0
+  for block in play {
+    for entry in block.entries { lines.push(Line { entry, first: block.entries[0] }) }
+  }
+
+  for number in @numbers() {
+    // Where the page's left edge would be, going by its names and by its dialogue.
+    var by_names = List<Int>(), by_dialogue = Set<Int>(), unspoken = List<Int>()
+    for row in @pages[number].lines() {
+      text = row.trim()
+      if text.is_empty() or typist.is_number_row(row) or text == "(PAGE OMITTED)" { continue }
+
+      expect next < lines.size
+      line = lines[next]
+      indent = row.size - row.trim_start().size
+      if text == "(MORE)" {
+        expect is_in_speech(line)
+      } else if text.ends_with(" (CONT'D)") {
+        expect is_in_speech(line) and text == "{line.first.text} (CONT'D)"
+        by_names.push(indent - @format.column(:name, text))
+      } else {
+        expect text == line.entry.text
+        next += 1
+        match line.entry.sort {
+          :name => by_names.push(indent - @format.column(:name, text))
+          :dialogue => _ = by_dialogue.add(indent - @format.dialogue)
+          :heading | :action | :aside => unspoken.push(indent - @format.dialogue)
+        }
+      }
+    }
+
+    expect by_dialogue.size <= 1
+    for edge in by_dialogue {
+      expect by_names.all(other => (other - edge).abs() <= 1)
+      expect unspoken.all(other => (other - edge).abs() > 1)
+    }
+  }
+
+  expect next == lines.size
+}
