@@ -71,6 +71,13 @@ fn Stretch.drift_cost(self, margin: Int) -> Int {
   min(drift * step_cost / @step, 2 * step_cost + drift)
 }
 
+// Whether the page's only name stands where dialogue did, in a script that hasn't drifted yet.
+fn Stretch.is_likely_shout(self, cue: Pair) -> Bool {
+  @cues.size == 1
+    and @widest_drift <= @levels.slack()
+    and @levels.position(cue.name, @previous_margin) is :dialogue
+}
+
 fn Stretch.cue_worth(self, cue: Pair, margin: Int) -> Int {
   text = cue.name.text
   is_typical = cue.gap == @levels.gap_below_name and wording.name_likeness(text) >= 3
@@ -84,7 +91,8 @@ fn Stretch.cue_worth(self, cue: Pair, margin: Int) -> Int {
     }
     :name if wording.unmarked(text) != text => continued_name_worth
     :name if cue.gap != @levels.gap_below_name => 0
-    :name if @levels.cue_count(text) > 1 and not text.has('!') => known_name_worth
+    :name if @levels.cue_count(text) > 1 and not text.has('!') and not @is_likely_shout(cue) =>
+      known_name_worth
     :name => if is_typical { new_name_worth } else { 0 }
   }
 }

@@ -57,6 +57,7 @@ test "the margin may change after (MORE)" {
   expect placed.map(each => each.margin) == [10, 10, 10, 16, 16]
 }
 
-test "a page is marked as a guess if its only name could be a shout above a direction" {
-  expect second_page("Hurry.", [(10, "ANN"), (0, "She climbs.")])[0].starts_guess
+test "a shouted name above a direction doesn't move a steady margin, but makes it a guess" {
+  placed = second_page("Hurry.", [(10, each("ANN", "BOB")), (0, "She climbs.")])
+  expect positions(placed) == [:dialogue, :elsewhere] and placed[0].starts_guess
 }

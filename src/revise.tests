@@ -91,12 +91,15 @@ fn fullest(play: Script) -> Int {
   typist.page_lengths(pages.join(play.book.pages)).max() else panic("no pages")
 }
 
-test "no page outgrows the script or --lines, draft after draft" (
-  first: Habits,
-  later: Habits,
-  lines: Lines?,
-  seed: u32,
-) {
+// Such a page can only be read by the margin of the page before, which a draft may cut.
+fn has_page_of_directions(play: Script) -> Bool {
+  play.lines
+    .chunks_by(line => line.page)
+    .any(page => page.all(line => line.content.kind is :heading | :direction))
+}
+
+// Returns the script as it stood when a draft was refused, if one was.
+fn revise_within_limit(first: Habits, later: Habits, lines: Lines?, seed: Int) -> Script? {
   var rng = random.new(seed)
   var play = typist.invent(edit rng)
   sheets = first.type_sheets(play, edit rng)
@@ -105,12 +108,7 @@ test "no page outgrows the script or --lines, draft after draft" (
     typist.rewrite(edit play, edit rng)
     limit = lines else max(fullest(original), 5)
     draft = parsed(later.type_out(play, edit rng))
-    packet = replacement_pages(original, draft, lines) catch e {
-      // A very short page may hold just a direction, at a level that the script has never used.
-      if limit < 10 { return }
-      fail e
-    }
-
+    packet = replacement_pages(original, draft, lines) catch _ { return original }
     expect typist.page_lengths(packet).all(length => length <= limit)
     if first.numbers is :foot | :foot_alone and not packet.is_empty() {
       expect packet.split_text("\u{c}").all(page => page.lines().size == limit + 2)
@@ -120,6 +118,27 @@ test "no page outgrows the script or --lines, draft after draft" (
     binder.proofread(play)
     original = collated(original, packet) else panic("unreadable")
   }
+
+  none
+}
+
+test "no page outgrows the script or --lines, draft after draft" (
+  first: Habits,
+  later: Habits,
+  lines: Lines?,
+  seed: u32,
+) {
+  refused = revise_within_limit(first, later, lines, seed)
+  expect not (refused is some(original)
+    and not (lines is some(5..=9) and has_page_of_directions(original)))
+}
+
+// The test above has to allow a rare refusal. These plays never change, so none can creep in.
+test "none of 180 drafts is refused, though the pages have only five to nine rows" {
+  seed = each(0..60)
+  var rng = random.new(seed)
+  (first, later) = (typist.draw_habits(edit rng), typist.draw_habits(edit rng))
+  expect revise_within_limit(first, later, 5 + seed % 5, seed) is none
 }
 
 test "a play that's only typed again needs no pages" (first: Habits, later: Habits, seed: u32) {
@@ -209,21 +228,34 @@ fn typed(play: [typist.Block], habits: Habits?, edit rng: random.Rng) -> Script?
   if reading(read) == typist.reading(play) { read } else { none }
 }
 
+// Returns false if a script was misread, so that the correction couldn't be tried.
+fn correct_one_word(first: Habits?, later: Habits?, is_song: Bool, seed: Int) -> Bool {
+  var rng = random.new(seed)
+  var play = if is_song { typist.invent_song(edit rng) } else { typist.invent(edit rng) }
+  original = typed(play, first, edit rng) else return false
+  line = typist.correct(edit play, edit rng)
+  draft = typed(play, later, edit rng) else return false
+  page = original.book.pages[original.lines[line].page]
+  expect printed_numbers(original, draft) == ["{page.number}"]
+  expect typist.page_lengths(replacement_pages(original, draft, none))[0]
+    <= max(fullest(original), 5)
+  true
+}
+
 test "changing any one word prints just its page, within the limit" (
   first: Habits?,
   later: Habits?,
   is_song: Bool,
   seed: u32,
 ) {
-  var rng = random.new(seed)
-  var play = if is_song { typist.invent_song(edit rng) } else { typist.invent(edit rng) }
-  original = typed(play, first, edit rng) else return
-  line = typist.correct(edit play, edit rng)
-  draft = typed(play, later, edit rng) else return
-  page = original.book.pages[original.lines[line].page]
-  expect printed_numbers(original, draft) == ["{page.number}"]
-  expect typist.page_lengths(replacement_pages(original, draft, none))[0]
-    <= max(fullest(original), 5)
+  _ = correct_one_word(first, later, is_song, seed)
+}
+
+// The test above has to pass over a rare misreading. These plays never change, so none can creep
+// in.
+test "none of 150 corrections to hand-typed plays is passed over" {
+  seed = each(0..150)
+  expect correct_one_word(none, none, seed % 2 == 0, seed)
 }
 
 test "a blank row in the draft doesn't turn a shout into a heading, and stop a correction" {
@@ -275,4 +307,12 @@ test "a page is moved if the unchanged page after it goes by its margin" {
   )
   draft = parsed(narrow(0, "{first.replace("One", "Won")}/{last}"))
   expect printed_numbers(original, draft) == ["1", "2"]
+}
+
+test "a draft is refused if it cuts the page that an unchanged page of directions goes by" {
+  (first, last) = ("ANN/One./She stands./BOB/Two.", "She sits.")
+  original = parsed(
+    "{narrow(0, first)}\u{c}{narrow(4, "ANN/Three./BOB/Four./ANN/Five.")}\u{c}{narrow(4, last)}"
+  )
+  expect replacement_pages(original, parsed(narrow(0, "{first}/{last}")), none) fails Unfaithful {}
 }

@@ -19,6 +19,16 @@ pub type Length = Int where 16 <= it <= 30
 
 pub data Habits { format: Format, numbers: Numbers, notices: Notices, drift: Drift, length: Length }
 
+pub fn draw_habits(edit rng: Rng) -> Habits {
+  Habits {
+    format: Format.all[rng.below(Format.all.size)],
+    numbers: Numbers.all[rng.below(Numbers.all.size)],
+    notices: Notices.all[rng.below(Notices.all.size)],
+    drift: rng.below(13),
+    length: 16 + rng.below(15),
+  }
+}
+
 pub type Sort = heading | action | aside | name | dialogue
 pub data Entry { sort: Sort, text: Text }
 
