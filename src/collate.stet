@@ -4,26 +4,77 @@ import ./pages { Page }
 
 pub data NoPlace { number: PageNumber }
 
+spec fn numbers(book: [Page]) -> [PageNumber] { book.map(page => page.number) }
+
+pub spec fn in_order(book: [Page]) -> Bool { page_number.in_order(numbers(book)) }
+
+// Whether the book has this page's number, or one that it could overflow from.
+spec fn has_place(book: [Page], number: PageNumber) -> Bool {
+  any page in book {
+    page.number.shares_stem(number) and not number.is_before(page.number)
+  }
+}
+
+// The numbers that `book` has of those in `original`, in the order that it has them.
+spec fn old_numbers(book: [Page], original: [Page]) -> [PageNumber] {
+  numbers(book).filter(number => numbers(original).has(number))
+}
+
+// Whether each page with a new number comes directly after one that differs only in its letters.
+spec fn follow_their_stems(numbers: [PageNumber], known: [PageNumber]) -> Bool {
+  every at, number in numbers {
+    known.has(number) or (at > 0 and numbers[at - 1].shares_stem(number))
+  }
+}
+
 // Puts one page in place of the one with its number, or else after the page that it overflows from.
 fn insert_one(edit book: List<Page>, replacement: Page) {
-  claim if succeeds { book.has(replacement) }
+  proved require in_order(book)
+  claim succeeds == has_place(old book, replacement.number)
+  claim if succeeds { in_order(book) and book.has(replacement) }
   claim if succeeds {
     every page in old book { book.has(page) or page.number == replacement.number }
+  }
+
+  claim if succeeds {
+    every page in book { (old book).has(page) or page == replacement }
+  }
+
+  claim if succeeds {
+    numbers(book) == numbers(old book)
+      or (not numbers(old book).has(replacement.number) and any at in 1..book.size {
+        (old book)[at - 1].number.shares_stem(replacement.number)
+          and numbers(book)
+            == numbers(old book)[..at] + [replacement.number] + numbers(old book)[at..]
+      })
   }
 
   number = replacement.number
   if book.find_where(page => page.number == number) is some(at) {
     book[at] = replacement
+    prove numbers(book) == numbers(old book)
     return
   }
 
   previous = book.find_last_where(
     page => page.number.shares_stem(number) and page.number.is_before(number)
   ) else fail NoPlace { number }
+  prove every i in 0..=previous {
+    book[i].number.section != number.section or book[i].number.is_before(number)
+  }
+
+  prove every i in previous + 1..book.size {
+    book[i].number.section != number.section or number.is_before(book[i].number)
+  }
+
   book.insert(previous + 1, replacement)
+  prove numbers(book)
+    == numbers(old book)[..previous + 1] + [number] + numbers(old book)[previous + 1..]
 }
 
 pub fn insert(original: [Page], replacements: [Page]) -> List<Page> {
+  proved require in_order(original) and in_order(replacements)
+
   // An old page is still there, untouched, unless a replacement with its number is there instead.
   claim if succeeds {
     every page in original {
@@ -32,7 +83,37 @@ pub fn insert(original: [Page], replacements: [Page]) -> List<Page> {
     }
   }
 
+  // Every replacement is there, and no page that wasn't given.
+  claim if succeeds {
+    every page in replacements { result.has(page) }
+  }
+
+  claim if succeeds {
+    every page in result { original.has(page) or replacements.has(page) }
+  }
+
+  // No number is used twice or runs backwards, and the old ones keep their order across sections.
+  claim if succeeds { in_order(result) }
+  claim if succeeds { old_numbers(result, original) == numbers(original) }
+  claim if succeeds { follow_their_stems(numbers(result), numbers(original)) }
+
+  // It's only refused for a page that has no place.
+  claim if every page in replacements { has_place(original, page.number) } { succeeds }
+
   var book = copy original
-  for replacement in replacements { insert_one(edit book, replacement) }
+  for at, replacement in replacements {
+    invariant in_order(book)
+    invariant every page in original {
+      book.has(page) or any other in replacements[..at] { other.number == page.number }
+    }
+
+    invariant every page in replacements[..at] { book.has(page) }
+    invariant every page in book { original.has(page) or replacements.has(page) }
+    invariant follow_their_stems(numbers(book), numbers(original))
+    invariant old_numbers(book, original) == numbers(original)
+
+    insert_one(edit book, replacement)
+  }
+
   book
 }

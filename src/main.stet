@@ -83,6 +83,8 @@ fn insert_pages(original: Input, packet: Input) -> Text {
 
 // A page can only be replaced if its number tells it from all the others.
 fn Input.check_numbers(self, book: [pages.Page]) {
+  claim succeeds == collate.in_order(book)
+
   if page_number.first_out_of_order(book.map(page => page.number)) is some(number) {
     fail @refusal("page {number} is repeated or out of order")
   }

@@ -125,10 +125,33 @@ fn implied(previous: PageNumber?, next_shown: PageNumber?, distance: Int) -> Pag
   }
 }
 
+// No number comes twice, and those of each section go up.
+pub spec fn in_order(numbers: [PageNumber]) -> Bool {
+  every j in 0..numbers.size {
+    every i in 0..j {
+      numbers[i].section != numbers[j].section or numbers[i].is_before(numbers[j])
+    }
+  }
+}
+
+// Being in order is what keeps two pages from having one number.
+pub proof fn none_comes_twice(numbers: [PageNumber], i: Size, j: Size) {
+  require in_order(numbers), i < j < numbers.size
+  claim numbers[i] != numbers[j]
+}
+
 // The first number that repeats an earlier one of its section, or runs backwards.
 pub fn first_out_of_order(numbers: [PageNumber]) -> PageNumber? {
+  claim (result is none) == in_order(numbers)
+
   var latest = Map<Text, PageNumber>()
-  for number in numbers {
+  for at, number in numbers {
+    invariant in_order(numbers[..at])
+    invariant every section, last in latest { last.section == section and numbers[..at].has(last) }
+    invariant every earlier in numbers[..at] {
+      latest.get(earlier.section) is some(last) and (earlier == last or earlier.is_before(last))
+    }
+
     if latest.get(number.section) is some(last) and not last.is_before(number) { return number }
     latest[number.section] = number
   }

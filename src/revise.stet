@@ -1,6 +1,7 @@
 // Makes the replacement pages that bring an old script up to a new draft.
 import ./collate
-import ./pages
+import ./page_number
+import ./pages { Page }
 import ./plan { AddedNotices, Planner, Sheet }
 import ./rows
 import ./script { Script }
@@ -9,11 +10,22 @@ import ./typeset { PageLength, Typesetter }
 // The pages wouldn't read as the draft does, once they were put in.
 pub data Unfaithful {}
 
-// Does what the cast will do: puts the printed pages into the old script, and reads that.
+fn is_in_order(book: [Page]) -> Bool {
+  claim result == collate.in_order(book)
+
+  page_number.first_out_of_order(book.map(page => page.number)) is none
+}
+
+// Does what the cast will do: puts the printed pages into the old script, and reads that. It's none
+// unless each page is then read as having the number that it was filed under.
 fn collated(original: Script, packet: Str) -> Script? {
   replacements = try pages.split_replacements(packet, original.book.style)
+  if not (is_in_order(original.book.pages) and is_in_order(replacements)) { return none }
+
   book = collate.insert(original.book.pages, replacements) catch _ { return none }
-  script.parse(pages.join(book))
+  revised = try script.parse(pages.join(book))
+  if revised.book.pages.map(page => page.number) != book.map(page => page.number) { return none }
+  revised
 }
 
 fn is_faithful(original: Script, packet: Str, draft: Script) -> Bool {
