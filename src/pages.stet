@@ -44,8 +44,44 @@ pub fn Page.body(self) -> List<TextRow> {
   body
 }
 
+spec fn Page.has_text_at(self, at: Int) -> Bool {
+  0 <= at < @rows.size and @rows[at].text.size > 0 and not (@number_row is some(row) and row == at)
+}
+
 // Its rows as typed, from the first with text to the last. The number isn't text, but a notice is.
-pub fn Page.length(self) -> Int { @body().sum(row => (row.gap else 0) + 1) }
+pub fn Page.length(self) -> Int {
+  claim every last in 0..@rows.size {
+    every first in 0..=last {
+      if @has_text_at(first) and @has_text_at(last) { result >= last - first + 1 }
+    }
+  }
+
+  claim result == 0
+    or any first in 0..@rows.size { @has_text_at(first) and @has_text_at(first + result - 1) }
+
+  var top: Size? = none, length = 0
+  for at, row in @rows {
+    invariant if top is some(start) {
+      @has_text_at(start)
+        and @has_text_at(start + length - 1)
+        and start + length <= at
+        and length > 0
+    } else {
+      length == 0
+    }
+
+    invariant every i in 0..at {
+      if @has_text_at(i) { top is some(start) and start <= i < start + length }
+    }
+
+    if row.is_blank() or @number_row == at { continue }
+    first = top else at
+    top = first
+    length = at - first + 1
+  }
+
+  length
+}
 
 // A page whose number may have to be worked out from its neighbors'.
 data Leaf { rows: List<Row> = [], shown: PageNumber? = none, number_row: Size? = none }

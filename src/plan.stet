@@ -43,13 +43,6 @@ fn Planner.old_span(self, page: Size) -> Span {
   Span { start: @old_breaks[page], end: @old_breaks[page + 1] }
 }
 
-// The length of the old script's fullest page.
-pub fn Planner.usual_length(self) -> PageLength {
-  var length: PageLength = 5
-  for page in @before.target.book.pages { length = max(length, page.length()) }
-  length
-}
-
 // Where an old page began or ended in the middle of a speech, with no notice there.
 fn Planner.bare_ends(self, page: Size) -> Bare {
   original = @before.target

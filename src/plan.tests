@@ -12,7 +12,7 @@ fn play(outline: Str) -> Script {
 fn planned(before: Str, after: Str) -> Text {
   (original, draft) = (play(before), play(after))
   planner = Planner(original, draft)
-  sheets = planner.sheets(planner.usual_length()).map(sheet => {
+  sheets = planner.sheets(typeset.usual_length(original)).map(sheet => {
     words = draft.lines[sheet.span.start..sheet.span.end].map(line => line.content.text.cut(' ').0)
     "{sheet.number}: {words.join(" ")}"
   })

@@ -68,17 +68,31 @@ fn usual_margins(planner: Planner, sheets: [Sheet], sparse: SparsePage) -> List<
 data Packet { setter: read Typesetter, sheets: List<Sheet>, margins: List<Int>, length: PageLength }
 
 fn Packet.new(planner: Planner, length: PageLength, sparse: SparsePage) -> Packet {
+  claim result.length == length
+
   sheets = planner.sheets(length)
   Packet { setter: planner.after, margins: usual_margins(planner, sheets, sparse), sheets, length }
 }
 
+// Whether no page of this text, between one form feed and the next, is longer than the limit.
+spec fn all_within(text: [u8], length: Int) -> Bool {
+  every page in text.parts('\u{c}') { typeset.is_within(page, length) }
+}
+
 fn Packet.text(self) -> Text {
-  var printed = List<Text>()
+  claim all_within(result, @length)
+
+  var text = ""
   for at, sheet in @sheets {
-    printed.push(@setter.page(sheet.number, sheet.rows, @margins[at], @length))
+    invariant all_within(text, @length) and (at > 0 or text == "")
+
+    page = @setter.page(sheet.number, sheet.rows, @margins[at], @length)
+    proof parts_join(text, '\u{c}', page)
+    if at > 0 { text.add(rows.form_feed) }
+    text.add(page)
   }
 
-  printed.join(rows.form_feed)
+  text
 }
 
 // How many of the draft's lines would be read rightly, before the first that wouldn't.
@@ -97,6 +111,8 @@ const shifts = [2, -2, 4, -4, 6, -6, 8, -8, 12, -12, 16, 24]
 // Moves the page that has this line, or one just before it, so that the line is read rightly.
 // Returns the next line that isn't, or none if no move helps.
 fn Packet.mend(edit self, misread: Size, draft: Script) -> Size? {
+  claim @length == old @length
+
   var suspects = List<Size>()
   for at, sheet in @sheets {
     if not sheet.span.is_empty() and sheet.span.start <= misread { suspects.push(at) }
@@ -121,8 +137,13 @@ pub fn replacement_pages(original: Script, draft: Script, length: PageLength?) -
   // Putting the pages in gives exactly the draft's text, and loses no page number.
   claim if succeeds { is_faithful(original, result, draft) }
 
+  // No page of the text that's printed is longer than `length`, or else the fullest old page.
+  claim if succeeds {
+    all_within(result, length else typeset.usual_length(original))
+  }
+
   var planner = Planner(original, draft)
-  limit = length else planner.usual_length()
+  limit = length else typeset.usual_length(original)
 
   // Adding a notice, or leaving it off, can change how a later page is read.
   for added_notices in AddedNotices.all {

@@ -8,6 +8,20 @@ import ./wording
 // notices.
 pub type PageLength = Int where it >= 5
 
+// Whether this is the length of the script's fullest page, or 5 if that's more.
+pub spec fn is_fullest(length: Int, play: Script) -> Bool {
+  (every page in play.book.pages { page.length() <= length })
+    and (length == 5 or any page in play.book.pages { page.length() == length })
+}
+
+pub fn usual_length(play: Script) -> PageLength {
+  claim is_fullest(result, play)
+
+  var length: PageLength = 5
+  for page in play.book.pages { length = max(length, page.length()) }
+  length
+}
+
 // The galley's lines from `start`, up to but not including `end`.
 pub data Span { start: Size, end: Size } where start <= end
 
@@ -106,6 +120,42 @@ pub fn Typesetter.paginate(self, span: Span, length: PageLength) -> List<(Span, 
   pages
 }
 
+pub spec fn row_count(text: [u8]) -> Int { text.count(byte => byte == '\n') }
+
+// A printed page has two rows that don't count: its number, and a blank one beside that.
+pub spec fn is_within(page: [u8], length: Int) -> Bool { row_count(page) <= length + 2 }
+
+fn blank_rows(count: Size) -> Text {
+  claim result.size == count and every byte in result.bytes { byte == '\n' }
+  claim row_count(result) == count and not result.has('\u{c}')
+
+  "\n".repeat(count)
+}
+
+fn one_row(indent: Int, text: Str) -> Text {
+  require not text.has('\n') and not text.has('\u{c}')
+  claim if indent == 0 { result == text + "\n" }
+  claim row_count(result) == 1 and not result.has('\u{c}')
+
+  "{" ".repeat(indent)}{text}\n"
+}
+
+fn written(rows: [Printed], margin: Int) -> Text {
+  claim rows.is_empty() or result.ends_with("\n")
+  claim row_count(result) == height_of(rows) and not result.has('\u{c}')
+
+  var left = margin, body = ""
+  for row in rows { left = max(left, -row.offset) }
+  for at, row in rows {
+    invariant row_count(body) == height_of(rows[..at]) and not body.has('\u{c}')
+
+    body.add(blank_rows(row.gap))
+    body.add(one_row(left + row.offset, row.text))
+  }
+
+  body
+}
+
 // Writes one page. A number at the foot goes below `length` rows, in line with the other pages'.
 pub fn Typesetter.page(
   self,
@@ -115,16 +165,16 @@ pub fn Typesetter.page(
   length: PageLength,
 ) -> Text {
   require height_of(rows) <= length
-
-  var left = margin, body = ""
-  for row in rows { left = max(left, -row.offset) }
-  for row in rows {
-    body.add("{"\n".repeat(row.gap)}{" ".repeat(left + row.offset)}{row.text}\n")
+  claim is_within(result, length) and not result.has('\u{c}')
+  claim match @target.book.style.edge {
+    :head => result.starts_with(@target.book.style.row(number) + "\n\n")
+    :foot => result.ends_with("\n\n" + @target.book.style.row(number) + "\n")
   }
 
   style = @target.book.style
+  (body, number_row) = (written(rows, margin), one_row(0, style.row(number)))
   match style.edge {
-    :head => "{style.row(number)}\n\n{body}"
-    :foot => "{body}{"\n".repeat(length - height_of(rows))}\n{style.row(number)}\n"
+    :head => number_row + blank_rows(1) + body
+    :foot => body + blank_rows(length - height_of(rows) + 1) + number_row
   }
 }
