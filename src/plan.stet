@@ -81,6 +81,7 @@ fn Planner.respaced(self, page: Size, share: Span) -> Typesetter? {
 
 // The page that replaces an old one with all of these lines, if they can be made to fit.
 fn Planner.fit(self, page: Size, share: Span, length: PageLength) -> List<Printed>? {
+  claim if share.is_empty() { result is not none }
   claim if result is some(rows) { typeset.height_of(rows) <= length }
 
   bare = @bare_ends(page)
@@ -94,8 +95,33 @@ fn Planner.fit(self, page: Size, share: Span, length: PageLength) -> List<Printe
   @after.fit(share, choices, length) else (try @respaced(page, share)).fit(whole, choices, length)
 }
 
+// Whether the draft's lines from `start` up to `end` have this old page's words, kinds and
+// speakers.
+spec fn Planner.has_same_text(self, page: Int, start: Int, end: Int) -> Bool {
+  0 <= page < @old_breaks.size - 1
+    and end - start == @old_breaks[page + 1] - @old_breaks[page]
+    and @old_breaks[page + 1] <= @before.lines.size
+    and 0 <= start <= end <= @after.lines.size
+    and every at in 0..end - start {
+      @after.lines[start + at].content == @before.lines[@old_breaks[page] + at].content
+    }
+}
+
+// The same, with the same cue over each spoken line.
+spec fn Planner.is_unchanged(self, page: Int, share: Span) -> Bool {
+  @has_same_text(page, share.start, share.end) and every at in 0..share.end - share.start {
+    now = @after.lines[share.start + at]
+    now.content.kind is not :dialogue or now.cue == @before.lines[@old_breaks[page] + at].cue
+  }
+}
+
 // The draft's lines from `start`, if they're just what this old page has.
 fn Planner.copy_at(self, page: Size, start: Size) -> Span? {
+  claim if result is some(span) { span.start == start and @is_unchanged(page, span) }
+  claim every span: Span {
+    if span.start == start and @is_unchanged(page, span) { result == span }
+  }
+
   was = @before.lines[@old_breaks[page]..@old_breaks[page + 1]]
   if was.size > @after.lines.size - start { return none }
   for at, line in was {
@@ -145,7 +171,17 @@ fn Planner.unstranded(self, page: Size, estimate: Size) -> Size {
 }
 
 // Whether the draft differs from the old script only in the words of one line.
+spec fn Planner.differs_in_one_line(self) -> Bool {
+  @after.lines.size == @before.lines.size
+    and (every at, line in @before.lines { @after.lines[at].content.kind == line.content.kind })
+    and range_list(0, @before.lines.size)
+        .count(at => @after.lines[at].content != @before.lines[at].content)
+      == 1
+}
+
 fn Planner.is_correction(self) -> Bool {
+  claim result == @differs_in_one_line()
+
   if @after.lines.size != @before.lines.size { return false }
 
   var changes = 0
@@ -160,6 +196,16 @@ fn Planner.is_correction(self) -> Bool {
 
 // Where each page starts in the draft, and then where the draft ends.
 fn Planner.new_breaks(self, length: PageLength) -> List<Size> {
+  require @old_breaks.size >= 2 and @old_breaks.is_sorted()
+  require @old_breaks[0] == 0 and @old_breaks.last() == @before.lines.size
+
+  // The pages' shares cover the whole draft, with no overlap.
+  claim result.size == @old_breaks.size and result[0] == 0 and result.last() == @after.lines.size
+  claim every at in 1..result.size { result[at - 1] <= result[at] }
+
+  // A draft that only rewords one line moves no break.
+  claim if @differs_in_one_line() { result == @old_breaks }
+
   if @is_correction() { return @old_breaks }
 
   copies = @find_copies()
@@ -206,27 +252,81 @@ fn Planner.lines_after_kept(self, page: Size, share: Span, length: PageLength) -
   if kept.is_empty() or @fit(page, share, length) is not none { none } else { added }
 }
 
+// The pages to print so that an old page, with its overflow, has this share of the draft.
+fn Planner.sheets_for(self, parent: Size, share: Span, length: PageLength) -> List<Sheet> {
+  spec own = @before.target.book.pages[parent].number
+
+  // With the old page if it stays, they hold each line of the share, once and in order.
+  claim match result.first() {
+    none => @has_same_text(parent, share.start, share.end)
+    some(first) if first.number == own => first.span.start == share.start
+    some(first) => @has_same_text(parent, share.start, first.span.start)
+  }
+
+  claim every at in 1..result.size { result[at].span.start == result[at - 1].span.end }
+  claim if result.last() is some(last) { last.span.end == share.end }
+
+  // Their numbers go up from the old page's, and stop short of the next page's.
+  claim every sheet in result {
+    own.shares_stem(sheet.number) and not sheet.number.is_before(own)
+  }
+
+  claim every at in 1..result.size { result[at - 1].number.is_before(result[at].number) }
+  claim if @before.target.book.pages.get(parent + 1) is some(next) and own.is_before(next.number) {
+    every sheet in result { sheet.number.is_before(next.number) }
+  }
+
+  // A page that hasn't changed isn't printed again, unless it has a (MORE) that's no longer true.
+  claim if @is_unchanged(parent, share)
+      and (not @says_more.has(parent) or goes_on(@after, share.end)) {
+    result.is_empty()
+  }
+
+  // Lines that fit on the page never cost a lettered one.
+  claim if @fit(parent, share, length) is not none {
+    result.size <= 1 and every sheet in result { sheet.number == own }
+  }
+
+  claim every sheet in result { typeset.height_of(sheet.rows) <= length }
+
+  old_pages = @before.target.book.pages
+  added = @lines_after_kept(parent, share, length)
+  var number = copy old_pages[parent].number, sheets = List<Sheet>()
+  if added is none and @fit(parent, share, length) is some(rows) {
+    return [Sheet { number, parent, span: share, rows }]
+  }
+
+  pages = @after.paginate(added else share, length)
+  for at, (span, rows) in pages {
+    invariant sheets.size == at
+    invariant every i in 0..at {
+      sheets[i].span == pages[i].0 and sheets[i].rows == pages[i].1
+    }
+
+    invariant own.shares_stem(number) and not number.is_before(own)
+    invariant number == if at == 0 { own } else { sheets[at - 1].number }
+    invariant at == 0 or (sheets[0].number == own) == (added is none)
+    invariant if old_pages.get(parent + 1) is some(next) and own.is_before(next.number) {
+      number.is_before(next.number)
+    }
+
+    is_overflow = at > 0 or added is not none
+    if is_overflow { number = number.overflow(old_pages.get(parent + 1)?.number) }
+    sheets.push(Sheet { number: copy number, parent, span, rows })
+  }
+
+  sheets
+}
+
 pub fn Planner.sheets(self, length: PageLength) -> List<Sheet> {
   // No page is longer than the limit, with its blank rows and its notices.
   claim every sheet in result { typeset.height_of(sheet.rows) <= length }
 
-  old_pages = @before.target.book.pages
   breaks = @new_breaks(length)
   var sheets = List<Sheet>()
-  for parent, page in old_pages {
+  for parent in 0..@page_count() {
     share = Span { start: breaks[parent], end: breaks[parent + 1] }
-    added = @lines_after_kept(parent, share, length)
-    var number = page.number
-    if added is none and @fit(parent, share, length) is some(rows) {
-      sheets.push(Sheet { number, parent, span: share, rows })
-      continue
-    }
-
-    for at, (span, rows) in @after.paginate(added else share, length) {
-      is_overflow = at > 0 or added is not none
-      if is_overflow { number = number.overflow(old_pages.get(parent + 1)?.number) }
-      sheets.push(Sheet { number: copy number, parent, span, rows })
-    }
+    sheets.append(@sheets_for(parent, share, length))
   }
 
   sheets

@@ -75,6 +75,7 @@ pub fn height_of(rows: [Printed]) -> Int { rows.sum(row => row.gap + 1) }
 
 // These lines as one page, with the first choice of bare ends that lets them fit.
 pub fn Typesetter.fit(self, span: Span, choices: [Bare], length: PageLength) -> List<Printed>? {
+  claim if span.is_empty() and not choices.is_empty() { result is not none }
   claim if result is some(rows) { height_of(rows) <= length }
 
   for bare in choices {
@@ -104,6 +105,10 @@ fn Typesetter.first_break(self, span: Span, length: PageLength) -> Size {
 // Shares lines among as few pages as will hold them.
 pub fn Typesetter.paginate(self, span: Span, length: PageLength) -> List<(Span, List<Printed>)> {
   claim every page in result { height_of(page.1) <= length }
+  claim result.is_empty() == span.is_empty()
+  claim span.is_empty()
+    or (result[0].0.start == span.start and result[result.size - 1].0.end == span.end)
+  claim every at in 1..result.size { result[at].0.start == result[at - 1].0.end }
 
   var pages = List<(Span, List<Printed>)>(), start = span.start
   while start < span.end {
