@@ -92,3 +92,13 @@ test "a shouted heading stays spoken, though the only real one has a page to its
   expect summary("ACT ONE\n\u{c}{name}ANN\n{speech}What's next?\n\n{speech}ACT TWO\n")
     == "[ACT ONE] <ANN> ANN: What's next? ANN: ACT TWO"
 }
+
+test "at the top of a page in the stage format, a heading is spoken only in mid-sentence" {
+  (above, reading) = each(("Wait for", "ANN: ACT TWO"), ("Wait.", "[ACT TWO]"))
+  expect summary("{name}ANN\n{above}\n\u{c}ACT TWO\n") == "<ANN> ANN: {above} {reading}"
+}
+
+test "a speech carries on over a page, though its (V.O.) isn't repeated" {
+  expect summary("{name}ANN (V.O.)\n{speech}I saw\n\u{c}{name}ANN (CONT'D)\n{speech}a ship.")
+    == "<ANN (V.O.)> ANN: I saw ANN: a ship."
+}
