@@ -153,11 +153,14 @@ fn Found.follows(self, earlier: Found) -> Bool {
     and @mark.number.number - earlier.mark.number.number <= 1
 }
 
-// A page that has drifted may have a speech where no other page does.
 fn Found.could_be_spoken(self) -> Bool {
-  @is_in_speech_column
-    or @ends_line
-    or (@mark.ornament.before.is_empty() and @mark.column < middle_column)
+  if @ends_line { return true }
+
+  // "Page 2" or "- 2 -" is seldom spoken, but a page seldom has nothing but its number either.
+  if not @mark.ornament.before.is_empty() { return @is_in_speech_column and @is_alone }
+
+  // A page that has drifted may have a speech where no other page does.
+  @is_in_speech_column or @mark.column < middle_column
 }
 
 fn Found.is_unlike_speech(self) -> Bool { @is_clear_of_text and not @could_be_spoken() }

@@ -105,3 +105,8 @@ test "a number that has drifted under a heading's column still fills its gap" {
   later = "{bob}\n{middle}            - 2 -\n\u{c}{ann}\n{middle}            - 3 -\n"
   expect split("{first}\u{c}{later}").pages.all(page => page.number_row is not none)
 }
+
+test "the only number may stand where another page's dialogue does, if it's written like one" {
+  expect summary("{ann}\u{c}    {each("Page 2", "- 2 -")}\n\n            BOB\n        Yes.\n")
+    == "1: ANN/Hello. | 2: BOB/Yes."
+}

@@ -102,3 +102,16 @@ test "a speech carries on over a page, though its (V.O.) isn't repeated" {
   expect summary("{name}ANN (V.O.)\n{speech}I saw\n\u{c}{name}ANN (CONT'D)\n{speech}a ship.")
     == "<ANN (V.O.)> ANN: I saw ANN: a ship."
 }
+
+// A change to one of the reader's weights may spoil one play in a thousand, which a few draws would
+// miss.
+test "2,000 made-up plays are all read as they were written" {
+  set_time_limit(120s)
+  for seed in 0..2000 {
+    var rng = random.new(seed)
+    (habits, play) = (typist.draw_habits(edit rng), typist.invent(edit rng))
+    script = parse(habits.type_out(play, edit rng)) else panic("no layout for play {seed}")
+    expect (seed, script.text().map(line => (copy line.kind.name, line.speaker, line.text)))
+      == (seed, typist.reading(play))
+  }
+}
