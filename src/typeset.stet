@@ -147,12 +147,12 @@ fn one_row(indent: Int, text: Str) -> Text {
 
 fn written(rows: [Printed], margin: Int) -> Text {
   claim rows.is_empty() or result.ends_with("\n")
-  claim row_count(result) == height_of(rows) and not result.has('\u{c}')
+  claim row_count(result) == rows.sum(row => row.gap + 1) and not result.has('\u{c}')
 
   var left = margin, body = ""
   for row in rows { left = max(left, -row.offset) }
   for at, row in rows {
-    invariant row_count(body) == height_of(rows[..at]) and not body.has('\u{c}')
+    invariant row_count(body) == rows[..at].sum(each => each.gap + 1) and not body.has('\u{c}')
 
     body.add(blank_rows(row.gap))
     body.add(one_row(left + row.offset, row.text))
