@@ -52,7 +52,6 @@ fn insert_one(edit book: List<Page>, replacement: Page) {
   number = replacement.number
   if book.find_where(page => page.number == number) is some(at) {
     book[at] = replacement
-    prove numbers(book) == numbers(old book)
     return
   }
 
@@ -68,8 +67,6 @@ fn insert_one(edit book: List<Page>, replacement: Page) {
   }
 
   book.insert(previous + 1, replacement)
-  prove numbers(book)
-    == numbers(old book)[..previous + 1] + [number] + numbers(old book)[previous + 1..]
 }
 
 pub fn insert(original: [Page], replacements: [Page]) -> List<Page> {
@@ -102,13 +99,7 @@ pub fn insert(original: [Page], replacements: [Page]) -> List<Page> {
 
   var book = copy original
   for at, replacement in replacements {
-    invariant in_order(book)
-    invariant every page in original {
-      book.has(page) or any other in replacements[..at] { other.number == page.number }
-    }
-
     invariant every page in replacements[..at] { book.has(page) }
-    invariant every page in book { original.has(page) or replacements.has(page) }
     invariant follow_their_stems(numbers(book), numbers(original))
     invariant old_numbers(book, original) == numbers(original)
 

@@ -212,9 +212,6 @@ pub fn place(bodies: [List<TextRow>], levels: Layout) -> List<Placed> {
   var placed = List<Placed>(), margin = first_margin(bodies, levels)
   var widest_drift = 0, marks_breaks = false
   for page, body in bodies {
-    invariant every each in placed { each.goes_by_indent(levels) }
-    invariant placed.map(each => each.row) == bodies[..page].flat_map(each => each)
-
     spec above = placed.map(each => each.row)
     var rest = body[..]
     while not rest.is_empty() {

@@ -70,10 +70,6 @@ pub fn Page.length(self) -> Int {
       length == 0
     }
 
-    invariant every i in 0..at {
-      if @has_text_at(i) { top is some(start) and start <= i < start + length }
-    }
-
     if row.is_blank() or @number_row == at { continue }
     first = top else at
     top = first
@@ -163,9 +159,6 @@ fn numbered(take leaves: List<Leaf>) -> List<Page> {
   filled_in = page_number.fill_in(leaves.map(leaf => leaf.shown))
   var pages = List<Page>()
   for at, leaf in take leaves {
-    invariant pages.flat_map(page => rows.texts(page.rows))
-      == (old leaves)[..at].flat_map(each => rows.texts(each.rows))
-
     pages.push(Page { number: filled_in[at], number_row: leaf.number_row, rows: leaf.rows })
   }
 

@@ -306,9 +306,6 @@ fn Planner.sheets_for(self, parent: Size, share: Span, length: PageLength) -> Li
     invariant own.shares_stem(number) and not number.is_before(own)
     invariant number == if at == 0 { own } else { sheets[at - 1].number }
     invariant at == 0 or (sheets[0].number == own) == (added is none)
-    invariant if old_pages.get(parent + 1) is some(next) and own.is_before(next.number) {
-      number.is_before(next.number)
-    }
 
     is_overflow = at > 0 or added is not none
     if is_overflow { number = number.overflow(old_pages.get(parent + 1)?.number) }

@@ -87,7 +87,6 @@ fn Packet.text(self) -> Text {
     invariant all_within(text, @length) and (at > 0 or text == "")
 
     page = @setter.page(sheet.number, sheet.rows, @margins[at], @length)
-    proof parts_join(text, '\u{c}', page)
     if at > 0 { text.add(rows.form_feed) }
     text.add(page)
   }

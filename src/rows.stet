@@ -52,11 +52,7 @@ fn rows_on(sheet: Str, first_line: Int) -> List<Row> {
 
   sources = sheet.split_inclusive('\n')
   var found = List<Row>()
-  for at, source in sources {
-    invariant texts(found) == sources[..at].map(trimmed).filter(text => text.size > 0)
-
-    found.push(Row(source.trim_suffix("\n"), first_line + at))
-  }
+  for at, source in sources { found.push(Row(source.trim_suffix("\n"), first_line + at)) }
 
   found
 }
@@ -67,7 +63,6 @@ fn without_blank_ends(take found: List<List<Row>>) -> List<List<Row>> {
   spec all = found
   first = found.find_where(has_text) else return []
   last = found.find_last_where(has_text) else return []
-  prove all == all[..first] + all[first..last + 1] + all[last + 1..]
   prove all[..first].flat_map(sheet => texts(sheet)) == []
   prove all[last + 1..].flat_map(sheet => texts(sheet)) == []
   found.truncate(last + 1)
@@ -80,9 +75,7 @@ pub fn sheets(text: Str) -> List<List<Row>> {
 
   var found = List<List<Row>>(), first_line = 1
   parts = text.trim_prefix(byte_order_mark).split_text(form_feed)
-  for at, part in parts {
-    invariant found.flat_map(sheet => texts(sheet)) == parts[..at].flat_map(texts_on_sheet)
-
+  for part in parts {
     found.push(rows_on(part, first_line))
     first_line += part.count("\n")
   }

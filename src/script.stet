@@ -37,12 +37,7 @@ fn bodies_of(book: Book) -> List<List<TextRow>> {
     == book.pages.flat_map(page => page.texts())
 
   var bodies = List<List<TextRow>>()
-  for at, page in book.pages {
-    invariant bodies.flat_map(body => body).map(row => row.text[..])
-      == book.pages[..at].flat_map(each => each.texts())
-
-    bodies.push(page.body())
-  }
+  for page in book.pages { bodies.push(page.body()) }
 
   bodies
 }

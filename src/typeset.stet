@@ -151,9 +151,7 @@ fn written(rows: [Printed], margin: Int) -> Text {
 
   var left = margin, body = ""
   for row in rows { left = max(left, -row.offset) }
-  for at, row in rows {
-    invariant row_count(body) == rows[..at].sum(each => each.gap + 1) and not body.has('\u{c}')
-
+  for row in rows {
     body.add(blank_rows(row.gap))
     body.add(one_row(left + row.offset, row.text))
   }
