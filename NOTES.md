@@ -8,9 +8,13 @@
   speech, so that a spoken line in brackets is never lost.
 - On a page with no other names, a bare name above a differently indented line may be a shout above
   a direction, or a cue that has drifted. Here the size of the drift, the cast and how the page
-  before ended decide where the margin is, and a close call gets a warning.
+  before ended decide where the margin is, and a close call gets a warning. In a script that hasn't
+  drifted yet, the shout is the likelier.
 - Is a speaker's name a "line" in rule 7? Here a new name or (V.O.) changes every page that its
   speech is on, even one that doesn't repeat the name, since those words have changed hands.
+- Should an unchanged page be printed again, if the draft would otherwise get it misread? That can
+  happen to a page with hardly any names, when the page before it is cut or its last words change.
+  Here rule 5 wins, and the draft is refused.
 - Should two speeches side by side, or two names stacked over one speech, be read? They aren't.
 
 ## Rules that must always hold
@@ -33,6 +37,10 @@
 - A notice needs brackets, or the colon of "CONTINUED:". A bare MORE is a word like any other.
 - NAME (CONT'D) carries on that speaker's speech, even after a direction, but not after a heading.
 - A running title is only recognized on the page number's own line, and new pages don't repeat it.
+- A number that could be spoken, going by its column, only starts a run of page numbers if its page
+  has other text and about half of the pages have one. So a count that page breaks split is spoken.
+- A line of a speech with a number in the right margin is kept, number and all, unless that number
+  is in sequence with another page's. A running title that's on several pages gets no warning.
 - Pages that show no number are counted from their neighbors. Those before page 1 are 0, 0A and so
   on. A script with neither form feeds nor numbers is one page.
 - `revise` and `insert` refuse a script whose page numbers repeat or run backwards.
@@ -45,6 +53,7 @@
   isn't an added one, so it's never left off.
 - Rule 3 comes before rule 7. Added notices are left off if the script would be misread with them,
   and kept, at the cost of a lettered page, if it would be misread without them.
+- A printed page that would be misread, or get a later one misread, is moved sideways if that helps.
 - A page is spaced as the draft is. If it then doesn't fit, but has a line of the same kind for each
   of the old page's, it keeps the old page's spacing instead.
 - If a page couldn't otherwise hold a name, one line and (MORE), it has fewer blank rows under the

@@ -43,36 +43,70 @@ it has neither. Changing one word within a line prints just that page, unless `-
 for it, or the script would then be misread.
 
 Scripts are UTF-8. Pages end at form feeds or, if there are none, at page numbers such as `12.`,
-`- 12 -`, `Page 12` or `II-3-45`, at the head or the foot.
+`- 12 -`, `Page 12` or `II-3-45`, at the head or the foot. If such a number stands in the dialogue's
+column, it could be a spoken line, so the first one that's taken for a page number gets a warning.
 
 A page with hardly any names, which has also drifted by half a level or more, can be read two ways.
 The command takes the likelier. It warns on standard error when the call is close, but it can't
-notice every such page, so look at `explain` for a script that drifts a lot.
+notice every such page, so look at `explain` for a script that drifts a lot. For the same reason,
+`revise` may refuse a draft that would get an unchanged page of that sort misread.
 
 It exits with 1 if it refuses an input, 2 for a wrong command line or an unreadable file, and 3 if
 output was lost.
 
 ## How sure it is
 
-**Proved**
+**Proved**, of any run that finishes
+
+*Reading*
 - Once a page's margin has been found, a line in the dialogue's column never becomes a speaker,
   whatever it says. If it's directly under a name or a spoken line, it's spoken, unless it's a
   continuation notice.
-- Once lines have been classified, rejoining keeps every spoken line, once and in order, with the
-  name that stood last above it.
-- Inserting pages loses no page number, and changes no page whose number isn't among them.
-- An overflow page's number differs only in its letters from the page before, and falls strictly
-  between that page's and the next's.
+- Every row of the file that has text is classified, once and in order, except for at most one row
+  to a page, which reads as that page's number, with any running title. Whether that row really is
+  one is only tested.
+- After that, only names and rows that read as notices can be left out. Every spoken line keeps its
+  order, and has the name that stood last above it.
+
+*Revising*
+- The old pages' shares cover the draft, with no overlap. For each old page, the lines planned for
+  its replacements, with its own if it stays, are just those of its share, in order. This doesn't
+  depend on how the pages are read again. Writing those lines out is checked on every run.
+- Those pages' numbers go up from the old page's, differ only in their letters, and stop short of
+  the next page's in the same section.
+- A page whose share is what it already has, under the same cues, isn't printed. That leaves out a
+  page with a `(MORE)` whose speech doesn't go on in the draft.
+- A draft that only rewords one line moves no page break, and a share that fits on its page costs no
+  lettered page. That a reworded line does fit is only tested.
+- No page of the text that `revise` makes has more rows than the limit and two, which are its number
+  and a blank row. Without `--lines`, the limit is the length of the old script's fullest page, or
+  5 if that's more.
+
+*Inserting*
+- The result has every replacement, every other old page as it was, and no page besides.
+- The old numbers keep their order. None is lost, used twice or out of order in its section, and a
+  new one comes directly after a page that differs only in its letters.
+- Once both files' numbers have been read and found in order, pages that all have a place are never
+  refused. These three are about the list of pages, and writing it out is only tested.
 
 **Checked on every run.** Before `revise` prints anything, it inserts its pages and reads the result
-again. Unless that reads exactly as the draft does, and has every old page number, it prints no
-pages and says so. Each page's rows are also counted against the limit before it's written.
+again, with its own reader. Unless that reads exactly as the draft does, with each page under the
+number that it was given, it prints no pages and says so. It also checks that each planned page fits
+as it's written, that no row holds a line feed or a form feed, and that the old pages' breaks span
+the old script. The proofs of the length and of the shares rely on those.
 
 **Only tested**
-- Finding pages, levels and margins, recognizing notices, headings and the name in a cue, the rest
-  of classifying, and printing scenes. Tests read made-up plays in five formats, with drift.
-- That `revise` finds pages which pass its check, prints no unchanged page, keeps pages in order,
-  and leaves each surviving line on its old page or a lettered one after it.
-- That the limit is the old script's fullest page, over several drafts, where notices and numbers
-  stand, and that changing one word prints just its page.
-- A script of 2,000 pages, which takes about a second to revise.
+- Finding page numbers, levels and margins, recognizing notices, headings and the name in a cue, the
+  rest of classifying, the warnings, and printing scenes. Tests read made-up plays in six formats,
+  with drift, and 2,000 fixed ones must all be read rightly.
+- That `revise` accepts a good draft. Drawn plays may only be refused with `--lines` under 10, where
+  the old script has a page of nothing but directions. With pages of 5 to 9 rows, 180 fixed drafts
+  may not be refused at all.
+- That the printed pages have the play's own lines, in the script's columns and with true notices. A
+  plain proofreader, which shares no code with the program, files them and checks that.
+- Finding each old page's lines and its share, and gathering the pages' plans, so that a surviving
+  line stays on its old page or a lettered one after it, and no unchanged page is printed.
+- That pages don't grow over several drafts, and that changing one word prints just its page. That
+  test passes over a hand-typed play that's misread, as about 1 in 900 is, but 150 fixed corrections
+  may not be passed over.
+- The command line, and a script of 2,000 pages, which takes about a second to revise.

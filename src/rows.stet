@@ -53,7 +53,6 @@ fn rows_on(sheet: Str, first_line: Int) -> List<Row> {
   sources = sheet.split_inclusive('\n')
   var found = List<Row>()
   for at, source in sources { found.push(Row(source.trim_suffix("\n"), first_line + at)) }
-
   found
 }
 

@@ -38,7 +38,6 @@ fn bodies_of(book: Book) -> List<List<TextRow>> {
 
   var bodies = List<List<TextRow>>()
   for page in book.pages { bodies.push(page.body()) }
-
   bodies
 }
 
