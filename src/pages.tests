@@ -110,3 +110,19 @@ test "the only number may stand where another page's dialogue does, if it's writ
   expect summary("{ann}\u{c}    {each("Page 2", "- 2 -")}\n\n            BOB\n        Yes.\n")
     == "1: ANN/Hello. | 2: BOB/Yes."
 }
+
+test "an age, a line's number or a date in the right margin isn't a page number" {
+  rows = each(
+    "ANN, a widow{right}62\nBOB, her son{right}35\n",
+    "ANN, a widow{right}62\n\nBOB, her son{right}35\n",
+    "        ANN{right}5\n    Row.\n",
+    "THE LIGHT\n\n{right}{each("2027", "1-8-2027")}\n",
+  )
+  book = split("{rows}{each("\u{c}", "\n")}{ann}")
+  expect book.pages.all(page => page.number_row is none)
+}
+
+test "a number that interrupts a run of pages is text" {
+  expect summary("{right}- 1 -\n\n{ann}\n{right}- 21 -\n\n{bob}\n{right}- 2 -\n\n{ann}")
+    == "1: ANN/Hello./- 21 -/BOB/Yes. | 2: ANN/Hello."
+}
