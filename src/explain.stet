@@ -1,6 +1,8 @@
 // Shows how a script was read, and where the reading is in doubt.
 import ./classify { Role }
 import ./layout { Layout }
+import ./numbering { title_in }
+import ./pages { Page }
 import ./rejoin { Classified }
 import ./rows { Row }
 import ./script { Script }
@@ -64,17 +66,43 @@ fn numbers_placed_as_dialogue(play: Script) -> List<Row> {
   found
 }
 
-fn title_in(row: Row) -> Str? {
-  (title, some(_)) = row.text.cut_last_text("   ") else return none
-  title.trim_end()
-}
-
 // The first of those that may be a spoken line. A running title isn't, if it's on several pages.
 fn number_that_may_be_spoken(play: Script) -> Row? {
   suspects = numbers_placed_as_dialogue(play)
   var titles = Map<Str, Int>()
   for row in suspects { titles.increment(title_in(row) else continue) }
   suspects.first_where(row => not (title_in(row) is some(title) and titles[title] > 1))
+}
+
+// Whether the pages before this one could count up to its number, or a neighbor's is next to it.
+fn is_borne_out(book: [Page], at: Size) -> Bool {
+  own = book[at].number.number
+  own <= at + 1 or [at - 1, at + 1].any(near => {
+    book.get(near) is some(page)
+      and page.number_row is not none
+      and (page.number.number - own).abs() <= 1
+  })
+}
+
+// A page number's row is left out, so it's in doubt if the other pages don't show it to be one.
+fn doubts_of_number_rows(book: [Page]) -> List<Doubt> {
+  var titles = Map<Str, Int>(), found = List<Doubt>()
+  for page in book {
+    titles.increment(title_in(page.rows[page.number_row else continue]) else continue)
+  }
+
+  for at, page in book {
+    row = page.rows[page.number_row else continue]
+    if title_in(row) is some(title) and titles[title] == 1 {
+      reason = "{title} was left out as a running title, though it's on no other page"
+      found.push(Doubt { line_number: row.line_number, reason })
+    } else if not is_borne_out(book, at) {
+      reason = "{page.number} was taken for a page number, though it's in no sequence"
+      found.push(Doubt { line_number: row.line_number, reason })
+    }
+  }
+
+  found
 }
 
 pub fn doubts(play: Script) -> List<Doubt> {
@@ -96,6 +124,7 @@ pub fn doubts(play: Script) -> List<Doubt> {
     if classified.role is :text(:cue) { has_speaker = true }
   }
 
+  found.append(doubts_of_number_rows(play.book.pages))
   if number_that_may_be_spoken(play) is some(row) {
     reason =
       "page numbers like this one stand in the dialogue's column, so check that none is spoken"

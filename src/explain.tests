@@ -29,3 +29,28 @@ test "no row of a play is left out without a warning, whatever numbers stand at 
     expect row.is_blank() or page_numbers.has(row) or accounted_for.has(at + 1)
   }
 }
+
+const ann = "        ANN\n    Hello.\n"
+const right = " ".repeat(50)
+
+fn warnings(text: Str) -> List<Text> {
+  doubts(parsed(text)).map(doubt => "{doubt.line_number}: {doubt.reason}")
+}
+
+test "a page number's row gets a warning, unless the other pages bear it out" {
+  expect warnings("{ann}\u{c}ACT TWO{right}2.\n\n{ann}\u{c}{right}3.\n\n{ann}")
+    == ["3: ACT TWO was left out as a running title, though it's on no other page"]
+  expect warnings("{ann}\n{right}21\n\n{ann}")
+    == ["4: 21 was taken for a page number, though it's in no sequence"]
+  start = each(copy right, "THE LIGHT{right}")
+  expect warnings("{start}21\n\n{ann}\u{c}{start}22\n\n{ann}") == []
+}
+
+test "a script that's typed plainly gets no warning about its page numbers" (
+  habits: Habits,
+  seed: u32,
+) {
+  var rng = random.new(seed)
+  play = parsed(habits.type_out(typist.invent(edit rng), edit rng))
+  expect doubts_of_number_rows(play.book.pages) == []
+}

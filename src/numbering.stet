@@ -37,6 +37,9 @@ const far_column = 40
 // Two plain numbers with fewer rows than this between them are more likely a count than pages.
 const min_page_rows = 10
 
+// A number this high is more likely a year, unless the pages have counted up to it.
+const earliest_year = 1000
+
 // A title page, a cast list and page 1 often show no number.
 const usual_unnumbered_pages = 3
 
@@ -57,6 +60,12 @@ pub fn mark_in(row: Row) -> Mark? {
   is_scene_number = mark.ornament == Ornament { before: "", after: "" }
     and (wording.is_heading(row.text) or row.text.starts_with("{last} "))
   if mark.column >= far_column and not is_scene_number { mark } else { none }
+}
+
+// What stands to the left of a row's number.
+pub fn title_in(row: Row) -> Str? {
+  (title, some(_)) = row.text.cut_last_text("   ") else return none
+  title.trim_end()
 }
 
 pub spec fn shows(row: Row, number: PageNumber) -> Bool {
@@ -95,6 +104,8 @@ pub data Found {
   sheet: Size,
   row: Size,
   mark: Mark,
+  title: Text?,
+  is_among_lines: Bool,  // it touches other text, or the nearest row ends in a number too
   is_clear_of_text: Bool,
   is_in_speech_column: Bool,
   ends_line: Bool,  // its row could be a line of a speech, and not a running title
@@ -124,11 +135,27 @@ fn candidate(sheets: [List<Row>], sheet: Size, row: Size, speeches: Set<Int>) ->
   indent = all_rows[row].indent
   starts_as_speech = [-1, 0, 1].any(miss => speeches.has(indent + miss))
   is_in_speech_column = starts_as_speech and not is_far
-  ends_line = starts_as_speech
-    and mark.column > indent
-    and (rows.has_text(above.last_items(1)) or rows.has_text(below.first_items(1)))
+  touches_text = rows.has_text(above.last_items(1)) or rows.has_text(below.first_items(1))
+  ends_line = starts_as_speech and mark.column > indent and touches_text
   is_alone = not (rows.has_text(all_rows[..row]) or rows.has_text(all_rows[row + 1..]))
-  Found { sheet, row, mark, is_clear_of_text, is_in_speech_column, ends_line, is_alone }
+  nearest = [
+    above.last_where(near => not near.is_blank()),
+    below.first_where(near => not near.is_blank()),
+  ]
+  is_among_lines =
+    touches_text or nearest.any(near => near is some(other) and mark_in(other) is not none)
+  title: Text? = title_in(all_rows[row])
+  Found {
+    sheet,
+    row,
+    mark,
+    title,
+    is_among_lines,
+    is_clear_of_text,
+    is_in_speech_column,
+    ends_line,
+    is_alone,
+  }
 }
 
 fn uses_column(near: [Row], column: Int) -> Bool {
@@ -165,15 +192,10 @@ fn Found.could_be_spoken(self) -> Bool {
 
 fn Found.is_unlike_speech(self) -> Bool { @is_clear_of_text and not @could_be_spoken() }
 
-// This keeps out the year on a title page, and a spoken number that's the only speech on its page.
-fn Found.convinces_alone(self) -> Bool {
-  @is_unlike_speech() and (@mark.number.number < 1000 or @mark.column >= far_column)
-}
-
 // Numbers that could be spoken may be a count that a page break split, unless most pages have one.
 fn evidence(series: [Found], sheet_count: Int) -> Int {
   is_on_most_pages = 2 * series.size + usual_unnumbered_pages >= sheet_count
-  var total = series.count(found => found.convinces_alone())
+  var total = series.count(found => found.is_unlike_speech())
   for at in 1..series.size {
     (earlier, later) = (series[at - 1], series[at])
     is_count = earlier.could_be_spoken()
@@ -193,12 +215,41 @@ fn usual_column(series: [Found]) -> Int {
   trusted.map(found => found.mark.column).sorted()[trusted.size / 2]
 }
 
+fn is_in_sequence(series: [Found], at: Size) -> Bool {
+  (at > 0 and series[at].follows(series[at - 1]))
+    or (series.get(at + 1) is some(next) and next.follows(series[at]))
+}
+
+// A number that's out of sequence may be a line's number, an age, a score or a date.
+fn without_other_numbers(series: [Found]) -> List<Found> {
+  claim every found in result { series.has(found) }
+
+  var titles = Map<Text, Int>(), kept = List<Found>()
+  for found in series { titles.increment(found.title else continue) }
+  for at, found in series {
+    // A scene that has only one page may have a number such as II-3-1, which is in no sequence.
+    has_own_words = found.title is some(title)
+      and found.mark.number.section.is_empty()
+      and (found.is_among_lines or (series.size > 1 and titles[title] == 1))
+    interrupts_run = at > 0 and series.get(at + 1) is some(next) and next.follows(series[at - 1])
+    is_suspect = found.ends_line
+      or has_own_words
+      or interrupts_run
+      or found.mark.number.number >= earliest_year
+    if not is_suspect or is_in_sequence(series, at) { kept.push(found) }
+  }
+
+  kept
+}
+
 // The candidates that share the likeliest ornament, less any that are in a speech's column.
 fn likeliest_series(candidates: [Found], sheet_count: Int) -> List<Found> {
   claim every found in result { candidates.has(found) }
 
   groups = candidates.group_by(found => found.mark.ornament).values()
-  series = groups.max_by(group => evidence(group, sheet_count)) else return []
+  likeliest =
+    groups.max_by(group => evidence(without_other_numbers(group), sheet_count)) else return []
+  series = without_other_numbers(likeliest)
   if evidence(series, sheet_count) == 0 { return [] }
   without_strays(series)
 }
@@ -211,13 +262,7 @@ fn without_strays(series: [Found]) -> List<Found> {
   taken = Set.of(series.filter(found => found.is_near(column)).map(found => found.mark.number))
   var kept = List<Found>()
   for at, found in series {
-    is_in_sequence = (at > 0 and found.follows(series[at - 1]))
-      or (series.get(at + 1) is some(next) and next.follows(found))
-
-    // Verse may have a line number in the right margin, which goes up in fives or tens.
-    if found.ends_line and not is_in_sequence { continue }
-
-    fills_gap = is_in_sequence
+    fills_gap = is_in_sequence(series, at)
       and not taken.has(found.mark.number)
       and not (found.is_alone and found.could_be_spoken())
       and ((found.is_clear_of_text and not found.is_in_speech_column)
