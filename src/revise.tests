@@ -317,3 +317,16 @@ test "a draft is refused if it cuts the page that an unchanged page of direction
   )
   expect replacement_pages(original, parsed(narrow(0, "{first}/{last}")), none) fails Unfaithful {}
 }
+
+// Three pages with no form feeds, whose numbers are at the foot.
+const footed =
+  [1, 2, 3].map(page => "        ANN\n    Line {page}.\n\n{" ".repeat(30)}- {page} -\n\n").join("")
+
+test "a word after the last page's number doesn't move every page to the number before" {
+  expect pages_for_word("{footed}            THE END\n", "Line 2", "Verse 2") == ["2"]
+}
+
+test "a last page that's blank doesn't move every page to the number after" {
+  headed = "{" ".repeat(30)}- 0 -\n\n{footed}"
+  expect pages_for_word(headed, "Line 2", "Verse 2") == ["1"]
+}
