@@ -1,3 +1,6 @@
+import random
+import ./typist { Habits }
+
 // Each page's number and text, as in "1: ANN/Hello. | 2: BOB/Yes."
 fn summary(text: Str) -> Text {
   split(text).pages
@@ -125,4 +128,47 @@ test "an age, a line's number or a date in the right margin isn't a page number"
 test "a number that interrupts a run of pages is text" {
   expect summary("{right}- 1 -\n\n{ann}\n{right}- 21 -\n\n{bob}\n{right}- 2 -\n\n{ann}")
     == "1: ANN/Hello./- 21 -/BOB/Yes. | 2: ANN/Hello."
+}
+
+type Opening = bare | title | title_and_cast
+type Closing = bare | the_end | last_number_missing | blank_page
+
+test "with no form feeds, each row is on the page whose number the cast know it by" (
+  habits: Habits,
+  edge: numbering.Edge,
+  opening: Opening,
+  closing: Closing,
+  seed: u32,
+) {
+  var rng = random.new(seed)
+  var bodies = Habits { ..habits, numbers: :unshown }.type_sheets(typist.invent(edit rng), edit rng)
+
+  // With a title above it, that would be just like a script whose title page has a 1 at its foot.
+  if closing is :blank_page and (edge is :foot or opening is :bare) { bodies.push("") }
+
+  var text: Text = if opening is :bare { "" } else { "{middle}THE LIGHT\n\n{middle}  A play\n\n" }
+  if opening is :title_and_cast {
+    text.add("CHARACTERS\nANN\n    A widow.\nBOB\n    Her son.\n\n")
+  }
+
+  var expected = Map<Int, Int>()
+  for at, body in bodies {
+    is_shown = not (closing is :last_number_missing and edge is :foot and at == bodies.size - 1)
+    number: Text = if is_shown { "\n{right}- {at + 1} -\n\n" } else { "" }
+    if edge is :head { text.add(number) }
+    for row in body.lines() {
+      text.add("{row}\n")
+      if not row.is_blank() { expected[text.count("\n")] = at + 1 }
+    }
+
+    if edge is :foot { text.add(number) }
+  }
+
+  if closing is :the_end { text.add("{middle}THE END\n") }
+
+  for page in split(text).pages {
+    for row in page.body() {
+      if expected.get(row.line_number) is some(number) { expect page.number.number == number }
+    }
+  }
 }
