@@ -125,6 +125,13 @@ pub fn doubts(play: Script) -> List<Doubt> {
   }
 
   found.append(doubts_of_number_rows(play.book.pages))
+  if play.book.is_edge_a_guess {
+    number_lines =
+      play.book.pages.filter_map(page => page.number_row.map(at => page.rows[at].line_number))
+    reason = "the page numbers were taken to be at the {play.book.style.edge.name}, so check which page each line is on"
+    found.push(Doubt { line_number: number_lines[0], reason })
+  }
+
   if number_that_may_be_spoken(play) is some(row) {
     reason =
       "page numbers like this one stand in the dialogue's column, so check that none is spoken"

@@ -54,3 +54,8 @@ test "a script that's typed plainly gets no warning about its page numbers" (
   play = parsed(habits.type_out(typist.invent(edit rng), edit rng))
   expect doubts_of_number_rows(play.book.pages) == []
 }
+
+test "with text at both ends and no form feeds, numbers at the foot get a warning" {
+  expect warnings("{ann}\n{right}- 1 -\n\n{ann}\n{right}- 2 -\n\n{ann}")
+    == ["4: the page numbers were taken to be at the foot, so check which page each line is on"]
+}

@@ -74,22 +74,25 @@ pub spec fn shows(row: Row, number: PageNumber) -> Bool {
   mark_in(row) is some(mark) and mark.number == number
 }
 
-// The columns in which speeches seem to start, going by what stands below anything like a name.
-fn speech_columns(sheets: [List<Row>]) -> Set<Int> {
-  var columns = Set<Int>()
-  for sheet in sheets {
-    var above: read Row? = none
-    for row in sheet {
-      if row.is_blank() or wording.opens_bracket(row.text) { continue }
-      if not columns.has(row.indent) and above is some(name) and starts_speech(row, name) {
-        columns.add(row.indent)
-      }
+// Anything like a name, and the column of the speech below it.
+data SpeechStart { name: read Row, column: Int }
 
-      above = row
+fn SpeechStart.step(self) -> Int { @column - @name.indent }
+
+fn speech_starts(sheet: [Row]) -> List<SpeechStart> {
+  from sheet
+
+  var starts = List<SpeechStart>(), above: read Row? = none
+  for row in sheet {
+    if row.is_blank() or wording.opens_bracket(row.text) { continue }
+    if above is some(name) and starts_speech(row, name) {
+      starts.push(SpeechStart { name, column: row.indent })
     }
+
+    above = row
   }
 
-  columns
+  starts
 }
 
 fn starts_speech(row: Row, above: Row) -> Bool {
@@ -277,7 +280,11 @@ fn Found.is_near(self, column: Int) -> Bool {
   @mark.column >= far_column or (@mark.column - column).abs() <= 8
 }
 
-pub data Numbering { style: Style = Style {}, found: List<Found> = [] }
+pub data Numbering {
+  style: Style = Style {},
+  found: List<Found> = [],
+  is_edge_a_guess: Bool = false,
+}
 
 fn Numbering.new(edge: Edge, take found: List<Found>) -> Numbering {
   if found.is_empty() { return Numbering {} }
@@ -285,20 +292,47 @@ fn Numbering.new(edge: Edge, take found: List<Found>) -> Numbering {
   Numbering { style, found }
 }
 
+// A cast list may be set out just as speeches are, and runs to the next heading.
+fn after_cast_list(opening: [Row]) -> [Row] {
+  title = opening.find_last_where(row => wording.is_cast_title(row.text)) else return opening
+  rest = opening[title + 1..]
+  rest[(rest.find_where(row => wording.is_heading(row.text)) else rest.size)..]
+}
+
+// Only the script's two ends show whether each number closes a page or opens the next.
+fn without_form_feeds(sheet: [Row], take series: List<Found>) -> Numbering {
+  claim every found in result.found { series.has(found) }
+
+  first = series.first() else return Numbering {}
+  if not rows.has_text(sheet[..first.row]) { return Numbering(:head, series) }
+  if not rows.has_text(sheet[series[series.size - 1].row + 1..]) { return Numbering(:foot, series) }
+  if first.mark.number.number != 1 { return Numbering(:head, series) }
+
+  // What's above a 1 is either front matter or page 1 itself.
+  opening = after_cast_list(sheet[..first.row])
+  later = speech_starts(sheet[first.row..])
+  alike = speech_starts(opening).filter(start => later.any(next => next.step() == start.step()))
+  has_heading = opening.any(row => wording.is_heading(row.text))
+  has_begun =
+    alike.any(start => has_heading or later.any(next => next.name.text == start.name.text))
+  Numbering {
+    ..Numbering(if has_begun { :foot } else { :head }, series),
+    is_edge_a_guess: has_heading or not alike.is_empty(),
+  }
+}
+
 // Between form feeds, a number is the first row or the last. Without them, it may be any row.
 pub fn learn(sheets: [List<Row>]) -> Numbering {
   claim every found in result.found { found.is_in(sheets) }
 
-  speeches = speech_columns(sheets)
+  speeches = Set.of(sheets.flat_map(sheet => speech_starts(sheet).map(start => start.column)))
   if sheets is [only] {
     var anywhere = List<Found>()
     for row in 0..only.size {
       anywhere.push(candidate(sheets, 0, row, speeches) else continue)
     }
 
-    series = likeliest_series(anywhere, 1)
-    ends_script = series.last() is some(last) and not rows.has_text(only[last.row + 1..])
-    return Numbering(if ends_script { :foot } else { :head }, series)
+    return without_form_feeds(only, likeliest_series(anywhere, 1))
   }
 
   heads = likeliest_series(candidates_at(:head, sheets, speeches), sheets.size)

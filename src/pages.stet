@@ -9,7 +9,7 @@ pub data Page {
   number_row: Size?,  // none if the page doesn't show its number
 }
 
-pub data Book { pages: List<Page>, style: Style }
+pub data Book { pages: List<Page>, style: Style, is_edge_a_guess: Bool }
 
 // A row with text in it, and how many blank rows are above it. At the top of a page, nobody knows.
 pub data TextRow { line_number: Int, indent: Int, text: Text, gap: Size? }
@@ -171,7 +171,11 @@ pub fn split(text: Str) -> Book {
 
   sheets = rows.sheets(text)
   numbers = numbering.learn(sheets)
-  Book { pages: numbered(leaves_of(sheets, numbers)), style: numbers.style }
+  Book {
+    pages: numbered(leaves_of(sheets, numbers)),
+    style: numbers.style,
+    is_edge_a_guess: numbers.is_edge_a_guess,
+  }
 }
 
 // Reads replacement pages, whose numbers needn't run on. It's none if a page shows no number.

@@ -108,9 +108,8 @@ pub fn name_likeness(text: Str) -> Int {
 const sluglines: List<Text> = ["INT.", "EXT.", "INT ", "EXT ", "INT/", "EXT/", "I/E"]
 const divisions: List<Text> = ["ACT", "SCENE"]
 
-const unnumbered_divisions: List<Text> = [
-  "PROLOGUE", "EPILOGUE", "INDUCTION", "CHARACTERS", "CAST OF CHARACTERS", "DRAMATIS PERSONAE",
-]
+const unnumbered_divisions: List<Text> = ["PROLOGUE", "EPILOGUE", "INDUCTION"]
+const cast_titles: List<Text> = ["CHARACTERS", "CAST OF CHARACTERS", "DRAMATIS PERSONAE"]
 
 const number_words = """
   ONE TWO THREE FOUR FIVE SIX SEVEN EIGHT NINE TEN ELEVEN TWELVE THIRTEEN FOURTEEN FIFTEEN SIXTEEN
@@ -127,6 +126,8 @@ fn is_numeral(word: Str) -> Bool {
   starts_with_digit(stem) or is_roman or number_words.words().any(number => number == stem)
 }
 
+pub fn is_cast_title(text: Str) -> Bool { cast_titles.has(text.trim_end_chars(name_endings)) }
+
 // Whether a line reads like "ACT II", "Scene 3. A field", "PROLOGUE" or "12 INT. KITCHEN - DAY".
 pub fn is_heading(text: Str) -> Bool {
   (first, others) = text.cut(' ')
@@ -137,4 +138,5 @@ pub fn is_heading(text: Str) -> Bool {
       and not starts_in_lower_case(first)
       and is_numeral(rest.cut(' ').0))
     or unnumbered_divisions.has(text.trim_end_chars(name_endings))
+    or is_cast_title(text)
 }
