@@ -330,3 +330,9 @@ test "a last page that's blank doesn't move every page to the number after" {
   headed = "{" ".repeat(30)}- 0 -\n\n{footed}"
   expect pages_for_word(headed, "Line 2", "Verse 2") == ["1"]
 }
+
+test "an act's first page is replaced under its own number, though it doesn't show it" {
+  right = " ".repeat(50)
+  text = "{right}I-9\n\nANN\n    One.\n\u{c}BOB\n    Two.\n\u{c}{right}II-2\n\nANN\n    Three.\n"
+  expect pages_for_word(text, "Two", "Too") == ["II-1"]
+}
