@@ -51,3 +51,26 @@ test "numbers that repeat or run backwards are found" {
   expect first_out_of_order("1 2 1A".words().map(page)) == page("1A")
   expect first_out_of_order("I-1 I-2 II-1".words().map(page)) is none
 }
+
+type ActLength = Int where 2 <= it <= 30
+type Acts = List<ActLength> where it.size <= 20
+
+test "an act's first page is given its true number, whether acts restart or run on" (
+  acts: Acts,
+  restarts: Bool,
+) {
+  var numbers = List<PageNumber>(), shown = List<PageNumber?>()
+  for act, length in acts {
+    for at in 0..length {
+      own = PageNumber {
+        section: "{act + 1}-",
+        number: 1 + (if restarts { at } else { numbers.size }),
+      }
+
+      shown.push(if at == 0 { none } else { own })
+      numbers.push(own)
+    }
+  }
+
+  expect fill_in(shown) == numbers
+}
