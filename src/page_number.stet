@@ -116,6 +116,10 @@ fn implied(previous: PageNumber?, next_shown: PageNumber?, distance: Int) -> Pag
   counted_back = PageNumber { section: next.section, number: max(number, 0) }
   if previous is none or last.is_before(counted_back) { return counted_back }
 
+  // An act's first page often shows no number. But I-9 and II-10 leave none between them.
+  leaves_no_room = number + distance == last.number + 1 and last.number > 1
+  if next.section != last.section and number >= 1 and not leaves_no_room { return counted_back }
+
   // Page 0A is still 0A after 0aA has been put in before it.
   next_letter = PageNumber { ..last, letters: [min((last.letters.first() else 0) + 1, 26)] }
   if last.is_before(next_letter) and next_letter.is_before(next) {

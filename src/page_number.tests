@@ -44,6 +44,9 @@ test "pages that show no number are counted" {
   expect filled_in("5 _ 6 _ 8") == "5 5A 6 7 8"
   expect filled_in("0 0aA _ 0AA _ _ 2") == "0 0aA 0A 0AA 0B 1 2"
   expect filled_in("_ _ 2A _") == "1 2 2A 3"
+  expect filled_in("I-9 _ _ II-2") == "I-9 I-9A II-1 II-2"
+  expect filled_in("I-9 _ II-10") == "I-9 I-9A II-10"
+  expect filled_in("I-9 _ II-1A") == "I-9 II-1 II-1A"
 }
 
 test "numbers that repeat or run backwards are found" {
