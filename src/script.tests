@@ -115,3 +115,23 @@ test "2,000 made-up plays are all read as they were written" {
       == (seed, typist.reading(play))
   }
 }
+
+test "a name that ends in an abbreviation, or is only question marks, keeps its speech" {
+  (cue, speaker) = each(
+    ("McCOY JR.", "McCOY JR"),
+    ("Martin Sr.", "Martin Sr"),
+    ("Josef K.", "Josef K"),
+    ("Watson, M.D.", "Watson, M.D"),
+    ("???", "???"),
+  )
+  expect summary("{name}ANN\n{speech}Who's there?\n\n{name}{cue}\n{speech}Only me.")
+    == "<ANN> ANN: Who's there? <{cue}> {speaker}: Only me."
+}
+
+test "the Prologue may speak, where headings stand apart from the names" {
+  opening = "ACT THREE\n\n{name}ANN\n{speech}Mark the play.\n\n{name}PROLOGUE\n"
+  expect summary("{opening}{speech}For us.")
+    == "[ACT THREE] <ANN> ANN: Mark the play. <PROLOGUE> PROLOGUE: For us."
+  expect summary("{opening}\nA bare stage.")
+    == "[ACT THREE] <ANN> ANN: Mark the play. [PROLOGUE] [A bare stage.]"
+}
