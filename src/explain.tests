@@ -59,3 +59,29 @@ test "with text at both ends and no form feeds, numbers at the foot get a warnin
   expect warnings("{ann}\n{right}- 1 -\n\n{ann}\n{right}- 2 -\n\n{ann}")
     == ["4: the page numbers were taken to be at the foot, so check which page each line is on"]
 }
+
+const odd_names: List<Text> = [
+  "McCOY JR.", "Bob jr.", "Josef K.", "???", "PROLOGUE", "Old man.", "Exit.", "Ann (to Bob).", "—",
+  "2) ANN", "Both, together.",
+]
+
+test "whatever a speaker is called, their speech is theirs or their name gets a warning" (
+  habits: Habits,
+  seed: u32,
+) {
+  var rng = random.new(seed)
+  var blocks = typist.invent(edit rng)
+  name = odd_names[rng.below(odd_names.size)]
+  speech: List<typist.Entry> = [
+    typist.Entry { sort: :name, text: name },
+    typist.Entry { sort: :dialogue, text: "So I have the one line." },
+  ]
+  blocks.insert(1 + rng.below(blocks.size), typist.Block { entries: speech })
+
+  play = parsed(habits.type_out(blocks, edit rng))
+  cue = play.rows.first_where(row => row.placed.row.text == name) else panic("the name was lost")
+  line =
+    play.text().first_where(each => each.text == speech[1].text) else panic("the line was lost")
+  expect (cue.role is :text(:cue) and line.speaker == wording.name_in(name))
+    or warned_lines(play).has(cue.placed.row.line_number)
+}
