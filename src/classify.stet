@@ -27,7 +27,32 @@ fn may_be_cue(placed: Placed, is_in_paragraph: Bool, levels: Layout) -> Bool {
       or not wording.starts_in_lower_case(text))
 }
 
-fn hint_at(rows: [Placed], at: Size, levels: Layout, allows_edge_headings: Bool) -> Hint {
+// Whether the row stands as a name does, with a speech directly below it or below its aside.
+pub fn stands_as_cue(placed: Placed, below: [Placed], levels: Layout) -> Bool {
+  speech = below.first_items(4)
+    .first_where(next => next.position is :dialogue or not wording.is_bracketed(next.row.text))
+  placed.position is :name
+    and speech?.position == :dialogue
+    and below[0].row.gap == levels.gap_below_name
+}
+
+// The columns in which a script has its headings, where that bears on what else can be there.
+data Headings { may_be_at_edge: Bool, are_apart_from_names: Bool }
+
+fn Headings.new(rows: [Placed], levels: Layout) -> Headings {
+  positions = rows
+    .filter(
+      placed => wording.is_heading(placed.row.text)
+        and not wording.is_unnumbered_division(placed.row.text)
+    )
+    .map(placed => placed.position)
+  Headings {
+    may_be_at_edge: levels.allows_edge_headings(),
+    are_apart_from_names: positions.has(:elsewhere) and not positions.has(:name),
+  }
+}
+
+fn hint_at(rows: [Placed], at: Size, levels: Layout, headings: Headings) -> Hint {
   require at < rows.size
 
   placed = rows[at]
@@ -36,12 +61,16 @@ fn hint_at(rows: [Placed], at: Size, levels: Layout, allows_edge_headings: Bool)
 
   match placed.position {
     :dialogue => {
-      is_heading = allows_edge_headings
+      is_heading = headings.may_be_at_edge
         and wording.is_heading(text)
         and not (text.has('!') or text.has('?'))
         and (at == 0 or is_set_apart(placed, rows[at - 1], levels))
       if is_heading { :heading } else { :speech }
     }
+    :name
+      if headings.are_apart_from_names
+        and wording.is_unnumbered_division(text)
+        and stands_as_cue(placed, rows[at + 1..], levels) => :name(text)
     _ if wording.is_heading(text) => :heading
     :name => {
       is_in_paragraph =
@@ -117,6 +146,6 @@ pub fn roles(rows: [Placed], levels: Layout) -> List<Role> {
     }
   }
 
-  allows_edge_headings = levels.allows_edge_headings()
-  settle(List.filled_by(rows.size, at => hint_at(rows, at, levels, allows_edge_headings)))
+  headings = Headings(rows, levels)
+  settle(List.filled_by(rows.size, at => hint_at(rows, at, levels, headings)))
 }

@@ -51,6 +51,23 @@ fn is_missed_cue(name: Classified, below: Classified, levels: Layout) -> Bool {
     and levels.position(row, below.placed.row.indent) is :name
 }
 
+// Whether only its words kept this row from being the name over the speech below it.
+fn may_be_odd_name(play: Script, at: Size) -> Bool {
+  (placed, role) = (play.rows[at].placed, play.rows[at].role)
+  text = placed.row.text
+  is_in_paragraph = at > 0
+    and placed.row.gap == 0
+    and play.rows[at - 1].placed.position is :name
+    and play.rows[at - 1].role is :text(:direction)
+  (role is :text(:direction) or (role is :text(:heading) and wording.is_unnumbered_division(text)))
+    and not (is_in_paragraph or wording.opens_bracket(text) or text.words().count() > 4)
+    and classify.stands_as_cue(
+      placed,
+      play.rows[at + 1..].first_items(4).map(row => row.placed),
+      play.levels,
+    )
+}
+
 // The rows that were taken for page numbers, though they start in the dialogue's column.
 fn numbers_placed_as_dialogue(play: Script) -> List<Row> {
   var found = List<Row>()
@@ -106,7 +123,7 @@ fn doubts_of_number_rows(book: [Page]) -> List<Doubt> {
 }
 
 pub fn doubts(play: Script) -> List<Doubt> {
-  var found = List<Doubt>(), has_speaker = false
+  var found = List<Doubt>(), has_speaker = false, odd_names = Set<Str>()
   for at, classified in play.rows {
     row = classified.placed.row
 
@@ -118,6 +135,11 @@ pub fn doubts(play: Script) -> List<Doubt> {
 
     if play.rows.get(at + 1) is some(below) and is_missed_cue(classified, below, play.levels) {
       reason = "{row.text} is away from this page's other names, so it was read as a direction"
+      found.push(Doubt { line_number: row.line_number, reason })
+    }
+
+    if may_be_odd_name(play, at) and odd_names.add(row.text) {
+      reason = "{row.text} stands as a name does, but was read as a {name_of(classified.role)}"
       found.push(Doubt { line_number: row.line_number, reason })
     }
 

@@ -85,3 +85,9 @@ test "whatever a speaker is called, their speech is theirs or their name gets a 
   expect (cue.role is :text(:cue) and line.speaker == wording.name_in(name))
     or warned_lines(play).has(cue.placed.row.line_number)
 }
+
+test "a direction that stands as a name does gets a warning, the first time" {
+  expect warnings(
+    "{ann.repeat(3)}{"        Pause.\n    Well?\n".repeat(2)}        (She sits)\n    So.\n"
+  ) == ["7: Pause. stands as a name does, but was read as a direction"]
+}

@@ -79,18 +79,28 @@ pub fn ends_sentence(text: Str) -> Bool {
   [".", "!", "?", ")", "]", "--", "—", "…"].any(stop => words.ends_with(stop))
 }
 
+// The stop in "Martin Jr.", "Josef K." or "Watson, M.D." doesn't end a sentence.
+fn ends_in_abbreviation(text: Str) -> Bool {
+  word = (text.cut_last(' ').1 else return false).strip_suffix(".") else return false
+  word.upper_ascii() is "JR" | "SR" | "ESQ"
+    or (is_in_capitals(word) and word.split('.').all(initial => initial.char_count() == 1))
+}
+
 // Rules out what can't name a speaker even in the names' column, such as "(He sits)" or "He sits.".
 pub fn could_be_name(text: Str) -> Bool {
   name = before_brackets(text)
   last_word = name.cut_last(' ').1 else ""
-  is_sentence = ends_sentence(name) and starts_in_lower_case(last_word)
-  has_char(name, char => unicode.is_letter(char) or char.is_digit())
+  is_sentence =
+    ends_sentence(name) and starts_in_lower_case(last_word) and not ends_in_abbreviation(name)
+  (name == "???" or has_char(name, char => unicode.is_letter(char) or char.is_digit()))
     and not (is_sentence or name.has(')') or name.has(']') or is_heading(text))
 }
 
 // Whether a line could as well be a sentence as a name, like "Pause." or "Enter Ann.".
 pub fn could_be_sentence(text: Str) -> Bool {
-  text.ends_with(".") and has_char(text.cut(' ').0, unicode.is_lower)
+  text.ends_with(".")
+    and has_char(text.cut(' ').0, unicode.is_lower)
+    and not ends_in_abbreviation(text)
 }
 
 // How much a line looks like a name, from 0 to 5.
@@ -126,6 +136,11 @@ fn is_numeral(word: Str) -> Bool {
   starts_with_digit(stem) or is_roman or number_words.words().any(number => number == stem)
 }
 
+// These may also be the names of those who speak them.
+pub fn is_unnumbered_division(text: Str) -> Bool {
+  unnumbered_divisions.has(text.trim_end_chars(name_endings))
+}
+
 pub fn is_cast_title(text: Str) -> Bool { cast_titles.has(text.trim_end_chars(name_endings)) }
 
 // Whether a line reads like "ACT II", "Scene 3. A field", "PROLOGUE" or "12 INT. KITCHEN - DAY".
@@ -137,6 +152,6 @@ pub fn is_heading(text: Str) -> Bool {
     or (divisions.has(first.upper_ascii())
       and not starts_in_lower_case(first)
       and is_numeral(rest.cut(' ').0))
-    or unnumbered_divisions.has(text.trim_end_chars(name_endings))
+    or is_unnumbered_division(text)
     or is_cast_title(text)
 }
