@@ -135,3 +135,16 @@ test "the Prologue may speak, where headings stand apart from the names" {
   expect summary("{opening}\nA bare stage.")
     == "[ACT THREE] <ANN> ANN: Mark the play. [PROLOGUE] [A bare stage.]"
 }
+
+test "a sentence that starts with an act or a scene isn't a heading" {
+  line = each(
+    "Act one is a disaster.",
+    "Scene 2 was what we",
+    "Act first, think later.",
+    "ACT ONE IS A DISASTER.",
+  )
+  expect summary("{name}ANN\nI read it.\n{each("\n", "\u{c}")}{line}\nBurn it.\n")
+    == "<ANN> ANN: I read it. ANN: {line} ANN: Burn it."
+  expect summary("{name}ANN\n{speech}Look.\nAct one of the dumb show begins.\n{speech}There.")
+    == "<ANN> ANN: Look. [Act one of the dumb show begins.] ANN: There."
+}
