@@ -91,3 +91,48 @@ test "a direction that stands as a name does gets a warning, the first time" {
     "{ann.repeat(3)}{"        Pause.\n    Well?\n".repeat(2)}        (She sits)\n    So.\n"
   ) == ["7: Pause. stands as a name does, but was read as a direction"]
 }
+
+table Division | word: Str {
+  act          | "Act"
+  scene        | "Scene"
+}
+
+table Numeral | word: Str {
+  small       | "one"
+  capital     | "Two"
+  digit       | "3"
+  roman       | "IV"
+  ordinal     | "first"
+}
+
+table Remark | text: Str {
+  plain      | " is a disaster."
+  wrapped    | " was what we"
+  aside      | ", I think, is long."
+  stopped    | ". That's the trouble."
+  bare       | "."
+}
+
+test "a spoken line about an act or a scene stays spoken, or gets a warning" (
+  habits: Habits,
+  words: (Division, Numeral, Remark),
+  is_shouted: Bool,
+  seed: u32,
+) {
+  var rng = random.new(seed)
+  var blocks = typist.invent(edit rng), text = "{words.0.word} {words.1.word}{words.2.text}"
+  if is_shouted { text = text.upper_ascii() }
+
+  // It starts a paragraph of its own.
+  lines: List<Text> = ["So I read it.", "", text, "Burn it."]
+  speech = [typist.Entry { sort: :name, text: "ANN" }]
+    + lines.map(line => typist.Entry { sort: :dialogue, text: line })
+  blocks.insert(1 + rng.below(blocks.size), typist.Block { entries: speech })
+
+  play = parsed(habits.type_out(blocks, edit rng))
+  at = play.rows.find_where(row => row.placed.row.text == "Burn it.")
+    else panic("the line was lost")
+  row = play.rows[..at].last_where(each => each.placed.row.text == text)
+    else panic("the line was lost")
+  expect row.role is :text(:dialogue) or warned_lines(play).has(row.placed.row.line_number)
+}
