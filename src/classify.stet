@@ -62,8 +62,7 @@ fn hint_at(rows: [Placed], at: Size, levels: Layout, headings: Headings) -> Hint
   match placed.position {
     :dialogue => {
       is_heading = headings.may_be_at_edge
-        and wording.is_heading(text)
-        and not (text.has('!') or text.has('?'))
+        and wording.is_edge_heading(text)
         and (at == 0 or is_set_apart(placed, rows[at - 1], levels))
       if is_heading { :heading } else { :speech }
     }

@@ -68,6 +68,25 @@ fn may_be_odd_name(play: Script, at: Size) -> Bool {
     )
 }
 
+// A script that has its headings in the dialogue's column shows that before anyone speaks.
+fn headings_that_may_be_spoken(play: Script) -> List<Doubt> {
+  var found = List<Doubt>(), has_speaker = false
+  for classified in play.rows {
+    if classified.role is :text(:cue) { has_speaker = true }
+    if classified.role is not :text(:heading) or classified.placed.position is not :dialogue {
+      continue
+    }
+
+    if not has_speaker { return [] }
+
+    row = classified.placed.row
+    reason = "{row.text} stands in the dialogue's column, but was read as a heading"
+    found.push(Doubt { line_number: row.line_number, reason })
+  }
+
+  found
+}
+
 // The rows that were taken for page numbers, though they start in the dialogue's column.
 fn numbers_placed_as_dialogue(play: Script) -> List<Row> {
   var found = List<Row>()
@@ -146,6 +165,7 @@ pub fn doubts(play: Script) -> List<Doubt> {
     if classified.role is :text(:cue) { has_speaker = true }
   }
 
+  found.append(headings_that_may_be_spoken(play))
   found.append(doubts_of_number_rows(play.book.pages))
   if play.book.is_edge_a_guess {
     number_lines =

@@ -136,3 +136,10 @@ test "a spoken line about an act or a scene stays spoken, or gets a warning" (
     else panic("the line was lost")
   expect row.role is :text(:dialogue) or warned_lines(play).has(row.placed.row.line_number)
 }
+
+test "a heading in the dialogue's column gets a warning, unless the script opens with one" {
+  scenes = "        ANN\nHello.\n\nSCENE 2\n\n        ANN\nAgain.\n"
+  expect warnings(scenes)
+    == ["4: SCENE 2 stands in the dialogue's column, but was read as a heading"]
+  expect warnings("SCENE 1\n\n{scenes}") == []
+}

@@ -185,7 +185,7 @@ fn Layout.learn_page(edit self, body: [TextRow]) {
   }
 
   for row in body {
-    if row.indent == margin and (row.gap else 0) > 0 and wording.is_heading(row.text) {
+    if row.indent == margin and (row.gap else 0) > 0 and wording.is_edge_heading(row.text) {
       @has_edge_heading = true
     }
 

@@ -143,6 +143,17 @@ pub fn is_unnumbered_division(text: Str) -> Bool {
 
 pub fn is_cast_title(text: Str) -> Bool { cast_titles.has(text.trim_end_chars(name_endings)) }
 
+// The word that carries a sentence on from its number, as "is" does in "Act one is long.".
+fn word_after_number(text: Str) -> Str? {
+  [first, numeral, next, ..] = text.words().list() else return none
+  is_set_off = unicode.split_suffix_where(numeral, char => char is '.' | ':' | ';' | '-').1.size > 0
+    or (numeral.ends_with(",") and not starts_in_lower_case(numeral))
+  runs_on = divisions.has(first.upper_ascii())
+    and has_char(next.first_chars(1), unicode.is_letter)
+    and letters_of(next) is not "SCENE" | "SC"
+  if runs_on and not is_set_off { next } else { none }
+}
+
 // Whether a line reads like "ACT II", "Scene 3. A field", "PROLOGUE" or "12 INT. KITCHEN - DAY".
 pub fn is_heading(text: Str) -> Bool {
   (first, others) = text.cut(' ')
@@ -151,7 +162,15 @@ pub fn is_heading(text: Str) -> Bool {
   sluglines.any(start => slug.starts_with(start))
     or (divisions.has(first.upper_ascii())
       and not starts_in_lower_case(first)
-      and is_numeral(rest.cut(' ').0))
+      and is_numeral(rest.cut(' ').0)
+      and (is_in_capitals(first) or not starts_in_lower_case(word_after_number(text) else "")))
     or is_unnumbered_division(text)
     or is_cast_title(text)
+}
+
+// The same, for a line in the dialogue's column, where a heading mustn't read like a shout either.
+pub fn is_edge_heading(text: Str) -> Bool {
+  is_heading(text)
+    and not (text.has('!') or text.has('?'))
+    and not (word_after_number(text) is not none and text.ends_with("."))
 }

@@ -23,5 +23,9 @@ test "names needn't be in capitals, but directions aren't names" {
 test "headings" {
   expect is_heading(each("ACT II", "Scene 3. A field", "ACT ONE, SCENE TWO", "SCENE TWENTY-ONE"))
   expect is_heading(each("PROLOGUE", "INT. KITCHEN - DAY", "12A   EXT. PIER   12A"))
+  expect is_heading(
+    each("Act 1 scene 2", "Scene 3: the field", "Scene 3, later", "ACT II continued")
+  )
+  expect is_edge_heading(each("ACT ONE SCENE TWO.", "SCENE 2 THE FIELD", "Scene 3. A field."))
   expect not is_heading(each("ACT NOW", "ACT", "INTO THE BOAT", "scene two was better", "12", ""))
 }
