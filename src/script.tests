@@ -148,3 +148,10 @@ test "a sentence that starts with an act or a scene isn't a heading" {
   expect summary("{name}ANN\n{speech}Look.\nAct one of the dumb show begins.\n{speech}There.")
     == "<ANN> ANN: Look. [Act one of the dumb show begins.] ANN: There."
 }
+
+test "a line in brackets isn't dropped for having a notice's word in it" {
+  line = each("(2 more)", "(More!)", "(more)")
+  expect summary("{name}ANN\n{speech}I want more\n{speech}{line}\n{speech}and more.")
+    == "<ANN> ANN: I want more ANN: {line} ANN: and more."
+  expect summary("{name}ANN\n{speech}     (10 more)\n{speech}Go.") == "<ANN> [(10 more)] ANN: Go."
+}
