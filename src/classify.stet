@@ -145,6 +145,18 @@ pub fn roles(rows: [Placed], levels: Layout) -> List<Role> {
     }
   }
 
+  // No page ends in the midst of a speech's lines, so even a notice's words are spoken there.
+  claim every at in 1..rows.size - 1 {
+    if result[at - 1] is :text(:dialogue)
+        and rows[at].position is :dialogue
+        and rows[at].row.gap == 0
+        and rows[at + 1].position is :dialogue
+        and rows[at + 1].row.gap == 0
+        and wording.notice(rows[at + 1].row.text) is none {
+      result[at] is :text(:dialogue)
+    }
+  }
+
   headings = Headings(rows, levels)
   settle(List.filled_by(rows.size, at => hint_at(rows, at, levels, headings)))
 }
