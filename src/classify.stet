@@ -36,6 +36,18 @@ pub fn stands_as_cue(placed: Placed, below: [Placed], levels: Layout) -> Bool {
     and below[0].row.gap == levels.gap_below_name
 }
 
+// Whether the row is in the dialogue's column, with others there directly above and below it.
+fn is_amid_speech(rows: [Placed], at: Size) -> Bool {
+  0 < at < rows.size - 1
+    and rows[at - 1].position is :dialogue
+    and rows[at].position is :dialogue
+    and rows[at + 1].position is :dialogue
+    and rows[at].row.gap == 0
+    and rows[at + 1].row.gap == 0
+    and wording.notice(rows[at - 1].row.text) is none
+    and wording.notice(rows[at + 1].row.text) is none
+}
+
 // The columns in which a script has its headings, where that bears on what else can be there.
 data Headings { may_be_at_edge: Bool, are_apart_from_names: Bool }
 
@@ -57,7 +69,9 @@ fn hint_at(rows: [Placed], at: Size, levels: Layout, headings: Headings) -> Hint
 
   placed = rows[at]
   text = placed.row.text
-  if wording.notice(text) is some(notice) { return :notice(notice) }
+  if wording.notice(text) is some(notice) and not is_amid_speech(rows, at) {
+    return :notice(notice)
+  }
 
   match placed.position {
     :dialogue => {
@@ -92,6 +106,10 @@ fn settle(hints: [Hint]) -> List<Role> {
   claim result.size == hints.size
   claim every at, hint in hints {
     if result[at] is :text(:cue) { hint is :name(_) }
+  }
+
+  claim every at, hint in hints {
+    if result[at] is :text(:dialogue) { hint is :speech }
   }
 
   claim every at, hint in hints { (result[at] is :notice(_)) == (hint is :notice(_)) }
@@ -152,6 +170,7 @@ pub fn roles(rows: [Placed], levels: Layout) -> List<Role> {
         and rows[at].row.gap == 0
         and rows[at + 1].position is :dialogue
         and rows[at + 1].row.gap == 0
+        and wording.notice(rows[at - 1].row.text) is none
         and wording.notice(rows[at + 1].row.text) is none {
       result[at] is :text(:dialogue)
     }

@@ -68,6 +68,19 @@ fn may_be_odd_name(play: Script, at: Size) -> Bool {
     )
 }
 
+// Whether a (MORE) in the dialogue's column has another speaker below it on the same page.
+fn may_be_spoken_more(rows: [Classified], at: Size) -> Bool {
+  if rows[at].role is not :notice(:more) or rows[at].placed.position is not :dialogue {
+    return false
+  }
+
+  next = rows.get(at + 1) else return false
+  speaker = rows[..at].last_where(row => row.role is :text(:cue)) else return false
+  next.role is :text(:cue)
+    and next.placed.page == rows[at].placed.page
+    and wording.name_in(next.placed.row.text) != wording.name_in(speaker.placed.row.text)
+}
+
 // A script that has its headings in the dialogue's column shows that before anyone speaks.
 fn headings_that_may_be_spoken(play: Script) -> List<Doubt> {
   var found = List<Doubt>(), has_speaker = false
@@ -159,6 +172,11 @@ pub fn doubts(play: Script) -> List<Doubt> {
 
     if may_be_odd_name(play, at) and odd_names.add(row.text) {
       reason = "{row.text} stands as a name does, but was read as a {name_of(classified.role)}"
+      found.push(Doubt { line_number: row.line_number, reason })
+    }
+
+    if may_be_spoken_more(play.rows, at) {
+      reason = "{row.text} was left out as a notice, though its speech doesn't go on"
       found.push(Doubt { line_number: row.line_number, reason })
     }
 

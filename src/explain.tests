@@ -143,3 +143,9 @@ test "a heading in the dialogue's column gets a warning, unless the script opens
     == ["4: SCENE 2 stands in the dialogue's column, but was read as a heading"]
   expect warnings("SCENE 1\n\n{scenes}") == []
 }
+
+test "a (more) that ends a speech in the middle of a page gets a warning" {
+  expect warnings("{ann}    (more)\n\n        BOB\n    No.\n")
+    == ["3: (more) was left out as a notice, though its speech doesn't go on"]
+  expect warnings("{ann}    (more)\n\n{ann}") == []
+}

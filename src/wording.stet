@@ -34,8 +34,10 @@ pub fn notice(text: Str) -> Notice? {
     return if text.contains("CONTINUED:") and says_continued(text) { :continued } else { none }
   }
 
+  if text.has('!') or text.has('?') { return none }
+
   match letters_of(text) {
-    "MORE" => :more
+    "MORE" => if has_char(text, char => char.is_digit()) { none } else { :more }
     "PAGEOMITTED" => :omitted
     else => if says_continued(text) { :continued } else { none }
   }
