@@ -155,3 +155,14 @@ test "a line in brackets isn't dropped for having a notice's word in it" {
     == "<ANN> ANN: I want more ANN: {line} ANN: and more."
   expect summary("{name}ANN\n{speech}     (10 more)\n{speech}Go.") == "<ANN> [(10 more)] ANN: Go."
 }
+
+test "a mark that a speech gains after (MORE) is kept" {
+  expect summary(
+    "{name}ANN\n{speech}I saw\n{name}(MORE)\n\u{c}{name}ANN (O.S.) (CONT'D)\n{speech}a ship."
+  ) == "<ANN> ANN: I saw <ANN (O.S.) (CONT'D)> ANN: a ship."
+}
+
+test "CONT'D without its brackets isn't part of a name" {
+  expect summary("{name}ANN\n{speech}I saw\n{name}(MORE)\n\u{c}{name}ANN CONT'D\n{speech}a ship.")
+    == "<ANN> ANN: I saw ANN: a ship."
+}
