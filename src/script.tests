@@ -166,3 +166,22 @@ test "CONT'D without its brackets isn't part of a name" {
   expect summary("{name}ANN\n{speech}I saw\n{name}(MORE)\n\u{c}{name}ANN CONT'D\n{speech}a ship.")
     == "<ANN> ANN: I saw ANN: a ship."
 }
+
+test "however a speech is resumed, it keeps its speaker, and is whole unless it gains a mark" {
+  first = each("", " (V.O.)")
+  (second, mark) = each(
+    (" (CONT'D)", ""),
+    (" CONT'D", ""),
+    (" - Cont’d.", ""),
+    (" (continuing)", ""),
+    (" (V.O.) (CONT'D)", "V.O."),
+    (" (V.O.) CONT'D", "V.O."),
+    (" (V.O., CONT'D)", "V.O."),
+    (" (V.O./CONT'D)", "V.O."),
+    (" (CONT'D) (whispering)", "whispering"),
+  )
+  foot = each(copy "", "{name}(MORE)\n")
+  cue: Text = if first.contains(mark) { "" } else { "<ANN{second}> " }
+  expect summary("{name}ANN{first}\n{speech}I saw\n{foot}\u{c}{name}ANN{second}\n{speech}a ship.")
+    == "<ANN{first}> ANN: I saw {cue}ANN: a ship."
+}
