@@ -73,10 +73,13 @@ fn follows_dialogue(above: [Classified]) -> Bool {
 }
 
 // Whether the cue at `at`, which names the current speaker, only carries on the speech that
-// `opening_cue` began. One that adds or drops a mark such as (V.O.) starts a new speech.
+// `opening_cue` began. One that adds a mark such as (V.O.) starts a new speech, and so does one
+// that drops it after a direction.
 fn carries_on(rows: [Classified], at: Size, opening_cue: Str) -> Bool {
   cue = rows[at].placed.row.text
-  if follows_more(rows[..at]) { return true }
+  if follows_more(rows[..at]) {
+    return wording.marks_in(opening_cue).contains(wording.marks_in(cue))
+  }
 
   bare = wording.unmarked(cue)
   is_marked = bare != cue or rows.get(at + 1)?.role == :notice(:continued)

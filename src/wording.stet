@@ -43,17 +43,37 @@ pub fn notice(text: Str) -> Notice? {
   }
 }
 
+fn is_continued_mark(word: Str) -> Bool { says_continued(word) or letters_of(word) == "CONTINUING" }
+
+fn is_separator(char: Char) -> Bool { char is ' ' | ',' | ';' | '/' | '-' | '–' | '—' }
+
+// Turns "ANN - CONT'D" into "ANN", and "V.O., CONT'D" into "V.O.". Only the short forms count,
+// since a spoken line may end in "continued".
+fn without_last_mark(text: Str) -> Str {
+  (start, word) = unicode.split_suffix_where(text, char => not is_separator(char))
+  if start.is_empty()
+      or word.has(')')
+      or word.has(']')
+      or letters_of(word) is not "CONT" | "CONTD" {
+    return text
+  }
+
+  unicode.split_suffix_where(start, is_separator).0
+}
+
 // Turns "ANN (V.O.) (CONT'D)" into "ANN (V.O.)".
 pub fn unmarked(cue: Str) -> Text {
   var opened: Size? = none
   for at, byte in cue.bytes {
     if byte is '(' | '[' { opened = at }
-    if byte is ')' | ']' and opened is some(start) and says_continued(cue[start..at]) {
-      return cue[..start].trim_end() + cue[at + 1..]
+    if byte is ')' | ']' and opened is some(start) {
+      if is_continued_mark(cue[start..at]) { return cue[..start].trim_end() + cue[at + 1..] }
+      kept = without_last_mark(cue[start..at])
+      if kept.size < at - start { return cue[..start] + kept + cue[at..] }
     }
   }
 
-  cue
+  without_last_mark(cue)
 }
 
 const opening_brackets = ascii_set("([")
@@ -62,7 +82,15 @@ const name_endings = ascii_set(" .:")
 fn before_brackets(text: Str) -> Str { text.cut_in(opening_brackets).0.trim_end() }
 
 // The speaker that a cue names: ANN for "ANN (V.O.)", "ANN:" or "ANN.".
-pub fn name_in(cue: Str) -> Str { before_brackets(cue).trim_end_chars(name_endings) }
+pub fn name_in(cue: Str) -> Str {
+  without_last_mark(before_brackets(cue)).trim_end_chars(name_endings)
+}
+
+// What a cue has in brackets, apart from its (CONT'D).
+pub fn marks_in(cue: Str) -> Text {
+  bare = unmarked(cue)
+  bare[(bare.find_in(opening_brackets) else bare.size)..]
+}
 
 fn has_char(text: Str, is_wanted: fn(Char) -> Bool) -> Bool {
   for char in text.chars {

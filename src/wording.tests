@@ -10,7 +10,7 @@ test "a cue's marks aren't part of the name" {
   expect name_in("MRS. O'DAY") == "MRS. O'DAY"
   expect unmarked(each("ANN (CONT'D)", "ANN (cont.)", "ANN[Continued]")) == "ANN"
   expect unmarked(each("ZOË (V.O.) (CONT’D)", "ZOË (CONT'D) (V.O.)")) == "ZOË (V.O.)"
-  plain = each("ANN", "ANN (V.O.)", "CONT'D)")
+  plain = each("ANN", "ANN (V.O.)", "CONT'D)", "TO BE CONTINUED")
   expect unmarked(plain) == plain
 }
 
