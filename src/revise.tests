@@ -336,3 +336,10 @@ test "an act's first page is replaced under its own number, though it doesn't sh
   text = "{right}I-9\n\nANN\n    One.\n\u{c}BOB\n    Two.\n\u{c}{right}II-2\n\nANN\n    Three.\n"
   expect pages_for_word(text, "Two", "Too") == ["II-1"]
 }
+
+test "a draft's directions are set at the old script's level, though its names already are" {
+  text = "She waits.\n\n                    ANN\n          One.\n\nShe sits.\n"
+  draft = parsed(text.replace("She", "{" ".repeat(40)}She").replace("sits", "stands"))
+  expect replacement_pages(parsed(text), draft, none)
+    == "{" ".repeat(60)}1.\n\n{text.replace("sits", "stands")}"
+}
