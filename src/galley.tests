@@ -38,3 +38,23 @@ test "where a break would interrupt a speech, or strand a name" {
   expect lines.filter(line => line.needs_next).map(line => line.content.text)
     == ["EXT. PIER", "ANN", "(low)", "BOB", "ANN"]
 }
+
+// A heading, a direction and an aside, each in a column of its own, with dialogue at 10.
+fn typed(names: Int, heading: Int, action: Int, aside: Int) -> Script {
+  rows: List<(Int, Str)> = [
+    (heading, "SCENE 1"),
+    (action, "She waits."),
+    (names, "ANN"),
+    (aside, "(low)"),
+    (10, "Look at that."),
+    (names, "BOB"),
+    (10, "I see it."),
+  ]
+  parsed(rows.map(((column, text)) => "{" ".repeat(column)}{text}\n\n").join(""))
+}
+
+test "whichever of its levels differ, a draft is set in the target's" {
+  target = typed(20, 0, 3, 15)
+  draft = typed(each(20, 24), each(0, 30), each(0, 3, 40), each(15, 30))
+  expect set(draft, target).map(line => line.offset) == target.lines.map(line => line.offset)
+}
