@@ -71,14 +71,15 @@ fn unspoken_sorts(lines: [Line]) -> List<Unspoken?> {
   sorts
 }
 
-fn usual_offsets(play: Script) -> Map<Unspoken, Int> {
+// The sort and the offset of each heading and direction that's out of the dialogue's column.
+fn unspoken_offsets(play: Script) -> List<(Unspoken, Int)> {
   var samples = List<(Unspoken, Int)>()
   for at, sort in unspoken_sorts(play.lines) {
     offset = play.lines[at].offset
     if offset.abs() > play.levels.slack() { samples.push((sort else continue, offset)) }
   }
 
-  commonest(samples)
+  samples
 }
 
 // A level that neither the dialogue nor the names use.
@@ -87,11 +88,19 @@ fn spare_offset(names: layout.NameLevel) -> Int {
 }
 
 // Moves the headings and directions of a draft that was typed differently to the target's levels.
-fn adopt_levels(edit lines: [SetLine], sorts: [Unspoken?], target: Script) {
-  usual = usual_offsets(target)
+// If their names stand alike, only the draft's usual levels move, so a title or a CUT TO: stays.
+fn adopt_levels(edit lines: [SetLine], draft: Script, target: Script) {
+  (sorts, known) = (unspoken_sorts(draft.lines), unspoken_offsets(target))
+  usual = commonest(known)
+  is_same_format = draft.levels.names == target.levels.names
+  var foreign = commonest(unspoken_offsets(draft))
+  foreign.retain((sort, offset) => usual.has(sort) and not known.has((sort, offset)))
   spare = spare_offset(target.levels.names)
   is_dialogue_at_edge = target.levels.is_dialogue_at_edge()
   for at, edit line in lines {
+    is_foreign = sorts[at] is some(sort) and foreign.get(sort) == line.offset
+    if is_same_format and not is_foreign { continue }
+
     // At the page's edge, a blank row above it would make a shouted ACT TWO a heading.
     if is_dialogue_at_edge
         and line.content.kind is :dialogue
@@ -148,9 +157,6 @@ pub fn set(draft: Script, target: Script) -> List<SetLine> {
   }
 
   mark_breaks(edit lines)
-  if draft.levels.names != target.levels.names {
-    adopt_levels(edit lines, unspoken_sorts(draft.lines), target)
-  }
-
+  adopt_levels(edit lines, draft, target)
   lines
 }
