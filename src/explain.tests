@@ -149,3 +149,33 @@ test "a (more) that ends a speech in the middle of a page gets a warning" {
     == ["3: (more) was left out as a notice, though its speech doesn't go on"]
   expect warnings("{ann}    (more)\n\n{ann}") == []
 }
+
+type Header = below_title | left_of_title | of_total | in_brackets | after_only_form_feed
+
+fn Header.row(self, page: Int) -> Text {
+  match self {
+    :below_title => "{right}THE LIGHT\n{right}{page}."
+    :left_of_title => "{page}{right}THE LIGHT"
+    :of_total => "{right}Page {page} of 99"
+    :in_brackets => "{right}({page})"
+    :after_only_form_feed => "{right}{page}."
+  }
+}
+
+test "however pages show their numbers, they're filed under them or there's a warning" (
+  habits: Habits,
+  header: Header,
+  seed: u32,
+) {
+  var rng = random.new(seed)
+  var sheets = Habits { ..habits, numbers: :unshown }.type_sheets(typist.invent(edit rng), edit rng)
+  sheets.append(copy sheets)
+  for at, edit sheet in sheets { sheet = "{header.row(at + 12)}\n\n{sheet}" }
+
+  play = parsed(
+    "THE LIGHT\n\u{c}{sheets.join(if header is :after_only_form_feed { "\n" } else { "\u{c}" })}"
+  )
+  expect play.book.pages.map(page => page.number.number)
+      == List.filled_by(sheets.size + 1, at => at + 11)
+    or doubts(play).any(doubt => doubt.reason.contains("how the pages are numbered"))
+}
