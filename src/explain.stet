@@ -1,8 +1,9 @@
 // Shows how a script was read, and where the reading is in doubt.
+import unicode
 import ./classify { Role }
 import ./layout { Layout }
 import ./numbering { title_in }
-import ./pages { Page }
+import ./pages { Page, TextRow }
 import ./rejoin { Classified }
 import ./rows { Row }
 import ./script { Script }
@@ -154,6 +155,41 @@ fn doubts_of_number_rows(book: [Page]) -> List<Doubt> {
   found
 }
 
+// Whether a row that was read as text stands where a page number might, on a page that may lack
+// one.
+fn could_number_page(play: Script, at: Size) -> Bool {
+  (placed, role) = (play.rows[at].placed, play.rows[at].role)
+  is_spaced_out = placed.row.text.contains("   ")
+  if not (role is :text(:direction) or (role is :text(:dialogue) and is_spaced_out)) {
+    return false
+  }
+
+  page = play.book.pages[placed.page]
+  mark = numbering.mark_in(page.rows[placed.row.line_number - page.rows[0].line_number])
+  if page.number_row is not none { return mark?.ornament == play.book.style.ornament }
+
+  mark is not none or [at - 2, at + 2].any(near => play.rows.get(near)?.placed.page != placed.page)
+}
+
+// The first of two such rows that differ only in a number, which goes up as pages' numbers do.
+fn unread_page_number(play: Script) -> TextRow? {
+  var latest = Map<(Text, Text), (Int, TextRow)>()
+  for at, classified in play.rows {
+    row = classified.placed.row
+    (before, rest) = unicode.split_prefix_where(row.text, char => not char.is_digit())
+    (digits, after) = unicode.split_prefix_where(rest, char => char.is_digit())
+    number = digits.to_int() else continue
+    if not could_number_page(play, at) { continue }
+
+    // Left and right pages may each have their own form.
+    form: (Text, Text) = (before.trim(), after.trim())
+    if latest.get(form) is some((earlier, first)) and number - earlier is 1 | 2 { return first }
+    latest[form] = (number, row)
+  }
+
+  none
+}
+
 pub fn doubts(play: Script) -> List<Doubt> {
   var found = List<Doubt>(), has_speaker = false, odd_names = Set<Str>()
   for at, classified in play.rows {
@@ -190,6 +226,11 @@ pub fn doubts(play: Script) -> List<Doubt> {
       play.book.pages.filter_map(page => page.number_row.map(at => page.rows[at].line_number))
     reason = "the page numbers were taken to be at the {play.book.style.edge.name}, so check which page each line is on"
     found.push(Doubt { line_number: number_lines[0], reason })
+  }
+
+  if unread_page_number(play) is some(row) {
+    reason = "{row.text} looks like a page number, but was read as text, so check how the pages are numbered"
+    found.push(Doubt { line_number: row.line_number, reason })
   }
 
   if number_that_may_be_spoken(play) is some(row) {

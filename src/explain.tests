@@ -52,7 +52,8 @@ test "a script that's typed plainly gets no warning about its page numbers" (
 ) {
   var rng = random.new(seed)
   play = parsed(habits.type_out(typist.invent(edit rng), edit rng))
-  expect doubts_of_number_rows(play.book.pages) == []
+  expect doubts_of_number_rows(play.book.pages) == [] and unread_page_number(play) is none
+  expect not play.book.is_edge_a_guess
 }
 
 test "with text at both ends and no form feeds, numbers at the foot get a warning" {

@@ -320,7 +320,7 @@ test "a notice that the old page had is never left off" with scenarios {
 test "revise doesn't put its own count on a page without a word, if the page has a number"
     with scenarios {
   original = [12, 13]
-    .map(page => "THE LIGHT\n{number_row("{page}")}\n            ANN\n    Line {page}.\n")
+    .map(page => "THE LIGHT\n{number_row("{page}")}\n{gate_bodies[0]}    Line {page}.\n")
     .join("\u{c}")
   with_samples(() => {
     write_file("titled", original)
