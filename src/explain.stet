@@ -69,6 +69,26 @@ fn may_be_odd_name(play: Script, at: Size) -> Bool {
     )
 }
 
+// Two of the cast whose names are side by side in this row, or stacked from it.
+fn simultaneous_speakers(play: Script, at: Size) -> (Str, Str)? {
+  from play
+
+  row = play.rows[at].placed.row
+  (first, beside) = row.text.cut_text("   ")
+  second = beside else {
+    below = try play.rows.get(at + 1)
+    is_stacked = play.rows[at].placed.position is :name
+      and play.rows[at].role is :text(:direction)
+      and below.role is :text(:cue)
+      and below.placed.row.gap == 0
+    if not is_stacked { return none }
+    below.placed.row.text[..]
+  }
+
+  if play.levels.cue_count(first) == 0 or play.levels.cue_count(second.trim()) == 0 { return none }
+  (first, second.trim())
+}
+
 // Whether a (MORE) in the dialogue's column has another speaker below it on the same page.
 fn may_be_spoken_more(rows: [Classified], at: Size) -> Bool {
   if rows[at].role is not :notice(:more) or rows[at].placed.position is not :dialogue {
@@ -208,6 +228,11 @@ pub fn doubts(play: Script) -> List<Doubt> {
 
     if may_be_odd_name(play, at) and odd_names.add(row.text) {
       reason = "{row.text} stands as a name does, but was read as a {name_of(classified.role)}"
+      found.push(Doubt { line_number: row.line_number, reason })
+    }
+
+    if simultaneous_speakers(play, at) is some((first, second)) {
+      reason = "{first} and {second} seem to speak at once, which can't be read, so check who has their words"
       found.push(Doubt { line_number: row.line_number, reason })
     }
 

@@ -180,3 +180,14 @@ test "however pages show their numbers, they're filed under them or there's a wa
       == List.filled_by(sheets.size + 1, at => at + 11)
     or doubts(play).any(doubt => doubt.reason.contains("how the pages are numbered"))
 }
+
+test "two who speak at once get a warning, since the words go to one of them" {
+  opening = "{ann}        BOB\n    Yes.\n".repeat(2)
+  (rows, names) = each(
+    ("        ANN\n        BOB\n    Together.\n", "ANN and BOB"),
+    ("    ANN                 BOB\n    I never did.        You did so.\n", "ANN and BOB"),
+    ("        BOB             ANN\n    I never did.        You did so.\n", "BOB and ANN"),
+  )
+  expect warnings("{opening}\n{rows}")
+    == ["10: {names} seem to speak at once, which can't be read, so check who has their words"]
+}
