@@ -1,19 +1,13 @@
-// Shows how a script was read, and where the reading is in doubt.
-import unicode
+// Shows how a script was read.
 import ./classify { Role }
-import ./layout { Layout }
-import ./numbering { title_in }
-import ./pages { Page, TextRow }
-import ./rejoin { Classified }
-import ./rows { Row }
+import ./layout
 import ./script { Script }
-import ./wording
 
 fn describe(offset: Int) -> Text {
   "{offset.abs()} {if offset < 0 { "left" } else { "right" }} of the dialogue"
 }
 
-fn name_of(role: Role) -> Str {
+pub fn name_of(role: Role) -> Str {
   if role is :text(kind) { kind.name } else { "notice" }
 }
 
@@ -36,233 +30,4 @@ pub fn report(play: Script) -> Text {
   }
 
   text
-}
-
-pub data Doubt { line_number: Int, reason: Text }
-
-// Whether a speaker's name was read as a direction, though it seems to have a speech below it. That
-// happens if the margin moves in the middle of a page.
-fn is_missed_cue(name: Classified, below: Classified, levels: Layout) -> Bool {
-  row = name.placed.row
-  name.role is :text(:direction)
-    and below.role is :text(:direction)
-    and levels.cue_count(row.text) > 0
-    and wording.name_likeness(row.text) >= 3
-    and below.placed.row.gap == levels.gap_below_name
-    and levels.position(row, below.placed.row.indent) is :name
-}
-
-// Whether only its words kept this row from being the name over the speech below it.
-fn may_be_odd_name(play: Script, at: Size) -> Bool {
-  (placed, role) = (play.rows[at].placed, play.rows[at].role)
-  text = placed.row.text
-  is_in_paragraph = at > 0
-    and placed.row.gap == 0
-    and play.rows[at - 1].placed.position is :name
-    and play.rows[at - 1].role is :text(:direction)
-  (role is :text(:direction) or (role is :text(:heading) and wording.is_unnumbered_division(text)))
-    and not (is_in_paragraph or wording.opens_bracket(text) or text.words().count() > 4)
-    and classify.stands_as_cue(
-      placed,
-      play.rows[at + 1..].first_items(4).map(row => row.placed),
-      play.levels,
-    )
-}
-
-// Two of the cast whose names are side by side in this row, or stacked from it.
-fn simultaneous_speakers(play: Script, at: Size) -> (Str, Str)? {
-  from play
-
-  row = play.rows[at].placed.row
-  (first, beside) = row.text.cut_text("   ")
-  second = beside else {
-    below = try play.rows.get(at + 1)
-    is_stacked = play.rows[at].placed.position is :name
-      and play.rows[at].role is :text(:direction)
-      and below.role is :text(:cue)
-      and below.placed.row.gap == 0
-    if not is_stacked { return none }
-    below.placed.row.text[..]
-  }
-
-  if play.levels.cue_count(first) == 0 or play.levels.cue_count(second.trim()) == 0 { return none }
-  (first, second.trim())
-}
-
-// Whether a (MORE) in the dialogue's column has another speaker below it on the same page.
-fn may_be_spoken_more(rows: [Classified], at: Size) -> Bool {
-  if rows[at].role is not :notice(:more) or rows[at].placed.position is not :dialogue {
-    return false
-  }
-
-  next = rows.get(at + 1) else return false
-  speaker = rows[..at].last_where(row => row.role is :text(:cue)) else return false
-  next.role is :text(:cue)
-    and next.placed.page == rows[at].placed.page
-    and wording.name_in(next.placed.row.text) != wording.name_in(speaker.placed.row.text)
-}
-
-// A script that has its headings in the dialogue's column shows that before anyone speaks.
-fn headings_that_may_be_spoken(play: Script) -> List<Doubt> {
-  var found = List<Doubt>(), has_speaker = false
-  for classified in play.rows {
-    if classified.role is :text(:cue) { has_speaker = true }
-    if classified.role is not :text(:heading) or classified.placed.position is not :dialogue {
-      continue
-    }
-
-    if not has_speaker { return [] }
-
-    row = classified.placed.row
-    reason = "{row.text} stands in the dialogue's column, but was read as a heading"
-    found.push(Doubt { line_number: row.line_number, reason })
-  }
-
-  found
-}
-
-// The rows that were taken for page numbers, though they start in the dialogue's column.
-fn numbers_placed_as_dialogue(play: Script) -> List<Row> {
-  var found = List<Row>()
-  for at, page in play.book.pages {
-    row = page.rows[page.number_row else continue]
-
-    // A page with nothing else on it goes by the margin of the one before.
-    end = play.rows.partition_point(each => each.placed.page <= at)
-    margin = play.rows[max(end - 1, 0)].placed.margin
-    if (row.indent - margin).abs() <= play.levels.slack() { found.push(row) }
-  }
-
-  found
-}
-
-// The first of those that may be a spoken line. A running title isn't, if it's on several pages.
-fn number_that_may_be_spoken(play: Script) -> Row? {
-  suspects = numbers_placed_as_dialogue(play)
-  var titles = Map<Str, Int>()
-  for row in suspects { titles.increment(title_in(row) else continue) }
-  suspects.first_where(row => not (title_in(row) is some(title) and titles[title] > 1))
-}
-
-// Whether the pages before this one could count up to its number, or a neighbor's is next to it.
-fn is_borne_out(book: [Page], at: Size) -> Bool {
-  own = book[at].number.number
-  own <= at + 1 or [at - 1, at + 1].any(near => {
-    book.get(near) is some(page)
-      and page.number_row is not none
-      and (page.number.number - own).abs() <= 1
-  })
-}
-
-// A page number's row is left out, so it's in doubt if the other pages don't show it to be one.
-fn doubts_of_number_rows(book: [Page]) -> List<Doubt> {
-  var titles = Map<Str, Int>(), found = List<Doubt>()
-  for page in book {
-    titles.increment(title_in(page.rows[page.number_row else continue]) else continue)
-  }
-
-  for at, page in book {
-    row = page.rows[page.number_row else continue]
-    if title_in(row) is some(title) and titles[title] == 1 {
-      reason = "{title} was left out as a running title, though it's on no other page"
-      found.push(Doubt { line_number: row.line_number, reason })
-    } else if not is_borne_out(book, at) {
-      reason = "{page.number} was taken for a page number, though it's in no sequence"
-      found.push(Doubt { line_number: row.line_number, reason })
-    }
-  }
-
-  found
-}
-
-// Whether a row that was read as text stands where a page number might, on a page that may lack
-// one.
-fn could_number_page(play: Script, at: Size) -> Bool {
-  (placed, role) = (play.rows[at].placed, play.rows[at].role)
-  is_spaced_out = placed.row.text.contains("   ")
-  if not (role is :text(:direction) or (role is :text(:dialogue) and is_spaced_out)) {
-    return false
-  }
-
-  page = play.book.pages[placed.page]
-  mark = numbering.mark_in(page.rows[placed.row.line_number - page.rows[0].line_number])
-  if page.number_row is not none { return mark?.ornament == play.book.style.ornament }
-
-  mark is not none or [at - 2, at + 2].any(near => play.rows.get(near)?.placed.page != placed.page)
-}
-
-// The first of two such rows that differ only in a number, which goes up as pages' numbers do.
-fn unread_page_number(play: Script) -> TextRow? {
-  var latest = Map<(Text, Text), (Int, TextRow)>()
-  for at, classified in play.rows {
-    row = classified.placed.row
-    (before, rest) = unicode.split_prefix_where(row.text, char => not char.is_digit())
-    (digits, after) = unicode.split_prefix_where(rest, char => char.is_digit())
-    number = digits.to_int() else continue
-    if not could_number_page(play, at) { continue }
-
-    // Left and right pages may each have their own form.
-    form: (Text, Text) = (before.trim(), after.trim())
-    if latest.get(form) is some((earlier, first)) and number - earlier is 1 | 2 { return first }
-    latest[form] = (number, row)
-  }
-
-  none
-}
-
-pub fn doubts(play: Script) -> List<Doubt> {
-  var found = List<Doubt>(), has_speaker = false, odd_names = Set<Str>()
-  for at, classified in play.rows {
-    row = classified.placed.row
-
-    // Front matter is all directions, wherever its margin is.
-    if classified.placed.starts_guess and has_speaker {
-      reason = "this page's margin is a guess, so check which of its lines are spoken"
-      found.push(Doubt { line_number: row.line_number, reason })
-    }
-
-    if play.rows.get(at + 1) is some(below) and is_missed_cue(classified, below, play.levels) {
-      reason = "{row.text} is away from this page's other names, so it was read as a direction"
-      found.push(Doubt { line_number: row.line_number, reason })
-    }
-
-    if may_be_odd_name(play, at) and odd_names.add(row.text) {
-      reason = "{row.text} stands as a name does, but was read as a {name_of(classified.role)}"
-      found.push(Doubt { line_number: row.line_number, reason })
-    }
-
-    if simultaneous_speakers(play, at) is some((first, second)) {
-      reason = "{first} and {second} seem to speak at once, which can't be read, so check who has their words"
-      found.push(Doubt { line_number: row.line_number, reason })
-    }
-
-    if may_be_spoken_more(play.rows, at) {
-      reason = "{row.text} was left out as a notice, though its speech doesn't go on"
-      found.push(Doubt { line_number: row.line_number, reason })
-    }
-
-    if classified.role is :text(:cue) { has_speaker = true }
-  }
-
-  found.append(headings_that_may_be_spoken(play))
-  found.append(doubts_of_number_rows(play.book.pages))
-  if play.book.is_edge_a_guess {
-    number_lines =
-      play.book.pages.filter_map(page => page.number_row.map(at => page.rows[at].line_number))
-    reason = "the page numbers were taken to be at the {play.book.style.edge.name}, so check which page each line is on"
-    found.push(Doubt { line_number: number_lines[0], reason })
-  }
-
-  if unread_page_number(play) is some(row) {
-    reason = "{row.text} looks like a page number, but was read as text, so check how the pages are numbered"
-    found.push(Doubt { line_number: row.line_number, reason })
-  }
-
-  if number_that_may_be_spoken(play) is some(row) {
-    reason =
-      "page numbers like this one stand in the dialogue's column, so check that none is spoken"
-    found.push(Doubt { line_number: row.line_number, reason })
-  }
-
-  found
 }

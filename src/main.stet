@@ -4,6 +4,7 @@ import io
 import json
 import system
 import ./collate
+import ./doubts
 import ./explain
 import ./outline { Outline }
 import ./page_number
@@ -51,7 +52,7 @@ fn Input.read_text(self) -> Text {
 fn Input.read_script(self) -> Script {
   play = script.parse(@read_text())
     else fail @refusal("found no name with a speech below it at another indentation")
-  for doubt in explain.doubts(play) {
+  for doubt in doubts.find(play) {
     io.print_error("promptbook: {@name}:{doubt.line_number}: warning: {doubt.reason}")
   }
 

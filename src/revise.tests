@@ -1,5 +1,6 @@
 import random
 import ./binder { Binder }
+import ./doubts
 import ./explain
 import ./outline { Outline }
 import ./page_number { PageNumber }
@@ -171,7 +172,7 @@ test "a jumble is read or refused, but never crashes" (
   later: List<(u8, Scrap)>,
 ) {
   original = script.parse(jumble(first)) else return
-  _ = (Outline(original.text()).text(), explain.report(original), explain.doubts(original))
+  _ = (Outline(original.text()).text(), explain.report(original), doubts.find(original))
   draft = script.parse(jumble(later)) else return
   _ = replacement_pages(original, draft, none) catch _ { return }
 }

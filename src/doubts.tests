@@ -4,7 +4,7 @@ import ./typist { Habits }
 
 fn parsed(text: Str) -> Script { script.parse(text) else panic("no layout") }
 
-fn warned_lines(play: Script) -> List<Int> { doubts(play).map(doubt => doubt.line_number) }
+fn warned_lines(play: Script) -> List<Int> { find(play).map(doubt => doubt.line_number) }
 
 test "no row of a play is left out without a warning, whatever numbers stand at its right" (
   habits: Habits,
@@ -34,7 +34,7 @@ const ann = "        ANN\n    Hello.\n"
 const right = " ".repeat(50)
 
 fn warnings(text: Str) -> List<Text> {
-  doubts(parsed(text)).map(doubt => "{doubt.line_number}: {doubt.reason}")
+  find(parsed(text)).map(doubt => "{doubt.line_number}: {doubt.reason}")
 }
 
 test "a page number's row gets a warning, unless the other pages bear it out" {
@@ -178,7 +178,7 @@ test "however pages show their numbers, they're filed under them or there's a wa
   )
   expect play.book.pages.map(page => page.number.number)
       == List.filled_by(sheets.size + 1, at => at + 11)
-    or doubts(play).any(doubt => doubt.reason.contains("how the pages are numbered"))
+    or find(play).any(doubt => doubt.reason.contains("how the pages are numbered"))
 }
 
 test "two who speak at once get a warning, since the words go to one of them" {
