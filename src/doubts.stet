@@ -189,7 +189,7 @@ fn doubts_of_number_rows(book: [Page]) -> List<Doubt> {
 fn could_number_page(play: Script, at: Size) -> Bool {
   (placed, role) = (play.rows[at].placed, play.rows[at].role)
   is_spaced_out = placed.row.text.contains("   ")
-  if not (role is :text(:direction) or (role is :text(:dialogue) and is_spaced_out)) {
+  if not (role is :text(:direction) or (role is :text(:dialogue | :cue) and is_spaced_out)) {
     return false
   }
 

@@ -191,3 +191,8 @@ test "two who speak at once get a warning, since the words go to one of them" {
   expect warnings("{opening}\n{rows}")
     == ["10: {names} seem to speak at once, which can't be read, so check who has their words"]
 }
+
+test "a page number that was read as a speaker gets a warning" {
+  text = [2, 3].map(page => "{page}{right}THE LIGHT\n    Again.\nANN\n    No.\n").join("\u{c}")
+  expect warnings("ANN\n    Hello.\n\u{c}{text}").any(warning => warning.starts_with("3: 2 "))
+}
