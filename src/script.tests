@@ -185,3 +185,9 @@ test "however a speech is resumed, it keeps its speaker, and is whole unless it 
   expect summary("{name}ANN{first}\n{speech}I saw\n{foot}\u{c}{name}ANN{second}\n{speech}a ship.")
     == "<ANN{first}> ANN: I saw {cue}ANN: a ship."
 }
+
+test "a line's number or a revision's star in the right margin isn't part of a name" {
+  cue = "ANN{" ".repeat(30)}{each("5", "*")}"
+  expect summary("{name}BOB\n{speech}Well?\n\n{name}{cue}\n{speech}Row.")
+    == "<BOB> BOB: Well? <{cue}> ANN: Row."
+}
