@@ -81,9 +81,15 @@ const name_endings = ascii_set(" .:")
 
 fn before_brackets(text: Str) -> Str { text.cut_in(opening_brackets).0.trim_end() }
 
+// A line's number or a revision's star may stand far to the right.
+fn before_margin_note(text: Str) -> Str {
+  (start, some(note)) = text.cut_last_text("        ") else return text
+  if has_char(note, unicode.is_letter) { text } else { start }
+}
+
 // The speaker that a cue names: ANN for "ANN (V.O.)", "ANN:" or "ANN.".
 pub fn name_in(cue: Str) -> Str {
-  without_last_mark(before_brackets(cue)).trim_end_chars(name_endings)
+  without_last_mark(before_brackets(before_margin_note(cue))).trim_end_chars(name_endings)
 }
 
 // What a cue has in brackets, apart from its (CONT'D).
