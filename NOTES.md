@@ -15,7 +15,20 @@
 - Should an unchanged page be printed again, if the draft would otherwise get it misread? That can
   happen to a page with hardly any names, when the page before it is cut or its last words change.
   Here rule 5 wins, and the draft is refused.
-- Should two speeches side by side, or two names stacked over one speech, be read? They aren't.
+- Should two speeches side by side, or two names stacked over one speech, be read? They aren't,
+  so their words go to one speaker or become a direction. There's a warning if both speak elsewhere.
+- Should `revise` refuse a script whose page numbers it seems to have read as text? That happens
+  with `Page 2 of 90`, a running title above the number or to its right, or a form feed after only
+  some pages. Here it warns and goes on, since such numbers could be the scenes'.
+- With no form feeds, is a number at the foot of one page or the head of the next? Here it's the
+  head if the script opens with it, and else the foot if the script ends with one or the play has
+  begun above the 1. With no warning, that's wrong for numbers at the foot that start above 1 and
+  have text after the last, and for numbers at the head with front matter and a blank last page.
+- Is "Act One. That's the trouble." a heading, if it starts a paragraph in the dialogue's column at
+  the page's edge? Here it is. There's a warning unless the script opens with a heading there.
+- Is "(more)" in the dialogue's column a notice or an echo? Here it's spoken only with spoken lines
+  directly above and below. So a draft is refused if a new page break would fall beside such an
+  echo.
 
 ## Rules that must always hold
 1. A shouted line in capitals never becomes a speaker when its position says it's dialogue.
@@ -31,18 +44,27 @@
 - A text with no name and speech at different indentations is refused. Tab stops are 8 apart.
 - A line may miss its level by one column, if names and dialogue are at least 3 apart.
 - A heading is ACT or SCENE with a number, an INT. or EXT. line, PROLOGUE, EPILOGUE, INDUCTION or a
-  cast list's title, in English. Each starts a scene, and acts don't nest them.
+  cast list's title, in English. Each starts a scene, and acts don't nest them. A sentence such
+  as "Act one is long." isn't one.
+- PROLOGUE, EPILOGUE or INDUCTION is a speaker if it stands as a name does, above a speech, and the
+  script's other headings stand elsewhere.
+- A name may end in Jr., Sr., Esq. or an initial, or be ???. A number or a star far to its right
+  isn't part of it. A short sentence that stands as a name does is a direction, and gets a warning
+  once.
 - Whatever isn't a heading, a name or spoken is a direction, including a title page. So is a name
   with no speech, and text in the dialogue's column before a scene's first name.
-- A notice needs brackets, or the colon of "CONTINUED:". A bare MORE is a word like any other.
+- A notice needs brackets, or the colon of "CONTINUED:". A bare MORE is a word like any other,
+  and so are (More!) and (2 more).
 - NAME (CONT'D) carries on that speaker's speech, even after a direction, but not after a heading.
-- A running title is only recognized on the page number's own line, and new pages don't repeat it.
+  So do NAME CONT'D and NAME (continuing). One that adds a mark such as (O.S.) starts a new speech.
+- A running title is only recognized to the left of the page number, and new pages don't repeat it.
 - A number that could be spoken, going by its column, only starts a run of page numbers if its page
   has other text and about half of the pages have one. So a count that page breaks split is spoken.
-- A line of a speech with a number in the right margin is kept, number and all, unless that number
-  is in sequence with another page's. A running title that's on several pages gets no warning.
+- A number in the right margin that's in no sequence is kept as text, with its row, if that row has
+  words and is among other lines, or if the number is 1000 or more or interrupts a run of pages. A
+  running title that's on several pages gets no warning.
 - Pages that show no number are counted from their neighbors. Those before page 1 are 0, 0A and so
-  on. A script with neither form feeds nor numbers is one page.
+  on, and the one before II-2 is II-1. A script with neither form feeds nor numbers is one page.
 - `revise` and `insert` refuse a script whose page numbers repeat or run backwards.
 - Overflow runs 12A to 12Z, then 12ZA. A later draft puts 12AA between 12A and 12B, and 12aA between
   12 and 12A. Pages added after the last one are lettered too.
@@ -54,6 +76,8 @@
 - Rule 3 comes before rule 7. Added notices are left off if the script would be misread with them,
   and kept, at the cost of a lettered page, if it would be misread without them.
 - A printed page that would be misread, or get a later one misread, is moved sideways if that helps.
+- If the draft's names stand as the old script's do, only its usual levels for headings and
+  directions are moved, so a title or a CUT TO: stays where it was typed.
 - A page is spaced as the draft is. If it then doesn't fit, but has a line of the same kind for each
   of the old page's, it keeps the old page's spacing instead.
 - If a page couldn't otherwise hold a name, one line and (MORE), it has fewer blank rows under the

@@ -45,6 +45,10 @@ for it, or the script would then be misread.
 Scripts are UTF-8. Pages end at form feeds or, if there are none, at page numbers such as `12.`,
 `- 12 -`, `Page 12` or `II-3-45`, at the head or the foot. If such a number stands in the dialogue's
 column, it could be a spoken line, so the first one that's taken for a page number gets a warning.
+So does a number that's in no sequence, and a running title that's on only one page. Numbers in
+other forms, such as `Page 2 of 90` or one below a running title, are read as text, and the pages
+are counted instead. A run of those gets a warning too. Heed it, since `revise` would print its own
+count and not the cast's numbers.
 
 A page with hardly any names, which has also drifted by half a level or more, can be read two ways.
 The command takes the likelier. It warns on standard error when the call is close, but it can't
@@ -61,12 +65,12 @@ output was lost.
 *Reading*
 - Once a page's margin has been found, a line in the dialogue's column never becomes a speaker,
   whatever it says. If it's directly under a name or a spoken line, it's spoken, unless it's a
-  continuation notice.
+  continuation notice. In the midst of a speech's lines, even a lone `(more)` is spoken.
 - Every row of the file that has text is classified, once and in order, except for at most one row
   to a page, which reads as that page's number, with any running title. Whether that row really is
   one is only tested.
 - After that, only names and rows that read as notices can be left out. Every spoken line keeps its
-  order, and has the name that stood last above it.
+  order, and has the name that stood last above it. That a name is recognized as one is only tested.
 
 *Revising*
 - The old pages' shares cover the draft, with no overlap. For each old page, the lines planned for
@@ -98,7 +102,8 @@ the old script. The proofs of the length and of the shares rely on those.
 **Only tested**
 - Finding page numbers, levels and margins, recognizing notices, headings and the name in a cue, the
   rest of classifying, the warnings, and printing scenes. Tests read made-up plays in six formats,
-  with drift, and 2,000 fixed ones must all be read rightly.
+  with drift, and 2,000 fixed ones must all be read rightly. Others have odd names, stray numbers,
+  unusual page numbers or lines that read like headings, and must be read rightly or get a warning.
 - That `revise` accepts a good draft. Drawn plays may only be refused with `--lines` under 10, where
   the old script has a page of nothing but directions. With pages of 5 to 9 rows, 180 fixed drafts
   may not be refused at all.
