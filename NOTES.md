@@ -27,8 +27,7 @@
 - Is "Act One. That's the trouble." a heading, if it starts a paragraph in the dialogue's column at
   the page's edge? Here it is. There's a warning unless the script opens with a heading there.
 - Is "(more)" in the dialogue's column a notice or an echo? Here it's spoken only with spoken lines
-  directly above and below. So a draft is refused if a new page break would fall beside such an
-  echo.
+  directly above and below. So new pages don't break beside such an echo.
 
 ## Rules that must always hold
 1. A shouted line in capitals never becomes a speaker when its position says it's dialogue.

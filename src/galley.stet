@@ -14,7 +14,7 @@ pub data SetLine {
   restates_cue: Bool,
   gap_below_cue: Int,        // in place of `gap`, if that cue is repeated above it
   runs_on: Bool = false,     // a page break above it would interrupt a speech
-  needs_next: Bool = false,  // a page break below it would strand a name or a heading
+  needs_next: Bool = false,  // a page break below it would strand a name, a heading or an echo
 }
 
 // What the spacing between two lines usually depends on.
@@ -130,6 +130,13 @@ fn mark_breaks(edit lines: [SetLine]) {
     if line.content.kind is :cue or line.restates_cue { awaits_dialogue = true }
     if line.content.kind is :dialogue { awaits_dialogue = false }
     line.needs_next = awaits_dialogue or line.content.kind is :heading
+  }
+
+  // A spoken (more) would be read as a notice, without the lines on either side of it.
+  for at in 1..lines.size {
+    if wording.notice(lines[at].content.text) is none { continue }
+    lines[at - 1].needs_next = true
+    lines[at].needs_next = true
   }
 }
 

@@ -3,6 +3,7 @@ import ./align
 import ./page_number { PageNumber }
 import ./script { Script }
 import ./typeset { Bare, PageLength, Printed, Span, Typesetter }
+import ./wording
 
 // A page to print, in place of old page `parent` or as overflow from it.
 pub data Sheet { number: PageNumber, parent: Size, span: Span, rows: List<Printed> }
@@ -249,6 +250,9 @@ fn Planner.lines_after_kept(self, page: Size, share: Span, length: PageLength) -
   // It takes one sheet either way, so new lines go on the page itself if they fit.
   added = Span { start: kept.end, end: share.end }
   if added.is_empty() { return added }
+
+  // At the top of a lettered page, a spoken (more) would be read as a notice.
+  if wording.notice(@after.lines[added.start].content.text) is not none { return none }
   if kept.is_empty() or @fit(page, share, length) is not none { none } else { added }
 }
 

@@ -344,3 +344,10 @@ test "a draft's directions are set at the old script's level, though its names a
   expect replacement_pages(parsed(text), draft, none)
     == "{" ".repeat(60)}1.\n\n{text.replace("sits", "stands")}"
 }
+
+test "no page break falls beside a sung echo, which would then pass for a notice" {
+  var lines: List<Text> = List.filled_by(12, at => "    Line {at},\n")
+  original = parsed("ANN\n{lines[..4].join("")}\u{c}{lines[4..8].join("")}")
+  lines.insert(each(1..12), "    (more)\n")
+  expect replacement_pages(original, parsed("ANN\n{lines.join("")}"), none).contains("(more)")
+}
