@@ -330,3 +330,33 @@ test "revise doesn't put its own count on a page without a word, if the page has
       )
   })
 }
+
+// Three short pages, whose draft has no page numbers.
+const lamp_bodies: List<Text> = [
+  "            ANN\n    Who left the gate open?\n\n            BOB\n    I came by the river.\n",
+  "            ANN\n    Was the lamp lit?\n\n            BOB\n    It was lit.\n",
+  "            ANN\n    Then come in.\n\n            BOB\n    I will.\n",
+]
+
+const lamp_out = lamp_bodies[1].replace("was lit", "was out")
+const lamp_draft = [lamp_bodies[0], lamp_out, lamp_bodies[2]].join("\n")
+const right = " ".repeat(40)
+
+// Those pages as 12 to 14, each below a head in which # stands for its number.
+fn lamp_pages(head: Str) -> List<Text> {
+  List.filled_by(3, at => "{head.replace("#", "{at + 12}")}\n\n{lamp_bodies[at]}")
+}
+
+test "a page that's numbered 13 of 90 is replaced by one that is" with scenarios {
+  words = each("", "Page ")
+  original = lamp_pages("{right}{words}# of 90").join(each("\u{c}", "\n"))
+  corrected = "{right}{words}13 of 90\n\n{lamp_out}"
+  expect_pages(original, lamp_draft, corrected)
+
+  added = "            ANN\n    And the boat?\n\n            BOB\n    Gone.\n"
+  expect_pages(
+    original,
+    lamp_draft.replace(lamp_out, "{lamp_out}\n{added}"),
+    "{corrected}\u{c}{right}{words}13A of 90\n\n{added}",
+  )
+}
