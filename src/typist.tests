@@ -164,12 +164,21 @@ fn Habits.break_into_pages(self, play: [Block]) -> List<List<Text>> {
   pages
 }
 
-pub fn Habits.type_sheets(self, play: [Block], edit rng: Rng) -> List<Text> {
-  var sheets = List<Text>(), margin = ""
-  for at, page in @break_into_pages(play) {
+// Each page's margin, and its rows.
+pub fn Habits.type_bodies(self, play: [Block], edit rng: Rng) -> List<(Text, Text)> {
+  var bodies = List<(Text, Text)>(), margin = ""
+  for page in @break_into_pages(play) {
     // With only a name or two, a page that drifts by a whole level has two valid readings.
     if page.count(row => @format.is_cue(row)) >= 3 { margin = " ".repeat(rng.below(@drift + 1)) }
-    body = page.map(row => "{margin}{row}\n").join("")
+    bodies.push((copy margin, page.map(row => "{margin}{row}\n").join("")))
+  }
+
+  bodies
+}
+
+pub fn Habits.type_sheets(self, play: [Block], edit rng: Rng) -> List<Text> {
+  var sheets = List<Text>()
+  for at, (margin, body) in @type_bodies(play, edit rng) {
     sheets.push(match @numbers {
       :head | :head_alone if at > 0 => "{margin}{" ".repeat(55)}{at + 1}.\n\n{body}"
       :foot | :foot_alone => "{body}\n{margin}{" ".repeat(30)}- {at + 1} -\n"
