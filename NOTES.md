@@ -18,7 +18,7 @@
 - Should two speeches side by side, or two names stacked over one speech, be read? They aren't,
   so their words go to one speaker or become a direction. There's a warning if both speak elsewhere.
 - Should `revise` refuse a script whose page numbers it seems to have read as text? That happens
-  with `Page 2 of 90`, a running title above the number or to its right, or a form feed after only
+  with `2/90`, a running title above the number or to its right, or a form feed after only
   some pages. Here it warns and goes on, since such numbers could be the scenes'.
 - With no form feeds, is a number at the foot of one page or the head of the next? Here it's the
   head if the script opens with it, and else the foot if the script ends with one or the play has
@@ -56,6 +56,7 @@
   and so are (More!) and (2 more).
 - NAME (CONT'D) carries on that speaker's speech, even after a direction, but not after a heading.
   So do NAME CONT'D and NAME (continuing). One that adds a mark such as (O.S.) starts a new speech.
+- A new page repeats the total in `Page 12 of 90`. If the old pages' totals differ, it's the first.
 - A running title is only recognized to the left of the page number, and new pages don't repeat it.
 - A number that could be spoken, going by its column, only starts a run of page numbers if its page
   has other text and about half of the pages have one. So a count that page breaks split is spoken.

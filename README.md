@@ -43,10 +43,10 @@ it has neither. Changing one word within a line prints just that page, unless `-
 for it, or the script would then be misread.
 
 Scripts are UTF-8. Pages end at form feeds or, if there are none, at page numbers such as `12.`,
-`- 12 -`, `Page 12` or `II-3-45`, at the head or the foot. If such a number stands in the dialogue's
+`- 12 -`, `Page 12 of 90` or `II-3-45`, at the head or the foot. If such a number stands in the dialogue's
 column, it could be a spoken line, so the first one that's taken for a page number gets a warning.
 So does a number that's in no sequence, and a running title that's on only one page. Numbers in
-other forms, such as `Page 2 of 90` or one below a running title, are read as text, and the pages
+other forms, such as `2/90` or one below a running title, are read as text, and the pages
 are counted instead. A run of those gets a warning too. Heed it, since `revise` would print its own
 count and not the cast's numbers.
 

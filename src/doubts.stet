@@ -195,9 +195,14 @@ fn could_number_page(play: Script, at: Size) -> Bool {
 
   page = play.book.pages[placed.page]
   mark = numbering.mark_in(page.rows[placed.row.line_number - page.rows[0].line_number])
-  if page.number_row is not none { return mark?.ornament == play.book.style.ornament }
+  if page.number_row is not none {
+    return mark is some(own) and own.ornament.form() == play.book.style.ornament.form()
+  }
 
-  mark is not none or [at - 2, at + 2].any(near => play.rows.get(near)?.placed.page != placed.page)
+  // Where nothing else shows a page's edge, only its column sets a number apart.
+  mark is not none
+    or (placed.row.indent >= numbering.far_column and role is :text(:direction))
+    or [at - 2, at + 2].any(near => play.rows.get(near)?.placed.page != placed.page)
 }
 
 // The first of two such rows that differ only in a number, which goes up as pages' numbers do.

@@ -196,3 +196,9 @@ test "a page number that was read as a speaker gets a warning" {
   text = [2, 3].map(page => "{page}{right}THE LIGHT\n    Again.\nANN\n    No.\n").join("\u{c}")
   expect warnings("ANN\n    Hello.\n\u{c}{text}").any(warning => warning.starts_with("3: 2 "))
 }
+
+test "numbers in a form that isn't read get a warning, even with no form feeds" {
+  expect warnings([12, 13, 14].map(page => "{right}{page}/90\n\n{ann}{ann}\n").join("")) == [
+    "1: 12/90 looks like a page number, but was read as text, so check how the pages are numbered",
+  ]
+}

@@ -14,8 +14,17 @@ pub fn Edge.row_in(self, sheet: [Row]) -> Size? {
   }
 }
 
-// What's written around a number, as in "12.", "- 12 -" or "Page 12".
+// What's written around a number, as in "12.", "- 12 -" or "Page 12 of 90".
 pub data Ornament { before: Text, after: Text }
+
+const digits = ascii_set("0123456789")
+
+fn Ornament.has_total(self) -> Bool { @after.find_in(digits) is not none }
+
+// The same without its total, which may differ on a page from another printing.
+pub fn Ornament.form(self) -> Ornament {
+  Ornament { before: @before, after: @after.split_in(digits).join("") }
+}
 
 pub data Style {
   edge: Edge = :head,
@@ -32,7 +41,7 @@ pub data Mark { number: PageNumber, ornament: Ornament, column: Int }
 
 // Speeches seldom start as far right as the first of these, and never as far as the second.
 const middle_column = 25
-const far_column = 40
+pub const far_column = 40
 
 // Two plain numbers with fewer rows than this between them are more likely a count than pages.
 const min_page_rows = 10
@@ -45,11 +54,17 @@ const usual_unnumbered_pages = 3
 
 fn is_flourish(char: Char) -> Bool { char is ' ' | '.' | '-' | '–' | '—' | '=' | '[' | ']' }
 
+// Turns "12 of 90" into "12".
+fn before_total(text: Str) -> Str {
+  start = text.trim_end_chars(digits)
+  start.strip_suffix(" of ") else start.strip_suffix(" OF ") else text
+}
+
 fn parse_mark(text: Str, column: Int) -> Mark? {
   (_, worded) = unicode.split_prefix_where(text, char => is_flourish(char) and char != '.')
   rest = worded.trim_prefix("Page ").trim_prefix("PAGE ").trim_prefix("page ").trim_prefix("p. ")
-  (number, after) = unicode.split_suffix_where(rest, is_flourish)
-  ornament = Ornament { before: text[..text.size - rest.size], after }
+  number = before_total(unicode.split_suffix_where(rest, is_flourish).0)
+  ornament = Ornament { before: text[..text.size - rest.size], after: rest[number.size..] }
   Mark { number: try page_number.parse(number), ornament, column }
 }
 
@@ -178,7 +193,9 @@ fn candidates_at(edge: Edge, sheets: [List<Row>], speeches: Set<Int>) -> List<Fo
 
 fn Found.follows(self, earlier: Found) -> Bool {
   is_close = @sheet == earlier.sheet and @row - earlier.row < min_page_rows
-  not (is_close and @mark.ornament.before.is_empty())
+  is_plain =
+    @mark.ornament.before.is_empty() and (@is_in_speech_column or not @mark.ornament.has_total())
+  not (is_close and is_plain)
     and earlier.mark.number.is_before(@mark.number)
     and @mark.number.number - earlier.mark.number.number <= 1
 }
@@ -249,7 +266,7 @@ fn without_other_numbers(series: [Found]) -> List<Found> {
 fn likeliest_series(candidates: [Found], sheet_count: Int) -> List<Found> {
   claim every found in result { candidates.has(found) }
 
-  groups = candidates.group_by(found => found.mark.ornament).values()
+  groups = candidates.group_by(found => found.mark.ornament.form()).values()
   likeliest =
     groups.max_by(group => evidence(without_other_numbers(group), sheet_count)) else return []
   series = without_other_numbers(likeliest)

@@ -176,3 +176,17 @@ test "with no form feeds, each row is on the page whose number the cast know it 
     }
   }
 }
+
+test "a number may give the total, and one page's total may differ" {
+  start = each(right, middle, "", "THE LIGHT{right}")
+  form = each("# of 90", "Page # of 90.", "- # of 90 -", "PAGE # OF 90")
+  (seven, eight) = (form.replace("#", "7"), form.replace("#", "8").replace("90", each("90", "91")))
+  text = "{start}{seven}\n\n{ann}{each("\u{c}", "\n")}{start}{eight}\n\n{bob}"
+  expect summary(text) == "7: ANN/Hello. | 8: BOB/Yes."
+  expect split(text).style.row(PageNumber { number: 7 }).trim() == seven
+}
+
+test "a spoken count isn't a run of pages, though it gives a total" {
+  expect summary("{ann}\n    1 of 3.\n\n    2 of 3.\n\n{bob}")
+    == "1: ANN/Hello./1 of 3./2 of 3./BOB/Yes."
+}
