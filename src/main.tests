@@ -360,3 +360,8 @@ test "a page that's numbered 13 of 90 is replaced by one that is" with scenarios
     "{corrected}\u{c}{right}{words}13A of 90\n\n{added}",
   )
 }
+
+test "a running title above the number or to its right doesn't hide it" with scenarios {
+  (head, start) = each(("THE GATE\n{right}#.", copy right), ("#.{right}THE GATE", copy ""))
+  expect_pages(lamp_pages(head).join("\u{c}"), lamp_draft, "{start}13.\n\n{lamp_out}")
+}
