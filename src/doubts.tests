@@ -202,3 +202,42 @@ test "numbers in a form that isn't read get a warning, even with no form feeds" 
     "1: 12/90 looks like a page number, but was read as text, so check how the pages are numbered",
   ]
 }
+
+table Lookalike | rows: Str {
+  listed        | "#.   Row, row."
+  worded        | "Page #   Row, row."
+  below_line    | "Row, row./#."
+  apart         | "Row, row.//#."
+  above_line    | "#.//Row, row."
+  of_total      | "Row, row.//# of 9//"
+}
+
+test "no spoken row is left out as a title or a page number without a warning" (
+  habits: Habits,
+  lookalike: Lookalike,
+  edge: numbering.Edge,
+  seed: u32,
+) {
+  var rng = random.new(seed)
+  var text = "", spoken = List<Int>()
+  is_numbered = rng.chance(0.5)
+  for at, (margin, body) in habits.type_bodies(typist.invent(edit rng), edit rng) {
+    if at > 0 { text.add("\u{c}") }
+    if edge is :foot { text.add("{body}\n") }
+    if is_numbered and rng.chance(0.5) {
+      text.add("{margin}{" ".repeat(habits.format.dialogue)}{at + 1}.\n")
+    } else if at > 0 {
+      for row in lookalike.rows.replace("#", "{at + 1}").split('/') {
+        text.add("{margin}{" ".repeat(habits.format.dialogue)}{row}\n")
+        if not row.is_empty() { spoken.push(text.count("\n")) }
+      }
+    }
+
+    if edge is :head { text.add("\n{body}") }
+  }
+
+  play = parsed(text)
+  kept = Set.of(play.rows.map(row => row.placed.row.line_number))
+  expect spoken.all(line => kept.has(line))
+    or find(play).any(doubt => doubt.reason.contains("none is spoken"))
+}

@@ -16,20 +16,44 @@ table Form     | pattern: Str {
 }
 
 type Feeds = everywhere | nowhere
+type Title = absent | to_left | to_right | on_own_row | beyond_blank_row
 
-data Stationery { form: Form, edge: Edge, feeds: Feeds, starts_late: Bool }
+data Stationery {
+  form: Form,
+  edge: Edge,
+  feeds: Feeds,
+  title: Title,
+  title_indent: Int,
+  starts_late: Bool,
+}
 
 fn draw_stationery(edit rng: random.Rng) -> Stationery {
+  feeds = Feeds.all[rng.below(Feeds.all.size)]
   Stationery {
     form: Form.all[rng.below(Form.all.size)],
     edge: Edge.all[rng.below(Edge.all.size)],
-    feeds: Feeds.all[rng.below(Feeds.all.size)],
+    feeds,
+    // With no form feeds, only a title to the left is read.
+    title: Title.all[rng.below(if feeds is :nowhere { 2 } else { Title.all.size })],
+    title_indent: [0, 4, 10, 26][rng.below(4)],
     starts_late: rng.chance(0.5),
   }
 }
 
 fn Stationery.label(self, at: Size) -> Text {
   @form.pattern.replace("#", "{at + (if @starts_late { 12 } else { 1 })}")
+}
+
+// The rows that show a page's number and title, from the page's edge inwards.
+fn Stationery.rows(self, at: Size) -> List<Text> {
+  (title, number) = ("{" ".repeat(@title_indent)}THE LIGHT", @label(at))
+  match @title {
+    :absent => [" ".repeat(55) + number]
+    :to_left => [title.pad_end(55) + number]
+    :to_right => [number.pad_end(55) + title]
+    :on_own_row => [title, " ".repeat(55) + number]
+    :beyond_blank_row => [title, "", " ".repeat(55) + number]
+  }
 }
 
 fn Stationery.type_out(self, bodies: [(Text, Text)]) -> Text {
@@ -39,8 +63,12 @@ fn Stationery.type_out(self, bodies: [(Text, Text)]) -> Text {
       text.add(if @feeds is :everywhere { "\u{c}" } else { "\n" })
     }
 
-    number = "{margin}{" ".repeat(55)}{@label(at)}"
-    text.add(if @edge is :head { "{number}\n\n{body}" } else { "{body}\n{number}\n" })
+    // A number at the left is typed against the paper's edge, however the text drifts.
+    rows = @rows(at).map(row => "{if @title is :to_right { "" } else { margin[..] }}{row}\n")
+    text.add(match @edge {
+      :head => "{rows.join("")}\n{body}"
+      :foot => "{body}\n{rows.reversed().join("")}"
+    })
   }
 
   text
@@ -60,7 +88,9 @@ fn correct_each_page(habits: Habits, paper: Stationery, edit rng: random.Rng) {
   var original = parsed(paper.type_out(bodies))
   expect original.book.pages.map(page => page.body().map(row => row.text))
     == bodies.map(((_, body)) => printed_rows(body))
-  expect not doubts.find(original).any(doubt => doubt.reason.contains("page number"))
+  expect not doubts.find(original).any(doubt => doubt.reason.contains("was read as text"))
+  expect original.book.pages.map(page => page.length())
+    == bodies.map(((_, body)) => body.trim().lines().size)
 
   var order: List<Size> = List.filled_by(bodies.size, at => at)
   rng.shuffle(edit order)
@@ -70,15 +100,20 @@ fn correct_each_page(habits: Habits, paper: Stationery, edit rng: random.Rng) {
     packet = revise.replacement_pages(original, parsed(paper.type_out(bodies)), none)
     printed = printed_rows(packet)
     expect not packet.contains("\u{c}") and packet.contains("Oh ")
+    expect not packet.contains("THE LIGHT")
     expect printed[if paper.edge is :head { 0 } else { printed.size - 1 }] == paper.label(at)
 
     replacements = pages.split_replacements(packet, original.book.style) else panic("unnumbered")
     original = parsed(pages.join(collate.insert(original.book.pages, replacements)))
+
+    titled = pages.join(original.book.pages).count("THE LIGHT")
+    expect doubts.find(original).count(doubt => doubt.reason.contains("running title"))
+      == if titled == 1 { 1 } else { 0 }
   }
 }
 
 test "each replacement has the number that the cast see, until every page has been replaced" {
-  var rng = random.new(each(0..40))
+  var rng = random.new(each(0..100))
   (habits, paper) = (typist.draw_habits(edit rng), draw_stationery(edit rng))
   correct_each_page(habits, paper, edit rng)
 }
