@@ -18,8 +18,8 @@
 - Should two speeches side by side, or two names stacked over one speech, be read? They aren't,
   so their words go to one speaker or become a direction. There's a warning if both speak elsewhere.
 - Should `revise` refuse a script whose page numbers it seems to have read as text? That happens
-  with `2/90`, a running title above the number or to its right, or a form feed after only
-  some pages. Here it warns and goes on, since such numbers could be the scenes'.
+  with `2/90`, two rows of titles, or a form feed after only some pages.
+  Here it warns and goes on, since such numbers could be the scenes'.
 - With no form feeds, is a number at the foot of one page or the head of the next? Here it's the
   head if the script opens with it, and else the foot if the script ends with one or the play has
   begun above the 1. With no warning, that's wrong for numbers at the foot that start above 1 and
@@ -38,6 +38,9 @@
 6. No replacement page is longer than the old script's fullest (or 5 rows, if that's more), or than
    `--lines` if it's given, however many drafts there have been.
 7. Changing one word within a line prints just that page, unless `--lines` is too short for it.
+8. Replacement pages carry the numbers that the cast sees, in each form that README.md lists,
+   however many drafts there have been.
+9. No spoken word is left out as a title or a page number without a warning.
 
 ## Other rules
 - A text with no name and speech at different indentations is refused. Tab stops are 8 apart.
@@ -57,7 +60,9 @@
 - NAME (CONT'D) carries on that speaker's speech, even after a direction, but not after a heading.
   So do NAME CONT'D and NAME (continuing). One that adds a mark such as (O.S.) starts a new speech.
 - A new page repeats the total in `Page 12 of 90`. If the old pages' totals differ, it's the first.
-- A running title is only recognized to the left of the page number, and new pages don't repeat it.
+- A notice is never a running title, and nor is a speaker's name over a number in the dialogue's
+  column. A scene's number beside INT. or EXT. isn't a page's.
+- Numbers at the left that each have other words close by, as in a list, don't start a run of pages.
 - A number that could be spoken, going by its column, only starts a run of page numbers if its page
   has other text and about half of the pages have one. So a count that page breaks split is spoken.
 - A number in the right margin that's in no sequence is kept as text, with its row, if that row has

@@ -34,8 +34,8 @@ ever changed.
 
 No printed page is longer than the limit, which is the length of the old script's fullest page and
 at least 5, or else `--lines N`. A page's length is its rows as typed, from the first with text to
-the last, with its blank rows and notices but not its number. A number at the foot stands below as
-many rows as the limit, and one blank row.
+the last, with its blank rows and notices but not its number or a running title. A number at the
+foot stands below as many rows as the limit, and one blank row.
 
 Where an old page began or ended in the middle of a speech with no notice, its replacement gets
 `NAME (CONT'D)` or `(MORE)` there. If its lines only fit on one page without those added notices,
@@ -43,12 +43,17 @@ it has neither. Changing one word within a line prints just that page, unless `-
 for it, or the script would then be misread.
 
 Scripts are UTF-8. Pages end at form feeds or, if there are none, at page numbers such as `12.`,
-`- 12 -`, `Page 12 of 90` or `II-3-45`, at the head or the foot. If such a number stands in the dialogue's
-column, it could be a spoken line, so the first one that's taken for a page number gets a warning.
-So does a number that's in no sequence, and a running title that's on only one page. Numbers in
-other forms, such as `2/90` or one below a running title, are read as text, and the pages
-are counted instead. A run of those gets a warning too. Heed it, since `revise` would print its own
-count and not the cast's numbers.
+`- 12 -`, `Page 12 of 90` or `II-3-45`, at the head or the foot.
+
+A running title may stand far to the left of the number. In a script with form feeds, it may also
+stand at least three spaces to its right, or on one row between the number and the page's edge. It
+isn't part of the play, and new pages don't repeat it.
+
+If a page number stands in the dialogue's column, it could be a spoken line, so the first such gets
+a warning. So does a number that's in no sequence, and a running title that's on only one page.
+Numbers in other forms, such as `2/90` or one below two rows of titles, are read as text, and the
+pages are counted instead. A run of those gets a warning too. Heed it, since `revise` would print
+its own count and not the cast's numbers.
 
 A page with hardly any names, which has also drifted by half a level or more, can be read two ways.
 The command takes the likelier. It warns on standard error when the call is close, but it can't
@@ -66,9 +71,9 @@ output was lost.
 - Once a page's margin has been found, a line in the dialogue's column never becomes a speaker,
   whatever it says. If it's directly under a name or a spoken line, it's spoken, unless it's a
   continuation notice. In the midst of a speech's lines, even a lone `(more)` is spoken.
-- Every row of the file that has text is classified, once and in order, except for at most one row
-  to a page, which reads as that page's number, with any running title. Whether that row really is
-  one is only tested.
+- Every row of the file that has text is classified, once and in order, except for at most two rows
+  to a page. One reads as that page's number, with any title on its row, and the other is the next
+  row of text above or below it. Whether they really are a number and a title is only tested.
 - After that, only names and rows that read as notices can be left out. Every spoken line keeps its
   order, and has the name that stood last above it. That a name is recognized as one is only tested.
 

@@ -3,7 +3,7 @@ import unicode
 import ./classify
 import ./explain { name_of }
 import ./layout { Layout }
-import ./numbering { title_in }
+import ./numbering
 import ./pages { Page, TextRow }
 import ./rejoin { Classified }
 import ./rows { Row }
@@ -131,26 +131,29 @@ fn doubts_of_roles(play: Script) -> List<Doubt> {
 }
 
 // The rows that were taken for page numbers, though they start in the dialogue's column.
-fn numbers_placed_as_dialogue(play: Script) -> List<Row> {
-  var found = List<Row>()
+fn numbers_placed_as_dialogue(play: Script) -> List<(Row, numbering.Mark)> {
+  var found = List<(Row, numbering.Mark)>()
   for at, page in play.book.pages {
-    row = page.rows[page.number_row else continue]
+    (row, mark) = (page.rows[page.number_row else continue], page.mark() else continue)
 
     // A page with nothing else on it goes by the margin of the one before.
     end = play.rows.partition_point(each => each.placed.page <= at)
     margin = play.rows[max(end - 1, 0)].placed.margin
-    if (row.indent - margin).abs() <= play.levels.slack() { found.push(row) }
+    if (row.indent - margin).abs() <= play.levels.slack() { found.push((row, mark)) }
   }
 
   found
 }
 
-// The first of those that may be a spoken line. A running title isn't, if it's on several pages.
+// The first of those that may be a spoken line. A running title isn't, if it's on several pages and
+// well apart from the number.
 fn number_that_may_be_spoken(play: Script) -> Row? {
   suspects = numbers_placed_as_dialogue(play)
-  var titles = Map<Str, Int>()
-  for row in suspects { titles.increment(title_in(row) else continue) }
-  suspects.first_where(row => not (title_in(row) is some(title) and titles[title] > 1))
+  var titles = Map<Text, Int>()
+  for (_, mark) in suspects { titles.increment(mark.title else continue) }
+  suspects.first_where(((_, mark)) => {
+    mark.is_run_in or not (mark.title is some(title) and titles[title] > 1)
+  })?.0
 }
 
 // Whether the pages before this one could count up to its number, or a neighbor's is next to it.
@@ -163,19 +166,32 @@ fn is_borne_out(book: [Page], at: Size) -> Bool {
   })
 }
 
-// A page number's row is left out, so it's in doubt if the other pages don't show it to be one.
-fn doubts_of_number_rows(book: [Page]) -> List<Doubt> {
-  var titles = Map<Str, Int>(), found = List<Doubt>()
-  for page in book {
-    titles.increment(title_in(page.rows[page.number_row else continue]) else continue)
+// Each running title that was left out of a page, with its line's number.
+fn titles_of(page: Page) -> List<(Text, Int)> {
+  var titles = List<(Text, Int)>()
+  if page.title_row is some(at) { titles.push((page.rows[at].text, page.rows[at].line_number)) }
+  if page.number_row is some(at) and page.mark() is some(mark) and mark.title is some(title) {
+    titles.push((title, page.rows[at].line_number))
   }
+
+  titles
+}
+
+// A page's number and title are left out, so they're in doubt if the other pages don't bear them
+// out.
+fn doubts_of_number_rows(book: [Page]) -> List<Doubt> {
+  var tally = Map<Text, Int>(), found = List<Doubt>()
+  for (title, _) in book.flat_map(titles_of) { tally.increment(title) }
 
   for at, page in book {
     row = page.rows[page.number_row else continue]
-    if title_in(row) is some(title) and titles[title] == 1 {
+    lone = titles_of(page).filter(((title, _)) => tally[title] == 1)
+    for (title, line_number) in lone {
       reason = "{title} was left out as a running title, though it's on no other page"
-      found.push(Doubt { line_number: row.line_number, reason })
-    } else if not is_borne_out(book, at) {
+      found.push(Doubt { line_number, reason })
+    }
+
+    if lone.is_empty() and not is_borne_out(book, at) {
       reason = "{page.number} was taken for a page number, though it's in no sequence"
       found.push(Doubt { line_number: row.line_number, reason })
     }
@@ -194,13 +210,13 @@ fn could_number_page(play: Script, at: Size) -> Bool {
   }
 
   page = play.book.pages[placed.page]
-  mark = numbering.mark_in(page.rows[placed.row.line_number - page.rows[0].line_number])
+  marks = numbering.marks_in(page.rows[placed.row.line_number - page.rows[0].line_number])
   if page.number_row is not none {
-    return mark is some(own) and own.ornament.form() == play.book.style.ornament.form()
+    return marks.any(mark => mark.ornament.form() == play.book.style.ornament.form())
   }
 
   // Where nothing else shows a page's edge, only its column sets a number apart.
-  mark is not none
+  not marks.is_empty()
     or (placed.row.indent >= numbering.far_column and role is :text(:direction))
     or [at - 2, at + 2].any(near => play.rows.get(near)?.placed.page != placed.page)
 }

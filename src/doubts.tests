@@ -193,8 +193,8 @@ test "two who speak at once get a warning, since the words go to one of them" {
 }
 
 test "a page number that was read as a speaker gets a warning" {
-  text = [2, 3].map(page => "{page}{right}THE LIGHT\n    Again.\nANN\n    No.\n").join("\u{c}")
-  expect warnings("ANN\n    Hello.\n\u{c}{text}").any(warning => warning.starts_with("3: 2 "))
+  text = [2, 3].map(page => "{page}/9{right}THE LIGHT\n    Again.\nANN\n    No.\n").join("\u{c}")
+  expect warnings("ANN\n    Hello.\n\u{c}{text}").any(warning => warning.starts_with("3: 2/9 "))
 }
 
 test "numbers in a form that isn't read get a warning, even with no form feeds" {
@@ -240,4 +240,15 @@ test "no spoken row is left out as a title or a page number without a warning" (
   kept = Set.of(play.rows.map(row => row.placed.row.line_number))
   expect spoken.all(line => kept.has(line))
     or find(play).any(doubt => doubt.reason.contains("none is spoken"))
+}
+
+test "a title that only one page has gets a warning, wherever it stands" {
+  head = each("ACT TWO\n{right}2.", "2.{right}ACT TWO")
+  expect warnings("{ann}\u{c}{head}\n\n{ann}\u{c}{right}3.\n\n{ann}")
+    == ["3: ACT TWO was left out as a running title, though it's on no other page"]
+}
+
+test "with no form feeds, a number to the left of a title is text, and gets a warning" {
+  expect warnings([12, 13, 14].map(page => "{page}.{right}THE LIGHT\n\n{ann}{ann}\n").join(""))
+    .any(warning => warning.starts_with("1: 12. ") and warning.contains("was read as text"))
 }

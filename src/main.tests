@@ -320,13 +320,15 @@ test "a notice that the old page had is never left off" with scenarios {
 test "revise doesn't put its own count on a page without a word, if the page has a number"
     with scenarios {
   original = [12, 13]
-    .map(page => "THE LIGHT\n{number_row("{page}")}\n{gate_bodies[0]}    Line {page}.\n")
+    .map(
+      page => "THE LIGHT\nFirst draft\n{number_row("{page}")}\n{gate_bodies[0]}    Line {page}.\n"
+    )
     .join("\u{c}")
   with_samples(() => {
     write_file("titled", original)
     expect run_command("revise titled -", input: original.replace("Line 13", "Verse 13")).stderr
       .starts_with(
-        "promptbook: titled:2: warning: 12. looks like a page number, but was read as text, so check how the pages are numbered\n"
+        "promptbook: titled:3: warning: 12. looks like a page number, but was read as text, so check how the pages are numbered\n"
       )
   })
 }

@@ -7,11 +7,53 @@ import ./wording
 pub type Edge = head | foot
 
 // The row of text that's nearest this edge.
-pub fn Edge.row_in(self, sheet: [Row]) -> Size? {
+fn Edge.row_in(self, sheet: [Row]) -> Size? {
   match self {
     :head => sheet.find_where(row => not row.is_blank())
     :foot => sheet.find_last_where(row => not row.is_blank())
   }
+}
+
+// A row that may show a page's number, and the row of any title between it and the page's edge.
+pub data Place { row: Size, title_row: Size? = none }
+
+// Whether a title's row has only blank ones between it and the number's.
+pub spec fn is_beside(all_rows: [Row], title_row: Int, number_row: Int) -> Bool {
+  0 <= title_row < all_rows.size
+    and 0 <= number_row < all_rows.size
+    and every at in min(title_row, number_row) + 1..max(title_row, number_row) {
+      all_rows[at].text.size == 0
+    }
+}
+
+// The next row of text from this one, towards this edge.
+fn Edge.row_beyond(self, sheet: [Row], row: Size) -> Size? {
+  require row < sheet.size
+  claim if result is some(at) { is_beside(sheet, at, row) and is_beside(sheet, row, at) }
+
+  match self {
+    :head => sheet[..row].find_last_where(each => not each.is_blank())
+    :foot => row + 1 + try sheet[row + 1..].find_where(each => not each.is_blank())
+  }
+}
+
+// Between form feeds, a number is the nearest row to its edge, or the next one after a title.
+fn Edge.places_in(self, sheet: [Row]) -> List<Place> {
+  claim every place in result { place.is_in(sheet) }
+
+  outer = @row_in(sheet) else return []
+  var places: List<Place> = [Place { row: outer }]
+  inwards: Edge = if self is :head { :foot } else { :head }
+  if inwards.row_beyond(sheet, outer) is some(row) and wording.notice(sheet[outer].text) is none {
+    places.push(Place { row, title_row: outer })
+  }
+
+  places
+}
+
+spec fn Place.is_in(self, sheet: [Row]) -> Bool {
+  @row < sheet.size
+    and (if @title_row is some(title) { is_beside(sheet, title, @row) } else { true })
 }
 
 // What's written around a number, as in "12.", "- 12 -" or "Page 12 of 90".
@@ -37,7 +79,13 @@ pub fn Style.row(self, number: PageNumber) -> Text {
 }
 
 // A row that reads like a page number.
-pub data Mark { number: PageNumber, ornament: Ornament, column: Int }
+pub data Mark {
+  number: PageNumber,
+  ornament: Ornament,
+  column: Int,
+  title: Text? = none,      // what else is on its row
+  is_run_in: Bool = false,  // that follows so closely that they could be one line, as in a list
+}
 
 // Speeches seldom start as far right as the first of these, and never as far as the second.
 const middle_column = 25
@@ -70,23 +118,43 @@ fn parse_mark(text: Str, column: Int) -> Mark? {
 
 // Reads a number that has its row to itself, or that stands far to the right of a running title.
 pub fn mark_in(row: Row) -> Mark? {
-  (_, some(last)) = row.text.cut_last_text("   ") else return parse_mark(row.text, row.indent)
+  (title, some(last)) = row.text.cut_last_text("   ") else return parse_mark(row.text, row.indent)
   mark = try parse_mark(last, rows.column_after(row.source.cut_last_text(last).0))
   is_scene_number = mark.ornament == Ornament { before: "", after: "" }
     and (wording.is_heading(row.text) or row.text.starts_with("{last} "))
-  if mark.column >= far_column and not is_scene_number { mark } else { none }
+  if mark.column < far_column or is_scene_number { return none }
+  Mark { ..mark, title: title.trim_end() }
 }
 
-// What stands to the left of a row's number.
-pub fn title_in(row: Row) -> Str? {
-  (title, some(_)) = row.text.cut_last_text("   ") else return none
-  title.trim_end()
+// Reads a number that stands to the left of a running title.
+fn mark_before_title(row: Row) -> Mark? {
+  (first, some(rest)) = row.text.cut_text("   ") else return none
+  mark = try parse_mark(first, row.indent)
+  title = rest.trim_start()
+  is_scene_number = wording.is_heading(row.text)
+    or wording.notice(title) is not none
+    or rest.ends_with("  {first}")
+    or title == first
+  if is_scene_number { return none }
+
+  title_column = rows.column_after(row.source.cut_last_text(title).0)
+  Mark { ..mark, title, is_run_in: title_column < far_column }
+}
+
+// Each way to read the row in a script with form feeds. A title such as 1984 gives it two.
+pub fn marks_in(row: Row) -> List<Mark> {
+  claim if mark_in(row) is some(mark) { result.has(mark) }
+
+  var marks = List<Mark>()
+  if mark_in(row) is some(mark) { marks.push(mark) }
+  if mark_before_title(row) is some(mark) { marks.push(mark) }
+  marks
 }
 
 pub spec fn shows(row: Row, number: PageNumber) -> Bool {
   opaque
 
-  mark_in(row) is some(mark) and mark.number == number
+  any mark in marks_in(row) { mark.number == number }
 }
 
 // Anything like a name, and the column of the speech below it.
@@ -118,11 +186,27 @@ fn starts_speech(row: Row, above: Row) -> Bool {
     and mark_in(row) is none
 }
 
+// The columns in which a script's speeches start, and the names above them.
+data Speeches { columns: Set<Int>, names: Set<Text> }
+
+fn Speeches.new(sheets: [List<Row>]) -> Speeches {
+  var columns = Set<Int>(), names = Set<Text>()
+  for sheet in sheets {
+    for start in speech_starts(sheet) {
+      columns.add(start.column)
+      names.add(wording.name_in(start.name.text))
+    }
+  }
+
+  Speeches { columns, names }
+}
+
 pub data Found {
   sheet: Size,
   row: Size,
+  title_row: Size?,
   mark: Mark,
-  title: Text?,
+  titles: List<Text>,    // on either of those rows
   is_among_lines: Bool,  // it touches other text, or the nearest row ends in a number too
   is_clear_of_text: Bool,
   is_in_speech_column: Bool,
@@ -130,17 +214,29 @@ pub data Found {
   is_alone: Bool,   // its sheet has no other text
 }
 
-// Whether the row that it points to reads as its number.
-pub spec fn Found.is_in(self, sheets: [List<Row>]) -> Bool {
-  @sheet < sheets.size and @row < sheets[@sheet].size and shows(sheets[@sheet][@row], @mark.number)
+// Whether the row that it points to reads as its number, with any title's row beside it.
+pub spec fn Found.is_on(self, sheet: [Row]) -> Bool {
+  Place { row: @row, title_row: @title_row }.is_in(sheet) and shows(sheet[@row], @mark.number)
 }
 
-fn candidate(sheets: [List<Row>], sheet: Size, row: Size, speeches: Set<Int>) -> Found? {
+pub spec fn Found.is_in(self, sheets: [List<Row>]) -> Bool {
+  @sheet < sheets.size and @is_on(sheets[@sheet])
+}
+
+fn candidate(
+  sheets: [List<Row>],
+  sheet: Size,
+  place: Place,
+  mark: Mark,
+  speeches: Speeches,
+) -> Found? {
+  proved require sheet < sheets.size and place.is_in(sheets[sheet])
+  proved require marks_in(sheets[sheet][place.row]).has(mark)
   claim if result is some(found) { found.is_in(sheets) }
 
-  all_rows = sheets[sheet]
-  mark = try mark_in(all_rows[row])
-  (above, below) = (all_rows[..row].last_items(25), all_rows[row + 1..].first_items(25))
+  (all_rows, row) = (sheets[sheet], place.row)
+  (top, bottom) = (min(row, place.title_row else row), max(row, place.title_row else row))
+  (above, below) = (all_rows[..top].last_items(25), all_rows[bottom + 1..].first_items(25))
   is_far = mark.column >= far_column
   is_clear_of_text =
     is_far or not (uses_column(above, mark.column) or uses_column(below, mark.column))
@@ -148,26 +244,35 @@ fn candidate(sheets: [List<Row>], sheet: Size, row: Size, speeches: Set<Int>) ->
   // A number that's directly under other text is most likely spoken.
   stands_alone = not rows.has_text(above.last_items(1))
     and (is_clear_of_text or not rows.has_text(below.first_items(1)))
-  if not (stands_alone or is_far) { return none }
+  if not (stands_alone or is_far or mark.title is not none) { return none }
 
-  indent = all_rows[row].indent
-  starts_as_speech = [-1, 0, 1].any(miss => speeches.has(indent + miss))
+  starts_as_speech = [-1, 0, 1].any(miss => speeches.columns.has(all_rows[row].indent + miss))
   is_in_speech_column = starts_as_speech and not is_far
+  var titles = List<Text>()
+  if mark.title is some(title) { titles.push(title) }
+  if place.title_row is some(at) {
+    if is_in_speech_column and speeches.names.has(wording.name_in(all_rows[at].text)) {
+      return none
+    }
+
+    titles.push(all_rows[at].text)
+  }
+
   touches_text = rows.has_text(above.last_items(1)) or rows.has_text(below.first_items(1))
-  ends_line = starts_as_speech and mark.column > indent and touches_text
-  is_alone = not (rows.has_text(all_rows[..row]) or rows.has_text(all_rows[row + 1..]))
+  ends_line = starts_as_speech and mark.title is not none and touches_text
+  is_alone = not (rows.has_text(all_rows[..top]) or rows.has_text(all_rows[bottom + 1..]))
   nearest = [
     above.last_where(near => not near.is_blank()),
     below.first_where(near => not near.is_blank()),
   ]
   is_among_lines =
     touches_text or nearest.any(near => near is some(other) and mark_in(other) is not none)
-  title: Text? = title_in(all_rows[row])
   Found {
     sheet,
     row,
+    title_row: place.title_row,
     mark,
-    title,
+    titles,
     is_among_lines,
     is_clear_of_text,
     is_in_speech_column,
@@ -180,15 +285,37 @@ fn uses_column(near: [Row], column: Int) -> Bool {
   near.any(row => not row.is_blank() and (row.indent - column).abs() <= 1)
 }
 
-fn candidates_at(edge: Edge, sheets: [List<Row>], speeches: Set<Int>) -> List<Found> {
+// A sheet has at most one in each form, which is the nearest to the edge.
+fn candidates_at(edge: Edge, sheets: [List<Row>], speeches: Speeches) -> List<Found> {
   claim every found in result { found.is_in(sheets) }
 
   var found = List<Found>()
   for at, sheet in sheets {
-    found.push(candidate(sheets, at, edge.row_in(sheet) else continue, speeches) else continue)
+    var forms = Set<Ornament>()
+    for place in edge.places_in(sheet) {
+      for mark in marks_in(sheet[place.row]) {
+        next = candidate(sheets, at, place, mark, speeches) else continue
+        if forms.add(mark.ornament.form()) { found.push(next) }
+      }
+    }
   }
 
   found
+}
+
+// The titles that are on only one of these pages.
+fn lone_titles(series: [Found]) -> Set<Text> {
+  var tally = Map<Text, Int>()
+  for found in series {
+    for title in found.titles { tally.increment(title) }
+  }
+
+  tally.retain((_, count) => count == 1)
+  Set.of(tally.keys())
+}
+
+fn Found.has_title_among(self, titles: Set<Text>) -> Bool {
+  @titles.any(title => titles.has(title))
 }
 
 fn Found.follows(self, earlier: Found) -> Bool {
@@ -210,17 +337,24 @@ fn Found.could_be_spoken(self) -> Bool {
   @is_in_speech_column or @mark.column < middle_column
 }
 
+// Whether it could number an item of a list, with words of its own close by.
+fn Found.could_be_item(self, lone_titles: Set<Text>) -> Bool {
+  (@mark.is_run_in or @title_row is not none) and @has_title_among(lone_titles)
+}
+
 fn Found.is_unlike_speech(self) -> Bool { @is_clear_of_text and not @could_be_spoken() }
 
 // Numbers that could be spoken may be a count that a page break split, unless most pages have one.
 fn evidence(series: [Found], sheet_count: Int) -> Int {
   is_on_most_pages = 2 * series.size + usual_unnumbered_pages >= sheet_count
+  lone = lone_titles(series)
   var total = series.count(found => found.is_unlike_speech())
   for at in 1..series.size {
     (earlier, later) = (series[at - 1], series[at])
+    is_list = earlier.could_be_item(lone) and later.could_be_item(lone)
     is_count = earlier.could_be_spoken()
       and later.could_be_spoken()
-      and (earlier.is_alone or later.is_alone or not is_on_most_pages)
+      and (earlier.is_alone or later.is_alone or is_list or not is_on_most_pages)
     if later.follows(earlier) and not is_count { total += 1 }
   }
 
@@ -244,13 +378,20 @@ fn is_in_sequence(series: [Found], at: Size) -> Bool {
 fn without_other_numbers(series: [Found]) -> List<Found> {
   claim every found in result { series.has(found) }
 
-  var titles = Map<Text, Int>(), kept = List<Found>()
-  for found in series { titles.increment(found.title else continue) }
+  lone = lone_titles(series)
+  var kept = List<Found>()
   for at, found in series {
     // A scene that has only one page may have a number such as II-3-1, which is in no sequence.
-    has_own_words = found.title is some(title)
-      and found.mark.number.section.is_empty()
-      and (found.is_among_lines or (series.size > 1 and titles[title] == 1))
+    may_be_alone = if series.size > 1 {
+      not found.mark.number.section.is_empty()
+    } else {
+      found.mark.column >= far_column and found.titles.size == 1
+    }
+
+    has_own_words = (found.has_title_among(lone) and not may_be_alone)
+      or (found.is_among_lines
+        and not found.titles.is_empty()
+        and found.mark.number.section.is_empty())
     interrupts_run = at > 0 and series.get(at + 1) is some(next) and next.follows(series[at - 1])
     is_suspect = found.ends_line
       or has_own_words
@@ -286,7 +427,8 @@ fn without_strays(series: [Found]) -> List<Found> {
       and not taken.has(found.mark.number)
       and not (found.is_alone and found.could_be_spoken())
       and ((found.is_clear_of_text and not found.is_in_speech_column)
-        or not found.mark.ornament.before.is_empty())
+        or not found.mark.ornament.before.is_empty()
+        or (found.mark.title is not none and not found.mark.is_run_in))
     if found.is_near(column) or fills_gap { kept.push(found) }
   }
 
@@ -338,15 +480,16 @@ fn without_form_feeds(sheet: [Row], take series: List<Found>) -> Numbering {
   }
 }
 
-// Between form feeds, a number is the first row or the last. Without them, it may be any row.
+// Between form feeds, a number is at the head or the foot. Without them, it may be any row.
 pub fn learn(sheets: [List<Row>]) -> Numbering {
   claim every found in result.found { found.is_in(sheets) }
 
-  speeches = Set.of(sheets.flat_map(sheet => speech_starts(sheet).map(start => start.column)))
+  speeches = Speeches(sheets)
   if sheets is [only] {
     var anywhere = List<Found>()
     for row in 0..only.size {
-      anywhere.push(candidate(sheets, 0, row, speeches) else continue)
+      mark = mark_in(only[row]) else continue
+      anywhere.push(candidate(sheets, 0, Place { row }, mark, speeches) else continue)
     }
 
     return without_form_feeds(only, likeliest_series(anywhere, 1))
@@ -354,9 +497,27 @@ pub fn learn(sheets: [List<Row>]) -> Numbering {
 
   heads = likeliest_series(candidates_at(:head, sheets, speeches), sheets.size)
   feet = likeliest_series(candidates_at(:foot, sheets, speeches), sheets.size)
-  if evidence(feet, sheets.size) > evidence(heads, sheets.size) {
+  if merit(feet, sheets.size) > merit(heads, sheets.size) {
     Numbering(:foot, feet)
   } else {
     Numbering(:head, heads)
   }
+}
+
+// A page's only line can pass for a title at the wrong edge, so titles lose a tie.
+fn merit(series: [Found], sheet_count: Int) -> (Int, Int) {
+  (evidence(series, sheet_count), -series.count(found => found.title_row is not none))
+}
+
+// Where a replacement page shows its number. Only the script's own form can be told from a title.
+pub fn Style.number_on(self, sheet: [Row]) -> (Place, PageNumber)? {
+  for place in @edge.places_in(sheet) {
+    if place.title_row is not none and sheet.count(row => not row.is_blank()) == 2 { continue }
+    for mark in marks_in(sheet[place.row]) {
+      if mark.ornament.form() == @ornament.form() { return (place, mark.number) }
+    }
+  }
+
+  row = try @edge.row_in(sheet)
+  (Place { row }, (try mark_in(sheet[row])).number)
 }

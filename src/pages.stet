@@ -7,6 +7,7 @@ pub data Page {
   number: PageNumber,
   rows: List<Row>,
   number_row: Size?,  // none if the page doesn't show its number
+  title_row: Size?,   // a running title that has a row to itself
 }
 
 pub data Book { pages: List<Page>, style: Style, is_edge_a_guess: Bool }
@@ -14,20 +15,32 @@ pub data Book { pages: List<Page>, style: Style, is_edge_a_guess: Bool }
 // A row with text in it, and how many blank rows are above it. At the top of a page, nobody knows.
 pub data TextRow { line_number: Int, indent: Int, text: Text, gap: Size? }
 
-// The text of each row that has any, but for the one that shows the page's number.
+// The text of each row that has any, but for those that show the page's number and its title.
 pub spec fn Page.texts(self) -> [Str] {
-  at = @number_row else return rows.texts(@rows)
-  if at < @rows.size {
-    rows.texts(@rows[..at]) + rows.texts(@rows[at + 1..])
-  } else {
-    rows.texts(@rows)
-  }
+  range_list(0, @rows.size).filter(at => @has_text_at(at)).map(at => @rows[at].text[..])
 }
 
-// Whether the row that's set aside, if there is one, reads as this page's own number.
+// Whether the rows that are set aside are one that reads as this number, and at most one beside it.
+spec fn are_number_rows(
+  all_rows: [Row],
+  number_row: Size?,
+  title_row: Size?,
+  number: PageNumber?,
+) -> Bool {
+  at = number_row else return title_row is none
+  at < all_rows.size
+    and number is some(shown)
+    and numbering.shows(all_rows[at], shown)
+    and (if title_row is some(title) { numbering.is_beside(all_rows, title, at) } else { true })
+}
+
 pub spec fn Page.sets_aside_only_its_number(self) -> Bool {
-  at = @number_row else return true
-  at < @rows.size and numbering.shows(@rows[at], @number)
+  are_number_rows(@rows, @number_row, @title_row, @number)
+}
+
+// How its number's row was read.
+pub fn Page.mark(self) -> numbering.Mark? {
+  numbering.marks_in(@rows[try @number_row]).first_where(mark => mark.number == @number)
 }
 
 pub fn Page.body(self) -> List<TextRow> {
@@ -35,7 +48,7 @@ pub fn Page.body(self) -> List<TextRow> {
 
   var body = List<TextRow>(), previous: Size? = none
   for at, row in @rows {
-    if row.is_blank() or @number_row == at { continue }
+    if row.is_blank() or @number_row == at or @title_row == at { continue }
     gap: Size? = if previous is some(above) { at - above - 1 } else { none }
     body.push(TextRow { line_number: row.line_number, indent: row.indent, text: row.text, gap })
     previous = at
@@ -45,10 +58,14 @@ pub fn Page.body(self) -> List<TextRow> {
 }
 
 spec fn Page.has_text_at(self, at: Int) -> Bool {
-  0 <= at < @rows.size and @rows[at].text.size > 0 and not (@number_row is some(row) and row == at)
+  0 <= at < @rows.size
+    and @rows[at].text.size > 0
+    and not (@number_row is some(row) and row == at)
+    and not (@title_row is some(row) and row == at)
 }
 
-// Its rows as typed, from the first with text to the last. The number isn't text, but a notice is.
+// Its rows as typed, from the first with text to the last. A notice is text, but not the number or
+// a running title.
 pub fn Page.length(self) -> Int {
   claim every last in 0..@rows.size {
     every first in 0..=last {
@@ -70,7 +87,7 @@ pub fn Page.length(self) -> Int {
       length == 0
     }
 
-    if row.is_blank() or @number_row == at { continue }
+    if row.is_blank() or @number_row == at or @title_row == at { continue }
     first = top else at
     top = first
     length = at - first + 1
@@ -80,11 +97,15 @@ pub fn Page.length(self) -> Int {
 }
 
 // A page whose number may have to be worked out from its neighbors'.
-data Leaf { rows: List<Row> = [], shown: PageNumber? = none, number_row: Size? = none }
+data Leaf {
+  rows: List<Row> = [],
+  shown: PageNumber? = none,
+  number_row: Size? = none,
+  title_row: Size? = none,
+}
 
 spec fn Leaf.sets_aside_only_its_number(self) -> Bool {
-  at = @number_row else return true
-  at < @rows.size and @shown is some(number) and numbering.shows(@rows[at], number)
+  are_number_rows(@rows, @number_row, @title_row, @shown)
 }
 
 fn leaves_between_form_feeds(take sheets: List<List<Row>>, numbers: Numbering) -> List<Leaf> {
@@ -97,6 +118,7 @@ fn leaves_between_form_feeds(take sheets: List<List<Row>>, numbers: Numbering) -
   for found in numbers.found {
     leaves[found.sheet].shown = found.mark.number
     leaves[found.sheet].number_row = found.row
+    leaves[found.sheet].title_row = found.title_row
   }
 
   leaves
@@ -159,7 +181,12 @@ fn numbered(take leaves: List<Leaf>) -> List<Page> {
   filled_in = page_number.fill_in(leaves.map(leaf => leaf.shown))
   var pages = List<Page>()
   for at, leaf in take leaves {
-    pages.push(Page { number: filled_in[at], number_row: leaf.number_row, rows: leaf.rows })
+    pages.push(Page {
+      number: filled_in[at],
+      number_row: leaf.number_row,
+      title_row: leaf.title_row,
+      rows: leaf.rows,
+    })
   }
 
   pages
@@ -182,9 +209,8 @@ pub fn split(text: Str) -> Book {
 pub fn split_replacements(text: Str, style: Style) -> List<Page>? {
   var pages = List<Page>()
   for sheet in rows.sheets(text) {
-    number_row = try style.edge.row_in(sheet)
-    mark = try numbering.mark_in(sheet[number_row])
-    pages.push(Page { number: mark.number, rows: sheet, number_row })
+    (place, number) = try style.number_on(sheet)
+    pages.push(Page { number, rows: sheet, number_row: place.row, title_row: place.title_row })
   }
 
   pages

@@ -190,3 +190,50 @@ test "a spoken count isn't a run of pages, though it gives a total" {
   expect summary("{ann}\n    1 of 3.\n\n    2 of 3.\n\n{bob}")
     == "1: ANN/Hello./1 of 3./2 of 3./BOB/Yes."
 }
+
+test "a title may be a number too, or be in the dialogue's column, at the head or the foot" {
+  title = each("1984", "    THE LIGHT", "{right}1-8-2027", "ANN")
+  (head, foot) = each(
+    ("{title}\n{middle}#.\n\n", copy ""),
+    ("#.      {title}\n\n", copy ""),
+    (copy "", "\n{middle}#.\n{title}\n"),
+    (copy "", "\n#.      {title}\n"),
+  )
+  text = (head + ann + foot).replace("#", "7") + "\u{c}" + (head + bob + foot).replace("#", "8")
+  expect summary(text) == "7: ANN/Hello. | 8: BOB/Yes."
+}
+
+test "left and right pages may mirror their number and title" {
+  heads = ["6{right}THE LIGHT", "THE LIGHT{right}7", "8{right}THE LIGHT"]
+  expect summary(heads.map(head => "{head}\n\n{ann}She sits.\n").join("\u{c}"))
+    == [6, 7, 8].map(page => "{page}: ANN/Hello./She sits.").join(" | ")
+}
+
+test "numbered scenes, lists and counts at the top of pages aren't numbers with titles" {
+  (second, third) = each(
+    ("2   INT. HALL\n", "3   INT. HALL\n"),
+    ("2.   THE HALL\n", "3.   THE YARD\n"),
+    ("2   CONTINUED:\n", "3   CONTINUED:\n"),
+    ("    2.   Row.\n", "    3.   Rest.\n"),
+    ("    Row.\n    2.\n", "    Rest.\n    3.\n"),
+    ("        ANN\n    2.\n", "        ANN\n    3.\n"),
+  )
+  book = split("{ann}\u{c}{second}\n{bob}\u{c}{third}\n{bob}")
+  expect book.pages.all(page => page.number_row is none)
+}
+
+test "a page's only line isn't a title, with the number below it" {
+  expect summary("{ann}\u{c}    Again.\n\n{right}2\n") == "1: ANN/Hello. | 2: Again."
+}
+
+test "a title page's number isn't taken for a page's, with a title above it" {
+  expect summary("{middle}EPISODE\n\n{middle}   3\n\nby Ann\n\u{c}{ann}")
+    == "1: EPISODE/3/by Ann | 2: ANN/Hello."
+}
+
+test "replacement pages may have titles too" {
+  style = split("{right}1.\n\n{ann}\u{c}{right}2.\n\n{bob}").style
+  head = each("THE LIGHT\n{right}2.", "2.{right}THE LIGHT")
+  expect split_replacements("{head}\n\n{ann}", style)?.first()?.number == PageNumber { number: 2 }
+  expect split_replacements("    Again.\n\n{right}2.\n", style) is none
+}
