@@ -367,3 +367,9 @@ test "a running title above the number or to its right doesn't hide it" with sce
   (head, start) = each(("THE GATE\n{right}#.", copy right), ("#.{right}THE GATE", copy ""))
   expect_pages(lamp_pages(head).join("\u{c}"), lamp_draft, "{start}13.\n\n{lamp_out}")
 }
+
+test "numbers part pages, though only the title page has a form feed" with scenarios {
+  title = "THE GATE\n\nA play in one act\n"
+  sheets = List.filled_by(3, at => "{headed("{at + 1}", lamp_bodies[at])}\n\n\n\n")
+  expect_pages("{title}\u{c}{sheets.join("\n")}", "{title}\n{lamp_draft}", headed("2", lamp_out))
+}
