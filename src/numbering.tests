@@ -15,7 +15,7 @@ table Form     | pattern: Str {
   worded_total | "Page # of 90"
 }
 
-type Feeds = everywhere | nowhere
+type Feeds = everywhere | nowhere | after_title_page | after_some_pages
 type Title = absent | to_left | to_right | on_own_row | beyond_blank_row
 
 data Stationery {
@@ -25,6 +25,7 @@ data Stationery {
   title: Title,
   title_indent: Int,
   starts_late: Bool,
+  hides_first: Bool,  // the first page shows no number
 }
 
 fn draw_stationery(edit rng: random.Rng) -> Stationery {
@@ -37,6 +38,7 @@ fn draw_stationery(edit rng: random.Rng) -> Stationery {
     title: Title.all[rng.below(if feeds is :nowhere { 2 } else { Title.all.size })],
     title_indent: [0, 4, 10, 26][rng.below(4)],
     starts_late: rng.chance(0.5),
+    hides_first: rng.chance(0.3),
   }
 }
 
@@ -56,11 +58,26 @@ fn Stationery.rows(self, at: Size) -> List<Text> {
   }
 }
 
+const title_page = "{" ".repeat(30)}(A play in one act)\n"
+
+fn Stationery.feeds_before(self, at: Size) -> Bool {
+  match @feeds {
+    :everywhere => true
+    :nowhere | :after_title_page => false
+    :after_some_pages => at % 3 != 1
+  }
+}
+
 fn Stationery.type_out(self, bodies: [(Text, Text)]) -> Text {
-  var text = ""
+  var text: Text = if @feeds is :after_title_page { "{title_page}\u{c}" } else { "" }
   for at, (margin, body) in bodies {
     if at > 0 {
-      text.add(if @feeds is :everywhere { "\u{c}" } else { "\n" })
+      text.add(if @feeds_before(at) { "\u{c}" } else { "\n" })
+    }
+
+    if at == 0 and @hides_first and @edge is :head {
+      text.add(body)
+      continue
     }
 
     // A number at the left is typed against the paper's edge, however the text drifts.
@@ -86,11 +103,11 @@ fn correct_each_page(habits: Habits, paper: Stationery, edit rng: random.Rng) {
   play.append(typist.invent(edit rng))
   var bodies = habits.type_bodies(play, edit rng)
   var original = parsed(paper.type_out(bodies))
-  expect original.book.pages.map(page => page.body().map(row => row.text))
+  numbered = original.book.pages[(if paper.feeds is :after_title_page { 1 } else { 0 })..]
+  expect numbered.map(page => page.body().map(row => row.text))
     == bodies.map(((_, body)) => printed_rows(body))
   expect not doubts.find(original).any(doubt => doubt.reason.contains("was read as text"))
-  expect original.book.pages.map(page => page.length())
-    == bodies.map(((_, body)) => body.trim().lines().size)
+  expect numbered.map(page => page.length()) == bodies.map(((_, body)) => body.trim().lines().size)
 
   var order: List<Size> = List.filled_by(bodies.size, at => at)
   rng.shuffle(edit order)
@@ -113,7 +130,7 @@ fn correct_each_page(habits: Habits, paper: Stationery, edit rng: random.Rng) {
 }
 
 test "each replacement has the number that the cast see, until every page has been replaced" {
-  var rng = random.new(each(0..100))
+  var rng = random.new(each(0..150))
   (habits, paper) = (typist.draw_habits(edit rng), draw_stationery(edit rng))
   correct_each_page(habits, paper, edit rng)
 }
