@@ -83,8 +83,18 @@ test "whatever a speaker is called, their speech is theirs or their name gets a 
   cue = play.rows.first_where(row => row.placed.row.text == name) else panic("the name was lost")
   line =
     play.text().first_where(each => each.text == speech[1].text) else panic("the line was lost")
+  guess =
+    play.rows.first_where(row => row.placed.page == cue.placed.page and row.placed.starts_guess)
   expect (cue.role is :text(:cue) and line.speaker == wording.name_in(name))
     or warned_lines(play).has(cue.placed.row.line_number)
+    or (guess is some(top) and warned_lines(play).has(top.placed.row.line_number))
+}
+
+test "a page whose only name reads like a sentence gets a warning about its margin" {
+  (name, speech) = (" ".repeat(20), " ".repeat(10))
+  opening = "She waits.\n\n{"{name}ANN\n{speech}Hello.\n\n".repeat(3)}"
+  expect warnings("{opening}\u{c}{speech}So it is.\n\n{name}Old man.\n{speech}So I say.\n")
+    == ["12: this page's margin is a guess, so check which of its lines are spoken"]
 }
 
 test "a direction that stands as a name does gets a warning, the first time" {
