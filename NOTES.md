@@ -18,8 +18,7 @@
 - Should two speeches side by side, or two names stacked over one speech, be read? They aren't,
   so their words go to one speaker or become a direction. There's a warning if both speak elsewhere.
 - Should `revise` refuse a script whose page numbers it seems to have read as text? That happens
-  with `2/90`, two rows of titles, or a form feed after only some pages.
-  Here it warns and goes on, since such numbers could be the scenes'.
+  with `2/90` or two rows of titles. Here it warns and goes on, since such numbers could be the scenes'.
 - With no form feeds, is a number at the foot of one page or the head of the next? Here it's the
   head if the script opens with it, and else the foot if the script ends with one or the play has
   begun above the 1. With no warning, that's wrong for numbers at the foot that start above 1 and
@@ -63,6 +62,11 @@
 - A notice is never a running title, and nor is a speaker's name over a number in the dialogue's
   column. A scene's number beside INT. or EXT. isn't a page's.
 - Numbers at the left that each have other words close by, as in a list, don't start a run of pages.
+- A form feed at either end of the file doesn't make it a script with form feeds.
+- Between form feeds, a number may drift 8 columns from the last, or 12 if the speeches drift so far.
+  The row beside it is a title only if several pages have it, and one has it at a form feed.
+- If no number stands at a form feed, those between are page numbers only if they part sheets that
+  have over three quarters of the speeches. Otherwise they may be the scenes'.
 - A number that could be spoken, going by its column, only starts a run of page numbers if its page
   has other text and about half of the pages have one. So a count that page breaks split is spoken.
 - A number in the right margin that's in no sequence is kept as text, with its row, if that row has

@@ -43,7 +43,9 @@ it has neither. Changing one word within a line prints just that page, unless `-
 for it, or the script would then be misread.
 
 Scripts are UTF-8. Pages end at form feeds or, if there are none, at page numbers such as `12.`,
-`- 12 -`, `Page 12 of 90` or `II-3-45`, at the head or the foot.
+`- 12 -`, `Page 12 of 90` or `II-3-45`, at the head or the foot. If only some pages have a form
+feed, a number between two still parts pages, if it has the other numbers' form and column and is
+the next one missing from their run.
 
 A running title may stand far to the left of the number. In a script with form feeds, it may also
 stand at least three spaces to its right, or on one row between the number and the page's edge. It

@@ -1,10 +1,16 @@
 // Learns how a script shows its page numbers, so that a spoken "12." isn't taken for one.
+part inner_numbers
+
 import unicode
 import ./page_number { PageNumber }
 import ./rows { Row }
 import ./wording
 
 pub type Edge = head | foot
+
+fn Edge.opposite(self) -> Edge {
+  if self is :head { :foot } else { :head }
+}
 
 // The row of text that's nearest this edge.
 fn Edge.row_in(self, sheet: [Row]) -> Size? {
@@ -43,8 +49,8 @@ fn Edge.places_in(self, sheet: [Row]) -> List<Place> {
 
   outer = @row_in(sheet) else return []
   var places: List<Place> = [Place { row: outer }]
-  inwards: Edge = if self is :head { :foot } else { :head }
-  if inwards.row_beyond(sheet, outer) is some(row) and wording.notice(sheet[outer].text) is none {
+  if @opposite().row_beyond(sheet, outer) is some(row)
+      and wording.notice(sheet[outer].text) is none {
     places.push(Place { row, title_row: outer })
   }
 
@@ -93,6 +99,9 @@ pub const far_column = 40
 
 // Two plain numbers with fewer rows than this between them are more likely a count than pages.
 const min_page_rows = 10
+
+// How far a number may be from the others' column, with nothing else to show that it's one of them.
+const usual_drift = 8
 
 // A number this high is more likely a year, unless the pages have counted up to it.
 const earliest_year = 1000
@@ -214,6 +223,10 @@ pub data Found {
   is_alone: Bool,   // its sheet has no other text
 }
 
+// The first and the last of its rows.
+pub fn Found.top(self) -> Size { min(@row, @title_row else @row) }
+pub fn Found.bottom(self) -> Size { max(@row, @title_row else @row) }
+
 // Whether the row that it points to reads as its number, with any title's row beside it.
 pub spec fn Found.is_on(self, sheet: [Row]) -> Bool {
   Place { row: @row, title_row: @title_row }.is_in(sheet) and shows(sheet[@row], @mark.number)
@@ -318,11 +331,15 @@ fn Found.has_title_among(self, titles: Set<Text>) -> Bool {
   @titles.any(title => titles.has(title))
 }
 
-fn Found.follows(self, earlier: Found) -> Bool {
+fn Found.could_count_on_from(self, earlier: Found) -> Bool {
   is_close = @sheet == earlier.sheet and @row - earlier.row < min_page_rows
   is_plain =
     @mark.ornament.before.is_empty() and (@is_in_speech_column or not @mark.ornament.has_total())
-  not (is_close and is_plain)
+  is_close and is_plain
+}
+
+fn Found.follows(self, earlier: Found) -> Bool {
+  not @could_count_on_from(earlier)
     and earlier.mark.number.is_before(@mark.number)
     and @mark.number.number - earlier.mark.number.number <= 1
 }
@@ -436,7 +453,7 @@ fn without_strays(series: [Found]) -> List<Found> {
 }
 
 fn Found.is_near(self, column: Int) -> Bool {
-  @mark.column >= far_column or (@mark.column - column).abs() <= 8
+  @mark.column >= far_column or (@mark.column - column).abs() <= usual_drift
 }
 
 pub data Numbering {
@@ -458,16 +475,18 @@ fn after_cast_list(opening: [Row]) -> [Row] {
   rest[(rest.find_where(row => wording.is_heading(row.text)) else rest.size)..]
 }
 
-// Only the script's two ends show whether each number closes a page or opens the next.
-fn without_form_feeds(sheet: [Row], take series: List<Found>) -> Numbering {
+// Without form feeds, only the run's two ends show whether each number closes a page or opens the
+// next.
+fn by_ends(sheets: [List<Row>], take series: List<Found>) -> Numbering {
   claim every found in result.found { series.has(found) }
 
   first = series.first() else return Numbering {}
-  if not rows.has_text(sheet[..first.row]) { return Numbering(:head, series) }
-  if not rows.has_text(sheet[series[series.size - 1].row + 1..]) { return Numbering(:foot, series) }
+  if first.is_at(:head, sheets) { return Numbering(:head, series) }
+  if series[series.size - 1].is_at(:foot, sheets) { return Numbering(:foot, series) }
   if first.mark.number.number != 1 { return Numbering(:head, series) }
 
   // What's above a 1 is either front matter or page 1 itself.
+  sheet = sheets[first.sheet]
   opening = after_cast_list(sheet[..first.row])
   later = speech_starts(sheet[first.row..])
   alike = speech_starts(opening).filter(start => later.any(next => next.step() == start.step()))
@@ -480,7 +499,7 @@ fn without_form_feeds(sheet: [Row], take series: List<Found>) -> Numbering {
   }
 }
 
-// Between form feeds, a number is at the head or the foot. Without them, it may be any row.
+// The numbers at form feeds say what the others look like. With no form feeds, one may be any row.
 pub fn learn(sheets: [List<Row>]) -> Numbering {
   claim every found in result.found { found.is_in(sheets) }
 
@@ -492,16 +511,18 @@ pub fn learn(sheets: [List<Row>]) -> Numbering {
       anywhere.push(candidate(sheets, 0, Place { row }, mark, speeches) else continue)
     }
 
-    return without_form_feeds(only, likeliest_series(anywhere, 1))
+    return by_ends(sheets, likeliest_series(anywhere, 1))
   }
 
   heads = likeliest_series(candidates_at(:head, sheets, speeches), sheets.size)
   feet = likeliest_series(candidates_at(:foot, sheets, speeches), sheets.size)
-  if merit(feet, sheets.size) > merit(heads, sheets.size) {
+  at_feeds = if merit(feet, sheets.size) > merit(heads, sheets.size) {
     Numbering(:foot, feet)
   } else {
     Numbering(:head, heads)
   }
+
+  with_inner_numbers(at_feeds, sheets, speeches)
 }
 
 // A page's only line can pass for a title at the wrong edge, so titles lose a tie.

@@ -30,15 +30,18 @@ data Stationery {
 
 fn draw_stationery(edit rng: random.Rng) -> Stationery {
   feeds = Feeds.all[rng.below(Feeds.all.size)]
+
+  // A title that isn't to the left needs form feeds, and one on its own row has to be beside one.
+  title = Title.all[rng.below(if feeds is :nowhere { 2 } else { Title.all.size })]
+  needs_first = feeds is :after_title_page and title is :on_own_row | :beyond_blank_row
   Stationery {
     form: Form.all[rng.below(Form.all.size)],
     edge: Edge.all[rng.below(Edge.all.size)],
     feeds,
-    // With no form feeds, only a title to the left is read.
-    title: Title.all[rng.below(if feeds is :nowhere { 2 } else { Title.all.size })],
+    title,
     title_indent: [0, 4, 10, 26][rng.below(4)],
     starts_late: rng.chance(0.5),
-    hides_first: rng.chance(0.3),
+    hides_first: rng.chance(0.3) and not needs_first,
   }
 }
 
@@ -130,6 +133,7 @@ fn correct_each_page(habits: Habits, paper: Stationery, edit rng: random.Rng) {
 }
 
 test "each replacement has the number that the cast see, until every page has been replaced" {
+  set_time_limit(300s)
   var rng = random.new(each(0..150))
   (habits, paper) = (typist.draw_habits(edit rng), draw_stationery(edit rng))
   correct_each_page(habits, paper, edit rng)

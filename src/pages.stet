@@ -1,5 +1,5 @@
 // Splits a script into its numbered pages.
-import ./numbering { Numbering, Style }
+import ./numbering { Edge, Found, Numbering, Style }
 import ./page_number { PageNumber }
 import ./rows { Row }
 
@@ -108,67 +108,74 @@ spec fn Leaf.sets_aside_only_its_number(self) -> Bool {
   are_number_rows(@rows, @number_row, @title_row, @shown)
 }
 
-fn leaves_between_form_feeds(take sheets: List<List<Row>>, numbers: Numbering) -> List<Leaf> {
-  proved require every found in numbers.found { found.is_in(sheets) }
-  claim every leaf in result { leaf.sets_aside_only_its_number() }
-  claim result.map(leaf => leaf.rows) == sheets
+// The sheet's rows from `start` up to `end`, which have this number among them.
+fn Leaf.new(sheet: [Row], start: Size, end: Size, found: Found) -> Leaf {
+  require start <= found.top() and found.bottom() < end <= sheet.size
+  proved require found.is_on(sheet)
+  claim result.sets_aside_only_its_number() and result.rows == sheet[start..end]
 
-  var leaves = List<Leaf>()
-  for sheet in take sheets { leaves.push(Leaf { rows: sheet }) }
-  for found in numbers.found {
-    leaves[found.sheet].shown = found.mark.number
-    leaves[found.sheet].number_row = found.row
-    leaves[found.sheet].title_row = found.title_row
+  title_row: Size? = if found.title_row is some(row) { row - start } else { none }
+  Leaf {
+    rows: sheet[start..end],
+    shown: found.mark.number,
+    number_row: found.row - start,
+    title_row,
   }
-
-  leaves
 }
 
-fn leaves_between_numbers(all_rows: [Row], numbers: Numbering) -> List<Leaf> {
-  proved require every found in numbers.found {
-    found.row < all_rows.size and numbering.shows(all_rows[found.row], found.mark.number)
-  }
-
+fn leaves_between_numbers(sheet: [Row], numbers: [Found], edge: Edge) -> List<Leaf> {
+  proved require every found in numbers { found.is_on(sheet) }
   claim every leaf in result { leaf.sets_aside_only_its_number() }
-  claim result.flat_map(leaf => rows.texts(leaf.rows)) == rows.texts(all_rows)
+  claim result.flat_map(leaf => rows.texts(leaf.rows)) == rows.texts(sheet)
 
-  shown_at = Map.of(numbers.found, found => (found.row, found.mark.number))
-  var leaves = List<Leaf>(), leaf = Leaf {}
-  for at, row in all_rows {
-    invariant leaf.sets_aside_only_its_number()
+  var done: Size = if edge is :head { numbers.first()?.top() else 0 } else { 0 }
+  var leaves: List<Leaf> = [Leaf { rows: sheet[..done] }]
+  for at, found in numbers {
     invariant every each in leaves { each.sets_aside_only_its_number() }
-    invariant leaves.flat_map(each => rows.texts(each.rows)) + rows.texts(leaf.rows)
-      == rows.texts(all_rows[..at])
+    invariant done <= sheet.size
+    invariant leaves.flat_map(each => rows.texts(each.rows)) == rows.texts(sheet[..done])
 
-    number = shown_at.get(at) else {
-      leaf.rows.push(row)
-      continue
+    end = if edge is :head {
+      numbers.get(at + 1)?.top() else sheet.size
+    } else {
+      found.bottom() + 1
     }
 
-    if numbers.style.edge is :head { leaves.push(replace(edit leaf, Leaf {})) }
-    leaf.shown = number
-    leaf.number_row = leaf.rows.size
-    leaf.rows.push(row)
-    if numbers.style.edge is :foot { leaves.push(replace(edit leaf, Leaf {})) }
+    leaves.push(Leaf(sheet, done, end, found))
+    done = end
   }
 
-  leaves.push(leaf)
+  leaves.push(Leaf { rows: sheet[done..] })
   proof filter_flat_map(leaves, each => rows.has_text(each.rows), each => rows.texts(each.rows))
   leaves.retain(each => rows.has_text(each.rows))
   leaves
 }
 
-// Pages end at form feeds, or at their numbers in a script that has no form feeds.
+// Pages end at form feeds, and at any numbers between them.
 fn leaves_of(take sheets: List<List<Row>>, numbers: Numbering) -> List<Leaf> {
   proved require every found in numbers.found { found.is_in(sheets) }
   claim every leaf in result { leaf.sets_aside_only_its_number() }
   claim result.flat_map(leaf => rows.texts(leaf.rows))
     == sheets.flat_map(sheet => rows.texts(sheet))
 
-  if sheets is [only] { return leaves_between_numbers(only, numbers) }
-  spec all = sheets
-  leaves = leaves_between_form_feeds(sheets, numbers)
-  proof flat_map_same(leaves, leaf => rows.texts(leaf.rows), all, sheet => rows.texts(sheet))
+  edge = numbers.style.edge
+  if sheets is [only] { return leaves_between_numbers(only, numbers.found, edge) }
+
+  by_sheet = numbers.found.group_by(found => found.sheet)
+  var leaves = List<Leaf>()
+  for at, sheet in sheets {
+    own = by_sheet.get(at) else {
+      leaves.push(Leaf { rows: sheet })
+      continue
+    }
+
+    if own is [found] and found.is_at(edge, sheets) {
+      leaves.push(Leaf(sheet, 0, sheet.size, found))
+    } else {
+      leaves.append(leaves_between_numbers(sheet, own, edge))
+    }
+  }
+
   leaves
 }
 

@@ -237,3 +237,55 @@ test "replacement pages may have titles too" {
   expect split_replacements("{head}\n\n{ann}", style)?.first()?.number == PageNumber { number: 2 }
   expect split_replacements("    Again.\n\n{right}2.\n", style) is none
 }
+
+const title_page = "THE LIGHT\n\nA play\n\u{c}"
+
+test "numbers part pages, though none is beside a form feed" {
+  later = each(copy "", "\n{right}3.\n\n{ann}")
+  expect summary("{title_page}{ann}{ann}{ann}{ann}\n{right}2.\n\n{bob}{later}")
+    .starts_with("0: THE LIGHT/A play | 1: {"ANN/Hello./".repeat(3)}ANN/Hello. | 2: BOB/Yes.")
+  expect summary("{title_page}{ann}\n{right}1.\n\n{ann}\n{right}2.\n\n{middle}THE END\n")
+    == "0: THE LIGHT/A play | 1: ANN/Hello. | 2: ANN/Hello. | 3: THE END"
+}
+
+test "lettered pages and a new act's carry the run on" {
+  numbers = each(["12", "12A", "13"], ["I-8", "I-9", "II-1"], ["I-8", "II-9", "II-10"])
+  book = split(title_page + numbers.map(number => "{right}{number}\n\n{ann}\n").join(""))
+  expect book.pages[1..].map(page => "{page.number}") == numbers.map(number => copy number)
+}
+
+test "a number between form feeds is text unless it has the form and the column, and is missing" {
+  (row, next) = each(
+    ("{right}- 8 -", 9),
+    ("{middle}8.", 9),
+    ("    8.", 9),
+    ("{right}9.", 10),
+    ("{right}8.", 8),
+    ("{right}7.", 9),
+    ("    Row,{right}8.", 9),
+  )
+  book = split("{right}7.\n\n{ann}\n{row}\n{bob}\u{c}{right}{next}.\n\n{ann}")
+  expect book.pages.map(page => page.number.number) == [7, next]
+}
+
+test "a spoken number doesn't part a page, though the page numbers stand close to it" {
+  expect summary("7.\n\n{ann}\u{c}8.\n\n{bob}{"\n".repeat(10)}    9.\n\n{ann}")
+    == "7: ANN/Hello. | 8: BOB/Yes./9./ANN/Hello."
+}
+
+test "numbered scenes don't part pages that show no numbers" {
+  scenes = "ACT ONE\n\n{middle}1.\n\n{ann}\n{middle}2.\n\n{bob}"
+  book = split("{scenes}\u{c}{ann}{bob}\n{middle}3.\n\n{ann}\u{c}{bob}")
+  expect book.pages.map(page => page.number_row) == [none, none, none]
+}
+
+test "a first page with its number at the foot isn't parted, where the others' are at the head" {
+  expect summary("{ann}\n{right}1\n\u{c}{right}2\n\n{bob}\u{c}{right}3\n\n{ann}")
+    == "1: ANN/Hello./1 | 2: BOB/Yes. | 3: ANN/Hello."
+}
+
+test "a header that isn't read doesn't become a page, once another page has been replaced" {
+  header = "THE LIGHT\nFirst draft\n{right}"
+  book = split("{header}1.\n\n{ann}\u{c}{right}2.\n\n{header}2.\n\n{bob}")
+  expect book.pages.map(page => page.number.number) == [1, 2]
+}

@@ -1,0 +1,206 @@
+// Finds the page numbers that have no form feed beside them, in a script that has some.
+part of numbering
+
+// The furthest that a number is expected to drift with its page.
+const widest_drift = 12
+
+fn Found.is_above(self, other: Found) -> Bool { (@sheet, @bottom()) < (other.sheet, other.top()) }
+
+// The rows between it, or its title, and this edge of its sheet.
+fn Found.rows_to(self, edge: Edge, sheets: [List<Row>]) -> [Row] {
+  from sheets
+
+  if edge is :head { sheets[@sheet][..@top()] } else { sheets[@sheet][@bottom() + 1..] }
+}
+
+pub fn Found.is_at(self, edge: Edge, sheets: [List<Row>]) -> Bool {
+  not rows.has_text(@rows_to(edge, sheets))
+}
+
+// Every number in the script. The row beside one is a title only if it's one at a form feed too.
+fn candidates_anywhere(sheets: [List<Row>], speeches: Speeches) -> List<Found> {
+  claim every found in result { found.is_in(sheets) }
+
+  var titles = Set<(Edge, Text)>(), found = List<Found>()
+  for edge in Edge.all {
+    for outer in candidates_at(edge, sheets, speeches) {
+      titles.add((edge, sheets[outer.sheet][outer.title_row else continue].text))
+    }
+  }
+
+  for at, sheet in sheets {
+    for row in 0..sheet.size {
+      for mark in marks_in(sheet[row]) {
+        var place = Place { row }
+        for edge in Edge.all {
+          beyond = edge.row_beyond(sheet, row) else continue
+          if titles.has((edge, sheet[beyond].text)) { place.title_row = beyond }
+        }
+
+        found.push(candidate(sheets, at, place, mark, speeches) else continue)
+      }
+    }
+  }
+
+  found
+}
+
+// The words between a number and this edge of its sheet, if they're few enough to be a header.
+fn Found.words_to(self, edge: Edge, sheets: [List<Row>]) -> Text? {
+  outer = @rows_to(edge, sheets)
+  if outer.size > 2 * min_page_rows or not rows.has_text(outer) { return none }
+  outer
+    .filter(row => mark_in(row) is none and wording.notice(row.text) is none)
+    .map(row => row.text)
+    .join("")
+}
+
+// Leaves out those that number a line, and those that would make a page of a header or of nothing.
+fn fit_to_part(candidates: [Found], edge: Edge, sheets: [List<Row>]) -> List<Found> {
+  claim every found in result { candidates.has(found) }
+
+  var headers = Map<Text, Int>()
+  for found in candidates {
+    headers.increment(found.words_to(edge, sheets) else continue)
+  }
+
+  lone = lone_titles(candidates)
+  candidates.filter(found => {
+    is_in_line = (found.is_among_lines or found.mark.is_run_in)
+      and found.mark.title is some(title)
+      and lone.has(title)
+    is_in_header =
+      found.words_to(edge, sheets) is some(words) and (words.is_empty() or headers[words] > 1)
+    is_at_wrong_edge = found.is_at(edge.opposite(), sheets) and found.sheet < sheets.size - 1
+    not (is_in_line or is_in_header or is_at_wrong_edge)
+  })
+}
+
+// What says whether one number carries on from another.
+data Run { sheets: [List<Row>], drift: Int }
+
+fn Run.new(sheets: [List<Row>], speeches: Speeches) -> Run {
+  columns = speeches.columns.keys()
+  spread = (columns.max() else 0) - (columns.min() else 0)
+  Run { sheets, drift: spread.clamp(usual_drift, widest_drift) }
+}
+
+// Whether `later` has the form and column of `earlier`, and the next number. Form feeds between
+// them may mark off pages that show none.
+fn Run.goes_on(self, earlier: Found, later: Found) -> Bool {
+  (was, now) = (earlier.mark.number, later.mark.number)
+  is_at_feed = earlier.is_at(:foot, @sheets) or later.is_at(:head, @sheets)
+  most_pages = later.sheet - earlier.sheet + (if is_at_feed { 0 } else { 1 })
+  is_next = if was.section == now.section {
+    was.is_before(now) and now.number - was.number <= most_pages
+  } else {
+    not (was.section.is_empty() or now.section.is_empty())
+      and (now.number <= most_pages or 0 < now.number - was.number <= most_pages)
+  }
+
+  drift = if earlier.is_in_speech_column == later.is_in_speech_column { @drift } else { 1 }
+  is_next
+    and earlier.is_above(later)
+    and earlier.mark.ornament.form() == later.mark.ornament.form()
+    and (earlier.mark.column - later.mark.column).abs() <= drift
+    and not (later.is_in_speech_column
+      and later.titles.is_empty()
+      and later.could_count_on_from(earlier))
+}
+
+// The known numbers, with each of the others that's the next one missing from their run.
+fn Run.fill_in(self, known: [Found], others: [Found]) -> List<Found> {
+  require not known.is_empty()
+  claim every found in result { known.has(found) or others.has(found) }
+
+  var run: List<Found> = [known[0]], ahead = known[1..]
+  for found in reverse others {
+    if @goes_on(found, run[run.size - 1]) { run.push(found) }
+  }
+
+  run.reverse()
+  for found in others {
+    while ahead.first() is some(next) and next.is_above(found) {
+      run.push(next)
+      ahead = ahead[1..]
+    }
+
+    is_missing = ahead.first_items(1).all(next => {
+      (own, shown) = (found.mark.number, next.mark.number)
+      found.is_above(next) and (own.is_before(shown) or own.section != shown.section)
+    })
+
+    if is_missing and @goes_on(run[run.size - 1], found) { run.push(found) }
+  }
+
+  run.extend(ahead)
+  run
+}
+
+fn numbers_per_sheet(run: [Found], sheet_count: Size) -> List<Int> {
+  var counts: List<Int> = List.filled(sheet_count, 0)
+  for found in run { counts[found.sheet] += 1 }
+  counts
+}
+
+// With no number at a form feed, a run may be the scenes', unless it parts nearly the whole play.
+fn parts_the_play(run: [Found], sheets: [List<Row>]) -> Bool {
+  if run is [only] and only.mark.number.number != 2 { return false }
+
+  var parted = 0, whole = 0
+  for at, count in numbers_per_sheet(run, sheets.size) {
+    speeches = speech_starts(after_cast_list(sheets[at])).size
+    if count >= min(run.size, 2) { parted += speeches } else { whole += speeches }
+  }
+
+  parted > 3 * whole
+}
+
+// Where numbers part a sheet, a row beyond one is text unless other pages have it too.
+fn settle_edge(run: [Found], sheets: [List<Row>]) -> Numbering {
+  proved require every found in run { found.is_in(sheets) }
+  claim every found in result.found { found.is_in(sheets) }
+
+  (lone, counts) = (lone_titles(run), numbers_per_sheet(run, sheets.size))
+  var settled = copy run
+  for edit found in settled {
+    title = sheets[found.sheet][found.title_row else continue]
+    if counts[found.sheet] > 1 and lone.has(title.text) { found.title_row = none }
+  }
+
+  lead = settled.count(found => found.is_at(:head, sheets))
+    - settled.count(found => found.is_at(:foot, sheets))
+  var numbers = if lead == 0 {
+    by_ends(sheets, settled)
+  } else {
+    Numbering(if lead > 0 { :head } else { :foot }, settled)
+  }
+
+  is_head = numbers.style.edge is :head
+  for edit found in numbers.found {
+    if found.title_row is some(title) and (title < found.row) != is_head { found.title_row = none }
+  }
+
+  numbers
+}
+
+fn with_inner_numbers(
+  take at_feeds: Numbering,
+  sheets: [List<Row>],
+  speeches: Speeches,
+) -> Numbering {
+  proved require every found in at_feeds.found { found.is_in(sheets) }
+  claim every found in result.found { found.is_in(sheets) }
+
+  others = fit_to_part(candidates_anywhere(sheets, speeches), at_feeds.style.edge, sheets)
+  if not at_feeds.found.is_empty() {
+    run = Run(sheets, speeches).fill_in(at_feeds.found, others)
+    return if run.size > at_feeds.found.size { settle_edge(run, sheets) } else { at_feeds }
+  }
+
+  series = likeliest_series(others, 1)
+  if series.is_empty() { return at_feeds }
+  start = List.filled_by(series.size, at => is_in_sequence(series, at)).find(true) else 0
+  run = Run(sheets, speeches).fill_in(series[start..=start], others)
+  if parts_the_play(run, sheets) { settle_edge(run, sheets) } else { at_feeds }
+}
