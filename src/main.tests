@@ -373,3 +373,35 @@ test "numbers part pages, though only the title page has a form feed" with scena
   sheets = List.filled_by(3, at => "{headed("{at + 1}", lamp_bodies[at])}\n\n\n\n")
   expect_pages("{title}\u{c}{sheets.join("\n")}", "{title}\n{lamp_draft}", headed("2", lamp_out))
 }
+
+fn expect_reprint(original: Str, draft: Str, expected: Str, page: Str) {
+  scenarios.run(main, autostart: false, () => {
+    write_file("old", original)
+    write_file("new", draft)
+    revised = run_command("revise old new")
+    expect (revised.exit_code, revised.stdout[..]) == (0, expected)
+    expect revised.stderr.contains("page {page} is printed again")
+  })
+}
+
+test "a page of directions is printed again, if the page that it went by is cut" with scenarios {
+  first = lamp_bodies[0].replace("\n\n", "\n\nShe stands.\n\n")
+  second =
+    "                ANN\n        Was the lamp lit?\n\n                BOB\n        It was lit.\n"
+  expect_reprint(
+    "{headed("1", first)}\u{c}{headed("2", second)}\u{c}{headed("3", "    She sits.\n")}",
+    "{first}\nShe sits.\n",
+    "{headed("2", "            (PAGE OMITTED)\n")}\u{c}{headed("3", "She sits.\n")}",
+    page: "3",
+  )
+}
+
+test "a page is printed again, if its stray (MORE) would join two speeches" with scenarios {
+  reply = "            BOB\n    It was lit.\n"
+  expect_reprint(
+    "{headed("1", lamp_bodies[0] + more)}\u{c}{headed("2", lamp_bodies[1])}",
+    "{lamp_bodies[0]}\n{reply}",
+    "{headed("1", lamp_bodies[0])}\u{c}{headed("2", reply)}",
+    page: "1",
+  )
+}
