@@ -93,15 +93,7 @@ fn fullest(play: Script) -> Int {
   typist.page_lengths(pages.join(play.book.pages)).max() else panic("no pages")
 }
 
-// Such a page can only be read by the margin of the page before, which a draft may cut.
-fn has_page_of_directions(play: Script) -> Bool {
-  play.lines
-    .chunks_by(line => line.page)
-    .any(page => page.all(line => line.content.kind is :heading | :direction))
-}
-
-// Returns the script as it stood when a draft was refused, if one was.
-fn revise_within_limit(first: Habits, later: Habits, lines: Lines?, seed: Int) -> Script? {
+fn revise_within_limit(first: Habits, later: Habits, lines: Lines?, seed: Int) {
   var rng = random.new(seed)
   var play = typist.invent(edit rng)
   sheets = first.type_sheets(play, edit rng)
@@ -110,7 +102,7 @@ fn revise_within_limit(first: Habits, later: Habits, lines: Lines?, seed: Int) -
     typist.rewrite(edit play, edit rng)
     limit = lines else max(fullest(original), 5)
     draft = parsed(later.type_out(play, edit rng))
-    packet = replacement_pages(original, draft, lines) catch _ { return original }
+    packet = replacement_pages(original, draft, lines)
     expect typist.page_lengths(packet).all(length => length <= limit)
     if first.numbers is :foot | :foot_alone and not packet.is_empty() {
       expect packet.split_text("\u{c}").all(page => page.lines().size == limit + 2)
@@ -120,8 +112,6 @@ fn revise_within_limit(first: Habits, later: Habits, lines: Lines?, seed: Int) -
     binder.proofread(play)
     original = collated(original, packet) else panic("unreadable")
   }
-
-  none
 }
 
 test "no page outgrows the script or --lines, draft after draft" (
@@ -130,17 +120,14 @@ test "no page outgrows the script or --lines, draft after draft" (
   lines: Lines?,
   seed: u32,
 ) {
-  refused = revise_within_limit(first, later, lines, seed)
-  expect not (refused is some(original)
-    and not (lines is some(5..=9) and has_page_of_directions(original)))
+  revise_within_limit(first, later, lines, seed)
 }
 
-// The test above has to allow a rare refusal. These plays never change, so none can creep in.
 test "none of 180 drafts is refused, though the pages have only five to nine rows" {
   seed = each(0..60)
   var rng = random.new(seed)
   (first, later) = (typist.draw_habits(edit rng), typist.draw_habits(edit rng))
-  expect revise_within_limit(first, later, 5 + seed % 5, seed) is none
+  revise_within_limit(first, later, 5 + seed % 5, seed)
 }
 
 test "a play that's only typed again needs no pages" (first: Habits, later: Habits, seed: u32) {
@@ -350,4 +337,42 @@ test "no page break falls beside a sung echo, which would then pass for a notice
   original = parsed("ANN\n{lines[..4].join("")}\u{c}{lines[4..8].join("")}")
   lines.insert(each(1..12), "    (more)\n")
   expect replacement_pages(original, parsed("ANN\n{lines.join("")}"), none).contains("(more)")
+}
+
+// Short pages, some with no names and some with a stray (MORE), which drift by up to two levels.
+fn type_carelessly(format: typist.Format, play: [typist.Block], edit rng: random.Rng) -> Text {
+  var sheets = List<Text>(), margin = 0, rest = play
+  while not rest.is_empty() {
+    blocks = rest.first_items(1 + rng.below(4))
+    rest = rest[blocks.size..]
+    if blocks.count(block => block.entries[0].sort is :name) >= 2 { margin = 4 * rng.below(3) }
+
+    var rows = List<Text>()
+    for block in blocks {
+      rows.append(block.entries.map(entry => format.row(entry.sort, entry.text)))
+      rows.push("")
+    }
+
+    if rng.chance(0.3) { rows[rows.size - 1] = format.row(:name, "(MORE)") }
+    body = rows.map(row => "{" ".repeat(margin)}{row}\n").join("")
+    sheets.push("{" ".repeat(55)}{sheets.size + 1}.\n\n{body}")
+  }
+
+  sheets.join("\u{c}")
+}
+
+test "a good draft always gets its pages, however carelessly the script was typed" {
+  set_time_limit(300s)
+  var rng = random.new(each(0..200))
+  var play = typist.invent(edit rng)
+  habits = typist.draw_habits(edit rng)
+  original = parsed(type_carelessly(habits.format, play, edit rng))
+  for _ in 0..4 {
+    at = 1 + rng.below(play.size - 1)
+    play.remove_range(at, min(at + 1 + rng.below(3), play.size))
+  }
+
+  draft = parsed(habits.type_out(play, edit rng))
+  packet = replacement_pages(original, draft, none)
+  expect reading(collated(original, packet) else panic("unreadable")) == reading(draft)
 }

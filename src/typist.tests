@@ -133,7 +133,7 @@ pub fn Format.column(self, sort: Sort, text: Str) -> Int {
   }
 }
 
-fn Format.row(self, sort: Sort, text: Str) -> Text { " ".repeat(@column(sort, text)) + text }
+pub fn Format.row(self, sort: Sort, text: Str) -> Text { " ".repeat(@column(sort, text)) + text }
 
 fn Format.is_cue(self, row: Str) -> Bool {
   cast.any(name => row.upper_ascii() == @row(:name, name))
