@@ -12,9 +12,6 @@
   drifted yet, the shout is the likelier.
 - Is a speaker's name a "line" in rule 7? Here a new name or (V.O.) changes every page that its
   speech is on, even one that doesn't repeat the name, since those words have changed hands.
-- Should an unchanged page be printed again, if the draft would otherwise get it misread? That can
-  happen to a page with hardly any names, when the page before it is cut or its last words change.
-  Here rule 5 wins, and the draft is refused.
 - Should two speeches side by side, or two names stacked over one speech, be read? They aren't,
   so their words go to one speaker or become a direction. There's a warning if both speak elsewhere.
 - Should `revise` refuse a script whose page numbers it seems to have read as text? That happens
@@ -33,7 +30,7 @@
 2. Every spoken word keeps its order and its speaker.
 3. Inserting the replacement pages into the old script gives exactly the new draft's text.
 4. The cast's page numbers still hold: none is lost, moved or used twice.
-5. A page that hasn't changed isn't printed again.
+5. A page that hasn't changed is printed again only if the script would otherwise be misread.
 6. No replacement page is longer than the old script's fullest (or 5 rows, if that's more), or than
    `--lines` if it's given, however many drafts there have been.
 7. Changing one word within a line prints just that page, unless `--lines` is too short for it.
@@ -85,6 +82,8 @@
 - Rule 3 comes before rule 7. Added notices are left off if the script would be misread with them,
   and kept, at the cost of a lettered page, if it would be misread without them.
 - A printed page that would be misread, or get a later one misread, is moved sideways if that helps.
+- Only then is an unchanged page printed again: the misread one, or else one of the nearest before or
+  after it. It's set as any replacement is, and takes over a name left at the foot of the page before.
 - If the draft's names stand as the old script's do, only its usual levels for headings and
   directions are moved, so a title or a CUT TO: stays where it was typed.
 - A page is spaced as the draft is. If it then doesn't fit, but has a line of the same kind for each

@@ -59,8 +59,12 @@ its own count and not the cast's numbers.
 
 A page with hardly any names, which has also drifted by half a level or more, can be read two ways.
 The command takes the likelier. It warns on standard error when the call is close, but it can't
-notice every such page, so look at `explain` for a script that drifts a lot. For the same reason,
-`revise` may refuse a draft that would get an unchanged page of that sort misread.
+notice every such page, so look at `explain` for a script that drifts a lot.
+
+A draft can get an unchanged page of that sort misread, as by cutting the page before it. A stray
+`(MORE)` can also come to join two speeches. If nothing else helps, `revise` prints the unchanged
+page again, and says "page 3 is printed again" and why on standard error. If even that doesn't help,
+it prints no pages, and names the page that would be misread.
 
 It exits with 1 if it refuses an input, 2 for a wrong command line or an unreadable file, and 3 if
 output was lost.
@@ -86,7 +90,7 @@ output was lost.
 - Those pages' numbers go up from the old page's, differ only in their letters, and stop short of
   the next page's in the same section.
 - A page whose share is what it already has, under the same cues, isn't printed. That leaves out a
-  page with a `(MORE)` whose speech doesn't go on in the draft.
+  page with a `(MORE)` whose speech doesn't go on in the draft, and one that's printed again.
 - A draft that only rewords one line moves no page break, and a share that fits on its page costs no
   lettered page. That a reworded line does fit is only tested.
 - No page of the text that `revise` makes has more rows than the limit and two, which are its number
@@ -102,7 +106,8 @@ output was lost.
 
 **Checked on every run.** Before `revise` prints anything, it inserts its pages and reads the result
 again, with its own reader. Unless that reads exactly as the draft does, with each page under the
-number that it was given, it prints no pages and says so. It also checks that each planned page fits
+number that it was given, it prints no pages and says so. It reads the script once more without each
+page that's printed again, and only keeps that page if the script is then misread. It also checks that each planned page fits
 as it's written, that no row holds a line feed or a form feed, and that the old pages' breaks span
 the old script. The proofs of the length and of the shares rely on those.
 
@@ -111,9 +116,8 @@ the old script. The proofs of the length and of the shares rely on those.
   rest of classifying, the warnings, and printing scenes. Tests read made-up plays in six formats,
   with drift, and 2,000 fixed ones must all be read rightly. Others have odd names, stray numbers,
   unusual page numbers or lines that read like headings, and must be read rightly or get a warning.
-- That `revise` accepts a good draft. Drawn plays may only be refused with `--lines` under 10, where
-  the old script has a page of nothing but directions. With pages of 5 to 9 rows, 180 fixed drafts
-  may not be refused at all.
+- That `revise` accepts a good draft. No drawn play may be refused, nor 180 fixed drafts with pages
+  of 5 to 9 rows, nor 200 for scripts with stray notices and pages that have no names.
 - That the printed pages have the play's own lines, in the script's columns and with true notices. A
   plain proofreader, which shares no code with the program, files them and checks that.
 - Finding each old page's lines and its share, and gathering the pages' plans, so that a surviving

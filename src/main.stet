@@ -63,12 +63,21 @@ fn revise_pages(original: Input, draft: Input, options: ReviseOptions) -> Text {
   before = original.read_script()
   original.check_numbers(before.book.pages)
   after = draft.read_script()
-  packet = revise.replacement_pages(before, after, options.lines) catch _ {
-    fail draft.refusal("its pages would be misread in {original.name}, so none were printed")
+  revision = revise.replacement_pages(before, after, options.lines) catch e {
+    fail draft.refusal(
+      "page {e.page} would be misread in {original.name}, so no pages were printed"
+    )
   }
 
-  if packet.is_empty() { io.print_error("promptbook: no page has changed") }
-  packet
+  for reprint in revision.reprints {
+    misread: Text = if reprint.misread == reprint.page { "it" } else { "page {reprint.misread}" }
+    io.print_error(
+      "promptbook: page {reprint.page} is printed again, since {misread} would otherwise be misread"
+    )
+  }
+
+  if revision.text.is_empty() { io.print_error("promptbook: no page has changed") }
+  revision.text
 }
 
 fn insert_pages(original: Input, packet: Input) -> Text {

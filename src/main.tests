@@ -189,10 +189,11 @@ test "--lines sets the page length" with scenarios {
 
 test "revise prints nothing if its pages couldn't be trusted" with scenarios {
   with_samples(() => {
-    // The stray (MORE), on a page that stays, would run the draft's two speeches together.
-    write_file("stray", "ANN\n    One.\n(MORE)\n\u{c}BOB\n    Two.\n")
-    expect run_command("revise stray -", input: "ANN\n    One.\nANN\n    Two.\n")
-      == refusal("-: its pages would be misread in stray, so none were printed")
+    // The script's headings stand as its names do, so a speaking PROLOGUE would be read as one.
+    opening = "ACT I\n\n        ANN\n    One.\n"
+    write_file("acts", "        {opening}\u{c}        BOB\n    Two.\n")
+    expect run_command("revise acts -", input: "{opening}        PROLOGUE\n    Two.\n")
+      == refusal("-: page 2 would be misread in acts, so no pages were printed")
     write_file("twice", concat([old_script, "\u{c}", old_script]))
     expect run_command("revise twice new") == refusal("twice: page 2 is repeated or out of order")
   })
@@ -374,13 +375,14 @@ test "numbers part pages, though only the title page has a form feed" with scena
   expect_pages("{title}\u{c}{sheets.join("\n")}", "{title}\n{lamp_draft}", headed("2", lamp_out))
 }
 
-fn expect_reprint(original: Str, draft: Str, expected: Str, page: Str) {
+fn expect_reprint(original: Str, draft: Str, expected: Str, why: Str) {
   scenarios.run(main, autostart: false, () => {
     write_file("old", original)
     write_file("new", draft)
     revised = run_command("revise old new")
     expect (revised.exit_code, revised.stdout[..]) == (0, expected)
-    expect revised.stderr.contains("page {page} is printed again")
+    expect revised.stderr.lines().filter(line => not line.contains(": warning: "))
+      == ["promptbook: {why}"[..]]
   })
 }
 
@@ -392,7 +394,7 @@ test "a page of directions is printed again, if the page that it went by is cut"
     "{headed("1", first)}\u{c}{headed("2", second)}\u{c}{headed("3", "    She sits.\n")}",
     "{first}\nShe sits.\n",
     "{headed("2", "            (PAGE OMITTED)\n")}\u{c}{headed("3", "She sits.\n")}",
-    page: "3",
+    why: "page 3 is printed again, since it would otherwise be misread",
   )
 }
 
@@ -402,6 +404,6 @@ test "a page is printed again, if its stray (MORE) would join two speeches" with
     "{headed("1", lamp_bodies[0] + more)}\u{c}{headed("2", lamp_bodies[1])}",
     "{lamp_bodies[0]}\n{reply}",
     "{headed("1", lamp_bodies[0])}\u{c}{headed("2", reply)}",
-    page: "1",
+    why: "page 1 is printed again, since page 2 would otherwise be misread",
   )
 }

@@ -117,7 +117,7 @@ fn correct_each_page(habits: Habits, paper: Stationery, edit rng: random.Rng) {
   for at in order {
     if not bodies[at].1.contains("So ") { continue }
     bodies[at].1 = bodies[at].1.replace_first("So ", "Oh ")
-    packet = revise.replacement_pages(original, parsed(paper.type_out(bodies)), none)
+    packet = revise.replacement_pages(original, parsed(paper.type_out(bodies)), none).text
     printed = printed_rows(packet)
     expect not packet.contains("\u{c}") and packet.contains("Oh ")
     expect not packet.contains("THE LIGHT")

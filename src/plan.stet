@@ -18,6 +18,7 @@ pub data Planner {
   estimates: List<Size>,   // where those breaks seem to fall in the draft
   says_more: Set<Size>,    // the old pages that have a (MORE)
   added_notices: AddedNotices = :if_room,
+  reprints: Set<Size> = Set(),  // the old pages to print even if they haven't changed
 }
 
 pub fn Planner.new(original: Script, draft: Script) -> Planner {
@@ -157,10 +158,12 @@ fn Planner.find_copies(self) -> List<Span?> {
   copies
 }
 
-// Moves a break up if it would strand a name or a heading, unless it always did.
+// Moves a break up if it would strand a name or a heading, unless it always did and the page below
+// may be spared.
 fn Planner.unstranded(self, page: Size, estimate: Size) -> Size {
   old_break = @old_breaks[page]
-  if @before.strands(old_break)
+  if not @reprints.has(page)
+      and @before.strands(old_break)
       and @after.strands(estimate)
       and @before.lines[old_break - 1].content == @after.lines[estimate - 1].content {
     return estimate
@@ -243,6 +246,8 @@ fn goes_on(setter: Typesetter, at: Size) -> Bool {
 
 // If the old page can stay, returns the lines of its share that come after it.
 fn Planner.lines_after_kept(self, page: Size, share: Span, length: PageLength) -> Span? {
+  if @reprints.has(page) { return none }
+
   kept = try @copy_at(page, share.start)
   says_more = @says_more.has(page) and goes_on(@before, @old_breaks[page + 1])
   if kept.end > share.end or (says_more and not goes_on(@after, kept.end)) { return none }
@@ -280,8 +285,10 @@ fn Planner.sheets_for(self, parent: Size, share: Span, length: PageLength) -> Li
     every sheet in result { sheet.number.is_before(next.number) }
   }
 
-  // A page that hasn't changed isn't printed again, unless it has a (MORE) that's no longer true.
+  // A page that hasn't changed isn't printed again, unless that was asked for, or it has a (MORE)
+  // that's no longer true.
   claim if @is_unchanged(parent, share)
+      and not @reprints.has(parent)
       and (not @says_more.has(parent) or goes_on(@after, share.end)) {
     result.is_empty()
   }

@@ -1,14 +1,20 @@
 // Makes the replacement pages that bring an old script up to a new draft.
 import ./collate
-import ./page_number
+import ./page_number { PageNumber }
 import ./pages { Page }
 import ./plan { AddedNotices, Planner, Sheet }
 import ./rows
 import ./script { Script }
 import ./typeset { PageLength, Typesetter }
 
-// The pages wouldn't read as the draft does, once they were put in.
-pub data Unfaithful {}
+// This page wouldn't read as the draft does, once the new ones were put in.
+pub data Unfaithful { page: PageNumber }
+
+// An unchanged page that's printed again, and the page that would be misread if it weren't.
+pub data Reprint { page: PageNumber, misread: PageNumber }
+
+// The pages are parted by form feeds.
+pub data Revision { text: Text, reprints: List<Reprint> = [] }
 
 fn is_in_order(book: [Page]) -> Bool {
   claim result == collate.in_order(book)
@@ -16,13 +22,16 @@ fn is_in_order(book: [Page]) -> Bool {
   page_number.first_out_of_order(book.map(page => page.number)) is none
 }
 
-// Does what the cast will do: puts the printed pages into the old script, and reads that. It's none
-// unless each page is then read as having the number that it was filed under.
-fn collated(original: Script, packet: Str) -> Script? {
+// Does what the cast will do: puts the printed pages into the old script.
+fn filed(original: Script, packet: Str) -> List<Page>? {
   replacements = try pages.split_replacements(packet, original.book.style)
   if not (is_in_order(original.book.pages) and is_in_order(replacements)) { return none }
+  collate.insert(original.book.pages, replacements) catch _ { return none }
+}
 
-  book = collate.insert(original.book.pages, replacements) catch _ { return none }
+// Reads that. It's none unless each page is read as having the number that it was filed under.
+fn collated(original: Script, packet: Str) -> Script? {
+  book = try filed(original, packet)
   revised = try script.parse(pages.join(book))
   if revised.book.pages.map(page => page.number) != book.map(page => page.number) { return none }
   revised
@@ -32,6 +41,32 @@ fn is_faithful(original: Script, packet: Str, draft: Script) -> Bool {
   revised = collated(original, packet) else return false
   numbers = Set.of(revised.book.pages.map(page => page.number))
   revised.text() == draft.text() and original.book.pages.all(page => numbers.has(page.number))
+}
+
+// How many of the draft's lines would be read rightly, and the page on which that would stop.
+data Misreading { line: Size, page: PageNumber }
+
+fn first_misreading(original: Script, packet: Str, draft: Script) -> Misreading? {
+  at_once = Misreading { line: 0, page: original.book.pages[0].number }
+  book = filed(original, packet) else return at_once
+  revised = script.parse(pages.join(book)) else return at_once
+  found = revised.book.pages
+
+  var page = 0, line = 0
+  while page < book.size and found.get(page)?.number == book[page].number { page += 1 }
+  while revised.lines.get(line) is some(own)
+      and own.page < page
+      and draft.lines.get(line)?.content == own.content {
+    line += 1
+  }
+
+  if page == max(book.size, found.size) and line == max(draft.lines.size, revised.lines.size) {
+    return none
+  }
+
+  // If a page is read as two, it's the second half that has the wrong number.
+  misnumbered = if found.size > book.size { max(page - 1, 0) } else { min(page, book.size - 1) }
+  Misreading { line, page: book[min(revised.lines.get(line)?.page else page, misnumbered)].number }
 }
 
 // The margin that an old page starts with. A blank page takes that of the next page with text.
@@ -64,14 +99,34 @@ fn usual_margins(planner: Planner, sheets: [Sheet], sparse: SparsePage) -> List<
   margins
 }
 
-// The planned pages, with a margin for each.
-data Packet { setter: read Typesetter, sheets: List<Sheet>, margins: List<Int>, length: PageLength }
+// The choices in setting a draft that can change how it's read.
+data Setting {
+  added_notices: AddedNotices = :if_room,
+  sparse: SparsePage = :follows_previous,
+  shifts: Map<PageNumber, Int> = Map(),  // how far a page is moved from its usual margin
+  reprints: Set<Size> = Set(),
+}
 
-fn Packet.new(planner: Planner, length: PageLength, sparse: SparsePage) -> Packet {
-  claim result.length == length
+// Adding a notice, or leaving it off, can change how a later page is read.
+fn Setting.with_each_rule(self) -> List<Setting> {
+  AddedNotices.all.flat_map(added_notices => {
+    SparsePage.all.map(sparse => Setting { ..self, added_notices, sparse })
+  })
+}
 
-  sheets = planner.sheets(length)
-  Packet { setter: planner.after, margins: usual_margins(planner, sheets, sparse), sheets, length }
+// Each try reads the whole script again, so there are few, and the smallest come first.
+const shifts = [2, -2, 4, -4, 6, -6, 8, -8, 12, -12, 16, 24]
+
+fn Setting.with_each_shift(self, page: PageNumber) -> List<Setting> {
+  shifts.map(shift => {
+    var moved = copy self
+    moved.shifts.get_or_insert(page, 0) += shift
+    moved
+  })
+}
+
+fn Setting.with_reprints(self, parents: [Size]) -> Setting {
+  Setting { ..self, reprints: @reprints.union(Set.of(parents)) }
 }
 
 // Whether no page of this text, between one form feed and the next, is longer than the limit.
@@ -79,89 +134,134 @@ spec fn all_within(text: [u8], length: Int) -> Bool {
   every page in text.parts('\u{c}') { typeset.is_within(page, length) }
 }
 
-fn Packet.text(self) -> Text {
-  claim all_within(result, @length)
+// The planned pages, and their text.
+data Packet { sheets: List<Sheet>, text: Text }
 
+// Sets one draft's pages, in as many ways as it takes.
+data Press { planner: Planner, draft: read Script, length: PageLength }
+
+fn Press.packet(edit self, setting: Setting) -> Packet {
+  claim all_within(result.text, @length) and @length == old @length
+
+  @planner.added_notices = setting.added_notices
+  @planner.reprints = setting.reprints
+  sheets = @planner.sheets(@length)
+  margins = usual_margins(@planner, sheets, setting.sparse)
   var text = ""
-  for at, sheet in @sheets {
+  for at, sheet in sheets {
     invariant all_within(text, @length) and (at > 0 or text == "")
 
-    page = @setter.page(sheet.number, sheet.rows, @margins[at], @length)
+    margin = margins[at] + (setting.shifts.get(sheet.number) else 0)
+    page = @planner.after.page(sheet.number, sheet.rows, margin, @length)
     if at > 0 { text.add(rows.form_feed) }
     text.add(page)
   }
 
-  text
+  Packet { sheets, text }
 }
 
-// How many of the draft's lines would be read rightly, before the first that wouldn't.
-fn Packet.lines_read_rightly(self, draft: Script) -> Size {
-  revised = collated(@setter.target, @text()) else return 0
-  for at, line in draft.lines {
-    if revised.lines.get(at)?.content != line.content { return at }
+fn Press.misreading(self, packet: Packet) -> Misreading? {
+  first_misreading(@planner.before.target, packet.text, @draft)
+}
+
+// The unchanged pages that may be to blame: the misread one, a few before it, and the next.
+fn Press.suspects(self, packet: Packet, misread: PageNumber) -> List<Size> {
+  book = @planner.before.target.book.pages
+  parent = book.find_last_where(
+    page => page.number.shares_stem(misread) and not misread.is_before(page.number)
+  ) else panic("each page is an old one, or overflows from one")
+  printed = Set.of(packet.sheets.map(sheet => sheet.number))
+  var kept = List<Size>()
+  for at, page in book {
+    if not printed.has(page.number) { kept.push(at) }
   }
 
-  draft.lines.size
+  after = kept.partition_point(page => page <= parent)
+  kept[..after].last_items(3).reversed() + kept[after..].first_items(1)
 }
 
-// Each try reads the whole script again, so there are few, and the smallest come first.
-const shifts = [2, -2, 4, -4, 6, -6, 8, -8, 12, -12, 16, 24]
+// What might get past a misreading. Printing a page again comes last, since it costs a sheet.
+fn Press.remedies(self, setting: Setting, packet: Packet, misread: Misreading) -> List<Setting> {
+  above =
+    packet.sheets.filter(sheet => not sheet.span.is_empty() and sheet.span.start <= misread.line)
+  suspects = @suspects(packet, misread.page)
+  book = @planner.before.target.book.pages
+  above.last_items(2).reversed().flat_map(sheet => setting.with_each_shift(sheet.number))
+    + setting.with_each_rule()
+    + suspects.map(page => setting.with_reprints([page]))
+    + suspects.flat_map(page => setting.with_reprints([page]).with_each_shift(book[page].number))
+    + [setting.with_reprints(suspects)]
+}
 
-// Moves the page that has this line, or one just before it, so that the line is read rightly.
-// Returns the next line that isn't, or none if no move helps.
-fn Packet.mend(edit self, misread: Size, draft: Script) -> Size? {
+// The first remedy that gets any further is the least, but it can lead to a dead end.
+type Pick = first | furthest
+
+// Mends one misreading after another, from the top of the script down.
+fn Press.mended(edit self, pick: Pick) -> Setting {
   claim @length == old @length
 
-  var suspects = List<Size>()
-  for at, sheet in @sheets {
-    if not sheet.span.is_empty() and sheet.span.start <= misread { suspects.push(at) }
-  }
-
-  for at in reverse suspects.last_items(2) {
-    usual = @margins[at]
-    for shift in shifts {
-      @margins[at] = usual + shift
-      next = @lines_read_rightly(draft)
-      if next > misread { return next }
+  var setting = Setting {}
+  loop {
+    packet = @packet(setting)
+    misread = @misreading(packet) else return setting
+    var reached = misread.line
+    for remedy in @remedies(setting, packet, misread) {
+      tried = @packet(remedy)
+      if tried.text == packet.text { continue }
+      next = @misreading(tried) else return remedy
+      if next.line <= reached { continue }
+      reached = next.line
+      setting = remedy
+      if pick is :first { break }
     }
 
-    @margins[at] = usual
+    if reached == misread.line { fail Unfaithful { page: misread.page } }
   }
-
-  none
 }
 
-// The pages are parted by form feeds. With no `length`, they're as long as the fullest old page.
-pub fn replacement_pages(original: Script, draft: Script, length: PageLength?) -> Text {
+// Takes back each reprint that a later remedy has made needless, and says why the rest are needed.
+fn Press.justify(edit self, edit setting: Setting) -> List<Reprint> {
+  claim @length == old @length
+
+  var needed = List<Reprint>(), parents = setting.reprints.keys().sorted()
+  while parents.get(needed.size) is some(parent) {
+    var without = copy setting
+    without.reprints.retain(page => page != parent)
+    packet = @packet(without)
+    if @misreading(packet) is some(misread) {
+      page = @planner.before.target.book.pages[parent].number
+      needed.push(Reprint { page, misread: misread.page })
+    } else {
+      setting = without
+      _ = parents.remove(needed.size)
+      needed.clear()
+    }
+  }
+
+  needed
+}
+
+// With no `length`, the pages are as long as the fullest old page.
+pub fn replacement_pages(original: Script, draft: Script, length: PageLength?) -> Revision {
   // Putting the pages in gives exactly the draft's text, and loses no page number.
-  claim if succeeds { is_faithful(original, result, draft) }
+  claim if succeeds { is_faithful(original, result.text, draft) }
 
   // No page of the text that's printed is longer than `length`, or else the fullest old page.
   claim if succeeds {
-    all_within(result, length else typeset.usual_length(original))
+    all_within(result.text, length else typeset.usual_length(original))
   }
 
-  var planner = Planner(original, draft)
   limit = length else typeset.usual_length(original)
-
-  // Adding a notice, or leaving it off, can change how a later page is read.
-  for added_notices in AddedNotices.all {
-    planner.added_notices = added_notices
-    for sparse in SparsePage.all {
-      text = Packet(planner, limit, sparse).text()
-      if is_faithful(original, text, draft) { return text }
-    }
+  var press = Press { planner: Planner(original, draft), draft, length: limit }
+  for setting in Setting {}.with_each_rule() {
+    text = press.packet(setting).text
+    if is_faithful(original, text, draft) { return Revision { text } }
   }
 
-  // No one rule for margins suits all of these pages, so those that are misread move one by one.
-  planner.added_notices = :if_room
-  var packet = Packet(planner, limit, :follows_previous)
-  var misread = packet.lines_read_rightly(draft)
-  while misread < draft.lines.size {
-    misread = packet.mend(misread, draft) else fail Unfaithful {}
-  }
-
-  text = packet.text()
-  if not is_faithful(original, text, draft) { fail Unfaithful {} }
-  text
+  // No one rule suits all of these pages, so those that are misread are dealt with one by one.
+  var setting = press.mended(:first) catch _ { press.mended(:furthest) }
+  reprints = press.justify(edit setting)
+  text = press.packet(setting).text
+  if not is_faithful(original, text, draft) { panic("no misreading was left") }
+  Revision { text, reprints }
 }

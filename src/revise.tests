@@ -67,7 +67,7 @@ fn revise_twice(first: Habits, later: Habits, seed: Int) {
   for _ in 0..2 {
     typist.rewrite(edit play, edit rng)
     draft = parsed(later.type_out(play, edit rng))
-    packet = replacement_pages(original, draft, none)
+    packet = replacement_pages(original, draft, none).text
     revised = collated(original, packet) else panic("unreadable")
     expect reading(revised) == typist.reading(play)
     check_pages(original, packet, revised)
@@ -102,7 +102,7 @@ fn revise_within_limit(first: Habits, later: Habits, lines: Lines?, seed: Int) {
     typist.rewrite(edit play, edit rng)
     limit = lines else max(fullest(original), 5)
     draft = parsed(later.type_out(play, edit rng))
-    packet = replacement_pages(original, draft, lines)
+    packet = replacement_pages(original, draft, lines).text
     expect typist.page_lengths(packet).all(length => length <= limit)
     if first.numbers is :foot | :foot_alone and not packet.is_empty() {
       expect packet.split_text("\u{c}").all(page => page.lines().size == limit + 2)
@@ -134,7 +134,7 @@ test "a play that's only typed again needs no pages" (first: Habits, later: Habi
   var rng = random.new(seed)
   play = typist.invent(edit rng)
   original = parsed(first.type_out(play, edit rng))
-  expect replacement_pages(original, parsed(later.type_out(play, edit rng)), none) == ""
+  expect replacement_pages(original, parsed(later.type_out(play, edit rng)), none).text == ""
 }
 
 table Scrap | text: Str {
@@ -166,18 +166,18 @@ test "a jumble is read or refused, but never crashes" (
 
 test "a cue's new mark reaches each page of its speech" {
   original = parsed("ANN\n    One,\n(MORE)\n\u{c}ANN (CONT'D)\n    two.\n")
-  packet = replacement_pages(original, parsed("ANN (OFF)\n    One,\n    two.\n"), none)
+  packet = replacement_pages(original, parsed("ANN (OFF)\n    One,\n    two.\n"), none).text
   expect packet.contains("ANN (OFF)\n") and packet.contains("ANN (OFF) (CONT'D)\n")
 }
 
 test "wide spacing under names doesn't push a page past the limit" {
   original = parsed("ANN\n\n\n\n    One.\n")
-  packet = replacement_pages(original, parsed("ANN\n    One,\n    two,\n    three.\n"), none)
+  packet = replacement_pages(original, parsed("ANN\n    One,\n    two,\n    three.\n"), none).text
   expect typist.page_lengths(packet).max() == 5
 }
 
 fn printed_numbers(original: Script, draft: Script) -> List<Text> {
-  packet = replacement_pages(original, draft, none)
+  packet = replacement_pages(original, draft, none).text
   printed = pages.split_replacements(packet, original.book.style) else panic("unnumbered")
   printed.map(page => "{page.number}")
 }
@@ -226,7 +226,7 @@ fn correct_one_word(first: Habits?, later: Habits?, is_song: Bool, seed: Int) ->
   draft = typed(play, later, edit rng) else return false
   page = original.book.pages[original.lines[line].page]
   expect printed_numbers(original, draft) == ["{page.number}"]
-  expect typist.page_lengths(replacement_pages(original, draft, none))[0]
+  expect typist.page_lengths(replacement_pages(original, draft, none).text)[0]
     <= max(fullest(original), 5)
   true
 }
@@ -258,7 +258,7 @@ test "a correction goes without its added (MORE), if that would get a later page
   rest = "\u{c}    two.\n\n        She sits.\n\nBOB\n    Three.\n\u{c}      Four.\n"
   original = parsed("ANN\n    One,\n{rest}")
   expect original.lines.last()?.content.speaker == "BOB"
-  expect replacement_pages(original, parsed("ANN\n    Won,\n{rest}"), none)
+  expect replacement_pages(original, parsed("ANN\n    Won,\n{rest}"), none).text
     == "{" ".repeat(60)}1.\n\nANN\n    Won,\n"
 }
 
@@ -298,12 +298,14 @@ test "a page is moved if the unchanged page after it goes by its margin" {
   expect printed_numbers(original, draft) == ["1", "2"]
 }
 
-test "a draft is refused if it cuts the page that an unchanged page of directions goes by" {
+test "an unchanged page of directions is printed again, if the page that it goes by is cut" {
   (first, last) = ("ANN/One./She stands./BOB/Two.", "She sits.")
   original = parsed(
     "{narrow(0, first)}\u{c}{narrow(4, "ANN/Three./BOB/Four./ANN/Five.")}\u{c}{narrow(4, last)}"
   )
-  expect replacement_pages(original, parsed(narrow(0, "{first}/{last}")), none) fails Unfaithful {}
+  third = PageNumber { number: 3 }
+  expect replacement_pages(original, parsed(narrow(0, "{first}/{last}")), none).reprints
+    == [Reprint { page: third, misread: third }]
 }
 
 // Three pages with no form feeds, whose numbers are at the foot.
@@ -328,7 +330,7 @@ test "an act's first page is replaced under its own number, though it doesn't sh
 test "a draft's directions are set at the old script's level, though its names already are" {
   text = "She waits.\n\n                    ANN\n          One.\n\nShe sits.\n"
   draft = parsed(text.replace("She", "{" ".repeat(40)}She").replace("sits", "stands"))
-  expect replacement_pages(parsed(text), draft, none)
+  expect replacement_pages(parsed(text), draft, none).text
     == "{" ".repeat(60)}1.\n\n{text.replace("sits", "stands")}"
 }
 
@@ -336,7 +338,7 @@ test "no page break falls beside a sung echo, which would then pass for a notice
   var lines: List<Text> = List.filled_by(12, at => "    Line {at},\n")
   original = parsed("ANN\n{lines[..4].join("")}\u{c}{lines[4..8].join("")}")
   lines.insert(each(1..12), "    (more)\n")
-  expect replacement_pages(original, parsed("ANN\n{lines.join("")}"), none).contains("(more)")
+  expect replacement_pages(original, parsed("ANN\n{lines.join("")}"), none).text.contains("(more)")
 }
 
 // Short pages, some with no names and some with a stray (MORE), which drift by up to two levels.
@@ -373,6 +375,40 @@ test "a good draft always gets its pages, however carelessly the script was type
   }
 
   draft = parsed(habits.type_out(play, edit rng))
-  packet = replacement_pages(original, draft, none)
-  expect reading(collated(original, packet) else panic("unreadable")) == reading(draft)
+  revision = replacement_pages(original, draft, none)
+  revised = collated(original, revision.text) else panic("unreadable")
+  expect reading(revised) == reading(draft)
+
+  // A page that's printed with nothing changed is owned up to, and can't be done without.
+  printed = pages.split_replacements(revision.text, original.book.style) else panic("unnumbered")
+  for page in printed {
+    was = original.book.pages.first_where(each => each.number == page.number) else continue
+    if revision.reprints.any(reprint => reprint.page == page.number) {
+      others = printed.filter(other => other.number != page.number)
+      expect not is_faithful(original, pages.join(others), draft)
+    } else {
+      lost_more = pages.join([was]).contains("(MORE)") and not pages.join([page]).contains("(MORE)")
+      expect lines_on(revised, page.number) != lines_on(original, page.number) or lost_more
+    }
+  }
+}
+
+test "a page is printed again to take the name that a changed page would be misread with" {
+  (first, last) = ("ANN/One./BOB/Two.", "She has 3./ANN")
+  original = parsed("{narrow(0, "{first}/{last}")}\u{c}{narrow(0, "Three./BOB/Four.")}")
+  draft = parsed(narrow(0, "{first}/ANN/Yes./{last}/Three./BOB/Four."))
+  expect replacement_pages(original, draft, none).reprints.map(reprint => "{reprint.page}") == ["2"]
+}
+
+test "a draft isn't refused because the first remedy for it was a dead end" {
+  (name, speech) = (" ".repeat(20), " ".repeat(10))
+  first = "She has 1.\n\n{name}ANN\n{speech}and one,\n{speech}Two.\n{speech}Three.\n"
+  original = parsed(
+    "{first}{name}(MORE)\n\u{c}    {name}ANN\n\u{c}    {name}ANN (CONT'D)\n"
+      + "    {speech}Four.\n    {speech}Five.\n\u{c}    She has 2.\n"
+  )
+  added = "{name}BOB (V.O.)\n{speech}and so,\n{speech}Yes.\n{speech}NO\n\n"
+    + "{name}CARL\n{speech}Well.\n{speech}and then,\n\n"
+  draft = parsed("{added}{first}\n{name}ANN\n{speech}Four.\n{speech}Five.\n\nShe has 2.\n")
+  expect is_faithful(original, replacement_pages(original, draft, none).text, draft)
 }
