@@ -407,3 +407,12 @@ test "a page is printed again, if its stray (MORE) would join two speeches" with
     why: "page 1 is printed again, since page 2 would otherwise be misread",
   )
 }
+
+test "a new speaker or mark prints only the page that has the name" with scenarios {
+  name = each("CARL", "BOB (V.O.)")
+  expect_pages(
+    gate_script,
+    gate_draft.replace("BOB", name),
+    headed("1", gate_bodies[0].replace("BOB", name)),
+  )
+}
