@@ -412,3 +412,44 @@ test "a draft isn't refused because the first remedy for it was a dead end" {
   draft = parsed("{added}{first}\n{name}ANN\n{speech}Four.\n{speech}Five.\n\nShe has 2.\n")
   expect is_faithful(original, replacement_pages(original, draft, none).text, draft)
 }
+
+type Recasting = new_name | new_mark
+
+// Returns false if a hand-typed script was misread.
+fn recast_one_speech(first: Habits?, recasting: Recasting, adds_scene: Bool, seed: Int) -> Bool {
+  var rng = random.new(seed)
+  var play = typist.invent(edit rng)
+  var speech: List<typist.Entry> = [typist.Entry { sort: :name, text: "EVE" }]
+  for line in 0..1 + rng.below(60) {
+    speech.push(typist.Entry { sort: :dialogue, text: "So I say it {line} times." })
+  }
+
+  at = 1 + rng.below(play.size - 10)
+  play.insert(at, typist.Block { entries: speech })
+  original = typed(play, first, edit rng) else return false
+  play[at].entries[0].text = if recasting is :new_name { "IDA" } else { "EVE (V.O.)" }
+  if adds_scene {
+    play.push(typist.Block { entries: [typist.Entry { sort: :heading, text: "SCENE 100" }] })
+  }
+
+  // The last page may have to take the new scene.
+  book = original.book.pages
+  last = book[book.size - 1].number.number
+  draft = parsed(typist.draw_habits(edit rng).type_out(play, edit rng))
+  printed = printed_numbers(original, draft)
+  for page in book[..book.size - (if adds_scene { 1 } else { 0 })] {
+    expect printed.has("{page.number}") == pages.join([page]).contains("EVE")
+  }
+
+  expect printed.all(number => number.to_int() is not none or number == "{last}A")
+  true
+}
+
+test "a new name or mark prints just the pages that show that name" (
+  first: Habits?,
+  recasting: Recasting,
+  adds_scene: Bool,
+  seed: u32,
+) {
+  _ = recast_one_speech(first, recasting, adds_scene, seed)
+}
