@@ -10,8 +10,6 @@
   a direction, or a cue that has drifted. Here the size of the drift, the cast and how the page
   before ended decide where the margin is, and a close call gets a warning. In a script that hasn't
   drifted yet, the shout is the likelier.
-- Is a speaker's name a "line" in rule 7? Here a new name or (V.O.) changes every page that its
-  speech is on, even one that doesn't repeat the name, since those words have changed hands.
 - Should two speeches side by side, or two names stacked over one speech, be read? They aren't,
   so their words go to one speaker or become a direction. There's a warning if both speak elsewhere.
 - Should `revise` refuse a script whose page numbers it seems to have read as text? That happens
@@ -90,6 +88,7 @@
   of the old page's, it keeps the old page's spacing instead.
 - If a page couldn't otherwise hold a name, one line and (MORE), it has fewer blank rows under the
   name.
-- A page counts as changed if a speech on it gets a new cue, or its (MORE) is no longer true. It
-  isn't printed again just to add a (MORE).
+- A page counts as changed if a name that it shows gets a new name or mark, or its (MORE) is no
+  longer true. It isn't printed again just to add a (MORE) or a NAME (CONT'D), nor for a dropped
+  mark that it never repeated.
 - `insert` leaves the other pages as they were written, with a form feed between each two.

@@ -40,7 +40,8 @@ foot stands below as many rows as the limit, and one blank row.
 Where an old page began or ended in the middle of a speech with no notice, its replacement gets
 `NAME (CONT'D)` or `(MORE)` there. If its lines only fit on one page without those added notices,
 it has neither. Changing one word within a line prints just that page, unless `--lines` is too short
-for it, or the script would then be misread.
+for it, or the script would then be misread. A new name, or a mark such as `(V.O.)`, changes only
+the pages that show that name over the speech.
 
 Scripts are UTF-8. Pages end at form feeds or, if there are none, at page numbers such as `12.`,
 `- 12 -`, `Page 12 of 90` or `II-3-45`, at the head or the foot. If only some pages have a form

@@ -12,6 +12,7 @@ pub data SetLine {
   gap: Int,
   cue: Text,  // the latest one, without its (CONT'D)
   restates_cue: Bool,
+  repeated_cue: Text?,       // as it was typed again just above this line, on the same page
   gap_below_cue: Int,        // in place of `gap`, if that cue is repeated above it
   runs_on: Bool = false,     // a page break above it would interrupt a speech
   needs_next: Bool = false,  // a page break below it would strand a name, a heading or an echo
@@ -153,12 +154,15 @@ pub fn set(draft: Script, target: Script) -> List<SetLine> {
 
     is_below_name = lines.last()?.content.kind == :cue
     gap = if is_below_name { target.levels.gap_below_name } else { spacing[at] }
+    skipped = draft.rows[(if at == 0 { 0 } else { draft.lines[at - 1].row + 1 })..line.row]
+    repeat = skipped.last_where(row => row.role is :text(:cue) and row.placed.page == line.page)
     lines.push(SetLine {
       content: line.content,
       offset,
       gap,
       cue: copy cue,
       restates_cue: line.restates_cue,
+      repeated_cue: repeat?.placed.row.text,
       gap_below_cue: target.levels.gap_below_name,
     })
   }

@@ -1,5 +1,6 @@
 // Decides which of a draft's lines each of the old pages gets, and which pages have to be printed.
 import ./align
+import ./galley { SetLine }
 import ./page_number { PageNumber }
 import ./script { Script }
 import ./typeset { Bare, PageLength, Printed, Span, Typesetter }
@@ -97,23 +98,33 @@ fn Planner.fit(self, page: Size, share: Span, length: PageLength) -> List<Printe
   @after.fit(share, choices, length) else (try @respaced(page, share)).fit(whole, choices, length)
 }
 
-// Whether the draft's lines from `start` up to `end` have this old page's words, kinds and
-// speakers.
+// Whether two lines have the same kind and words. Who speaks them is up to the cue above.
+fn reads_alike(was: SetLine, now: SetLine) -> Bool {
+  was.content.kind == now.content.kind and was.content.text == now.content.text
+}
+
+// Whether a name that's repeated above the old line, if there is one, would do for the new line.
+fn keeps_cue(was: SetLine, now: SetLine) -> Bool {
+  shown = was.repeated_cue else return true
+  now.cue == was.cue or now.cue == wording.unmarked(shown)
+}
+
+// Whether the draft's lines from `start` up to `end` have this old page's words and kinds.
 spec fn Planner.has_same_text(self, page: Int, start: Int, end: Int) -> Bool {
   0 <= page < @old_breaks.size - 1
     and end - start == @old_breaks[page + 1] - @old_breaks[page]
     and @old_breaks[page + 1] <= @before.lines.size
     and 0 <= start <= end <= @after.lines.size
     and every at in 0..end - start {
-      @after.lines[start + at].content == @before.lines[@old_breaks[page] + at].content
+      (was, now) = (@before.lines[@old_breaks[page] + at].content, @after.lines[start + at].content)
+      now.kind == was.kind and now.text == was.text
     }
 }
 
-// The same, with the same cue over each spoken line.
+// The same, with no new name or mark for a speech whose name the page repeats.
 spec fn Planner.is_unchanged(self, page: Int, share: Span) -> Bool {
   @has_same_text(page, share.start, share.end) and every at in 0..share.end - share.start {
-    now = @after.lines[share.start + at]
-    now.content.kind is not :dialogue or now.cue == @before.lines[@old_breaks[page] + at].cue
+    keeps_cue(@before.lines[@old_breaks[page] + at], @after.lines[share.start + at])
   }
 }
 
@@ -128,14 +139,20 @@ fn Planner.copy_at(self, page: Size, start: Size) -> Span? {
   if was.size > @after.lines.size - start { return none }
   for at, line in was {
     now = @after.lines[start + at]
-
-    // A speech's cue is repeated on each of its pages, so a new (V.O.) changes them all.
-    if now.content != line.content or (line.content.kind is :dialogue and now.cue != line.cue) {
-      return none
-    }
+    if not (reads_alike(line, now) and keeps_cue(line, now)) { return none }
   }
 
   Span { start, end: start + was.size }
+}
+
+// A page's words may be another speaker's too, by chance. So if its speech has a new cue, they have
+// to be just where the page is expected.
+fn Planner.is_likely_copy(self, page: Size, span: Span) -> Bool {
+  was = @before.lines[@old_breaks[page]..@old_breaks[page + 1]]
+  at = was.find_where(line => line.content.kind is :dialogue) else return true
+  was[at].cue == @after.lines[span.start + at].cue
+    or (span.start == @estimates[page]
+      and @after.strands(span.start) == @before.strands(@old_breaks[page]))
 }
 
 // Looks for each old page whole, near its estimate. Finding one settles both of its breaks.
@@ -145,7 +162,7 @@ fn Planner.find_copies(self) -> List<Span?> {
     size = @old_breaks[page + 1] - @old_breaks[page]
     var found: Span? = none
     for start in max(taken, @estimates[page] - size)..=@estimates[page + 1] {
-      if size > 0 and @copy_at(page, start) is some(span) {
+      if size > 0 and @copy_at(page, start) is some(span) and @is_likely_copy(page, span) {
         found = span
         taken = span.end
         break
@@ -160,13 +177,12 @@ fn Planner.find_copies(self) -> List<Span?> {
 
 // Moves a break up if it would strand a name or a heading, unless it always did and the page below
 // may be spared.
-fn Planner.unstranded(self, page: Size, estimate: Size) -> Size {
+fn Planner.unstranded(self, page: Size, estimate: Size, is_copy: Bool) -> Size {
   old_break = @old_breaks[page]
-  if not @reprints.has(page)
-      and @before.strands(old_break)
-      and @after.strands(estimate)
-      and @before.lines[old_break - 1].content == @after.lines[estimate - 1].content {
-    return estimate
+  if not @reprints.has(page) and @before.strands(old_break) and @after.strands(estimate) {
+    (was, now) = (@before.lines[old_break - 1], @after.lines[estimate - 1])
+    is_new_name = is_copy and was.content.kind is :cue and now.content.kind is :cue
+    if is_new_name or reads_alike(was, now) { return estimate }
   }
 
   var at = estimate
@@ -174,13 +190,15 @@ fn Planner.unstranded(self, page: Size, estimate: Size) -> Size {
   at
 }
 
-// Whether the draft differs from the old script only in the words of one line.
+// Whether the draft differs from the old script only in its names, and in the words of one other
+// line at most.
 spec fn Planner.differs_in_one_line(self) -> Bool {
   @after.lines.size == @before.lines.size
     and (every at, line in @before.lines { @after.lines[at].content.kind == line.content.kind })
-    and range_list(0, @before.lines.size)
-        .count(at => @after.lines[at].content != @before.lines[at].content)
-      == 1
+    and range_list(0, @before.lines.size).count(at => {
+      was = @before.lines[at].content
+      was.kind is not :cue and @after.lines[at].content.text != was.text
+    }) <= 1
 }
 
 fn Planner.is_correction(self) -> Bool {
@@ -192,10 +210,10 @@ fn Planner.is_correction(self) -> Bool {
   for at, line in @before.lines {
     now = @after.lines[at].content
     if now.kind != line.content.kind { return false }
-    if now != line.content { changes += 1 }
+    if now.kind is not :cue and now.text != line.content.text { changes += 1 }
   }
 
-  changes == 1
+  changes <= 1
 }
 
 // Where each page starts in the draft, and then where the draft ends.
@@ -207,7 +225,7 @@ fn Planner.new_breaks(self, length: PageLength) -> List<Size> {
   claim result.size == @old_breaks.size and result[0] == 0 and result.last() == @after.lines.size
   claim every at in 1..result.size { result[at - 1] <= result[at] }
 
-  // A draft that only rewords one line moves no break.
+  // A draft that only changes names, or rewords one line, moves no break.
   claim if @differs_in_one_line() { result == @old_breaks }
 
   if @is_correction() { return @old_breaks }
@@ -233,7 +251,7 @@ fn Planner.new_breaks(self, length: PageLength) -> List<Size> {
       start = kept.end
     }
 
-    breaks[page] = min(@unstranded(page, start), end)
+    breaks[page] = min(@unstranded(page, start, is_copy: copies[page] is not none), end)
   }
 
   breaks
@@ -244,11 +262,23 @@ fn goes_on(setter: Typesetter, at: Size) -> Bool {
     == :dialogue
 }
 
+// Where the old page's own lines would start in this share. The name that it repeats at its top may
+// now open a speech, and so be the share's first line.
+fn Planner.own_start(self, page: Size, share: Span) -> Size {
+  was = @old_span(page)
+  if was.is_empty() or share.is_empty() { return share.start }
+  first = @after.lines[share.start].content
+  is_shown = first.kind is :cue
+    and @before.lines[was.start].content.kind is not :cue
+    and @before.lines[was.start].repeated_cue == first.text
+  if is_shown { share.start + 1 } else { share.start }
+}
+
 // If the old page can stay, returns the lines of its share that come after it.
 fn Planner.lines_after_kept(self, page: Size, share: Span, length: PageLength) -> Span? {
   if @reprints.has(page) { return none }
 
-  kept = try @copy_at(page, share.start)
+  kept = try @copy_at(page, @own_start(page, share))
   says_more = @says_more.has(page) and goes_on(@before, @old_breaks[page + 1])
   if kept.end > share.end or (says_more and not goes_on(@after, kept.end)) { return none }
 
@@ -267,9 +297,9 @@ fn Planner.sheets_for(self, parent: Size, share: Span, length: PageLength) -> Li
 
   // With the old page if it stays, they hold each line of the share, once and in order.
   claim match result.first() {
-    none => @has_same_text(parent, share.start, share.end)
+    none => @has_same_text(parent, @own_start(parent, share), share.end)
     some(first) if first.number == own => first.span.start == share.start
-    some(first) => @has_same_text(parent, share.start, first.span.start)
+    some(first) => @has_same_text(parent, @own_start(parent, share), first.span.start)
   }
 
   claim every at in 1..result.size { result[at].span.start == result[at - 1].span.end }

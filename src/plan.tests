@@ -49,7 +49,11 @@ test "a page that's cut keeps its number" {
 
 const broken = "BOB a ANN b + | ANN c BOB d"
 
-test "a speech that changes hands changes each of its pages" {
+test "a name that was only repeated may come to open a speech, and its page stays" {
+  expect planned(broken, "BOB a EVE b ANN c BOB d") == "1: BOB a EVE b"
+}
+
+test "a speech that changes hands changes each page that repeats its name" {
   expect planned(broken, "BOB a EVE b c BOB d") == "1: BOB a EVE b | 2: c BOB d"
 }
 
@@ -58,5 +62,14 @@ test "a (MORE) that's no longer true is taken off" {
 }
 
 test "a name moves to the page that has what's left of its speech" {
-  expect planned(broken, "BOB a ANN c BOB d") == "1: BOB a | 2: ANN c BOB d"
+  expect planned("BOB a ANN b + | c BOB d", "BOB a ANN c BOB d") == "1: BOB a | 2: ANN c BOB d"
+  expect planned(broken, "BOB a ANN c BOB d") == "1: BOB a"
+}
+
+test "a page that's cut isn't found again in another speaker's words" {
+  expect planned("BOB a | no | ANN no b BOB c", "BOB a ANN no b BOB c") == "2: "
+}
+
+test "a new name isn't left at a page's foot, if the next page is printed anyway" {
+  expect planned("ANN a BOB | b ANN c", "ANN a EVE c") == "1: ANN a | 2: EVE c"
 }

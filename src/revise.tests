@@ -453,3 +453,21 @@ test "a new name or mark prints just the pages that show that name" (
 ) {
   _ = recast_one_speech(first, recasting, adds_scene, seed)
 }
+
+test "a mark that's dropped doesn't change a page that never repeated it" {
+  text = "ANN (OFF)\n    One,\n(MORE)\n\u{c}ANN (CONT'D)\n    two.\n"
+  expect pages_for_word(text, " (OFF)", "") == ["1"]
+}
+
+test "a new name in a chorus costs one page" {
+  chorus = "ANN\n    Row, row.\nBOB\n    Your boat.\n\u{c}"
+  draft = parsed(chorus.replace("ANN", "EVE") + chorus)
+  expect printed_numbers(parsed(chorus + chorus), draft) == ["1"]
+}
+
+// The drawn test has to pass over a rare misreading. These plays never change, so none can creep
+// in.
+test "none of 60 new names in hand-typed plays is passed over" {
+  seed = each(0..60)
+  expect recast_one_speech(none, :new_name, seed % 2 == 0, seed)
+}
