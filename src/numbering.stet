@@ -152,8 +152,6 @@ fn mark_before_title(row: Row) -> Mark? {
 
 // Each way to read the row in a script with form feeds. A title such as 1984 gives it two.
 pub fn marks_in(row: Row) -> List<Mark> {
-  claim if mark_in(row) is some(mark) { result.has(mark) }
-
   var marks = List<Mark>()
   if mark_in(row) is some(mark) { marks.push(mark) }
   if mark_before_title(row) is some(mark) { marks.push(mark) }
@@ -507,8 +505,11 @@ pub fn learn(sheets: [List<Row>]) -> Numbering {
   if sheets is [only] {
     var anywhere = List<Found>()
     for row in 0..only.size {
-      mark = mark_in(only[row]) else continue
-      anywhere.push(candidate(sheets, 0, Place { row }, mark, speeches) else continue)
+      for mark in marks_in(only[row]) {
+        // A title to the right needs form feeds.
+        if mark_in(only[row]) != mark { continue }
+        anywhere.push(candidate(sheets, 0, Place { row }, mark, speeches) else continue)
+      }
     }
 
     return by_ends(sheets, likeliest_series(anywhere, 1))
