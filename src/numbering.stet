@@ -120,9 +120,10 @@ fn before_total(text: Str) -> Str {
 fn parse_mark(text: Str, column: Int) -> Mark? {
   (_, worded) = unicode.split_prefix_where(text, char => is_flourish(char) and char != '.')
   rest = worded.trim_prefix("Page ").trim_prefix("PAGE ").trim_prefix("page ").trim_prefix("p. ")
-  number = before_total(unicode.split_suffix_where(rest, is_flourish).0)
-  ornament = Ornament { before: text[..text.size - rest.size], after: rest[number.size..] }
-  Mark { number: try page_number.parse(number), ornament, column }
+  bare = before_total(unicode.split_suffix_where(rest, is_flourish).0)
+  number = try page_number.parse(bare)
+  ornament = Ornament { before: text[..text.size - rest.size], after: rest[bare.size..] }
+  Mark { number, ornament, column }
 }
 
 // Reads a number that has its row to itself, or that stands far to the right of a running title.

@@ -44,7 +44,11 @@ fn is_faithful(original: Script, packet: Str, draft: Script) -> Bool {
 }
 
 // How many of the draft's lines would be read rightly, and the page on which that would stop.
-data Misreading { line: Size, page: PageNumber }
+data Misreading {
+  line: Size,
+  page: PageNumber,
+  joins_speeches: Bool = false,  // a name is taken for a repeat, wherever its page's margin is
+}
 
 fn first_misreading(original: Script, packet: Str, draft: Script) -> Misreading? {
   at_once = Misreading { line: 0, page: original.book.pages[0].number }
@@ -66,7 +70,15 @@ fn first_misreading(original: Script, packet: Str, draft: Script) -> Misreading?
 
   // If a page is read as two, it's the second half that has the wrong number.
   misnumbered = if found.size > book.size { max(page - 1, 0) } else { min(page, book.size - 1) }
-  Misreading { line, page: book[min(revised.lines.get(line)?.page else page, misnumbered)].number }
+  joins_speeches = draft.lines[line..] is [name, next, ..]
+    and name.content.kind is :cue
+    and next.content.kind is :dialogue
+    and revised.lines.get(line)?.content == next.content
+  Misreading {
+    line,
+    page: book[min(revised.lines.get(line)?.page else page, misnumbered)].number,
+    joins_speeches,
+  }
 }
 
 // The margin that an old page starts with. A blank page takes that of the next page with text.
@@ -186,7 +198,8 @@ fn Press.remedies(self, setting: Setting, packet: Packet, misread: Misreading) -
     packet.sheets.filter(sheet => not sheet.span.is_empty() and sheet.span.start <= misread.line)
   suspects = @suspects(packet, misread.page)
   book = @planner.before.target.book.pages
-  above.last_items(2).reversed().flat_map(sheet => setting.with_each_shift(sheet.number))
+  movable = above.last_items(if misread.joins_speeches { 0 } else { 2 })
+  movable.reversed().flat_map(sheet => setting.with_each_shift(sheet.number))
     + setting.with_each_rule()
     + suspects.map(page => setting.with_reprints([page]))
     + suspects.flat_map(page => setting.with_reprints([page]).with_each_shift(book[page].number))
