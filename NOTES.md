@@ -60,8 +60,8 @@
 - A form feed at either end of the file doesn't make it a script with form feeds.
 - Between form feeds, a number may drift 8 columns from the last, or 12 if the speeches drift so far.
   The row beside it is a title only if several pages have it, and one has it at a form feed.
-- If no number stands at a form feed, those between are page numbers only if they part sheets that
-  have over three quarters of the speeches. Otherwise they may be the scenes'.
+- If the numbers at form feeds show nothing by themselves, those between are page numbers only if
+  their sheets have over three quarters of the speeches. Otherwise they may be the scenes'.
 - A number that could be spoken, going by its column, only starts a run of page numbers if its page
   has other text and about half of the pages have one. So a count that page breaks split is spoken.
 - A number in the right margin that's in no sequence is kept as text, with its row, if that row has

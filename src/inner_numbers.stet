@@ -56,9 +56,10 @@ fn Found.words_to(self, edge: Edge, sheets: [List<Row>]) -> Text? {
 }
 
 // Leaves out those that number a line, and those that would make a page of a header or of nothing.
-fn fit_to_part(candidates: [Found], edge: Edge, sheets: [List<Row>]) -> List<Found> {
+fn fit_to_part(candidates: [Found], at_feeds: Numbering, sheets: [List<Row>]) -> List<Found> {
   claim every found in result { candidates.has(found) }
 
+  edge = at_feeds.style.edge
   var headers = Map<Text, Int>()
   for found in candidates {
     headers.increment(found.words_to(edge, sheets) else continue)
@@ -71,7 +72,9 @@ fn fit_to_part(candidates: [Found], edge: Edge, sheets: [List<Row>]) -> List<Fou
       and lone.has(title)
     is_in_header =
       found.words_to(edge, sheets) is some(words) and (words.is_empty() or headers[words] > 1)
-    is_at_wrong_edge = found.is_at(edge.opposite(), sheets) and found.sheet < sheets.size - 1
+    is_at_wrong_edge = not at_feeds.found.is_empty()
+      and found.is_at(edge.opposite(), sheets)
+      and found.sheet < sheets.size - 1
     not (is_in_line or is_in_header or is_at_wrong_edge)
   })
 }
@@ -143,17 +146,25 @@ fn numbers_per_sheet(run: [Found], sheet_count: Size) -> List<Int> {
   counts
 }
 
-// With no number at a form feed, a run may be the scenes', unless it parts nearly the whole play.
+// If the numbers at form feeds show nothing by themselves, a run may be the scenes', unless it
+// covers nearly the whole play.
 fn parts_the_play(run: [Found], sheets: [List<Row>]) -> Bool {
   if run is [only] and only.mark.number.number != 2 { return false }
 
-  var parted = 0, whole = 0
+  // So may numbers that come one to a sheet, if all of them are in the midst of the text.
+  lone = lone_titles(run)
+  touches_feed = run.any(found => {
+    not found.has_title_among(lone) and Edge.all.any(edge => found.is_at(edge, sheets))
+  })
+
+  enough = if touches_feed { 1 } else { min(run.size, 2) }
+  var inside = 0, outside = 0
   for at, count in numbers_per_sheet(run, sheets.size) {
     speeches = speech_starts(after_cast_list(sheets[at])).size
-    if count >= min(run.size, 2) { parted += speeches } else { whole += speeches }
+    if count >= enough { inside += speeches } else { outside += speeches }
   }
 
-  parted > 3 * whole
+  inside > 3 * outside
 }
 
 // Where numbers part a sheet, a row beyond one is text unless other pages have it too.
@@ -192,7 +203,7 @@ fn with_inner_numbers(
   proved require every found in at_feeds.found { found.is_in(sheets) }
   claim every found in result.found { found.is_in(sheets) }
 
-  others = fit_to_part(candidates_anywhere(sheets, speeches), at_feeds.style.edge, sheets)
+  others = fit_to_part(candidates_anywhere(sheets, speeches), at_feeds, sheets)
   if not at_feeds.found.is_empty() {
     run = Run(sheets, speeches).fill_in(at_feeds.found, others)
     return if run.size > at_feeds.found.size { settle_edge(run, sheets) } else { at_feeds }

@@ -289,3 +289,12 @@ test "a header that isn't read doesn't become a page, once another page has been
   book = split("{header}1.\n\n{ann}\u{c}{right}2.\n\n{header}2.\n\n{bob}")
   expect book.pages.map(page => page.number.number) == [1, 2]
 }
+
+test "numbers part pages, though those at form feeds are too few to show it by themselves" {
+  page = "{ann.repeat(3)}\n\n\n\n"
+  text = each(
+    "{page}\n2.\n\n{bob}{page}\u{c}3.\n\n{page}",
+    "{page}\n1.\n\n{bob}{page}\n2.\n\u{c}{page}\n3.\n",
+  )
+  expect split(text).pages.map(one => one.body().size) == [6, 8, 6]
+}
