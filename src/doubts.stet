@@ -130,16 +130,32 @@ fn doubts_of_roles(play: Script) -> List<Doubt> {
   found
 }
 
+// Whether a row that was left out of this page starts in the dialogue's column.
+fn is_placed_as_dialogue(play: Script, page: Size, row: Row) -> Bool {
+  // A page with nothing else on it goes by the margin of the one before.
+  end = play.rows.partition_point(each => each.placed.page <= page)
+  (row.indent - play.rows[max(end - 1, 0)].placed.margin).abs() <= play.levels.slack()
+}
+
+// The first title that stands and reads as a spoken line does. A refrain may be on several pages.
+fn title_that_may_be_spoken(play: Script) -> Row? {
+  for at, page in play.book.pages {
+    row = page.rows[page.title_row else continue]
+    reads_as_line = wording.ends_sentence(row.text)
+      or row.text.ends_with(",")
+      or wording.starts_in_lower_case(row.text)
+    if reads_as_line and is_placed_as_dialogue(play, at, row) { return row }
+  }
+
+  none
+}
+
 // The rows that were taken for page numbers, though they start in the dialogue's column.
 fn numbers_placed_as_dialogue(play: Script) -> List<(Row, numbering.Mark)> {
   var found = List<(Row, numbering.Mark)>()
   for at, page in play.book.pages {
     (row, mark) = (page.rows[page.number_row else continue], page.mark() else continue)
-
-    // A page with nothing else on it goes by the margin of the one before.
-    end = play.rows.partition_point(each => each.placed.page <= at)
-    margin = play.rows[max(end - 1, 0)].placed.margin
-    if (row.indent - margin).abs() <= play.levels.slack() { found.push((row, mark)) }
+    if is_placed_as_dialogue(play, at, row) { found.push((row, mark)) }
   }
 
   found
@@ -251,6 +267,12 @@ fn doubts_of_numbering(play: Script) -> List<Doubt> {
 
   if unread_page_number(play) is some(row) {
     reason = "{row.text} looks like a page number, but was read as text, so check how the pages are numbered"
+    found.push(Doubt { line_number: row.line_number, reason })
+  }
+
+  if title_that_may_be_spoken(play) is some(row) {
+    reason =
+      "running titles like this one stand in the dialogue's column, so check that none is spoken"
     found.push(Doubt { line_number: row.line_number, reason })
   }
 

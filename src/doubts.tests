@@ -262,3 +262,11 @@ test "with no form feeds, a number to the left of a title is text, and gets a wa
   expect warnings([12, 13, 14].map(page => "{page}.{right}THE LIGHT\n\n{ann}{ann}\n").join(""))
     .any(warning => warning.starts_with("1: 12. ") and warning.contains("was read as text"))
 }
+
+test "a refrain above the number gets a warning, though it's on several pages" {
+  warning =
+    "3: running titles like this one stand in the dialogue's column, so check that none is spoken"
+  (top, expected) = each(("Row, row,", warning), ("THE LIGHT", copy ""), ("The Light", copy ""))
+  text = [2, 3].map(page => "\u{c}    {top}\n{right}{page}.\n\n{ann}").join("")
+  expect warnings(ann + text).join("") == expected
+}

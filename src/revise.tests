@@ -148,6 +148,9 @@ table Scrap | text: Str {
   heading   | "ACT I"
   number    | "2."
   lettered  | "- 1A -"
+  third     | "3."
+  titled    | "3.   THE LIGHT"
+  of_total  | "Page 2 of 9"
 }
 
 fn jumble(scraps: [(u8, Scrap)]) -> Text {
