@@ -1,27 +1,9 @@
 # Notes
 
 ## Open questions
-- What is a draft's "text"? Here it's the lines in order, each with its kind and its speaker.
-  Margins, blank lines, page numbers and continuation notices aren't text. Line breaks are, since
-  they matter in verse, so a speech that's only wrapped differently counts as changed.
-- Is "(beat)" in the dialogue's own column a direction? Here position wins, and it stays in the
-  speech, so that a spoken line in brackets is never lost.
-- On a page with no other names, a bare name above a differently indented line may be a shout above
-  a direction, or a cue that has drifted. Here the size of the drift, the cast and how the page
-  before ended decide where the margin is, and a close call gets a warning. In a script that hasn't
-  drifted yet, the shout is the likelier.
-- Should two speeches side by side, or two names stacked over one speech, be read? They aren't,
-  so their words go to one speaker or become a direction. There's a warning if both speak elsewhere.
-- Should `revise` refuse a script whose page numbers it seems to have read as text? That happens
-  with `2/90` or two rows of titles. Here it warns and goes on, since such numbers could be the scenes'.
-- With no form feeds, is a number at the foot of one page or the head of the next? Here it's the
-  head if the script opens with it, and else the foot if the script ends with one or the play has
-  begun above the 1. With no warning, that's wrong for numbers at the foot that start above 1 and
-  have text after the last, and for numbers at the head with front matter and a blank last page.
-- Is "Act One. That's the trouble." a heading, if it starts a paragraph in the dialogue's column at
-  the page's edge? Here it is. There's a warning unless the script opens with a heading there.
-- Is "(more)" in the dialogue's column a notice or an echo? Here it's spoken only with spoken lines
-  directly above and below. So new pages don't break beside such an echo.
+- With form feeds after only some pages, is the row beside a number in the midst of a sheet a
+  running title? Here it is if several pages have it, and one has it at a form feed. Otherwise it's
+  text, as in a script with none, since it may be the last line of the page before.
 
 ## Rules that must always hold
 1. A shouted line in capitals never becomes a speaker when its position says it's dialogue.
@@ -33,10 +15,23 @@
    `--lines` if it's given, however many drafts there have been.
 7. Changing one word within a line prints just that page, unless `--lines` is too short for it.
 8. Replacement pages carry the numbers that the cast sees, in each form that README.md lists,
-   however many drafts there have been.
+   however many drafts there have been, within the limits that it gives.
 9. No spoken word is left out as a title or a page number without a warning.
 
 ## Other rules
+- A draft's text is its lines in order, each with its kind and its speaker. Margins, blank lines,
+  page numbers, running titles and continuation notices aren't text. Line breaks are, so a speech
+  that's only wrapped differently counts as changed.
+- "(beat)" in the dialogue's own column stays in the speech.
+- On a page with no other names, a bare name above a differently indented line may be a shout or a
+  cue that has drifted. The size of the drift, the cast and how the page before ended decide, and a
+  close call gets a warning. In a script that hasn't drifted yet, the shout is the likelier.
+- "Act One. That's the trouble." is a heading if it starts a paragraph in the dialogue's column at
+  the page's edge. There's a warning unless the script opens with a heading there.
+- "(more)" in the dialogue's column is spoken only with spoken lines directly above and below. So
+  new pages don't break beside such an echo.
+- With no form feeds, numbers are at the head if the script opens with one, and else at the foot if
+  it ends with one or the play has begun above the 1.
 - A text with no name and speech at different indentations is refused. Tab stops are 8 apart.
 - A line may miss its level by one column, if names and dialogue are at least 3 apart.
 - A heading is ACT or SCENE with a number, an INT. or EXT. line, PROLOGUE, EPILOGUE, INDUCTION or a
@@ -58,15 +53,14 @@
   column. A scene's number beside INT. or EXT. isn't a page's.
 - Numbers at the left that each have other words close by, as in a list, don't start a run of pages.
 - A form feed at either end of the file doesn't make it a script with form feeds.
-- Between form feeds, a number may drift 8 columns from the last, or 12 if the speeches drift so far.
-  The row beside it is a title only if several pages have it, and one has it at a form feed.
+- Between form feeds, a number may drift 8 columns from the last, or 12 if the speeches drift so
+  far.
 - If the numbers at form feeds show nothing by themselves, those between are page numbers only if
   their sheets have over three quarters of the speeches. Otherwise they may be the scenes'.
 - A number that could be spoken, going by its column, only starts a run of page numbers if its page
   has other text and about half of the pages have one. So a count that page breaks split is spoken.
 - A number in the right margin that's in no sequence is kept as text, with its row, if that row has
-  words and is among other lines, or if the number is 1000 or more or interrupts a run of pages. A
-  running title that's on several pages gets no warning.
+  words and is among other lines, or if the number is 1000 or more or interrupts a run of pages.
 - Pages that show no number are counted from their neighbors. Those before page 1 are 0, 0A and so
   on, and the one before II-2 is II-1. A script with neither form feeds nor numbers is one page.
 - `revise` and `insert` refuse a script whose page numbers repeat or run backwards.
@@ -80,8 +74,9 @@
 - Rule 3 comes before rule 7. Added notices are left off if the script would be misread with them,
   and kept, at the cost of a lettered page, if it would be misread without them.
 - A printed page that would be misread, or get a later one misread, is moved sideways if that helps.
-- Only then is an unchanged page printed again: the misread one, or else one of the nearest before or
-  after it. It's set as any replacement is, and takes over a name left at the foot of the page before.
+- Only then is an unchanged page printed again: the misread one, or else one of the nearest before
+  or after it. It's set as any replacement is, and takes over a name left at the foot of the page
+  before.
 - If the draft's names stand as the old script's do, only its usual levels for headings and
   directions are moved, so a title or a CUT TO: stays where it was typed.
 - A page is spaced as the draft is. If it then doesn't fit, but has a line of the same kind for each

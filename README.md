@@ -53,10 +53,10 @@ stand at least three spaces to its right, or on one row between the number and t
 isn't part of the play, and new pages don't repeat it.
 
 If a page number stands in the dialogue's column, it could be a spoken line, so the first such gets
-a warning. So does a number that's in no sequence, and a running title that's on only one page.
-Numbers in other forms, such as `2/90` or one below two rows of titles, are read as text, and the
-pages are counted instead. A run of those gets a warning too. Heed it, since `revise` would print
-its own count and not the cast's numbers.
+a warning. So does a title on its own row there that reads like a spoken line, a title that's on
+only one page, and a number that's in no sequence. Numbers in other forms, such as `2/90` or one
+below two rows of titles, are read as text, and the pages are counted instead. A run of those gets a
+warning too. Heed it, since `revise` would print its own count and not the cast's numbers.
 
 A page with hardly any names, which has also drifted by half a level or more, can be read two ways.
 The command takes the likelier. It warns on standard error when the call is close, but it can't
@@ -69,6 +69,19 @@ it prints no pages, and names the page that would be misread.
 
 It exits with 1 if it refuses an input, 2 for a wrong command line or an unreadable file, and 3 if
 output was lost.
+
+## What it can't read
+
+- Speeches side by side, and two names stacked over one speech, aren't read. Their words go to one
+  speaker or become a direction. There's a warning if both speak elsewhere.
+- With no form feeds, a running title on its own row is text. So is one to the right of the number,
+  with that number.
+- With no form feeds, a number at the foot of a page can be taken for the next page's, or the
+  reverse, so that every page is off by one. Numbers at the foot are mistaken if they start above 1
+  and there's text after the last. Numbers at the head are mistaken if there's front matter and the
+  last page is blank. Neither gets a warning. With text both above a 1 and after the last number,
+  it goes by whether anyone has spoken above the 1, and warns if that's in doubt. A form feed after
+  each page settles it.
 
 ## How sure it is
 
@@ -86,14 +99,17 @@ output was lost.
 
 *Revising*
 - The old pages' shares cover the draft, with no overlap. For each old page, the lines planned for
-  its replacements, with its own if it stays, are just those of its share, in order. This doesn't
-  depend on how the pages are read again. Writing those lines out is checked on every run.
+  its replacements, with its own if it stays, have just the words and kinds of its share, in order.
+  A name that the page repeats at its top may stand for the first of them. This doesn't depend on
+  how the pages are read again. Who speaks those lines, and writing them out, are checked on every
+  run.
 - Those pages' numbers go up from the old page's, differ only in their letters, and stop short of
   the next page's in the same section.
-- A page whose share is what it already has, under the same cues, isn't printed. That leaves out a
-  page with a `(MORE)` whose speech doesn't go on in the draft, and one that's printed again.
-- A draft that only rewords one line moves no page break, and a share that fits on its page costs no
-  lettered page. That a reworded line does fit is only tested.
+- A page whose share has the words and kinds that it already has isn't planned, unless a name that
+  it repeats has changed. That leaves out a page with a `(MORE)` whose speech doesn't go on in the
+  draft, and one that's printed again. Finding the names that a page repeats is only tested.
+- A draft that only changes names, and rewords at most one other line, moves no page break. A share
+  that fits on its page costs no lettered page. That a reworded line does fit is only tested.
 - No page of the text that `revise` makes has more rows than the limit and two, which are its number
   and a blank row. Without `--lines`, the limit is the length of the old script's fullest page, or
   5 if that's more.
@@ -108,22 +124,25 @@ output was lost.
 **Checked on every run.** Before `revise` prints anything, it inserts its pages and reads the result
 again, with its own reader. Unless that reads exactly as the draft does, with each page under the
 number that it was given, it prints no pages and says so. It reads the script once more without each
-page that's printed again, and only keeps that page if the script is then misread. It also checks that each planned page fits
-as it's written, that no row holds a line feed or a form feed, and that the old pages' breaks span
-the old script. The proofs of the length and of the shares rely on those.
+page that's printed again, and only keeps that page if the script is then misread. It also checks
+that each planned page fits as it's written, that no row holds a line feed or a form feed, and that
+the old pages' breaks span the old script. The proofs of the length and of the shares rely on those.
 
 **Only tested**
 - Finding page numbers, levels and margins, recognizing notices, headings and the name in a cue, the
   rest of classifying, the warnings, and printing scenes. Tests read made-up plays in six formats,
   with drift, and 2,000 fixed ones must all be read rightly. Others have odd names, stray numbers,
   unusual page numbers or lines that read like headings, and must be read rightly or get a warning.
+- That replacements have the cast's numbers. 150 plays, with five forms of number and each way of
+  placing titles and form feeds, have their pages replaced one draft after another.
 - That `revise` accepts a good draft. No drawn play may be refused, nor 180 fixed drafts with pages
   of 5 to 9 rows, nor 200 for scripts with stray notices and pages that have no names.
 - That the printed pages have the play's own lines, in the script's columns and with true notices. A
   plain proofreader, which shares no code with the program, files them and checks that.
 - Finding each old page's lines and its share, and gathering the pages' plans, so that a surviving
   line stays on its old page or a lettered one after it, and no unchanged page is printed.
-- That pages don't grow over several drafts, and that changing one word prints just its page. That
-  test passes over a hand-typed play that's misread, as about 1 in 900 is, but 150 fixed corrections
-  may not be passed over.
-- The command line, and a script of 2,000 pages, which takes about a second to revise.
+- That pages don't grow over several drafts, and that changing one word or name prints just its
+  pages. Those tests pass over a hand-typed play that's misread, as about 1 in 900 is, but 150 fixed
+  corrections and 60 new names may not be passed over.
+- The command line, and a script of 2,000 pages, which takes about a second to revise. Each page
+  that has to be printed again adds a few seconds at that size.
