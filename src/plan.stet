@@ -124,7 +124,8 @@ spec fn Planner.has_same_text(self, page: Int, start: Int, end: Int) -> Bool {
 // The same, with no new name or mark for a speech whose name the page repeats.
 spec fn Planner.is_unchanged(self, page: Int, share: Span) -> Bool {
   @has_same_text(page, share.start, share.end) and every at in 0..share.end - share.start {
-    keeps_cue(@before.lines[@old_breaks[page] + at], @after.lines[share.start + at])
+    (was, cue) = (@before.lines[@old_breaks[page] + at], @after.lines[share.start + at].cue[..])
+    not (was.repeated_cue is some(shown) and cue != was.cue and cue != wording.unmarked(shown))
   }
 }
 
