@@ -197,7 +197,9 @@ fn titles_of(page: Page) -> List<(Text, Int)> {
 // out.
 fn doubts_of_number_rows(book: [Page]) -> List<Doubt> {
   var tally = Map<Text, Int>(), found = List<Doubt>()
-  for (title, _) in book.flat_map(titles_of) { tally.increment(title) }
+  for page in book {
+    for title in Set.of(titles_of(page).map(each => each.0)) { tally.increment(title) }
+  }
 
   for at, page in book {
     row = page.rows[page.number_row else continue]

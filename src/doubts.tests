@@ -270,3 +270,10 @@ test "a refrain above the number gets a warning, though it's on several pages" {
   text = [2, 3].map(page => "\u{c}    {top}\n{right}{page}.\n\n{ann}").join("")
   expect warnings(ann + text).join("") == expected
 }
+
+test "words that one page has twice aren't a title that several pages have" {
+  last = "        BOB{right}2\n    BOB\n"
+  expect parsed("{ann}\u{c}{ann}\n{last}").lines.last()?.content.text == "BOB"
+  expect warnings("{ann}\n{right}1\n\u{c}{ann}\n{last}")
+    .any(warning => warning.starts_with("9: BOB was left out"))
+}

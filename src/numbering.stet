@@ -319,7 +319,7 @@ fn candidates_at(edge: Edge, sheets: [List<Row>], speeches: Speeches) -> List<Fo
 fn lone_titles(series: [Found]) -> Set<Text> {
   var tally = Map<Text, Int>()
   for found in series {
-    for title in found.titles { tally.increment(title) }
+    for title in Set.of(found.titles) { tally.increment(title) }
   }
 
   tally.retain((_, count) => count == 1)
