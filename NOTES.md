@@ -1,9 +1,11 @@
 # Notes
 
 ## Open questions
-- With form feeds after only some pages, is the row beside a number in the midst of a sheet a
-  running title? Here it is if several pages have it, and one has it at a form feed. Otherwise it's
-  text, as in a script with none, since it may be the last line of the page before.
+- Does "star the earlier lines" ask for a star that another reading wouldn't need at all? If "Row.
+  Row." becomes "Row. Stop.", the first line could be called cut, and both lines starred. Here only
+  "Stop." is, since a cut isn't counted where the lines up to the next new one stand as they did.
+- If two lines change places, is the earlier one the new one? Here it is, so it's starred, and so is
+  the line after the place that it was cut from.
 
 ## Rules that must always hold
 1. A shouted line in capitals never becomes a speaker when its position says it's dialogue.
@@ -17,11 +19,17 @@
 8. Replacement pages carry the numbers that the cast sees, in each form that README.md lists,
    however many drafts there have been, within the limits that it gives.
 9. No spoken word is left out as a title or a page number without a warning.
+10. No change goes unmarked: the unstarred lines of a replacement and its overflow, notices aside,
+    were all on the old page, in that order.
+11. Marking changes nothing else: without their labels and stars, the pages are exactly those
+    printed without `--mark`.
+12. Inserting marked pages gives exactly the draft's text, under the cast's numbers, however many
+    revisions there have been.
 
 ## Other rules
 - A draft's text is its lines in order, each with its kind and its speaker. Margins, blank lines,
-  page numbers, running titles and continuation notices aren't text. Line breaks are, so a speech
-  that's only wrapped differently counts as changed.
+  page numbers, running titles, labels, stars in the margin and continuation notices aren't text.
+  Line breaks are, so a speech that's only wrapped differently counts as changed.
 - "(beat)" in the dialogue's own column stays in the speech.
 - On a page with no other names, a bare name above a differently indented line may be a shout or a
   cue that has drifted. The size of the drift, the cast and how the page before ended decide, and a
@@ -57,6 +65,8 @@
   far.
 - If the numbers at form feeds show nothing by themselves, those between are page numbers only if
   their sheets have over three quarters of the speeches. Otherwise they may be the scenes'.
+- With form feeds after only some pages, the row beside a number in the midst of a sheet is a
+  running title if several pages have it, and one has it at a form feed. Otherwise it's text.
 - A number that could be spoken, going by its column, only starts a run of page numbers if its page
   has other text and about half of the pages have one. So a count that page breaks split is spoken.
 - A number in the right margin that's in no sequence is kept as text, with its row, if that row has
@@ -87,3 +97,17 @@
   longer true. It isn't printed again just to add a (MORE) or a NAME (CONT'D), nor for a dropped
   mark that it never repeated.
 - `insert` leaves the other pages as they were written, with a form feed between each two.
+- Labels and stars are placed by counting characters, however wide. In reading a star's column, a
+  tab goes to its stop. Only a row's last star can be a mark.
+- A star that's text stays text. If the script's levels would push it to column 60, its page is
+  moved sideways, or else the draft is refused.
+- A label that's read starts at the left edge, or three or more spaces after the number. Beside a
+  number that isn't a page's, it's text.
+- If each page between form feeds has a label at the same edge, those rows have the pages' numbers,
+  in sequence or not.
+- A page's longest row, which its stars have to clear, may be the one with its number and label.
+- Of two ways to count as few lines as new, the one that stars fewer spoken lines comes before the
+  one that stars earlier lines. So if two speakers swap, their names are starred.
+- A repeated name's speech isn't new if the line below it, or an earlier one of that speech, was
+  already under that name. So a name that's repeated over lines added to an old speech has no star.
+- A page that's printed with no line changed gets its label and no star.
