@@ -41,6 +41,26 @@ fn may_be_odd_name(play: Script, at: Size) -> Bool {
     )
 }
 
+// An odd name can't show where its page's margin is. So if it's the only one there, the margin may
+// be misjudged, and its speech read as a direction.
+fn may_be_only_name(play: Script, at: Size) -> Bool {
+  (name, role) = (play.rows[at].placed, play.rows[at].role)
+  below = play.rows.get(at + 1) else return false
+  speech = below.placed.row
+  if below.role is not :text(:direction)
+      or speech.gap != play.levels.gap_below_name
+      or name.row.indent - speech.indent != play.levels.names.start_of(name.row.text)
+      or [name.row, speech].any(row => wording.opens_bracket(row.text))
+      or name.row.text.words().count() > 4 {
+    return false
+  }
+
+  if role is :text(:heading) { return wording.is_unnumbered_division(name.row.text) }
+  start = play.rows.partition_point(row => row.placed.page < name.page)
+  end = play.rows.partition_point(row => row.placed.page <= name.page)
+  role is :text(_) and not play.rows[start..end].any(row => row.role is :text(:cue))
+}
+
 // Two of the cast whose names are side by side in this row, or stacked from it.
 fn simultaneous_speakers(play: Script, at: Size) -> (Str, Str)? {
   from play
@@ -95,6 +115,7 @@ fn headings_that_may_be_spoken(play: Script) -> List<Doubt> {
 
 fn doubts_of_roles(play: Script) -> List<Doubt> {
   var found = List<Doubt>(), has_speaker = false, odd_names = Set<Str>()
+  var guessed_page: Size? = none
   for at, classified in play.rows {
     row = classified.placed.row
 
@@ -102,6 +123,7 @@ fn doubts_of_roles(play: Script) -> List<Doubt> {
     if classified.placed.starts_guess and has_speaker {
       reason = "this page's margin is a guess, so check which of its lines are spoken"
       found.push(Doubt { line_number: row.line_number, reason })
+      guessed_page = classified.placed.page
     }
 
     if play.rows.get(at + 1) is some(below) and is_missed_cue(classified, below, play.levels) {
@@ -109,8 +131,16 @@ fn doubts_of_roles(play: Script) -> List<Doubt> {
       found.push(Doubt { line_number: row.line_number, reason })
     }
 
-    if may_be_odd_name(play, at) and odd_names.add(row.text) {
-      reason = "{row.text} stands as a name does, but was read as a {name_of(classified.role)}"
+    may_be_name = may_be_odd_name(play, at)
+      or (guessed_page != classified.placed.page and may_be_only_name(play, at))
+    if may_be_name and odd_names.add(row.text) {
+      role = if classified.role is :text(:dialogue) {
+        "spoken line"
+      } else {
+        name_of(classified.role)
+      }
+
+      reason = "{row.text} stands as a name does, but was read as a {role}"
       found.push(Doubt { line_number: row.line_number, reason })
     }
 

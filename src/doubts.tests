@@ -66,10 +66,18 @@ const odd_names: List<Text> = [
   "2) ANN", "Both, together.",
 ]
 
-test "whatever a speaker is called, their speech is theirs or their name gets a warning" (
-  habits: Habits,
-  seed: u32,
-) {
+// Whether one of the usual cast was typed as a name on this one's page, however it was read.
+fn has_other_name(play: Script, cue: Classified, format: typist.Format) -> Bool {
+  margin = cue.placed.row.indent - format.column(:name, cue.placed.row.text)
+  play.rows.any(other => {
+    row = other.placed.row
+    other.placed.page == cue.placed.page
+      and typist.cast.has(row.text.trim_suffix(" (CONT'D)"))
+      and row.indent == margin + format.column(:name, row.text)
+  })
+}
+
+fn check_odd_name(habits: Habits, seed: Int) {
   var rng = random.new(seed)
   var blocks = typist.invent(edit rng)
   name = odd_names[rng.below(odd_names.size)]
@@ -87,7 +95,22 @@ test "whatever a speaker is called, their speech is theirs or their name gets a 
     play.rows.first_where(row => row.placed.page == cue.placed.page and row.placed.starts_guess)
   expect (cue.role is :text(:cue) and line.speaker == wording.name_in(name))
     or warned_lines(play).has(cue.placed.row.line_number)
-    or (guess is some(top) and warned_lines(play).has(top.placed.row.line_number))
+    or (not has_other_name(play, cue, habits.format)
+      and guess is some(top)
+      and warned_lines(play).has(top.placed.row.line_number))
+}
+
+test "whatever a speaker is called, their speech is theirs or their name gets a warning" (
+  habits: Habits,
+  seed: u32,
+) {
+  check_odd_name(habits, seed)
+}
+
+test "an odd name that's alone on its page gets a warning, though the margin seemed clear" {
+  seed = each(4149, 10583, 11072, 14660, 46568, 65486, 66825, 98415)
+  var rng = random.new(seed + 7_777_777)
+  check_odd_name(typist.draw_habits(edit rng), seed)
 }
 
 test "a page whose only name reads like a sentence gets a warning about its margin" {

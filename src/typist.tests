@@ -35,7 +35,7 @@ pub data Entry { sort: Sort, text: Text }
 // A heading, a direction or a whole speech.
 pub data Block { entries: List<Entry> }
 
-const cast: List<Text> = ["ANN", "BOB", "MRS. O'DAY", "ZOË", "THE HARBOR MASTER"]
+pub const cast: List<Text> = ["ANN", "BOB", "MRS. O'DAY", "ZOË", "THE HARBOR MASTER"]
 const shouts: List<Text> = ["ANN", "BOB", "GET OUT!", "MORE", "ACT TWO", "CONTINUED", "2.", "NO"]
 const vocabulary = "the light oil sea is was never burns we you keep dark boat rock and all night"
 
