@@ -474,3 +474,30 @@ test "none of 60 new names in hand-typed plays is passed over" {
   seed = each(0..60)
   expect recast_one_speech(none, :new_name, seed % 2 == 0, seed)
 }
+
+fn scatter_stars(text: Str, edit rng: random.Rng) -> Text {
+  var rows: List<Text> = text.split('\n').map(row => copy row)
+  for edit row in rows {
+    if rng.chance(0.4) { row = "{row.pad_end(57 + rng.below(20))}   *" }
+  }
+
+  rows.join("\n")
+}
+
+test "stars in a script or a draft change no page" (first: Habits, later: Habits, seed: u32) {
+  var rng = random.new(seed)
+  var play = typist.invent(edit rng)
+  original = first.type_out(play, edit rng)
+  typist.rewrite(edit play, edit rng)
+  draft = later.type_out(play, edit rng)
+  starred = parsed(scatter_stars(original, edit rng))
+  expect replacement_pages(starred, parsed(scatter_stars(draft, edit rng)), none)
+    == replacement_pages(parsed(original), parsed(draft), none)
+}
+
+test "a page is moved if a star in its text would come to stand in the margin" {
+  line = "{"See the note.".pad_end(48)}*"
+  original = parsed("{" ".repeat(24)}ANN\n{" ".repeat(14)}One.\n")
+  packet = replacement_pages(original, parsed("          ANN\n{line}\n"), none).text
+  expect packet.ends_with("\n{" ".repeat(10)}{line}\n")
+}

@@ -5,7 +5,7 @@ pub data Row {
   source: Text,  // as it was written, without its line feed
   line_number: Int,
   indent: Int,
-  text: Text,  // empty in a blank row
+  text: Text,  // without any star in the margin, and empty in a blank row
 }
 
 pub fn Row.is_blank(self) -> Bool { @text.is_empty() }
@@ -24,11 +24,41 @@ pub fn column_after(text: Str) -> Int {
   column
 }
 
+// What sets a revision's star or label apart from the rest of its row.
+pub const mark_gap = "   "
+
+// This counts characters from 1, however wide they are.
+const first_star_column = 60
+
+fn is_in_margin(before_star: Str) -> Bool {
+  var taken = 0
+  for char in before_star.chars {
+    taken += if char == '\t' { tab_stop - taken % tab_stop } else { 1 }
+  }
+
+  before_star.ends_with(mark_gap) and taken + 1 >= first_star_column
+}
+
+// A row's text, without the star that a revision may have put in its margin.
+fn text_of(source: Str) -> Str {
+  // Nothing else is ever left out.
+  claim result == unicode.trim(source)
+    or (source.cut_last('*') is (before, some(after))
+      and result == unicode.trim(before)
+      and before.ends_with("   ")
+      and unicode.trim(after) == "")
+
+  (before, some(after)) = source.cut_last('*') else return unicode.trim(source)
+  unicode.trim(
+    if unicode.trim(after).is_empty() and is_in_margin(before) { before } else { source }
+  )
+}
+
 fn Row.new(source: Str, line_number: Int) -> Row {
-  claim result.text == unicode.trim(source)
+  claim result.text == text_of(source)
 
   (margin, _) = unicode.split_prefix_where(source, char => char.is_space())
-  Row { source, line_number, indent: column_after(margin), text: unicode.trim(source) }
+  Row { source, line_number, indent: column_after(margin), text: text_of(source) }
 }
 
 // The text of each row that has any.
@@ -36,7 +66,7 @@ pub spec fn texts(rows: [Row]) -> [Str] {
   rows.filter(row => row.text.size > 0).map(row => row.text[..])
 }
 
-spec fn trimmed(line: Str) -> Str { unicode.trim(line.trim_suffix("\n")) }
+spec fn trimmed(line: Str) -> Str { text_of(line.trim_suffix("\n")) }
 
 spec fn texts_on_sheet(sheet: Str) -> [Str] {
   sheet.split_inclusive('\n').map(trimmed).filter(text => text.size > 0)
