@@ -184,7 +184,7 @@ fn title_that_may_be_spoken(play: Script) -> Row? {
 fn numbers_placed_as_dialogue(play: Script) -> List<(Row, numbering.Mark)> {
   var found = List<(Row, numbering.Mark)>()
   for at, page in play.book.pages {
-    (row, mark) = (page.rows[page.number_row else continue], page.mark() else continue)
+    (row, mark) = (page.unlabeled_row() else continue, page.mark() else continue)
     if is_placed_as_dialogue(play, at, row) { found.push((row, mark)) }
   }
 

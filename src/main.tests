@@ -416,3 +416,64 @@ test "a new speaker or mark prints only the page that has the name" with scenari
     headed("1", gate_bodies[0].replace("BOB", name)),
   )
 }
+
+test "read leaves out stars in the margin and labels, but no other star" with scenarios {
+  input = """
+                                                      1.
+
+    SCENE 1                                                                *
+
+                ANN
+        Is there oil enough?
+
+                BOB                                                        *
+        There is *some* oil.                                               *
+                                                                           *
+    * * *
+
+    Revised: Blue 8 Jan                               2.
+
+                ANN
+        That is not what I asked.                              *
+        My father kept this light.   *
+
+                BOB
+        I know who kept it.
+
+    """
+  expected = """
+    == SCENE 1 ==
+
+    ANN
+        Is there oil enough?
+
+    BOB
+        There is *some* oil.
+
+    [* * *]
+
+    ANN
+        That is not what I asked.
+        My father kept this light.   *
+
+    BOB
+        I know who kept it.
+
+    """
+  with_samples(() => {
+    expect run_command("read -", input: input) == CommandResult { stdout: expected }
+  })
+}
+
+test "insert keeps each page's marks as they were written" with scenarios {
+  marked = ["Blue", "2 of 3"].map(label => {
+    "{"Revised: {label}".pad_end(50)}#.\n\n{"    {label}".pad_end(71)}*\n{" ".repeat(71)}*\n"
+  })
+
+  (first, second) = (marked[0].replace("#", "1"), marked[1].replace("#", "2"))
+  with_samples(() => {
+    write_file("book", "{first}\u{c}{numbered("2:b 3:c")}")
+    expect run_command("insert book -", input: second)
+      == CommandResult { stdout: "{first}\u{c}{second}\u{c}{numbered("3:c")}" }
+  })
+}

@@ -2,6 +2,7 @@
 part inner_numbers
 
 import unicode
+import ./labels
 import ./page_number { PageNumber }
 import ./rows { Row }
 import ./wording
@@ -159,10 +160,19 @@ pub fn marks_in(row: Row) -> List<Mark> {
   marks
 }
 
+// The row without any label beside what reads as a number.
+pub fn unlabeled(row: Row) -> Row {
+  if row.label is none and labels.take_off(row) is some(bare) and not marks_in(bare).is_empty() {
+    return bare
+  }
+
+  row
+}
+
 pub spec fn shows(row: Row, number: PageNumber) -> Bool {
   opaque
 
-  any mark in marks_in(row) { mark.number == number }
+  any mark in marks_in(row) + marks_in(unlabeled(row)) { mark.number == number }
 }
 
 // Anything like a name, and the column of the speech below it.
@@ -218,8 +228,9 @@ pub data Found {
   is_among_lines: Bool,  // it touches other text, or the nearest row ends in a number too
   is_clear_of_text: Bool,
   is_in_speech_column: Bool,
-  ends_line: Bool,  // its row could be a line of a speech, and not a running title
-  is_alone: Bool,   // its sheet has no other text
+  ends_line: Bool,              // its row could be a line of a speech, and not a running title
+  is_alone: Bool,               // its sheet has no other text
+  could_label_be_spoken: Bool,  // speeches start at the left edge too, and there's text just above
 }
 
 // The first and the last of its rows.
@@ -290,6 +301,9 @@ fn candidate(
     is_in_speech_column,
     ends_line,
     is_alone,
+    could_label_be_spoken: all_rows[row].label is not none
+      and [0, 1].any(column => speeches.columns.has(column))
+      and rows.has_text(above.last_items(1)),
   }
 }
 
@@ -410,6 +424,7 @@ fn without_other_numbers(series: [Found]) -> List<Found> {
         and found.mark.number.section.is_empty())
     interrupts_run = at > 0 and series.get(at + 1) is some(next) and next.follows(series[at - 1])
     is_suspect = found.ends_line
+      or found.could_label_be_spoken
       or has_own_words
       or interrupts_run
       or found.mark.number.number >= earliest_year
@@ -499,10 +514,9 @@ fn by_ends(sheets: [List<Row>], take series: List<Found>) -> Numbering {
 }
 
 // The numbers at form feeds say what the others look like. With no form feeds, one may be any row.
-pub fn learn(sheets: [List<Row>]) -> Numbering {
+fn by_sequence(sheets: [List<Row>], speeches: Speeches) -> Numbering {
   claim every found in result.found { found.is_in(sheets) }
 
-  speeches = Speeches(sheets)
   if sheets is [only] {
     var anywhere = List<Found>()
     for row in 0..only.size {
@@ -532,15 +546,23 @@ fn merit(series: [Found], sheet_count: Int) -> (Int, Int) {
   (evidence(series, sheet_count), -series.count(found => found.title_row is not none))
 }
 
+// The numbers are found with their labels off, so that a label can't change which they are.
+pub fn learn(typed: [List<Row>]) -> Numbering {
+  claim every found in result.found { found.is_in(typed) }
+
+  sheets = typed.map(sheet => sheet.map(unlabeled))
+  by_sequence(sheets, Speeches(sheets))
+}
+
 // Where a replacement page shows its number. Only the script's own form can be told from a title.
 pub fn Style.number_on(self, sheet: [Row]) -> (Place, PageNumber)? {
   for place in @edge.places_in(sheet) {
     if place.title_row is not none and sheet.count(row => not row.is_blank()) == 2 { continue }
-    for mark in marks_in(sheet[place.row]) {
+    for mark in marks_in(unlabeled(sheet[place.row])) {
       if mark.ornament.form() == @ornament.form() { return (place, mark.number) }
     }
   }
 
   row = try @edge.row_in(sheet)
-  (Place { row }, (try mark_in(sheet[row])).number)
+  (Place { row }, (try mark_in(unlabeled(sheet[row]))).number)
 }

@@ -38,9 +38,12 @@ pub spec fn Page.sets_aside_only_its_number(self) -> Bool {
   are_number_rows(@rows, @number_row, @title_row, @number)
 }
 
+// The row that shows its number, with any label taken off.
+pub fn Page.unlabeled_row(self) -> Row? { numbering.unlabeled(@rows[try @number_row]) }
+
 // How its number's row was read.
 pub fn Page.mark(self) -> numbering.Mark? {
-  numbering.marks_in(@rows[try @number_row]).first_where(mark => mark.number == @number)
+  numbering.marks_in(try @unlabeled_row()).first_where(mark => mark.number == @number)
 }
 
 pub fn Page.body(self) -> List<TextRow> {

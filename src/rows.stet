@@ -5,7 +5,8 @@ pub data Row {
   source: Text,  // as it was written, without its line feed
   line_number: Int,
   indent: Int,
-  text: Text,  // without any star in the margin, and empty in a blank row
+  text: Text,           // without any star in the margin, and empty in a blank row
+  label: Text? = none,  // a revision's label, once it has been taken off the row
 }
 
 pub fn Row.is_blank(self) -> Bool { @text.is_empty() }
@@ -54,7 +55,7 @@ fn text_of(source: Str) -> Str {
   )
 }
 
-fn Row.new(source: Str, line_number: Int) -> Row {
+pub fn Row.new(source: Str, line_number: Int) -> Row {
   claim result.text == text_of(source)
 
   (margin, _) = unicode.split_prefix_where(source, char => char.is_space())

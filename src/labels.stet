@@ -1,0 +1,32 @@
+// A revision's label, which stands on the row of a page's number.
+import unicode
+import ./rows { Row, mark_gap }
+
+const prefix = "Revised: "
+
+fn is_label(text: Str) -> Bool {
+  1 <= text.char_count() <= 30
+    and text.char_list().all(char => unicode.is_printable(char) and char != '*')
+    and text.trim() == text
+    and not text.contains("  ")
+}
+
+fn label_in(part: Str) -> Str? {
+  label = try part.strip_prefix(prefix)
+  if is_label(label) { label } else { none }
+}
+
+// The row as it would be without a label at the left edge, or after three spaces at its end.
+pub fn take_off(row: Row) -> Row? {
+  claim if result is some(bare) { bare.label is not none }
+
+  if not row.text.contains(prefix) { return none }
+  if row.source.cut_text(mark_gap) is (start, some(_)) and label_in(start) is some(label) {
+    blanked = " ".repeat(start.char_count()) + row.source[start.size..]
+    return Row { ..Row(blanked, row.line_number), label }
+  }
+
+  (_, some(end)) = row.text.cut_last_text(mark_gap) else return none
+  label = try label_in(end)
+  Row { ..Row(row.source.cut_last_text(end).0, row.line_number), label }
+}

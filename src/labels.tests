@@ -1,0 +1,66 @@
+import ./doubts
+import ./pages
+import ./script
+
+const ann = "        ANN\n    Hello.\n"
+const bob = "        BOB\n    Yes.\n"
+const right = " ".repeat(50)
+
+// Each page's number, label and text, as in "1: ANN/Hello. | 2 (Blue): BOB/Yes."
+fn summary(text: Str) -> Text {
+  pages.split(text).pages
+    .map(page => {
+      label: Text = if page.unlabeled_row()?.label is some(own) { " ({own})" } else { "" }
+      "{page.number}{label}: {page.body().map(row => row.text).join("/")}"
+    })
+    .join(" | ")
+}
+
+fn warnings(text: Str) -> List<Text> {
+  doubts.find(script.parse(text) else panic("no layout")).map(doubt => doubt.reason)
+}
+
+test "a label on one page isn't text, gets no warning and leaves the number as it is" {
+  label = each("Blue 8 Jan", "12.", "2 of 3", "- 9 -", "INT. HALL", "Revised: É", "灯台", "8.")
+  (column, number) = each((50, "#."), (50, "Page # of 9"), (24, "- # -"), (0, "Page #"))
+  row = " ".repeat(column) + number
+  is_at_left = column > 0 and each(true, false)
+  labeled = if is_at_left {
+    "Revised: {label}".pad_end(column) + number
+  } else {
+    "{row}   Revised: {label}"
+  }
+
+  end = each("\n", "\r\n", "{" ".repeat(60)}*\n")
+  (first, second) = ("{row.replace("#", "7")}\n", labeled.replace("#", "8") + end)
+  feed = each("\u{c}", "\n")
+  text = each("{first}\n{ann}{feed}{second}\n{bob}", "{ann}\n{first}{feed}{bob}\n{second}")
+  expect summary(text) == "7: ANN/Hello. | 8 ({label}): BOB/Yes."
+  expect warnings(text) == []
+  expect pages.split(text).style.column == column
+}
+
+test "a label may be on the only page that shows a number" {
+  text = "{ann}{each("\u{c}", "\n", "")}{"Revised: Blue".pad_end(50)}2.\n\n{bob}"
+  expect summary(text) == "1: ANN/Hello. | 2 (Blue): BOB/Yes." and warnings(text) == []
+}
+
+test "the same words are text unless they're beside a page's number" {
+  line = each(
+    copy "Revised: Blue",
+    copy "Revised: Blue   and pink",
+    copy "Revised: 12.",
+    copy "2.   Revised: the plan",
+    "Revised: the plan{right}5",
+    "Revised: Blue{right}1-8-2027",
+  )
+  indent = each("", "    ")
+  expect summary("        ANN\n{indent}Hello.\n{indent}{line}\n{indent}So.\n")
+    == "1: ANN/Hello./{line}/So."
+}
+
+test "what couldn't be a label is a running title, as before" {
+  title = each("Revised: Blue  8 Jan", "Revised: *", "REVISED: Blue", "Revised: {"x".repeat(31)}")
+  expect warnings("{ann}\u{c}{"{title}".pad_end(50)}2.\n\n{bob}")
+    == ["{title} was left out as a running title, though it's on no other page"]
+}
