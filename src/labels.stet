@@ -1,5 +1,6 @@
 // A revision's label, which stands on the row of a page's number.
 import unicode
+import ./pages { Page }
 import ./rows { Row, mark_gap }
 
 const prefix = "Revised: "
@@ -29,4 +30,14 @@ pub fn take_off(row: Row) -> Row? {
   (_, some(end)) = row.text.cut_last_text(mark_gap) else return none
   label = try label_in(end)
   Row { ..Row(row.source.cut_last_text(end).0, row.line_number), label }
+}
+
+// A line for each label, in the order of their first pages, such as "Blue 8 Jan: 2, 2A, 7".
+pub fn checklist(book: [Page]) -> Text {
+  var numbers = Map<Text, List<Text>>()
+  for page in book {
+    numbers.get_or_insert(page.unlabeled_row()?.label else continue, []).push("{page.number}")
+  }
+
+  numbers.map((label, own) => "{label}: {own.join(", ")}\n").join("")
 }

@@ -1,5 +1,4 @@
 import ./doubts
-import ./pages
 import ./script
 
 const ann = "        ANN\n    Hello.\n"
@@ -63,4 +62,25 @@ test "what couldn't be a label is a running title, as before" {
   title = each("Revised: Blue  8 Jan", "Revised: *", "REVISED: Blue", "Revised: {"x".repeat(31)}")
   expect warnings("{ann}\u{c}{"{title}".pad_end(50)}2.\n\n{bob}")
     == ["{title} was left out as a running title, though it's on no other page"]
+}
+
+test "printed pages are listed and read, however few or far apart their numbers are" {
+  numbers = each(["7"], ["1200"], ["2", "9", "2A"], ["II-3-4", "700", "700A", "1500"])
+  (start, form) = (" ".repeat(each(0, 4, 20, 50)), each("#", "#.", "- # -", "Page # of 90"))
+  body = each("        (PAGE OMITTED){right}*\n", "{ann}    3.\n\n{right}5\n")
+  is_head = each(true, false)
+  packet = numbers
+    .map(number => {
+      row = "{start}{form.replace("#", number)}   Revised: 2 of 3\n"
+      if is_head { "{row}\n{body}" } else { "{body}\n{row}" }
+    })
+    .join("\u{c}")
+  expect checklist(pages.split(packet).pages) == "2 of 3: {numbers.join(", ")}\n"
+  expect not summary(packet).contains("Revised")
+}
+
+test "a date on a title page isn't a labeled page, where the pages have numbers" {
+  feed = each("\u{c}", "\n")
+  text = "Revised: Blue{right}2027\n\n{feed}{right}- 1 -\n\n{ann}{feed}{right}- 2 -\n\n{bob}"
+  expect checklist(pages.split(text).pages) == ""
 }

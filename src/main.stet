@@ -6,6 +6,7 @@ import system
 import ./collate
 import ./doubts
 import ./explain
+import ./labels
 import ./outline { Outline }
 import ./page_number
 import ./pages
@@ -23,6 +24,8 @@ type Command =
   | revise(script: cli.File, draft: cli.FileOrDash, ReviseOptions)
   // print the script with those pages put in
   | insert(script: cli.File, pages: cli.FileOrDash)
+  // print each revision's label, with the pages that have it
+  | revisions(file: cli.FileOrDash)
 
 data ReadOptions {
   json: Bool,  // print them as JSON
@@ -91,6 +94,12 @@ fn insert_pages(original: Input, packet: Input) -> Text {
   }
 }
 
+fn list_revisions(file: Input) -> Text {
+  checklist = labels.checklist(pages.split(file.read_text()).pages)
+  if checklist.is_empty() { io.print_error("promptbook: no page is marked") }
+  checklist
+}
+
 // A page can only be replaced if its number tells it from all the others.
 fn Input.check_numbers(self, book: [pages.Page]) {
   claim succeeds == collate.in_order(book)
@@ -110,6 +119,7 @@ fn run(command: Command) -> Text {
     :revise(original, draft, options) =>
       revise_pages(named(original), named_or_piped(draft), options)
     :insert(original, packet) => insert_pages(named(original), named_or_piped(packet))
+    :revisions(file) => list_revisions(named_or_piped(file))
   }
 }
 

@@ -477,3 +477,31 @@ test "insert keeps each page's marks as they were written" with scenarios {
       == CommandResult { stdout: "{first}\u{c}{second}\u{c}{numbered("3:c")}" }
   })
 }
+
+fn labeled(label: Str, number: Str) -> Text { "{"Revised: {label}".pad_end(50)}{number}\n\n" }
+fn starred(row: Str, column: Int = 72) -> Text { "{row.pad_end(column - 1)}*" }
+
+test "revisions lists each label's pages, in the order of their first" with scenarios {
+  binder = [
+    "{" ".repeat(50)}Page 1 of 4\n\nSCENE 1\n\n{lamp_bodies[0]}",
+    labeled("Pink 15 Jan", "Page 2 of 4")
+      + lamp_bodies[1].replace("    It was lit.", starred("    It was lit.")),
+    labeled("Blue 8 Jan", "Page 2A of 4")
+      + "{starred("            ANN")}\n{starred("    Say that again.")}\n",
+    labeled("Pink 15 Jan", "Page 3 of 4") + "{starred("            (PAGE OMITTED)")}\n",
+    labeled("Blue 8 Jan", "Page 4 of 4") + lamp_bodies[2],
+  ]
+  with_samples(() => {
+    expect run_command("revisions -", input: binder.join(each("\u{c}", "\n")))
+      == CommandResult { stdout: "Pink 15 Jan: 2, 3\nBlue 8 Jan: 2A, 4\n" }
+    expect run_command("revisions -", input: binder[3])
+      == CommandResult { stdout: "Pink 15 Jan: 3\n" }
+  })
+}
+
+test "revisions says so if no page is marked" with scenarios {
+  with_samples(() => {
+    expect run_command(each("revisions old", "revisions -"), input: "")
+      == CommandResult { stderr: "promptbook: no page is marked\n" }
+  })
+}

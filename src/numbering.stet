@@ -546,12 +546,39 @@ fn merit(series: [Found], sheet_count: Int) -> (Int, Int) {
   (evidence(series, sheet_count), -series.count(found => found.title_row is not none))
 }
 
+// Pages that were printed with a label each have one at the same edge. That shows their numbers,
+// however few or far apart those are.
+fn by_labels(edge: Edge, sheets: [List<Row>], speeches: Speeches) -> List<Found>? {
+  claim if result is some(all) {
+    every found in all { found.is_in(sheets) }
+  }
+
+  var found = List<Found>()
+  for at, sheet in sheets {
+    row = try edge.row_in(sheet)
+    if sheet[row].label is none { return none }
+    found.push(try candidate(sheets, at, Place { row }, try marks_in(sheet[row]).first(), speeches))
+  }
+
+  found
+}
+
 // The numbers are found with their labels off, so that a label can't change which they are.
 pub fn learn(typed: [List<Row>]) -> Numbering {
   claim every found in result.found { found.is_in(typed) }
 
   sheets = typed.map(sheet => sheet.map(unlabeled))
-  by_sequence(sheets, Speeches(sheets))
+  speeches = Speeches(sheets)
+  numbers = by_sequence(sheets, speeches)
+  for edge in Edge.all {
+    labeled = by_labels(edge, sheets, speeches) else continue
+    if labeled.size >= numbers.found.size
+        and labeled.map(found => found.row) != numbers.found.map(found => found.row) {
+      return Numbering(edge, labeled)
+    }
+  }
+
+  numbers
 }
 
 // Where a replacement page shows its number. Only the script's own form can be told from a title.
