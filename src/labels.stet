@@ -12,6 +12,21 @@ fn is_label(text: Str) -> Bool {
     and not text.contains("  ")
 }
 
+pub type Label = Text
+  where is_label(it),
+    "needs 1 to 30 printable characters, with no star, no space at either end and no two together"
+
+// The number stays where it is, so the label goes after it if there's no room at the left edge.
+pub fn put_beside(number_row: Str, label: Label) -> Text {
+  (words, number) = ("{prefix}{label}", number_row.trim_start())
+  column = number_row.size - number.size
+  if words.char_count() + mark_gap.size <= column {
+    words.pad_end(column) + number
+  } else {
+    number_row + mark_gap + words
+  }
+}
+
 fn label_in(part: Str) -> Str? {
   label = try part.strip_prefix(prefix)
   if is_label(label) { label } else { none }

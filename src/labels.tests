@@ -84,3 +84,18 @@ test "a date on a title page isn't a labeled page, where the pages have numbers"
   text = "Revised: Blue{right}2027\n\n{feed}{right}- 1 -\n\n{ann}{feed}{right}- 2 -\n\n{bob}"
   expect checklist(pages.split(text).pages) == ""
 }
+
+test "a label goes at the left edge if that leaves three spaces, and else after the number" {
+  expect put_beside("{" ".repeat(15)}2.", "Zoë") == "Revised: Zoë   2."
+  expect put_beside("{" ".repeat(14)}2.", "Zoë") == "{" ".repeat(14)}2.   Revised: Zoë"
+}
+
+test "any label can be taken off again, and leaves the number where it was" (
+  text: Text,
+  column: u8,
+) {
+  label = Label.of(text) else "Blue"
+  row = Row("{" ".repeat(column)}- 2 -", 1)
+  bare = take_off(Row(put_beside(row.source, label), 1)) else panic("no label")
+  expect (bare.indent, bare.text) == (row.indent, row.text) and bare.label == label
+}

@@ -32,10 +32,12 @@ data ReadOptions {
 }
 
 data ReviseOptions {
-  lines: PageLength?,  // lines to a page, apart from its number (default: as on the fullest page)
+  lines: PageLength?,   // lines to a page, apart from its number (default: as on the fullest page)
+  mark: labels.Label?,  // put "Revised: LABEL" on each page, and a star beside each change
 }
 
 Command is cli.Cli
+ReviseOptions is cli.Cli { mark as "--mark LABEL" }
 
 // An input that the command can't work with, and why.
 type Refusal { file: Text, reason: Text }
@@ -80,7 +82,8 @@ fn revise_pages(original: Input, draft: Input, options: ReviseOptions) -> Text {
   }
 
   if revision.text.is_empty() { io.print_error("promptbook: no page has changed") }
-  revision.text
+  label = options.mark else return revision.text
+  revise.marked(before, after, revision.text, label)
 }
 
 fn insert_pages(original: Input, packet: Input) -> Text {

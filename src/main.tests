@@ -505,3 +505,30 @@ test "revisions says so if no page is marked" with scenarios {
       == CommandResult { stderr: "promptbook: no page is marked\n" }
   })
 }
+
+fn mark_pages(original: Str, draft: Str, label: Str) -> CommandResult {
+  write_file("old", original)
+  write_file("new", draft)
+  run_command("revise old new --mark '{label}'")
+}
+
+test "a label that's empty, too long, unprintable, starred or oddly spaced exits with 2"
+    with scenarios {
+  label =
+    each("", "é".repeat(31), "Blue*", " Blue", "Blue ", "Blue  8 Jan", "A\tB", "A\nB", "A\u{a0}B")
+  with_samples(() => {
+    refused = mark_pages(gate_script, gate_draft, label)
+    expect refused.exit_code == 2 and refused.stdout == ""
+    expect refused.stderr.contains("1 to 30 printable characters")
+  })
+}
+
+test "each printed page gets the label, which revisions then lists" with scenarios {
+  label = each("x", "é".repeat(30), "12.", "2 of 3", "-3-")
+  with_samples(() => {
+    packet = mark_pages(gate_script, gate_draft.replace("bag", "bag,\n    the box"), label).stdout
+    expect run_command("revisions -", input: packet) == CommandResult { stdout: "{label}: 2, 2A\n" }
+    expect mark_pages(gate_script, gate_draft, label)
+      == CommandResult { stderr: "promptbook: no page has changed\n" }
+  })
+}

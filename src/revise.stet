@@ -1,5 +1,7 @@
 // Makes the replacement pages that bring an old script up to a new draft.
 import ./collate
+import ./labels { Label }
+import ./marking
 import ./page_number { PageNumber }
 import ./pages { Page }
 import ./plan { AddedNotices, Planner, Sheet }
@@ -277,4 +279,17 @@ pub fn replacement_pages(original: Script, draft: Script, length: PageLength?) -
   text = press.packet(setting).text
   if not is_faithful(original, text, draft) { panic("no misreading was left") }
   Revision { text, reprints }
+}
+
+// The pages that `replacement_pages` gave, with their marks.
+pub fn marked(original: Script, draft: Script, packet: Str, label: Label) -> Text {
+  // Putting these in gives exactly the draft's text too, and loses no page number.
+  claim is_faithful(original, result, draft)
+
+  printed =
+    pages.split_replacements(packet, original.book.style) else panic("each page has its number")
+  revised = collated(original, packet) else panic("the pages have been put in once already")
+  text = marking.mark(revised, Set.of(printed.map(page => page.number)), label)
+  if not is_faithful(original, text, draft) { panic("marks aren't text") }
+  text
 }
