@@ -289,7 +289,7 @@ pub fn marked(original: Script, draft: Script, packet: Str, label: Label) -> Tex
   printed =
     pages.split_replacements(packet, original.book.style) else panic("each page has its number")
   revised = collated(original, packet) else panic("the pages have been put in once already")
-  text = marking.mark(revised, Set.of(printed.map(page => page.number)), label)
+  text = marking.mark(original, revised, Set.of(printed.map(page => page.number)), label)
   if not is_faithful(original, text, draft) { panic("marks aren't text") }
   text
 }
