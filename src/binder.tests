@@ -84,3 +84,69 @@ pub fn Binder.proofread(self, play: [Block]) {
 
   expect next == lines.size
 }
+
+fn without_marks(row: Str, label: Str) -> Text {
+  words = "Revised: {label}"
+  if row.strip_prefix(words) is some(rest) { return " ".repeat(words.char_count()) + rest }
+  row.trim_suffix("   {words}").trim_suffix("*").trim_end()
+}
+
+// Expects each marked page to be the plain one, with one label and with its stars in their column.
+pub fn expect_only_marks(marked: Str, plain: Str, label: Str) {
+  sheets = marked.split_text("\u{c}")
+  expect sheets
+      .map(sheet => sheet.split('\n').map(row => without_marks(row, label)).join("\n"))
+      .join("\u{c}")
+    == plain
+  if plain.is_empty() { return }
+
+  for sheet in sheets {
+    expect sheet.count("Revised: {label}") == 1
+    longest = sheet.lines().map(row => row.trim_suffix("*").trim_end().char_count()).max() else 0
+    expect sheet.lines()
+      .all(row => not row.ends_with("*") or row.char_count() == max(72, longest + 4))
+  }
+}
+
+fn is_line(row: Str) -> Bool {
+  not (row.is_blank()
+    or typist.is_number_row(row)
+    or row.ends_with(" (CONT'D)")
+    or row.trim() is "(MORE)" | "(PAGE OMITTED)")
+}
+
+// Expects the unstarred lines of each replacement and its overflow to be on the old page, in order,
+// and a replacement with no star to have all of that page's lines.
+pub fn Binder.expect_changes_starred(self, marked: Str, label: Str) {
+  if marked.is_empty() { return }
+
+  var unstarred = Map<Text, List<Text>>(), has_star = Set<Text>(), replaced = Set<Text>()
+  for sheet in marked.split_text("\u{c}") {
+    rows = sheet.lines().map(row => (without_marks(row, label), row.ends_with("*")))
+    number = (rows.first_where(((row, _)) => typist.is_number_row(row))
+      else panic("no number")).0.trim_chars(ascii_set(" .-"))
+    parent =
+      @numbers().last_where(own => filing_order(own) <= filing_order(number)) else panic("no place")
+    if parent == number { replaced.add(parent) }
+    edit lines = unstarred.get_or_insert(parent, [])
+    for (row, is_starred) in rows {
+      if is_starred { has_star.add(parent) }
+      if is_line(row) and not is_starred { lines.push(row.trim()) }
+      if not (is_line(row) or row.ends_with(" (CONT'D)")) {
+        expect is_starred == (row.trim() == "(PAGE OMITTED)")
+      }
+    }
+  }
+
+  for parent, lines in unstarred {
+    was = @pages[parent].lines().filter(is_line).map(row => copy row.trim())
+    var found = 0
+    for line in was {
+      if lines.get(found) == line { found += 1 }
+    }
+
+    expect found == lines.size
+    expect replaced.has(parent) or lines.is_empty()
+    expect has_star.has(parent) or lines == was
+  }
+}

@@ -1,7 +1,9 @@
 // Types made-up plays with each form of page number, and follows them through a run of drafts.
 import random
+import ./binder
 import ./collate
 import ./doubts
+import ./labels { Label }
 import ./pages
 import ./revise
 import ./script { Script }
@@ -101,7 +103,7 @@ fn printed_rows(text: Str) -> List<Text> {
 }
 
 // Each draft corrects a word on one more page.
-fn correct_each_page(habits: Habits, paper: Stationery, edit rng: random.Rng) {
+fn correct_each_page(habits: Habits, paper: Stationery, label: Label?, edit rng: random.Rng) {
   var play = typist.invent(edit rng)
   play.append(typist.invent(edit rng))
   var bodies = habits.type_bodies(play, edit rng)
@@ -117,11 +119,18 @@ fn correct_each_page(habits: Habits, paper: Stationery, edit rng: random.Rng) {
   for at in order {
     if not bodies[at].1.contains("So ") { continue }
     bodies[at].1 = bodies[at].1.replace_first("So ", "Oh ")
-    packet = revise.replacement_pages(original, parsed(paper.type_out(bodies)), none).text
+    draft = parsed(paper.type_out(bodies))
+    var packet = revise.replacement_pages(original, draft, none).text
     printed = printed_rows(packet)
     expect not packet.contains("\u{c}") and packet.contains("Oh ")
     expect not packet.contains("THE LIGHT")
     expect printed[if paper.edge is :head { 0 } else { printed.size - 1 }] == paper.label(at)
+
+    if label is some(own) {
+      marked = revise.marked(original, draft, packet, own)
+      binder.expect_only_marks(marked, packet, own)
+      packet = marked
+    }
 
     replacements = pages.split_replacements(packet, original.book.style) else panic("unnumbered")
     original = parsed(pages.join(collate.insert(original.book.pages, replacements)))
@@ -136,5 +145,13 @@ test "each replacement has the number that the cast see, until every page has be
   set_time_limit(300s)
   var rng = random.new(each(0..150))
   (habits, paper) = (typist.draw_habits(edit rng), draw_stationery(edit rng))
-  correct_each_page(habits, paper, edit rng)
+  correct_each_page(habits, paper, none, edit rng)
+}
+
+test "so does each marked replacement, though its label reads like a number" {
+  set_time_limit(300s)
+  seed = each(150..190)
+  var rng = random.new(seed)
+  (habits, paper) = (typist.draw_habits(edit rng), draw_stationery(edit rng))
+  correct_each_page(habits, paper, if seed % 2 == 0 { "2 of 3" } else { "Green 12." }, edit rng)
 }

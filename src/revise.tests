@@ -151,6 +151,8 @@ table Scrap | text: Str {
   third     | "3."
   titled    | "3.   THE LIGHT"
   of_total  | "Page 2 of 9"
+  labeled   | "3.   Revised: 2."
+  starred   | "so.                   *"
 }
 
 fn jumble(scraps: [(u8, Scrap)]) -> Text {
@@ -164,7 +166,8 @@ test "a jumble is read or refused, but never crashes" (
   original = script.parse(jumble(first)) else return
   _ = (Outline(original.text()).text(), explain.report(original), doubts.find(original))
   draft = script.parse(jumble(later)) else return
-  _ = replacement_pages(original, draft, none) catch _ { return }
+  revision = replacement_pages(original, draft, none) catch _ { return }
+  _ = marked(original, draft, revision.text, "2.")
 }
 
 test "a cue's new mark reaches each page of its speech" {
@@ -381,6 +384,7 @@ test "a good draft always gets its pages, however carelessly the script was type
   revision = replacement_pages(original, draft, none)
   revised = collated(original, revision.text) else panic("unreadable")
   expect reading(revised) == reading(draft)
+  binder.expect_only_marks(marked(original, draft, revision.text, "Blue"), revision.text, "Blue")
 
   // A page that's printed with nothing changed is owned up to, and can't be done without.
   printed = pages.split_replacements(revision.text, original.book.style) else panic("unnumbered")
@@ -500,4 +504,50 @@ test "a page is moved if a star in its text would come to stand in the margin" {
   original = parsed("{" ".repeat(24)}ANN\n{" ".repeat(14)}One.\n")
   packet = replacement_pages(original, parsed("          ANN\n{line}\n"), none).text
   expect packet.ends_with("\n{" ".repeat(10)}{line}\n")
+}
+
+const revision_labels: List<Label> = [
+  "Blue 8 Jan",
+  "2 of 3",
+  "12.",
+  "Second Goldenrod, 8 Février 27",
+]
+
+// One copy of the script gets the marked pages, and another the plain ones.
+test "no change goes unmarked, and marks change nothing else, draft after draft" (
+  first: Habits,
+  later: Habits,
+  lines: Lines?,
+  seed: u32,
+) {
+  var rng = random.new(seed)
+  var play = typist.invent(edit rng)
+  sheets = first.type_sheets(play, edit rng)
+  var plain = parsed(first.join(sheets)), original = parsed(first.join(sheets))
+  var copy_of_plain = Binder(first.format, sheets), latest = Map<PageNumber, Text>()
+  for label in revision_labels {
+    typist.rewrite(edit play, edit rng)
+    draft = parsed(later.type_out(play, edit rng))
+    packet = replacement_pages(plain, draft, lines).text
+    with_marks = marked(original, draft, replacement_pages(original, draft, lines).text, label)
+    binder.expect_only_marks(with_marks, packet, label)
+    copy_of_plain.expect_changes_starred(with_marks, label)
+    copy_of_plain.file(packet)
+
+    printed = pages.split_replacements(packet, plain.book.style) else panic("unnumbered")
+    for page in printed { latest[page.number] = label }
+    expect labels.checklist(pages.split(with_marks).pages)
+      == if printed.is_empty() {
+        ""
+      } else {
+        "{label}: {printed.map(page => "{page.number}").join(", ")}\n"
+      }
+
+    plain = collated(plain, packet) else panic("unreadable")
+    original = collated(original, with_marks) else panic("unreadable")
+    expect reading(original) == typist.reading(play)
+    expect original.book.pages.map(page => "{page.number}") == copy_of_plain.numbers()
+    expect doubts.find(original) == doubts.find(plain)
+    expect original.book.pages.all(page => page.unlabeled_row()?.label == latest.get(page.number))
+  }
 }
