@@ -39,3 +39,18 @@ longest=$(awk '/^\f/ { rows = 0 } ++rows > most { most = rows } END { print most
 "$PROGRAM" read new > expected
 cmp actual expected
 [ "$(grep -c '^    A SHOUT$' actual)" = 25987 ]
+
+# The stars are on the 70 new lines, the changed one and (PAGE OMITTED).
+"$PROGRAM" revise old new --mark 'Blue 8 Jan' > marked
+[ "$(grep -c ' \*$' marked)" = 72 ]
+sed -e 's/Revised: Blue 8 Jan/                   /' -e 's/ *\*$//' marked | cmp - pages
+"$PROGRAM" insert old marked > collated
+"$PROGRAM" read collated | cmp - expected
+for file in marked collated; do
+  [ "$("$PROGRAM" revisions $file)" = 'Blue 8 Jan: 700, 700A, 700B, 1200, 1500' ]
+done
+
+# With no page breaks, all 78,000 lines are compared at once. The cut now stars the line after it.
+type_script 26000 0 > unpaged
+"$PROGRAM" revise unpaged new --mark Pink > marked
+[ "$(grep -c ' \*$' marked)" = 72 ]
