@@ -100,6 +100,11 @@ fn latest_origins(was: [Content], now: [Content]) -> List<Size?> {
   kept = kept_lines(was, now)
   var origins: List<Size?> = List.filled(now.size, none), end = was.size
   for at, line in reverse now {
+    invariant are_origins(origins, was, now) and end <= was.size
+    invariant every i, origin in origins {
+      if origin is some(own) { i >= at and own >= end }
+    }
+
     if not kept[at] { continue }
     end = was[..end].find_last_where(each => reads_alike(each, line))
       else panic("the kept lines are on the old page, in order")
@@ -117,6 +122,11 @@ pub fn origins(was: [Content], now: [Content]) -> List<Size?> {
   // the new one is, as when the last line of a chorus is reworded.
   var found = latest_origins(was, now), next: Size = 0, is_moved_up = false
   for at, line in now {
+    invariant are_origins(found, was, now)
+    invariant every i, each in found {
+      if each is some(own) { (i < at) == (own < next) }
+    }
+
     origin = found[at] else {
       is_moved_up = false
       continue

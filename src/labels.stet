@@ -32,11 +32,13 @@ fn label_in(part: Str) -> Str? {
   if is_label(label) { label } else { none }
 }
 
+pub fn may_have_label(row: Row) -> Bool { row.text.contains(prefix) }
+
 // The row as it would be without a label at the left edge, or after three spaces at its end.
 pub fn take_off(row: Row) -> Row? {
   claim if result is some(bare) { bare.label is not none }
 
-  if not row.text.contains(prefix) { return none }
+  if not may_have_label(row) { return none }
   if row.source.cut_text(mark_gap) is (start, some(_)) and label_in(start) is some(label) {
     blanked = " ".repeat(start.char_count()) + row.source[start.size..]
     return Row { ..Row(blanked, row.line_number), label }

@@ -98,17 +98,44 @@ fn starred_rows(original: Script, revised: Script, printed: Set<PageNumber>) -> 
 // This counts characters from 1.
 const star_column = 72
 
+// Whether this is the row, then three or more spaces, and then a star.
+spec fn is_with_star(marked: [u8], row: [u8]) -> Bool {
+  marked.size >= row.size + 4
+    and marked[..row.size] == row
+    and (every at in row.size..marked.size - 1 { marked[at] == ' ' })
+    and marked[marked.size - 1] == '*'
+}
+
+fn with_star(row: Str, width: Int) -> Text {
+  require row.char_count() + 3 <= width
+  claim is_with_star(result, row)
+
+  "{row}{" ".repeat(width - row.char_count())}*"
+}
+
 fn with_stars(plain: [Text], starred: [Bool]) -> List<Text> {
+  claim result.size == plain.size
+  claim every at, row in plain {
+    if starred[at] { is_with_star(result[at], row) } else { result[at] == row }
+  }
+
   var width = star_column - 1
   for row in plain { width = max(width, row.char_count() + rows.mark_gap.size) }
   List.filled_by(plain.size, at => if starred[at] {
-    plain[at].pad_end(width) + "*"
+    with_star(plain[at], width)
   } else {
     plain[at]
   })
 }
 
 fn marked_rows(page: Page, label: Label, starred: [Bool]) -> List<Text> {
+  // No row is added or lost, and but for the number's, none gains anything but a star.
+  claim result.size == page.rows.size
+  claim every at, row in page.rows {
+    page.number_row == at
+      or if starred[at] { is_with_star(result[at], row.source) } else { result[at] == row.source }
+  }
+
   number_row = page.number_row else panic("a printed page shows its number")
   var labeled = page.rows.map(row => row.source)
   labeled[number_row] = labels.put_beside(labeled[number_row], label)

@@ -162,17 +162,22 @@ pub fn marks_in(row: Row) -> List<Mark> {
 
 // The row without any label beside what reads as a number.
 pub fn unlabeled(row: Row) -> Row {
-  if row.label is none and labels.take_off(row) is some(bare) and not marks_in(bare).is_empty() {
-    return bare
-  }
+  claim result == row or (result.label is not none and result.text.size > 0)
+  claim row.label is none or result == row
 
-  row
+  if row.label is not none { return row }
+  bare = labels.take_off(row) else return row
+  if bare.is_blank() or marks_in(bare).is_empty() { row } else { bare }
+}
+
+spec fn reads_as(row: Row, number: PageNumber) -> Bool {
+  any mark in marks_in(row) { mark.number == number }
 }
 
 pub spec fn shows(row: Row, number: PageNumber) -> Bool {
   opaque
 
-  any mark in marks_in(row) + marks_in(unlabeled(row)) { mark.number == number }
+  reads_as(row, number) or (row.label is none and reads_as(unlabeled(row), number))
 }
 
 // Anything like a name, and the column of the speech below it.
@@ -563,11 +568,9 @@ fn by_labels(edge: Edge, sheets: [List<Row>], speeches: Speeches) -> List<Found>
   found
 }
 
-// The numbers are found with their labels off, so that a label can't change which they are.
-pub fn learn(typed: [List<Row>]) -> Numbering {
-  claim every found in result.found { found.is_in(typed) }
+fn numbers_in(sheets: [List<Row>]) -> Numbering {
+  claim every found in result.found { found.is_in(sheets) }
 
-  sheets = typed.map(sheet => sheet.map(unlabeled))
   speeches = Speeches(sheets)
   numbers = by_sequence(sheets, speeches)
   for edge in Edge.all {
@@ -579,6 +582,47 @@ pub fn learn(typed: [List<Row>]) -> Numbering {
   }
 
   numbers
+}
+
+spec fn is_unlabeled_row(bare: Row, typed: Row) -> Bool {
+  bare == typed
+    or (typed.label is none
+      and bare.label is not none
+      and bare.text.size > 0
+      and bare == unlabeled(typed))
+}
+
+// Whether `bare` is `typed` without its labels.
+spec fn is_unlabeled(bare: [List<Row>], typed: [List<Row>]) -> Bool {
+  bare.size == typed.size and every at, sheet in typed {
+    bare[at].size == sheet.size
+      and every row in 0..sheet.size { is_unlabeled_row(bare[at][row], sheet[row]) }
+  }
+}
+
+// The numbers are found with their labels off, so that a label can't change which they are.
+pub fn learn(typed: [List<Row>]) -> Numbering {
+  claim every found in result.found { found.is_in(typed) }
+
+  if not typed.any(sheet => sheet.any(labels.may_have_label)) { return numbers_in(typed) }
+  bare = typed.map(sheet => sheet.map(unlabeled))
+  numbers = numbers_in(bare)
+  prove every found in numbers.found { found.is_in(typed) } by {
+    found_with_label(found, bare, typed)
+  }
+
+  numbers
+}
+
+proof fn found_with_label(found: Found, bare: [List<Row>], typed: [List<Row>]) {
+  require is_unlabeled(bare, typed) and found.is_in(bare)
+  claim found.is_in(typed)
+
+  spec row = typed[found.sheet][found.row]
+  prove shows(row, found.mark.number) by {
+    unfold shows(row, found.mark.number)
+    unfold shows(bare[found.sheet][found.row], found.mark.number)
+  }
 }
 
 // Where a replacement page shows its number. Only the script's own form can be told from a title.
