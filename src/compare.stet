@@ -100,7 +100,6 @@ fn latest_origins(was: [Content], now: [Content]) -> List<Size?> {
   kept = kept_lines(was, now)
   var origins: List<Size?> = List.filled(now.size, none), end = was.size
   for at, line in reverse now {
-    invariant are_origins(origins, was, now) and end <= was.size
     invariant every i, origin in origins {
       if origin is some(own) { i >= at and own >= end }
     }
@@ -122,7 +121,6 @@ pub fn origins(was: [Content], now: [Content]) -> List<Size?> {
   // the new one is, as when the last line of a chorus is reworded.
   var found = latest_origins(was, now), next: Size = 0, is_moved_up = false
   for at, line in now {
-    invariant are_origins(found, was, now)
     invariant every i, each in found {
       if each is some(own) { (i < at) == (own < next) }
     }

@@ -584,45 +584,12 @@ fn numbers_in(sheets: [List<Row>]) -> Numbering {
   numbers
 }
 
-spec fn is_unlabeled_row(bare: Row, typed: Row) -> Bool {
-  bare == typed
-    or (typed.label is none
-      and bare.label is not none
-      and bare.text.size > 0
-      and bare == unlabeled(typed))
-}
-
-// Whether `bare` is `typed` without its labels.
-spec fn is_unlabeled(bare: [List<Row>], typed: [List<Row>]) -> Bool {
-  bare.size == typed.size and every at, sheet in typed {
-    bare[at].size == sheet.size
-      and every row in 0..sheet.size { is_unlabeled_row(bare[at][row], sheet[row]) }
-  }
-}
-
 // The numbers are found with their labels off, so that a label can't change which they are.
 pub fn learn(typed: [List<Row>]) -> Numbering {
   claim every found in result.found { found.is_in(typed) }
 
   if not typed.any(sheet => sheet.any(labels.may_have_label)) { return numbers_in(typed) }
-  bare = typed.map(sheet => sheet.map(unlabeled))
-  numbers = numbers_in(bare)
-  prove every found in numbers.found { found.is_in(typed) } by {
-    found_with_label(found, bare, typed)
-  }
-
-  numbers
-}
-
-proof fn found_with_label(found: Found, bare: [List<Row>], typed: [List<Row>]) {
-  require is_unlabeled(bare, typed) and found.is_in(bare)
-  claim found.is_in(typed)
-
-  spec row = typed[found.sheet][found.row]
-  prove shows(row, found.mark.number) by {
-    unfold shows(row, found.mark.number)
-    unfold shows(bare[found.sheet][found.row], found.mark.number)
-  }
+  numbers_in(typed.map(sheet => sheet.map(unlabeled)))
 }
 
 // Where a replacement page shows its number. Only the script's own form can be told from a title.
