@@ -99,3 +99,10 @@ test "any label can be taken off again, and leaves the number where it was" (
   bare = take_off(Row(put_beside(row.source, label), 1)) else panic("no label")
   expect (bare.indent, bare.text) == (row.indent, row.text) and bare.label == label
 }
+
+test "a label directly under a speech at the left edge is read, though its number is in no sequence" {
+  text = ["1", "1A", "4"]
+    .map(number => "{"Revised: Blue".pad_end(50)}{number}.\n\n        ANN\nHello.\n")
+    .join("")
+  expect summary(text) == "1 (Blue): ANN/Hello. | 1A (Blue): ANN/Hello. | 4 (Blue): ANN/Hello."
+}

@@ -235,7 +235,7 @@ pub data Found {
   is_in_speech_column: Bool,
   ends_line: Bool,              // its row could be a line of a speech, and not a running title
   is_alone: Bool,               // its sheet has no other text
-  could_label_be_spoken: Bool,  // speeches start at the left edge too, and there's text just above
+  could_label_be_spoken: Bool,  // it's between two lines, and speeches start at the left edge too
 }
 
 // The first and the last of its rows.
@@ -308,7 +308,8 @@ fn candidate(
     is_alone,
     could_label_be_spoken: all_rows[row].label is not none
       and [0, 1].any(column => speeches.columns.has(column))
-      and rows.has_text(above.last_items(1)),
+      and rows.has_text(above.last_items(1))
+      and rows.has_text(below.first_items(1)),
   }
 }
 
