@@ -49,7 +49,8 @@
   script's other headings stand elsewhere.
 - A name may end in Jr., Sr., Esq. or an initial, or be ???. A number or a star far to its right
   isn't part of it. A short sentence that stands as a name does is a direction, and gets a warning
-  once.
+  once. On a page with no names, a short line gets one if it stands over a direction as a name does
+  over a speech, unless the page has one about its margin.
 - Whatever isn't a heading, a name or spoken is a direction, including a title page. So is a name
   with no speech, and text in the dialogue's column before a scene's first name.
 - A notice needs brackets, or the colon of "CONTINUED:". A bare MORE is a word like any other,
@@ -102,12 +103,14 @@
 - A star that's text stays text. If the script's levels would push it to column 60, its page is
   moved sideways, or else the draft is refused.
 - A label that's read starts at the left edge, or three or more spaces after the number. Beside a
-  number that isn't a page's, it's text.
+  number that isn't a page's, it's text. So is one between two lines, if its number is in no
+  sequence and speeches start at the left edge too.
 - If each page between form feeds has a label at the same edge, those rows have the pages' numbers,
   in sequence or not.
 - A page's longest row, which its stars have to clear, may be the one with its number and label.
 - Of two ways to count as few lines as new, the one that stars fewer spoken lines comes before the
   one that stars earlier lines. So if two speakers swap, their names are starred.
 - A repeated name's speech isn't new if the line below it, or an earlier one of that speech, was
-  already under that name. So a name that's repeated over lines added to an old speech has no star.
+  already under that name. So a name that's repeated over lines added to an old speech has no star,
+  unless the next old line was another speaker's.
 - A page that's printed with no line changed gets its label and no star.

@@ -70,12 +70,40 @@ it prints no pages, and names the page that would be misread.
 It exits with 1 if it refuses an input, 2 for a wrong command line or an unreadable file, and 3 if
 output was lost.
 
+## Labels and stars
+
+    tmp/main revise samples/old.txt samples/new.txt --mark 'Blue 8 Jan' > tmp/pages.txt
+    tmp/main revisions tmp/pages.txt        # prints "Blue 8 Jan: 2A"
+
+With `--mark`, each printed page has `Revised: Blue 8 Jan` on its number's row. That's at the left
+edge if it leaves three spaces before the number, and otherwise three spaces after it. A label has 1
+to 30 printable characters, with no star, no space at either end and no two spaces together.
+
+Each replaced page's lines are compared with those of its replacement and overflow, by kind and
+words. Stars stand in column 72, or three spaces after the page's longest row if that's further, on:
+
+- Each new or changed line, counting as few as possible, and the earlier ones if there's a choice. A
+  line that's only pushed onto overflow isn't changed. Overflow from a page that stays is all new.
+- The line after a cut that has no lines in its place, or the one before if the cut ended the page.
+- A new name or mark such as `(V.O.)`, but not the speech under it.
+- `(PAGE OMITTED)`, and a repeated name such as `ANN (CONT'D)` if its speech is new or now has
+  another name or mark. Other notices and blank rows never have one.
+
+Marks aren't text, in a script or a draft. That goes for a label beside a page's number, and a star
+that ends a row in column 60 or beyond, after three or more spaces. So marks alone change no page,
+and new pages never copy them. `insert` keeps each page's marks as they were written.
+
+`revisions` prints each label with the pages that have it, so that an actor can check a binder. It
+takes a script, or pages that `revise` printed. If there's no label, it says "no page is marked" on
+standard error, and exits with 0.
+
 ## What it can't read
 
 - Speeches side by side, and two names stacked over one speech, aren't read. Their words go to one
   speaker or become a direction. There's a warning if both speak elsewhere.
 - With no form feeds, a running title on its own row is text. So is one to the right of the number,
   with that number.
+- Wherever a page's number is read as text, so is a label beside it, and `revisions` leaves it out.
 - With no form feeds, a number at the foot of a page can be taken for the next page's, or the
   reverse, so that every page is off by one. Numbers at the foot are mistaken if they start above 1
   and there's text after the last. Numbers at the head are mistaken if there's front matter and the
@@ -91,9 +119,12 @@ output was lost.
 - Once a page's margin has been found, a line in the dialogue's column never becomes a speaker,
   whatever it says. If it's directly under a name or a spoken line, it's spoken, unless it's a
   continuation notice. In the midst of a speech's lines, even a lone `(more)` is spoken.
+- A row's text is all that's on it, but for at most one star at its end, after three spaces. That
+  such a star is left out from column 60 on, and only then, is only tested.
 - Every row of the file that has text is classified, once and in order, except for at most two rows
-  to a page. One reads as that page's number, with any title on its row, and the other is the next
-  row of text above or below it. Whether they really are a number and a title is only tested.
+  to a page. One reads as that page's number, with any title or label on its row, and the other is
+  the next row of text above or below it. Whether they really are a number, a label and a title is
+  only tested.
 - After that, only names and rows that read as notices can be left out. Every spoken line keeps its
   order, and has the name that stood last above it. That a name is recognized as one is only tested.
 
@@ -110,9 +141,16 @@ output was lost.
   draft, and one that's printed again. Finding the names that a page repeats is only tested.
 - A draft that only changes names, and rewords at most one other line, moves no page break. A share
   that fits on its page costs no lettered page. That a reworded line does fit is only tested.
-- No page of the text that `revise` makes has more rows than the limit and two, which are its number
-  and a blank row. Without `--lines`, the limit is the length of the old script's fullest page, or
-  5 if that's more.
+- No page of the text that `revise` makes, before any marks, has more rows than the limit and two,
+  which are its number and a blank row. Without `--lines`, the limit is the length of the old
+  script's fullest page, or 5 if that's more.
+
+*Marking*
+- When an old page's lines are compared with the new ones, each that gets no star has the kind and
+  words of an old one, and those are in the same order. Finding the lines to compare, and the row
+  for each star, is only tested.
+- Marking a page adds no row and loses none. But for the number's row, each stays as it is or gains
+  only spaces and a star. Placing the label, and writing the rows out, are only tested.
 
 *Inserting*
 - The result has every replacement, every other old page as it was, and no page besides.
@@ -127,6 +165,8 @@ number that it was given, it prints no pages and says so. It reads the script on
 page that's printed again, and only keeps that page if the script is then misread. It also checks
 that each planned page fits as it's written, that no row holds a line feed or a form feed, and that
 the old pages' breaks span the old script. The proofs of the length and of the shares rely on those.
+With `--mark`, it inserts the marked pages too, and prints them only if the result reads exactly as
+the draft does, under the same numbers.
 
 **Only tested**
 - Finding page numbers, levels and margins, recognizing notices, headings and the name in a cue, the
@@ -144,5 +184,10 @@ the old pages' breaks span the old script. The proofs of the length and of the s
 - That pages don't grow over several drafts, and that changing one word or name prints just its
   pages. Those tests pass over a hand-typed play that's misread, as about 1 in 900 is, but 150 fixed
   corrections and 60 new names may not be passed over.
+- That no more lines are starred than need be, and that cuts and repeated names get their stars. On
+  2,000 short pages, the lines counted as new are compared with every other choice. Drawn plays go
+  through four marked drafts, and the proofreader checks that no change goes unmarked and that marks
+  change nothing else. Those also test `revisions`.
 - The command line, and a script of 2,000 pages, which takes about a second to revise. Each page
-  that has to be printed again adds a few seconds at that size.
+  that has to be printed again adds a few seconds at that size. A script that long with no page
+  breaks takes up to 20 seconds to mark, if nearly all of it has changed.
