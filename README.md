@@ -184,7 +184,7 @@ the draft does, under the same numbers.
 - That pages don't grow over several drafts, and that changing one word or name prints just its
   pages. Those tests pass over a hand-typed play that's misread, as about 1 in 900 is, but 150 fixed
   corrections and 60 new names may not be passed over.
-- That no more lines are starred than need be, and that cuts and repeated names get their stars. On
+- That as few lines as possible count as new, and that cuts and repeated names get their stars. On
   2,000 short pages, the lines counted as new are compared with every other choice. Drawn plays go
   through four marked drafts, and the proofreader checks that no change goes unmarked and that marks
   change nothing else. Those also test `revisions`.
