@@ -1,17 +1,19 @@
 # Notes
 
 ## Open questions
-- Does "star the earlier lines" ask for a star that another reading wouldn't need at all? If "Row.
-  Row." becomes "Row. Stop.", the first line could be called cut, and both lines starred. Here only
-  "Stop." is, since a cut isn't counted where the lines up to the next new one stand as they did.
-- If two lines change places, is the earlier one the new one? Here it is, so it's starred, and so is
-  the line after the place that it was cut from.
+- Should lines that are added where a run was cut go on its sheet? Here they go on the pages around
+  it, as if it weren't there. That costs one sheet, where page 2 and a new notice for 3 to 4 would
+  cost two. So `revise` never prints a run's sheet again, and its numbers stay out of use.
+- Should `insert` refuse a hand-made page 2 or 2A, if the script has a sheet for 2 to 4? Here it's
+  put in, with a warning, since that's the only way to change the sheet. If it replaces the sheet,
+  nothing stands for 3 and 4 any more.
 
 ## Rules that must always hold
 1. A shouted line in capitals never becomes a speaker when its position says it's dialogue.
 2. Every spoken word keeps its order and its speaker.
 3. Inserting the replacement pages into the old script gives exactly the new draft's text.
-4. The cast's page numbers still hold: none is lost, moved or used twice.
+4. The cast's page numbers still hold: none is lost, moved or used twice. The sheet for a run of cut
+   pages holds all of their numbers.
 5. A page that hasn't changed is printed again only if the script would otherwise be misread.
 6. No replacement page is longer than the old script's fullest (or 5 rows, if that's more), or than
    `--lines` if it's given, however many drafts there have been.
@@ -25,6 +27,8 @@
     printed without `--mark`.
 12. Inserting marked pages gives exactly the draft's text, under the cast's numbers, however many
     revisions there have been.
+13. A draft that cuts no two whole pages in a row gets no sheet for a run, and its pages are just
+    those that it got before there were such sheets.
 
 ## Other rules
 - A draft's text is its lines in order, each with its kind and its speaker. Margins, blank lines,
@@ -77,9 +81,19 @@
 - `revise` and `insert` refuse a script whose page numbers repeat or run backwards.
 - Overflow runs 12A to 12Z, then 12ZA. A later draft puts 12AA between 12A and 12B, and 12aA between
   12 and 12A. Pages added after the last one are lettered too.
-- A page whose text is all cut is replaced by one that says (PAGE OMITTED).
+- A page whose text is all cut is replaced by one that says (PAGE OMITTED). Two or more in a row get
+  one sheet, which says (PAGES 2 TO 4 OMITTED). A run may go from one act's numbers into the next's.
+- A page that already had no text is never part of a new run. So it parts the cut pages on either
+  side of it, and an earlier sheet isn't extended.
+- The notice of a run is read in small letters or square brackets too. It only makes its page stand
+  for the run if it's that page's only text, and the run starts at that page's number. Pages that
+  show no number are then counted on from the run's last.
+- `insert` refuses a run that goes backwards or doesn't start at its sheet's number, and one that
+  has another of the new pages within it. A run may end where an earlier sheet's does, so a sheet
+  can be inserted twice, but it may not start or end in the midst of an earlier one.
 - Lines added between two pages go on the later one if it has changed and has room, or else on the
   earlier one if that has room, or else on a lettered page. Leaving off added notices makes room.
+  The sheet for a run doesn't count as one of those pages.
 - Any notice at an old page's edge, even (CONTINUED), means that the NAME (CONT'D) or (MORE) there
   isn't an added one, so it's never left off.
 - Rule 3 comes before rule 7. Added notices are left off if the script would be misread with them,
@@ -110,6 +124,10 @@
 - A page's longest row, which its stars have to clear, may be the one with its number and label.
 - Of two ways to count as few lines as new, the one that stars fewer spoken lines comes before the
   one that stars earlier lines. So if two speakers swap, their names are starred.
+- A cut isn't counted where the lines up to the next new one stand as they did. So if "Row. Row."
+  becomes "Row. Stop.", only "Stop." is starred.
+- If two lines change places, the earlier one is the new one. It's starred, and so is the line after
+  the place that it was cut from.
 - A repeated name's speech isn't new if the line below it, or an earlier one of that speech, was
   already under that name. So a name that's repeated over lines added to an old speech has no star,
   unless the next old line was another speaker's.
