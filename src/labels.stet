@@ -49,11 +49,13 @@ pub fn take_off(row: Row) -> Row? {
   Row { ..Row(row.source.cut_last_text(end).0, row.line_number), label }
 }
 
-// A line for each label, in the order of their first pages, such as "Blue 8 Jan: 2, 2A, 7".
+// A line for each label, in the order of their first pages, such as "Blue 8 Jan: 2, 2A, 5 to 7".
 pub fn checklist(book: [Page]) -> Text {
   var numbers = Map<Text, List<Text>>()
   for page in book {
-    numbers.get_or_insert(page.unlabeled_row()?.label else continue, []).push("{page.number}")
+    label = page.unlabeled_row()?.label else continue
+    numbers.get_or_insert(label, [])
+      .push(if page.run() is some(run) { "{run}" } else { "{page.number}" })
   }
 
   numbers.map((label, own) => "{label}: {own.join(", ")}\n").join("")

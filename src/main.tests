@@ -762,3 +762,40 @@ test "a new page has neither the old page's marks nor the draft's" with scenario
     """
   expect_pages(original, draft, expected, " --mark 'Pink 15 Jan'")
 }
+
+const dusk = "SCENE 1\n\n{exchange("Is the lamp lit?", "Since dusk.")}"
+const walk = exchange("Then we walk.", "In this cold?")
+const rope = exchange("Bring the rope.", "I have it.")
+const door = exchange("Shut the door.", "Good night.")
+
+fn exchange(line: Str, reply: Str) -> Text {
+  "            ANN\n    {line}\n\n            BOB\n    {reply}\n"
+}
+
+// Pages with these numbers at their heads, as in `paged("1 2", [dusk, oil])`.
+fn paged(numbers: Str, bodies: [Text]) -> Text {
+  shown = numbers.words().list()
+  List.filled_by(bodies.size, at => "{" ".repeat(50)}{shown[at]}.\n\n{bodies[at]}").join("\u{c}")
+}
+
+fn omits(run: Str) -> Text { "            (PAGES {run} OMITTED)\n" }
+
+fn pink_sheet(number: Str, run: Str) -> Text {
+  "{labeled("Pink", "{number}.")}{starred(omits(run).trim_end())}\n"
+}
+
+test "revisions lists a sheet as its run" with scenarios {
+  binder = [
+    paged("1", [dusk]),
+    pink_sheet("2", "2 TO 4"),
+    labeled("Blue", "5.") + walk,
+    paged("6", [rope]),
+    labeled("Pink", "7.") + door,
+  ]
+  with_samples(() => {
+    expect run_command("revisions -", input: binder.join(each("\u{c}", "\n")))
+      == CommandResult { stdout: "Pink: 2 to 4, 7\nBlue: 5\n" }
+    expect run_command("revisions -", input: binder[1])
+      == CommandResult { stdout: "Pink: 2 to 4\n" }
+  })
+}

@@ -53,6 +53,18 @@ pub fn PageNumber.is_before(self, other: PageNumber) -> Bool {
     and (@number < other.number or (@number == other.number and @letters < other.letters))
 }
 
+// Pages that follow one another in a script, and were cut together. One sheet stands for them all.
+pub data PageRun { first: PageNumber, last: PageNumber }
+
+pub PageRun is Shown {
+  fn text(self) -> Text { "{@first} to {@last}" }
+}
+
+// Whether a page with this number can be the run's sheet.
+pub fn PageRun.starts_at(self, number: PageNumber) -> Bool {
+  @first == number and not @last.is_before(number)
+}
+
 fn letters_between(low: Letters, high: Letters?) -> Letters {
   require if high is some(limit) { low < limit }
   claim low < result

@@ -1,13 +1,31 @@
 // Splits a script into its numbered pages.
 import ./numbering { Edge, Found, Numbering, Style }
-import ./page_number { PageNumber }
+import ./page_number { PageNumber, PageRun }
 import ./rows { Row }
+import ./wording
 
 pub data Page {
   number: PageNumber,
   rows: List<Row>,
   number_row: Size?,  // none if the page doesn't show its number
   title_row: Size?,   // a running title that has a row to itself
+  notice: PageRun?,   // if its only text says that these pages are omitted
+}
+
+// The pages that it stands for, if it's the sheet for a run.
+pub fn Page.run(self) -> PageRun? {
+  if @notice is some(run) and run.starts_at(@number) { run } else { none }
+}
+
+fn only_notice(all_rows: [Row], number_row: Size?, title_row: Size?) -> PageRun? {
+  var notice: PageRun? = none
+  for at, row in all_rows {
+    if row.is_blank() or number_row == at or title_row == at { continue }
+    if notice is not none { return none }
+    notice = try wording.omitted_run(row.text)
+  }
+
+  notice
 }
 
 pub data Book { pages: List<Page>, style: Style, is_edge_a_guess: Bool }
@@ -188,6 +206,7 @@ fn numbered(take leaves: List<Leaf>) -> List<Page> {
   claim result.flat_map(page => rows.texts(page.rows))
     == leaves.flat_map(leaf => rows.texts(leaf.rows))
 
+  notices = leaves.map(leaf => only_notice(leaf.rows, leaf.number_row, leaf.title_row))
   filled_in = page_number.fill_in(leaves.map(leaf => leaf.shown))
   var pages = List<Page>()
   for at, leaf in take leaves {
@@ -196,6 +215,7 @@ fn numbered(take leaves: List<Leaf>) -> List<Page> {
       number_row: leaf.number_row,
       title_row: leaf.title_row,
       rows: leaf.rows,
+      notice: notices[at],
     })
   }
 
@@ -220,7 +240,14 @@ pub fn split_replacements(text: Str, style: Style) -> List<Page>? {
   var pages = List<Page>()
   for sheet in rows.sheets(text) {
     (place, number) = try style.number_on(sheet)
-    pages.push(Page { number, rows: sheet, number_row: place.row, title_row: place.title_row })
+    notice = only_notice(sheet, place.row, place.title_row)
+    pages.push(Page {
+      number,
+      rows: sheet,
+      number_row: place.row,
+      title_row: place.title_row,
+      notice,
+    })
   }
 
   pages

@@ -298,3 +298,15 @@ test "numbers part pages, though those at form feeds are too few to show it by t
   )
   expect split(text).pages.map(one => one.body().size) == [6, 8, 6]
 }
+
+test "a page only stands for a run that starts at its number, and is all that it says" {
+  (body, run) = each(
+    (copy "(PAGES 2 TO 4 OMITTED)\n", "2 to 4"),
+    (copy "(PAGES 3 TO 4 OMITTED)\n", ""),
+    (copy "(PAGES 2 TO 1 OMITTED)\n", ""),
+    ("(PAGES 2 TO 4 OMITTED)\n{bob}", ""),
+    ("{bob}(PAGES 2 TO 4 OMITTED)\n", ""),
+  )
+  page = split("{right}1.\n\n{ann}\u{c}{right}2.\n\n{body}").pages[1]
+  expect (page.run().map(own => "{own}") else "") == run
+}

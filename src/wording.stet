@@ -1,11 +1,12 @@
 // What a line's words suggest, wherever it stands. These are only hints: position decides.
 import unicode
+import ./page_number { PageRun }
 
 // A line that a typist adds at a page break, and that isn't part of the play.
 pub type Notice =
   | more       // The speech goes on overleaf.
   | continued  // The scene or the speech goes on, or has been going on.
-  | omitted    // The page keeps its number, but its text has been cut.
+  | omitted    // The page keeps its number, or a run of them, but the text has been cut.
 
 pub const more_notice = "(MORE)"
 pub const continued_mark = "(CONT'D)"
@@ -28,6 +29,14 @@ fn letters_of(text: Str) -> Text {
 
 fn says_continued(text: Str) -> Bool { letters_of(text) is "CONT" | "CONTD" | "CONTINUED" }
 
+// The pages that a notice such as (PAGES 2 TO 4 OMITTED) names.
+pub fn omitted_run(text: Str) -> PageRun? {
+  if not is_bracketed(text) { return none }
+  [pages, first, to, last, omitted] = text[1..text.size - 1].words().list() else return none
+  if not "{pages} {to} {omitted}".equals_no_case_ascii("PAGES TO OMITTED") { return none }
+  PageRun { first: try page_number.parse(first), last: try page_number.parse(last) }
+}
+
 // A notice needs its brackets or its colon, since a bare MORE could be a shout.
 pub fn notice(text: Str) -> Notice? {
   if not is_bracketed(text) {
@@ -39,6 +48,7 @@ pub fn notice(text: Str) -> Notice? {
   match letters_of(text) {
     "MORE" => if has_char(text, char => char.is_digit()) { none } else { :more }
     "PAGEOMITTED" => :omitted
+    _ if omitted_run(text) is not none => :omitted
     else => if says_continued(text) { :continued } else { none }
   }
 }

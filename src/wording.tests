@@ -5,6 +5,24 @@ test "a notice needs its brackets or its colon" {
   expect notice(each("MORE", "MORE!", "CONTINUED", "(more quietly)", "IT CONTINUED:", "()")) is none
 }
 
+test "the notice for a run names two pages" {
+  (first, last) = each(("2", "4"), ("2aA", "2B"), ("I-9", "II-3-1A"))
+  text = each("(PAGES {first} TO {last} OMITTED)", "[Pages {first} to {last} omitted]")
+  expect notice(text) == :omitted and omitted_run(text).map(run => "{run}") == "{first} to {last}"
+}
+
+test "what only resembles the notice for a run is text" {
+  text = each(
+    "PAGES 2 TO 4 OMITTED",
+    "(PAGES 2 TO 4 OMITTED!)",
+    "(PAGES TORN TO SHREDS OMITTED)",
+    "(PAGES 2 TO OMITTED)",
+    "(SCENES 2 TO 4 OMITTED)",
+    "(PAGES 2 TO 4 OMITTED BY ANN)",
+  )
+  expect notice(text) is none
+}
+
 test "a cue's marks aren't part of the name" {
   expect name_in(each("ANN", "ANN.", "ANN:", "ANN (V.O.) (CONT'D)", "ANN [aside]")) == "ANN"
   expect name_in("MRS. O'DAY") == "MRS. O'DAY"
