@@ -202,10 +202,10 @@ fn number_that_may_be_spoken(play: Script) -> Row? {
   })?.0
 }
 
-// Whether the pages before this one could count up to its number, or a neighbor's is next to it.
-fn is_borne_out(book: [Page], at: Size) -> Bool {
+// Whether the pages so far count up to this one's number, or a neighbor's is next to it.
+fn is_borne_out(book: [Page], at: Size, count: Int) -> Bool {
   own = book[at].number.number
-  own <= at + 1 or [at - 1, at + 1].any(near => {
+  own <= count or [at - 1, at + 1].any(near => {
     book.get(near) is some(page)
       and page.number_row is not none
       and (page.number.number - own).abs() <= 1
@@ -231,7 +231,11 @@ fn doubts_of_number_rows(book: [Page]) -> List<Doubt> {
     for title in Set.of(titles_of(page).map(each => each.0)) { tally.increment(title) }
   }
 
+  var count = 0
   for at, page in book {
+    count += 1
+    if page.run() is some(run) { count = max(count, max(run.first.number, run.last.number)) }
+
     row = page.rows[page.number_row else continue]
     lone = titles_of(page).filter(((title, _)) => tally[title] == 1)
     for (title, line_number) in lone {
@@ -239,7 +243,7 @@ fn doubts_of_number_rows(book: [Page]) -> List<Doubt> {
       found.push(Doubt { line_number, reason })
     }
 
-    if lone.is_empty() and not is_borne_out(book, at) {
+    if lone.is_empty() and not is_borne_out(book, at, count) {
       reason = "{page.number} was taken for a page number, though it's in no sequence"
       found.push(Doubt { line_number: row.line_number, reason })
     }

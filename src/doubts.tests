@@ -300,3 +300,35 @@ test "words that one page has twice aren't a title that several pages have" {
   expect warnings("{ann}\n{right}1\n\u{c}{ann}\n{last}")
     .any(warning => warning.starts_with("9: BOB was left out"))
 }
+
+test "the numbers go on after a run with no warning, however they're shown" {
+  start = each(1, 12, 1200)
+  form = each("{" ".repeat(50)}#.", "#.", "{" ".repeat(20)}- # -", "{" ".repeat(20)}Page # of 9")
+  (is_head, feeds) = (each(true, false), each(["\u{c}", "\u{c}"], ["\n", "\n"], ["\u{c}", "\n"]))
+  speeches = "            ANN\n    Hello.\n\n            BOB\n    Yes.\n\n".repeat(2)
+  notice = "            (PAGES {start + 1} TO {start + 3} OMITTED)\n{"\n".repeat(if is_head { 0 } else { 50 })}"
+  typed = [(start, speeches), (start + 1, notice), (start + 4, speeches)].map(((number, body)) => {
+    row = form.replace("#", "{number}")
+    if is_head { "{row}\n\n{body}" } else { "{body}\n{row}\n" }
+  })
+
+  play = parsed(typed[0] + feeds[0] + typed[1] + feeds[1] + typed[2])
+  expect play.book.pages.map(page => page.number.number - start) == [0, 1, 4]
+  expect play.lines.size == 16 and find(play) == []
+}
+
+test "a run's pages count towards a later number, but don't excuse a longer gap" {
+  (number, warned) = each((6, false), (9, true))
+  play = parsed(
+    "{ann}\u{c}{right}2.\n\n(PAGES 2 TO 4 OMITTED)\n\u{c}{ann}\u{c}{right}{number}.\n\n{ann}"
+  )
+  expect find(play).any(doubt => doubt.reason.contains("in no sequence")) == warned
+}
+
+test "a run's notice bears out the only number that's shown" {
+  (start, first) = (" ".repeat(each(0, 50)), each(2, 1200))
+  play = parsed(
+    "            ANN\n    Hello.\n\u{c}{start}{first}.\n\n(PAGES {first} TO {first + 2} OMITTED)\n"
+  )
+  expect play.book.pages[1].run()?.first.number == first and find(play) == []
+}

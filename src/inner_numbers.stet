@@ -49,6 +49,9 @@ fn candidates_anywhere(sheets: [List<Row>], speeches: Speeches) -> List<Found> {
 fn Found.words_to(self, edge: Edge, sheets: [List<Row>]) -> Text? {
   outer = @rows_to(edge, sheets)
   if outer.size > 2 * min_page_rows or not rows.has_text(outer) { return none }
+
+  // The notice for a run is a whole page by itself.
+  if outer.any(row => wording.omitted_run(row.text) is not none) { return none }
   outer
     .filter(row => mark_in(row) is none and wording.notice(row.text) is none)
     .map(row => row.text)
@@ -91,7 +94,7 @@ fn Run.new(sheets: [List<Row>], speeches: Speeches) -> Run {
 // Whether `later` has the form and column of `earlier`, and the next number. Form feeds between
 // them may mark off pages that show none.
 fn Run.goes_on(self, earlier: Found, later: Found) -> Bool {
-  (was, now) = (earlier.mark.number, later.mark.number)
+  (was, now) = (earlier.last_number(), later.mark.number)
   is_at_feed = earlier.is_at(:foot, @sheets) or later.is_at(:head, @sheets)
   most_pages = later.sheet - earlier.sheet + (if is_at_feed { 0 } else { 1 })
   is_next = if was.section == now.section {

@@ -784,6 +784,15 @@ fn pink_sheet(number: Str, run: Str) -> Text {
   "{labeled("Pink", "{number}.")}{starred(omits(run).trim_end())}\n"
 }
 
+test "a run's notice isn't text, and the gap after it gets no warning" with scenarios {
+  expected = "== SCENE 1 ==\n\nANN\n    Is the lamp lit?\n\nBOB\n    Since dusk.\n\n"
+    + "ANN\n    Then we walk.\n\nBOB\n    In this cold?\n"
+  with_samples(() => {
+    expect run_command("read -", input: paged("1 2 5", [dusk, omits("2 TO 4"), walk]))
+      == CommandResult { stdout: expected }
+  })
+}
+
 test "revisions lists a sheet as its run" with scenarios {
   binder = [
     paged("1", [dusk]),

@@ -3,7 +3,7 @@ part inner_numbers
 
 import unicode
 import ./labels
-import ./page_number { PageNumber }
+import ./page_number { PageNumber, PageRun }
 import ./rows { Row }
 import ./wording
 
@@ -236,7 +236,10 @@ pub data Found {
   ends_line: Bool,              // its row could be a line of a speech, and not a running title
   is_alone: Bool,               // its sheet has no other text
   could_label_be_spoken: Bool,  // it's between two lines, and speeches start at the left edge too
+  run: PageRun?,                // the notice beside it says that its page stands for these
 }
+
+fn Found.last_number(self) -> PageNumber { @mark.number.through(@run) }
 
 // The first and the last of its rows.
 pub fn Found.top(self) -> Size { min(@row, @title_row else @row) }
@@ -310,7 +313,13 @@ fn candidate(
       and [0, 1].any(column => speeches.columns.has(column))
       and rows.has_text(above.last_items(1))
       and rows.has_text(below.first_items(1)),
+    run: run_beside(all_rows, :foot, bottom, mark) else run_beside(all_rows, :head, top, mark),
   }
+}
+
+fn run_beside(sheet: [Row], edge: Edge, row: Size, mark: Mark) -> PageRun? {
+  run = try wording.omitted_run(sheet[try edge.row_beyond(sheet, row)].text)
+  if run.starts_at(mark.number) { run } else { none }
 }
 
 fn uses_column(near: [Row], column: Int) -> Bool {
@@ -354,13 +363,14 @@ fn Found.could_count_on_from(self, earlier: Found) -> Bool {
   is_close = @sheet == earlier.sheet and @row - earlier.row < min_page_rows
   is_plain =
     @mark.ornament.before.is_empty() and (@is_in_speech_column or not @mark.ornament.has_total())
-  is_close and is_plain
+  is_close and is_plain and earlier.run is none
 }
 
 fn Found.follows(self, earlier: Found) -> Bool {
+  last = earlier.last_number()
   not @could_count_on_from(earlier)
-    and earlier.mark.number.is_before(@mark.number)
-    and @mark.number.number - earlier.mark.number.number <= 1
+    and last.is_before(@mark.number)
+    and @mark.number.number - last.number <= 1
 }
 
 fn Found.could_be_spoken(self) -> Bool {
@@ -384,7 +394,7 @@ fn Found.is_unlike_speech(self) -> Bool { @is_clear_of_text and not @could_be_sp
 fn evidence(series: [Found], sheet_count: Int) -> Int {
   is_on_most_pages = 2 * series.size + usual_unnumbered_pages >= sheet_count
   lone = lone_titles(series)
-  var total = series.count(found => found.is_unlike_speech())
+  var total = series.count(found => found.is_unlike_speech() or found.run is not none)
   for at in 1..series.size {
     (earlier, later) = (series[at - 1], series[at])
     is_list = earlier.could_be_item(lone) and later.could_be_item(lone)
@@ -434,7 +444,7 @@ fn without_other_numbers(series: [Found]) -> List<Found> {
       or has_own_words
       or interrupts_run
       or found.mark.number.number >= earliest_year
-    if not is_suspect or is_in_sequence(series, at) { kept.push(found) }
+    if not is_suspect or is_in_sequence(series, at) or found.run is not none { kept.push(found) }
   }
 
   kept

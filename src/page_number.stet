@@ -65,6 +65,11 @@ pub fn PageRun.starts_at(self, number: PageNumber) -> Bool {
   @first == number and not @last.is_before(number)
 }
 
+// The number that the next page counts on from, given any run that this page says is omitted.
+pub fn PageNumber.through(self, notice: PageRun?) -> PageNumber {
+  if notice is some(run) and run.starts_at(self) { run.last } else { self }
+}
+
 fn letters_between(low: Letters, high: Letters?) -> Letters {
   require if high is some(limit) { low < limit }
   claim low < result
@@ -98,7 +103,7 @@ pub fn PageNumber.overflow(self, next: PageNumber?) -> PageNumber {
 
 // Gives a number to each page that shows none. Pages count back from the next number that's shown,
 // or on from the last one. Those that don't fit are lettered, and front matter starts at 0.
-pub fn fill_in(shown: [PageNumber?]) -> List<PageNumber> {
+pub fn fill_in(shown: [PageNumber?], notices: [PageRun?]) -> List<PageNumber> {
   // A number that's shown is never changed.
   claim result.size == shown.size
   claim every at, own in shown { own is none or own == result[at] }
@@ -113,7 +118,8 @@ pub fn fill_in(shown: [PageNumber?]) -> List<PageNumber> {
     next_shown = max(next_shown, at)
     while next_shown < shown.size and shown[next_shown] is none { next_shown += 1 }
     next: PageNumber? = if next_shown < shown.size { shown[next_shown] } else { none }
-    numbers.push(implied(numbers.last(), next, next_shown - at))
+    previous = numbers.last().map(number => number.through(notices[at - 1]))
+    numbers.push(implied(previous, next, next_shown - at))
   }
 
   numbers

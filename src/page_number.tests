@@ -1,7 +1,8 @@
 fn page(text: Str) -> PageNumber { parse(text) else panic("not a page number") }
 
 fn filled_in(pages: Str) -> Text {
-  fill_in(pages.words().map(parse)).map(number => "{number}").join(" ")
+  shown = pages.words().map(parse)
+  fill_in(shown, List.filled(shown.size, none)).map(number => "{number}").join(" ")
 }
 
 test "a number prints as it was written" {
@@ -75,5 +76,5 @@ test "an act's first page is given its true number, whether acts restart or run 
     }
   }
 
-  expect fill_in(shown) == numbers
+  expect fill_in(shown, List.filled(shown.size, none)) == numbers
 }

@@ -207,7 +207,7 @@ fn numbered(take leaves: List<Leaf>) -> List<Page> {
     == leaves.flat_map(leaf => rows.texts(leaf.rows))
 
   notices = leaves.map(leaf => only_notice(leaf.rows, leaf.number_row, leaf.title_row))
-  filled_in = page_number.fill_in(leaves.map(leaf => leaf.shown))
+  filled_in = page_number.fill_in(leaves.map(leaf => leaf.shown), notices)
   var pages = List<Page>()
   for at, leaf in take leaves {
     pages.push(Page {

@@ -310,3 +310,9 @@ test "a page only stands for a run that starts at its number, and is all that it
   page = split("{right}1.\n\n{ann}\u{c}{right}2.\n\n{body}").pages[1]
   expect (page.run().map(own => "{own}") else "") == run
 }
+
+test "pages that show no number are counted on from a run's last" {
+  (first, last, next) = each(("2", "4", "5"), ("2", "2B", "3"), ("I-2", "II-3", "II-4"))
+  book = split("{ann}\u{c}{right}{first}.\n\n(PAGES {first} TO {last} OMITTED)\n\u{c}{bob}")
+  expect book.pages[1..].map(page => "{page.number}") == [copy first, copy next]
+}
