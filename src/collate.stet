@@ -1,8 +1,14 @@
 // Puts replacement pages into a script, as each of the cast does with their own copy.
-import ./page_number { PageNumber }
+import ./page_number { PageNumber, PageRun }
 import ./pages { Page }
 
 pub data NoPlace { number: PageNumber }
+
+// The script lacks this run's first page, or its last from there on.
+pub data NoRun { run: PageRun }
+
+// The sheet with this number names a run that doesn't start there, or that goes backwards.
+pub data WrongRun { number: PageNumber, run: PageRun }
 
 spec fn numbers(book: [Page]) -> [PageNumber] { book.map(page => page.number) }
 
@@ -69,7 +75,7 @@ fn insert_one(edit book: List<Page>, replacement: Page) {
   book.insert(previous + 1, replacement)
 }
 
-pub fn insert(original: [Page], replacements: [Page]) -> List<Page> {
+fn put_in(original: [Page], replacements: [Page]) -> List<Page> {
   proved require in_order(original) and in_order(replacements)
 
   // An old page is still there, untouched, unless a replacement with its number is there instead.
@@ -107,4 +113,60 @@ pub fn insert(original: [Page], replacements: [Page]) -> List<Page> {
   }
 
   book
+}
+
+// The old pages from a run's first to its last, which an earlier sheet may stand for.
+fn pages_in(original: [Page], run: PageRun) -> [Page]? {
+  first = try original.find_where(page => page.number == run.first)
+  last = first + try original[first..].find_where(page => page.last_number() == run.last)
+  original[first..=last]
+}
+
+// Whether a page with this number would be one of the run's, or be filed between two of them.
+fn is_within(number: PageNumber, run: PageRun, cut: [Page]) -> Bool {
+  not (number.is_before(run.first) or run.last.is_before(number))
+    and cut.any(page => page.number.shares_stem(number))
+}
+
+// The pages that the sheets for runs stand for, but for those whose numbers the sheets have.
+fn taken_out(original: [Page], replacements: [Page]) -> Set<PageNumber> {
+  var taken = Set<PageNumber>()
+  for sheet in replacements {
+    run = sheet.notice else continue
+    if not run.starts_at(sheet.number) { fail WrongRun { number: sheet.number, run } }
+    cut = pages_in(original, run) else fail NoRun { run }
+    for other in replacements {
+      if other.number != sheet.number and is_within(other.number, run, cut) {
+        fail NoPlace { number: other.number }
+      }
+    }
+
+    taken.extend(cut[1..].map(page => page.number))
+  }
+
+  taken
+}
+
+pub fn insert(original: [Page], replacements: [Page]) -> List<Page> {
+  proved require in_order(original) and in_order(replacements)
+
+  taken = taken_out(original, replacements)
+  var book = put_in(original, replacements)
+  book.retain(page => not taken.has(page.number))
+  book
+}
+
+// Each new page that has a number which an earlier sheet stands for, with that sheet's run.
+pub fn reused_numbers(original: [Page], replacements: [Page]) -> List<(PageNumber, PageRun)> {
+  var reused = List<(PageNumber, PageRun)>()
+  for at, sheet in original {
+    run = sheet.run() else continue
+    for page in replacements {
+      if page.notice is none and is_within(page.number, run, original[at..=at]) {
+        reused.push((page.number, run))
+      }
+    }
+  }
+
+  reused
 }

@@ -92,9 +92,21 @@ fn insert_pages(original: Input, packet: Input) -> Text {
     else fail packet.refusal("each page needs its number at the {book.style.edge.name}")
   original.check_numbers(book.pages)
   packet.check_numbers(replacements)
-  pages.join(collate.insert(book.pages, replacements)) catch e {
-    fail packet.refusal("{original.name} has no place for page {e.number}")
+  collated = collate.insert(book.pages, replacements) catch failure {
+    fail packet.refusal(match failure {
+      collate.NoPlace(e) => "{original.name} has no place for page {e.number}"
+      collate.NoRun(e) => "{original.name} has no run of pages from {e.run}"
+      collate.WrongRun(e) => "page {e.number} can't stand for pages {e.run}"
+    })
   }
+
+  for (number, run) in collate.reused_numbers(book.pages, replacements) {
+    io.print_error(
+      "promptbook: warning: pages {run} were omitted, so check the numbers around page {number}"
+    )
+  }
+
+  pages.join(collated)
 }
 
 fn list_revisions(file: Input) -> Text {

@@ -764,6 +764,9 @@ test "a new page has neither the old page's marks nor the draft's" with scenario
 }
 
 const dusk = "SCENE 1\n\n{exchange("Is the lamp lit?", "Since dusk.")}"
+const oil = exchange("Who sold the oil?", "Father did.")
+const doctor = exchange("To whom?", "The doctor.")
+const boat = exchange("And the boat?", "Gone too.")
 const walk = exchange("Then we walk.", "In this cold?")
 const rope = exchange("Bring the rope.", "I have it.")
 const door = exchange("Shut the door.", "Good night.")
@@ -806,5 +809,79 @@ test "revisions lists a sheet as its run" with scenarios {
       == CommandResult { stdout: "Pink: 2 to 4, 7\nBlue: 5\n" }
     expect run_command("revisions -", input: binder[1])
       == CommandResult { stdout: "Pink: 2 to 4\n" }
+  })
+}
+
+const voyage: List<Text> = [dusk, oil, doctor, boat, walk, rope, door]
+
+const voyage_with_sheet =
+  "{paged("1", [dusk])}\u{c}{pink_sheet("2", "2 TO 3")}\u{c}{paged("4 5 6", [walk, rope, door])}"
+
+fn inserted(original: Str, packet: Str) -> CommandResult {
+  write_file("old", original)
+  run_command("insert old -", input: packet)
+}
+
+test "insert puts a sheet in place of its run, with the lettered pages between" with scenarios {
+  with_samples(() => {
+    expect inserted(paged("1 2 2A 3 4 5 6", voyage), pink_sheet("2", "2 TO 3"))
+      == CommandResult { stdout: voyage_with_sheet }
+  })
+}
+
+test "the lettered pages on either side of a run stay, or go in" with scenarios {
+  with_samples(() => {
+    expect inserted(
+      paged("1 1A 1B 2 3 3A 4", voyage),
+      paged("1AA 1B 3aA", [oil, omits("1B TO 3"), oil]),
+    )
+      == CommandResult {
+        stdout: paged("1 1A 1AA 1B 3aA 3A 4", [dusk, oil, oil, omits("1B TO 3"), oil, rope, door]),
+      }
+  })
+}
+
+test "a run may go from one act into the next" with scenarios {
+  sheet = omits("I-2 TO II-2")
+  with_samples(() => {
+    expect inserted(paged("I-1 I-2 I-3 II-1 II-2 II-3 III-1", voyage), paged("I-2", [sheet]))
+      == CommandResult { stdout: paged("I-1 I-2 II-3 III-1", [dusk, sheet, rope, door]) }
+  })
+}
+
+test "insert refuses a run that the script hasn't got, or that has no single place" with scenarios {
+  (packet, why) = each(
+    (paged("2", [omits("2 TO 4A")]), "old has no run of pages from 2 to 4A"),
+    (paged("2A", [omits("2A TO 4")]), "old has no run of pages from 2A to 4"),
+    (paged("6", [omits("6 TO 8")]), "old has no run of pages from 6 to 8"),
+    (paged("4", [omits("4 TO 2")]), "page 4 can't stand for pages 4 to 2"),
+    (paged("3", [omits("2 TO 4")]), "page 3 can't stand for pages 2 to 4"),
+    (paged("2 2A", [omits("2 TO 4"), oil]), "old has no place for page 2A"),
+    (paged("2 3A", [omits("2 TO 4"), oil]), "old has no place for page 3A"),
+    (paged("2 4", [omits("2 TO 4"), omits("4 TO 5")]), "old has no place for page 4"),
+  )
+  with_samples(() => {
+    expect inserted(paged("1 2 3 4 5 6 7", voyage), packet) == refusal("-: {why}")
+  })
+}
+
+test "a sheet may be inserted twice, or take in all of an earlier one" with scenarios {
+  with_samples(() => {
+    expect inserted(voyage_with_sheet, pink_sheet("2", "2 TO 3"))
+      == CommandResult { stdout: voyage_with_sheet }
+    expect inserted(voyage_with_sheet, paged("1", [omits("1 TO 4")]))
+      == CommandResult { stdout: paged("1 5 6", [omits("1 TO 4"), rope, door]) }
+    expect inserted(voyage_with_sheet, paged("1", [omits("1 TO 2")]))
+      == refusal("-: old has no run of pages from 1 to 2")
+  })
+}
+
+test "a page that an earlier sheet stands for goes in with a warning" with scenarios {
+  number = each("2", "2A")
+  with_samples(() => {
+    result = inserted(voyage_with_sheet, paged(number, [oil]))
+    expect result.exit_code == 0 and result.stdout.contains(paged(number, [oil]))
+    expect result.stderr
+      == "promptbook: warning: pages 2 to 3 were omitted, so check the numbers around page {number}\n"
   })
 }

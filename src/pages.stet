@@ -17,6 +17,9 @@ pub fn Page.run(self) -> PageRun? {
   if @notice is some(run) and run.starts_at(@number) { run } else { none }
 }
 
+// The last of the pages that it stands for, which is usually just itself.
+pub fn Page.last_number(self) -> PageNumber { @number.through(@notice) }
+
 fn only_notice(all_rows: [Row], number_row: Size?, title_row: Size?) -> PageRun? {
   var notice: PageRun? = none
   for at, row in all_rows {
