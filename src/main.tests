@@ -885,3 +885,31 @@ test "a page that an earlier sheet stands for goes in with a warning" with scena
       == "promptbook: warning: pages 2 to 3 were omitted, so check the numbers around page {number}\n"
   })
 }
+
+test "a later draft doesn't print the sheet again" with scenarios {
+  rain = walk.replace("cold", "rain")
+  expect_pages(voyage_with_sheet, paged("1 2 3 4", [dusk, rain, rope, door]), paged("4", [rain]))
+}
+
+test "a page that's cut next to a sheet is printed by itself" with scenarios {
+  expect_pages(voyage_with_sheet, dusk + rope + door, paged("4", ["            (PAGE OMITTED)\n"]))
+}
+
+test "lines that are added where a run was cut go on the pages around its sheet" with scenarios {
+  (next, options, expected) = each(
+    (walk, "", paged("1A", [oil])),
+    (walk, " --lines 13", paged("1", ["{dusk}\n{oil}"])),
+    (
+      walk.replace("cold", "rain"),
+      " --lines 13",
+      paged("4", ["{oil}\n{walk.replace("cold", "rain")}"]),
+    ),
+  )
+  expect_pages(voyage_with_sheet, [dusk, oil, next, rope, door].join("\n"), expected, options)
+}
+
+test "so do they where a sheet opens or closes the script" with scenarios {
+  original = paged("1 3 5 6", [omits("1 TO 2"), omits("3 TO 4"), walk, omits("6 TO 7")])
+  expect_pages(original, "{oil}\n{walk}", paged("5 5A", [oil, walk]))
+  expect_pages(original, "{walk}\n{oil}", paged("5A", [oil]))
+}

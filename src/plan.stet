@@ -42,6 +42,17 @@ pub fn Planner.new(original: Script, draft: Script) -> Planner {
 
 fn Planner.page_count(self) -> Size { @old_breaks.size - 1 }
 
+// The sheet for a run gets no lines, since the run's other numbers would be lost with its notice.
+fn Planner.takes_lines(self, page: Size) -> Bool { @before.target.book.pages[page].run() is none }
+
+fn Planner.previous_taker(self, page: Size) -> Size? {
+  for earlier in reverse 0..page {
+    if @takes_lines(earlier) { return earlier }
+  }
+
+  none
+}
+
 fn Planner.old_span(self, page: Size) -> Span {
   Span { start: @old_breaks[page], end: @old_breaks[page + 1] }
 }
@@ -242,11 +253,21 @@ fn Planner.new_breaks(self, length: PageLength) -> List<Size> {
   breaks[0] = 0
   for page in reverse 1..@page_count() {
     end = breaks[page + 1]
+    if not @takes_lines(page) {
+      breaks[page] = end
+      continue
+    }
+
+    previous = @previous_taker(page) else {
+      breaks[page] = 0
+      continue
+    }
+
     var start = copies[page]?.start else max(@estimates[page], floors[page])
 
     // A page that's printed anyway takes any new lines above it, if that spares the page before.
     if copies[page] is none
-        and copies[page - 1] is some(kept)
+        and copies[previous] is some(kept)
         and kept.end <= end
         and @fit(page, Span { start: kept.end, end }, length) is not none {
       start = kept.end

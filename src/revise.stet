@@ -39,10 +39,22 @@ fn collated(original: Script, packet: Str) -> Script? {
   revised
 }
 
+// Whether each old number is still a page's, or else among those that a sheet stands for.
+fn holds_numbers(revised: [Page], original: [Page]) -> Bool {
+  last_numbers = Map.of(revised, page => (page.number, page.last_number()))
+  var rest = original
+  while rest.first() is some(first) {
+    last = last_numbers.get(first.number) else return false
+    end = rest.find_where(page => page.last_number() == last) else return false
+    rest = rest[end + 1..]
+  }
+
+  true
+}
+
 fn is_faithful(original: Script, packet: Str, draft: Script) -> Bool {
   revised = collated(original, packet) else return false
-  numbers = Set.of(revised.book.pages.map(page => page.number))
-  revised.text() == draft.text() and original.book.pages.all(page => numbers.has(page.number))
+  revised.text() == draft.text() and holds_numbers(revised.book.pages, original.book.pages)
 }
 
 // How many of the draft's lines would be read rightly, and the page on which that would stop.
@@ -187,7 +199,7 @@ fn Press.suspects(self, packet: Packet, misread: PageNumber) -> List<Size> {
   printed = Set.of(packet.sheets.map(sheet => sheet.number))
   var kept = List<Size>()
   for at, page in book {
-    if not printed.has(page.number) { kept.push(at) }
+    if not printed.has(page.number) and page.run() is none { kept.push(at) }
   }
 
   after = kept.partition_point(page => page <= parent)

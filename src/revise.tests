@@ -25,6 +25,14 @@ test "the last check turns down a wrong word, a wrong speaker and a missing or r
   expect not is_faithful(original, wrong, draft)
 }
 
+test "the last check turns down a page that takes away what stood for a run" {
+  head = "{" ".repeat(60)}2.\n\n"
+  original = parsed("ANN\n    One.\n\u{c}{head}(PAGES 2 TO 4 OMITTED)\n")
+  draft = parsed("ANN\n    One.\nBOB\n    Two.\n")
+  expect is_faithful(original, "{head.replace("2", "1A")}BOB\n    Two.\n", draft)
+  expect not is_faithful(original, "{head}BOB\n    Two.\n", draft)
+}
+
 fn lines_on(play: Script, number: PageNumber) -> List<Content> {
   play.lines.filter(line => play.book.pages[line.page].number == number).map(line => line.content)
 }
