@@ -22,6 +22,11 @@ pub fn Binder.numbers(self) -> List<Text> {
   @pages.keys().sorted_by(number => filing_order(number))
 }
 
+fn is_omission(text: Str) -> Bool { text.starts_with("(PAGE") and text.ends_with(" OMITTED)") }
+
+// The last page that a sheet says to take out.
+fn end_of_run(sheet: Str) -> Str? { (try sheet.cut_text(" TO ").1).cut_text(" OMITTED)").0 }
+
 pub fn Binder.file(edit self, packet: Str) {
   if packet.is_empty() { return }
 
@@ -31,6 +36,14 @@ pub fn Binder.file(edit self, packet: Str) {
     number = row.trim_chars(ascii_set(" .-"))
     expect not numbers.has(number)
     numbers.push(number)
+    if end_of_run(sheet) is some(last) {
+      expect sheet.contains("(PAGES {number} TO {last} OMITTED)")
+      expect @pages.has(number) and @pages.has(last) and filing_order(number) < filing_order(last)
+      @pages.retain(
+        (own, _) => not (filing_order(number) < filing_order(own) <= filing_order(last))
+      )
+    }
+
     @pages[number] = sheet
   }
 
@@ -54,7 +67,7 @@ pub fn Binder.proofread(self, play: [Block]) {
     var by_names = List<Int>(), by_dialogue = Set<Int>(), unspoken = List<Int>()
     for row in @pages[number].lines() {
       text = row.trim()
-      if text.is_empty() or typist.is_number_row(row) or text == "(PAGE OMITTED)" { continue }
+      if text.is_empty() or typist.is_number_row(row) or is_omission(text) { continue }
 
       expect next < lines.size
       line = lines[next]
@@ -112,7 +125,8 @@ fn is_line(row: Str) -> Bool {
   not (row.is_blank()
     or typist.is_number_row(row)
     or row.ends_with(" (CONT'D)")
-    or row.trim() is "(MORE)" | "(PAGE OMITTED)")
+    or row.trim() == "(MORE)"
+    or is_omission(row.trim()))
 }
 
 // Expects the unstarred lines of each replacement and its overflow to be on the old page, in order,
@@ -133,7 +147,7 @@ pub fn Binder.expect_changes_starred(self, marked: Str, label: Str) {
       if is_starred { has_star.add(parent) }
       if is_line(row) and not is_starred { lines.push(row.trim()) }
       if not (is_line(row) or row.ends_with(" (CONT'D)")) {
-        expect is_starred == (row.trim() == "(PAGE OMITTED)")
+        expect is_starred == is_omission(row.trim())
       }
     }
   }

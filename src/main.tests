@@ -913,3 +913,59 @@ test "so do they where a sheet opens or closes the script" with scenarios {
   expect_pages(original, "{oil}\n{walk}", paged("5 5A", [oil, walk]))
   expect_pages(original, "{walk}\n{oil}", paged("5A", [oil]))
 }
+
+test "cut pages in a row get one sheet" with scenarios {
+  expect_pages(
+    paged("1 2 3 4 5 6 7", voyage),
+    paged("1 2 3 4", [dusk, walk, rope, door]),
+    paged("2", [omits("2 TO 4")]),
+  )
+}
+
+test "a marked sheet has the label and a star, and a lone cut page is as it was" with scenarios {
+  expect_pages(
+    paged("1 2 2A 3 4 5 6", voyage),
+    paged("1 2 3 4", [dusk, oil, walk, door]),
+    "{pink_sheet("2A", "2A TO 3")}\u{c}{labeled("Pink", "5.")}{starred("            (PAGE OMITTED)")}\n",
+    " --mark Pink",
+  )
+}
+
+test "a sheet's notice has bare numbers, whatever the form of the page's own" with scenarios {
+  foot = "{" ".repeat(50)}Page # of 5\n"
+  original = List.filled_by(5, at => {
+    "{voyage[at]}{if at == 0 { "\n" } else { "\n\n\n" }}{foot.replace("#", "{at + 1}")}"
+  })
+
+  expect_pages(
+    original.join("\u{c}"),
+    paged("1 2 3", [dusk, oil, walk]),
+    "{omits("3 TO 4")}{"\n".repeat(7)}{foot.replace("#", "3")}",
+  )
+}
+
+test "a run may open the script, close it or cross an act's end" with scenarios {
+  expect_pages(paged("I-1 I-2 I-3 I-4 II-1 II-2 II-3", voyage), doctor, paged("I-1 I-4", [
+    omits("I-1 TO I-2"),
+    omits("I-4 TO II-3"),
+  ]))
+}
+
+test "a page that was cut before parts a run, and isn't printed again" with scenarios {
+  omitted = copy "            (PAGE OMITTED)\n"
+  (numbers, earlier) = each(("1 2 3 6 7 8", omits("3 TO 5")), ("1 2 5 6 7 8", omitted))
+  expect_pages(paged(numbers, [dusk, oil, earlier, boat, walk, rope]), dusk + rope, paged("2 6", [
+    omitted,
+    omits("6 TO 7"),
+  ]))
+}
+
+test "a script with a notice for each cut page works as it did" with scenarios {
+  omitted = copy "            (PAGE OMITTED)\n"
+  original = paged("1 2 3 4 5", [dusk, omitted, omitted, omitted, walk])
+  expect_pages(original, [dusk, oil, walk].join("\n"), paged("2", [oil]))
+  with_samples(() => {
+    expect inserted(paged("1 2 3 4 5", voyage[..5]), paged("2 3 4", [omitted, omitted, omitted]))
+      == CommandResult { stdout: original }
+  })
+}

@@ -20,10 +20,17 @@ data Change { origin: Size?, is_starred: Bool }
 fn changes(original: Script, revised: Script, printed: Set<PageNumber>) -> List<Change> {
   (was, now) = (original.text(), revised.text())
   var found = List<Change>(), next_page = 0
+  old_numbers = Set.of(original.book.pages.map(page => page.number))
   for parent, page in original.book.pages {
-    own_end = first_line_of(revised, next_page + 1)
-    following = original.book.pages.get(parent + 1)?.number
-    while revised.book.pages.get(next_page)?.number != following { next_page += 1 }
+    // A page that a run's sheet stands for has been taken out.
+    if revised.book.pages.get(next_page)?.number != page.number { continue }
+
+    next_page += 1
+    own_end = first_line_of(revised, next_page)
+    while revised.book.pages.get(next_page) is some(next) and not old_numbers.has(next.number) {
+      next_page += 1
+    }
+
     end = first_line_of(revised, next_page)
 
     // Overflow from a page that stays is all new.

@@ -391,3 +391,22 @@ pub fn Planner.sheets(self, length: PageLength) -> List<Sheet> {
 
   sheets
 }
+
+// Whether the old page had text, and has lost it all.
+fn Planner.is_cut(self, sheet: Sheet) -> Bool {
+  sheet.span.is_empty() and not @old_span(sheet.parent).is_empty()
+}
+
+// How many of these pages the first is printed for: itself, or a run of cut pages in a row.
+pub fn Planner.run_size(self, sheets: [Sheet]) -> Size {
+  require not sheets.is_empty()
+
+  var size = 0
+  while sheets.get(size) is some(next)
+      and @is_cut(next)
+      and next.parent == sheets[0].parent + size {
+    size += 1
+  }
+
+  max(size, 1)
+}

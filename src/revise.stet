@@ -2,7 +2,7 @@
 import ./collate
 import ./labels { Label }
 import ./marking
-import ./page_number { PageNumber }
+import ./page_number { PageNumber, PageRun }
 import ./pages { Page }
 import ./plan { AddedNotices, Planner, Sheet }
 import ./rows
@@ -160,7 +160,7 @@ spec fn all_within(text: [u8], length: Int) -> Bool {
   every page in text.parts('\u{c}') { typeset.is_within(page, length) }
 }
 
-// The planned pages, and their text.
+// The planned pages, and their text, which has one sheet for each run of cut pages.
 data Packet { sheets: List<Sheet>, text: Text }
 
 // Sets one draft's pages, in as many ways as it takes.
@@ -173,14 +173,22 @@ fn Press.packet(edit self, setting: Setting) -> Packet {
   @planner.reprints = setting.reprints
   sheets = @planner.sheets(@length)
   margins = usual_margins(@planner, sheets, setting.sparse)
-  var text = ""
-  for at, sheet in sheets {
+  var text = "", at = 0
+  while sheets.get(at) is some(sheet) {
     invariant all_within(text, @length) and (at > 0 or text == "")
 
+    size = @planner.run_size(sheets[at..])
+    printed = if size == 1 {
+      sheet.rows
+    } else {
+      @planner.after.print_run(PageRun { first: sheet.number, last: sheets[at + size - 1].number })
+    }
+
     margin = margins[at] + (setting.shifts.get(sheet.number) else 0)
-    page = @planner.after.page(sheet.number, sheet.rows, margin, @length)
+    page = @planner.after.page(sheet.number, printed, margin, @length)
     if at > 0 { text.add(rows.form_feed) }
     text.add(page)
+    at += size
   }
 
   Packet { sheets, text }

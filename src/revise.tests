@@ -43,10 +43,23 @@ fn pages_of_long_lines(play: Script) -> Map<Text, PageNumber> {
   Map.of(long, line => (line.content.text, play.book.pages[line.page].number))
 }
 
+fn is_taken_out(number: PageNumber, printed: [Page]) -> Bool {
+  printed.any(
+    sheet => sheet.run() is some(run)
+      and run.first.is_before(number)
+      and not run.last.is_before(number)
+  )
+}
+
 fn check_pages(original: Script, packet: Str, revised: Script) {
   printed = pages.split_replacements(packet, original.book.style) else panic("unnumbered")
   expect page_number.first_out_of_order(revised.book.pages.map(page => page.number)) is none
   for page in original.book.pages {
+    if is_taken_out(page.number, printed) {
+      expect not revised.book.pages.any(each => each.number == page.number)
+      continue
+    }
+
     now = revised.book.pages.first_where(each => each.number == page.number) else panic("lost")
     if printed.any(each => each.number == page.number) {
       lost_more = pages.join([page]).contains("(MORE)") and not pages.join([now]).contains("(MORE)")
@@ -544,12 +557,9 @@ test "no change goes unmarked, and marks change nothing else, draft after draft"
 
     printed = pages.split_replacements(packet, plain.book.style) else panic("unnumbered")
     for page in printed { latest[page.number] = label }
+    listed = printed.map(page => page.run().map(run => "{run}") else "{page.number}")
     expect labels.checklist(pages.split(with_marks).pages)
-      == if printed.is_empty() {
-        ""
-      } else {
-        "{label}: {printed.map(page => "{page.number}").join(", ")}\n"
-      }
+      == if printed.is_empty() { "" } else { "{label}: {listed.join(", ")}\n" }
 
     plain = collated(plain, packet) else panic("unreadable")
     original = collated(original, with_marks) else panic("unreadable")

@@ -1,6 +1,6 @@
 // Cuts a galley into pages, and writes them with their numbers and continuation notices.
 import ./galley { SetLine }
-import ./page_number { PageNumber }
+import ./page_number { PageNumber, PageRun }
 import ./script { Script }
 import ./wording
 
@@ -69,6 +69,10 @@ pub fn Typesetter.print(self, span: Span, bare: Bare = Bare {}) -> List<Printed>
   for at in span.start..span.end { rows.append(@print_line(at, at == span.start, bare)) }
   if @runs_on(span.end) and not bare.foot { rows.push(@in_name_column(0, wording.more_notice)) }
   rows
+}
+
+pub fn Typesetter.print_run(self, run: PageRun) -> List<Printed> {
+  [@in_name_column(0, wording.run_notice(run))]
 }
 
 pub fn height_of(rows: [Printed]) -> Int { rows.sum(row => row.gap + 1) }

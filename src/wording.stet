@@ -12,6 +12,8 @@ pub const more_notice = "(MORE)"
 pub const continued_mark = "(CONT'D)"
 pub const omitted_notice = "(PAGE OMITTED)"
 
+pub fn run_notice(run: PageRun) -> Text { "(PAGES {run.first} TO {run.last} OMITTED)" }
+
 pub fn is_bracketed(text: Str) -> Bool {
   (text.starts_with("(") and text.ends_with(")")) or (text.starts_with("[") and text.ends_with("]"))
 }
