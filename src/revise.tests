@@ -569,3 +569,58 @@ test "no change goes unmarked, and marks change nothing else, draft after draft"
     expect original.book.pages.all(page => page.unlabeled_row()?.label == latest.get(page.number))
   }
 }
+
+// The first and last of each stretch of old pages that had lines, and now have none or are gone.
+fn cut_stretches(original: Script, revised: Script) -> List<(PageNumber, PageNumber)> {
+  numbers = original.book.pages.map(page => page.number)
+  cut = Set.of(numbers.filter(number => {
+    not lines_on(original, number).is_empty() and lines_on(revised, number).is_empty()
+  }))
+
+  numbers
+    .chunks_by(number => cut.has(number))
+    .filter(stretch => cut.has(stretch[0]))
+    .map(stretch => (stretch[0], stretch[stretch.size - 1]))
+}
+
+// Each draft cuts a long scene, and the later ones add lines where the one before made its cut.
+test "each run of cut pages gets one sheet, and only once, draft after draft" {
+  set_time_limit(300s)
+  var rng = random.new(each(0..60))
+  (first, later) = (typist.draw_habits(edit rng), typist.draw_habits(edit rng))
+  var play = List<typist.Block>(), at = 0
+  for _ in 0..5 { play.append(typist.invent(edit rng)) }
+  sheets = first.type_sheets(play, edit rng)
+  var original = parsed(first.join(sheets)), own_copy = Binder(first.format, sheets)
+  for round, label in revision_labels[..3] {
+    if round > 0 {
+      for block in typist.invent(edit rng)[1..][..1 + rng.below(6)] { play.insert(at, block) }
+    }
+
+    size = 10 + rng.below(20)
+    at = rng.below(play.size - size + 1)
+    play.remove_range(at, at + size)
+    draft = parsed(later.type_out(play, edit rng))
+    packet = replacement_pages(original, draft, none).text
+    with_marks = marked(original, draft, packet, label)
+    binder.expect_only_marks(with_marks, packet, label)
+    own_copy.expect_changes_starred(with_marks, label)
+    own_copy.file(packet)
+    own_copy.proofread(play)
+
+    revised = collated(original, with_marks) else panic("unreadable")
+    expect reading(revised) == typist.reading(play)
+    expect revised.book.pages.map(page => "{page.number}") == own_copy.numbers()
+    expect not doubts.find(revised).any(doubt => doubt.reason.contains("number"))
+    expect packet.lines().filter(row => row.contains("OMITTED")).map(row => copy row.trim())
+      == cut_stretches(original, revised).map(((start, end)) => {
+        if start == end { copy "(PAGE OMITTED)" } else { "(PAGES {start} TO {end} OMITTED)" }
+      })
+
+    for page in original.book.pages.filter(page => page.run() is not none) {
+      expect pages.join(revised.book.pages).contains(pages.join([page]))
+    }
+
+    original = revised
+  }
+}

@@ -50,6 +50,16 @@ for file in marked collated; do
   [ "$("$PROGRAM" revisions $file)" = 'Blue 8 Jan: 700, 700A, 700B, 1200, 1500' ]
 done
 
+# Pages 301 to 1,800 are cut, and get one sheet, which a later draft leaves alone.
+awk '/^\f/ { page++ } page < 300 || page >= 1800' old > short
+"$PROGRAM" revise old short --mark Pink > marked
+[ "$(wc -l < marked)" -eq 3 ]
+[ "$("$PROGRAM" revisions marked)" = 'Pink: 301 to 1800' ]
+"$PROGRAM" insert old marked > collated
+"$PROGRAM" read short > expected 2> /dev/null
+"$PROGRAM" read collated 2>&1 | cmp - expected
+[ -z "$("$PROGRAM" revise collated short 2> /dev/null)" ]
+
 # With no page breaks, all 78,000 lines are compared at once. The cut now stars the line after it.
 type_script 26000 0 > unpaged
 "$PROGRAM" revise unpaged new --mark Pink > marked
