@@ -115,8 +115,39 @@ fn put_in(original: [Page], replacements: [Page]) -> List<Page> {
   book
 }
 
+// Whether the book has the run's first page, and its last from there on.
+spec fn has_run(book: [Page], run: PageRun) -> Bool {
+  any first in 0..book.size {
+    book[first].number == run.first
+      and any last in first..book.size { book[last].last_number() == run.last }
+  }
+}
+
+// Whether the page with this number comes after the run's first, and no later than its last.
+spec fn is_later_in_run(book: [Page], run: PageRun, number: PageNumber) -> Bool {
+  any at in 0..book.size {
+    book[at].number == number and any first in 0..at {
+      book[first].number == run.first and every i in first..at { book[i].last_number() != run.last }
+    }
+  }
+}
+
+spec fn is_omitted(original: [Page], replacements: [Page], number: PageNumber) -> Bool {
+  any sheet in replacements {
+    sheet.notice is some(run) and is_later_in_run(original, run, number)
+  }
+}
+
 // The old pages from a run's first to its last, which an earlier sheet may stand for.
 fn pages_in(original: [Page], run: PageRun) -> [Page]? {
+  proved require in_order(original)
+  claim (result is not none) == has_run(original, run)
+  claim if result is some(cut) {
+    cut.size > 0 and every number: PageNumber {
+      numbers(cut[1..]).has(number) == is_later_in_run(original, run, number)
+    }
+  }
+
   first = try original.find_where(page => page.number == run.first)
   last = first + try original[first..].find_where(page => page.last_number() == run.last)
   original[first..=last]
@@ -124,14 +155,35 @@ fn pages_in(original: [Page], run: PageRun) -> [Page]? {
 
 // Whether a page with this number would be one of the run's, or be filed between two of them.
 fn is_within(number: PageNumber, run: PageRun, cut: [Page]) -> Bool {
-  not (number.is_before(run.first) or run.last.is_before(number))
-    and cut.any(page => page.number.shares_stem(number))
+  is_outside = number.is_before(run.first) or run.last.is_before(number)
+  cut.any(page => page.number == number or (page.number.shares_stem(number) and not is_outside))
 }
 
 // The pages that the sheets for runs stand for, but for those whose numbers the sheets have.
 fn taken_out(original: [Page], replacements: [Page]) -> Set<PageNumber> {
+  proved require in_order(original)
+  claim if succeeds {
+    every number: PageNumber {
+      result.has(number) == is_omitted(original, replacements, number)
+    }
+  }
+
+  claim if succeeds {
+    every page in replacements { not result.has(page.number) }
+  }
+
+  claim if succeeds {
+    every sheet in replacements {
+      if sheet.notice is some(run) { has_run(original, run) }
+    }
+  }
+
+  claim if every page in replacements { page.notice is none } { succeeds }
+
   var taken = Set<PageNumber>()
   for sheet in replacements {
+    invariant every page in replacements { not taken.has(page.number) }
+
     run = sheet.notice else continue
     if not run.starts_at(sheet.number) { fail WrongRun { number: sheet.number, run } }
     cut = pages_in(original, run) else fail NoRun { run }
@@ -141,6 +193,8 @@ fn taken_out(original: [Page], replacements: [Page]) -> Set<PageNumber> {
       }
     }
 
+    prove not is_later_in_run(original, run, sheet.number)
+    prove every other in replacements { not numbers(cut[1..]).has(other.number) }
     taken.extend(cut[1..].map(page => page.number))
   }
 
@@ -149,6 +203,46 @@ fn taken_out(original: [Page], replacements: [Page]) -> Set<PageNumber> {
 
 pub fn insert(original: [Page], replacements: [Page]) -> List<Page> {
   proved require in_order(original) and in_order(replacements)
+
+  // An old page is still there, untouched, unless it's replaced or a sheet stands for it.
+  claim if succeeds {
+    every page in original {
+      result.has(page)
+        or is_omitted(original, replacements, page.number)
+        or any other in replacements { other.number == page.number and result.has(other) }
+    }
+  }
+
+  // Every replacement is there, and no page that wasn't given or that a sheet stands for.
+  claim if succeeds {
+    every page in replacements { result.has(page) }
+  }
+
+  claim if succeeds {
+    every page in result {
+      (original.has(page) or replacements.has(page))
+        and not is_omitted(original, replacements, page.number)
+    }
+  }
+
+  // Taking those out moves no other page, so they're in the order that `put_in` claims.
+  claim if succeeds { in_order(result) }
+  claim if succeeds {
+    result == put_in(original, replacements)
+      .filter(page => not is_omitted(original, replacements, page.number))
+  }
+
+  // A sheet is refused unless the script has its run. Without one, it's only refused for a page
+  // that has no place.
+  claim if succeeds {
+    every sheet in replacements {
+      if sheet.notice is some(run) { has_run(original, run) }
+    }
+  }
+
+  claim if every page in replacements { page.notice is none and has_place(original, page.number) } {
+    succeeds
+  }
 
   taken = taken_out(original, replacements)
   var book = put_in(original, replacements)

@@ -393,13 +393,32 @@ pub fn Planner.sheets(self, length: PageLength) -> List<Sheet> {
 }
 
 // Whether the old page had text, and has lost it all.
+spec fn Planner.has_lost_all(self, sheet: Sheet) -> Bool {
+  sheet.span.start == sheet.span.end
+    and sheet.parent + 1 < @old_breaks.size
+    and @old_breaks[sheet.parent] < @old_breaks[sheet.parent + 1]
+}
+
 fn Planner.is_cut(self, sheet: Sheet) -> Bool {
+  claim result == @has_lost_all(sheet)
+
   sheet.span.is_empty() and not @old_span(sheet.parent).is_empty()
 }
 
 // How many of these pages the first is printed for: itself, or a run of cut pages in a row.
 pub fn Planner.run_size(self, sheets: [Sheet]) -> Size {
   require not sheets.is_empty()
+  claim 1 <= result <= sheets.size
+
+  // No page with lines is left out for a run, and a run takes in no page that isn't printed.
+  claim result == 1 or every at in 0..result {
+    @has_lost_all(sheets[at]) and sheets[at].parent == sheets[0].parent + at
+  }
+
+  // It goes on for as long as the cut does.
+  claim if sheets.get(result) is some(next) and @has_lost_all(sheets[0]) and @has_lost_all(next) {
+    next.parent != sheets[result - 1].parent + 1
+  }
 
   var size = 0
   while sheets.get(size) is some(next)
