@@ -70,6 +70,22 @@ it prints no pages, and names the page that would be misread.
 It exits with 1 if it refuses an input, 2 for a wrong command line or an unreadable file, and 3 if
 output was lost.
 
+## Cut pages
+
+A page whose text is all cut is replaced by one that says `(PAGE OMITTED)`. Two or more in a row get
+one sheet, which has the first one's number:
+
+                                                           2.
+
+                               (PAGES 2 TO 4 OMITTED)
+
+`insert` takes those pages out, with any lettered ones between, and puts the sheet in their place.
+It refuses if the script hasn't got the first or the last of them. The notice isn't text, and the
+gap in the numbers after it gets no warning.
+
+A later draft leaves the sheet as it is. Lines that are added there go on the pages around it, and a
+page that's cut next to it gets a notice of its own.
+
 ## Labels and stars
 
     tmp/main revise samples/old.txt samples/new.txt --mark 'Blue 8 Jan' > tmp/pages.txt
@@ -86,16 +102,16 @@ words. Stars stand in column 72, or three spaces after the page's longest row if
   line that's only pushed onto overflow isn't changed. Overflow from a page that stays is all new.
 - The line after a cut that has no lines in its place, or the one before if the cut ended the page.
 - A new name or mark such as `(V.O.)`, but not the speech under it.
-- `(PAGE OMITTED)`, and a repeated name such as `ANN (CONT'D)` if its speech is new or now has
-  another name or mark. Other notices and blank rows never have one.
+- `(PAGE OMITTED)` or `(PAGES 2 TO 4 OMITTED)`, and a repeated name such as `ANN (CONT'D)` if its
+  speech is new or now has another name or mark. Other notices and blank rows never have one.
 
 Marks aren't text, in a script or a draft. That goes for a label beside a page's number, and a star
 that ends a row in column 60 or beyond, after three or more spaces. So marks alone change no page,
 and new pages never copy them. `insert` keeps each page's marks as they were written.
 
 `revisions` prints each label with the pages that have it, so that an actor can check a binder. It
-takes a script, or pages that `revise` printed. If there's no label, it says "no page is marked" on
-standard error, and exits with 0.
+takes a script, or pages that `revise` printed. A run's sheet is listed as in `Pink: 2 to 4, 7`. If
+there's no label, it says "no page is marked" on standard error, and exits with 0.
 
 ## What it can't read
 
@@ -141,6 +157,9 @@ standard error, and exits with 0.
   draft, and one that's printed again. Finding the names that a page repeats is only tested.
 - A draft that only changes names, and rewords at most one other line, moves no page break. A share
   that fits on its page costs no lettered page. That a reworded line does fit is only tested.
+- The planned pages that are gathered into a run all had lines and now have none, and follow one
+  another in the script. The run goes on for as long as such pages do. Writing its notice is only
+  tested.
 - No page of the text that `revise` makes, before any marks, has more rows than the limit and two,
   which are its number and a blank row. Without `--lines`, the limit is the length of the old
   script's fullest page, or 5 if that's more.
@@ -153,20 +172,24 @@ standard error, and exits with 0.
   only spaces and a star. Placing the label, and writing the rows out, are only tested.
 
 *Inserting*
-- The result has every replacement, every other old page as it was, and no page besides.
-- The old numbers keep their order. None is lost, used twice or out of order in its section, and a
-  new one comes directly after a page that differs only in its letters.
+- The result has every replacement and no page besides the old ones. Each old page is there as it
+  was, unless it's replaced or a new sheet stands for it. Those that a sheet stands for are gone.
+- The old numbers that stay keep their order. None is used twice or out of order in its section.
+  Before any run is taken out, a new one comes directly after a page that differs only in its
+  letters.
+- A sheet is refused unless the script has its run's first page, and its last from there on.
 - Once both files' numbers have been read and found in order, pages that all have a place are never
-  refused. These three are about the list of pages, and writing it out is only tested.
+  refused, if none is a run's sheet. That a good sheet is accepted is only tested. These four are
+  about the list of pages. Reading a sheet's notice, and writing the list out, are only tested.
 
 **Checked on every run.** Before `revise` prints anything, it inserts its pages and reads the result
 again, with its own reader. Unless that reads exactly as the draft does, with each page under the
-number that it was given, it prints no pages and says so. It reads the script once more without each
-page that's printed again, and only keeps that page if the script is then misread. It also checks
-that each planned page fits as it's written, that no row holds a line feed or a form feed, and that
-the old pages' breaks span the old script. The proofs of the length and of the shares rely on those.
-With `--mark`, it inserts the marked pages too, and prints them only if the result reads exactly as
-the draft does, under the same numbers.
+number that it was given and each old number on a page or in a sheet's run, it prints no pages and
+says so. It reads the script once more without each page that's printed again, and only keeps that
+page if the script is then misread. It also checks that each planned page fits as it's written, that
+no row holds a line feed or a form feed, and that the old pages' breaks span the old script. The
+proofs of the length and of the shares rely on those. With `--mark`, it inserts the marked pages
+too, and prints them only if the result reads exactly as the draft does, under the same numbers.
 
 **Only tested**
 - Finding page numbers, levels and margins, recognizing notices, headings and the name in a cue, the
@@ -184,6 +207,9 @@ the draft does, under the same numbers.
 - That pages don't grow over several drafts, and that changing one word or name prints just its
   pages. Those tests pass over a hand-typed play that's misread, as about 1 in 900 is, but 150 fixed
   corrections and 60 new names may not be passed over.
+- That the numbers go on after a run with no warning, and that later drafts leave its sheet alone.
+  60 plays each have three long cuts, with lines added where the last one was made. Their notices
+  must be just those of the pages that lost all of their lines.
 - That as few lines as possible count as new, and that cuts and repeated names get their stars. On
   2,000 short pages, the lines counted as new are compared with every other choice. Drawn plays go
   through four marked drafts, and the proofreader checks that no change goes unmarked and that marks
