@@ -131,6 +131,9 @@ there's no label, it says "no page is marked" on standard error, and exits with 
 
 **Proved**, of any run that finishes
 
+These rules are about the pages that the program finds. Finding where a page ends, and its number,
+is only tested, in a script, a draft or a file of replacements. REVIEWS.md has cases that go wrong.
+
 *Reading*
 - Once a page's margin has been found, a line in the dialogue's column never becomes a speaker,
   whatever it says. If it's directly under a name or a spoken line, it's spoken, unless it's a
@@ -139,27 +142,25 @@ there's no label, it says "no page is marked" on standard error, and exits with 
   such a star is left out from column 60 on, and only then, is only tested.
 - Every row of the file that has text is classified, once and in order, except for at most two rows
   to a page. One reads as that page's number, with any title or label on its row, and the other is
-  the next row of text above or below it. Whether they really are a number, a label and a title is
-  only tested.
+  the next row of text above or below it, taken for a running title. Whether they really are a
+  number, a label and a title is only tested.
 - After that, only names and rows that read as notices can be left out. Every spoken line keeps its
   order, and has the name that stood last above it. That a name is recognized as one is only tested.
 
 *Revising*
-- The old pages' shares cover the draft, with no overlap. For each old page, the lines planned for
-  its replacements, with its own if it stays, have just the words and kinds of its share, in order.
-  A name that the page repeats at its top may stand for the first of them. This doesn't depend on
-  how the pages are read again. Who speaks those lines, and writing them out, are checked on every
-  run.
-- Those pages' numbers go up from the old page's, differ only in their letters, and stop short of
-  the next page's in the same section.
-- A page whose share has the words and kinds that it already has isn't planned, unless a name that
-  it repeats has changed. That leaves out a page with a `(MORE)` whose speech doesn't go on in the
-  draft, and one that's printed again. Finding the names that a page repeats is only tested.
-- A draft that only changes names, and rewords at most one other line, moves no page break. A share
-  that fits on its page costs no lettered page. That a reworded line does fit is only tested.
-- The planned pages that are gathered into a run all had lines and now have none, and follow one
-  another in the script. The run goes on for as long as such pages do. Writing its notice is only
+- Each line of the draft is given to exactly one old page, in order. Those lines are that page's
+  share. All of them are planned for its replacement or its overflow, or else are on the old page
+  already, if it stays. Who speaks them, and writing them out, are checked on every run.
+- An overflow page's number differs from the old page's only in its letters. The numbers go up, and
+  stop short of the next page's in the same act or scene.
+- No replacement is planned for a page whose share is just the lines that it has, unless a name that
+  it repeats has changed, its `(MORE)` is no longer true, or `revise` says that it's printed again.
+  Finding each page's share, and the names that it repeats, is only tested.
+- A draft that only changes names, and rewords at most one other line, moves no page break.
+- A share that's found to fit on its page costs no lettered page. Finding that it fits is only
   tested.
+- A run of cut pages takes in only pages that had lines and now have none, and that follow one
+  another in the script. It goes on for as long as such pages do. Writing its notice is only tested.
 - No page of the text that `revise` makes, before any marks, has more rows than the limit and two,
   which are its number and a blank row. Without `--lines`, the limit is the length of the old
   script's fullest page, or 5 if that's more.
@@ -172,15 +173,20 @@ there's no label, it says "no page is marked" on standard error, and exits with 
   only spaces and a star. Placing the label, and writing the rows out, are only tested.
 
 *Inserting*
-- The result has every replacement and no page besides the old ones. Each old page is there as it
-  was, unless it's replaced or a new sheet stands for it. Those that a sheet stands for are gone.
-- The old numbers that stay keep their order. None is used twice or out of order in its section.
-  Before any run is taken out, a new one comes directly after a page that differs only in its
-  letters.
+- The result has every replacement, and otherwise only old pages. Each old page is there as it was,
+  unless it's replaced or a new sheet stands for it. Those that a sheet stands for are gone.
+- The old numbers that stay keep their order. No two pages have the same number, and the numbers in
+  each act or scene go up. A page such as 12A is put directly after 12 or another of its lettered
+  pages, though a run may then take that one out.
+- Only a sheet's own number counts for that. So it isn't proved that the rest of its run's numbers
+  are kept, or stay out of use, and a hand-made page can break both.
 - A sheet is refused unless the script has its run's first page, and its last from there on.
 - Once both files' numbers have been read and found in order, pages that all have a place are never
-  refused, if none is a run's sheet. That a good sheet is accepted is only tested. These four are
-  about the list of pages. Reading a sheet's notice, and writing the list out, are only tested.
+  refused, if none is a run's sheet. That a good sheet is accepted is only tested.
+
+Recognizing a sheet by its notice, and writing the result out, are only tested. `insert` doesn't
+read its result again, and it only parts replacements at form feeds. Two with none between them go
+in as one page, with no warning.
 
 **Checked on every run.** Before `revise` prints anything, it inserts its pages and reads the result
 again, with its own reader. Unless that reads exactly as the draft does, with each page under the
@@ -190,6 +196,7 @@ page if the script is then misread. It also checks that each planned page fits a
 no row holds a line feed or a form feed, and that the old pages' breaks span the old script. The
 proofs of the length and of the shares rely on those. With `--mark`, it inserts the marked pages
 too, and prints them only if the result reads exactly as the draft does, under the same numbers.
+These checks can't tell if the draft, or the old script's page numbers, were misread to begin with.
 
 **Only tested**
 - Finding page numbers, levels and margins, recognizing notices, headings and the name in a cue, the
