@@ -67,3 +67,103 @@ Each of these is as README.md or NOTES.md says, but could hurt a user.
 - Blank pages part a run. So with two form feeds after each page, each cut page still gets a sheet.
 - If a refrain is both within a cut and just after it, the cut copy may be the one that's kept. The
   text is right, but the run is parted, and costs a sheet or two more.
+
+## 2027-01-08, at a247cb2
+
+The first review looked mostly at finding pages and at long cuts. I looked at ordinary text that
+resembles a heading, a name or a title, and found five more bugs. The three above are still open.
+
+What held: 6,000 made-up scripts, salted with stars, labels, notices, control characters and wide
+text, went through about 11,600 drafts with `--mark`. None panicked, and each read as its draft did
+once inserted. 228 more drafts were refused, with exit 1, and I didn't look into those. `revisions`
+was wrong once, where a page had a line that was itself a number and a label. Plays of 100 pages,
+with speeches longer than a page and drift of up to 10 columns, each took 0.1 s. Indenting with
+no-break or ideographic spaces works, and so do links and pipes.
+
+### Bugs
+
+**4. A direction that wraps at "Act One." starts a scene, and the speech under it has no speaker.**
+
+    sed 's/^\( *\)(not looking)/\1(He has the can from\n\1Act One.)/' samples/old.txt |
+      tmp/main read -
+
+- Right: Tomas says "There is oil.", after a direction of two lines (rule 2). The second line is
+  within brackets, directly under the first and in its column.
+- Seen: exit 0 and no warning. There's a scene called `Act One.)`. TOMAS is a direction, and so is
+  the rest of his speech. `Scene 2, in the rain.)` and `Act II. He grins.)` do it too, and `Scene 1.`
+  starts a scene at the end of a direction with no brackets.
+- If the draft's names stand differently from the old script's, `revise` then prints those spoken
+  lines in the directions' column, again with no warning.
+
+**5. A direction in the names' column becomes a speaker, and takes the rest of the speech.**
+
+    MARTA
+        Is there oil?
+
+    TOMAS
+        There is oil.
+
+    TOMAS hands the can to MARTA.
+
+        But not enough.
+
+- Right: Tomas says "But not enough." (rule 2), as he does after `He hands her the can.` NOTES.md
+  says that a sentence that stands as a name does is a direction. This one also has a blank row
+  under it, which no name here has.
+- Seen: exit 0 and no warning. "TOMAS hands the can to MARTA" is a speaker, and has the line. If the
+  speech grows, `revise` heads page 1A with `TOMAS hands the can to MARTA. (CONT'D)`.
+- `He reads the label:` is a speaker too. If the direction wraps, as `He hands the can to` and then
+  `MARTA.`, Tomas's line goes to Marta, which is much harder to notice.
+- Brackets don't help, if they run to three lines and the middle one starts with a capital. In my
+  case there was a warning, but about another line.
+
+**6. A running title at the other edge from the number is part of the play.** Take nine pages
+between form feeds, each with its number at the head and THE LIGHTHOUSE as its last row. The draft
+adds a speech of two lines on page 1, and its pages are broken afresh, with the same footer.
+
+- Right: pages 1 and 1A, as without the footer (rule 5), or else a warning. README.md only lists
+  titles at the number's edge, but "What it can't read" doesn't have this, and it's a common layout.
+- Seen: exit 0 and no warning. It prints pages 1 to 8 and 1A, with the title in the midst of them.
+- If a speech crosses a page with no notices, a title in the names' column is its new speaker (rule
+  2). To see that, put THE LIGHTHOUSE for `(MORE)` in samples/old.txt, and delete the next name.
+- With the title at the head and the number at the foot, 9 pages cost up to 15 sheets, or the draft
+  is refused as "page 1 would be misread".
+
+**7. A good draft is refused if a speech overflows, and its name has a number far to its right.**
+
+    printf '%20sANN            1\n' '' > tmp/old
+    printf '%10sLine %s.\n' '' 1 '' 2 '' 3 '' 4 >> tmp/old
+    (cat tmp/old; printf '%10sLine %s.\n' '' 5 '' 6) > tmp/new
+    tmp/main revise tmp/old tmp/new
+
+- Right: a page 1A under `ANN (CONT'D)`, as without the number. NOTES.md says that such a number
+  isn't part of the name, and `read` agrees.
+- Seen: exit 1, "page 1A would be misread", and no pages. It also happens with pages of full length.
+
+**8. A scene's number with a full stop is taken for a page's, and its heading is left out.** The
+headings are like `1.   INT. ROOM - DAY`, with `1.` again in the right margin.
+
+- Right: each starts a scene. NOTES.md says that a scene's number beside INT. or EXT. isn't a page's.
+- Seen: with no form feeds, every heading is left out as a running title, each with a warning. If
+  the pages are numbered too, `revise` refuses the script: "page 1 is repeated or out of order".
+  With form feeds and no number on page 1, the first heading is left out, with a warning.
+
+**More of bug 2.** It isn't only page 1, or numbers at the foot. With no form feeds and numbers at
+the head, leave the number off page 4, as an act's first page often does. A one-word change there
+prints a page 3 of 111 rows, where pages have 56, with no warning.
+
+### For the owner to decide
+
+These too are as README.md or NOTES.md says, but could hurt a user.
+
+- Lettered pages that were typed as `3a.`, `3b.`, `3-A.` or `A3.` aren't read, and get no warning.
+  With form feeds, such a page is printed under a counted number, with the typed one below as a
+  direction. With none, a change on 3b printed pages 3, 3a and 3b as one page 3 of 165 rows.
+- With no form feeds, a title page is part of an unnumbered page 1, which is then the fullest page.
+  So the limit is far too long, and a page of 54 rows grew to 65 with no lettered page.
+- In a script that opens with ACT ONE in the dialogue's column, a spoken paragraph that starts "Act
+  One. That is the trouble." is a heading, and the rest of the speech a direction, with no warning.
+- A spoken `(more)` that's the script's last line is left out, with no warning.
+- `insert` takes an empty file of pages, so `revise … | insert … -` prints the old script and exits
+  with 0 when `revise` has refused. It also takes a 2C with no 2A or 2B, without a warning that
+  an earlier revision may have been missed.
