@@ -969,3 +969,33 @@ test "a script with a notice for each cut page works as it did" with scenarios {
       == CommandResult { stdout: original }
   })
 }
+
+const six_pages = paged("1 2 3 4 5 6", voyage[..6])
+
+test "pages that have lost the form feed between them still go in as two" with scenarios {
+  cans = "SCENE 1\n\n{exchange("How many cans?", "2.")}"
+  priest = exchange("To whom?", "The priest.")
+  with_samples(() => {
+    expect inserted(six_pages, paged("1", [cans]) + paged("3", [priest]))
+      == CommandResult { stdout: paged("1 2 3 4 5 6", [cans, oil, priest, boat, walk, rope]) }
+  })
+}
+
+test "a sheet that has lost the form feed after it still takes out its run" with scenarios {
+  (rain, lamp) = (walk.replace("cold", "rain"), rope.replace("rope", "lamp"))
+  with_samples(() => {
+    expect inserted(six_pages, paged("2", [omits("2 TO 4")]) + paged("5 6", [rain, lamp]))
+      == CommandResult { stdout: paged("1 2 5 6", [dusk, omits("2 TO 4"), rain, lamp]) }
+  })
+}
+
+test "pages that are run together are refused just as they are with form feeds" with scenarios {
+  (second, why) = each(
+    ("3", "page 3 is repeated or out of order"),
+    ("1", "page 1 is repeated or out of order"),
+    ("9", "old has no place for page 9"),
+  )
+  with_samples(() => {
+    expect inserted(six_pages, paged("3", [door]) + paged(second, [oil])) == refusal("-: {why}")
+  })
+}
