@@ -624,3 +624,66 @@ test "each run of cut pages gets one sheet, and only once, draft after draft" {
     original = revised
   }
 }
+
+// A play whose pages show their numbers in this form and column, and are parted by form feeds.
+fn type_numbered(
+  habits: Habits,
+  play: [typist.Block],
+  number_row: Str,
+  edit rng: random.Rng,
+) -> Text {
+  var sheets = List<Text>()
+  for at, (_, body) in habits.type_bodies(play, edit rng) {
+    row = number_row.replace("#", "{at + 1}")
+    sheets.push(
+      if habits.numbers is :foot | :foot_alone { "{body}\n{row}\n" } else { "{row}\n\n{body}" }
+    )
+  }
+
+  sheets.join("\u{c}")
+}
+
+fn lose_form_feeds(packet: Str, edit rng: random.Rng) -> Text {
+  var text = ""
+  for sheet in packet.split_text("\u{c}") {
+    if not text.is_empty() and rng.chance(0.3) { text.add("\u{c}") }
+    text.add(sheet)
+  }
+
+  text
+}
+
+// The script with those pages in, or none if they're refused.
+fn filed_text(original: Script, packet: Str) -> Text? { pages.join(try filed(original, packet)) }
+
+// Each play has speeches that end in a page's number, and its two revisions may clash.
+test "pages give just what they give with their form feeds, or are refused if that's in doubt" {
+  set_time_limit(300s)
+  var rng = random.new(each(0..200))
+  habits = typist.draw_habits(edit rng)
+  form = ["#.", "#", "- # -", "Page # of 90"][rng.below(4)]
+  column = [55, 55, 20, 0, habits.format.dialogue][rng.below(5)]
+  var play = typist.invent(edit rng) + typist.invent(edit rng)
+  original = parsed(type_numbered(habits, play, " ".repeat(column) + form, edit rng))
+  var latest = copy original, packets = List<Text>()
+  for label in revision_labels[..2] {
+    typist.rewrite(edit play, edit rng)
+    for edit block in play {
+      if block.entries[0].sort is :name and rng.chance(0.03) {
+        text = form.replace("#", "{1 + rng.below(9)}")
+        block.entries.push(typist.Entry { sort: :dialogue, text })
+      }
+    }
+
+    draft = parsed(type_numbered(habits, play, "{" ".repeat(55)}#.", edit rng))
+    var packet = replacement_pages(latest, draft, none).text
+    if rng.chance(0.3) { packet = marked(latest, draft, packet, label) }
+    latest = collated(latest, packet) else panic("unreadable")
+    if not packet.is_empty() { packets.push(packet) }
+  }
+
+  for packet in [packets.first() else "", packets.join("\u{c}"), packets.reversed().join("\u{c}")] {
+    result = filed_text(original, lose_form_feeds(packet, edit rng))
+    expect result == filed_text(original, packet) or (result is none and column < 55)
+  }
+}
