@@ -1,12 +1,7 @@
 # Notes
 
 ## Open questions
-- Should lines that are added where a run was cut go on its sheet? Here they go on the pages around
-  it, as if it weren't there. That costs one sheet, where page 2 and a new notice for 3 to 4 would
-  cost two. So `revise` never prints a run's sheet again, and its numbers stay out of use.
-- Should `insert` refuse a hand-made page 2 or 2A, if the script has a sheet for 2 to 4? Here it's
-  put in, with a warning, since that's the only way to change the sheet. If it replaces the sheet,
-  nothing stands for 3 and 4 any more.
+None.
 
 ## Rules that must always hold
 1. A shouted line in capitals never becomes a speaker when its position says it's dialogue.
@@ -29,6 +24,8 @@
     revisions there have been.
 13. A draft that cuts no two whole pages in a row gets no sheet for a run, and its pages are just
     those that it got before there were such sheets.
+14. With any of their form feeds missing, pages from `revise` give `insert` just what they give with
+    them, refusals included, or else it says that it can't tell where they part.
 
 ## Other rules
 - A draft's text is its lines in order, each with its kind and its speaker. Margins, blank lines,
@@ -91,6 +88,10 @@
 - `insert` refuses a run that goes backwards or doesn't start at its sheet's number, and one that
   has another of the new pages within it. A run may end where an earlier sheet's does, so a sheet
   can be inserted twice, but it may not start or end in the midst of an earlier one.
+- Lines that are added where a run was cut go on the pages around its sheet, as if that weren't
+  there. So `revise` never prints a run's sheet again, and its numbers stay out of use.
+- `insert` takes a hand-made page 2 or 2A with a warning, if the script has a sheet for 2 to 4. If
+  it replaces the sheet, nothing stands for 3 and 4 any more.
 - Lines added between two pages go on the later one if it has changed and has room, or else on the
   earlier one if that has room, or else on a lettered page. Leaving off added notices makes room.
   The sheet for a run doesn't count as one of those pages.
@@ -111,6 +112,8 @@
 - A page counts as changed if a name that it shows gets a new name or mark, or its (MORE) is no
   longer true. It isn't printed again just to add a (MORE) or a NAME (CONT'D), nor for a dropped
   mark that it never repeated.
+- Among new pages, a row that stands as a page's number does is text if the script has it under the
+  same line, or if it's directly under a speaker's name and no old page ends with a name.
 - `insert` leaves the other pages as they were written, with a form feed between each two.
 - Labels and stars are placed by counting characters, however wide. In reading a star's column, a
   tab goes to its stop. Only a row's last star can be a mark.
@@ -120,7 +123,7 @@
   number that isn't a page's, it's text. So is one between two lines, if its number is in no
   sequence and speeches start at the left edge too.
 - If each page between form feeds has a label at the same edge, those rows have the pages' numbers,
-  in sequence or not.
+  in sequence or not. So do other labeled rows in that form, if a blank row sets them off.
 - A page's longest row, which its stars have to clear, may be the one with its number and label.
 - Of two ways to count as few lines as new, the one that stars fewer spoken lines comes before the
   one that stars earlier lines. So if two speakers swap, their names are starred.

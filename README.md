@@ -70,6 +70,20 @@ it prints no pages, and names the page that would be misread.
 It exits with 1 if it refuses an input, 2 for a wrong command line or an unreadable file, and 3 if
 output was lost.
 
+## Pages that have lost their form feeds
+
+`insert` takes revisions that were joined by `cat`, or that lost their form feeds in the mail, just
+as it would with them. It parts them at each row that has the form and the column of one of the
+script's numbers, with a blank row between it and its page's text. A hand-made page whose number
+stands any other way still needs its form feed.
+
+Such a row could be a line of the play, if the script has those words as text, or has its numbers
+where text starts too, such as at the left edge. Then it only parts pages if it has a label, or if
+the two together are longer than the script's fullest. Otherwise `insert` says that it can't tell,
+and exits with 1. `revise` moves a page to the right if one of its lines would raise that doubt.
+
+`revisions` also lists pages that have lost their form feeds, if all of them are marked.
+
 ## Cut pages
 
 A page whose text is all cut is replaced by one that says `(PAGE OMITTED)`. Two or more in a row get
@@ -185,8 +199,7 @@ is only tested, in a script, a draft or a file of replacements. REVIEWS.md has c
   refused, if none is a run's sheet. That a good sheet is accepted is only tested.
 
 Recognizing a sheet by its notice, and writing the result out, are only tested. `insert` doesn't
-read its result again, and it only parts replacements at form feeds. Two with none between them go
-in as one page, with no warning.
+read its result again.
 
 **Checked on every run.** Before `revise` prints anything, it inserts its pages and reads the result
 again, with its own reader. Unless that reads exactly as the draft does, with each page under the
@@ -205,6 +218,8 @@ These checks can't tell if the draft, or the old script's page numbers, were mis
   unusual page numbers or lines that read like headings, and must be read rightly or get a warning.
 - That replacements have the cast's numbers. 150 plays, with five forms of number and each way of
   placing titles and form feeds, have their pages replaced one draft after another.
+- Parting pages that have lost their form feeds. 200 plays, with numbers in four forms and columns
+  and lines that read like them, each have two revisions joined in either order.
 - That `revise` accepts a good draft. No drawn play may be refused, nor 180 fixed drafts with pages
   of 5 to 9 rows, nor 200 for scripts with stray notices and pages that have no names.
 - That the printed pages have the play's own lines, in the script's columns and with true notices. A

@@ -106,3 +106,17 @@ test "a label directly under a speech at the left edge is read, though its numbe
     .join("")
   expect summary(text) == "1 (Blue): ANN/Hello. | 1A (Blue): ANN/Hello. | 4 (Blue): ANN/Hello."
 }
+
+test "printed pages are listed just the same with any of their form feeds missing" {
+  numbers = ["2", "9", "2A", "1500"]
+  (start, form) = (" ".repeat(each(0, 20, 50)), each("#", "- # -"))
+  (is_head, feeds) = (each(true, false), each(0..8))
+  var packet = ""
+  for at, number in numbers {
+    row = "{start}{form.replace("#", number)}   Revised: Blue\n"
+    packet.add(if is_head { "{row}\n{ann}    3.\n" } else { "{ann}    3.\n\n{row}" })
+    if (feeds >> at) % 2 == 1 { packet.add("\u{c}") }
+  }
+
+  expect checklist(pages.split(packet).pages) == "Blue: 2, 9, 2A, 1500\n"
+}

@@ -12,6 +12,7 @@ import ./page_number
 import ./pages
 import ./revise
 import ./script { Script }
+import ./seams
 import ./typeset { PageLength }
 
 // Reads plain-text scripts by their indentation, and sets revisions into their fixed pages.
@@ -88,8 +89,14 @@ fn revise_pages(original: Input, draft: Input, options: ReviseOptions) -> Text {
 
 fn insert_pages(original: Input, packet: Input) -> Text {
   book = pages.split(original.read_text())
-  replacements = pages.split_replacements(packet.read_text(), book.style)
-    else fail packet.refusal("each page needs its number at the {book.style.edge.name}")
+  text = packet.read_text()
+  replacements = pages.split_replacements(text, book) catch failure {
+    fail packet.refusal(match failure {
+      pages.Unnumbered(_) => "each page needs its number at the {book.style.edge.name}"
+      seams.Unclear(e) => "can't tell if line {e.line_number} is a page's number or text, so put a form feed between each two pages"
+    })
+  }
+
   original.check_numbers(book.pages)
   packet.check_numbers(replacements)
   collated = collate.insert(book.pages, replacements) catch failure {

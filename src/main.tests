@@ -999,3 +999,19 @@ test "pages that are run together are refused just as they are with form feeds" 
     expect inserted(six_pages, paged("3", [door]) + paged(second, [oil])) == refusal("-: {why}")
   })
 }
+
+test "insert refuses pages that it can't tell apart, and revise never prints such a page"
+    with scenarios {
+  original = six_pages.replace(" ".repeat(50), "    ")
+  body = "            ANN\n    Count.\n    2.\n\n            BOB\n    No.\n"
+  with_samples(() => {
+    expect inserted(original, "    3.\n\n{body}") == refusal(
+      "-: can't tell if line 5 is a page's number or text, so put a form feed between each two pages"
+    )
+    draft = voyage[..6].join("\n").replace(doctor, body)
+    packet = run_command("revise old -", input: draft).stdout
+    expect packet
+      == "    3.\n\n              ANN\n      Count.\n      2.\n\n              BOB\n      No.\n"
+    expect inserted(original, packet).exit_code == 0
+  })
+}

@@ -21,6 +21,11 @@ fn Edge.row_in(self, sheet: [Row]) -> Size? {
   }
 }
 
+// Whether a blank row stands between this one, at this edge of its page, and the rest of the page.
+pub fn Edge.sets_off(self, sheet: [Row], row: Size) -> Bool {
+  sheet.get(if self is :head { row + 1 } else { row - 1 }) is some(inner) and inner.is_blank()
+}
+
 // A row that may show a page's number, and the row of any title between it and the page's edge.
 pub data Place { row: Size, title_row: Size? = none }
 
@@ -34,7 +39,7 @@ pub spec fn is_beside(all_rows: [Row], title_row: Int, number_row: Int) -> Bool 
 }
 
 // The next row of text from this one, towards this edge.
-fn Edge.row_beyond(self, sheet: [Row], row: Size) -> Size? {
+pub fn Edge.row_beyond(self, sheet: [Row], row: Size) -> Size? {
   require row < sheet.size
   claim if result is some(at) { is_beside(sheet, at, row) and is_beside(sheet, row, at) }
 
@@ -79,6 +84,8 @@ pub data Style {
   edge: Edge = :head,
   ornament: Ornament = Ornament { before: "", after: "." },
   column: Int = 60,
+  // of all its numbers, any of which may come to be the usual one
+  columns: Set<Int> = Set.of([60]),
 }
 
 pub fn Style.row(self, number: PageNumber) -> Text {
@@ -181,11 +188,11 @@ pub spec fn shows(row: Row, number: PageNumber) -> Bool {
 }
 
 // Anything like a name, and the column of the speech below it.
-data SpeechStart { name: read Row, column: Int }
+pub data SpeechStart { name: read Row, column: Int }
 
-fn SpeechStart.step(self) -> Int { @column - @name.indent }
+pub fn SpeechStart.step(self) -> Int { @column - @name.indent }
 
-fn speech_starts(sheet: [Row]) -> List<SpeechStart> {
+pub fn speech_starts(sheet: [Row]) -> List<SpeechStart> {
   from sheet
 
   var starts = List<SpeechStart>(), above: read Row? = none
@@ -260,6 +267,7 @@ fn candidate(
   place: Place,
   mark: Mark,
   speeches: Speeches,
+  may_touch_text: Bool = false,
 ) -> Found? {
   proved require sheet < sheets.size and place.is_in(sheets[sheet])
   proved require marks_in(sheets[sheet][place.row]).has(mark)
@@ -275,7 +283,7 @@ fn candidate(
   // A number that's directly under other text is most likely spoken.
   stands_alone = not rows.has_text(above.last_items(1))
     and (is_clear_of_text or not rows.has_text(below.first_items(1)))
-  if not (stands_alone or is_far or mark.title is not none) { return none }
+  if not (stands_alone or is_far or may_touch_text or mark.title is not none) { return none }
 
   starts_as_speech = [-1, 0, 1].any(miss => speeches.columns.has(all_rows[row].indent + miss))
   is_in_speech_column = starts_as_speech and not is_far
@@ -494,7 +502,13 @@ pub data Numbering {
 
 fn Numbering.new(edge: Edge, take found: List<Found>) -> Numbering {
   if found.is_empty() { return Numbering {} }
-  style = Style { edge, ornament: found[0].mark.ornament, column: usual_column(found) }
+  style = Style {
+    edge,
+    ornament: found[0].mark.ornament,
+    column: usual_column(found),
+    columns: Set.of(found.map(each => each.mark.column)),
+  }
+
   Numbering { style, found }
 }
 
@@ -563,7 +577,7 @@ fn merit(series: [Found], sheet_count: Int) -> (Int, Int) {
 }
 
 // Pages that were printed with a label each have one at the same edge. That shows their numbers,
-// however few or far apart those are.
+// however few or far apart those are, and even if some of their form feeds have been lost.
 fn by_labels(edge: Edge, sheets: [List<Row>], speeches: Speeches) -> List<Found>? {
   claim if result is some(all) {
     every found in all { found.is_in(sheets) }
@@ -571,9 +585,16 @@ fn by_labels(edge: Edge, sheets: [List<Row>], speeches: Speeches) -> List<Found>
 
   var found = List<Found>()
   for at, sheet in sheets {
-    row = try edge.row_in(sheet)
-    if sheet[row].label is none { return none }
-    found.push(try candidate(sheets, at, Place { row }, try marks_in(sheet[row]).first(), speeches))
+    outer = try edge.row_in(sheet)
+    if sheet[outer].label is none { return none }
+    form = (try marks_in(sheet[outer]).first()).ornament.form()
+    for row in 0..sheet.size {
+      if sheet[row].label is none { continue }
+      mark = try marks_in(sheet[row]).first()
+      if row == outer or (edge.sets_off(sheet, row) and mark.ornament.form() == form) {
+        found.push(try candidate(sheets, at, Place { row }, mark, speeches, row != outer))
+      }
+    }
   }
 
   found
@@ -604,14 +625,14 @@ pub fn learn(typed: [List<Row>]) -> Numbering {
 }
 
 // Where a replacement page shows its number. Only the script's own form can be told from a title.
-pub fn Style.number_on(self, sheet: [Row]) -> (Place, PageNumber)? {
+pub fn Style.number_on(self, sheet: [Row]) -> (Place, Mark)? {
   for place in @edge.places_in(sheet) {
     if place.title_row is not none and sheet.count(row => not row.is_blank()) == 2 { continue }
     for mark in marks_in(unlabeled(sheet[place.row])) {
-      if mark.ornament.form() == @ornament.form() { return (place, mark.number) }
+      if mark.ornament.form() == @ornament.form() { return (place, mark) }
     }
   }
 
   row = try @edge.row_in(sheet)
-  (Place { row }, (try mark_in(unlabeled(sheet[row]))).number)
+  (Place { row }, try mark_in(unlabeled(sheet[row])))
 }

@@ -132,7 +132,7 @@ fn correct_each_page(habits: Habits, paper: Stationery, label: Label?, edit rng:
       packet = marked
     }
 
-    replacements = pages.split_replacements(packet, original.book.style) else panic("unnumbered")
+    replacements = pages.split_replacements(packet, original.book)
     original = parsed(pages.join(collate.insert(original.book.pages, replacements)))
 
     titled = pages.join(original.book.pages).count("THE LIGHT")

@@ -2,6 +2,7 @@
 import ./numbering { Edge, Found, Numbering, Style }
 import ./page_number { PageNumber, PageRun }
 import ./rows { Row }
+import ./seams
 import ./wording
 
 pub data Page {
@@ -238,19 +239,25 @@ pub fn split(text: Str) -> Book {
   }
 }
 
-// Reads replacement pages, whose numbers needn't run on. It's none if a page shows no number.
-pub fn split_replacements(text: Str, style: Style) -> List<Page>? {
+// Reads one replacement page. It's none if that shows no number.
+pub fn replacement(sheet: [Row], style: Style) -> Page? {
+  (place, mark) = try style.number_on(sheet)
+  Page {
+    number: mark.number,
+    rows: sheet,
+    number_row: place.row,
+    title_row: place.title_row,
+    notice: only_notice(sheet, place.row, place.title_row),
+  }
+}
+
+pub data Unnumbered {}
+
+// Reads replacements for this book's pages. Their numbers needn't run on.
+pub fn split_replacements(text: Str, book: Book) -> List<Page> {
   var pages = List<Page>()
-  for sheet in rows.sheets(text) {
-    (place, number) = try style.number_on(sheet)
-    notice = only_notice(sheet, place.row, place.title_row)
-    pages.push(Page {
-      number,
-      rows: sheet,
-      number_row: place.row,
-      title_row: place.title_row,
-      notice,
-    })
+  for sheet in seams.parted(rows.sheets(text), book) {
+    pages.push(replacement(sheet, book.style) else fail Unnumbered {})
   }
 
   pages

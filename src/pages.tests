@@ -232,10 +232,10 @@ test "a title page's number isn't taken for a page's, with a title above it" {
 }
 
 test "replacement pages may have titles too" {
-  style = split("{right}1.\n\n{ann}\u{c}{right}2.\n\n{bob}").style
+  book = split("{right}1.\n\n{ann}\u{c}{right}2.\n\n{bob}")
   head = each("THE LIGHT\n{right}2.", "2.{right}THE LIGHT")
-  expect split_replacements("{head}\n\n{ann}", style)?.first()?.number == PageNumber { number: 2 }
-  expect split_replacements("    Again.\n\n{right}2.\n", style) is none
+  expect split_replacements("{head}\n\n{ann}", book).first()?.number == PageNumber { number: 2 }
+  expect split_replacements("    Again.\n\n{right}2.\n", book) fails Unnumbered {}
 }
 
 const title_page = "THE LIGHT\n\nA play\n\u{c}"

@@ -7,7 +7,8 @@ import ./pages { Page }
 import ./plan { AddedNotices, Planner, Sheet }
 import ./rows
 import ./script { Script }
-import ./typeset { PageLength, Typesetter }
+import ./seams
+import ./typeset { PageLength, Printed, Typesetter }
 
 // This page wouldn't read as the draft does, once the new ones were put in.
 pub data Unfaithful { page: PageNumber }
@@ -26,7 +27,7 @@ fn is_in_order(book: [Page]) -> Bool {
 
 // Does what the cast will do: puts the printed pages into the old script.
 fn filed(original: Script, packet: Str) -> List<Page>? {
-  replacements = try pages.split_replacements(packet, original.book.style)
+  replacements = pages.split_replacements(packet, original.book) catch _ { return none }
   if not (is_in_order(original.book.pages) and is_in_order(replacements)) { return none }
   collate.insert(original.book.pages, replacements) catch _ { return none }
 }
@@ -166,6 +167,18 @@ data Packet { sheets: List<Sheet>, text: Text }
 // Sets one draft's pages, in as many ways as it takes.
 data Press { planner: Planner, draft: read Script, length: PageLength }
 
+// Writes one page, moved to the right until no line of it stands as a page's number does.
+fn Press.page(self, number: PageNumber, printed: [Printed], margin: Int) -> Text {
+  claim typeset.is_within(result, @length) and not result.has('\u{c}')
+
+  var moved = margin
+  loop {
+    page = @planner.after.page(number, printed, moved, @length)
+    if seams.is_one_page(page, @planner.before.target.book) { return page }
+    moved += 2
+  }
+}
+
 fn Press.packet(edit self, setting: Setting) -> Packet {
   claim all_within(result.text, @length) and @length == old @length
 
@@ -185,7 +198,7 @@ fn Press.packet(edit self, setting: Setting) -> Packet {
     }
 
     margin = margins[at] + (setting.shifts.get(sheet.number) else 0)
-    page = @planner.after.page(sheet.number, printed, margin, @length)
+    page = @page(sheet.number, printed, margin)
     if at > 0 { text.add(rows.form_feed) }
     text.add(page)
     at += size
@@ -306,8 +319,10 @@ pub fn marked(original: Script, draft: Script, packet: Str, label: Label) -> Tex
   // Putting these in gives exactly the draft's text too, and loses no page number.
   claim is_faithful(original, result, draft)
 
-  printed =
-    pages.split_replacements(packet, original.book.style) else panic("each page has its number")
+  printed = pages.split_replacements(packet, original.book) catch _ {
+    panic("each page has its number")
+  }
+
   revised = collated(original, packet) else panic("the pages have been put in once already")
   text = marking.mark(original, revised, Set.of(printed.map(page => page.number)), label)
   if not is_faithful(original, text, draft) { panic("marks aren't text") }

@@ -52,7 +52,7 @@ fn is_taken_out(number: PageNumber, printed: [Page]) -> Bool {
 }
 
 fn check_pages(original: Script, packet: Str, revised: Script) {
-  printed = pages.split_replacements(packet, original.book.style) else panic("unnumbered")
+  printed = pages.split_replacements(packet, original.book)
   expect page_number.first_out_of_order(revised.book.pages.map(page => page.number)) is none
   for page in original.book.pages {
     if is_taken_out(page.number, printed) {
@@ -205,7 +205,7 @@ test "wide spacing under names doesn't push a page past the limit" {
 
 fn printed_numbers(original: Script, draft: Script) -> List<Text> {
   packet = replacement_pages(original, draft, none).text
-  printed = pages.split_replacements(packet, original.book.style) else panic("unnumbered")
+  printed = pages.split_replacements(packet, original.book)
   printed.map(page => "{page.number}")
 }
 
@@ -408,7 +408,7 @@ test "a good draft always gets its pages, however carelessly the script was type
   binder.expect_only_marks(marked(original, draft, revision.text, "Blue"), revision.text, "Blue")
 
   // A page that's printed with nothing changed is owned up to, and can't be done without.
-  printed = pages.split_replacements(revision.text, original.book.style) else panic("unnumbered")
+  printed = pages.split_replacements(revision.text, original.book)
   for page in printed {
     was = original.book.pages.first_where(each => each.number == page.number) else continue
     if revision.reprints.any(reprint => reprint.page == page.number) {
@@ -555,7 +555,7 @@ test "no change goes unmarked, and marks change nothing else, draft after draft"
     copy_of_plain.expect_changes_starred(with_marks, label)
     copy_of_plain.file(packet)
 
-    printed = pages.split_replacements(packet, plain.book.style) else panic("unnumbered")
+    printed = pages.split_replacements(packet, plain.book)
     for page in printed { latest[page.number] = label }
     listed = printed.map(page => page.run().map(run => "{run}") else "{page.number}")
     expect labels.checklist(pages.split(with_marks).pages)

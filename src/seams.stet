@@ -1,0 +1,149 @@
+// Finds where replacement pages part, if the form feeds between them have been lost. Their numbers
+// needn't run on, so those are only known by standing just as the script's own do.
+import ./numbering { Mark, Style }
+import ./pages { Book }
+import ./rows { Row }
+import ./wording
+
+// This row could be a page's number, or else a line of the play.
+pub data Unclear { line_number: Int }
+
+// A row in the midst of a sheet that may be a page's number, and where the sheet would be parted.
+data Seam { row: Size, cut: Size, mark: Mark, is_labeled: Bool }
+
+fn seams_in(sheet: [Row], style: Style) -> List<Seam> {
+  (own, own_mark) = style.number_on(sheet) else return []
+  var found = List<Seam>()
+  for at, row in sheet {
+    if at == own.row or row.is_blank() or not style.edge.sets_off(sheet, at) { continue }
+
+    bare = numbering.unlabeled(row)
+    mark = numbering.marks_in(bare).first_where(each => {
+      [style.ornament, own_mark.ornament].any(known => known.form() == each.ornament.form())
+        and (style.columns.has(each.column) or each.column == own_mark.column)
+        and (each.title is none or each.title == own_mark.title)
+    }) else continue
+
+    var outer = at
+    if own.title_row is some(title) and style.edge.row_beyond(sheet, at) is some(beyond) {
+      if sheet[beyond].text == sheet[title].text { outer = beyond }
+    }
+
+    cut = if style.edge is :head { outer } else { outer + 1 }
+    found.push(Seam { row: at, cut, mark, is_labeled: bare.label is not none })
+  }
+
+  found
+}
+
+// What the old script shows of the text that its pages may have.
+data Precedent {
+  columns: Set<Int>,
+  lines: Set<Text>,          // those that stand in a page number's column
+  pairs: Set<(Text, Text)>,  // each of those, after the line above it
+  cues: Set<(Text, Int)>,    // each speaker, with the step from their name to their speech
+  fullest: Int,
+}
+
+fn Precedent.new(book: Book) -> Precedent {
+  var known = Precedent { columns: Set(), lines: Set(), pairs: Set(), cues: Set(), fullest: 0 }
+  var last_rows = Set<Text>()
+  for page in book.pages {
+    var above = ""
+    for row in page.body() {
+      known.columns.add(row.indent)
+      if book.style.columns.has(row.indent) {
+        known.lines.add(row.text)
+        known.pairs.add((above, row.text))
+      }
+
+      above = row.text
+    }
+
+    last_rows.add(wording.name_in(above))
+    known.fullest = max(known.fullest, page.length())
+    for start in numbering.speech_starts(page.rows) {
+      known.cues.add((wording.name_in(start.name.text), start.step()))
+    }
+  }
+
+  // If an old page ends with a name, so may a new one, and the next page's number is then under it.
+  if known.cues.any(((name, _)) => last_rows.has(name)) { known.cues.clear() }
+  known
+}
+
+// Whether the row follows the line that it does in the script, or a name as that name's speech.
+fn Precedent.shows_as_text(self, row: Row, rows_above: [Row]) -> Bool {
+  above = rows_above.last_where(each => not each.is_blank()) else return false
+  if @pairs.has((above.text, row.text)) { return true }
+  if not @cues.has((wording.name_in(above.text), row.indent - above.indent)) { return false }
+
+  // A name that's shouted stands in the dialogue's column, and the page's own number isn't a name.
+  starts = numbering.speech_starts(rows_above)
+    .filter(start => numbering.marks_in(numbering.unlabeled(start.name)).is_empty())
+  starts.last()?.column == row.indent and starts.all(start => start.column != above.indent)
+}
+
+// Whether a line of the play could stand and read as this number does, on the pages around it.
+fn Precedent.could_be_text(self, seam: Seam, row: Row, around: [Row]) -> Bool {
+  column = seam.mark.column
+  if seam.is_labeled { return false }
+  if @lines.has(row.text) { return true }
+  if column >= numbering.far_column { return false }
+
+  // "Page 2" or "- 2 -" might be spoken, but is hardly a direction.
+  numbering.speech_starts(around).any(start => (start.column - column).abs() <= 1)
+    or (seam.mark.ornament.before.is_empty()
+      and [-1, 0, 1].any(miss => @columns.has(column + miss)))
+}
+
+// Whether the rows before the cut and those after it make two pages, but are too many for one.
+fn Precedent.needs_cut(self, around: [Row], cut: Size, style: Style) -> Bool {
+  lengths = [around[..cut], around[cut..], around].map(part => {
+    pages.replacement(part, style).map(page => page.length()) else 0
+  })
+
+  lengths[0] > 0 and lengths[1] > 0 and lengths[2] > @fullest
+}
+
+fn Precedent.cuts_in(self, sheet: [Row], found: [Seam], style: Style) -> List<Size> {
+  var seams = List<Seam>()
+  for seam in found {
+    above = sheet[(seams.last()?.cut else 0)..seam.row]
+    if seam.is_labeled or not @shows_as_text(sheet[seam.row], above) { seams.push(seam) }
+  }
+
+  for at, seam in seams {
+    start = seams.get(at - 1)?.cut else 0
+    around = sheet[start..(seams.get(at + 1)?.cut else sheet.size)]
+    if @could_be_text(seam, sheet[seam.row], around)
+        and not @needs_cut(around, seam.cut - start, style) {
+      fail Unclear { line_number: sheet[seam.row].line_number }
+    }
+  }
+
+  seams.map(seam => seam.cut)
+}
+
+// The rows of each page, with the sheets parted wherever a form feed is missing.
+pub fn parted(take sheets: List<List<Row>>, book: Book) -> List<List<Row>> {
+  found = sheets.map(sheet => seams_in(sheet, book.style))
+  if found.all(own => own.is_empty()) { return sheets }
+
+  known = Precedent(book)
+  var parts = List<List<Row>>()
+  for at, sheet in sheets {
+    var start = 0
+    for cut in known.cuts_in(sheet, found[at], book.style) + [sheet.size] {
+      parts.push(sheet[start..cut])
+      start = cut
+    }
+  }
+
+  parts
+}
+
+// Whether none of a printed page's lines would be taken for another page's number, or be in doubt.
+pub fn is_one_page(text: Str, book: Book) -> Bool {
+  (parted(rows.sheets(text), book) catch _ { return false }).size == 1
+}

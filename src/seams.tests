@@ -1,0 +1,57 @@
+const right = " ".repeat(50)
+
+fn exchange(line: Str, reply: Str) -> Text {
+  "            ANN\n    {line}\n\n            BOB\n    {reply}\n"
+}
+
+const plain = exchange("Who is it?", "Only me.")
+
+// Three full pages, each under a row in which # stands for its number.
+fn book_with(head: Str, first: Str = plain) -> Book {
+  bodies = ["SCENE 1\n\n{first}", copy plain, copy plain]
+  pages.split(List.filled_by(3, at => headed(head, at + 1, "{bodies[at]}\n{plain}")).join("\u{c}"))
+}
+
+fn headed(head: Str, number: Int, body: Str) -> Text { "{head.replace("#", "{number}")}\n\n{body}" }
+
+fn numbers(packet: Str, book: Book) -> Text {
+  pages.split_replacements(packet, book).map(page => "{page.number}").join(" ")
+}
+
+test "a number that stands clear of the text parts short pages, whatever took the form feed's place" {
+  head = each("{right}#.", "- # -", "{" ".repeat(24)}#", "THE LIGHT{right}#", "THE LIGHT\n{right}#")
+  between = each("", "\n")
+  packet = headed(head, 1, "    So.\n") + between + headed(head, 3, "    So.\n")
+  book = book_with(head)
+  expect pages.split_replacements(packet, book).map(page => ("{page.number}", page.length()))
+    == [(copy "1", 1), (copy "3", 1)]
+}
+
+test "a number among the text parts pages if it has a label, or they're too long to be one" {
+  head = each("#.", "    #.")
+  (book, first) = (book_with(head), headed(head, 1, plain))
+  expect numbers(first + headed(head, 3, plain.repeat(2)), book) == "1 3"
+  expect numbers(first + headed("{head}   Revised: Blue", 3, "    So.\n"), book) == "1 3"
+  expect numbers(first + headed(head, 3, "    So.\n"), book) fails Unclear { line_number: 8 }
+}
+
+test "a spoken number is text if it's under a name, or where the script has it" {
+  (was, now) = each(("Only me.", "3."), ("One,\n    3.", "One,\n    3."))
+  book = book_with("    #.", exchange("Who is it?", was))
+  expect numbers(headed("    #.", 1, "{exchange("Well?", now)}\n{plain}"), book) == "1"
+}
+
+test "a name that's shouted at the foot of a page doesn't make the next one's number its speech" {
+  shout = "                    ANN\n            Who is it?\n            BOB\n"
+  expect numbers(
+    headed("    #.", 1, shout) + headed("    #.", 3, plain.repeat(2)),
+    book_with("    #."),
+  ) == "1 3"
+}
+
+test "a number in the right margin stays text where the script has it, and is in doubt elsewhere" {
+  (head, stray) = ("{right}#.", "\n{right}21.\n\n")
+  book = book_with(head, plain + stray + plain)
+  expect numbers(headed(head, 1, plain + stray + plain), book) == "1"
+  expect numbers(headed(head, 1, "    So.\n{stray}{plain}"), book) fails Unclear { line_number: 5 }
+}
