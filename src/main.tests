@@ -1015,3 +1015,63 @@ test "insert refuses pages that it can't tell apart, and revise never prints suc
     expect inserted(original, packet).exit_code == 0
   })
 }
+
+test "a direction in the names' column doesn't take the rest of a speech" with scenarios {
+  input = """
+    MARTA
+        Is there oil?
+
+    TOMAS
+        There is oil.
+
+    TOMAS hands the can to MARTA.
+
+        But not enough.
+
+    MARTA
+        Whose is it?
+
+    TOMAS
+        Wait.
+
+    He reads the label:
+
+        The doctor's.
+
+    He gives the key to
+    MARTA.
+
+        Lock the door.
+
+    MARTA
+        I will.
+
+    """
+  expected = """
+    MARTA
+        Is there oil?
+
+    TOMAS
+        There is oil.
+        [TOMAS hands the can to MARTA.]
+        But not enough.
+
+    MARTA
+        Whose is it?
+
+    TOMAS
+        Wait.
+        [He reads the label:]
+        The doctor's.
+        [He gives the key to
+         MARTA.]
+        Lock the door.
+
+    MARTA
+        I will.
+
+    """
+  with_samples(() => {
+    expect run_command("read -", input: input) == CommandResult { stdout: expected }
+  })
+}
