@@ -1,0 +1,88 @@
+// Directions that read like names, in the midst of the speeches of made-up plays.
+import random
+import ./collate
+import ./pages
+import ./revise
+import ./script { Script }
+import ./typist { Block, Entry, Format }
+
+// The lines of each are parted by slashes.
+const name_like: List<Text> = [
+  "ANN hands the can to BOB.",
+  "He reads the label:",
+  "He gives the key to/BOB.",
+  "BOB (rising) takes the can.",
+  "She looks at/ANN/and at/THE HARBOR MASTER",
+  "He turns./ZOË",
+  "She sits.",
+]
+
+// A play in which some speeches are interrupted by one of these directions.
+fn invent(directions: [Text], edit rng: random.Rng) -> List<Block> {
+  var play = typist.invent(edit rng)
+  for edit block in play {
+    if block.entries[0].sort is not :name or rng.chance(0.7) { continue }
+    for text in directions[rng.below(directions.size)].split('/') {
+      block.entries.push(Entry { sort: :aside, text })
+    }
+
+    block.entries.push(Entry { sort: :dialogue, text: "So I go on." })
+  }
+
+  play
+}
+
+// With no page breaks. Those directions stand in `column`, with a blank row above and below.
+fn type_out(play: [Block], format: Format, column: Int) -> Text {
+  var text = ""
+  for block in play {
+    var was_direction = false
+    for entry in block.entries {
+      is_direction = entry.sort is :aside and entry.text != "(softly)"
+      if is_direction != was_direction { text.add("\n") }
+      row = if is_direction {
+        " ".repeat(column) + entry.text
+      } else {
+        format.row(entry.sort, entry.text)
+      }
+
+      text.add("{row}\n")
+      was_direction = is_direction
+    }
+
+    text.add("\n".repeat(format.gap))
+  }
+
+  text
+}
+
+fn parsed(text: Str) -> Script { script.parse(text) else panic("no layout") }
+
+fn reading(play: Script) -> List<(Text, Text, Text)> {
+  play.text().map(line => (copy line.kind.name, line.speaker, line.text))
+}
+
+// Each of two drafts is set on short pages, so that page breaks fall in and around the directions.
+fn read_and_revise(directions: [Text], is_in_names_column: Bool, edit rng: random.Rng) {
+  format = Format.all[rng.below(Format.all.size)]
+  column = if is_in_names_column { format.column(:name, "BOB.") } else { format.aside }
+  var play = invent(directions, edit rng)
+  var original = parsed(type_out(play, format, column))
+  expect reading(original) == typist.reading(play)
+
+  for _ in 0..2 {
+    play.extend(invent(directions, edit rng)[1..])
+    _ = play.remove(1 + rng.below(play.size - 1))
+    draft = parsed(type_out(play, format, column))
+    packet = revise.replacement_pages(original, draft, 7 + rng.below(14)).text
+    replacements = pages.split_replacements(packet, original.book)
+    original = parsed(pages.join(collate.insert(original.book.pages, replacements)))
+    expect reading(original) == typist.reading(play)
+  }
+}
+
+test "a speech keeps its speaker after any direction in the names' column, draft after draft" {
+  set_time_limit(300s)
+  var rng = random.new(each(0..100))
+  read_and_revise(name_like, true, edit rng)
+}
