@@ -52,6 +52,12 @@ None.
   isn't part of it. A short sentence that stands as a name does is a direction, and gets a warning
   once. On a page with no names, a short line gets one if it stands over a direction as a name does
   over a speech, unless the page has one about its margin.
+- In a block with a blank row under it, NAME (CONT'D) is still a name, since a new page has that
+  directly over its first direction. A speaker's name that loses its speech for being directly over
+  a sentence gets a warning.
+- Where names stand directly over their speeches, a line in a block that ends a page is no name if
+  it carries on a sentence, or if it has three words or more, one of which starts with a small
+  letter, and speaks nowhere else. A line that carries on a sentence from the page before isn't alone.
 - Whatever isn't a heading, a name or spoken is a direction, including a title page. So is a name
   with no speech, and text in the dialogue's column before a scene's first name.
 - A notice needs brackets, or the colon of "CONTINUED:". A bare MORE is a word like any other,
@@ -99,7 +105,8 @@ None.
   isn't an added one, so it's never left off.
 - Rule 3 comes before rule 7. Added notices are left off if the script would be misread with them,
   and kept, at the cost of a lettered page, if it would be misread without them.
-- A printed page that would be misread, or get a later one misread, is moved sideways if that helps.
+- A printed page that would be misread, or get a later one misread, has its directions moved out of
+  the names' column if that helps, or else is moved sideways.
 - Only then is an unchanged page printed again: the misread one, or else one of the nearest before
   or after it. It's set as any replacement is, and takes over a name left at the foot of the page
   before.

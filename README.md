@@ -62,6 +62,13 @@ A page with hardly any names, which has also drifted by half a level or more, ca
 The command takes the likelier. It warns on standard error when the call is close, but it can't
 notice every such page, so look at `explain` for a script that drifts a lot.
 
+Where names stand directly over their speeches, a block of lines in their column with a blank row
+under it is a direction, and the speech goes on after it. One line alone, or with only an aside under
+it, is still a name if it's in capitals or speaks elsewhere. So a direction such as `THUNDER` does
+take the speech, with no warning. So may one that has no blank row under it, or any in a script whose
+names have one too. Put those in brackets. At the foot of a page the blank row can't be seen, so there
+the words decide.
+
 A draft can get an unchanged page of that sort misread, as by cutting the page before it. A stray
 `(MORE)` can also come to join two speeches. If nothing else helps, `revise` prints the unchanged
 page again, and says "page 3 is printed again" and why on standard error. If even that doesn't help,
@@ -216,6 +223,8 @@ These checks can't tell if the draft, or the old script's page numbers, were mis
   rest of classifying, the warnings, and printing scenes. Tests read made-up plays in six formats,
   with drift, and 2,000 fixed ones must all be read rightly. Others have odd names, stray numbers,
   unusual page numbers or lines that read like headings, and must be read rightly or get a warning.
+- That a direction in the names' column takes no speech. 100 plays that have many are read, and then
+  revised twice on short pages.
 - That replacements have the cast's numbers. 150 plays, with five forms of number and each way of
   placing titles and form feeds, have their pages replaced one draft after another.
 - Parting pages that have lost their form feeds. 200 plays, with numbers in four forms and columns

@@ -1,4 +1,5 @@
 // Decides what each row is, from its position and its neighbors.
+import ./blocks
 import ./layout { Layout }
 import ./margins { Placed }
 import ./wording { Notice }
@@ -64,7 +65,7 @@ fn Headings.new(rows: [Placed], levels: Layout) -> Headings {
   }
 }
 
-fn hint_at(rows: [Placed], at: Size, levels: Layout, headings: Headings) -> Hint {
+fn hint_at(rows: [Placed], at: Size, levels: Layout, headings: Headings, is_no_name: Bool) -> Hint {
   require at < rows.size
 
   placed = rows[at]
@@ -85,6 +86,7 @@ fn hint_at(rows: [Placed], at: Size, levels: Layout, headings: Headings) -> Hint
         and wording.is_unnumbered_division(text)
         and stands_as_cue(placed, rows[at + 1..], levels) => :name(text)
     _ if wording.is_heading(text) => :heading
+    :name if is_no_name => :other
     :name => {
       is_in_paragraph =
         at > 0 and placed.row.gap is none | some(0) and rows[at - 1].position is :name
@@ -177,5 +179,6 @@ pub fn roles(rows: [Placed], levels: Layout) -> List<Role> {
   }
 
   headings = Headings(rows, levels)
-  settle(List.filled_by(rows.size, at => hint_at(rows, at, levels, headings)))
+  ruled_out = blocks.ruled_out_as_names(rows, levels)
+  settle(List.filled_by(rows.size, at => hint_at(rows, at, levels, headings, ruled_out[at])))
 }

@@ -41,6 +41,20 @@ fn may_be_odd_name(play: Script, at: Size) -> Bool {
     )
 }
 
+// Whether a speaker's name lost its speech only for a direction directly under it, in its column.
+fn is_name_over_direction(play: Script, at: Size) -> Bool {
+  [name, below, ..] = play.rows[at..] else return false
+  text = name.placed.row.text
+  [name, below].all(row => row.role is :text(:direction) and row.placed.position is :name)
+    and below.placed.row.gap == 0
+    and not wording.starts_in_lower_case(below.placed.row.text)
+    and not (name.placed.row.gap == 0 and play.rows[at - 1].role is :text(:direction))
+    and wording.name_likeness(text) >= 3
+    and play.levels.cue_count(text) > 0
+    and play.rows[at..].first_where(row => row.role is not :text(:direction))?.role
+      == :text(:dialogue)
+}
+
 // An odd name can't show where its page's margin is. So if it's the only one there, the margin may
 // be misjudged, and its speech read as a direction.
 fn may_be_only_name(play: Script, at: Size) -> Bool {
@@ -132,6 +146,7 @@ fn doubts_of_roles(play: Script) -> List<Doubt> {
     }
 
     may_be_name = may_be_odd_name(play, at)
+      or is_name_over_direction(play, at)
       or (guessed_page != classified.placed.page and may_be_only_name(play, at))
     if may_be_name and odd_names.add(row.text) {
       role = if classified.role is :text(:dialogue) {

@@ -332,3 +332,10 @@ test "a run's notice bears out the only number that's shown" {
   )
   expect play.book.pages[1].run()?.first.number == first and find(play) == []
 }
+
+test "a name gets a warning if a direction directly under it costs it its speech" {
+  opening = "{ann.repeat(3)}\n        ANN\n"
+  expect warnings("{opening}        She sits.\n\n    So.\n")
+    == ["8: ANN stands as a name does, but was read as a direction"]
+  expect warnings("{opening}        sits down.\n\n    So.\n") == []
+}

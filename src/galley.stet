@@ -84,8 +84,12 @@ fn unspoken_offsets(play: Script) -> List<(Unspoken, Int)> {
 }
 
 // A level that neither the dialogue nor the names use.
-fn spare_offset(names: layout.NameLevel) -> Int {
+pub fn spare_offset(names: layout.NameLevel) -> Int {
   if names.offset >= 9 { names.offset / 3 } else { max(names.offset, 0) + 4 }
+}
+
+pub fn stands_as_name(text: Str, offset: Int, target: Script) -> Bool {
+  target.levels.position(TextRow { line_number: 0, indent: offset, text, gap: none }, 0) is :name
 }
 
 // Moves the headings and directions of a draft that was typed differently to the target's levels.
@@ -110,9 +114,9 @@ fn adopt_levels(edit lines: [SetLine], draft: Script, target: Script) {
     }
 
     offset = usual.get(sorts[at] else continue) else spare
-    row = TextRow { line_number: 0, indent: offset, text: line.content.text, gap: none }
+    text = line.content.text
     looks_like_cue =
-      line.runs_on and target.levels.position(row, 0) is :name and wording.could_be_name(row.text)
+      line.runs_on and stands_as_name(text, offset, target) and wording.could_be_name(text)
     line.offset = if looks_like_cue { spare } else { offset }
   }
 }

@@ -131,6 +131,7 @@ data Setting {
   added_notices: AddedNotices = :if_room,
   sparse: SparsePage = :follows_previous,
   shifts: Map<PageNumber, Int> = Map(),  // how far a page is moved from its usual margin
+  apart: Set<PageNumber> = Set(),        // the pages whose directions keep out of the names' column
   reprints: Set<Size> = Set(),
 }
 
@@ -150,6 +151,10 @@ fn Setting.with_each_shift(self, page: PageNumber) -> List<Setting> {
     moved.shifts.get_or_insert(page, 0) += shift
     moved
   })
+}
+
+fn Setting.with_directions_apart(self, page: PageNumber) -> Setting {
+  Setting { ..self, apart: @apart.union(Set.of([page])) }
 }
 
 fn Setting.with_reprints(self, parents: [Size]) -> Setting {
@@ -191,10 +196,12 @@ fn Press.packet(edit self, setting: Setting) -> Packet {
     invariant all_within(text, @length) and (at > 0 or text == "")
 
     size = @planner.run_size(sheets[at..])
-    printed = if size == 1 {
-      sheet.rows
-    } else {
+    printed = if size > 1 {
       @planner.after.print_run(PageRun { first: sheet.number, last: sheets[at + size - 1].number })
+    } else if setting.apart.has(sheet.number) {
+      @planner.after.set_apart(sheet.rows)
+    } else {
+      sheet.rows
     }
 
     margin = margins[at] + (setting.shifts.get(sheet.number) else 0)
@@ -234,7 +241,8 @@ fn Press.remedies(self, setting: Setting, packet: Packet, misread: Misreading) -
   suspects = @suspects(packet, misread.page)
   book = @planner.before.target.book.pages
   movable = above.last_items(if misread.joins_speeches { 0 } else { 2 })
-  movable.reversed().flat_map(sheet => setting.with_each_shift(sheet.number))
+  movable.reversed().map(sheet => setting.with_directions_apart(sheet.number))
+    + movable.reversed().flat_map(sheet => setting.with_each_shift(sheet.number))
     + setting.with_each_rule()
     + suspects.map(page => setting.with_reprints([page]))
     + suspects.flat_map(page => setting.with_reprints([page]).with_each_shift(book[page].number))

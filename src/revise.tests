@@ -687,3 +687,12 @@ test "pages give just what they give with their form feeds, or are refused if th
     expect result == filed_text(original, packet) or (result is none and column < 55)
   }
 }
+
+test "a direction is moved out of the names' column, if it would be misread on its new page" {
+  (gap, rows) = each(("\n", "    Two.\n\nHe reads it:\n"), ("", "\nShe sits.\n"))
+  original = parsed("ANN\n{gap}    One.\n\nBOB\n{gap}    Two.\n")
+  draft = parsed("{"ANN\n    One.\n\n".repeat(2)}BOB\n{rows}\n    Three.\n")
+  expect draft.lines.last()?.content.speaker == "BOB"
+  packet = replacement_pages(original, draft, 40).text
+  expect packet.contains("\n        {rows.trim().lines().last() else ""}\n")
+}

@@ -191,3 +191,43 @@ test "a line's number or a revision's star in the right margin isn't part of a n
   expect summary("{name}BOB\n{speech}Well?\n\n{name}{cue}\n{speech}Row.")
     == "<BOB> BOB: Well? <{cue}> ANN: Row."
 }
+
+// Bob is speaking when these rows come, and a speech follows them.
+fn after_bob(rows: Str) -> Text {
+  opening = "Ann\n    One.\n\nBob\n    Two.\n\n".repeat(2)
+  summary("{opening}{rows}    Three.\n").cut_last_text("Bob: Two. ").1 else panic("no Bob")
+}
+
+test "one line over a blank row is still a name, if it's in capitals or speaks elsewhere" {
+  (cue, speaker) = each(("NURSE", "NURSE"), ("NURSE (to Bob)", "NURSE"), ("Ann", "Ann"))
+  expect after_bob("{cue}\n\n") == "<{cue}> {speaker}: Three."
+  expect after_bob("{cue}\n(low)\n\n") == "<{cue}> [(low)] {speaker}: Three."
+  expect after_bob("SCENE 2\n{cue}\n\n") == "[SCENE 2] <{cue}> {speaker}: Three."
+}
+
+test "a direction doesn't come to speak elsewhere by being repeated" {
+  expect after_bob("He reads:\n\n    So.\n\nHe reads:\n\n")
+    == "[He reads:] Bob: So. [He reads:] Bob: Three."
+  expect after_bob("He reads:\n(low)\n\n") == "[He reads:] [(low)] Bob: Three."
+}
+
+test "a name that's repeated at the top of a page may have a direction directly under it" {
+  expect after_bob("(MORE)\n\u{c}Bob (CONT'D)\nHe gives it to\nAnn.\n\n")
+    == "[He gives it to] [Ann.] Bob: Three."
+}
+
+test "a direction keeps the speech where a page break hides its blank row, or splits it" {
+  direction = each("He reads the label:", "Ann (rising) takes it.")
+  expect after_bob("{direction}\n\u{c}") == "[{direction}] Bob: Three."
+  expect after_bob(each("He gives it to\nAnn.\n\u{c}", "He gives it to\n\u{c}Ann.\n\n"))
+    == "[He gives it to] [Ann.] Bob: Three."
+}
+
+test "a name that's left at the foot of a page keeps its speech" {
+  expect after_bob("Old man\n\u{c}") == "<Old man> Old man: Three."
+  expect after_bob("He sits.\nNurse\n\u{c}") == "[He sits.] <Nurse> Nurse: Three."
+}
+
+test "where names have a blank row under them, any may speak just once" {
+  expect summary("Ann\n\n    One.\n\nBob\n\n    Two.\n") == "<Ann> Ann: One. <Bob> Bob: Two."
+}

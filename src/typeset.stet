@@ -42,7 +42,7 @@ pub fn Typesetter.strands(self, at: Size) -> Bool {
 }
 
 // A row of text, and the blank rows above it.
-pub data Printed { gap: Size, offset: Int, text: Text }
+pub data Printed { gap: Size, offset: Int, text: Text, is_direction: Bool = false }
 
 fn Typesetter.in_name_column(self, gap: Size, text: Str) -> Printed {
   Printed { gap, offset: @target.levels.names.start_of(text), text }
@@ -54,7 +54,13 @@ pub data Bare { head: Bool = false, foot: Bool = false }
 fn Typesetter.print_line(self, at: Size, is_first: Bool, bare: Bare = Bare {}) -> List<Printed> {
   line = @lines[at]
   gap = if is_first { 0 } else { line.gap }
-  own = Printed { gap, offset: line.offset, text: line.content.text }
+  own = Printed {
+    gap,
+    offset: line.offset,
+    text: line.content.text,
+    is_direction: line.content.kind is :direction,
+  }
+
   needs_cue = line.restates_cue or (is_first and line.runs_on)
   if not needs_cue or (is_first and bare.head) { return [own] }
 
@@ -73,6 +79,18 @@ pub fn Typesetter.print(self, span: Span, bare: Bare = Bare {}) -> List<Printed>
 
 pub fn Typesetter.print_run(self, run: PageRun) -> List<Printed> {
   [@in_name_column(0, wording.run_notice(run))]
+}
+
+// The same rows, with their directions moved out of the names' column.
+pub fn Typesetter.set_apart(self, rows: [Printed]) -> List<Printed> {
+  shared = rows
+    .filter(row => row.is_direction and galley.stands_as_name(row.text, row.offset, @target))
+    .map(row => row.offset)
+  spare = galley.spare_offset(@target.levels.names)
+  rows.map(row => Printed {
+    ..row,
+    offset: if row.is_direction and shared.has(row.offset) { spare } else { row.offset },
+  })
 }
 
 pub fn height_of(rows: [Printed]) -> Int { rows.sum(row => row.gap + 1) }

@@ -127,6 +127,22 @@ pub fn ends_sentence(text: Str) -> Bool {
   [".", "!", "?", ")", "]", "--", "—", "…"].any(stop => words.ends_with(stop))
 }
 
+// Whether a line stops in mid-sentence, as "He gives the key to" does.
+pub fn breaks_off(text: Str) -> Bool {
+  text.ends_with(",")
+    or (starts_in_lower_case(text.cut_last(' ').1 else "") and not ends_sentence(text))
+}
+
+// Whether a line has more words than most names, and some of them in small letters.
+pub fn is_phrase(text: Str) -> Bool {
+  text.words().count() > 2 and text.words().any(starts_in_lower_case)
+}
+
+// Whether a sentence goes on after a line's last bracket, as in "ANN (rising) takes the can.".
+pub fn goes_on_after_brackets(text: Str) -> Bool {
+  has_char(text.cut_last(')').1 else text.cut_last(']').1 else "", unicode.is_lower)
+}
+
 // The stop in "Martin Jr.", "Josef K." or "Watson, M.D." doesn't end a sentence.
 fn ends_in_abbreviation(text: Str) -> Bool {
   word = (text.cut_last(' ').1 else return false).strip_suffix(".") else return false
