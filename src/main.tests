@@ -1075,3 +1075,32 @@ test "a direction in the names' column doesn't take the rest of a speech" with s
     expect run_command("read -", input: input) == CommandResult { stdout: expected }
   })
 }
+
+test "a direction that wraps onto an act or a scene doesn't start one" with scenarios {
+  (aside, ending) = ("(He has the can from\n        Act One.)", "Scene 1, in the rain.)")
+  input = "SCENE 1\n\n            ANN\n    Is there oil?\n\n            BOB\n        {aside}\n"
+    + "    There is oil.\n\n(They go out, as in\n{ending}\n\nSCENE 2\n\n            ANN\n    No wreckage.\n"
+  expected = """
+    == SCENE 1 ==
+
+    ANN
+        Is there oil?
+
+    BOB
+        (He has the can from
+         Act One.)
+        There is oil.
+
+    (They go out, as in
+     Scene 1, in the rain.)
+
+    == SCENE 2 ==
+
+    ANN
+        No wreckage.
+
+    """
+  with_samples(() => {
+    expect run_command("read -", input: input) == CommandResult { stdout: expected }
+  })
+}
