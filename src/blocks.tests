@@ -1,4 +1,4 @@
-// Directions that read like names, in the midst of the speeches of made-up plays.
+// Directions that read like names or headings, in the midst of the speeches of made-up plays.
 import random
 import ./collate
 import ./pages
@@ -15,6 +15,15 @@ const name_like: List<Text> = [
   "She looks at/ANN/and at/THE HARBOR MASTER",
   "He turns./ZOË",
   "She sits.",
+]
+
+const bracketed: List<Text> = [
+  "(He has the can from/Act One.)",
+  "(They stand as in/Scene 2, in the rain,/and wait.)",
+  "[A sign says/INT. HALL - DAY]",
+  "(She looks at/BOB/and sits.)",
+  "He sits (as he (once) did in/ACT II). He grins.",
+  "(Enter, as in the/PROLOGUE/THE HARBOR MASTER/and his dog.)",
 ]
 
 // A play in which some speeches are interrupted by one of these directions.
@@ -85,4 +94,11 @@ test "a speech keeps its speaker after any direction in the names' column, draft
   set_time_limit(300s)
   var rng = random.new(each(0..100))
   read_and_revise(name_like, true, edit rng)
+}
+
+test "no line within a direction's brackets starts a scene or a speech, draft after draft" {
+  set_time_limit(300s)
+  seed = each(0..100)
+  var rng = random.new(seed)
+  read_and_revise(bracketed, seed % 2 == 0, edit rng)
 }
