@@ -46,6 +46,9 @@ None.
 - A heading is ACT or SCENE with a number, an INT. or EXT. line, PROLOGUE, EPILOGUE, INDUCTION or a
   cast list's title, in English. Each starts a scene, and acts don't nest them. A sentence such
   as "Act one is long." isn't one.
+- Brackets may be round or square, may nest, and may open in the middle of a line. Each line of their
+  block may miss the column of the one above by one. If a line within them reads like a heading, new
+  pages set them all in one column, with no blank row.
 - PROLOGUE, EPILOGUE or INDUCTION is a speaker if it stands as a name does, above a speech, and the
   script's other headings stand elsewhere.
 - A name may end in Jr., Sr., Esq. or an initial, or be ???. A number or a star far to its right

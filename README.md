@@ -69,6 +69,10 @@ take the speech, with no warning. So may one that has no blank row under it, or 
 names have one too. Put those in brackets. At the foot of a page the blank row can't be seen, so there
 the words decide.
 
+A line within a direction's brackets is never a heading or a name, if they open and close in one
+block of lines in one column. A page break doesn't end the block, but a blank row does. Without
+brackets, a direction that wraps onto `Scene 1.` starts a scene, with no warning.
+
 A draft can get an unchanged page of that sort misread, as by cutting the page before it. A stray
 `(MORE)` can also come to join two speeches. If nothing else helps, `revise` prints the unchanged
 page again, and says "page 3 is printed again" and why on standard error. If even that doesn't help,
@@ -159,6 +163,8 @@ is only tested, in a script, a draft or a file of replacements. REVIEWS.md has c
 - Once a page's margin has been found, a line in the dialogue's column never becomes a speaker,
   whatever it says. If it's directly under a name or a spoken line, it's spoken, unless it's a
   continuation notice. In the midst of a speech's lines, even a lone `(more)` is spoken.
+- A line that's found to be within brackets never becomes a heading or a speaker. Finding those
+  lines is only tested.
 - A row's text is all that's on it, but for at most one star at its end, after three spaces. That
   such a star is left out from column 60 on, and only then, is only tested.
 - Every row of the file that has text is classified, once and in order, except for at most two rows
@@ -223,8 +229,8 @@ These checks can't tell if the draft, or the old script's page numbers, were mis
   rest of classifying, the warnings, and printing scenes. Tests read made-up plays in six formats,
   with drift, and 2,000 fixed ones must all be read rightly. Others have odd names, stray numbers,
   unusual page numbers or lines that read like headings, and must be read rightly or get a warning.
-- That a direction in the names' column takes no speech. 100 plays that have many are read, and then
-  revised twice on short pages.
+- That a direction in the names' column takes no speech, and that one in brackets starts no scene.
+  100 plays with many of each are read, and then revised twice on short pages.
 - That replacements have the cast's numbers. 150 plays, with five forms of number and each way of
   placing titles and form feeds, have their pages replaced one draft after another.
 - Parting pages that have lost their form feeds. 200 plays, with numbers in four forms and columns

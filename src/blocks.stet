@@ -18,9 +18,7 @@ fn block_size(rows: [Placed], levels: Layout) -> Size {
   while rows.get(size) is some(next)
       and next.row.gap == 0
       and shares_column(rows[size - 1], next, levels)
-      and not rows[size - 1..=size].any(
-        each => is_notice(each) or wording.is_heading(each.row.text)
-      ) {
+      and not rows[size - 1..=size].any(each => is_notice(each) or each.row.reads_as_heading()) {
     size += 1
   }
 

@@ -55,7 +55,7 @@ data Headings { may_be_at_edge: Bool, are_apart_from_names: Bool }
 fn Headings.new(rows: [Placed], levels: Layout) -> Headings {
   positions = rows
     .filter(
-      placed => wording.is_heading(placed.row.text)
+      placed => placed.row.reads_as_heading()
         and not wording.is_unnumbered_division(placed.row.text)
     )
     .map(placed => placed.position)
@@ -72,6 +72,10 @@ fn hint_at(rows: [Placed], at: Size, levels: Layout, headings: Headings, is_no_n
   text = placed.row.text
   if wording.notice(text) is some(notice) and not is_amid_speech(rows, at) {
     return :notice(notice)
+  }
+
+  if placed.row.is_in_brackets {
+    return if placed.position is :dialogue { :speech } else { :other }
   }
 
   match placed.position {
@@ -114,6 +118,7 @@ fn settle(hints: [Hint]) -> List<Role> {
     if result[at] is :text(:dialogue) { hint is :speech }
   }
 
+  claim every at, hint in hints { (result[at] is :text(:heading)) == (hint is :heading) }
   claim every at, hint in hints { (result[at] is :notice(_)) == (hint is :notice(_)) }
 
   claim every at in 1..hints.size {
@@ -148,6 +153,11 @@ pub fn roles(rows: [Placed], levels: Layout) -> List<Role> {
   // A shout never becomes a speaker: only a row in a name's position does.
   claim every at, placed in rows {
     if result[at] is :text(:cue) { placed.position is :name }
+  }
+
+  // A line within a direction's brackets never starts a scene or a speech.
+  claim every at, placed in rows {
+    if placed.row.is_in_brackets { result[at] is not :text(:heading | :cue) }
   }
 
   claim every at, placed in rows {

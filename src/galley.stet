@@ -145,8 +145,23 @@ fn mark_breaks(edit lines: [SetLine]) {
   }
 }
 
+// Whether each line goes on with a direction in brackets that would start a scene if it came apart.
+fn must_stay_in_block(draft: Script) -> List<Bool> {
+  typed = draft.lines.map(line => draft.rows[line.row].placed.row.is_in_brackets)
+  var answers = List<Bool>()
+  for run in typed.chunks_by(is_in_brackets => is_in_brackets) {
+    has_heading = run[0] and draft.lines[answers.size..][..run.size].any(line => {
+      line.content.kind is :direction and wording.is_heading(line.content.text)
+    })
+
+    answers.grow_by(run.size, has_heading)
+  }
+
+  answers
+}
+
 pub fn set(draft: Script, target: Script) -> List<SetLine> {
-  spacing = gaps(draft.lines)
+  (spacing, stays) = (gaps(draft.lines), must_stay_in_block(draft))
   var lines = List<SetLine>(), cue = ""
   for at, line in draft.lines {
     if line.content.kind is :cue { cue = wording.unmarked(line.content.text) }
@@ -165,7 +180,7 @@ pub fn set(draft: Script, target: Script) -> List<SetLine> {
       offset,
       gap,
       cue: copy cue,
-      restates_cue: line.restates_cue,
+      restates_cue: line.restates_cue and not stays[at],
       repeated_cue: repeat?.placed.row.text,
       gap_below_cue: target.levels.gap_below_name,
     })
@@ -173,5 +188,12 @@ pub fn set(draft: Script, target: Script) -> List<SetLine> {
 
   mark_breaks(edit lines)
   adopt_levels(edit lines, draft, target)
+  for at in 1..lines.size {
+    if not stays[at] { continue }
+    lines[at].gap = 0
+    column = lines[at - 1].offset
+    if (lines[at].offset - column).abs() > 1 { lines[at].offset = column }
+  }
+
   lines
 }

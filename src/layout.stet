@@ -16,9 +16,9 @@ pub table Unspoken    | plural: Str {
   plain_direction     | "directions"
 }
 
-fn Unspoken.new(text: Str) -> Unspoken {
-  if wording.is_heading(text) { return :heading }
-  if wording.opens_bracket(text) { :bracketed_direction } else { :plain_direction }
+fn Unspoken.new(row: TextRow) -> Unspoken {
+  if row.reads_as_heading() { return :heading }
+  if wording.opens_bracket(row.text) { :bracketed_direction } else { :plain_direction }
 }
 
 pub data UnspokenLevel { offset: Int, sort: Unspoken }
@@ -72,7 +72,7 @@ pub fn Layout.position(self, row: TextRow, margin: Int) -> Position {
 }
 
 pub fn Layout.has_unspoken_level(self, row: TextRow, margin: Int) -> Bool {
-  sort = Unspoken(row.text)
+  sort = Unspoken(row)
   for miss in -@slack()..=@slack() {
     if @unspoken.has(UnspokenLevel { offset: row.indent - margin + miss, sort }) { return true }
   }
@@ -86,7 +86,7 @@ pub fn Layout.is_on_heading_level(self, row: TextRow, margin: Int) -> Bool {
 
 // Whether the script has shown where any row of this sort stands.
 pub fn Layout.has_any_level_for(self, row: TextRow) -> Bool {
-  sort = Unspoken(row.text)
+  sort = Unspoken(row)
   @unspoken.any((level, _) => level.sort == sort)
 }
 
@@ -109,12 +109,12 @@ fn pair_at(body: [TextRow], at: Size) -> Pair? {
   continues_paragraph = at > 0
     and name.gap == 0
     and body[at - 1].indent == name.indent
-    and not wording.is_heading(body[at - 1].text)
-  if likeness == 0 or continues_paragraph { return none }
+    and not body[at - 1].reads_as_heading()
+  if likeness == 0 or continues_paragraph or name.is_in_brackets { return none }
 
   below = body[at + 1..].first_items(4)
   speech = try below.first_where(
-    row => not wording.opens_bracket(row.text) and not row.text.ends_with(")")
+    row => not (wording.opens_bracket(row.text) or row.is_in_brackets or row.text.ends_with(")"))
   )
   if speech.indent == name.indent or (speech.gap != 0 and wording.is_heading(speech.text)) {
     return none
@@ -196,7 +196,7 @@ fn Layout.learn_page(edit self, body: [TextRow]) {
     }
 
     if is_unspoken and wording.notice(row.text) is none {
-      sort = Unspoken(row.text)
+      sort = Unspoken(row)
       @unspoken.increment(UnspokenLevel { offset: row.indent - margin, sort })
     }
   }
@@ -217,7 +217,7 @@ pub fn learn(bodies: [List<TextRow>]) -> Layout? {
   // A heading on a page with no speech has no level, but may still show where the edge is.
   leftmost = pairs.map(pair => pair.margin).min() else panic("the names were learned from a pair")
   layout.has_outer_heading = bodies.any(body => body.any(row => {
-    2 * (leftmost - row.indent) > layout.names.offset.abs() and wording.is_heading(row.text)
+    2 * (leftmost - row.indent) > layout.names.offset.abs() and row.reads_as_heading()
   }))
 
   layout

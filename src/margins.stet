@@ -99,7 +99,7 @@ fn Stretch.cue_worth(self, cue: Pair, margin: Int) -> Int {
 
 fn Stretch.row_cost(self, row: TextRow, margin: Int) -> Int {
   match @levels.position(row, margin) {
-    :dialogue if wording.is_heading(row.text) => spoken_heading_cost
+    :dialogue if row.reads_as_heading() => spoken_heading_cost
     :dialogue => if @cues.is_empty() and wording.is_bracketed(row.text) {
       unknown_level_cost
     } else {

@@ -35,7 +35,15 @@ fn only_notice(all_rows: [Row], number_row: Size?, title_row: Size?) -> PageRun?
 pub data Book { pages: List<Page>, style: Style, is_edge_a_guess: Bool }
 
 // A row with text in it, and how many blank rows are above it. At the top of a page, nobody knows.
-pub data TextRow { line_number: Int, indent: Int, text: Text, gap: Size? }
+pub data TextRow {
+  line_number: Int,
+  indent: Int,
+  text: Text,
+  gap: Size?,
+  is_in_brackets: Bool = false,  // it starts within some that open and close in its block
+}
+
+pub fn TextRow.reads_as_heading(self) -> Bool { not @is_in_brackets and wording.is_heading(@text) }
 
 // The text of each row that has any, but for those that show the page's number and its title.
 pub spec fn Page.texts(self) -> [Str] {

@@ -696,3 +696,9 @@ test "a direction is moved out of the names' column, if it would be misread on i
   packet = replacement_pages(original, draft, 40).text
   expect packet.contains("\n        {rows.trim().lines().last() else ""}\n")
 }
+
+test "a direction that a draft's page break splits is set as one block, if it reads like a heading" {
+  opening = "ACT I\n\n        ANN\n    One.\n\n        BOB\n    Two.\n\n"
+  draft = parsed("{opening}(as in\n\u{c}        BOB (CONT'D)\nAct One.)\n\n    Three.\n")
+  expect replacement_pages(parsed(opening), draft, 40).text.contains("\n(as in\nAct One.)\n")
+}

@@ -1,4 +1,5 @@
 // Reads a whole script: its pages, then its levels and margins, and then its lines.
+import ./brackets
 import ./classify
 import ./layout { Layout }
 import ./margins { Placed }
@@ -38,7 +39,7 @@ fn bodies_of(book: Book) -> List<List<TextRow>> {
 
   var bodies = List<List<TextRow>>()
   for page in book.pages { bodies.push(page.body()) }
-  bodies
+  brackets.marked(bodies)
 }
 
 // It's none if there's no speech to learn the levels from.

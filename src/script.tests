@@ -231,3 +231,30 @@ test "a name that's left at the foot of a page keeps its speech" {
 test "where names have a blank row under them, any may speak just once" {
   expect summary("Ann\n\n    One.\n\nBob\n\n    Two.\n") == "<Ann> Ann: One. <Bob> Bob: Two."
 }
+
+test "a heading is read as one unless brackets open above it and close in its block and column" {
+  (direction, kind) = each(
+    ("(He has it from\n ", "direction"),
+    ("(He has it from\n\u{c}", "direction"),
+    ("(He has it from\n{name}(MORE)\n\u{c}{name}ANN (CONT'D)\n", "direction"),
+    ("(He has it from\n{name}(MORE)\n\u{c}{name}ANN\n", "direction"),
+    ("(He has it from\n\n", "heading"),
+    ("    (He has it from\n", "heading"),
+    ("[He has it from\n", "heading"),
+    ("(He has it) from\n", "heading"),
+    ("He has it from\n", "heading"),
+  )
+  opening = "ACT ONE\n\n{"{name}ANN\n{speech}One.\n\n".repeat(2)}"
+  play = parse("{opening}{direction}Act One.)\n\n{name}BOB\n{speech}Two.\n\n{name}ANN\n{speech}So.")
+  expect play?.text().first_where(line => line.text == "Act One.)")?.kind.name == kind
+}
+
+test "a bracket that's never closed hides no name or heading" {
+  expect summary("(He sits\nSCENE 2\nANN (low)\n    One.\n(He stands\nBOB\n    Two :)\n")
+    == "[(He sits] [SCENE 2] <ANN (low)> ANN: One. [(He stands] <BOB> BOB: Two :)"
+}
+
+test "a line within brackets doesn't show where the script's headings stand" {
+  expect summary("SCENE 1\n\n{name}ANN\n{speech}(as in\n{speech}Act One.)\nHello.\n")
+    == "[SCENE 1] <ANN> [(as in] [Act One.)] ANN: Hello."
+}
