@@ -1104,3 +1104,40 @@ test "a direction that wraps onto an act or a scene doesn't start one" with scen
     expect run_command("read -", input: input) == CommandResult { stdout: expected }
   })
 }
+
+// With no form feeds. A page whose number is given as _ shows none.
+fn unfed(numbers: Str, bodies: [Text], is_head: Bool) -> Text {
+  var sheets = List<Text>()
+  for at, number in numbers.words().list() {
+    row = "{" ".repeat(50)}{number}.\n"
+    sheets.push(
+      if number == "_" {
+        bodies[at]
+      } else if is_head {
+        "{row}\n{bodies[at]}"
+      } else {
+        "{bodies[at]}\n{row}"
+      }
+    )
+  }
+
+  sheets.join("\n")
+}
+
+test "a script is refused if a page with no number has been joined to its neighbor" with scenarios {
+  (original, missing) = each(
+    (unfed("_ 2 3 4 5 6", voyage, false), "page 1"),
+    (unfed("1 2 3 _ 5 6", voyage, false), "page 4"),
+    (unfed("1 2 3 _ 5 6", voyage, true), "page 4"),
+  )
+  (command, input) =
+    each(("revise", original.replace("dusk", "noon")), ("insert", paged("6", [door])))
+  with_samples(() => {
+    write_file("old", original)
+    result = run_command("{command} old -", input: input)
+    expect (result.exit_code, result.stdout[..]) == (1, "")
+    expect result.stderr.lines().last() is some(last)
+      and last.contains(missing)
+      and last.contains("type that number in")
+  })
+}
