@@ -1,5 +1,7 @@
 // These tests run the real main on a simulated machine.
+import random
 import server/scenarios { CommandResult, run_command, write_file }
+import ./typist
 
 const old_script: [u8] = embed "../samples/old.txt"
 const new_draft: [u8] = embed "../samples/new.txt"
@@ -1139,5 +1141,34 @@ test "a script is refused if a page with no number has been joined to its neighb
     expect result.stderr.lines().last() is some(last)
       and last.contains(missing)
       and last.contains("type that number in")
+  })
+}
+
+// The pages' true lengths come from the typist, and not from the program.
+test "whichever numbers are left off, each is named, and no page that's printed outgrows the rest"
+    with scenarios {
+  set_time_limit(300s)
+  var rng = random.new(each(0..60))
+  (habits, is_head) = (typist.draw_habits(edit rng), rng.chance(0.5))
+  var play = List<typist.Block>()
+  for _ in 0..4 { play.append(typist.invent(edit rng)) }
+  bodies = habits.type_bodies(play, edit rng).map(((_, body)) => body)
+
+  // Nothing shows that the last page has no number, nor the first if they're at the head.
+  first = if is_head { 2 } else { 1 }
+  missing = [first + rng.below(3), bodies.size - 1 - rng.below(2)].first_items(1 + rng.below(2))
+  numbers =
+    List.filled_by(bodies.size, at => if missing.has(at + 1) { copy "_" } else { "{at + 1}" })
+  original = unfed(numbers.join(" "), bodies, is_head)
+  with_samples(() => {
+    write_file("old", original)
+    warnings = run_command("read old").stderr
+    expect missing.all(number => warnings.contains("page {number} "))
+
+    result = run_command("revise old -", input: original.replace("So ", "Oh "))
+    expect result.exit_code == 0 or result.stderr.contains("type that number in")
+    fullest = typist.page_lengths(bodies.join("\u{c}")).max() else panic("no pages")
+    printed = result.stdout.replace(" ".repeat(50), " ".repeat(55))
+    expect typist.page_lengths(printed).all(length => length <= fullest)
   })
 }
