@@ -85,6 +85,8 @@ None.
 - Pages that show no number are counted from their neighbors. Those before page 1 are 0, 0A and so
   on, and the one before II-2 is II-1. A script with neither form feeds nor numbers is one page.
 - `revise` and `insert` refuse a script whose page numbers repeat or run backwards.
+- 3B is skipped between 3A and 3C, and II-1 between I-9 and II-2. Where several pages would each hold
+  a skipped one, they're compared with the rest and not with each other, so a tie doesn't hide them.
 - Overflow runs 12A to 12Z, then 12ZA. A later draft puts 12AA between 12A and 12B, and 12aA between
   12 and 12A. Pages added after the last one are lettered too.
 - A page whose text is all cut is replaced by one that says (PAGE OMITTED). Two or more in a row get

@@ -48,6 +48,14 @@ Scripts are UTF-8. Pages end at form feeds or, if there are none, at page number
 feed, a number between two still parts pages, if it has the other numbers' form and column and is
 the next one missing from their run.
 
+With no form feeds, a page that shows no number is read as part of the one before, or the one after
+if numbers are at the foot. So a warning names each number that's skipped outside a sheet's run, and
+page 1 if numbers at the foot start at 2. If the page that would hold it is longer than all the others,
+`revise` and `insert` refuse the script until that number is typed in. A draft is never refused for
+this. If that page is no longer, heed the warning, since the two would be replaced as one. Nothing
+shows that a page lacks its number if it comes after the last one that's shown, or before the first
+in any other case, and a script with any form feeds between its pages isn't checked.
+
 A running title may stand far to the left of the number. In a script with form feeds, it may also
 stand at least three spaces to its right, or on one row between the number and the page's edge. It
 isn't part of the play, and new pages don't repeat it.
@@ -235,6 +243,7 @@ These checks can't tell if the draft, or the old script's page numbers, were mis
   placing titles and form feeds, have their pages replaced one draft after another.
 - Parting pages that have lost their form feeds. 200 plays, with numbers in four forms and columns
   and lines that read like them, each have two revisions joined in either order.
+- Finding skipped numbers. 60 plays with no form feeds each lack one or two, which must be named.
 - That `revise` accepts a good draft. No drawn play may be refused, nor 180 fixed drafts with pages
   of 5 to 9 rows, nor 200 for scripts with stray notices and pages that have no names.
 - That the printed pages have the play's own lines, in the script's columns and with true notices. A

@@ -4,10 +4,11 @@ import ./classify
 import ./explain { name_of }
 import ./layout { Layout }
 import ./numbering
-import ./pages { Page, TextRow }
+import ./pages { Book, Page, TextRow }
 import ./rejoin { Classified }
 import ./rows { Row }
 import ./script { Script }
+import ./skips
 import ./wording
 
 pub data Doubt { line_number: Int, reason: Text }
@@ -307,8 +308,17 @@ fn unread_page_number(play: Script) -> TextRow? {
   none
 }
 
+pub fn of_skipped_numbers(book: Book) -> List<Doubt> {
+  skips.find(book).map(skip => {
+    page = book.pages[skip.holder]
+    row = page.rows[page.number_row else panic("a skip is next to a number that's shown")]
+    reason = "{skip.name()} is missing, or has no number and was read as part of page {page.number}"
+    Doubt { line_number: row.line_number, reason }
+  })
+}
+
 fn doubts_of_numbering(play: Script) -> List<Doubt> {
-  var found = doubts_of_number_rows(play.book.pages)
+  var found = doubts_of_number_rows(play.book.pages) + of_skipped_numbers(play.book)
   if play.book.is_edge_a_guess {
     number_lines =
       play.book.pages.filter_map(page => page.number_row.map(at => page.rows[at].line_number))

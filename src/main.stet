@@ -13,6 +13,7 @@ import ./pages
 import ./revise
 import ./script { Script }
 import ./seams
+import ./skips
 import ./typeset { PageLength }
 
 // Reads plain-text scripts by their indentation, and sets revisions into their fixed pages.
@@ -55,19 +56,22 @@ fn Input.read_text(self) -> Text {
   io.reader_or_stdin(@path).read_all().into_text() else fail @refusal("it isn't UTF-8 text")
 }
 
+fn Input.warn(self, found: [doubts.Doubt]) {
+  for doubt in found {
+    io.print_error("promptbook: {@name}:{doubt.line_number}: warning: {doubt.reason}")
+  }
+}
+
 fn Input.read_script(self) -> Script {
   play = script.parse(@read_text())
     else fail @refusal("found no name with a speech below it at another indentation")
-  for doubt in doubts.find(play) {
-    io.print_error("promptbook: {@name}:{doubt.line_number}: warning: {doubt.reason}")
-  }
-
+  @warn(doubts.find(play))
   play
 }
 
 fn revise_pages(original: Input, draft: Input, options: ReviseOptions) -> Text {
   before = original.read_script()
-  original.check_numbers(before.book.pages)
+  original.check_pages(before.book)
   after = draft.read_script()
   revision = revise.replacement_pages(before, after, options.lines) catch e {
     fail draft.refusal(
@@ -90,6 +94,9 @@ fn revise_pages(original: Input, draft: Input, options: ReviseOptions) -> Text {
 fn insert_pages(original: Input, packet: Input) -> Text {
   book = pages.split(original.read_text())
   text = packet.read_text()
+  original.warn(doubts.of_skipped_numbers(book))
+  original.check_pages(book)
+
   replacements = pages.split_replacements(text, book) catch failure {
     fail packet.refusal(match failure {
       pages.Unnumbered(_) => "each page needs its number at the {book.style.edge.name}"
@@ -97,7 +104,6 @@ fn insert_pages(original: Input, packet: Input) -> Text {
     })
   }
 
-  original.check_numbers(book.pages)
   packet.check_numbers(replacements)
   collated = collate.insert(book.pages, replacements) catch failure {
     fail packet.refusal(match failure {
@@ -128,6 +134,19 @@ fn Input.check_numbers(self, book: [pages.Page]) {
 
   if page_number.first_out_of_order(book.map(page => page.number)) is some(number) {
     fail @refusal("page {number} is repeated or out of order")
+  }
+}
+
+// Nor can it be if it's been read together with another.
+fn Input.check_pages(self, book: pages.Book) {
+  claim succeeds == (collate.in_order(book.pages) and skips.first_joined(book) is none)
+
+  @check_numbers(book.pages)
+  if skips.first_joined(book) is some(skip) {
+    holder = book.pages[skip.holder].number
+    fail @refusal(
+      "{skip.name()} seems to be part of page {holder}, as it has no number, so type that number in"
+    )
   }
 }
 

@@ -1172,3 +1172,16 @@ test "whichever numbers are left off, each is named, and no page that's printed 
     expect typist.page_lengths(printed).all(length => length <= fullest)
   })
 }
+
+test "a skipped number is only warned of, if its page is no longer than others or is a draft's"
+    with scenarios {
+  skipping = unfed("1 2 3 5 6 7", voyage, true)
+  why = "warning: page 4 is missing, or has no number and was read as part of page 3\n"
+  with_samples(() => {
+    result = inserted(skipping, paged("7", [door]))
+    expect result.exit_code == 0 and result.stderr == "promptbook: old:19: {why}"
+    expect run_command("revise old -", input: unfed("1 2 3 _ 5 6", voyage, true)) == CommandResult {
+      stderr: "promptbook: old:19: {why}promptbook: -:19: {why}promptbook: no page has changed\n",
+    }
+  })
+}

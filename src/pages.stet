@@ -32,7 +32,7 @@ fn only_notice(all_rows: [Row], number_row: Size?, title_row: Size?) -> PageRun?
   notice
 }
 
-pub data Book { pages: List<Page>, style: Style, is_edge_a_guess: Bool }
+pub data Book { pages: List<Page>, style: Style, is_edge_a_guess: Bool, has_form_feeds: Bool }
 
 // A row with text in it, and how many blank rows are above it. At the top of a page, nobody knows.
 pub data TextRow {
@@ -240,10 +240,12 @@ pub fn split(text: Str) -> Book {
 
   sheets = rows.sheets(text)
   numbers = numbering.learn(sheets)
+  has_form_feeds = sheets.size > 1
   Book {
     pages: numbered(leaves_of(sheets, numbers)),
     style: numbers.style,
     is_edge_a_guess: numbers.is_edge_a_guess,
+    has_form_feeds,
   }
 }
 

@@ -1,0 +1,57 @@
+const ann = "        ANN\n    Hello.\n"
+
+// A page's number may be followed by a + for each further speech that it has.
+fn typed(numbers: Str, is_head: Bool = true, feed: Str = "\n") -> Book {
+  sheets = numbers.words().map(word => {
+    (row, body) = ("{" ".repeat(50)}{word.replace("+", "")}.\n", ann.repeat(4 + word.count("+")))
+    if is_head { "{row}\n{body}" } else { "{body}\n{row}" }
+  })
+
+  pages.split(sheets.join(feed))
+}
+
+fn named(book: Book) -> Text {
+  find(book).map(skip => "{skip.name()} on {book.pages[skip.holder].number}").join(", ")
+}
+
+test "a skipped number is on the page before at the head, and the page after at the foot" {
+  expect named(typed("1 2 4 5 8 9")) == "page 3 on 2, page 6 to page 7 on 5"
+  expect named(typed("1 2 4 5", false)) == "page 3 on 4"
+  expect named(typed("1 2 4 5", each(true, false), "\u{c}")) == ""
+}
+
+test "only numbers at the foot that start at 2 lack a page before them" {
+  expect named(typed("2 3 4", false)) == "page 1 on 2"
+  expect named(typed("2 3 4")) == "" and named(typed("12 13 14", false)) == ""
+}
+
+test "lettered pages and a new act's may be skipped too" {
+  (numbers, expected) = each(
+    ("1 2 2aA 2A 2AA 2B 3", ""),
+    ("1 2 3A 4", "page 3 on 2"),
+    ("1 2 2A 2C 3", "page 2B on 2A"),
+    ("I-8 I-9 II-1 II-2", ""),
+    ("I-8 I-9 II-10 II-11", ""),
+    ("I-8 I-9 II-2 II-3", "page II-1 on I-9"),
+    ("I-8 I-9 II-11 II-12", "page II-10 on I-9"),
+  )
+  expect named(typed(numbers)) == expected
+}
+
+test "a sheet accounts for its run, even with the next page joined to it" {
+  right = " ".repeat(50)
+  (rest, expected) = each(("{right}5.\n\n{ann}", ""), ("{ann}\n{right}6.\n\n{ann}", "page 5 on 2"))
+  expect named(pages.split("{right}1.\n\n{ann}\n{right}2.\n\n(PAGES 2 TO 4 OMITTED)\n\n{rest}"))
+    == expected
+}
+
+test "a page is only taken to be joined if it's longer than all that skip no number" {
+  (numbers, expected) = each(
+    ("1 2+ 4 5", "page 3"),
+    ("1 2+ 4 5+", ""),
+    ("1 2 4+ 5", ""),
+    ("1 2+ 4 5+ 7 8", "page 3"),
+    ("1 2 4 5+ 7 8", "page 6"),
+  )
+  expect (first_joined(typed(numbers)).map(skip => skip.name()) else "") == expected
+}
