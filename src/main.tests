@@ -1185,3 +1185,38 @@ test "a skipped number is only warned of, if its page is no longer than others o
     }
   })
 }
+
+test "a running title at the foot isn't part of the play, where the numbers are at the head"
+    with scenarios {
+  bodies: List<Text> = [
+    "SCENE 1\n\n{exchange("Is the lamp lit?", "Since dusk, and I")}",
+    "    trimmed the wick.\n\n            ANN\n    Who sold the oil?\n",
+    "            BOB\n    Father did.\n\n            ANN\n    To whom?\n",
+  ]
+  expected = "== SCENE 1 ==\n\nANN\n    Is the lamp lit?\n\nBOB\n    Since dusk, and I\n"
+    + "    trimmed the wick.\n\nANN\n    Who sold the oil?\n\nBOB\n    Father did.\n\nANN\n    To whom?\n"
+  input = paged("1 2 3", bodies.map(body => "{body}\n            THE LIGHTHOUSE\n"))
+  with_samples(() => {
+    result = run_command("read -", input: input)
+    expect (result.exit_code, result.stdout) == (0, expected)
+    expect result.stderr.lines() is [warning] and warning.contains("THE LIGHTHOUSE")
+  })
+}
+
+// Pages with a running title at their heads, and their numbers at their feet.
+fn titled(bodies: [Text]) -> List<Text> {
+  List.filled_by(bodies.size, at => {
+    "{" ".repeat(30)}THE LIGHTHOUSE\n\n{bodies[at]}\n{" ".repeat(50)}{at + 1}.\n"
+  })
+}
+
+test "a running title at the head changes no page, though the draft's pages break elsewhere"
+    with scenarios {
+  draft = titled(["{dusk}\n{oil}", "{doctor}\n{boat}", "{walk}\n{rope}"]).join("\u{c}")
+  with_samples(() => {
+    write_file("old", titled(voyage[..6]).join("\u{c}"))
+    result = run_command("revise old -", input: draft)
+    expect (result.exit_code, result.stdout[..]) == (0, "")
+    expect result.stderr.contains("no page has changed")
+  })
+}
