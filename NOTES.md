@@ -26,6 +26,7 @@ None.
     those that it got before there were such sheets.
 14. With any of their form feeds missing, pages from `revise` give `insert` just what they give with
     them, refusals included, or else it says that it can't tell where they part.
+15. A running title at the other edge from the number is still one, however many pages are replaced.
 
 ## Other rules
 - A draft's text is its lines in order, each with its kind and its speaker. Margins, blank lines,
@@ -70,6 +71,13 @@ None.
 - A new page repeats the total in `Page 12 of 90`. If the old pages' totals differ, it's the first.
 - A notice is never a running title, and nor is a speaker's name over a number in the dialogue's
   column. A scene's number beside INT. or EXT. isn't a page's.
+- A title at the other edge may be indented and spaced differently on each page. New pages have it as
+  most old ones do, one blank row from their text. A page with only notices has no text.
+- A run's sheet stands for many pages, so a row at that edge of one is a title however few pages have
+  it, unless it reads as a sentence and is on no other page.
+- Where names have a blank row under them, that row is no title if it's a name over its speech on
+  each of those pages, or a speech under its name.
+- If new pages would make a title of a line of the play, they have no blank row to set it off.
 - Numbers at the left that each have other words close by, as in a list, don't start a run of pages.
 - A form feed at either end of the file doesn't make it a script with form feeds.
 - Between form feeds, a number may drift 8 columns from the last, or 12 if the speeches drift so

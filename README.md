@@ -60,6 +60,17 @@ A running title may stand far to the left of the number. In a script with form f
 stand at least three spaces to its right, or on one row between the number and the page's edge. It
 isn't part of the play, and new pages don't repeat it.
 
+In a script with form feeds, a row at the other edge from the number is a running title too, if the
+same words stand there, set off by a blank row, on at least three pages and on over half of those with
+text. A notice, a heading or the name of someone who speaks elsewhere never is, so a footer that says
+HAMLET is read as part of that play. So is one in a draft of two pages, or one that changes with each
+act and so is on too few. One warning names the title, since a refrain could be taken for one. New
+pages repeat it, outside their length, so it stays a title however many of them are replaced or cut.
+A hand-made page should have it too.
+
+`read` takes such a row for text if the script has no form feeds, or shows no numbers. `insert` gives
+it both, so `revise` takes the row for a title even then, in the script and in its draft.
+
 If a page number stands in the dialogue's column, it could be a spoken line, so the first such gets
 a warning. So does a title on its own row there that reads like a spoken line, a title that's on
 only one page, and a number that's in no sequence. Numbers in other forms, such as `2/90` or one
@@ -150,7 +161,7 @@ there's no label, it says "no page is marked" on standard error, and exits with 
 
 - Speeches side by side, and two names stacked over one speech, aren't read. Their words go to one
   speaker or become a direction. There's a warning if both speak elsewhere.
-- With no form feeds, a running title on its own row is text. So is one to the right of the number,
+- With no form feeds, a running title on its own row is text, except as above. So is one to the right of the number,
   with that number.
 - Wherever a page's number is read as text, so is a label beside it, and `revisions` leaves it out.
 - With no form feeds, a number at the foot of a page can be taken for the next page's, or the
@@ -175,10 +186,11 @@ is only tested, in a script, a draft or a file of replacements. REVIEWS.md has c
   lines is only tested.
 - A row's text is all that's on it, but for at most one star at its end, after three spaces. That
   such a star is left out from column 60 on, and only then, is only tested.
-- Every row of the file that has text is classified, once and in order, except for at most two rows
-  to a page. One reads as that page's number, with any title or label on its row, and the other is
-  the next row of text above or below it, taken for a running title. Whether they really are a
-  number, a label and a title is only tested.
+- Every row of the file that has text is classified, once and in order, except for at most three
+  rows to a page. One reads as that page's number, with any title or label on its row. Another is
+  the next row of text above or below it, taken for a running title. The third has the words of the
+  script's one title for the other edge. Whether they really are a number, a label and titles, and
+  that the third is at that edge, is only tested.
 - After that, only names and rows that read as notices can be left out. Every spoken line keeps its
   order, and has the name that stood last above it. That a name is recognized as one is only tested.
 
@@ -197,7 +209,8 @@ is only tested, in a script, a draft or a file of replacements. REVIEWS.md has c
 - A run of cut pages takes in only pages that had lines and now have none, and that follow one
   another in the script. It goes on for as long as such pages do. Writing its notice is only tested.
 - No page of the text that `revise` makes, before any marks, has more rows than the limit and two,
-  which are its number and a blank row. Without `--lines`, the limit is the length of the old
+  which are its number and a blank row, or two more where the script has a title at the other edge.
+  Without `--lines`, the limit is the length of the old
   script's fullest page, or 5 if that's more.
 
 *Marking*
@@ -243,6 +256,8 @@ These checks can't tell if the draft, or the old script's page numbers, were mis
   placing titles and form feeds, have their pages replaced one draft after another.
 - Parting pages that have lost their form feeds. 200 plays, with numbers in four forms and columns
   and lines that read like them, each have two revisions joined in either order.
+- Finding a title at the other edge. 60 plays go through four marked drafts with one and without, and
+  must get the same pages but for its row.
 - Finding skipped numbers. 60 plays with no form feeds each lack one or two, which must be named.
 - That `revise` accepts a good draft. No drawn play may be refused, nor 180 fixed drafts with pages
   of 5 to 9 rows, nor 200 for scripts with stray notices and pages that have no names.

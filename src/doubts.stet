@@ -331,6 +331,11 @@ fn doubts_of_numbering(play: Script) -> List<Doubt> {
     found.push(Doubt { line_number: row.line_number, reason })
   }
 
+  if play.book.pages.filter_map(page => page.far_title_row.map(at => page.rows[at])) is [row, ..] {
+    reason = "{row.text} was left out as a running title, so check that it isn't part of the play"
+    found.push(Doubt { line_number: row.line_number, reason })
+  }
+
   if title_that_may_be_spoken(play) is some(row) {
     reason =
       "running titles like this one stand in the dialogue's column, so check that none is spoken"

@@ -62,17 +62,19 @@ fn Input.warn(self, found: [doubts.Doubt]) {
   }
 }
 
-fn Input.read_script(self) -> Script {
-  play = script.parse(@read_text())
+fn Input.read_script(self, reading: pages.Reading = :as_typed) -> Script {
+  play = script.parse(@read_text(), reading)
     else fail @refusal("found no name with a speech below it at another indentation")
   @warn(doubts.find(play))
   play
 }
 
 fn revise_pages(original: Input, draft: Input, options: ReviseOptions) -> Text {
-  before = original.read_script()
+  before = original.read_script(:as_filed)
   original.check_pages(before.book)
-  after = draft.read_script()
+
+  // A draft that has kept the script's title may have lost its form feeds.
+  after = draft.read_script(if before.book.far_title is none { :as_typed } else { :as_filed })
   revision = revise.replacement_pages(before, after, options.lines) catch e {
     fail draft.refusal(
       "page {e.page} would be misread in {original.name}, so no pages were printed"
@@ -92,7 +94,7 @@ fn revise_pages(original: Input, draft: Input, options: ReviseOptions) -> Text {
 }
 
 fn insert_pages(original: Input, packet: Input) -> Text {
-  book = pages.split(original.read_text())
+  book = pages.split(original.read_text(), :as_filed)
   text = packet.read_text()
   original.warn(doubts.of_skipped_numbers(book))
   original.check_pages(book)
@@ -123,7 +125,7 @@ fn insert_pages(original: Input, packet: Input) -> Text {
 }
 
 fn list_revisions(file: Input) -> Text {
-  checklist = labels.checklist(pages.split(file.read_text()).pages)
+  checklist = labels.checklist(pages.split(file.read_text(), :as_filed).pages)
   if checklist.is_empty() { io.print_error("promptbook: no page is marked") }
   checklist
 }

@@ -1220,3 +1220,14 @@ test "a running title at the head changes no page, though the draft's pages brea
     expect result.stderr.contains("no page has changed")
   })
 }
+
+test "a new page has the title outside its length, though a file has lost its form feeds"
+    with scenarios {
+  bodies = voyage[1..4]
+  rain = titled([bodies[0], bodies[1], bodies[2].replace("too", "now")])
+  with_samples(() => {
+    write_file("old", titled(bodies).join(each("\u{c}", "")))
+    result = run_command("revise old - --lines 5", input: rain.join(each("\u{c}", "")))
+    expect (result.exit_code, result.stdout) == (0, rain[2])
+  })
+}

@@ -9,12 +9,12 @@ import ./wording
 
 pub type Edge = head | foot
 
-fn Edge.opposite(self) -> Edge {
+pub fn Edge.opposite(self) -> Edge {
   if self is :head { :foot } else { :head }
 }
 
 // The row of text that's nearest this edge.
-fn Edge.row_in(self, sheet: [Row]) -> Size? {
+pub fn Edge.row_in(self, sheet: [Row]) -> Size? {
   match self {
     :head => sheet.find_where(row => not row.is_blank())
     :foot => sheet.find_last_where(row => not row.is_blank())

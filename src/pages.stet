@@ -3,14 +3,16 @@ import ./numbering { Edge, Found, Numbering, Style }
 import ./page_number { PageNumber, PageRun }
 import ./rows { Row }
 import ./seams
+import ./titles { Title }
 import ./wording
 
 pub data Page {
   number: PageNumber,
   rows: List<Row>,
-  number_row: Size?,  // none if the page doesn't show its number
-  title_row: Size?,   // a running title that has a row to itself
-  notice: PageRun?,   // if its only text says that these pages are omitted
+  number_row: Size?,            // none if the page doesn't show its number
+  title_row: Size?,             // a running title that has a row to itself
+  notice: PageRun?,             // if its only text says that these pages are omitted
+  far_title_row: Size? = none,  // a running title at the other edge from the number
 }
 
 // The pages that it stands for, if it's the sheet for a run.
@@ -21,10 +23,10 @@ pub fn Page.run(self) -> PageRun? {
 // The last of the pages that it stands for, which is usually just itself.
 pub fn Page.last_number(self) -> PageNumber { @number.through(@notice) }
 
-fn only_notice(all_rows: [Row], number_row: Size?, title_row: Size?) -> PageRun? {
+fn only_notice(all_rows: [Row], set_aside: [Size?]) -> PageRun? {
   var notice: PageRun? = none
   for at, row in all_rows {
-    if row.is_blank() or number_row == at or title_row == at { continue }
+    if row.is_blank() or set_aside.has(at) { continue }
     if notice is not none { return none }
     notice = try wording.omitted_run(row.text)
   }
@@ -32,7 +34,13 @@ fn only_notice(all_rows: [Row], number_row: Size?, title_row: Size?) -> PageRun?
   notice
 }
 
-pub data Book { pages: List<Page>, style: Style, is_edge_a_guess: Bool, has_form_feeds: Bool }
+pub data Book {
+  pages: List<Page>,
+  style: Style,
+  is_edge_a_guess: Bool,
+  has_form_feeds: Bool,
+  far_title: Title?,
+}
 
 // A row with text in it, and how many blank rows are above it. At the top of a page, nobody knows.
 pub data TextRow {
@@ -45,7 +53,7 @@ pub data TextRow {
 
 pub fn TextRow.reads_as_heading(self) -> Bool { not @is_in_brackets and wording.is_heading(@text) }
 
-// The text of each row that has any, but for those that show the page's number and its title.
+// The text of each row that has any, but for those that show the page's number and its titles.
 pub spec fn Page.texts(self) -> [Str] {
   range_list(0, @rows.size).filter(at => @has_text_at(at)).map(at => @rows[at].text[..])
 }
@@ -68,6 +76,14 @@ pub spec fn Page.sets_aside_only_its_number(self) -> Bool {
   are_number_rows(@rows, @number_row, @title_row, @number)
 }
 
+// Whether any row that's set aside at the other edge has this title's words.
+pub spec fn Page.sets_aside_only(self, title: Title?) -> Bool {
+  at = @far_title_row else return true
+  at < @rows.size
+    and title is some(known)
+    and titles.words_of(@rows[at].text) == titles.words_of(known.text)
+}
+
 // The row that shows its number, with any label taken off.
 pub fn Page.unlabeled_row(self) -> Row? { numbering.unlabeled(@rows[try @number_row]) }
 
@@ -76,12 +92,16 @@ pub fn Page.mark(self) -> numbering.Mark? {
   numbering.marks_in(try @unlabeled_row()).first_where(mark => mark.number == @number)
 }
 
+fn Page.sets_aside(self, at: Size) -> Bool {
+  @number_row == at or @title_row == at or @far_title_row == at
+}
+
 pub fn Page.body(self) -> List<TextRow> {
   claim result.map(row => row.text[..]) == @texts()
 
   var body = List<TextRow>(), previous: Size? = none
   for at, row in @rows {
-    if row.is_blank() or @number_row == at or @title_row == at { continue }
+    if row.is_blank() or @sets_aside(at) { continue }
     gap: Size? = if previous is some(above) { at - above - 1 } else { none }
     body.push(TextRow { line_number: row.line_number, indent: row.indent, text: row.text, gap })
     previous = at
@@ -95,6 +115,7 @@ spec fn Page.has_text_at(self, at: Int) -> Bool {
     and @rows[at].text.size > 0
     and not (@number_row is some(row) and row == at)
     and not (@title_row is some(row) and row == at)
+    and not (@far_title_row is some(row) and row == at)
 }
 
 // Its rows as typed, from the first with text to the last. A notice is text, but not the number or
@@ -120,7 +141,7 @@ pub fn Page.length(self) -> Int {
       length == 0
     }
 
-    if row.is_blank() or @number_row == at or @title_row == at { continue }
+    if row.is_blank() or @sets_aside(at) { continue }
     first = top else at
     top = first
     length = at - first + 1
@@ -214,11 +235,14 @@ fn leaves_of(take sheets: List<List<Row>>, numbers: Numbering) -> List<Leaf> {
 
 fn numbered(take leaves: List<Leaf>) -> List<Page> {
   proved require every leaf in leaves { leaf.sets_aside_only_its_number() }
-  claim every page in result { page.sets_aside_only_its_number() }
+  claim every page in result {
+    page.sets_aside_only_its_number() and page.far_title_row is none
+  }
+
   claim result.flat_map(page => rows.texts(page.rows))
     == leaves.flat_map(leaf => rows.texts(leaf.rows))
 
-  notices = leaves.map(leaf => only_notice(leaf.rows, leaf.number_row, leaf.title_row))
+  notices = leaves.map(leaf => only_notice(leaf.rows, [leaf.number_row, leaf.title_row]))
   filled_in = page_number.fill_in(leaves.map(leaf => leaf.shown), notices)
   var pages = List<Page>()
   for at, leaf in take leaves {
@@ -234,31 +258,74 @@ fn numbered(take leaves: List<Leaf>) -> List<Page> {
   pages
 }
 
-pub fn split(text: Str) -> Book {
+// The page, with the title set aside if it has that at this edge.
+fn without_title(take page: Page, title: Title, edge: Edge) -> Page {
+  at = titles.outer_row(page, edge) else return page
+  if titles.words_of(page.rows[at].text) != titles.words_of(title.text) { return page }
+  page.far_title_row = at
+  page.notice = only_notice(page.rows, [page.number_row, page.title_row, at])
+  page
+}
+
+// Without its title a page may be a run's sheet, so those that show no number are counted again.
+fn all_without_title(take book: List<Page>, title: Title, edge: Edge) -> List<Page> {
+  proved require every page in book {
+    page.sets_aside_only_its_number() and page.far_title_row is none
+  }
+
+  claim every page in result {
+    page.sets_aside_only_its_number() and page.sets_aside_only(title)
+  }
+
+  claim result.flat_map(page => rows.texts(page.rows))
+    == book.flat_map(page => rows.texts(page.rows))
+
+  var bare = List<Page>()
+  for page in take book { bare.push(without_title(page, title, edge)) }
+  shown: List<PageNumber?> =
+    bare.map(page => if page.number_row is none { none } else { page.number })
+  numbers = page_number.fill_in(shown, bare.map(page => page.notice))
+  for at, edit page in bare { page.number = numbers[at] }
+  bare
+}
+
+// A title at the other edge from the number needs form feeds and numbers. A script that lacks them
+// gets both once new pages are filed in it, so it's revised as it will then be read.
+pub type Reading = as_typed | as_filed
+
+pub fn split(text: Str, reading: Reading = :as_typed) -> Book {
   claim every page in result.pages { page.sets_aside_only_its_number() }
+  claim every page in result.pages { page.sets_aside_only(result.far_title) }
   claim result.pages.flat_map(page => rows.texts(page.rows)) == rows.texts_in_file(text)
 
   sheets = rows.sheets(text)
   numbers = numbering.learn(sheets)
-  has_form_feeds = sheets.size > 1
+  (has_form_feeds, far_edge) = (sheets.size > 1, numbers.style.edge.opposite())
+  var pages = numbered(leaves_of(sheets, numbers))
+  may_have_title = reading is :as_filed or (has_form_feeds and not numbers.found.is_empty())
+  far_title: Title? = if may_have_title { titles.find(pages, far_edge) } else { none }
+  if far_title is some(title) { pages = all_without_title(pages, title, far_edge) }
   Book {
-    pages: numbered(leaves_of(sheets, numbers)),
+    pages,
     style: numbers.style,
     is_edge_a_guess: numbers.is_edge_a_guess,
     has_form_feeds,
+    far_title,
   }
 }
 
-// Reads one replacement page. It's none if that shows no number.
-pub fn replacement(sheet: [Row], style: Style) -> Page? {
-  (place, mark) = try style.number_on(sheet)
-  Page {
+// Reads one replacement for a page of this book. It's none if that shows no number.
+pub fn replacement(sheet: [Row], book: Book) -> Page? {
+  (place, mark) = try book.style.number_on(sheet)
+  page = Page {
     number: mark.number,
     rows: sheet,
     number_row: place.row,
     title_row: place.title_row,
-    notice: only_notice(sheet, place.row, place.title_row),
+    notice: only_notice(sheet, [place.row, place.title_row]),
   }
+
+  without_title(page, book.far_title else return page, book.style.edge.opposite())
 }
 
 pub data Unnumbered {}
@@ -267,7 +334,7 @@ pub data Unnumbered {}
 pub fn split_replacements(text: Str, book: Book) -> List<Page> {
   var pages = List<Page>()
   for sheet in seams.parted(rows.sheets(text), book) {
-    pages.push(replacement(sheet, book.style) else fail Unnumbered {})
+    pages.push(replacement(sheet, book) else fail Unnumbered {})
   }
 
   pages

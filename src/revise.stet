@@ -35,7 +35,7 @@ fn filed(original: Script, packet: Str) -> List<Page>? {
 // Reads that. It's none unless each page is read as having the number that it was filed under.
 fn collated(original: Script, packet: Str) -> Script? {
   book = try filed(original, packet)
-  revised = try script.parse(pages.join(book))
+  revised = try script.parse(pages.join(book), :as_filed)
   if revised.book.pages.map(page => page.number) != book.map(page => page.number) { return none }
   revised
 }
@@ -63,12 +63,13 @@ data Misreading {
   line: Size,
   page: PageNumber,
   joins_speeches: Bool = false,  // a name is taken for a repeat, wherever its page's margin is
+  false_title: Text? = none,     // that line is taken for a running title
 }
 
 fn first_misreading(original: Script, packet: Str, draft: Script) -> Misreading? {
   at_once = Misreading { line: 0, page: original.book.pages[0].number }
   book = filed(original, packet) else return at_once
-  revised = script.parse(pages.join(book)) else return at_once
+  revised = script.parse(pages.join(book), :as_filed) else return at_once
   found = revised.book.pages
 
   var page = 0, line = 0
@@ -89,6 +90,14 @@ fn first_misreading(original: Script, packet: Str, draft: Script) -> Misreading?
     and name.content.kind is :cue
     and next.content.kind is :dialogue
     and revised.lines.get(line)?.content == next.content
+
+  if original.book.far_title is none
+      and revised.book.far_title is some(title)
+      and draft.lines.get(line)?.content.text == title.text
+      and found[..page].first_where(each => each.far_title_row is not none) is some(first) {
+    return Misreading { line, page: first.number, false_title: title.text }
+  }
+
   Misreading {
     line,
     page: book[min(revised.lines.get(line)?.page else page, misnumbered)].number,
@@ -131,7 +140,8 @@ data Setting {
   added_notices: AddedNotices = :if_room,
   sparse: SparsePage = :follows_previous,
   shifts: Map<PageNumber, Int> = Map(),  // how far a page is moved from its usual margin
-  apart: Set<PageNumber> = Set(),        // the pages whose directions keep out of the names' column
+  apart: Set<PageNumber> = Set(),  // the pages whose directions keep out of the names' column
+  closed_up: Text? = none,  // a line that no blank row may set off, where a title would stand
   reprints: Set<Size> = Set(),
 }
 
@@ -162,8 +172,8 @@ fn Setting.with_reprints(self, parents: [Size]) -> Setting {
 }
 
 // Whether no page of this text, between one form feed and the next, is longer than the limit.
-spec fn all_within(text: [u8], length: Int) -> Bool {
-  every page in text.parts('\u{c}') { typeset.is_within(page, length) }
+spec fn all_within(text: [u8], length: Int, original: Script) -> Bool {
+  every page in text.parts('\u{c}') { typeset.is_within(page, length, original) }
 }
 
 // The planned pages, and their text, which has one sheet for each run of cut pages.
@@ -174,7 +184,7 @@ data Press { planner: Planner, draft: read Script, length: PageLength }
 
 // Writes one page, moved to the right until no line of it stands as a page's number does.
 fn Press.page(self, number: PageNumber, printed: [Printed], margin: Int) -> Text {
-  claim typeset.is_within(result, @length) and not result.has('\u{c}')
+  claim typeset.is_within(result, @length, @planner.after.target) and not result.has('\u{c}')
 
   var moved = margin
   loop {
@@ -185,7 +195,7 @@ fn Press.page(self, number: PageNumber, printed: [Printed], margin: Int) -> Text
 }
 
 fn Press.packet(edit self, setting: Setting) -> Packet {
-  claim all_within(result.text, @length) and @length == old @length
+  claim all_within(result.text, @length, @planner.after.target) and @length == old @length
 
   @planner.added_notices = setting.added_notices
   @planner.reprints = setting.reprints
@@ -193,17 +203,18 @@ fn Press.packet(edit self, setting: Setting) -> Packet {
   margins = usual_margins(@planner, sheets, setting.sparse)
   var text = "", at = 0
   while sheets.get(at) is some(sheet) {
-    invariant all_within(text, @length) and (at > 0 or text == "")
+    invariant all_within(text, @length, @planner.after.target) and (at > 0 or text == "")
 
     size = @planner.run_size(sheets[at..])
-    printed = if size > 1 {
+    var printed = if size > 1 {
       @planner.after.print_run(PageRun { first: sheet.number, last: sheets[at + size - 1].number })
     } else if setting.apart.has(sheet.number) {
       @planner.after.set_apart(sheet.rows)
     } else {
-      sheet.rows
+      copy sheet.rows
     }
 
+    if setting.closed_up is some(line) { printed = @planner.after.closed_up(printed, line) }
     margin = margins[at] + (setting.shifts.get(sheet.number) else 0)
     page = @page(sheet.number, printed, margin)
     if at > 0 { text.add(rows.form_feed) }
@@ -236,6 +247,11 @@ fn Press.suspects(self, packet: Packet, misread: PageNumber) -> List<Size> {
 
 // What might get past a misreading. Printing a page again comes last, since it costs a sheet.
 fn Press.remedies(self, setting: Setting, packet: Packet, misread: Misreading) -> List<Setting> {
+  if misread.false_title is some(line) {
+    closed = Setting { ..setting, closed_up: line }
+    return [closed] + @suspects(packet, misread.page).map(page => closed.with_reprints([page]))
+  }
+
   above =
     packet.sheets.filter(sheet => not sheet.span.is_empty() and sheet.span.start <= misread.line)
   suspects = @suspects(packet, misread.page)
@@ -304,7 +320,7 @@ pub fn replacement_pages(original: Script, draft: Script, length: PageLength?) -
 
   // No page of the text that's printed is longer than `length`, or else the fullest old page.
   claim if succeeds {
-    all_within(result.text, length else typeset.usual_length(original))
+    all_within(result.text, length else typeset.usual_length(original), original)
   }
 
   limit = length else typeset.usual_length(original)

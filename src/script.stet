@@ -43,7 +43,7 @@ fn bodies_of(book: Book) -> List<List<TextRow>> {
 }
 
 // It's none if there's no speech to learn the levels from.
-pub fn parse(text: Str) -> Script? {
+pub fn parse(text: Str, reading: pages.Reading = :as_typed) -> Script? {
   // No row in the dialogue's column becomes a speaker, whatever it says.
   claim if result is some(play) {
     every row in play.rows { is_no_false_speaker(row, play.levels) }
@@ -54,13 +54,17 @@ pub fn parse(text: Str) -> Script? {
     play.book.pages.flat_map(page => rows.texts(page.rows)) == rows.texts_in_file(text)
   }
 
-  // Every one of those is classified, but for the row that shows a page's number.
+  // Every one of those is classified, but for a page's number and its running titles.
   claim if result is some(play) {
     play.rows.map(row => row.placed.row.text[..]) == play.book.pages.flat_map(page => page.texts())
   }
 
   claim if result is some(play) {
     every page in play.book.pages { page.sets_aside_only_its_number() }
+  }
+
+  claim if result is some(play) {
+    every page in play.book.pages { page.sets_aside_only(play.book.far_title) }
   }
 
   // After that, only notices and repeated names are left out.
@@ -77,7 +81,7 @@ pub fn parse(text: Str) -> Script? {
     rejoin.spoken_in_lines(play.lines) == rejoin.spoken_in_rows(play.rows)
   }
 
-  book = pages.split(text)
+  book = pages.split(text, reading)
   bodies = bodies_of(book)
   levels = try layout.learn(bodies)
   classified = classify_rows(margins.place(bodies, levels), levels)

@@ -98,15 +98,15 @@ fn Precedent.could_be_text(self, seam: Seam, row: Row, around: [Row]) -> Bool {
 }
 
 // Whether the rows before the cut and those after it make two pages, but are too many for one.
-fn Precedent.needs_cut(self, around: [Row], cut: Size, style: Style) -> Bool {
+fn Precedent.needs_cut(self, around: [Row], cut: Size, book: Book) -> Bool {
   lengths = [around[..cut], around[cut..], around].map(part => {
-    pages.replacement(part, style).map(page => page.length()) else 0
+    pages.replacement(part, book).map(page => page.length()) else 0
   })
 
   lengths[0] > 0 and lengths[1] > 0 and lengths[2] > @fullest
 }
 
-fn Precedent.cuts_in(self, sheet: [Row], found: [Seam], style: Style) -> List<Size> {
+fn Precedent.cuts_in(self, sheet: [Row], found: [Seam], book: Book) -> List<Size> {
   var seams = List<Seam>()
   for seam in found {
     above = sheet[(seams.last()?.cut else 0)..seam.row]
@@ -117,7 +117,7 @@ fn Precedent.cuts_in(self, sheet: [Row], found: [Seam], style: Style) -> List<Si
     start = seams.get(at - 1)?.cut else 0
     around = sheet[start..(seams.get(at + 1)?.cut else sheet.size)]
     if @could_be_text(seam, sheet[seam.row], around)
-        and not @needs_cut(around, seam.cut - start, style) {
+        and not @needs_cut(around, seam.cut - start, book) {
       fail Unclear { line_number: sheet[seam.row].line_number }
     }
   }
@@ -134,7 +134,7 @@ pub fn parted(take sheets: List<List<Row>>, book: Book) -> List<List<Row>> {
   var parts = List<List<Row>>()
   for at, sheet in sheets {
     var start = 0
-    for cut in known.cuts_in(sheet, found[at], book.style) + [sheet.size] {
+    for cut in known.cuts_in(sheet, found[at], book) + [sheet.size] {
       parts.push(sheet[start..cut])
       start = cut
     }

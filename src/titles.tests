@@ -52,7 +52,7 @@ test "a running title changes neither the reading nor the pages, draft after dra
     (next, packet) = revised(titled, draft)
     (next_bare, bare_packet) = revised(bare, parsed(type_out(bodies, "", is_head)))
     expect without_title(packet) == without_title(bare_packet)
-    expect labels.checklist(pages.split(packet).pages)
+    expect labels.checklist(pages.split(packet, :as_filed).pages)
       == labels.checklist(pages.split(bare_packet).pages)
     expect next.text().map(line => (copy line.kind.name, line.speaker, line.text))
       == typist.reading(play)
@@ -60,4 +60,83 @@ test "a running title changes neither the reading nor the pages, draft after dra
     titled = next
     bare = next_bare
   }
+}
+
+const exchange = "        ANN\n    Hello.\n\n        BOB\n    Yes.\n"
+
+// A page for each of these, which are parted by slashes and stand as its last or its first rows.
+fn typed(ends: Str, is_head: Bool = true, feed: Str = "\u{c}") -> Text {
+  var sheets = List<Text>()
+  for at, end in ends.split('/').list() {
+    number = "{" ".repeat(50)}{at + 1}.\n"
+    sheets.push(
+      if is_head { "{number}\n{exchange}\n{end}\n" } else { "{end}\n\n{exchange}\n{number}" }
+    )
+  }
+
+  sheets.join(feed)
+}
+
+fn title_of(text: Str) -> Text { pages.split(text).far_title?.text else "" }
+
+test "a title is on at least three pages, and on over half of those with text" {
+  (ends, expected) = each(
+    ("LAMP/LAMP/LAMP", "LAMP"),
+    ("LAMP/LAMP/", ""),
+    ("/LAMP/LAMP/LAMP/", "LAMP"),
+    ("/LAMP/LAMP/LAMP//", ""),
+    ("THE  LAMP/  THE LAMP/  THE LAMP", "THE LAMP"),
+    ("LAMP\nLIGHT/LAMP\nLIGHT/LAMP\nLIGHT", ""),
+  )
+  expect title_of(typed(ends, each(true, false))) == expected
+}
+
+test "a page that's blank or omitted doesn't count against a title" {
+  later = [4, 5, 6].map(page => "\u{c}{" ".repeat(50)}{page}.\n\n{each("", "(PAGE OMITTED)")}\n")
+  expect title_of(typed("LAMP/LAMP/LAMP") + later.join("")) == "LAMP"
+}
+
+test "a notice, a heading or a speaker's name is never a title" {
+  end = each("(CONTINUED)", "CONTINUED:", "ACT ONE", "        BOB", "BOB (CONT'D)")
+  expect title_of(typed("{end}/{end}/{end}", each(true, false))) == ""
+}
+
+test "nor is a name that opens a speech at the top of each page" {
+  text = typed("//", false).replace("ANN\n", "ANN\n\n").replace("BOB\n", "BOB\n\n")
+  expect title_of(text) == ""
+}
+
+test "nor is a refrain that's a whole speech at the foot of each page" {
+  text = typed("//").replace("ANN\n", "ANN\n\n").replace("BOB\n", "BOB\n\n")
+  expect title_of(text) == ""
+}
+
+test "a title page doesn't make the title a speaker" {
+  title_page = "A play\n\n        LAMP\n\n              in one act, with songs.\n\u{c}"
+  expect title_of(title_page + typed("LAMP/LAMP/LAMP", each(true, false))) == "LAMP"
+}
+
+test "a title is text in a script with no form feeds or no numbers, until it's revised" {
+  text = each(typed("LAMP/LAMP/LAMP", feed: "\n"), "{exchange}\nLAMP\n\u{c}".repeat(3))
+  expect title_of(text) == "" and pages.split(text, :as_filed).far_title?.text == "LAMP"
+}
+
+test "a sheet shows the title by itself, if all the other pages that had it are cut" {
+  is_head = each(true, false)
+  (after, _) = revised(parsed(typed("/LAMP/LAMP/LAMP", is_head)), parsed(exchange))
+  expect after.book.pages.size == 2 and after.book.far_title?.text == "LAMP"
+}
+
+test "a sentence on just one sheet is text" {
+  sheet = "{" ".repeat(50)}2.\n\n(PAGES 2 TO 4 OMITTED)\n\nShe sits.\n"
+  expect title_of("{typed("")}\u{c}{sheet}") == ""
+}
+
+test "a new page doesn't make a title of a line that's at the edge of some old ones" {
+  is_head = each(true, false)
+  body = if is_head { "{exchange}\nPause.\n" } else { "Pause.\n\n{exchange}" }
+  original = typed(each("Pause./Pause./Rest.", "Pause./Pause./Pause./Rest./Rest./Wait."), is_head)
+  draft = body.repeat(3)
+  (after, _) = revised(parsed(original), parsed(draft))
+  expect after.book.far_title is none and after.text() == parsed(draft).text()
 }

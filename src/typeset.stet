@@ -83,14 +83,30 @@ pub fn Typesetter.print_run(self, run: PageRun) -> List<Printed> {
 
 // The same rows, with their directions moved out of the names' column.
 pub fn Typesetter.set_apart(self, rows: [Printed]) -> List<Printed> {
-  shared = rows
-    .filter(row => row.is_direction and galley.stands_as_name(row.text, row.offset, @target))
-    .map(row => row.offset)
-  spare = galley.spare_offset(@target.levels.names)
-  rows.map(row => Printed {
-    ..row,
-    offset: if row.is_direction and shared.has(row.offset) { spare } else { row.offset },
+  shared =
+    rows.filter(row => row.is_direction and galley.stands_as_name(row.text, row.offset, @target))
+
+  // A long name that's centered reaches far to the left.
+  var spare = galley.spare_offset(@target.levels.names)
+  while spare > 2 and shared.any(row => galley.stands_as_name(row.text, spare, @target)) {
+    spare -= 1
+  }
+
+  rows.map(row => {
+    moves = row.is_direction and shared.any(other => other.offset == row.offset)
+    Printed { ..row, offset: if moves { spare } else { row.offset } }
   })
+}
+
+// The same rows, with no blank ones to set this line off as a title at the edge opposite the
+// number.
+pub fn Typesetter.closed_up(self, take rows: List<Printed>, line: Str) -> List<Printed> {
+  is_at_foot = @target.book.style.edge is :head
+  if rows.size < 2 or rows[if is_at_foot { rows.size - 1 } else { 0 }].text != line { return rows }
+  rows[if is_at_foot { rows.size - 1 } else { 1 }].gap = 0
+
+  // That blank row may have been what told a direction from a name.
+  @set_apart(rows)
 }
 
 pub fn height_of(rows: [Printed]) -> Int { rows.sum(row => row.gap + 1) }
@@ -149,8 +165,11 @@ pub fn Typesetter.paginate(self, span: Span, length: PageLength) -> List<(Span, 
 
 pub spec fn row_count(text: [u8]) -> Int { text.count(byte => byte == '\n') }
 
-// A printed page has two rows that don't count: its number, and a blank one beside that.
-pub spec fn is_within(page: [u8], length: Int) -> Bool { row_count(page) <= length + 2 }
+// A printed page has two rows that don't count: its number, and a blank one beside that. It has two
+// more if the script has a running title at the other edge.
+pub spec fn is_within(page: [u8], length: Int, target: Script) -> Bool {
+  row_count(page) <= length + (if target.book.far_title is none { 2 } else { 4 })
+}
 
 fn blank_rows(count: Size) -> Text {
   claim result.size == count and every byte in result.bytes { byte == '\n' }
@@ -182,6 +201,7 @@ fn written(rows: [Printed], margin: Int) -> Text {
 }
 
 // Writes one page. A number at the foot goes below `length` rows, in line with the other pages'.
+// It repeats a title at the other edge, which would be text once too few pages had it.
 pub fn Typesetter.page(
   self,
   number: PageNumber,
@@ -190,14 +210,23 @@ pub fn Typesetter.page(
   length: PageLength,
 ) -> Text {
   require height_of(rows) <= length
-  claim is_within(result, length) and not result.has('\u{c}')
+  claim is_within(result, length, @target) and not result.has('\u{c}')
   claim match @target.book.style.edge {
     :head => result.starts_with(@target.book.style.row(number) + "\n\n")
     :foot => result.ends_with("\n\n" + @target.book.style.row(number) + "\n")
   }
 
   style = @target.book.style
-  (body, number_row) = (written(rows, margin), one_row(0, style.row(number)))
+  var body = written(rows, margin)
+  if @target.book.far_title is some(title) {
+    title_row = one_row(title.indent, title.text)
+    body = match style.edge {
+      :head => body + blank_rows(1) + title_row
+      :foot => title_row + blank_rows(1) + body
+    }
+  }
+
+  number_row = one_row(0, style.row(number))
   match style.edge {
     :head => number_row + blank_rows(1) + body
     :foot => body + blank_rows(length - height_of(rows) + 1) + number_row
