@@ -107,8 +107,8 @@ as it would with them. It parts them at each row that has the form and the colum
 script's numbers, with a blank row between it and its page's text. A hand-made page whose number
 stands any other way still needs its form feed.
 
-Such a row could be a line of the play, if the script has those words as text, or has its numbers
-where text starts too, such as at the left edge. Then it only parts pages if it has a label, or if
+Such a row could be a line of the play if the script has those words as text, if it stands where
+speeches do, or if it's a plain number that stands as a direction might. Then it only parts pages if it has a label, or if
 the two together are longer than the script's fullest. Otherwise `insert` says that it can't tell,
 and exits with 1. `revise` moves a page to the right if one of its lines would raise that doubt.
 

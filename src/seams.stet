@@ -9,7 +9,13 @@ import ./wording
 pub data Unclear { line_number: Int }
 
 // A row in the midst of a sheet that may be a page's number, and where the sheet would be parted.
-data Seam { row: Size, cut: Size, mark: Mark, is_labeled: Bool }
+data Seam {
+  row: Size,
+  cut: Size,
+  mark: Mark,
+  is_labeled: Bool,
+  is_jammed: Bool,  // it touches a row that it can't be in one direction with
+}
 
 fn seams_in(sheet: [Row], style: Style) -> List<Seam> {
   (own, own_mark) = style.number_on(sheet) else return []
@@ -30,7 +36,10 @@ fn seams_in(sheet: [Row], style: Style) -> List<Seam> {
     }
 
     cut = if style.edge is :head { outer } else { outer + 1 }
-    found.push(Seam { row: at, cut, mark, is_labeled: bare.label is not none })
+    is_jammed = sheet.get(if style.edge is :head { at - 1 } else { at + 1 }) is some(next)
+      and not next.is_blank()
+      and (next.indent != row.indent or wording.ends_sentence(next.text))
+    found.push(Seam { row: at, cut, mark, is_labeled: bare.label is not none, is_jammed })
   }
 
   found
@@ -94,6 +103,7 @@ fn Precedent.could_be_text(self, seam: Seam, row: Row, around: [Row]) -> Bool {
   // "Page 2" or "- 2 -" might be spoken, but is hardly a direction.
   numbering.speech_starts(around).any(start => (start.column - column).abs() <= 1)
     or (seam.mark.ornament.before.is_empty()
+      and not seam.is_jammed
       and [-1, 0, 1].any(miss => @columns.has(column + miss)))
 }
 

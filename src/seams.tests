@@ -28,11 +28,21 @@ test "a number that stands clear of the text parts short pages, whatever took th
 }
 
 test "a number among the text parts pages if it has a label, or they're too long to be one" {
-  head = each("#.", "    #.")
-  (book, first) = (book_with(head), headed(head, 1, plain))
+  (head, between, line) = each(("#.", "\n", 9), ("    #.", "", 8))
+  (book, first) = (book_with(head), headed(head, 1, plain) + between)
   expect numbers(first + headed(head, 3, plain.repeat(2)), book) == "1 3"
   expect numbers(first + headed("{head}   Revised: Blue", 3, "    So.\n"), book) == "1 3"
-  expect numbers(first + headed(head, 3, "    So.\n"), book) fails Unclear { line_number: 8 }
+  found = numbers(first + headed(head, 3, "    So.\n"), book) catch Unclear(e) {
+    "line {e.line_number}"
+  }
+
+  expect found == "line {line}"
+}
+
+test "a number in the directions' column parts short pages, unless it could end a direction" {
+  (book, next) = (book_with("#."), headed("#.", 3, "    So.\n"))
+  expect numbers(headed("#.", 1, each(copy plain, copy "She sits.\n")) + next, book) == "1 3"
+  expect numbers(headed("#.", 1, "She counts to\n") + next, book) fails Unclear { line_number: 4 }
 }
 
 test "a spoken number is text if it's under a name, or where the script has it" {
