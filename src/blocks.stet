@@ -25,20 +25,20 @@ fn block_size(rows: [Placed], levels: Layout) -> Size {
   size
 }
 
-// Those whose names stand directly over a speech, or over an aside that does.
-fn speakers_in(rows: [Placed]) -> Set<Text> {
-  var speakers = Set<Text>()
+// The names, as typed, that stand directly over a speech or over an aside that does.
+fn direct_cues(rows: [Placed]) -> Set<Text> {
+  var cues = Set<Text>()
   for at, name in rows {
     if name.position is not :name { continue }
     below = rows[at + 1..].first_items(4)
     speech = below.find_where(placed => placed.position is :dialogue) else continue
     if below[..=speech].all(placed => placed.row.gap == 0)
         and (speech == 0 or wording.opens_bracket(below[0].row.text)) {
-      speakers.add(wording.name_in(name.row.text))
+      cues.add(name.row.text)
     }
   }
 
-  speakers
+  cues
 }
 
 // What's under a block. A page's end hides whether a blank row would have been there.
@@ -70,9 +70,13 @@ fn is_alone(block: [Placed]) -> Bool {
 // Whether each row is ruled out as a name by its block. Where names stand directly over their
 // speeches, a blank row under a block shows that it's a direction.
 pub fn ruled_out_as_names(rows: [Placed], levels: Layout) -> List<Bool> {
-  if levels.gap_below_name > 0 { return List.filled(rows.size, false) }
+  // Names that are repeated at page breaks may stand directly over their speeches, and no others.
+  cues = direct_cues(rows)
+  if levels.gap_below_name > 0 or cues.all(cue => wording.unmarked(cue) != cue) {
+    return List.filled(rows.size, false)
+  }
 
-  speakers = speakers_in(rows)
+  speakers = Set.of(cues.map(cue => copy wording.name_in(cue)))
   var ruled_out = List<Bool>()
   while ruled_out.size < rows.size {
     start = ruled_out.size

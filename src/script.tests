@@ -230,6 +230,8 @@ test "a name that's left at the foot of a page keeps its speech" {
 
 test "where names have a blank row under them, any may speak just once" {
   expect summary("Ann\n\n    One.\n\nBob\n\n    Two.\n") == "<Ann> Ann: One. <Bob> Bob: Two."
+  expect summary("Ann\n\n    One,\n{"\u{c}Ann (CONT'D)\n    so.\n".repeat(2)}\nBob\n\n    Two.\n")
+    == "<Ann> Ann: One, Ann: so. Ann: so. <Bob> Bob: Two."
 }
 
 test "a heading is read as one unless brackets open above it and close in its block and column" {
