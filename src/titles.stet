@@ -30,15 +30,14 @@ fn is_sheet(page: Page) -> Bool {
     and body.any(row => wording.omitted_run(row.text) is some(run) and run.starts_at(page.number))
 }
 
-fn is_on_enough_pages(words: Str, seen: [Sighting], book: [Page]) -> Bool {
+fn is_on_enough_pages(words: Str, seen: [Sighting], book: [Page], with_text: Int) -> Bool {
   // A run's sheet takes the place of any number of pages that had the title, or of all of them.
   if seen.any(sighting => is_sheet(book[sighting.page]))
       and (seen.size > 1 or not wording.could_be_sentence(words)) {
     return true
   }
 
-  seen.size >= min_pages
-    and 2 * seen.size > book.count(page => page.body().any(row => wording.notice(row.text) is none))
+  seen.size >= min_pages and 2 * seen.size > with_text
 }
 
 // Whether these words name someone who speaks elsewhere. Where names have a blank row under them,
@@ -81,9 +80,11 @@ pub fn find(book: [Page], edge: Edge) -> Title? {
     }
   }
 
+  with_text = book.count(page => page.body().any(row => wording.notice(row.text) is none))
   for entry in sightings.entry_list().sorted_by(each => -each.value.size) {
     (words, seen) = (entry.key, entry.value)
-    if not is_on_enough_pages(words, seen, book) or is_part_of_speech(words, seen, book, edge) {
+    if not is_on_enough_pages(words, seen, book, with_text)
+        or is_part_of_speech(words, seen, book, edge) {
       continue
     }
 

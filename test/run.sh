@@ -60,6 +60,16 @@ awk '/^\f/ { page++ } page < 300 || page >= 1800' old > short
 "$PROGRAM" read collated 2>&1 | cmp - expected
 [ -z "$("$PROGRAM" revise collated short 2> /dev/null)" ]
 
+# With a footer on every page, the same pages are printed, and they go in without their form feeds.
+for file in old new; do
+  awk '/^\f/ { print "THE LIGHTHOUSE" } { print } END { print "THE LIGHTHOUSE" }' $file > titled-$file
+done
+"$PROGRAM" revise titled-old titled-new > titled 2> /dev/null
+[ "$(grep -c '^THE LIGHTHOUSE$' titled)" = 5 ]
+grep . pages > expected
+grep . titled | grep -v '^THE LIGHTHOUSE$' | cmp - expected
+tr -d '\f' < titled | "$PROGRAM" insert titled-old - | "$PROGRAM" read - 2> /dev/null | cmp - actual
+
 # With no page breaks, all 78,000 lines are compared at once. The cut now stars the line after it.
 type_script 26000 0 > unpaged
 "$PROGRAM" revise unpaged new --mark Pink > marked
