@@ -1,7 +1,13 @@
 # Notes
 
 ## Open questions
-None.
+- Should a name with only an aside under it, and then a blank row, be a direction like any other
+  block in the names' column? Here it's still a name, since its speech would go to the speaker
+  before.
+- Should a script with a footer but no form feeds be refused by `revise`? `read` has that footer as
+  text, but it's a title once `insert` has put form feeds in. Here `revise` takes it for a title
+  from the start, with the warning, so `read` of the result lacks rows that `read` of such a draft
+  has.
 
 ## Rules that must always hold
 1. A shouted line in capitals never becomes a speaker when its position says it's dialogue.
@@ -47,9 +53,9 @@ None.
 - A heading is ACT or SCENE with a number, an INT. or EXT. line, PROLOGUE, EPILOGUE, INDUCTION or a
   cast list's title, in English. Each starts a scene, and acts don't nest them. A sentence such
   as "Act one is long." isn't one.
-- Brackets may be round or square, may nest, and may open in the middle of a line. Each line of their
-  block may miss the column of the one above by one. If a line within them reads like a heading, new
-  pages set them all in one column, with no blank row.
+- Brackets may be round or square, may nest, and may open in the middle of a line. Each line of
+  their block may miss the column of the one above by one. If a line within them reads like a
+  heading, new pages set them all in one column, with no blank row.
 - PROLOGUE, EPILOGUE or INDUCTION is a speaker if it stands as a name does, above a speech, and the
   script's other headings stand elsewhere.
 - A name may end in Jr., Sr., Esq. or an initial, or be ???. A number or a star far to its right
@@ -57,11 +63,11 @@ None.
   once. On a page with no names, a short line gets one if it stands over a direction as a name does
   over a speech, unless the page has one about its margin.
 - In a block with a blank row under it, NAME (CONT'D) is still a name, since a new page has that
-  directly over its first direction. A speaker's name that loses its speech for being directly over
-  a sentence gets a warning.
+  directly over its first direction.
 - Where names stand directly over their speeches, a line in a block that ends a page is no name if
   it carries on a sentence, or if it has three words or more, one of which starts with a small
-  letter, and speaks nowhere else. A line that carries on a sentence from the page before isn't alone.
+  letter, and speaks nowhere else. A line that carries on a sentence from the page before isn't
+  alone.
 - Whatever isn't a heading, a name or spoken is a direction, including a title page. So is a name
   with no speech, and text in the dialogue's column before a scene's first name.
 - A notice needs brackets, or the colon of "CONTINUED:". A bare MORE is a word like any other,
@@ -71,10 +77,10 @@ None.
 - A new page repeats the total in `Page 12 of 90`. If the old pages' totals differ, it's the first.
 - A notice is never a running title, and nor is a speaker's name over a number in the dialogue's
   column. A scene's number beside INT. or EXT. isn't a page's.
-- A title at the other edge may be indented and spaced differently on each page. New pages have it as
-  most old ones do, one blank row from their text. A page with only notices has no text.
-- A run's sheet stands for many pages, so a row at that edge of one is a title however few pages have
-  it, unless it reads as a sentence and is on no other page.
+- A title at the other edge may be indented and spaced differently on each page. New pages have it
+  as most old ones do, one blank row from their text. A page with only notices has no text.
+- A run's sheet stands for many pages, so a row at that edge of one is a title however few pages
+  have it, unless it reads as a sentence and is on no other page.
 - Where names have a blank row under them, that row is no title if it's a name over its speech on
   each of those pages, or a speech under its name.
 - If new pages would make a title of a line of the play, they have no blank row to set it off.
@@ -93,8 +99,9 @@ None.
 - Pages that show no number are counted from their neighbors. Those before page 1 are 0, 0A and so
   on, and the one before II-2 is II-1. A script with neither form feeds nor numbers is one page.
 - `revise` and `insert` refuse a script whose page numbers repeat or run backwards.
-- 3B is skipped between 3A and 3C, and II-1 between I-9 and II-2. Where several pages would each hold
-  a skipped one, they're compared with the rest and not with each other, so a tie doesn't hide them.
+- 3B is skipped between 3A and 3C, and II-1 between I-9 and II-2. Where several pages would each
+  hold a skipped one, they're compared with the rest and not with each other, so a tie doesn't hide
+  them.
 - Overflow runs 12A to 12Z, then 12ZA. A later draft puts 12AA between 12A and 12B, and 12aA between
   12 and 12A. Pages added after the last one are lettered too.
 - A page whose text is all cut is replaced by one that says (PAGE OMITTED). Two or more in a row get

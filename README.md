@@ -50,26 +50,27 @@ the next one missing from their run.
 
 With no form feeds, a page that shows no number is read as part of the one before, or the one after
 if numbers are at the foot. So a warning names each number that's skipped outside a sheet's run, and
-page 1 if numbers at the foot start at 2. If the page that would hold it is longer than all the others,
-`revise` and `insert` refuse the script until that number is typed in. A draft is never refused for
-this. If that page is no longer, heed the warning, since the two would be replaced as one. Nothing
-shows that a page lacks its number if it comes after the last one that's shown, or before the first
-in any other case, and a script with any form feeds between its pages isn't checked.
+page 1 if numbers at the foot start at 2. If the page that would hold it is longer than all the
+others, `revise` and `insert` refuse the script until that number is typed in. A draft is never
+refused for this. If that page is no longer, heed the warning, since the two would be replaced as
+one. Nothing shows that a page lacks its number if it comes after the last one that's shown, or
+before the first in any other case, and a script with any form feeds between its pages isn't
+checked.
 
 A running title may stand far to the left of the number. In a script with form feeds, it may also
 stand at least three spaces to its right, or on one row between the number and the page's edge. It
 isn't part of the play, and new pages don't repeat it.
 
 In a script with form feeds, a row at the other edge from the number is a running title too, if the
-same words stand there, set off by a blank row, on at least three pages and on over half of those with
-text. A notice, a heading or the name of someone who speaks elsewhere never is, so a footer that says
-HAMLET is read as part of that play. So is one in a draft of two pages, or one that changes with each
-act and so is on too few. One warning names the title, since a refrain could be taken for one. New
-pages repeat it, outside their length, so it stays a title however many of them are replaced or cut.
-A hand-made page should have it too.
+same words stand there, set off by a blank row, on at least three pages and on over half of those
+with text. A notice, a heading or the name of someone who speaks elsewhere never is, so a footer
+that says HAMLET is read as part of that play. So is one in a draft of two pages, or one that
+changes with each act and so is on too few. One warning names the title, since a refrain could be
+taken for one. New pages repeat it, outside their length, so it stays a title however many of them
+are replaced or cut. A hand-made page should have it too.
 
-`read` takes such a row for text if the script has no form feeds, or shows no numbers. `insert` gives
-it both, so `revise` takes the row for a title even then, in the script and in its draft.
+`read` takes such a row for text if the script has no form feeds, or shows no numbers. `insert`
+gives it both, so `revise` takes the row for a title even then, in the script and in its draft.
 
 If a page number stands in the dialogue's column, it could be a spoken line, so the first such gets
 a warning. So does a title on its own row there that reads like a spoken line, a title that's on
@@ -82,11 +83,12 @@ The command takes the likelier. It warns on standard error when the call is clos
 notice every such page, so look at `explain` for a script that drifts a lot.
 
 Where names stand directly over their speeches, a block of lines in their column with a blank row
-under it is a direction, and the speech goes on after it. One line alone, or with only an aside under
-it, is still a name if it's in capitals or speaks elsewhere. So a direction such as `THUNDER` does
-take the speech, with no warning. So may one that has no blank row under it, or any in a script whose
-names have one too. Put those in brackets. At the foot of a page the blank row can't be seen, so there
-the words decide.
+under it is a direction, and the speech goes on after it. One line alone, or with only an aside
+under it, is still a name if it's in capitals or speaks elsewhere. So a direction such as `THUNDER`
+does take the speech, with no warning. So may one that has no blank row under it, or any in a script
+whose names have one too. Put those in brackets. At the foot of a page the blank row can't be seen,
+so there the words decide. A speaker's name directly over such a direction is part of it, with a
+warning unless the next line starts with a small letter.
 
 A line within a direction's brackets is never a heading or a name, if they open and close in one
 block of lines in one column. A page break doesn't end the block, but a blank row does. Without
@@ -108,9 +110,10 @@ script's numbers, with a blank row between it and its page's text. A hand-made p
 stands any other way still needs its form feed.
 
 Such a row could be a line of the play if the script has those words as text, if it stands where
-speeches do, or if it's a plain number that stands as a direction might. Then it only parts pages if it has a label, or if
-the two together are longer than the script's fullest. Otherwise `insert` says that it can't tell,
-and exits with 1. `revise` moves a page to the right if one of its lines would raise that doubt.
+speeches do, or if it's a plain number that stands as a direction might. Then it only parts pages if
+it has a label, or if the two together are longer than the script's fullest. Otherwise `insert` says
+that it can't tell, and exits with 1. `revise` moves a page to the right if one of its lines would
+raise that doubt.
 
 `revisions` also lists pages that have lost their form feeds, if all of them are marked.
 
@@ -161,8 +164,8 @@ there's no label, it says "no page is marked" on standard error, and exits with 
 
 - Speeches side by side, and two names stacked over one speech, aren't read. Their words go to one
   speaker or become a direction. There's a warning if both speak elsewhere.
-- With no form feeds, a running title on its own row is text, except as above. So is one to the right of the number,
-  with that number.
+- With no form feeds, a running title on its own row is text, except as above. So is one to the
+  right of the number, with that number.
 - Wherever a page's number is read as text, so is a label beside it, and `revisions` leaves it out.
 - With no form feeds, a number at the foot of a page can be taken for the next page's, or the
   reverse, so that every page is off by one. Numbers at the foot are mistaken if they start above 1
@@ -229,8 +232,9 @@ is only tested, in a script, a draft or a file of replacements. REVIEWS.md has c
 - Only a sheet's own number counts for that. So it isn't proved that the rest of its run's numbers
   are kept, or stay out of use, and a hand-made page can break both.
 - A sheet is refused unless the script has its run's first page, and its last from there on.
-- Once both files' numbers have been read and found in order, pages that all have a place are never
-  refused, if none is a run's sheet. That a good sheet is accepted is only tested.
+- Once both files have been parted into pages, with their numbers in order and no page found joined
+  to another, pages that all have a place are never refused, if none is a run's sheet. That a good
+  sheet is accepted is only tested.
 
 Recognizing a sheet by its notice, and writing the result out, are only tested. `insert` doesn't
 read its result again.
@@ -256,8 +260,8 @@ These checks can't tell if the draft, or the old script's page numbers, were mis
   placing titles and form feeds, have their pages replaced one draft after another.
 - Parting pages that have lost their form feeds. 200 plays, with numbers in four forms and columns
   and lines that read like them, each have two revisions joined in either order.
-- Finding a title at the other edge. 60 plays go through four marked drafts with one and without, and
-  must get the same pages but for its row.
+- Finding a title at the other edge. 60 plays go through four marked drafts with one and without,
+  and must get the same pages but for its row.
 - Finding skipped numbers. 60 plays with no form feeds each lack one or two, which must be named.
 - That `revise` accepts a good draft. No drawn play may be refused, nor 180 fixed drafts with pages
   of 5 to 9 rows, nor 200 for scripts with stray notices and pages that have no names.

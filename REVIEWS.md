@@ -1,5 +1,8 @@
 # Reviews
 
+Bugs 1, 2, 4, 5 and 6 have since been fixed, within the limits that README.md gives. Bugs 3, 7 and 8
+are open.
+
 ## 2027-01-08, at 7f893c2
 
 I ran the built program on over 25,000 made-up scripts: three layouts, five forms of number, drift,
