@@ -139,8 +139,9 @@
 - A page counts as changed if a name that it shows gets a new name or mark, or its (MORE) is no
   longer true. It isn't printed again just to add a (MORE) or a NAME (CONT'D), nor for a dropped
   mark that it never repeated.
-- Among new pages, a row that stands as a page's number does is text if the script has it under the
-  same line, or if it's directly under a speaker's name and no old page ends with a name.
+- Among new pages, a row that stands as a page's number does is text if it's between blank rows and
+  the script has it after the same line, or if it's under a speaker's name and no old page ends with
+  a name.
 - `insert` leaves the other pages as they were written, with a form feed between each two.
 - Labels and stars are placed by counting characters, however wide. In reading a star's column, a
   tab goes to its stop. Only a row's last star can be a mark.
@@ -150,7 +151,8 @@
   number that isn't a page's, it's text. So is one between two lines, if its number is in no
   sequence and speeches start at the left edge too.
 - If each page between form feeds has a label at the same edge, those rows have the pages' numbers,
-  in sequence or not. So do other labeled rows in that form, if a blank row sets them off.
+  in sequence or not. So do other labeled rows in that form and column, if a blank row sets them
+  off.
 - A page's longest row, which its stars have to clear, may be the one with its number and label.
 - Of two ways to count as few lines as new, the one that stars fewer spoken lines comes before the
   one that stars earlier lines. So if two speakers swap, their names are starred.

@@ -587,11 +587,14 @@ fn by_labels(edge: Edge, sheets: [List<Row>], speeches: Speeches) -> List<Found>
   for at, sheet in sheets {
     outer = try edge.row_in(sheet)
     if sheet[outer].label is none { return none }
-    form = (try marks_in(sheet[outer]).first()).ornament.form()
+    own = try marks_in(sheet[outer]).first()
     for row in 0..sheet.size {
       if sheet[row].label is none { continue }
       mark = try marks_in(sheet[row]).first()
-      if row == outer or (edge.sets_off(sheet, row) and mark.ornament.form() == form) {
+      is_alike = mark.ornament.form() == own.ornament.form()
+        and mark.column == own.column
+        and mark.title is none
+      if row == outer or (is_alike and edge.sets_off(sheet, row)) {
         found.push(try candidate(sheets, at, Place { row }, mark, speeches, row != outer))
       }
     }

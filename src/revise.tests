@@ -702,3 +702,10 @@ test "a direction that a draft's page break splits is set as one block, if it re
   draft = parsed("{opening}(as in\n\u{c}        BOB (CONT'D)\nAct One.)\n\n    Three.\n")
   expect replacement_pages(parsed(opening), draft, 40).text.contains("\n(as in\nAct One.)\n")
 }
+
+test "a line that reads like a labeled number stays text on a marked page" {
+  original = parsed("ANN\n     So.\n")
+  draft = parsed("(low)\n3.   Revised: 2.\n\n2.\n     3.   THE LIGHT\n")
+  packet = marked(original, draft, replacement_pages(original, draft, none).text, "2.")
+  expect labels.checklist(pages.split(packet).pages) == "2.: 1\n"
+}

@@ -14,6 +14,7 @@ data Seam {
   cut: Size,
   mark: Mark,
   is_labeled: Bool,
+  is_apart: Bool,   // it has a blank row on its outer side too, as no printed page's number has
   is_jammed: Bool,  // it touches a row that it can't be in one direction with
 }
 
@@ -36,10 +37,16 @@ fn seams_in(sheet: [Row], style: Style) -> List<Seam> {
     }
 
     cut = if style.edge is :head { outer } else { outer + 1 }
-    is_jammed = sheet.get(if style.edge is :head { at - 1 } else { at + 1 }) is some(next)
-      and not next.is_blank()
-      and (next.indent != row.indent or wording.ends_sentence(next.text))
-    found.push(Seam { row: at, cut, mark, is_labeled: bare.label is not none, is_jammed })
+    next = sheet.get(if style.edge is :head { at - 1 } else { at + 1 }) else continue
+    found.push(Seam {
+      row: at,
+      cut,
+      mark,
+      is_labeled: bare.label is not none,
+      is_apart: next.is_blank(),
+      is_jammed: not next.is_blank()
+        and (next.indent != row.indent or wording.ends_sentence(next.text)),
+    })
   }
 
   found
@@ -76,15 +83,20 @@ fn Precedent.new(book: Book) -> Precedent {
     }
   }
 
+  // A title at the foot stands directly over the next page's number.
+  if book.far_title is some(title) {
+    known.cues.retain(((name, _)) => name != wording.name_in(title.text))
+  }
+
   // If an old page ends with a name, so may a new one, and the next page's number is then under it.
   if known.cues.any(((name, _)) => last_rows.has(name)) { known.cues.clear() }
   known
 }
 
 // Whether the row follows the line that it does in the script, or a name as that name's speech.
-fn Precedent.shows_as_text(self, row: Row, rows_above: [Row]) -> Bool {
+fn Precedent.shows_as_text(self, seam: Seam, row: Row, rows_above: [Row]) -> Bool {
   above = rows_above.last_where(each => not each.is_blank()) else return false
-  if @pairs.has((above.text, row.text)) { return true }
+  if seam.is_apart and @pairs.has((above.text, row.text)) { return true }
   if not @cues.has((wording.name_in(above.text), row.indent - above.indent)) { return false }
 
   // A name that's shouted stands in the dialogue's column, and the page's own number isn't a name.
@@ -120,7 +132,7 @@ fn Precedent.cuts_in(self, sheet: [Row], found: [Seam], book: Book) -> List<Size
   var seams = List<Seam>()
   for seam in found {
     above = sheet[(seams.last()?.cut else 0)..seam.row]
-    if seam.is_labeled or not @shows_as_text(sheet[seam.row], above) { seams.push(seam) }
+    if seam.is_labeled or not @shows_as_text(seam, sheet[seam.row], above) { seams.push(seam) }
   }
 
   for at, seam in seams {
@@ -153,7 +165,22 @@ pub fn parted(take sheets: List<List<Row>>, book: Book) -> List<List<Row>> {
   parts
 }
 
-// Whether none of a printed page's lines would be taken for another page's number, or be in doubt.
+fn count_pages(text: Str, book: Book) -> Size? {
+  (parted(rows.sheets(text), book) catch _ { return none }).size
+}
+
+// Whether a page's last line might be taken for a name, with a page's number for its speech.
+fn may_end_in_name(text: Str, book: Book) -> Bool {
+  page = pages.replacement(rows.sheets(text)[0], book) else return false
+  page.body().last() is some(last)
+    and last.indent != book.style.column
+    and wording.could_be_name(last.text)
+    and numbering.speech_starts(page.rows).any(start => start.column == book.style.column)
+}
+
+// Whether none of a printed page's lines would be taken for a page's number, or be in doubt, and no
+// number would be taken for one of its lines if another page were run on to it.
 pub fn is_one_page(text: Str, book: Book) -> Bool {
-  (parted(rows.sheets(text), book) catch _ { return false }).size == 1
+  count_pages(text, book) == 1
+    and not (may_end_in_name(text, book) and count_pages(text.repeat(2), book) == 1)
 }

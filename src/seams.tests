@@ -46,7 +46,7 @@ test "a number in the directions' column parts short pages, unless it could end 
 }
 
 test "a spoken number is text if it's under a name, or where the script has it" {
-  (was, now) = each(("Only me.", "3."), ("One,\n    3.", "One,\n    3."))
+  (was, now) = each(("Only me.", "3."), ("One,\n\n    3.", "One,\n\n    3."))
   book = book_with("    #.", exchange("Who is it?", was))
   expect numbers(headed("    #.", 1, "{exchange("Well?", now)}\n{plain}"), book) == "1"
 }
@@ -64,4 +64,26 @@ test "a number in the right margin stays text where the script has it, and is in
   book = book_with(head, plain + stray + plain)
   expect numbers(headed(head, 1, plain + stray + plain), book) == "1"
   expect numbers(headed(head, 1, "    So.\n{stray}{plain}"), book) fails Unclear { line_number: 5 }
+}
+
+test "a page's number isn't taken for text because the script has it under the same line" {
+  book = book_with("    #.", exchange("Who is it?", "One,\n    3."))
+  packet = headed("    #.", 1, exchange("Who is it?", "One,")) + headed("    #.", 3, "    So.\n")
+  expect numbers(packet, book) fails Unclear { line_number: 8 }
+}
+
+test "a page that ends in a name can't be printed where the next number would be its speech" {
+  (margin, expected) = each(("", false), ("  ", true))
+  body = "{plain}\n            ANN".lines().map(row => "{margin}{row}\n").join("")
+  page = headed("    #.", 1, body)
+  expect is_one_page(page, book_with("    #.")) == expected
+}
+
+test "a title at the foot doesn't make the next page's number its speech" {
+  sheets = [1, 2, 3].map(page => headed("    #.", page, "{plain}\n            LAMP\n"))
+
+  // On the title page, the title only looks like a name over a speech.
+  var book = pages.split(sheets.join("\u{c}"))
+  book.pages.insert(0, pages.split("            LAMP\n\n    a play.\n").pages[0])
+  expect numbers(sheets[0] + sheets[2], book) == "1 3"
 }
