@@ -35,7 +35,8 @@ ever changed.
 No printed page is longer than the limit, which is the length of the old script's fullest page and
 at least 5, or else `--lines N`. A page's length is its rows as typed, from the first with text to
 the last, with its blank rows and notices but not its number or a running title. A number at the
-foot stands below as many rows as the limit, and one blank row.
+foot stands below as many rows as the limit, and one blank row, so there `--lines` can't be over a
+million.
 
 Where an old page began or ended in the middle of a speech with no notice, its replacement gets
 `NAME (CONT'D)` or `(MORE)` there. If its lines only fit on one page without those added notices,

@@ -69,9 +69,17 @@ fn Input.read_script(self, reading: pages.Reading = :as_typed) -> Script {
   play
 }
 
+// A number at the foot stands below that many rows, which all have to be held in memory.
+const most_lines_above_foot = 1_000_000
+
 fn revise_pages(original: Input, draft: Input, options: ReviseOptions) -> Text {
   before = original.read_script(:as_filed)
   original.check_pages(before.book)
+  if before.book.style.edge is :foot
+      and options.lines is some(lines)
+      and lines > most_lines_above_foot {
+    fail original.refusal("its numbers are at the foot, so --lines can't be over a million")
+  }
 
   // A draft that has kept the script's title may have lost its form feeds.
   after = draft.read_script(if before.book.far_title is none { :as_typed } else { :as_filed })

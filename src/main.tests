@@ -1231,3 +1231,11 @@ test "a new page has the title outside its length, though a file has lost its fo
     expect (result.exit_code, result.stdout) == (0, rain[2])
   })
 }
+
+test "a page that's too long to write out above its number is refused" with scenarios {
+  with_samples(() => {
+    write_file("footed", unfed("1 2 3", voyage, false))
+    expect run_command("revise footed new --lines 92337203685477580")
+      == refusal("footed: its numbers are at the foot, so --lines can't be over a million")
+  })
+}
