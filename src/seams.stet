@@ -95,7 +95,8 @@ fn Precedent.new(book: Book) -> Precedent {
 
 // Whether the row follows the line that it does in the script, or a name as that name's speech.
 fn Precedent.shows_as_text(self, seam: Seam, row: Row, rows_above: [Row]) -> Bool {
-  above = rows_above.last_where(each => not each.is_blank()) else return false
+  // That may be the page's own number, whose label mustn't change the answer.
+  above = numbering.unlabeled(rows_above.last_where(each => not each.is_blank()) else return false)
   if seam.is_apart and @pairs.has((above.text, row.text)) { return true }
   if not @cues.has((wording.name_in(above.text), row.indent - above.indent)) { return false }
 

@@ -87,3 +87,9 @@ test "a title at the foot doesn't make the next page's number its speech" {
   book.pages.insert(0, pages.split("            LAMP\n\n    a play.\n").pages[0])
   expect numbers(sheets[0] + sheets[2], book) == "1 3"
 }
+
+test "a label on a page's number doesn't change what's text directly under it" {
+  book = book_with("    #.", exchange("Who is it?", "2.\n\n    2."))
+  head = each("    #.", "    #.   Revised: Blue")
+  expect numbers(headed(head, 2, "    2.\n\n{plain}"), book) == "2"
+}
