@@ -1,38 +1,28 @@
 # Notes
 
 ## Open questions
-- Should a name with only an aside under it, and then a blank row, be a direction like any other
-  block in the names' column? Here it's still a name, since its speech would go to the speaker
-  before.
-- Should a script with a footer but no form feeds be refused by `revise`? `read` has that footer as
-  text, but it's a title once `insert` has put form feeds in. Here `revise` takes it for a title
-  from the start, with the warning, so `read` of the result lacks rows that `read` of such a draft
-  has.
+There are none.
 
 ## Rules that must always hold
 1. A shouted line in capitals never becomes a speaker when its position says it's dialogue.
-2. Every spoken word keeps its order and its speaker.
-3. Inserting the replacement pages into the old script gives exactly the new draft's text.
-4. The cast's page numbers still hold: none is lost, moved or used twice. The sheet for a run of cut
-   pages holds all of their numbers.
+2. Every spoken word keeps its order and its speaker. None is left out as a title or a page number
+   without a warning.
+3. Inserting the replacement pages into the old script gives exactly the new draft's text, marked or
+   not, and however many revisions there have been.
+4. The cast's page numbers still hold: none is lost, moved or used twice. Replacement pages carry
+   the numbers that the cast sees, draft after draft, in each form that README.md lists and within
+   the limits that it gives. The sheet for a run of cut pages holds all of their numbers.
 5. A page that hasn't changed is printed again only if the script would otherwise be misread.
 6. No replacement page is longer than the old script's fullest (or 5 rows, if that's more), or than
    `--lines` if it's given, however many drafts there have been.
 7. Changing one word within a line prints just that page, unless `--lines` is too short for it.
-8. Replacement pages carry the numbers that the cast sees, in each form that README.md lists,
-   however many drafts there have been, within the limits that it gives.
-9. No spoken word is left out as a title or a page number without a warning.
-10. No change goes unmarked: the unstarred lines of a replacement and its overflow, notices aside,
-    were all on the old page, in that order.
-11. Marking changes nothing else: without their labels and stars, the pages are exactly those
-    printed without `--mark`.
-12. Inserting marked pages gives exactly the draft's text, under the cast's numbers, however many
-    revisions there have been.
-13. A draft that cuts no two whole pages in a row gets no sheet for a run, and its pages are just
-    those that it got before there were such sheets.
-14. With any of their form feeds missing, pages from `revise` give `insert` just what they give with
+8. No change goes unmarked: the unstarred lines of a replacement and its overflow, notices aside,
+   were all on the old page, in that order.
+9. Marking changes nothing else: without their labels and stars, the pages are exactly those printed
+   without `--mark`.
+10. With any of their form feeds missing, pages from `revise` give `insert` just what they give with
     them, refusals included, or else it says that it can't tell where they part.
-15. A running title at the other edge from the number is still one, however many pages are replaced.
+11. A running title at the other edge from the number is still one, however many pages are replaced.
 
 ## Other rules
 - A draft's text is its lines in order, each with its kind and its speaker. Margins, blank lines,
@@ -83,6 +73,8 @@
   have it, unless it reads as a sentence and is on no other page.
 - Where names have a blank row under them, that row is no title if it's a name over its speech on
   each of those pages, or a speech under its name.
+- `revise` takes a footer for a title even in a script with no form feeds, so `read` of the result
+  lacks rows that `read` of such a draft has.
 - If new pages would make a title of a line of the play, they have no blank row to set it off.
 - Numbers at the left that each have other words close by, as in a list, don't start a run of pages.
 - A form feed at either end of the file doesn't make it a script with form feeds.
