@@ -1,9 +1,7 @@
 // Directions that read like names or headings, in the midst of the speeches of made-up plays.
 import random
-import ./collate
-import ./pages
+import ./helpers { parsed, reading, with_pages_in }
 import ./revise
-import ./script { Script }
 import ./typist { Block, Entry, Format }
 
 // The lines of each are parted by slashes.
@@ -65,12 +63,6 @@ fn type_out(play: [Block], format: Format, column: Int) -> Text {
   text
 }
 
-fn parsed(text: Str) -> Script { script.parse(text) else panic("no layout") }
-
-fn reading(play: Script) -> List<(Text, Text, Text)> {
-  play.text().map(line => (copy line.kind.name, line.speaker, line.text))
-}
-
 // Each of two drafts is set on short pages, so that page breaks fall in and around the directions.
 fn read_and_revise(directions: [Text], is_in_names_column: Bool, edit rng: random.Rng) {
   format = Format.all[rng.below(Format.all.size)]
@@ -84,8 +76,7 @@ fn read_and_revise(directions: [Text], is_in_names_column: Bool, edit rng: rando
     _ = play.remove(1 + rng.below(play.size - 1))
     draft = parsed(type_out(play, format, column))
     packet = revise.replacement_pages(original, draft, 7 + rng.below(14)).text
-    replacements = pages.split_replacements(packet, original.book)
-    original = parsed(pages.join(collate.insert(original.book.pages, replacements)))
+    original = with_pages_in(original, packet)
     expect reading(original) == typist.reading(play)
   }
 }

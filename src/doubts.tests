@@ -1,8 +1,8 @@
 // A script may be too odd to read for sure. It must then be read rightly, or else get a warning.
 import random
+import ./fixtures { ann, right }
+import ./helpers { parsed, warnings }
 import ./typist { Habits }
-
-fn parsed(text: Str) -> Script { script.parse(text) else panic("no layout") }
 
 fn warned_lines(play: Script) -> List<Int> { find(play).map(doubt => doubt.line_number) }
 
@@ -28,13 +28,6 @@ test "no row of a play is left out without a warning, whatever numbers stand at 
   for at, row in rows {
     expect row.is_blank() or page_numbers.has(row) or accounted_for.has(at + 1)
   }
-}
-
-const ann = "        ANN\n    Hello.\n"
-const right = " ".repeat(50)
-
-fn warnings(text: Str) -> List<Text> {
-  find(parsed(text)).map(doubt => "{doubt.line_number}: {doubt.reason}")
 }
 
 test "a page number's row gets a warning, unless the other pages bear it out" {

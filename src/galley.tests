@@ -1,4 +1,4 @@
-fn parsed(text: Str) -> Script { script.parse(text) else panic("no layout") }
+import ./helpers { parsed }
 
 const screenplay = """
   EXT. PIER

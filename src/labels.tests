@@ -1,9 +1,5 @@
-import ./doubts
-import ./script
-
-const ann = "        ANN\n    Hello.\n"
-const bob = "        BOB\n    Yes.\n"
-const right = " ".repeat(50)
+import ./fixtures { ann, bob, right }
+import ./helpers { warnings }
 
 // Each page's number, label and text, as in "1: ANN/Hello. | 2 (Blue): BOB/Yes."
 fn summary(text: Str) -> Text {
@@ -13,10 +9,6 @@ fn summary(text: Str) -> Text {
       "{page.number}{label}: {page.body().map(row => row.text).join("/")}"
     })
     .join(" | ")
-}
-
-fn warnings(text: Str) -> List<Text> {
-  doubts.find(script.parse(text) else panic("no layout")).map(doubt => doubt.reason)
 }
 
 test "a label on one page isn't text, gets no warning and leaves the number as it is" {
@@ -61,7 +53,7 @@ test "the same words are text unless they're beside a page's number" {
 test "what couldn't be a label is a running title, as before" {
   title = each("Revised: Blue  8 Jan", "Revised: *", "REVISED: Blue", "Revised: {"x".repeat(31)}")
   expect warnings("{ann}\u{c}{"{title}".pad_end(50)}2.\n\n{bob}")
-    == ["{title} was left out as a running title, though it's on no other page"]
+    == ["3: {title} was left out as a running title, though it's on no other page"]
 }
 
 test "printed pages are listed and read, however few or far apart their numbers are" {

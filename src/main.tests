@@ -1,6 +1,7 @@
 // These tests run the real main on a simulated machine.
 import random
 import server/scenarios { CommandResult, run_command, write_file }
+import ./fixtures { exchange, starred }
 import ./typist
 
 const old_script: [u8] = embed "../samples/old.txt"
@@ -345,7 +346,7 @@ const lamp_bodies: List<Text> = [
 
 const lamp_out = lamp_bodies[1].replace("was lit", "was out")
 const lamp_draft = [lamp_bodies[0], lamp_out, lamp_bodies[2]].join("\n")
-const right = " ".repeat(40)
+const far = " ".repeat(40)
 
 // Those pages as 12 to 14, each below a head in which # stands for its number.
 fn lamp_pages(head: Str) -> List<Text> {
@@ -354,20 +355,20 @@ fn lamp_pages(head: Str) -> List<Text> {
 
 test "a page that's numbered 13 of 90 is replaced by one that is" with scenarios {
   words = each("", "Page ")
-  original = lamp_pages("{right}{words}# of 90").join(each("\u{c}", "\n"))
-  corrected = "{right}{words}13 of 90\n\n{lamp_out}"
+  original = lamp_pages("{far}{words}# of 90").join(each("\u{c}", "\n"))
+  corrected = "{far}{words}13 of 90\n\n{lamp_out}"
   expect_pages(original, lamp_draft, corrected)
 
   added = "            ANN\n    And the boat?\n\n            BOB\n    Gone.\n"
   expect_pages(
     original,
     lamp_draft.replace(lamp_out, "{lamp_out}\n{added}"),
-    "{corrected}\u{c}{right}{words}13A of 90\n\n{added}",
+    "{corrected}\u{c}{far}{words}13A of 90\n\n{added}",
   )
 }
 
 test "a running title above the number or to its right doesn't hide it" with scenarios {
-  (head, start) = each(("THE GATE\n{right}#.", copy right), ("#.{right}THE GATE", copy ""))
+  (head, start) = each(("THE GATE\n{far}#.", copy far), ("#.{far}THE GATE", copy ""))
   expect_pages(lamp_pages(head).join("\u{c}"), lamp_draft, "{start}13.\n\n{lamp_out}")
 }
 
@@ -481,7 +482,6 @@ test "insert keeps each page's marks as they were written" with scenarios {
 }
 
 fn labeled(label: Str, number: Str) -> Text { "{"Revised: {label}".pad_end(50)}{number}\n\n" }
-fn starred(row: Str, column: Int = 72) -> Text { "{row.pad_end(column - 1)}*" }
 
 test "revisions lists each label's pages, in the order of their first" with scenarios {
   binder = [
@@ -772,10 +772,6 @@ const boat = exchange("And the boat?", "Gone too.")
 const walk = exchange("Then we walk.", "In this cold?")
 const rope = exchange("Bring the rope.", "I have it.")
 const door = exchange("Shut the door.", "Good night.")
-
-fn exchange(line: Str, reply: Str) -> Text {
-  "            ANN\n    {line}\n\n            BOB\n    {reply}\n"
-}
 
 // Pages with these numbers at their heads, as in `paged("1 2", [dusk, oil])`.
 fn paged(numbers: Str, bodies: [Text]) -> Text {

@@ -1,24 +1,9 @@
+import ./helpers { sketched }
 import ./revise
 
-fn parsed(text: Str) -> Script { script.parse(text) else panic("no layout") }
-
-// A word in capitals is a name, with a plus for (CONT'D) and an at sign for (V.O.). A bar ends a
-// page, a dot is (MORE), a word in brackets is a direction, and any other word is a line.
-fn play(outline: Str) -> Script {
-  text = outline.words().map(word => match word {
-    "|" => "\u{c}"
-    "." => "(MORE)\n"
-    _ if word.starts_with("(") => "        {word}\n"
-    _ if word == word.upper_ascii() => "{word.replace("@", " (V.O.)").replace("+", " (CONT'D)")}\n"
-    else => "    {word} {word} {word}.\n"
-  })
-
-  parsed(text.join(""))
-}
-
-// The printed pages in the same form, with their numbers and stars.
+// The printed pages in the same shorthand as the scripts, with their numbers and stars.
 fn marked(before: Str, after: Str) -> Text {
-  (original, draft) = (play(before), play(after))
+  (original, draft) = (sketched(before), sketched(after))
   packet = revise.marked(original, draft, revise.replacement_pages(original, draft, 5).text, "Blue")
   packet.lines()
     .filter(row => not row.is_blank())

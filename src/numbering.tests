@@ -1,12 +1,11 @@
 // Types made-up plays with each form of page number, and follows them through a run of drafts.
 import random
 import ./binder
-import ./collate
 import ./doubts
+import ./helpers { parsed, with_pages_in }
 import ./labels { Label }
 import ./pages
 import ./revise
-import ./script { Script }
 import ./typist { Habits }
 
 table Form     | pattern: Str {
@@ -96,8 +95,6 @@ fn Stationery.type_out(self, bodies: [(Text, Text)]) -> Text {
   text
 }
 
-fn parsed(text: Str) -> Script { script.parse(text) else panic("no layout") }
-
 fn printed_rows(text: Str) -> List<Text> {
   text.lines().filter(row => not row.is_blank()).map(row => copy row.trim())
 }
@@ -132,8 +129,7 @@ fn correct_each_page(habits: Habits, paper: Stationery, label: Label?, edit rng:
       packet = marked
     }
 
-    replacements = pages.split_replacements(packet, original.book)
-    original = parsed(pages.join(collate.insert(original.book.pages, replacements)))
+    original = with_pages_in(original, packet)
 
     titled = pages.join(original.book.pages).count("THE LIGHT")
     expect doubts.find(original).count(doubt => doubt.reason.contains("running title"))

@@ -1,9 +1,9 @@
 import random
-import ./script
+import ./helpers { parsed }
 import ./typist { Habits }
 
 // Each line as (kind, speaker, text), going by where it stands in the outline.
-fn reading(play: Outline) -> List<(Text, Text, Text)> {
+fn lines_in(play: Outline) -> List<(Text, Text, Text)> {
   var lines = List<(Text, Text, Text)>()
   for scene in play.scenes {
     if scene.heading is some(heading) { lines.push(("heading", "", heading)) }
@@ -50,10 +50,9 @@ test "every spoken line keeps its order and its speaker in what's printed" (
 ) {
   var rng = random.new(seed)
   play = typist.invent(edit rng)
-  read = script.parse(habits.type_out(play, edit rng)) else panic("no layout")
-  outline = Outline(read.text())
+  outline = Outline(parsed(habits.type_out(play, edit rng)).text())
   expected = typist.reading(play)
-  expect reading(json.decode<Outline>(json.encode(outline))) == expected
+  expect lines_in(json.decode<Outline>(json.encode(outline))) == expected
   expect spoken_in_print(outline.text())
     == expected.filter(line => line.0 == "dialogue").map(line => (line.1, line.2))
 }

@@ -1,4 +1,5 @@
 import random
+import ./fixtures { ann, bob, middle, right }
 import ./typist { Habits }
 
 // Each page's number and text, as in "1: ANN/Hello. | 2: BOB/Yes."
@@ -7,11 +8,6 @@ fn summary(text: Str) -> Text {
     .map(page => "{page.number}: {page.body().map(row => row.text).join("/")}")
     .join(" | ")
 }
-
-const ann = "        ANN\n    Hello.\n"
-const bob = "        BOB\n    Yes.\n"
-const right = " ".repeat(50)
-const middle = " ".repeat(25)
 
 test "form feeds end pages, but not at either end" {
   expect summary("\u{c}{ann}\u{c}\u{c}{bob}\u{c}\n") == "1: ANN/Hello. | 2:  | 3: BOB/Yes."

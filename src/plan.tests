@@ -1,16 +1,7 @@
-// A word in capitals is a name, a bar ends a page, a plus is (MORE), and any other word is a line.
-fn play(outline: Str) -> Script {
-  text = outline.words().map(word => match word {
-    "|" => "\u{c}"
-    "+" => "(MORE)\n"
-    else => if word == word.upper_ascii() { "{word}\n" } else { "    {word} {word} {word}.\n" }
-  })
-
-  script.parse(text.join("")) else panic("no layout")
-}
+import ./helpers { sketched }
 
 fn planned(before: Str, after: Str) -> Text {
-  (original, draft) = (play(before), play(after))
+  (original, draft) = (sketched(before), sketched(after))
   planner = Planner(original, draft)
   sheets = planner.sheets(typeset.usual_length(original)).map(sheet => {
     words = draft.lines[sheet.span.start..sheet.span.end].map(line => line.content.text.cut(' ').0)
@@ -47,7 +38,7 @@ test "a page that's cut keeps its number" {
   expect planned(book, "ANN a BOB b ANN c BOB f ANN g BOB h") == "2: "
 }
 
-const broken = "BOB a ANN b + | ANN c BOB d"
+const broken = "BOB a ANN b . | ANN c BOB d"
 
 test "a name that was only repeated may come to open a speech, and its page stays" {
   expect planned(broken, "BOB a EVE b ANN c BOB d") == "1: BOB a EVE b"
@@ -62,7 +53,7 @@ test "a (MORE) that's no longer true is taken off" {
 }
 
 test "a name moves to the page that has what's left of its speech" {
-  expect planned("BOB a ANN b + | c BOB d", "BOB a ANN c BOB d") == "1: BOB a | 2: ANN c BOB d"
+  expect planned("BOB a ANN b . | c BOB d", "BOB a ANN c BOB d") == "1: BOB a | 2: ANN c BOB d"
   expect planned(broken, "BOB a ANN c BOB d") == "1: BOB a"
 }
 

@@ -2,12 +2,12 @@ import random
 import ./binder { Binder }
 import ./doubts
 import ./explain
+import ./fixtures { right, starred }
+import ./helpers { parsed, reading }
 import ./outline { Outline }
 import ./page_number { PageNumber }
 import ./rejoin { Content }
 import ./typist { Habits }
-
-fn parsed(text: Str) -> Script { script.parse(text) else panic("no layout") }
 
 test "the last check turns down a wrong word, a wrong speaker and a missing or repeated page" {
   original = parsed("ANN\n    One.\n\u{c}BOB\n    Two.\n")
@@ -74,10 +74,6 @@ fn check_pages(original: Script, packet: Str, revised: Script) {
   for text, was in pages_of_long_lines(original) {
     if moved_to.get(text) is some(now) { expect now.shares_stem(was) and not now.is_before(was) }
   }
-}
-
-fn reading(play: Script) -> List<(Text, Text, Text)> {
-  play.text().map(line => (copy line.kind.name, line.speaker, line.text))
 }
 
 fn revise_twice(first: Habits, later: Habits, seed: Int) {
@@ -349,7 +345,6 @@ test "a last page that's blank doesn't move every page to the number after" {
 }
 
 test "an act's first page is replaced under its own number, though it doesn't show it" {
-  right = " ".repeat(50)
   text = "{right}I-9\n\nANN\n    One.\n\u{c}BOB\n    Two.\n\u{c}{right}II-2\n\nANN\n    Three.\n"
   expect pages_for_word(text, "Two", "Too") == ["II-1"]
 }
@@ -515,8 +510,8 @@ test "stars in a script or a draft change no page" (first: Habits, later: Habits
   original = first.type_out(play, edit rng)
   typist.rewrite(edit play, edit rng)
   draft = later.type_out(play, edit rng)
-  starred = parsed(scatter_stars(original, edit rng))
-  expect replacement_pages(starred, parsed(scatter_stars(draft, edit rng)), none)
+  with_stars = parsed(scatter_stars(original, edit rng))
+  expect replacement_pages(with_stars, parsed(scatter_stars(draft, edit rng)), none)
     == replacement_pages(parsed(original), parsed(draft), none)
 }
 

@@ -1,4 +1,4 @@
-fn starred(text: Str, column: Int) -> Text { "{text.pad_end(column - 1)}*" }
+import ./fixtures { starred }
 
 test "a star that ends a row in column 60 or beyond isn't text" {
   text = each("", "ANN", "There is *some* oil.", "ZOË   *", "灯台", "x".repeat(52))

@@ -1,12 +1,13 @@
 import random
+import ./helpers { parsed, reading }
 import ./typist { Habits }
 
 const name = " ".repeat(20)
 const speech = " ".repeat(10)
 
 fn summary(text: Str) -> Text {
-  script = parse(text) else panic("no layout")
-  script.text()
+  parsed(text)
+    .text()
     .map(line => match line.kind {
       :dialogue => "{line.speaker}: {line.text}"
       :cue => "<{line.text}>"
@@ -78,9 +79,7 @@ test "a made-up play is read as it was written" (
   var rng = random.new(seed)
   var play = typist.invent(edit rng)
   lettering.apply(edit play)
-  script = parse(habits.type_out(play, edit rng)) else panic("no layout")
-  expect script.text().map(line => (copy line.kind.name, line.speaker, line.text))
-    == typist.reading(play)
+  expect reading(parsed(habits.type_out(play, edit rng))) == typist.reading(play)
 }
 
 test "a script's only direction may have a page to itself, in the headings' column" {
@@ -94,8 +93,8 @@ test "a shouted heading stays spoken, though the only real one has a page to its
 }
 
 test "at the top of a page in the stage format, a heading is spoken only in mid-sentence" {
-  (above, reading) = each(("Wait for", "ANN: ACT TWO"), ("Wait.", "[ACT TWO]"))
-  expect summary("{name}ANN\n{above}\n\u{c}ACT TWO\n") == "<ANN> ANN: {above} {reading}"
+  (above, expected) = each(("Wait for", "ANN: ACT TWO"), ("Wait.", "[ACT TWO]"))
+  expect summary("{name}ANN\n{above}\n\u{c}ACT TWO\n") == "<ANN> ANN: {above} {expected}"
 }
 
 test "a speech carries on over a page, though its (V.O.) isn't repeated" {
@@ -111,8 +110,7 @@ test "2,000 made-up plays are all read as they were written" {
     var rng = random.new(seed)
     (habits, play) = (typist.draw_habits(edit rng), typist.invent(edit rng))
     script = parse(habits.type_out(play, edit rng)) else panic("no layout for play {seed}")
-    expect (seed, script.text().map(line => (copy line.kind.name, line.speaker, line.text)))
-      == (seed, typist.reading(play))
+    expect (seed, reading(script)) == (seed, typist.reading(play))
   }
 }
 

@@ -1,8 +1,4 @@
-const right = " ".repeat(50)
-
-fn exchange(line: Str, reply: Str) -> Text {
-  "            ANN\n    {line}\n\n            BOB\n    {reply}\n"
-}
+import ./fixtures { exchange, right }
 
 const plain = exchange("Who is it?", "Only me.")
 

@@ -1,4 +1,4 @@
-const ann = "        ANN\n    Hello.\n"
+import ./fixtures { ann, right }
 
 // A page's number may be followed by a + for each further speech that it has.
 fn typed(numbers: Str, is_head: Bool = true, feed: Str = "\n") -> Book {
@@ -39,7 +39,6 @@ test "lettered pages and a new act's may be skipped too" {
 }
 
 test "a sheet accounts for its run, even with the next page joined to it" {
-  right = " ".repeat(50)
   (rest, expected) = each(("{right}5.\n\n{ann}", ""), ("{ann}\n{right}6.\n\n{ann}", "page 5 on 2"))
   expect named(pages.split("{right}1.\n\n{ann}\n{right}2.\n\n(PAGES 2 TO 4 OMITTED)\n\n{rest}"))
     == expected

@@ -1,13 +1,12 @@
 import random
-import ./collate
 import ./doubts
+import ./fixtures { ann, bob }
+import ./helpers { parsed, reading, with_pages_in }
 import ./labels
 import ./pages
 import ./revise
 import ./script { Script }
 import ./typist { Habits }
-
-fn parsed(text: Str) -> Script { script.parse(text) else panic("no layout") }
 
 // With the title's row, unless that's empty, at the other edge from each page's number.
 fn type_out(bodies: [(Text, Text)], title_row: Str, is_head: Bool) -> Text {
@@ -24,8 +23,7 @@ fn type_out(bodies: [(Text, Text)], title_row: Str, is_head: Bool) -> Text {
 fn revised(original: Script, draft: Script) -> (Script, Text) {
   plain = revise.replacement_pages(original, draft, none).text
   packet = revise.marked(original, draft, plain, "Blue")
-  replacements = pages.split_replacements(packet.replace("\u{c}", ""), original.book)
-  (parsed(pages.join(collate.insert(original.book.pages, replacements))), packet)
+  (with_pages_in(original, packet.replace("\u{c}", "")), packet)
 }
 
 fn without_title(text: Str) -> List<Text> {
@@ -54,15 +52,14 @@ test "a running title changes neither the reading nor the pages, draft after dra
     expect without_title(packet) == without_title(bare_packet)
     expect labels.checklist(pages.split(packet, :as_filed).pages)
       == labels.checklist(pages.split(bare_packet).pages)
-    expect next.text().map(line => (copy line.kind.name, line.speaker, line.text))
-      == typist.reading(play)
+    expect reading(next) == typist.reading(play)
     expect doubts.find(next).count(doubt => doubt.reason.contains("THE LIGHTHOUSE")) == 1
     titled = next
     bare = next_bare
   }
 }
 
-const exchange = "        ANN\n    Hello.\n\n        BOB\n    Yes.\n"
+const greeting = "{ann}\n{bob}"
 
 // A page for each of these, which are parted by slashes and stand as its last or its first rows.
 fn typed(ends: Str, is_head: Bool = true, feed: Str = "\u{c}") -> Text {
@@ -70,7 +67,7 @@ fn typed(ends: Str, is_head: Bool = true, feed: Str = "\u{c}") -> Text {
   for at, end in ends.split('/').list() {
     number = "{" ".repeat(50)}{at + 1}.\n"
     sheets.push(
-      if is_head { "{number}\n{exchange}\n{end}\n" } else { "{end}\n\n{exchange}\n{number}" }
+      if is_head { "{number}\n{greeting}\n{end}\n" } else { "{end}\n\n{greeting}\n{number}" }
     )
   }
 
@@ -117,13 +114,13 @@ test "a title page doesn't make the title a speaker" {
 }
 
 test "a title is text in a script with no form feeds or no numbers, until it's revised" {
-  text = each(typed("LAMP/LAMP/LAMP", feed: "\n"), "{exchange}\nLAMP\n\u{c}".repeat(3))
+  text = each(typed("LAMP/LAMP/LAMP", feed: "\n"), "{greeting}\nLAMP\n\u{c}".repeat(3))
   expect title_of(text) == "" and pages.split(text, :as_filed).far_title?.text == "LAMP"
 }
 
 test "a sheet shows the title by itself, if all the other pages that had it are cut" {
   is_head = each(true, false)
-  (after, _) = revised(parsed(typed("/LAMP/LAMP/LAMP", is_head)), parsed(exchange))
+  (after, _) = revised(parsed(typed("/LAMP/LAMP/LAMP", is_head)), parsed(greeting))
   expect after.book.pages.size == 2 and after.book.far_title?.text == "LAMP"
 }
 
@@ -134,7 +131,7 @@ test "a sentence on just one sheet is text" {
 
 test "a new page doesn't make a title of a line that's at the edge of some old ones" {
   is_head = each(true, false)
-  body = if is_head { "{exchange}\nPause.\n" } else { "Pause.\n\n{exchange}" }
+  body = if is_head { "{greeting}\nPause.\n" } else { "Pause.\n\n{greeting}" }
   original = typed(each("Pause./Pause./Rest.", "Pause./Pause./Pause./Rest./Rest./Wait."), is_head)
   draft = body.repeat(3)
   (after, _) = revised(parsed(original), parsed(draft))

@@ -1,6 +1,6 @@
-const scene = "ANN\n    One.\n\nBOB\n        (low)\n    Two,\n    three,\n    four,\n    five.\n"
+import ./helpers { parsed }
 
-fn parsed(text: Str) -> Script { script.parse(text) else panic("no layout") }
+const scene = "ANN\n    One.\n\nBOB\n        (low)\n    Two,\n    three,\n    four,\n    five.\n"
 
 fn set_pages(text: Str, length: PageLength) -> List<Text> {
   play = parsed(text)
