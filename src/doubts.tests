@@ -1,6 +1,6 @@
 // A script may be too odd to read for sure. It must then be read rightly, or else get a warning.
 import random
-import ./fixtures { ann, right }
+import ./fixtures { ann, paged, right }
 import ./helpers { parsed, warnings }
 import ./typist { Habits }
 
@@ -301,8 +301,7 @@ test "the numbers go on after a run with no warning, however they're shown" {
   speeches = "            ANN\n    Hello.\n\n            BOB\n    Yes.\n\n".repeat(2)
   notice = "            (PAGES {start + 1} TO {start + 3} OMITTED)\n{"\n".repeat(if is_head { 0 } else { 50 })}"
   typed = [(start, speeches), (start + 1, notice), (start + 4, speeches)].map(((number, body)) => {
-    row = form.replace("#", "{number}")
-    if is_head { "{row}\n\n{body}" } else { "{body}\n{row}\n" }
+    paged("{number}", [body], form, is_head)
   })
 
   play = parsed(typed[0] + feeds[0] + typed[1] + feeds[1] + typed[2])

@@ -15,3 +15,33 @@ pub fn exchange(line: Str, reply: Str) -> Text {
 
 // The row with a revision's star in this column, counting from 1.
 pub fn starred(row: Str, column: Int = 72) -> Text { "{row.pad_end(column - 1)}*" }
+
+// Types a page for each of these numbers, as in `paged("1 2A", [ann, bob])`. One that's given as _
+// isn't shown. A blank row sets off the number, and any title.
+pub fn paged(
+  numbers: Str,
+  bodies: [Text],
+  number_row: Str = "{right}#.",  // # stands for the number
+  is_head: Bool = true,
+  title_row: Str? = none,  // at the other edge
+  between: Str = "\u{c}",
+) -> Text {
+  require numbers.words().count() == bodies.size
+
+  var typed = List<Text>()
+  for at, number in numbers.words().list() {
+    var parts: List<Text> = [bodies[at]]
+    if number != "_" { parts.insert(0, "{number_row.replace("#", number)}\n") }
+    if title_row is some(title) { parts.push("{title}\n") }
+    if not is_head { parts.reverse() }
+    typed.push(parts.join("\n"))
+  }
+
+  typed.join(between)
+}
+
+// The numbers from 1 to this one, for `paged`.
+pub fn up_to(last: Size) -> Text { List.filled_by(last, at => "{at + 1}").join(" ") }
+
+// A number's row with a revision's label, for `paged`.
+pub fn labeled(label: Str, form: Str = "#.") -> Text { "Revised: {label}".pad_end(50) + form }

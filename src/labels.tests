@@ -1,4 +1,4 @@
-import ./fixtures { ann, bob, right }
+import ./fixtures { ann, bob, labeled, paged, right }
 import ./helpers { warnings }
 
 // Each page's number, label and text, as in "1: ANN/Hello. | 2 (Blue): BOB/Yes."
@@ -16,14 +16,14 @@ test "a label on one page isn't text, gets no warning and leaves the number as i
   (column, number) = each((50, "#."), (50, "Page # of 9"), (24, "- # -"), (0, "Page #"))
   row = " ".repeat(column) + number
   is_at_left = column > 0 and each(true, false)
-  labeled = if is_at_left {
+  with_label = if is_at_left {
     "Revised: {label}".pad_end(column) + number
   } else {
     "{row}   Revised: {label}"
   }
 
   end = each("\n", "\r\n", "{" ".repeat(60)}*\n")
-  (first, second) = ("{row.replace("#", "7")}\n", labeled.replace("#", "8") + end)
+  (first, second) = ("{row.replace("#", "7")}\n", with_label.replace("#", "8") + end)
   feed = each("\u{c}", "\n")
   text = each("{first}\n{ann}{feed}{second}\n{bob}", "{ann}\n{first}{feed}{bob}\n{second}")
   expect summary(text) == "7: ANN/Hello. | 8 ({label}): BOB/Yes."
@@ -60,13 +60,8 @@ test "printed pages are listed and read, however few or far apart their numbers 
   numbers = each(["7"], ["1200"], ["2", "9", "2A"], ["II-3-4", "700", "700A", "1500"])
   (start, form) = (" ".repeat(each(0, 4, 20, 50)), each("#", "#.", "- # -", "Page # of 90"))
   body = each("        (PAGE OMITTED){right}*\n", "{ann}    3.\n\n{right}5\n")
-  is_head = each(true, false)
-  packet = numbers
-    .map(number => {
-      row = "{start}{form.replace("#", number)}   Revised: 2 of 3\n"
-      if is_head { "{row}\n{body}" } else { "{body}\n{row}" }
-    })
-    .join("\u{c}")
+  row = "{start}{form}   Revised: 2 of 3"
+  packet = paged(numbers.join(" "), numbers.map(_ => copy body), row, is_head: each(true, false))
   expect checklist(pages.split(packet).pages) == "2 of 3: {numbers.join(", ")}\n"
   expect not summary(packet).contains("Revised")
 }
@@ -93,9 +88,7 @@ test "any label can be taken off again, and leaves the number where it was" (
 }
 
 test "a label directly under a speech at the left edge is read, though its number is in no sequence" {
-  text = ["1", "1A", "4"]
-    .map(number => "{"Revised: Blue".pad_end(50)}{number}.\n\n        ANN\nHello.\n")
-    .join("")
+  text = paged("1 1A 4", List.filled(3, "        ANN\nHello.\n"), labeled("Blue"), between: "")
   expect summary(text) == "1 (Blue): ANN/Hello. | 1A (Blue): ANN/Hello. | 4 (Blue): ANN/Hello."
 }
 
@@ -105,8 +98,7 @@ test "printed pages are listed just the same with any of their form feeds missin
   (is_head, feeds) = (each(true, false), each(0..8))
   var packet = ""
   for at, number in numbers {
-    row = "{start}{form.replace("#", number)}   Revised: Blue\n"
-    packet.add(if is_head { "{row}\n{ann}    3.\n" } else { "{ann}    3.\n\n{row}" })
+    packet.add(paged(number, ["{ann}    3.\n"], "{start}{form}   Revised: Blue", is_head))
     if (feeds >> at) % 2 == 1 { packet.add("\u{c}") }
   }
 

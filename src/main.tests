@@ -1,7 +1,7 @@
 // These tests run the real main on a simulated machine.
 import random
 import server/scenarios { CommandResult, run_command, write_file }
-import ./fixtures { exchange, starred }
+import ./fixtures { exchange, labeled, paged, right, starred, up_to }
 import ./typist
 
 const old_script: [u8] = embed "../samples/old.txt"
@@ -141,30 +141,28 @@ test "page numbers get a warning if they could as well be spoken" with scenarios
   })
 }
 
-// Pages that each hold their number and one word, as in `numbered("1:a 2:b")`.
-fn numbered(contents: Str) -> Text {
-  contents.words().map(page => "{" ".repeat(50)}{page.replace(":", ".\n\n")} \r\n").join("\u{c}")
-}
+// A page's body for each word, with a space and a CR after it that `insert` has to keep.
+fn scraps(words: Str) -> List<Text> { words.words().map(word => "{word} \r\n") }
 
 test "insert replaces pages, adds lettered ones and leaves the rest as they were" with scenarios {
   with_samples(() => {
-    write_file("book", numbered("1:a 2:b 2A:c 3:d"))
-    expect run_command("insert book -", input: numbered("2:B 2aA:X 2B:Y 3A:Z"))
-      == CommandResult { stdout: numbered("1:a 2:B 2aA:X 2A:c 2B:Y 3:d 3A:Z") }
+    write_file("book", paged("1 2 2A 3", scraps("a b c d")))
+    expect run_command("insert book -", input: paged("2 2aA 2B 3A", scraps("B X Y Z")))
+      == CommandResult { stdout: paged("1 2 2aA 2A 2B 3 3A", scraps("a B X c Y d Z")) }
     expect run_command("insert old -", input: "").stdout.bytes == old_script
   })
 }
 
 test "insert refuses pages that have no single place" with scenarios {
   with_samples(() => {
-    expect run_command("insert old -", input: numbered("7A:x"))
+    expect run_command("insert old -", input: paged("7A", scraps("x")))
       == refusal("-: old has no place for page 7A")
-    expect run_command("insert old -", input: numbered("2:x 2:y"))
+    expect run_command("insert old -", input: paged("2 2", scraps("x y")))
       == refusal("-: page 2 is repeated or out of order")
     expect run_command("insert old -", input: "Hello.")
       == refusal("-: each page needs its number at the head")
-    write_file("book", numbered("1:a 2:b 1:c"))
-    expect run_command("insert book -", input: numbered("1:x"))
+    write_file("book", paged("1 2 1", scraps("a b c")))
+    expect run_command("insert book -", input: paged("1", scraps("x")))
       == refusal("book: page 1 is repeated or out of order")
   })
 }
@@ -233,14 +231,13 @@ const gate_bodies: List<Text> = [
 
 const gate_draft = gate_bodies.join("")
 
-const gate_script = headed("1", gate_bodies[0])
-  + "\u{c}{headed("2", gate_bodies[1])}\u{c}{headed("3", gate_bodies[2])}"
+// This is as far left as a number can stand and still be sure not to be spoken.
+const far = " ".repeat(40)
+const far_row = "{far}#."
+const gate_script = paged("1 2 3", gate_bodies, far_row)
 
 const bob_continues = "            BOB (CONT'D)\n"
 const more = "            (MORE)\n"
-
-fn number_row(number: Str) -> Text { "{" ".repeat(40)}{number}.\n" }
-fn headed(number: Str, body: Str) -> Text { "{number_row(number)}\n{body}" }
 
 fn expect_pages(original: Str, draft: Str, expected: Str, options: Str = "") {
   scenarios.run(main, autostart: false, () => {
@@ -257,7 +254,12 @@ test "a full page is corrected without notices, unless both fit" with scenarios 
     (copy " --lines 7", body),
     (copy " --lines 8", "{bob_continues}{body}{more}"),
   )
-  expect_pages(gate_script, gate_draft.replace("black", "brown"), headed("2", expected), options)
+  expect_pages(
+    gate_script,
+    gate_draft.replace("black", "brown"),
+    paged("2", [expected], far_row),
+    options,
+  )
 }
 
 test "a page gets a notice if there's room, and does without if that saves a page" with scenarios {
@@ -268,27 +270,26 @@ test "a page gets a notice if there's room, and does without if that saves a pag
   expect_pages(
     gate_script,
     gate_draft.replace("You always do.", reply),
-    headed("3", notice + gate_bodies[2].replace("You always do.", reply)),
+    paged("3", [notice + gate_bodies[2].replace("You always do.", reply)], far_row),
   )
 }
 
 test "a page that overflows anyway has all its notices, within the limit" with scenarios {
   added = "    The goats are gone.\n    The hens are gone.\n    Go and find them.\n"
+  corrected = "{bob_continues}{gate_bodies[2].replace("always", "never")}{more}"
   expect_pages(
     gate_script,
     gate_draft.replace("always", "never") + added,
-    headed("3", "{bob_continues}{gate_bodies[2].replace("always", "never")}{more}")
-      + "\u{c}{headed("3A", "            ANN (CONT'D)\n{added}")}",
+    paged("3 3A", [corrected, "            ANN (CONT'D)\n{added}"], far_row),
   )
 }
 
 test "a number at the foot stands below the limit and one blank row" with scenarios {
-  original = "{gate_bodies[0]}\n{number_row("1")}\u{c}{gate_bodies[1]}\n{number_row("2")}"
-    + "\u{c}{gate_bodies[2]}\n\n\n{number_row("3")}"
+  last = "{gate_bodies[2]}\n\n"
   expect_pages(
-    original,
+    paged("1 2 3", gate_bodies[..2] + [last], far_row, is_head: false),
     gate_draft.replace("always", "never"),
-    "{bob_continues}{gate_bodies[2].replace("always", "never")}\n\n{number_row("3")}",
+    "{bob_continues}{gate_bodies[2].replace("always", "never")}\n\n{far}3.\n",
   )
 }
 
@@ -298,9 +299,9 @@ test "a notice that's really there counts towards the limit" with scenarios {
   second = "            ANN\n    About what?\n\n            BOB\n    The boat.\n"
   longer = "{second}    The rope.\n    The salt.\n    The letter.\n"
   expect_pages(
-    "{headed("1", "{first}{" ".repeat(24)}(CONTINUED)\n")}\u{c}{headed("2", second)}",
+    paged("1 2", ["{first}{" ".repeat(24)}(CONTINUED)\n", second], far_row),
     first + longer,
-    headed("2", longer),
+    paged("2", [longer], far_row),
   )
 }
 
@@ -308,7 +309,11 @@ test "a notice that the old page had is never left off" with scenarios {
   (head, foot) = each((copy bob_continues, copy ""), (copy "", copy more))
   original = gate_script.replace(gate_bodies[1], head + gate_bodies[1] + foot)
   body = gate_bodies[1].replace("black", "brown")
-  expect_pages(original, gate_draft.replace("black", "brown"), headed("2", head + body + foot))
+  expect_pages(
+    original,
+    gate_draft.replace("black", "brown"),
+    paged("2", [head + body + foot], far_row),
+  )
 
   // One more line would only fit in that notice's place.
   longer = gate_bodies[1].replace("stairs,\n", "stairs,\n    and the tar,\n")
@@ -316,18 +321,18 @@ test "a notice that the old page had is never left off" with scenarios {
   expect_pages(
     original,
     gate_draft.replace(gate_bodies[1], longer),
-    headed("2", "{bob_continues}{longer[..cut]}{more}")
-      + "\u{c}{headed("2A", "{bob_continues}{longer[cut..]}{more}")}",
+    paged(
+      "2 2A",
+      [longer[..cut], longer[cut..]].map(part => "{bob_continues}{part}{more}"),
+      far_row,
+    ),
   )
 }
 
 test "revise doesn't put its own count on a page without a word, if the page has a number"
     with scenarios {
-  original = [12, 13]
-    .map(
-      page => "THE LIGHT\nFirst draft\n{number_row("{page}")}\n{gate_bodies[0]}    Line {page}.\n"
-    )
-    .join("\u{c}")
+  bodies = [12, 13].map(page => "{gate_bodies[0]}    Line {page}.\n")
+  original = paged("12 13", bodies, "THE LIGHT\nFirst draft\n{far_row}")
   with_samples(() => {
     write_file("titled", original)
     expect run_command("revise titled -", input: original.replace("Line 13", "Verse 13")).stderr
@@ -346,16 +351,10 @@ const lamp_bodies: List<Text> = [
 
 const lamp_out = lamp_bodies[1].replace("was lit", "was out")
 const lamp_draft = [lamp_bodies[0], lamp_out, lamp_bodies[2]].join("\n")
-const far = " ".repeat(40)
-
-// Those pages as 12 to 14, each below a head in which # stands for its number.
-fn lamp_pages(head: Str) -> List<Text> {
-  List.filled_by(3, at => "{head.replace("#", "{at + 12}")}\n\n{lamp_bodies[at]}")
-}
 
 test "a page that's numbered 13 of 90 is replaced by one that is" with scenarios {
   words = each("", "Page ")
-  original = lamp_pages("{far}{words}# of 90").join(each("\u{c}", "\n"))
+  original = paged("12 13 14", lamp_bodies, "{far}{words}# of 90", between: each("\u{c}", "\n"))
   corrected = "{far}{words}13 of 90\n\n{lamp_out}"
   expect_pages(original, lamp_draft, corrected)
 
@@ -369,13 +368,13 @@ test "a page that's numbered 13 of 90 is replaced by one that is" with scenarios
 
 test "a running title above the number or to its right doesn't hide it" with scenarios {
   (head, start) = each(("THE GATE\n{far}#.", copy far), ("#.{far}THE GATE", copy ""))
-  expect_pages(lamp_pages(head).join("\u{c}"), lamp_draft, "{start}13.\n\n{lamp_out}")
+  expect_pages(paged("12 13 14", lamp_bodies, head), lamp_draft, "{start}13.\n\n{lamp_out}")
 }
 
 test "numbers part pages, though only the title page has a form feed" with scenarios {
   title = "THE GATE\n\nA play in one act\n"
-  sheets = List.filled_by(3, at => "{headed("{at + 1}", lamp_bodies[at])}\n\n\n\n")
-  expect_pages("{title}\u{c}{sheets.join("\n")}", "{title}\n{lamp_draft}", headed("2", lamp_out))
+  rest = paged("1 2 3", lamp_bodies.map(body => "{body}\n\n\n\n"), far_row, between: "\n")
+  expect_pages("{title}\u{c}{rest}", "{title}\n{lamp_draft}", paged("2", [lamp_out], far_row))
 }
 
 fn expect_reprint(original: Str, draft: Str, expected: Str, why: Str) {
@@ -394,9 +393,9 @@ test "a page of directions is printed again, if the page that it went by is cut"
   second =
     "                ANN\n        Was the lamp lit?\n\n                BOB\n        It was lit.\n"
   expect_reprint(
-    "{headed("1", first)}\u{c}{headed("2", second)}\u{c}{headed("3", "    She sits.\n")}",
+    paged("1 2 3", [first, second, "    She sits.\n"], far_row),
     "{first}\nShe sits.\n",
-    "{headed("2", "            (PAGE OMITTED)\n")}\u{c}{headed("3", "She sits.\n")}",
+    paged("2 3", ["            (PAGE OMITTED)\n", "She sits.\n"], far_row),
     why: "page 3 is printed again, since it would otherwise be misread",
   )
 }
@@ -404,9 +403,9 @@ test "a page of directions is printed again, if the page that it went by is cut"
 test "a page is printed again, if its stray (MORE) would join two speeches" with scenarios {
   reply = "            BOB\n    It was lit.\n"
   expect_reprint(
-    "{headed("1", lamp_bodies[0] + more)}\u{c}{headed("2", lamp_bodies[1])}",
+    paged("1 2", [lamp_bodies[0] + more, lamp_bodies[1]], far_row),
     "{lamp_bodies[0]}\n{reply}",
-    "{headed("1", lamp_bodies[0])}\u{c}{headed("2", reply)}",
+    paged("1 2", [lamp_bodies[0], reply], far_row),
     why: "page 1 is printed again, since page 2 would otherwise be misread",
   )
 }
@@ -416,7 +415,7 @@ test "a new speaker or mark prints only the page that has the name" with scenari
   expect_pages(
     gate_script,
     gate_draft.replace("BOB", name),
-    headed("1", gate_bodies[0].replace("BOB", name)),
+    paged("1", [gate_bodies[0].replace("BOB", name)], far_row),
   )
 }
 
@@ -475,23 +474,20 @@ test "insert keeps each page's marks as they were written" with scenarios {
 
   (first, second) = (marked[0].replace("#", "1"), marked[1].replace("#", "2"))
   with_samples(() => {
-    write_file("book", "{first}\u{c}{numbered("2:b 3:c")}")
+    write_file("book", "{first}\u{c}{paged("2 3", scraps("b c"))}")
     expect run_command("insert book -", input: second)
-      == CommandResult { stdout: "{first}\u{c}{second}\u{c}{numbered("3:c")}" }
+      == CommandResult { stdout: "{first}\u{c}{second}\u{c}{paged("3", scraps("c"))}" }
   })
 }
 
-fn labeled(label: Str, number: Str) -> Text { "{"Revised: {label}".pad_end(50)}{number}\n\n" }
-
 test "revisions lists each label's pages, in the order of their first" with scenarios {
+  (pink, blue) = (labeled("Pink 15 Jan", "Page # of 4"), labeled("Blue 8 Jan", "Page # of 4"))
   binder = [
-    "{" ".repeat(50)}Page 1 of 4\n\nSCENE 1\n\n{lamp_bodies[0]}",
-    labeled("Pink 15 Jan", "Page 2 of 4")
-      + lamp_bodies[1].replace("    It was lit.", starred("    It was lit.")),
-    labeled("Blue 8 Jan", "Page 2A of 4")
-      + "{starred("            ANN")}\n{starred("    Say that again.")}\n",
-    labeled("Pink 15 Jan", "Page 3 of 4") + "{starred("            (PAGE OMITTED)")}\n",
-    labeled("Blue 8 Jan", "Page 4 of 4") + lamp_bodies[2],
+    paged("1", ["SCENE 1\n\n{lamp_bodies[0]}"], "{right}Page # of 4"),
+    paged("2", [lamp_bodies[1].replace("    It was lit.", starred("    It was lit."))], pink),
+    paged("2A", ["{starred("            ANN")}\n{starred("    Say that again.")}\n"], blue),
+    paged("3", ["{starred("            (PAGE OMITTED)")}\n"], pink),
+    paged("4", [lamp_bodies[2]], blue),
   ]
   with_samples(() => {
     expect run_command("revisions -", input: binder.join(each("\u{c}", "\n")))
@@ -592,10 +588,6 @@ const oil_bodies: List<Text> = [
     """,
 ]
 
-fn oil_script(count: Size) -> Text {
-  List.filled_by(count, at => "{" ".repeat(50)}{at + 1}.\n\n{oil_bodies[at]}").join("\u{c}")
-}
-
 test "new and changed lines are starred, and the earlier of two names is the new one"
     with scenarios {
   added = "    Do not ask me.\n\n            ANN\n    I am asking.\n\n            BOB\n"
@@ -621,7 +613,7 @@ test "new and changed lines are starred, and the earlier of two names is the new
     The flame gutters.
 
     """
-  expect_pages(oil_script(3), draft, expected, " --mark 'Blue 8 Jan'")
+  expect_pages(paged("1 2 3", oil_bodies[..3]), draft, expected, " --mark 'Blue 8 Jan'")
 }
 
 test "a cut is starred below, or above at a page's end, and so is an omitted page" with scenarios {
@@ -658,7 +650,7 @@ test "a cut is starred below, or above at a page's end, and so is an omitted pag
         None on this side.                                                 *
 
     """
-  expect_pages(oil_script(4), draft, expected, " --mark '2 of 3'")
+  expect_pages(paged("1 2 3 4", oil_bodies), draft, expected, " --mark '2 of 3'")
 }
 
 const harbor_opening = "            ANN\n    Is there oil enough?\n\n"
@@ -673,7 +665,7 @@ test "lines that are only pushed onto overflow aren't starred, and nor are notic
     harbor_start + harbor_end,
     "            ANN\n    Who bought it?\n\n            BOB\n    The doctor did.\n",
   )
-  original = "{" ".repeat(50)}Page 1 of 2\n\n{harbor_opening}{speech}\u{c}{" ".repeat(50)}Page 2 of 2\n\n{last}"
+  original = paged("1 2", [harbor_opening + speech, last], "{right}Page # of 2")
   draft = "{harbor_opening}            ZOË\n    Tell her, Bob.\n\n{speech}\n{last}"
   expected = """
     Revised: Pink                                     Page 1 of 2
@@ -704,8 +696,8 @@ test "a new speaker stars each of their names, clear of that page's longest row"
   first = wind + harbor_opening + harbor_start
   second = "{harbor_end}\n            ANN\n    Who bought it?\n"
   third = "            BOB\n    The doctor did.\n\n            ANN\n    For how much?\n"
-  foot = " ".repeat(20)
-  original = "{first}{more}\n{foot}- 1 -\n\u{c}{bob_continues}{second}\n\n\n{foot}- 2 -\n\u{c}{third}\n\n\n\n\n{foot}- 3 -\n"
+  bodies = [first + more, "{bob_continues}{second}\n\n", "{third}\n\n\n\n"]
+  original = paged("1 2 3", bodies, "{" ".repeat(20)}- # -", is_head: false)
   draft = "{first.replace("BOB", "CARL")}{second}\n{third}"
   expected = """
     The wind worries at the glass, and the flame leans over, and then it stands.
@@ -736,9 +728,10 @@ test "a new speaker stars each of their names, clear of that page's longest row"
 }
 
 test "a new page has neither the old page's marks nor the draft's" with scenarios {
-  var original = oil_script(3), draft = oil_bodies[..3].join("\n").replace("gutters", "goes out")
+  var original = paged("1 2 3", oil_bodies[..3])
+  var draft = oil_bodies[..3].join("\n").replace("gutters", "goes out")
   for number in ["1.", "2."] {
-    original = original.replace("{" ".repeat(50)}{number}\n\n", labeled("Blue 8 Jan", number))
+    original = original.replace(right + number, labeled("Blue 8 Jan", number))
   }
 
   for row in ["    There is oil.", "    all but the one can."] {
@@ -773,16 +766,10 @@ const walk = exchange("Then we walk.", "In this cold?")
 const rope = exchange("Bring the rope.", "I have it.")
 const door = exchange("Shut the door.", "Good night.")
 
-// Pages with these numbers at their heads, as in `paged("1 2", [dusk, oil])`.
-fn paged(numbers: Str, bodies: [Text]) -> Text {
-  shown = numbers.words().list()
-  List.filled_by(bodies.size, at => "{" ".repeat(50)}{shown[at]}.\n\n{bodies[at]}").join("\u{c}")
-}
-
 fn omits(run: Str) -> Text { "            (PAGES {run} OMITTED)\n" }
 
 fn pink_sheet(number: Str, run: Str) -> Text {
-  "{labeled("Pink", "{number}.")}{starred(omits(run).trim_end())}\n"
+  paged(number, ["{starred(omits(run).trim_end())}\n"], labeled("Pink"))
 }
 
 test "a run's notice isn't text, and the gap after it gets no warning" with scenarios {
@@ -798,9 +785,9 @@ test "revisions lists a sheet as its run" with scenarios {
   binder = [
     paged("1", [dusk]),
     pink_sheet("2", "2 TO 4"),
-    labeled("Blue", "5.") + walk,
+    paged("5", [walk], labeled("Blue")),
     paged("6", [rope]),
-    labeled("Pink", "7.") + door,
+    paged("7", [door], labeled("Pink")),
   ]
   with_samples(() => {
     expect run_command("revisions -", input: binder.join(each("\u{c}", "\n")))
@@ -921,24 +908,21 @@ test "cut pages in a row get one sheet" with scenarios {
 }
 
 test "a marked sheet has the label and a star, and a lone cut page is as it was" with scenarios {
+  notices = [omits("2A TO 3"), copy "            (PAGE OMITTED)\n"]
   expect_pages(
     paged("1 2 2A 3 4 5 6", voyage),
     paged("1 2 3 4", [dusk, oil, walk, door]),
-    "{pink_sheet("2A", "2A TO 3")}\u{c}{labeled("Pink", "5.")}{starred("            (PAGE OMITTED)")}\n",
+    paged("2A 5", notices.map(notice => "{starred(notice.trim_end())}\n"), labeled("Pink")),
     " --mark Pink",
   )
 }
 
 test "a sheet's notice has bare numbers, whatever the form of the page's own" with scenarios {
-  foot = "{" ".repeat(50)}Page # of 5\n"
-  original = List.filled_by(5, at => {
-    "{voyage[at]}{if at == 0 { "\n" } else { "\n\n\n" }}{foot.replace("#", "{at + 1}")}"
-  })
-
+  bodies = voyage[..1] + voyage[1..5].map(body => "{body}\n\n")
   expect_pages(
-    original.join("\u{c}"),
+    paged("1 2 3 4 5", bodies, "{right}Page # of 5", is_head: false),
     paged("1 2 3", [dusk, oil, walk]),
-    "{omits("3 TO 4")}{"\n".repeat(7)}{foot.replace("#", "3")}",
+    "{omits("3 TO 4")}{"\n".repeat(7)}{right}Page 3 of 5\n",
   )
 }
 
@@ -1103,31 +1087,13 @@ test "a direction that wraps onto an act or a scene doesn't start one" with scen
   })
 }
 
-// With no form feeds. A page whose number is given as _ shows none.
-fn unfed(numbers: Str, bodies: [Text], is_head: Bool) -> Text {
-  var sheets = List<Text>()
-  for at, number in numbers.words().list() {
-    row = "{" ".repeat(50)}{number}.\n"
-    sheets.push(
-      if number == "_" {
-        bodies[at]
-      } else if is_head {
-        "{row}\n{bodies[at]}"
-      } else {
-        "{bodies[at]}\n{row}"
-      }
-    )
-  }
-
-  sheets.join("\n")
-}
-
 test "a script is refused if a page with no number has been joined to its neighbor" with scenarios {
-  (original, missing) = each(
-    (unfed("_ 2 3 4 5 6", voyage, false), "page 1"),
-    (unfed("1 2 3 _ 5 6", voyage, false), "page 4"),
-    (unfed("1 2 3 _ 5 6", voyage, true), "page 4"),
+  (numbers, is_head, missing) = each(
+    ("_ 2 3 4 5 6", false, "page 1"),
+    ("1 2 3 _ 5 6", false, "page 4"),
+    ("1 2 3 _ 5 6", true, "page 4"),
   )
+  original = paged(numbers, voyage[..6], is_head: is_head, between: "\n")
   (command, input) =
     each(("revise", original.replace("dusk", "noon")), ("insert", paged("6", [door])))
   with_samples(() => {
@@ -1155,7 +1121,7 @@ test "whichever numbers are left off, each is named, and no page that's printed 
   missing = [first + rng.below(3), bodies.size - 1 - rng.below(2)].first_items(1 + rng.below(2))
   numbers =
     List.filled_by(bodies.size, at => if missing.has(at + 1) { copy "_" } else { "{at + 1}" })
-  original = unfed(numbers.join(" "), bodies, is_head)
+  original = paged(numbers.join(" "), bodies, is_head: is_head, between: "\n")
   with_samples(() => {
     write_file("old", original)
     warnings = run_command("read old").stderr
@@ -1171,12 +1137,13 @@ test "whichever numbers are left off, each is named, and no page that's printed 
 
 test "a skipped number is only warned of, if its page is no longer than others or is a draft's"
     with scenarios {
-  skipping = unfed("1 2 3 5 6 7", voyage, true)
+  skipping = paged("1 2 3 5 6 7", voyage[..6], between: "\n")
+  draft = paged("1 2 3 _ 5 6", voyage[..6], between: "\n")
   why = "warning: page 4 is missing, or has no number and was read as part of page 3\n"
   with_samples(() => {
     result = inserted(skipping, paged("7", [door]))
     expect result.exit_code == 0 and result.stderr == "promptbook: old:19: {why}"
-    expect run_command("revise old -", input: unfed("1 2 3 _ 5 6", voyage, true)) == CommandResult {
+    expect run_command("revise old -", input: draft) == CommandResult {
       stderr: "promptbook: old:19: {why}promptbook: -:19: {why}promptbook: no page has changed\n",
     }
   })
@@ -1191,7 +1158,7 @@ test "a running title at the foot isn't part of the play, where the numbers are 
   ]
   expected = "== SCENE 1 ==\n\nANN\n    Is the lamp lit?\n\nBOB\n    Since dusk, and I\n"
     + "    trimmed the wick.\n\nANN\n    Who sold the oil?\n\nBOB\n    Father did.\n\nANN\n    To whom?\n"
-  input = paged("1 2 3", bodies.map(body => "{body}\n            THE LIGHTHOUSE\n"))
+  input = paged("1 2 3", bodies, title_row: "            THE LIGHTHOUSE")
   with_samples(() => {
     result = run_command("read -", input: input)
     expect (result.exit_code, result.stdout) == (0, expected)
@@ -1199,18 +1166,14 @@ test "a running title at the foot isn't part of the play, where the numbers are 
   })
 }
 
-// Pages with a running title at their heads, and their numbers at their feet.
-fn titled(bodies: [Text]) -> List<Text> {
-  List.filled_by(bodies.size, at => {
-    "{" ".repeat(30)}THE LIGHTHOUSE\n\n{bodies[at]}\n{" ".repeat(50)}{at + 1}.\n"
-  })
-}
+const header = "{" ".repeat(30)}THE LIGHTHOUSE"
 
 test "a running title at the head changes no page, though the draft's pages break elsewhere"
     with scenarios {
-  draft = titled(["{dusk}\n{oil}", "{doctor}\n{boat}", "{walk}\n{rope}"]).join("\u{c}")
+  bodies = ["{dusk}\n{oil}", "{doctor}\n{boat}", "{walk}\n{rope}"]
+  draft = paged("1 2 3", bodies, is_head: false, title_row: header)
   with_samples(() => {
-    write_file("old", titled(voyage[..6]).join("\u{c}"))
+    write_file("old", paged(up_to(6), voyage[..6], is_head: false, title_row: header))
     result = run_command("revise old -", input: draft)
     expect (result.exit_code, result.stdout[..]) == (0, "")
     expect result.stderr.contains("no page has changed")
@@ -1219,18 +1182,19 @@ test "a running title at the head changes no page, though the draft's pages brea
 
 test "a new page has the title outside its length, though a file has lost its form feeds"
     with scenarios {
-  bodies = voyage[1..4]
-  rain = titled([bodies[0], bodies[1], bodies[2].replace("too", "now")])
+  original = paged("1 2 3", [oil, doctor, boat], is_head: false, title_row: header)
+  draft = original.replace("too", "now")
   with_samples(() => {
-    write_file("old", titled(bodies).join(each("\u{c}", "")))
-    result = run_command("revise old - --lines 5", input: rain.join(each("\u{c}", "")))
-    expect (result.exit_code, result.stdout) == (0, rain[2])
+    write_file("old", original.replace("\u{c}", each("\u{c}", "")))
+    result = run_command("revise old - --lines 5", input: draft.replace("\u{c}", each("\u{c}", "")))
+    expect (result.exit_code, result.stdout)
+      == (0, paged("3", [boat.replace("too", "now")], is_head: false, title_row: header))
   })
 }
 
 test "a page that's too long to write out above its number is refused" with scenarios {
   with_samples(() => {
-    write_file("footed", unfed("1 2 3", voyage, false))
+    write_file("footed", paged("1 2 3", voyage[..3], is_head: false, between: "\n"))
     expect run_command("revise footed new --lines 92337203685477580")
       == refusal("footed: its numbers are at the foot, so --lines can't be over a million")
   })

@@ -2,7 +2,7 @@ import random
 import ./binder { Binder }
 import ./doubts
 import ./explain
-import ./fixtures { right, starred }
+import ./fixtures { labeled, paged, right, starred, up_to }
 import ./helpers { parsed, reading }
 import ./outline { Outline }
 import ./page_number { PageNumber }
@@ -365,7 +365,7 @@ test "no page break falls beside a sung echo, which would then pass for a notice
 
 // Short pages, some with no names and some with a stray (MORE), which drift by up to two levels.
 fn type_carelessly(format: typist.Format, play: [typist.Block], edit rng: random.Rng) -> Text {
-  var sheets = List<Text>(), margin = 0, rest = play
+  var bodies = List<Text>(), margin = 0, rest = play
   while not rest.is_empty() {
     blocks = rest.first_items(1 + rng.below(4))
     rest = rest[blocks.size..]
@@ -378,11 +378,10 @@ fn type_carelessly(format: typist.Format, play: [typist.Block], edit rng: random
     }
 
     if rng.chance(0.3) { rows[rows.size - 1] = format.row(:name, "(MORE)") }
-    body = rows.map(row => "{" ".repeat(margin)}{row}\n").join("")
-    sheets.push("{" ".repeat(55)}{sheets.size + 1}.\n\n{body}")
+    bodies.push(rows.map(row => "{" ".repeat(margin)}{row}\n").join(""))
   }
 
-  sheets.join("\u{c}")
+  paged(up_to(bodies.size), bodies, typist.number_row)
 }
 
 test "a good draft always gets its pages, however carelessly the script was typed" {
@@ -627,15 +626,8 @@ fn type_numbered(
   number_row: Str,
   edit rng: random.Rng,
 ) -> Text {
-  var sheets = List<Text>()
-  for at, (_, body) in habits.type_bodies(play, edit rng) {
-    row = number_row.replace("#", "{at + 1}")
-    sheets.push(
-      if habits.numbers is :foot | :foot_alone { "{body}\n{row}\n" } else { "{row}\n\n{body}" }
-    )
-  }
-
-  sheets.join("\u{c}")
+  bodies = habits.type_bodies(play, edit rng).map(((_, body)) => body)
+  paged(up_to(bodies.size), bodies, number_row, is_head: habits.numbers is not :foot | :foot_alone)
 }
 
 fn lose_form_feeds(packet: Str, edit rng: random.Rng) -> Text {
@@ -670,7 +662,7 @@ test "pages give just what they give with their form feeds, or are refused if th
       }
     }
 
-    draft = parsed(type_numbered(habits, play, "{" ".repeat(55)}#.", edit rng))
+    draft = parsed(type_numbered(habits, play, typist.number_row, edit rng))
     var packet = replacement_pages(latest, draft, none).text
     if rng.chance(0.3) { packet = marked(latest, draft, packet, label) }
     latest = collated(latest, packet) else panic("unreadable")

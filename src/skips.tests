@@ -1,13 +1,9 @@
-import ./fixtures { ann, right }
+import ./fixtures { ann, paged, right }
 
 // A page's number may be followed by a + for each further speech that it has.
-fn typed(numbers: Str, is_head: Bool = true, feed: Str = "\n") -> Book {
-  sheets = numbers.words().map(word => {
-    (row, body) = ("{" ".repeat(50)}{word.replace("+", "")}.\n", ann.repeat(4 + word.count("+")))
-    if is_head { "{row}\n{body}" } else { "{body}\n{row}" }
-  })
-
-  pages.split(sheets.join(feed))
+fn split_pages(numbers: Str, is_head: Bool = true, between: Str = "\n") -> Book {
+  bodies = numbers.words().map(word => ann.repeat(4 + word.count("+")))
+  pages.split(paged(numbers.replace("+", ""), bodies, is_head: is_head, between: between))
 }
 
 fn named(book: Book) -> Text {
@@ -15,14 +11,14 @@ fn named(book: Book) -> Text {
 }
 
 test "a skipped number is on the page before at the head, and the page after at the foot" {
-  expect named(typed("1 2 4 5 8 9")) == "page 3 on 2, page 6 to page 7 on 5"
-  expect named(typed("1 2 4 5", false)) == "page 3 on 4"
-  expect named(typed("1 2 4 5", each(true, false), "\u{c}")) == ""
+  expect named(split_pages("1 2 4 5 8 9")) == "page 3 on 2, page 6 to page 7 on 5"
+  expect named(split_pages("1 2 4 5", false)) == "page 3 on 4"
+  expect named(split_pages("1 2 4 5", each(true, false), "\u{c}")) == ""
 }
 
 test "only numbers at the foot that start at 2 lack a page before them" {
-  expect named(typed("2 3 4", false)) == "page 1 on 2"
-  expect named(typed("2 3 4")) == "" and named(typed("12 13 14", false)) == ""
+  expect named(split_pages("2 3 4", false)) == "page 1 on 2"
+  expect named(split_pages("2 3 4")) == "" and named(split_pages("12 13 14", false)) == ""
 }
 
 test "lettered pages and a new act's may be skipped too" {
@@ -35,7 +31,7 @@ test "lettered pages and a new act's may be skipped too" {
     ("I-8 I-9 II-2 II-3", "page II-1 on I-9"),
     ("I-8 I-9 II-11 II-12", "page II-10 on I-9"),
   )
-  expect named(typed(numbers)) == expected
+  expect named(split_pages(numbers)) == expected
 }
 
 test "a sheet accounts for its run, even with the next page joined to it" {
@@ -52,5 +48,5 @@ test "a page is only taken to be joined if it's longer than all that skip no num
     ("1 2+ 4 5+ 7 8", "page 3"),
     ("1 2 4 5+ 7 8", "page 6"),
   )
-  expect (first_joined(typed(numbers)).map(skip => skip.name()) else "") == expected
+  expect (first_joined(split_pages(numbers)).map(skip => skip.name()) else "") == expected
 }

@@ -1,6 +1,6 @@
 import random
 import ./doubts
-import ./fixtures { ann, bob }
+import ./fixtures { ann, bob, paged, up_to }
 import ./helpers { parsed, reading, with_pages_in }
 import ./labels
 import ./pages
@@ -10,14 +10,7 @@ import ./typist { Habits }
 
 // With the title's row, unless that's empty, at the other edge from each page's number.
 fn type_out(bodies: [(Text, Text)], title_row: Str, is_head: Bool) -> Text {
-  var sheets = List<Text>()
-  for at, (_, body) in bodies {
-    number = "{" ".repeat(55)}{at + 1}."
-    (top, bottom) = if is_head { (number[..], title_row) } else { (title_row, number[..]) }
-    sheets.push("{top}\n\n{body}\n{bottom}\n")
-  }
-
-  sheets.join("\u{c}")
+  paged(up_to(bodies.size), bodies.map(((_, body)) => body), typist.number_row, is_head, title_row)
 }
 
 fn revised(original: Script, draft: Script) -> (Script, Text) {
@@ -62,16 +55,10 @@ test "a running title changes neither the reading nor the pages, draft after dra
 const greeting = "{ann}\n{bob}"
 
 // A page for each of these, which are parted by slashes and stand as its last or its first rows.
-fn typed(ends: Str, is_head: Bool = true, feed: Str = "\u{c}") -> Text {
-  var sheets = List<Text>()
-  for at, end in ends.split('/').list() {
-    number = "{" ".repeat(50)}{at + 1}.\n"
-    sheets.push(
-      if is_head { "{number}\n{greeting}\n{end}\n" } else { "{end}\n\n{greeting}\n{number}" }
-    )
-  }
-
-  sheets.join(feed)
+fn with_ends(ends: Str, is_head: Bool = true, between: Str = "\u{c}") -> Text {
+  bodies =
+    ends.split('/').map(end => if is_head { "{greeting}\n{end}\n" } else { "{end}\n\n{greeting}" })
+  paged(up_to(bodies.size), bodies, is_head: is_head, between: between)
 }
 
 fn title_of(text: Str) -> Text { pages.split(text).far_title?.text else "" }
@@ -85,54 +72,55 @@ test "a title is on at least three pages, and on over half of those with text" {
     ("THE  LAMP/  THE LAMP/  THE LAMP", "THE LAMP"),
     ("LAMP\nLIGHT/LAMP\nLIGHT/LAMP\nLIGHT", ""),
   )
-  expect title_of(typed(ends, each(true, false))) == expected
+  expect title_of(with_ends(ends, each(true, false))) == expected
 }
 
 test "a page that's blank or omitted doesn't count against a title" {
   later = [4, 5, 6].map(page => "\u{c}{" ".repeat(50)}{page}.\n\n{each("", "(PAGE OMITTED)")}\n")
-  expect title_of(typed("LAMP/LAMP/LAMP") + later.join("")) == "LAMP"
+  expect title_of(with_ends("LAMP/LAMP/LAMP") + later.join("")) == "LAMP"
 }
 
 test "a notice, a heading or a speaker's name is never a title" {
   end = each("(CONTINUED)", "CONTINUED:", "ACT ONE", "        BOB", "BOB (CONT'D)")
-  expect title_of(typed("{end}/{end}/{end}", each(true, false))) == ""
+  expect title_of(with_ends("{end}/{end}/{end}", each(true, false))) == ""
 }
 
 test "nor is a name that opens a speech at the top of each page" {
-  text = typed("//", false).replace("ANN\n", "ANN\n\n").replace("BOB\n", "BOB\n\n")
+  text = with_ends("//", false).replace("ANN\n", "ANN\n\n").replace("BOB\n", "BOB\n\n")
   expect title_of(text) == ""
 }
 
 test "nor is a refrain that's a whole speech at the foot of each page" {
-  text = typed("//").replace("ANN\n", "ANN\n\n").replace("BOB\n", "BOB\n\n")
+  text = with_ends("//").replace("ANN\n", "ANN\n\n").replace("BOB\n", "BOB\n\n")
   expect title_of(text) == ""
 }
 
 test "a title page doesn't make the title a speaker" {
   title_page = "A play\n\n        LAMP\n\n              in one act, with songs.\n\u{c}"
-  expect title_of(title_page + typed("LAMP/LAMP/LAMP", each(true, false))) == "LAMP"
+  expect title_of(title_page + with_ends("LAMP/LAMP/LAMP", each(true, false))) == "LAMP"
 }
 
 test "a title is text in a script with no form feeds or no numbers, until it's revised" {
-  text = each(typed("LAMP/LAMP/LAMP", feed: "\n"), "{greeting}\nLAMP\n\u{c}".repeat(3))
+  text = each(with_ends("LAMP/LAMP/LAMP", between: "\n"), "{greeting}\nLAMP\n\u{c}".repeat(3))
   expect title_of(text) == "" and pages.split(text, :as_filed).far_title?.text == "LAMP"
 }
 
 test "a sheet shows the title by itself, if all the other pages that had it are cut" {
   is_head = each(true, false)
-  (after, _) = revised(parsed(typed("/LAMP/LAMP/LAMP", is_head)), parsed(greeting))
+  (after, _) = revised(parsed(with_ends("/LAMP/LAMP/LAMP", is_head)), parsed(greeting))
   expect after.book.pages.size == 2 and after.book.far_title?.text == "LAMP"
 }
 
 test "a sentence on just one sheet is text" {
   sheet = "{" ".repeat(50)}2.\n\n(PAGES 2 TO 4 OMITTED)\n\nShe sits.\n"
-  expect title_of("{typed("")}\u{c}{sheet}") == ""
+  expect title_of("{with_ends("")}\u{c}{sheet}") == ""
 }
 
 test "a new page doesn't make a title of a line that's at the edge of some old ones" {
   is_head = each(true, false)
   body = if is_head { "{greeting}\nPause.\n" } else { "Pause.\n\n{greeting}" }
-  original = typed(each("Pause./Pause./Rest.", "Pause./Pause./Pause./Rest./Rest./Wait."), is_head)
+  original =
+    with_ends(each("Pause./Pause./Rest.", "Pause./Pause./Pause./Rest./Rest./Wait."), is_head)
   draft = body.repeat(3)
   (after, _) = revised(parsed(original), parsed(draft))
   expect after.book.far_title is none and after.text() == parsed(draft).text()

@@ -197,6 +197,9 @@ pub fn Habits.type_out(self, play: [Block], edit rng: Rng) -> Text {
   @join(@type_sheets(play, edit rng))
 }
 
+// A number at the head stands in this row, in place of the #.
+pub const number_row = "{" ".repeat(55)}#."
+
 pub fn is_number_row(row: Str) -> Bool { row.starts_with(" ".repeat(55)) or row.ends_with(" -") }
 
 // The length of each page between form feeds, from its first row of text to its last.
