@@ -45,3 +45,17 @@ pub fn up_to(last: Size) -> Text { List.filled_by(last, at => "{at + 1}").join("
 
 // A number's row with a revision's label, for `paged`.
 pub fn labeled(label: Str, form: Str = "#.") -> Text { "Revised: {label}".pad_end(50) + form }
+
+// The bodies of seven short pages.
+pub const dusk = "SCENE 1\n\n{exchange("Is the lamp lit?", "Since dusk.")}"
+pub const oil = exchange("Who sold the oil?", "Father did.")
+pub const doctor = exchange("To whom?", "The doctor.")
+pub const boat = exchange("And the boat?", "Gone too.")
+pub const walk = exchange("Then we walk.", "In this cold?")
+pub const rope = exchange("Bring the rope.", "I have it.")
+pub const door = exchange("Shut the door.", "Good night.")
+
+pub const voyage: List<Text> = [dusk, oil, doctor, boat, walk, rope, door]
+
+// The notice for a run of cut pages, as in `omits("2 TO 4")`.
+pub fn omits(run: Str) -> Text { "            (PAGES {run} OMITTED)\n" }

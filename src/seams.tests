@@ -1,4 +1,8 @@
-import ./fixtures { exchange, paged, right }
+import server/scenarios { CommandResult, run_command, write_file }
+import ./fixtures {
+  boat, doctor, door, dusk, exchange, oil, omits, paged, right, rope, voyage, walk,
+}
+import ./main { inserted, refusal, with_samples }
 
 const plain = exchange("Who is it?", "Only me.")
 
@@ -90,4 +94,50 @@ test "a label on a page's number doesn't change what's text directly under it" {
   book = book_with("    #.", exchange("Who is it?", "2.\n\n    2."))
   head = each("    #.", "    #.   Revised: Blue")
   expect numbers(paged("2", ["    2.\n\n{plain}"], head), book) == "2"
+}
+
+const six_pages = paged("1 2 3 4 5 6", voyage[..6])
+
+test "pages that have lost the form feed between them still go in as two" with scenarios {
+  cans = "SCENE 1\n\n{exchange("How many cans?", "2.")}"
+  priest = exchange("To whom?", "The priest.")
+  with_samples(() => {
+    expect inserted(six_pages, paged("1", [cans]) + paged("3", [priest]))
+      == CommandResult { stdout: paged("1 2 3 4 5 6", [cans, oil, priest, boat, walk, rope]) }
+  })
+}
+
+test "a sheet that has lost the form feed after it still takes out its run" with scenarios {
+  (rain, lamp) = (walk.replace("cold", "rain"), rope.replace("rope", "lamp"))
+  with_samples(() => {
+    expect inserted(six_pages, paged("2", [omits("2 TO 4")]) + paged("5 6", [rain, lamp]))
+      == CommandResult { stdout: paged("1 2 5 6", [dusk, omits("2 TO 4"), rain, lamp]) }
+  })
+}
+
+test "pages that are run together are refused just as they are with form feeds" with scenarios {
+  (second, why) = each(
+    ("3", "page 3 is repeated or out of order"),
+    ("1", "page 1 is repeated or out of order"),
+    ("9", "old has no place for page 9"),
+  )
+  with_samples(() => {
+    expect inserted(six_pages, paged("3", [door]) + paged(second, [oil])) == refusal("-: {why}")
+  })
+}
+
+test "insert refuses pages that it can't tell apart, and revise never prints such a page"
+    with scenarios {
+  original = six_pages.replace(" ".repeat(50), "    ")
+  body = "            ANN\n    Count.\n    2.\n\n            BOB\n    No.\n"
+  with_samples(() => {
+    expect inserted(original, "    3.\n\n{body}") == refusal(
+      "-: can't tell if line 5 is a page's number or text, so put a form feed between each two pages"
+    )
+    draft = voyage[..6].join("\n").replace(doctor, body)
+    packet = run_command("revise old -", input: draft).stdout
+    expect packet
+      == "    3.\n\n              ANN\n      Count.\n      2.\n\n              BOB\n      No.\n"
+    expect inserted(original, packet).exit_code == 0
+  })
 }
