@@ -1,6 +1,8 @@
 // Directions that read like names or headings, in the midst of the speeches of made-up plays.
 import random
+import server/scenarios { CommandResult, run_command, write_file }
 import ./helpers { parsed, reading, with_pages_in }
+import ./main { with_samples }
 import ./revise
 import ./typist { Block, Entry, Format }
 
@@ -92,4 +94,93 @@ test "no line within a direction's brackets starts a scene or a speech, draft af
   seed = each(0..100)
   var rng = random.new(seed)
   read_and_revise(bracketed, seed % 2 == 0, edit rng)
+}
+
+test "a direction in the names' column doesn't take the rest of a speech" with scenarios {
+  input = """
+    MARTA
+        Is there oil?
+
+    TOMAS
+        There is oil.
+
+    TOMAS hands the can to MARTA.
+
+        But not enough.
+
+    MARTA
+        Whose is it?
+
+    TOMAS
+        Wait.
+
+    He reads the label:
+
+        The doctor's.
+
+    He gives the key to
+    MARTA.
+
+        Lock the door.
+
+    MARTA
+        I will.
+
+    """
+  expected = """
+    MARTA
+        Is there oil?
+
+    TOMAS
+        There is oil.
+        [TOMAS hands the can to MARTA.]
+        But not enough.
+
+    MARTA
+        Whose is it?
+
+    TOMAS
+        Wait.
+        [He reads the label:]
+        The doctor's.
+        [He gives the key to
+         MARTA.]
+        Lock the door.
+
+    MARTA
+        I will.
+
+    """
+  with_samples(() => {
+    expect run_command("read -", input: input) == CommandResult { stdout: expected }
+  })
+}
+
+test "a direction that wraps onto an act or a scene doesn't start one" with scenarios {
+  (aside, ending) = ("(He has the can from\n        Act One.)", "Scene 1, in the rain.)")
+  input = "SCENE 1\n\n            ANN\n    Is there oil?\n\n            BOB\n        {aside}\n"
+    + "    There is oil.\n\n(They go out, as in\n{ending}\n\nSCENE 2\n\n            ANN\n    No wreckage.\n"
+  expected = """
+    == SCENE 1 ==
+
+    ANN
+        Is there oil?
+
+    BOB
+        (He has the can from
+         Act One.)
+        There is oil.
+
+    (They go out, as in
+     Scene 1, in the rain.)
+
+    == SCENE 2 ==
+
+    ANN
+        No wreckage.
+
+    """
+  with_samples(() => {
+    expect run_command("read -", input: input) == CommandResult { stdout: expected }
+  })
 }

@@ -1,7 +1,9 @@
 // A script may be too odd to read for sure. It must then be read rightly, or else get a warning.
 import random
+import server/scenarios { CommandResult, run_command, write_file }
 import ./fixtures { ann, paged, right }
 import ./helpers { parsed, warnings }
+import ./main { with_samples }
 import ./typist { Habits }
 
 fn warned_lines(play: Script) -> List<Int> { find(play).map(doubt => doubt.line_number) }
@@ -330,4 +332,30 @@ test "a name gets a warning if a direction directly under it costs it its speech
   expect warnings("{opening}        She sits.\n\n    So.\n")
     == ["8: ANN stands as a name does, but was read as a direction"]
   expect warnings("{opening}        sits down.\n\n    So.\n") == []
+}
+
+test "a doubtful reading gets a warning" with scenarios {
+  opening = "ANN\n    Come in.\n        He does.\nBOB\n    Thanks.\nANN\n    Sit.\n"
+  with_samples(() => {
+    expect run_command("read -", input: "{opening}\u{c}      Silence.\n").stderr
+      == "promptbook: -:8: warning: this page's margin is a guess, "
+        + "so check which of its lines are spoken\n"
+    expect run_command("read -", input: "{opening}            BOB\n                No.\n").stderr
+      == "promptbook: -:8: warning: BOB is away from this page's other names, "
+        + "so it was read as a direction\n"
+  })
+}
+
+test "page numbers get a warning if they could as well be spoken" with scenarios {
+  warning = "promptbook: -:3: warning: page numbers like this one stand in the dialogue's column, "
+    + "so check that none is spoken\n"
+  (start, expected) = each(
+    (copy "    ", copy warning),
+    (" ".repeat(50), copy ""),
+    ("    THE LIGHT".pad_end(50), copy ""),
+  )
+  input = "ANN\n    Count.\n\u{c}{start}2.\n\nBOB\n    No.\n\u{c}{start}3.\n\nANN\n    Yes.\n"
+  with_samples(() => {
+    expect run_command("read -", input: input).stderr == expected
+  })
 }

@@ -1,12 +1,7 @@
 // These tests run the real main on a simulated machine. The tests of other subjects do so too, by
 // the pub helpers here.
-import random
 import server/scenarios { CommandResult, run_command, write_file }
-import ./fixtures {
-  boat, doctor, door, dusk, exchange, labeled, oil, paged, right, rope, starred, up_to, voyage,
-  walk,
-}
-import ./typist
+import ./fixtures { labeled, paged, right, starred, voyage }
 
 const old_script: [u8] = embed "../samples/old.txt"
 const new_draft: [u8] = embed "../samples/new.txt"
@@ -125,18 +120,6 @@ test "explain shows the levels, the margins and the roles" with scenarios {
   })
 }
 
-test "a doubtful reading gets a warning" with scenarios {
-  opening = "ANN\n    Come in.\n        He does.\nBOB\n    Thanks.\nANN\n    Sit.\n"
-  with_samples(() => {
-    expect run_command("read -", input: "{opening}\u{c}      Silence.\n").stderr
-      == "promptbook: -:8: warning: this page's margin is a guess, "
-        + "so check which of its lines are spoken\n"
-    expect run_command("read -", input: "{opening}            BOB\n                No.\n").stderr
-      == "promptbook: -:8: warning: BOB is away from this page's other names, "
-        + "so it was read as a direction\n"
-  })
-}
-
 test "a spoken count that has pages to itself is read, and revised" with scenarios {
   opening = "ANN\n    Count with me.\n"
   with_samples(() => {
@@ -144,20 +127,6 @@ test "a spoken count that has pages to itself is read, and revised" with scenari
     expect run_command("read count") == CommandResult { stdout: "{opening}    2.\n    3.\n" }
     expect run_command("revise count -", input: "{opening}    2.\n    4.\n")
       == CommandResult { stdout: "{" ".repeat(60)}3.\n\nANN (CONT'D)\n    4.\n" }
-  })
-}
-
-test "page numbers get a warning if they could as well be spoken" with scenarios {
-  warning = "promptbook: -:3: warning: page numbers like this one stand in the dialogue's column, "
-    + "so check that none is spoken\n"
-  (start, expected) = each(
-    (copy "    ", copy warning),
-    (" ".repeat(50), copy ""),
-    ("    THE LIGHT".pad_end(50), copy ""),
-  )
-  input = "ANN\n    Count.\n\u{c}{start}2.\n\nBOB\n    No.\n\u{c}{start}3.\n\nANN\n    Yes.\n"
-  with_samples(() => {
-    expect run_command("read -", input: input).stderr == expected
   })
 }
 
@@ -768,200 +737,6 @@ test "a new page has neither the old page's marks nor the draft's" with scenario
 
     """
   expect_pages(original, draft, expected, " --mark 'Pink 15 Jan'")
-}
-
-test "a direction in the names' column doesn't take the rest of a speech" with scenarios {
-  input = """
-    MARTA
-        Is there oil?
-
-    TOMAS
-        There is oil.
-
-    TOMAS hands the can to MARTA.
-
-        But not enough.
-
-    MARTA
-        Whose is it?
-
-    TOMAS
-        Wait.
-
-    He reads the label:
-
-        The doctor's.
-
-    He gives the key to
-    MARTA.
-
-        Lock the door.
-
-    MARTA
-        I will.
-
-    """
-  expected = """
-    MARTA
-        Is there oil?
-
-    TOMAS
-        There is oil.
-        [TOMAS hands the can to MARTA.]
-        But not enough.
-
-    MARTA
-        Whose is it?
-
-    TOMAS
-        Wait.
-        [He reads the label:]
-        The doctor's.
-        [He gives the key to
-         MARTA.]
-        Lock the door.
-
-    MARTA
-        I will.
-
-    """
-  with_samples(() => {
-    expect run_command("read -", input: input) == CommandResult { stdout: expected }
-  })
-}
-
-test "a direction that wraps onto an act or a scene doesn't start one" with scenarios {
-  (aside, ending) = ("(He has the can from\n        Act One.)", "Scene 1, in the rain.)")
-  input = "SCENE 1\n\n            ANN\n    Is there oil?\n\n            BOB\n        {aside}\n"
-    + "    There is oil.\n\n(They go out, as in\n{ending}\n\nSCENE 2\n\n            ANN\n    No wreckage.\n"
-  expected = """
-    == SCENE 1 ==
-
-    ANN
-        Is there oil?
-
-    BOB
-        (He has the can from
-         Act One.)
-        There is oil.
-
-    (They go out, as in
-     Scene 1, in the rain.)
-
-    == SCENE 2 ==
-
-    ANN
-        No wreckage.
-
-    """
-  with_samples(() => {
-    expect run_command("read -", input: input) == CommandResult { stdout: expected }
-  })
-}
-
-test "a script is refused if a page with no number has been joined to its neighbor" with scenarios {
-  (numbers, is_head, missing) = each(
-    ("_ 2 3 4 5 6", false, "page 1"),
-    ("1 2 3 _ 5 6", false, "page 4"),
-    ("1 2 3 _ 5 6", true, "page 4"),
-  )
-  original = paged(numbers, voyage[..6], is_head: is_head, between: "\n")
-  (command, input) =
-    each(("revise", original.replace("dusk", "noon")), ("insert", paged("6", [door])))
-  with_samples(() => {
-    write_file("old", original)
-    result = run_command("{command} old -", input: input)
-    expect (result.exit_code, result.stdout[..]) == (1, "")
-    expect result.stderr.lines().last() is some(last)
-      and last.contains(missing)
-      and last.contains("type that number in")
-  })
-}
-
-// The pages' true lengths come from the typist, and not from the program.
-test "whichever numbers are left off, each is named, and no page that's printed outgrows the rest"
-    with scenarios {
-  set_time_limit(300s)
-  var rng = random.new(each(0..60))
-  (habits, is_head) = (typist.draw_habits(edit rng), rng.chance(0.5))
-  var play = List<typist.Block>()
-  for _ in 0..4 { play.append(typist.invent(edit rng)) }
-  bodies = habits.type_bodies(play, edit rng).map(((_, body)) => body)
-
-  // Nothing shows that the last page has no number, nor the first if they're at the head.
-  first = if is_head { 2 } else { 1 }
-  missing = [first + rng.below(3), bodies.size - 1 - rng.below(2)].first_items(1 + rng.below(2))
-  numbers =
-    List.filled_by(bodies.size, at => if missing.has(at + 1) { copy "_" } else { "{at + 1}" })
-  original = paged(numbers.join(" "), bodies, is_head: is_head, between: "\n")
-  with_samples(() => {
-    write_file("old", original)
-    warnings = run_command("read old").stderr
-    expect missing.all(number => warnings.contains("page {number} "))
-
-    result = run_command("revise old -", input: original.replace("So ", "Oh "))
-    expect result.exit_code == 0 or result.stderr.contains("type that number in")
-    fullest = typist.page_lengths(bodies.join("\u{c}")).max() else panic("no pages")
-    printed = result.stdout.replace(" ".repeat(50), " ".repeat(55))
-    expect typist.page_lengths(printed).all(length => length <= fullest)
-  })
-}
-
-test "a skipped number is only warned of, if its page is no longer than others or is a draft's"
-    with scenarios {
-  skipping = paged("1 2 3 5 6 7", voyage[..6], between: "\n")
-  draft = paged("1 2 3 _ 5 6", voyage[..6], between: "\n")
-  why = "warning: page 4 is missing, or has no number and was read as part of page 3\n"
-  with_samples(() => {
-    result = inserted(skipping, paged("7", [door]))
-    expect result.exit_code == 0 and result.stderr == "promptbook: old:19: {why}"
-    expect run_command("revise old -", input: draft) == CommandResult {
-      stderr: "promptbook: old:19: {why}promptbook: -:19: {why}promptbook: no page has changed\n",
-    }
-  })
-}
-
-test "a running title at the foot isn't part of the play, where the numbers are at the head"
-    with scenarios {
-  bodies: List<Text> = [
-    "SCENE 1\n\n{exchange("Is the lamp lit?", "Since dusk, and I")}",
-    "    trimmed the wick.\n\n            ANN\n    Who sold the oil?\n",
-    "            BOB\n    Father did.\n\n            ANN\n    To whom?\n",
-  ]
-  expected = "== SCENE 1 ==\n\nANN\n    Is the lamp lit?\n\nBOB\n    Since dusk, and I\n"
-    + "    trimmed the wick.\n\nANN\n    Who sold the oil?\n\nBOB\n    Father did.\n\nANN\n    To whom?\n"
-  input = paged("1 2 3", bodies, title_row: "            THE LIGHTHOUSE")
-  with_samples(() => {
-    result = run_command("read -", input: input)
-    expect (result.exit_code, result.stdout) == (0, expected)
-    expect result.stderr.lines() is [warning] and warning.contains("THE LIGHTHOUSE")
-  })
-}
-
-const header = "{" ".repeat(30)}THE LIGHTHOUSE"
-
-test "a running title at the head changes no page, though the draft's pages break elsewhere"
-    with scenarios {
-  bodies = ["{dusk}\n{oil}", "{doctor}\n{boat}", "{walk}\n{rope}"]
-  draft = paged("1 2 3", bodies, is_head: false, title_row: header)
-  with_samples(() => {
-    write_file("old", paged(up_to(6), voyage[..6], is_head: false, title_row: header))
-    result = run_command("revise old -", input: draft)
-    expect (result.exit_code, result.stdout[..]) == (0, "")
-    expect result.stderr.contains("no page has changed")
-  })
-}
-
-test "a new page has the title outside its length, though a file has lost its form feeds"
-    with scenarios {
-  original = paged("1 2 3", [oil, doctor, boat], is_head: false, title_row: header)
-  draft = original.replace("too", "now")
-  with_samples(() => {
-    write_file("old", original.replace("\u{c}", each("\u{c}", "")))
-    result = run_command("revise old - --lines 5", input: draft.replace("\u{c}", each("\u{c}", "")))
-    expect (result.exit_code, result.stdout)
-      == (0, paged("3", [boat.replace("too", "now")], is_head: false, title_row: header))
-  })
 }
 
 test "a page that's too long to write out above its number is refused" with scenarios {

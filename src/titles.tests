@@ -1,8 +1,10 @@
 import random
+import server/scenarios { CommandResult, run_command, write_file }
 import ./doubts
-import ./fixtures { ann, bob, paged, up_to }
+import ./fixtures { ann, boat, bob, doctor, dusk, exchange, oil, paged, rope, up_to, voyage, walk }
 import ./helpers { parsed, reading, with_pages_in }
 import ./labels
+import ./main { with_samples }
 import ./pages
 import ./revise
 import ./script { Script }
@@ -124,4 +126,47 @@ test "a new page doesn't make a title of a line that's at the edge of some old o
   draft = body.repeat(3)
   (after, _) = revised(parsed(original), parsed(draft))
   expect after.book.far_title is none and after.text() == parsed(draft).text()
+}
+
+test "a running title at the foot isn't part of the play, where the numbers are at the head"
+    with scenarios {
+  bodies: List<Text> = [
+    "SCENE 1\n\n{exchange("Is the lamp lit?", "Since dusk, and I")}",
+    "    trimmed the wick.\n\n            ANN\n    Who sold the oil?\n",
+    "            BOB\n    Father did.\n\n            ANN\n    To whom?\n",
+  ]
+  expected = "== SCENE 1 ==\n\nANN\n    Is the lamp lit?\n\nBOB\n    Since dusk, and I\n"
+    + "    trimmed the wick.\n\nANN\n    Who sold the oil?\n\nBOB\n    Father did.\n\nANN\n    To whom?\n"
+  input = paged("1 2 3", bodies, title_row: "            THE LIGHTHOUSE")
+  with_samples(() => {
+    result = run_command("read -", input: input)
+    expect (result.exit_code, result.stdout) == (0, expected)
+    expect result.stderr.lines() is [warning] and warning.contains("THE LIGHTHOUSE")
+  })
+}
+
+const header = "{" ".repeat(30)}THE LIGHTHOUSE"
+
+test "a running title at the head changes no page, though the draft's pages break elsewhere"
+    with scenarios {
+  bodies = ["{dusk}\n{oil}", "{doctor}\n{boat}", "{walk}\n{rope}"]
+  draft = paged("1 2 3", bodies, is_head: false, title_row: header)
+  with_samples(() => {
+    write_file("old", paged(up_to(6), voyage[..6], is_head: false, title_row: header))
+    result = run_command("revise old -", input: draft)
+    expect (result.exit_code, result.stdout[..]) == (0, "")
+    expect result.stderr.contains("no page has changed")
+  })
+}
+
+test "a new page has the title outside its length, though a file has lost its form feeds"
+    with scenarios {
+  original = paged("1 2 3", [oil, doctor, boat], is_head: false, title_row: header)
+  draft = original.replace("too", "now")
+  with_samples(() => {
+    write_file("old", original.replace("\u{c}", each("\u{c}", "")))
+    result = run_command("revise old - --lines 5", input: draft.replace("\u{c}", each("\u{c}", "")))
+    expect (result.exit_code, result.stdout)
+      == (0, paged("3", [boat.replace("too", "now")], is_head: false, title_row: header))
+  })
 }
