@@ -59,3 +59,53 @@ pub const voyage: List<Text> = [dusk, oil, doctor, boat, walk, rope, door]
 
 // The notice for a run of cut pages, as in `omits("2 TO 4")`.
 pub fn omits(run: Str) -> Text { "            (PAGES {run} OMITTED)\n" }
+
+// This is as far left as a number can stand and still be sure not to be spoken.
+pub const far = " ".repeat(40)
+
+pub const far_row = "{far}#."
+
+// Notices, in the column of the names in `exchange`.
+pub const bob_continues = "            BOB (CONT'D)\n"
+
+pub const more = "            (MORE)\n"
+
+// The fullest page has six rows, and a speech runs over both page breaks with no notice.
+pub const gate_bodies: List<Text> = [
+  """
+                ANN
+        Who left the gate open?
+
+                BOB
+        I came home by the river,
+        and I saw the lamp lit,
+
+    """,
+  """
+        and I thought of the boat,
+        and the rope we never mended,
+        and the salt on the stairs,
+        and the letter you hid,
+        and the black bag,
+        and the bread going stale,
+
+    """,
+  """
+        and I forgot the gate.
+
+                ANN
+        You always do.
+
+    """,
+]
+
+pub const gate_draft = gate_bodies.join("")
+
+pub const gate_script = paged("1 2 3", gate_bodies, far_row)
+
+// The bodies of three short pages.
+pub const lamp_bodies: List<Text> = [
+  "            ANN\n    Who left the gate open?\n\n            BOB\n    I came by the river.\n",
+  "            ANN\n    Was the lamp lit?\n\n            BOB\n    It was lit.\n",
+  "            ANN\n    Then come in.\n\n            BOB\n    I will.\n",
+]

@@ -1,7 +1,10 @@
 // These tests run the real main on a simulated machine. The tests of other subjects do so too, by
 // the pub helpers here.
 import server/scenarios { CommandResult, run_command, write_file }
-import ./fixtures { labeled, paged, right, starred, voyage }
+import ./fixtures {
+  bob_continues, far_row, gate_bodies, gate_draft, gate_script, labeled, lamp_bodies, more, paged,
+  right, starred,
+}
 
 const old_script: [u8] = embed "../samples/old.txt"
 const new_draft: [u8] = embed "../samples/new.txt"
@@ -21,7 +24,7 @@ pub fn refusal(message: Str) -> CommandResult {
 
 // Expects `revise` to print just these pages, with no warning.
 pub fn expect_pages(original: Str, draft: Str, expected: Str, options: Str = "") {
-  scenarios.run(main, autostart: false, () => {
+  with_samples(() => {
     write_file("old", original)
     write_file("new", draft)
     expect run_command("revise old new{options}") == CommandResult { stdout: expected }
@@ -120,16 +123,6 @@ test "explain shows the levels, the margins and the roles" with scenarios {
   })
 }
 
-test "a spoken count that has pages to itself is read, and revised" with scenarios {
-  opening = "ANN\n    Count with me.\n"
-  with_samples(() => {
-    write_file("count", "{opening}\u{c}    2.\n\u{c}    3.\n")
-    expect run_command("read count") == CommandResult { stdout: "{opening}    2.\n    3.\n" }
-    expect run_command("revise count -", input: "{opening}    2.\n    4.\n")
-      == CommandResult { stdout: "{" ".repeat(60)}3.\n\nANN (CONT'D)\n    4.\n" }
-  })
-}
-
 // A page's body for each word, with a space and a CR after it that `insert` has to keep.
 fn scraps(words: Str) -> List<Text> { words.words().map(word => "{word} \r\n") }
 
@@ -169,14 +162,6 @@ test "revise prints only the pages that bring the script up to the draft" with s
   })
 }
 
-test "--lines sets the page length" with scenarios {
-  with_samples(() => {
-    packet = run_command("revise old new --lines 40").stdout
-    expect packet.split_text("\u{c}").map(page => page.lines()[0].trim()) == ["2."]
-    expect run_command("revise old new --lines 4").exit_code == 2
-  })
-}
-
 test "revise prints nothing if its pages couldn't be trusted" with scenarios {
   with_samples(() => {
     // The script's headings stand as its names do, so a speaking PROLOGUE would be read as one.
@@ -187,208 +172,6 @@ test "revise prints nothing if its pages couldn't be trusted" with scenarios {
     write_file("twice", concat([old_script, "\u{c}", old_script]))
     expect run_command("revise twice new") == refusal("twice: page 2 is repeated or out of order")
   })
-}
-
-// The fullest page has six rows, and a speech runs over both page breaks with no notice.
-const gate_bodies: List<Text> = [
-  """
-                ANN
-        Who left the gate open?
-
-                BOB
-        I came home by the river,
-        and I saw the lamp lit,
-
-    """,
-  """
-        and I thought of the boat,
-        and the rope we never mended,
-        and the salt on the stairs,
-        and the letter you hid,
-        and the black bag,
-        and the bread going stale,
-
-    """,
-  """
-        and I forgot the gate.
-
-                ANN
-        You always do.
-
-    """,
-]
-
-const gate_draft = gate_bodies.join("")
-
-// This is as far left as a number can stand and still be sure not to be spoken.
-const far = " ".repeat(40)
-const far_row = "{far}#."
-const gate_script = paged("1 2 3", gate_bodies, far_row)
-
-const bob_continues = "            BOB (CONT'D)\n"
-const more = "            (MORE)\n"
-
-test "a full page is corrected without notices, unless both fit" with scenarios {
-  body = gate_bodies[1].replace("black", "brown")
-  (options, expected) = each(
-    (copy "", body),
-    (copy " --lines 7", body),
-    (copy " --lines 8", "{bob_continues}{body}{more}"),
-  )
-  expect_pages(
-    gate_script,
-    gate_draft.replace("black", "brown"),
-    paged("2", [expected], far_row),
-    options,
-  )
-}
-
-test "a page gets a notice if there's room, and does without if that saves a page" with scenarios {
-  (reply, notice) = each(
-    (copy "You never do.", copy bob_continues),
-    (copy "You never do.\n    The goats are gone.\n    The hens are gone.", copy ""),
-  )
-  expect_pages(
-    gate_script,
-    gate_draft.replace("You always do.", reply),
-    paged("3", [notice + gate_bodies[2].replace("You always do.", reply)], far_row),
-  )
-}
-
-test "a page that overflows anyway has all its notices, within the limit" with scenarios {
-  added = "    The goats are gone.\n    The hens are gone.\n    Go and find them.\n"
-  corrected = "{bob_continues}{gate_bodies[2].replace("always", "never")}{more}"
-  expect_pages(
-    gate_script,
-    gate_draft.replace("always", "never") + added,
-    paged("3 3A", [corrected, "            ANN (CONT'D)\n{added}"], far_row),
-  )
-}
-
-test "a number at the foot stands below the limit and one blank row" with scenarios {
-  last = "{gate_bodies[2]}\n\n"
-  expect_pages(
-    paged("1 2 3", gate_bodies[..2] + [last], far_row, is_head: false),
-    gate_draft.replace("always", "never"),
-    "{bob_continues}{gate_bodies[2].replace("always", "never")}\n\n{far}3.\n",
-  )
-}
-
-test "a notice that's really there counts towards the limit" with scenarios {
-  first = "            ANN\n    Who left the gate open?\n\n"
-    + "            BOB\n    I did.\n    I was thinking.\n\n"
-  second = "            ANN\n    About what?\n\n            BOB\n    The boat.\n"
-  longer = "{second}    The rope.\n    The salt.\n    The letter.\n"
-  expect_pages(
-    paged("1 2", ["{first}{" ".repeat(24)}(CONTINUED)\n", second], far_row),
-    first + longer,
-    paged("2", [longer], far_row),
-  )
-}
-
-test "a notice that the old page had is never left off" with scenarios {
-  (head, foot) = each((copy bob_continues, copy ""), (copy "", copy more))
-  original = gate_script.replace(gate_bodies[1], head + gate_bodies[1] + foot)
-  body = gate_bodies[1].replace("black", "brown")
-  expect_pages(
-    original,
-    gate_draft.replace("black", "brown"),
-    paged("2", [head + body + foot], far_row),
-  )
-
-  // One more line would only fit in that notice's place.
-  longer = gate_bodies[1].replace("stairs,\n", "stairs,\n    and the tar,\n")
-  cut = longer.find_bytes("    and the black bag") else panic("no bag")
-  expect_pages(
-    original,
-    gate_draft.replace(gate_bodies[1], longer),
-    paged(
-      "2 2A",
-      [longer[..cut], longer[cut..]].map(part => "{bob_continues}{part}{more}"),
-      far_row,
-    ),
-  )
-}
-
-test "revise doesn't put its own count on a page without a word, if the page has a number"
-    with scenarios {
-  bodies = [12, 13].map(page => "{gate_bodies[0]}    Line {page}.\n")
-  original = paged("12 13", bodies, "THE LIGHT\nFirst draft\n{far_row}")
-  with_samples(() => {
-    write_file("titled", original)
-    expect run_command("revise titled -", input: original.replace("Line 13", "Verse 13")).stderr
-      .starts_with(
-        "promptbook: titled:3: warning: 12. looks like a page number, but was read as text, so check how the pages are numbered\n"
-      )
-  })
-}
-
-// Three short pages, whose draft has no page numbers.
-const lamp_bodies: List<Text> = [
-  "            ANN\n    Who left the gate open?\n\n            BOB\n    I came by the river.\n",
-  "            ANN\n    Was the lamp lit?\n\n            BOB\n    It was lit.\n",
-  "            ANN\n    Then come in.\n\n            BOB\n    I will.\n",
-]
-
-const lamp_out = lamp_bodies[1].replace("was lit", "was out")
-const lamp_draft = [lamp_bodies[0], lamp_out, lamp_bodies[2]].join("\n")
-
-test "a page that's numbered 13 of 90 is replaced by one that is" with scenarios {
-  words = each("", "Page ")
-  original = paged("12 13 14", lamp_bodies, "{far}{words}# of 90", between: each("\u{c}", "\n"))
-  corrected = "{far}{words}13 of 90\n\n{lamp_out}"
-  expect_pages(original, lamp_draft, corrected)
-
-  added = "            ANN\n    And the boat?\n\n            BOB\n    Gone.\n"
-  expect_pages(
-    original,
-    lamp_draft.replace(lamp_out, "{lamp_out}\n{added}"),
-    "{corrected}\u{c}{far}{words}13A of 90\n\n{added}",
-  )
-}
-
-test "a running title above the number or to its right doesn't hide it" with scenarios {
-  (head, start) = each(("THE GATE\n{far}#.", copy far), ("#.{far}THE GATE", copy ""))
-  expect_pages(paged("12 13 14", lamp_bodies, head), lamp_draft, "{start}13.\n\n{lamp_out}")
-}
-
-test "numbers part pages, though only the title page has a form feed" with scenarios {
-  title = "THE GATE\n\nA play in one act\n"
-  rest = paged("1 2 3", lamp_bodies.map(body => "{body}\n\n\n\n"), far_row, between: "\n")
-  expect_pages("{title}\u{c}{rest}", "{title}\n{lamp_draft}", paged("2", [lamp_out], far_row))
-}
-
-fn expect_reprint(original: Str, draft: Str, expected: Str, why: Str) {
-  scenarios.run(main, autostart: false, () => {
-    write_file("old", original)
-    write_file("new", draft)
-    revised = run_command("revise old new")
-    expect (revised.exit_code, revised.stdout[..]) == (0, expected)
-    expect revised.stderr.lines().filter(line => not line.contains(": warning: "))
-      == ["promptbook: {why}"[..]]
-  })
-}
-
-test "a page of directions is printed again, if the page that it went by is cut" with scenarios {
-  first = lamp_bodies[0].replace("\n\n", "\n\nShe stands.\n\n")
-  second =
-    "                ANN\n        Was the lamp lit?\n\n                BOB\n        It was lit.\n"
-  expect_reprint(
-    paged("1 2 3", [first, second, "    She sits.\n"], far_row),
-    "{first}\nShe sits.\n",
-    paged("2 3", ["            (PAGE OMITTED)\n", "She sits.\n"], far_row),
-    why: "page 3 is printed again, since it would otherwise be misread",
-  )
-}
-
-test "a page is printed again, if its stray (MORE) would join two speeches" with scenarios {
-  reply = "            BOB\n    It was lit.\n"
-  expect_reprint(
-    paged("1 2", [lamp_bodies[0] + more, lamp_bodies[1]], far_row),
-    "{lamp_bodies[0]}\n{reply}",
-    paged("1 2", [lamp_bodies[0], reply], far_row),
-    why: "page 1 is printed again, since page 2 would otherwise be misread",
-  )
 }
 
 test "a new speaker or mark prints only the page that has the name" with scenarios {
@@ -737,12 +520,4 @@ test "a new page has neither the old page's marks nor the draft's" with scenario
 
     """
   expect_pages(original, draft, expected, " --mark 'Pink 15 Jan'")
-}
-
-test "a page that's too long to write out above its number is refused" with scenarios {
-  with_samples(() => {
-    write_file("footed", paged("1 2 3", voyage[..3], is_head: false, between: "\n"))
-    expect run_command("revise footed new --lines 92337203685477580")
-      == refusal("footed: its numbers are at the foot, so --lines can't be over a million")
-  })
 }

@@ -1,9 +1,12 @@
-// Types made-up plays with each form of page number, and follows them through a run of drafts.
+// Whatever the form of a script's page numbers, its replacement pages have those that the cast see.
 import random
+import server/scenarios { CommandResult, run_command, write_file }
 import ./binder
 import ./doubts
+import ./fixtures { far, far_row, gate_bodies, lamp_bodies, paged }
 import ./helpers { parsed, with_pages_in }
 import ./labels { Label }
+import ./main { expect_pages, with_samples }
 import ./pages
 import ./revise
 import ./typist { Habits }
@@ -150,4 +153,56 @@ test "so does each marked replacement, though its label reads like a number" {
   var rng = random.new(seed)
   (habits, paper) = (typist.draw_habits(edit rng), draw_stationery(edit rng))
   correct_each_page(habits, paper, if seed % 2 == 0 { "2 of 3" } else { "Green 12." }, edit rng)
+}
+
+test "a spoken count that has pages to itself is read, and revised" with scenarios {
+  opening = "ANN\n    Count with me.\n"
+  with_samples(() => {
+    write_file("count", "{opening}\u{c}    2.\n\u{c}    3.\n")
+    expect run_command("read count") == CommandResult { stdout: "{opening}    2.\n    3.\n" }
+    expect run_command("revise count -", input: "{opening}    2.\n    4.\n")
+      == CommandResult { stdout: "{" ".repeat(60)}3.\n\nANN (CONT'D)\n    4.\n" }
+  })
+}
+
+test "revise doesn't put its own count on a page without a word, if the page has a number"
+    with scenarios {
+  bodies = [12, 13].map(page => "{gate_bodies[0]}    Line {page}.\n")
+  original = paged("12 13", bodies, "THE LIGHT\nFirst draft\n{far_row}")
+  with_samples(() => {
+    write_file("titled", original)
+    expect run_command("revise titled -", input: original.replace("Line 13", "Verse 13")).stderr
+      .starts_with(
+        "promptbook: titled:3: warning: 12. looks like a page number, but was read as text, so check how the pages are numbered\n"
+      )
+  })
+}
+
+// A draft of `lamp_bodies` that changes the second, and has no page numbers.
+const lamp_out = lamp_bodies[1].replace("was lit", "was out")
+const lamp_draft = [lamp_bodies[0], lamp_out, lamp_bodies[2]].join("\n")
+
+test "a page that's numbered 13 of 90 is replaced by one that is" with scenarios {
+  words = each("", "Page ")
+  original = paged("12 13 14", lamp_bodies, "{far}{words}# of 90", between: each("\u{c}", "\n"))
+  corrected = "{far}{words}13 of 90\n\n{lamp_out}"
+  expect_pages(original, lamp_draft, corrected)
+
+  added = "            ANN\n    And the boat?\n\n            BOB\n    Gone.\n"
+  expect_pages(
+    original,
+    lamp_draft.replace(lamp_out, "{lamp_out}\n{added}"),
+    "{corrected}\u{c}{far}{words}13A of 90\n\n{added}",
+  )
+}
+
+test "a running title above the number or to its right doesn't hide it" with scenarios {
+  (head, start) = each(("THE GATE\n{far}#.", copy far), ("#.{far}THE GATE", copy ""))
+  expect_pages(paged("12 13 14", lamp_bodies, head), lamp_draft, "{start}13.\n\n{lamp_out}")
+}
+
+test "numbers part pages, though only the title page has a form feed" with scenarios {
+  title = "THE GATE\n\nA play in one act\n"
+  rest = paged("1 2 3", lamp_bodies.map(body => "{body}\n\n\n\n"), far_row, between: "\n")
+  expect_pages("{title}\u{c}{rest}", "{title}\n{lamp_draft}", paged("2", [lamp_out], far_row))
 }
