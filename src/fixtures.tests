@@ -109,3 +109,6 @@ pub const lamp_bodies: List<Text> = [
   "            ANN\n    Was the lamp lit?\n\n            BOB\n    It was lit.\n",
   "            ANN\n    Then come in.\n\n            BOB\n    I will.\n",
 ]
+
+// A page's body for each word, with a space and a CR after it that `insert` has to keep.
+pub fn scraps(words: Str) -> List<Text> { words.words().map(word => "{word} \r\n") }

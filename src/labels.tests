@@ -1,5 +1,9 @@
-import ./fixtures { ann, bob, labeled, paged, right }
+import server/scenarios { CommandResult, run_command, write_file }
+import ./fixtures {
+  ann, bob, gate_draft, gate_script, labeled, lamp_bodies, paged, right, scraps, starred,
+}
 import ./helpers { warnings }
+import ./main { with_samples }
 
 // Each page's number, label and text, as in "1: ANN/Hello. | 2 (Blue): BOB/Yes."
 fn summary(text: Str) -> Text {
@@ -103,4 +107,116 @@ test "printed pages are listed just the same with any of their form feeds missin
   }
 
   expect checklist(pages.split(packet).pages) == "Blue: 2, 9, 2A, 1500\n"
+}
+
+test "read leaves out stars in the margin and labels, but no other star" with scenarios {
+  input = """
+                                                      1.
+
+    SCENE 1                                                                *
+
+                ANN
+        Is there oil enough?
+
+                BOB                                                        *
+        There is *some* oil.                                               *
+                                                                           *
+    * * *
+
+    Revised: Blue 8 Jan                               2.
+
+                ANN
+        That is not what I asked.                              *
+        My father kept this light.   *
+
+                BOB
+        I know who kept it.
+
+    """
+  expected = """
+    == SCENE 1 ==
+
+    ANN
+        Is there oil enough?
+
+    BOB
+        There is *some* oil.
+
+    [* * *]
+
+    ANN
+        That is not what I asked.
+        My father kept this light.   *
+
+    BOB
+        I know who kept it.
+
+    """
+  with_samples(() => {
+    expect run_command("read -", input: input) == CommandResult { stdout: expected }
+  })
+}
+
+test "insert keeps each page's marks as they were written" with scenarios {
+  marked = ["Blue", "2 of 3"].map(label => {
+    "{"Revised: {label}".pad_end(50)}#.\n\n{"    {label}".pad_end(71)}*\n{" ".repeat(71)}*\n"
+  })
+
+  (first, second) = (marked[0].replace("#", "1"), marked[1].replace("#", "2"))
+  with_samples(() => {
+    write_file("book", "{first}\u{c}{paged("2 3", scraps("b c"))}")
+    expect run_command("insert book -", input: second)
+      == CommandResult { stdout: "{first}\u{c}{second}\u{c}{paged("3", scraps("c"))}" }
+  })
+}
+
+test "revisions lists each label's pages, in the order of their first" with scenarios {
+  (pink, blue) = (labeled("Pink 15 Jan", "Page # of 4"), labeled("Blue 8 Jan", "Page # of 4"))
+  binder = [
+    paged("1", ["SCENE 1\n\n{lamp_bodies[0]}"], "{right}Page # of 4"),
+    paged("2", [lamp_bodies[1].replace("    It was lit.", starred("    It was lit."))], pink),
+    paged("2A", ["{starred("            ANN")}\n{starred("    Say that again.")}\n"], blue),
+    paged("3", ["{starred("            (PAGE OMITTED)")}\n"], pink),
+    paged("4", [lamp_bodies[2]], blue),
+  ]
+  with_samples(() => {
+    expect run_command("revisions -", input: binder.join(each("\u{c}", "\n")))
+      == CommandResult { stdout: "Pink 15 Jan: 2, 3\nBlue 8 Jan: 2A, 4\n" }
+    expect run_command("revisions -", input: binder[3])
+      == CommandResult { stdout: "Pink 15 Jan: 3\n" }
+  })
+}
+
+test "revisions says so if no page is marked" with scenarios {
+  with_samples(() => {
+    expect run_command(each("revisions old", "revisions -"), input: "")
+      == CommandResult { stderr: "promptbook: no page is marked\n" }
+  })
+}
+
+fn mark_pages(original: Str, draft: Str, label: Str) -> CommandResult {
+  write_file("old", original)
+  write_file("new", draft)
+  run_command("revise old new --mark '{label}'")
+}
+
+test "a label that's empty, too long, unprintable, starred or oddly spaced exits with 2"
+    with scenarios {
+  label =
+    each("", "é".repeat(31), "Blue*", " Blue", "Blue ", "Blue  8 Jan", "A\tB", "A\nB", "A\u{a0}B")
+  with_samples(() => {
+    refused = mark_pages(gate_script, gate_draft, label)
+    expect refused.exit_code == 2 and refused.stdout == ""
+    expect refused.stderr.contains("1 to 30 printable characters")
+  })
+}
+
+test "each printed page gets the label, which revisions then lists" with scenarios {
+  label = each("x", "é".repeat(30), "12.", "2 of 3", "-3-")
+  with_samples(() => {
+    packet = mark_pages(gate_script, gate_draft.replace("bag", "bag,\n    the box"), label).stdout
+    expect run_command("revisions -", input: packet) == CommandResult { stdout: "{label}: 2, 2A\n" }
+    expect mark_pages(gate_script, gate_draft, label)
+      == CommandResult { stderr: "promptbook: no page has changed\n" }
+  })
 }

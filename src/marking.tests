@@ -1,4 +1,7 @@
+import server/scenarios { CommandResult, run_command, write_file }
+import ./fixtures { bob_continues, labeled, more, paged, right, starred }
 import ./helpers { sketched }
+import ./main { expect_pages }
 import ./revise
 
 // The printed pages in the same shorthand as the scripts, with their numbers and stars.
@@ -56,4 +59,231 @@ test "stars stand clear of the number's row too" {
     "Blue",
     [false, false, false, true],
   )[3] == "{"    Zoë.".pad_end(77)}*"
+}
+
+const oil_bodies: List<Text> = [
+  """
+    SCENE 1
+
+                ANN
+        Is there oil enough?
+
+                BOB
+        There is oil.
+
+                ANN
+        That is not what I asked.
+        My father kept this light.
+
+                BOB
+        I know who kept it.
+
+    """,
+  """
+                ANN
+        Then why stand there?
+
+                BOB
+        Because I sold the oil,
+        all but the one can.
+
+    The flame gutters.
+
+    """,
+  """
+                ANN
+        Who bought it?
+
+                BOB
+        The doctor did.
+
+                ANN
+        For how much?
+
+                BOB
+        For his fee.
+
+    """,
+  """
+    SCENE 2
+
+                ANN
+        No wreckage here.
+
+                BOB
+        None on this side.
+
+    They walk on.
+
+    """,
+]
+
+test "new and changed lines are starred, and the earlier of two names is the new one"
+    with scenarios {
+  added = "    Do not ask me.\n\n            ANN\n    I am asking.\n\n            BOB\n"
+  draft = oil_bodies[..3].join("\n")
+    .replace("    Because", "{added}    Because")
+    .replace("one can", "last can")
+  expected = """
+    Revised: Blue 8 Jan                               2.
+
+                ANN
+        Then why stand there?
+
+                BOB                                                        *
+        Do not ask me.                                                     *
+
+                ANN                                                        *
+        I am asking.                                                       *
+
+                BOB
+        Because I sold the oil,
+        all but the last can.                                              *
+
+    The flame gutters.
+
+    """
+  expect_pages(paged("1 2 3", oil_bodies[..3]), draft, expected, " --mark 'Blue 8 Jan'")
+}
+
+test "a cut is starred below, or above at a page's end, and so is an omitted page" with scenarios {
+  draft = [oil_bodies[0], oil_bodies[2], oil_bodies[3]].join("\n")
+    .replace("    That is not what I asked.\n", "")
+    .replace("\nThey walk on.\n", "")
+  expected = """
+    Revised: 2 of 3                                   1.
+
+    SCENE 1
+
+                ANN
+        Is there oil enough?
+
+                BOB
+        There is oil.
+
+                ANN
+        My father kept this light.                                         *
+
+                BOB
+        I know who kept it.
+    \u{c}Revised: 2 of 3                                   2.
+
+                (PAGE OMITTED)                                             *
+    \u{c}Revised: 2 of 3                                   4.
+
+    SCENE 2
+
+                ANN
+        No wreckage here.
+
+                BOB
+        None on this side.                                                 *
+
+    """
+  expect_pages(paged("1 2 3 4", oil_bodies), draft, expected, " --mark '2 of 3'")
+}
+
+const harbor_opening = "            ANN\n    Is there oil enough?\n\n"
+
+const harbor_start =
+  "            BOB\n    I walked down to the harbor,\n    and I asked at every door,\n"
+
+const harbor_end = "    and nobody there would lend,\n    so I went up to the doctor,\n    and he named me his price.\n"
+
+test "lines that are only pushed onto overflow aren't starred, and nor are notices" with scenarios {
+  (speech, last) = (
+    harbor_start + harbor_end,
+    "            ANN\n    Who bought it?\n\n            BOB\n    The doctor did.\n",
+  )
+  original = paged("1 2", [harbor_opening + speech, last], "{right}Page # of 2")
+  draft = "{harbor_opening}            ZOË\n    Tell her, Bob.\n\n{speech}\n{last}"
+  expected = """
+    Revised: Pink                                     Page 1 of 2
+
+                ANN
+        Is there oil enough?
+
+                ZOË                                                        *
+        Tell her, Bob.                                                     *
+
+                BOB
+        I walked down to the harbor,
+                (MORE)
+    \u{c}Revised: Pink                                     Page 1A of 2
+
+                BOB (CONT'D)
+        and I asked at every door,
+        and nobody there would lend,
+        so I went up to the doctor,
+        and he named me his price.
+
+    """
+  expect_pages(original, draft, expected, " --mark 'Pink'")
+}
+
+test "a new speaker stars each of their names, clear of that page's longest row" with scenarios {
+  wind = "The wind worries at the glass, and the flame leans over, and then it stands.\n\n"
+  first = wind + harbor_opening + harbor_start
+  second = "{harbor_end}\n            ANN\n    Who bought it?\n"
+  third = "            BOB\n    The doctor did.\n\n            ANN\n    For how much?\n"
+  bodies = [first + more, "{bob_continues}{second}\n\n", "{third}\n\n\n\n"]
+  original = paged("1 2 3", bodies, "{" ".repeat(20)}- # -", is_head: false)
+  draft = "{first.replace("BOB", "CARL")}{second}\n{third}"
+  expected = """
+    The wind worries at the glass, and the flame leans over, and then it stands.
+
+                ANN
+        Is there oil enough?
+
+                CARL                                                               *
+        I walked down to the harbor,
+        and I asked at every door,
+                (MORE)
+
+                        - 1 -   Revised: Green 12.
+    \u{c}            CARL (CONT'D)                                              *
+        and nobody there would lend,
+        so I went up to the doctor,
+        and he named me his price.
+
+                ANN
+        Who bought it?
+
+
+
+                        - 2 -   Revised: Green 12.
+
+    """
+  expect_pages(original, draft, expected, " --mark 'Green 12.'")
+}
+
+test "a new page has neither the old page's marks nor the draft's" with scenarios {
+  var original = paged("1 2 3", oil_bodies[..3])
+  var draft = oil_bodies[..3].join("\n").replace("gutters", "goes out")
+  for number in ["1.", "2."] {
+    original = original.replace(right + number, labeled("Blue 8 Jan", number))
+  }
+
+  for row in ["    There is oil.", "    all but the one can."] {
+    original = original.replace(row, starred(row))
+  }
+
+  for row in ["    Then why stand there?", "    The doctor did."] {
+    draft = draft.replace(row, starred(row, 66))
+  }
+
+  expected = """
+    Revised: Pink 15 Jan                              2.
+
+                ANN
+        Then why stand there?
+
+                BOB
+        Because I sold the oil,
+        all but the one can.
+
+    The flame goes out.                                                    *
+
+    """
+  expect_pages(original, draft, expected, " --mark 'Pink 15 Jan'")
 }

@@ -2,7 +2,7 @@ import random
 import ./binder { Binder }
 import ./doubts
 import ./explain
-import ./fixtures { labeled, more, paged, right, starred, up_to }
+import ./fixtures { labeled, more, paged, right, scraps, starred, up_to }
 import ./helpers { parsed, reading }
 import ./outline { Outline }
 import ./page_number { PageNumber }
