@@ -1,6 +1,7 @@
 // Directions that read like names or headings, in the midst of the speeches of made-up plays.
 import random
 import server/scenarios { CommandResult, run_command, write_file }
+import ./fixtures { exchange }
 import ./helpers { parsed, reading, with_pages_in }
 import ./main { with_samples }
 import ./revise
@@ -180,6 +181,17 @@ test "a direction that wraps onto an act or a scene doesn't start one" with scen
         No wreckage.
 
     """
+  with_samples(() => {
+    expect run_command("read -", input: input) == CommandResult { stdout: expected }
+  })
+}
+
+test "a name with only an aside under it keeps its speech, though a blank row follows"
+    with scenarios {
+  input = "{exchange("Is there oil?", "There is oil.")}\n            ANN\n            (rising)\n\n"
+    + "    Then light it.\n\n            BOB\n    I will.\n"
+  expected = "ANN\n    Is there oil?\n\nBOB\n    There is oil.\n\n"
+    + "ANN\n    (rising)\n    Then light it.\n\nBOB\n    I will.\n"
   with_samples(() => {
     expect run_command("read -", input: input) == CommandResult { stdout: expected }
   })

@@ -46,8 +46,9 @@ pub fn up_to(last: Size) -> Text { List.filled_by(last, at => "{at + 1}").join("
 // A number's row with a revision's label, for `paged`.
 pub fn labeled(label: Str, form: Str = "#.") -> Text { "Revised: {label}".pad_end(50) + form }
 
-// The bodies of seven short pages.
-pub const dusk = "SCENE 1\n\n{exchange("Is the lamp lit?", "Since dusk.")}"
+// The bodies of some short pages.
+pub const lamp = exchange("Is the lamp lit?", "Since dusk.")
+pub const dusk = "SCENE 1\n\n{lamp}"
 pub const oil = exchange("Who sold the oil?", "Father did.")
 pub const doctor = exchange("To whom?", "The doctor.")
 pub const boat = exchange("And the boat?", "Gone too.")

@@ -1,7 +1,10 @@
 // These tests run the real main on a simulated machine. The tests of other subjects do so too, by
 // the pub helpers here.
 import server/scenarios { CommandResult, run_command, write_file }
-import ./fixtures { far_row, gate_bodies, gate_draft, gate_script, paged, scraps }
+import ./fixtures {
+  boat, door, exchange, far_row, gate_bodies, gate_draft, gate_script, lamp, more, oil, paged, rope,
+  scraps, walk,
+}
 
 const old_script: [u8] = embed "../samples/old.txt"
 const new_draft: [u8] = embed "../samples/new.txt"
@@ -174,5 +177,61 @@ test "a new speaker or mark prints only the page that has the name" with scenari
     gate_script,
     gate_draft.replace("BOB", name),
     paged("1", [gate_bodies[0].replace("BOB", name)], far_row),
+  )
+}
+
+const drifting_pages = paged("1 2", [
+  "SCENE 1\n\nA lamp room.\n\n{exchange("Who is there?\n    BOB", "Only me, and")}{more}",
+  "               BOB (CONT'D)\n       the dog.\n\n               ANN (V.O.)\n       Come in.\n",
+])
+
+test "a shouted name stays spoken, and a speech is whole, though the margin drifts" with scenarios {
+  expected = `{"speakers":["ANN","BOB"],"scenes":[{"heading":"SCENE 1","elements":[`
+    + `{"type":"direction","lines":["A lamp room."]},`
+    + `{"type":"speech","speaker":"ANN","cue":"ANN","parts":[`
+    + `{"type":"dialogue","lines":["Who is there?","BOB"]}]},`
+    + `{"type":"speech","speaker":"BOB","cue":"BOB","parts":[`
+    + `{"type":"dialogue","lines":["Only me, and","the dog."]}]},`
+    + `{"type":"speech","speaker":"ANN","cue":"ANN (V.O.)","parts":[`
+    + `{"type":"dialogue","lines":["Come in."]}]}]}]}`
+  with_samples(() => {
+    expect run_command("read - --json", input: drifting_pages)
+      == CommandResult { stdout: "{json.pretty(expected)}\n" }
+  })
+}
+
+test "explain gives the file's own line numbers, and leaves out the pages' numbers" with scenarios {
+  expected = """
+    names: 8 right of the dialogue
+    headings: 4 left of the dialogue
+    directions: 4 left of the dialogue
+
+    page 1: dialogue is indented by 4
+        3 heading   |SCENE 1
+        5 direction |A lamp room.
+        7 cue       |            ANN
+        8 dialogue  |    Who is there?
+        9 dialogue  |    BOB
+       11 cue       |            BOB
+       12 dialogue  |    Only me, and
+       13 notice    |            (MORE)
+
+    page 2: dialogue is indented by 7
+       16 cue       |               BOB (CONT'D)
+       17 dialogue  |       the dog.
+       19 cue       |               ANN (V.O.)
+       20 dialogue  |       Come in.
+
+    """
+  with_samples(() => {
+    expect run_command("explain -", input: drifting_pages) == CommandResult { stdout: expected }
+  })
+}
+
+test "overflow is lettered to fit between the pages of an earlier revision" with scenarios {
+  expect_pages(
+    paged("1 1A 1B 2", [lamp, oil, boat, door]),
+    [lamp, walk, oil, rope, boat, door].join("\n"),
+    paged("1aA 1AA", [walk, rope]),
   )
 }

@@ -1,6 +1,6 @@
 import server/scenarios { CommandResult, run_command, write_file }
 import ./fixtures {
-  boat, doctor, door, dusk, exchange, oil, omits, paged, right, rope, voyage, walk,
+  boat, doctor, door, dusk, exchange, lamp, oil, omits, paged, right, rope, voyage, walk,
 }
 import ./main { inserted, refusal, with_samples }
 
@@ -108,10 +108,10 @@ test "pages that have lost the form feed between them still go in as two" with s
 }
 
 test "a sheet that has lost the form feed after it still takes out its run" with scenarios {
-  (rain, lamp) = (walk.replace("cold", "rain"), rope.replace("rope", "lamp"))
+  (rain, light) = (walk.replace("cold", "rain"), rope.replace("rope", "lamp"))
   with_samples(() => {
-    expect inserted(six_pages, paged("2", [omits("2 TO 4")]) + paged("5 6", [rain, lamp]))
-      == CommandResult { stdout: paged("1 2 5 6", [dusk, omits("2 TO 4"), rain, lamp]) }
+    expect inserted(six_pages, paged("2", [omits("2 TO 4")]) + paged("5 6", [rain, light]))
+      == CommandResult { stdout: paged("1 2 5 6", [dusk, omits("2 TO 4"), rain, light]) }
   })
 }
 
@@ -139,5 +139,19 @@ test "insert refuses pages that it can't tell apart, and revise never prints suc
     expect packet
       == "    3.\n\n              ANN\n      Count.\n      2.\n\n              BOB\n      No.\n"
     expect inserted(original, packet).exit_code == 0
+  })
+}
+
+test "short pages that are run together are refused, if their numbers stand as speeches do"
+    with scenarios {
+  bodies = [
+    [lamp, walk, rope],
+    [oil, door, plain],
+    [boat, doctor, exchange("Is it far?", "A mile.")],
+  ].map(speeches => speeches.join("\n"))
+  with_samples(() => {
+    packet = paged("1 3", [lamp, boat], "    #.", between: "\n")
+    result = inserted(paged("1 2 3", bodies, "    #."), packet)
+    expect (result.exit_code, result.stdout[..]) == (1, "") and result.stderr.contains("can't tell")
   })
 }

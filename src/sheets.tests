@@ -1,7 +1,7 @@
 // The one sheet that stands for a run of cut pages, in each command.
 import server/scenarios { CommandResult, run_command, write_file }
 import ./fixtures {
-  boat, doctor, door, dusk, labeled, oil, omits, paged, right, rope, starred, voyage, walk,
+  boat, doctor, door, dusk, labeled, lamp, oil, omits, paged, right, rope, starred, voyage, walk,
 }
 import ./main { expect_pages, inserted, refusal, with_samples }
 
@@ -180,4 +180,22 @@ test "a script with a notice for each cut page works as it did" with scenarios {
     expect inserted(paged("1 2 3 4 5", voyage[..5]), paged("2 3 4", [omitted, omitted, omitted]))
       == CommandResult { stdout: original }
   })
+}
+
+test "a page that replaces a sheet leaves nothing to stand for the rest of its run" with scenarios {
+  with_samples(() => {
+    result = inserted(paged("1 2 5", [lamp, omits("2 TO 4"), door]), paged("2", [walk]))
+    expect (result.exit_code, result.stdout) == (0, paged("1 2 5", [lamp, walk, door]))
+    expect result.stderr.contains("2 to 4")
+  })
+}
+
+test "lines that are added where a run was cut are all starred" with scenarios {
+  stars = walk.lines().map(row => if row.is_empty() { copy "\n" } else { "{starred(row)}\n" })
+  expect_pages(
+    paged("1 2 4", [lamp, omits("2 TO 3"), door]),
+    [lamp, walk, door].join("\n"),
+    paged("1A", [stars.join("")], labeled("Green")),
+    " --mark Green",
+  )
 }

@@ -1,7 +1,9 @@
 import random
 import server/scenarios { CommandResult, run_command, write_file }
 import ./doubts
-import ./fixtures { ann, boat, bob, doctor, dusk, exchange, oil, paged, rope, up_to, voyage, walk }
+import ./fixtures {
+  ann, boat, bob, doctor, dusk, exchange, lamp, oil, paged, rope, up_to, voyage, walk,
+}
 import ./helpers { parsed, reading, with_pages_in }
 import ./labels
 import ./main { with_samples }
@@ -168,5 +170,16 @@ test "a new page has the title outside its length, though a file has lost its fo
     result = run_command("revise old - --lines 5", input: draft.replace("\u{c}", each("\u{c}", "")))
     expect (result.exit_code, result.stdout)
       == (0, paged("3", [boat.replace("too", "now")], is_head: false, title_row: header))
+  })
+}
+
+test "revise takes a footer for a title, though only the script has it and it has no form feeds"
+    with scenarios {
+  (footer, mother) = ("{" ".repeat(24)}THE LIGHTHOUSE", oil.replace("Father", "Mother"))
+  with_samples(() => {
+    write_file("old", paged("1 2 3", [lamp, oil, boat], title_row: footer, between: "\n"))
+    result = run_command("revise old -", input: [lamp, mother, boat].join("\n"))
+    expect (result.exit_code, result.stdout) == (0, paged("2", [mother], title_row: footer))
+    expect result.stderr.contains("THE LIGHTHOUSE")
   })
 }
