@@ -63,7 +63,7 @@ There are none.
 - A notice needs brackets, or the colon of "CONTINUED:". A bare MORE is a word like any other,
   and so are (More!) and (2 more).
 - NAME (CONT'D) carries on that speaker's speech, even after a direction, but not after a heading.
-  So do NAME CONT'D and NAME (continuing). One that adds a mark such as (O.S.) starts a new speech.
+  So do NAME CONT'D and NAME (continuing). One that adds an extension such as (O.S.) starts a new speech.
 - A new page repeats the total in `Page 12 of 90`. If the old pages' totals differ, it's the first.
 - A notice is never a running title, and nor is a speaker's name over a number in the dialogue's
   column. A scene's number beside INT. or EXT. isn't a page's.
@@ -128,9 +128,9 @@ There are none.
   of the old page's, it keeps the old page's spacing instead.
 - If a page couldn't otherwise hold a name, one line and (MORE), it has fewer blank rows under the
   name.
-- A page counts as changed if a name that it shows gets a new name or mark, or its (MORE) is no
+- A page counts as changed if a name that it shows gets a new name or extension, or its (MORE) is no
   longer true. It isn't printed again just to add a (MORE) or a NAME (CONT'D), nor for a dropped
-  mark that it never repeated.
+  extension that it never repeated.
 - Among new pages, a row that stands as a page's number does is text if it's between blank rows and
   the script has it after the same line, or if it's under a speaker's name and no old page ends with
   a name.

@@ -41,7 +41,7 @@ million.
 Where an old page began or ended in the middle of a speech with no notice, its replacement gets
 `NAME (CONT'D)` or `(MORE)` there. If its lines only fit on one page without those added notices,
 it has neither. Changing one word within a line prints just that page, unless `--lines` is too short
-for it, or the script would then be misread. A new name, or a mark such as `(V.O.)`, changes only
+for it, or the script would then be misread. A new name, or an extension such as `(V.O.)`, changes only
 the pages that show that name over the speech.
 
 Scripts are UTF-8. Pages end at form feeds or, if there are none, at page numbers such as `12.`,
@@ -149,9 +149,9 @@ words. Stars stand in column 72, or three spaces after the page's longest row if
 - Each new or changed line, counting as few as possible, and the earlier ones if there's a choice. A
   line that's only pushed onto overflow isn't changed. Overflow from a page that stays is all new.
 - The line after a cut that has no lines in its place, or the one before if the cut ended the page.
-- A new name or mark such as `(V.O.)`, but not the speech under it.
+- A new name or extension such as `(V.O.)`, but not the speech under it.
 - `(PAGE OMITTED)` or `(PAGES 2 TO 4 OMITTED)`, and a repeated name such as `ANN (CONT'D)` if its
-  speech is new or now has another name or mark. Other notices and blank rows never have one.
+  speech is new or now has another name or extension. Other notices and blank rows never have one.
 
 Marks aren't text, in a script or a draft. That goes for a label beside a page's number, and a star
 that ends a row in column 60 or beyond, after three or more spaces. So marks alone change no page,

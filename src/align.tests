@@ -1,13 +1,13 @@
 // Lines are parted by slashes, a name is in capitals, and a bar starts a page.
-fn lines_of(marked: Str) -> List<Content> {
-  marked.replace("|", "").split('/').map(text => {
+fn lines_of(shorthand: Str) -> List<Content> {
+  shorthand.replace("|", "").split('/').map(text => {
     Content { kind: if text == text.upper_ascii() { :cue } else { :dialogue }, text, speaker: "" }
   })
 }
 
-fn breaks_of(marked: Str) -> List<Size> {
+fn breaks_of(shorthand: Str) -> List<Size> {
   var breaks = List<Size>()
-  for at, line in marked.split('/').list() { breaks.grow_by(line.count("|"), at) }
+  for at, line in shorthand.split('/').list() { breaks.grow_by(line.count("|"), at) }
   breaks
 }
 

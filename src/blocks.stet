@@ -72,7 +72,7 @@ fn is_alone(block: [Placed]) -> Bool {
 pub fn ruled_out_as_names(rows: [Placed], levels: Layout) -> List<Bool> {
   // Names that are repeated at page breaks may stand directly over their speeches, and no others.
   cues = direct_cues(rows)
-  if levels.gap_below_name > 0 or cues.all(cue => wording.unmarked(cue) != cue) {
+  if levels.gap_below_name > 0 or cues.all(cue => wording.without_continued(cue) != cue) {
     return List.filled(rows.size, false)
   }
 
@@ -90,7 +90,7 @@ pub fn ruled_out_as_names(rows: [Placed], levels: Layout) -> List<Bool> {
       }
 
       // A new page that starts with a direction has NAME (CONT'D) directly over it.
-      if under is :text or wording.unmarked(text) != text {
+      if under is :text or wording.without_continued(text) != text {
         ruled_out.push(false)
         continue
       }

@@ -43,7 +43,7 @@ fn enclosed(bodies: [List<TextRow>]) -> Set<Spot> {
           continue
         }
 
-        is_repeated_name = wording.unmarked(row.text) != row.text
+        is_repeated_name = wording.without_continued(row.text) != row.text
           or (says_more and wording.name_likeness(row.text) == 5)
         says_more = false
         if is_at_break and is_repeated_name { continue }
@@ -60,15 +60,15 @@ fn enclosed(bodies: [List<TextRow>]) -> Set<Spot> {
   found
 }
 
-fn marked_page(take body: List<TextRow>, page: Size, found: Set<Spot>) -> List<TextRow> {
+fn flagged_page(take body: List<TextRow>, page: Size, found: Set<Spot>) -> List<TextRow> {
   claim result.map(row => row.text[..]) == body.map(row => row.text[..])
 
   for at, edit row in body { row.is_in_brackets = found.has((page, at)) }
   body
 }
 
-// The same pages, with each of those rows marked.
-pub fn marked(take bodies: List<List<TextRow>>) -> List<List<TextRow>> {
+// The same pages, with each of those rows flagged.
+pub fn flagged(take bodies: List<List<TextRow>>) -> List<List<TextRow>> {
   claim result.flat_map(body => body).map(row => row.text[..])
     == bodies.flat_map(body => body).map(row => row.text[..])
 
@@ -78,7 +78,7 @@ pub fn marked(take bodies: List<List<TextRow>>) -> List<List<TextRow>> {
     invariant done.flat_map(each => each).map(row => row.text[..])
       == (old bodies)[..page].flat_map(each => each).map(row => row.text[..])
 
-    done.push(marked_page(body, page, found))
+    done.push(flagged_page(body, page, found))
   }
 
   done

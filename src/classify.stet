@@ -105,7 +105,7 @@ fn leads_to_speech(cue: Str, below: [Hint]) -> Bool {
   next = below.find_where(hint => hint is :speech | :name(_) | :heading) else return false
   :name(repeat) = below[next] else return below[next] is :speech
   wording.name_in(repeat) == wording.name_in(cue)
-    and (wording.unmarked(repeat) != repeat or below[..next].has(:notice(:more)))
+    and (wording.without_continued(repeat) != repeat or below[..next].has(:notice(:more)))
 }
 
 fn settle(hints: [Hint]) -> List<Role> {

@@ -1,9 +1,9 @@
 import ./pages
 
-// Each row of `marked` starts with a letter for the role that it should get, and a space: heading,
-// direction, cue, spoken or notice.
-fn check(marked: Str) {
-  rows = marked.lines()
+// Each row of `annotated` starts with a letter for the role that it should get, and a space:
+// heading, direction, cue, spoken or notice.
+fn check(annotated: Str) {
+  rows = annotated.lines()
   text = rows.map(row => row[min(row.size, 2)..]).join("\n")
   bodies = pages.split(text).pages.map(page => page.body())
   levels = layout.learn(bodies) else panic("no layout")

@@ -197,11 +197,11 @@ fn title_that_may_be_spoken(play: Script) -> Row? {
 }
 
 // The rows that were taken for page numbers, though they start in the dialogue's column.
-fn numbers_placed_as_dialogue(play: Script) -> List<(Row, numbering.Mark)> {
-  var found = List<(Row, numbering.Mark)>()
+fn numbers_placed_as_dialogue(play: Script) -> List<(Row, numbering.Folio)> {
+  var found = List<(Row, numbering.Folio)>()
   for at, page in play.book.pages {
-    (row, mark) = (page.unlabeled_row() else continue, page.mark() else continue)
-    if is_placed_as_dialogue(play, at, row) { found.push((row, mark)) }
+    (row, folio) = (page.unlabeled_row() else continue, page.folio() else continue)
+    if is_placed_as_dialogue(play, at, row) { found.push((row, folio)) }
   }
 
   found
@@ -212,9 +212,9 @@ fn numbers_placed_as_dialogue(play: Script) -> List<(Row, numbering.Mark)> {
 fn number_that_may_be_spoken(play: Script) -> Row? {
   suspects = numbers_placed_as_dialogue(play)
   var titles = Map<Text, Int>()
-  for (_, mark) in suspects { titles.increment(mark.title else continue) }
-  suspects.first_where(((_, mark)) => {
-    mark.is_run_in or not (mark.title is some(title) and titles[title] > 1)
+  for (_, folio) in suspects { titles.increment(folio.title else continue) }
+  suspects.first_where(((_, folio)) => {
+    folio.is_run_in or not (folio.title is some(title) and titles[title] > 1)
   })?.0
 }
 
@@ -232,7 +232,7 @@ fn is_borne_out(book: [Page], at: Size, count: Int) -> Bool {
 fn titles_of(page: Page) -> List<(Text, Int)> {
   var titles = List<(Text, Int)>()
   if page.title_row is some(at) { titles.push((page.rows[at].text, page.rows[at].line_number)) }
-  if page.number_row is some(at) and page.mark() is some(mark) and mark.title is some(title) {
+  if page.number_row is some(at) and page.folio() is some(folio) and folio.title is some(title) {
     titles.push((title, page.rows[at].line_number))
   }
 
@@ -278,13 +278,13 @@ fn could_number_page(play: Script, at: Size) -> Bool {
   }
 
   page = play.book.pages[placed.page]
-  marks = numbering.marks_in(page.rows[placed.row.line_number - page.rows[0].line_number])
+  folios = numbering.folios_in(page.rows[placed.row.line_number - page.rows[0].line_number])
   if page.number_row is not none {
-    return marks.any(mark => mark.ornament.form() == play.book.style.ornament.form())
+    return folios.any(folio => folio.ornament.form() == play.book.style.ornament.form())
   }
 
   // Where nothing else shows a page's edge, only its column sets a number apart.
-  not marks.is_empty()
+  not folios.is_empty()
     or (placed.row.indent >= numbering.far_column and role is :text(:direction))
     or [at - 2, at + 2].any(near => play.rows.get(near)?.placed.page != placed.page)
 }

@@ -121,7 +121,7 @@ fn adopt_levels(edit lines: [SetLine], draft: Script, target: Script) {
   }
 }
 
-fn mark_breaks(edit lines: [SetLine]) {
+fn flag_breaks(edit lines: [SetLine]) {
   var needs_speaker = false
   for at in reverse 0..lines.size {
     edit line = lines[at]
@@ -164,7 +164,7 @@ pub fn set(draft: Script, target: Script) -> List<SetLine> {
   (spacing, stays) = (gaps(draft.lines), must_stay_in_block(draft))
   var lines = List<SetLine>(), cue = ""
   for at, line in draft.lines {
-    if line.content.kind is :cue { cue = wording.unmarked(line.content.text) }
+    if line.content.kind is :cue { cue = wording.without_continued(line.content.text) }
     offset = match line.content.kind {
       :cue => target.levels.names.start_of(line.content.text)
       :dialogue => 0
@@ -186,7 +186,7 @@ pub fn set(draft: Script, target: Script) -> List<SetLine> {
     })
   }
 
-  mark_breaks(edit lines)
+  flag_breaks(edit lines)
   adopt_levels(edit lines, draft, target)
   for at in 1..lines.size {
     if not stays[at] { continue }

@@ -30,14 +30,14 @@ fn candidates_anywhere(sheets: [List<Row>], speeches: Speeches) -> List<Found> {
 
   for at, sheet in sheets {
     for row in 0..sheet.size {
-      for mark in marks_in(sheet[row]) {
+      for folio in folios_in(sheet[row]) {
         var place = Place { row }
         for edge in Edge.all {
           beyond = edge.row_beyond(sheet, row) else continue
           if titles.has((edge, sheet[beyond].text)) { place.title_row = beyond }
         }
 
-        found.push(candidate(sheets, at, place, mark, speeches) else continue)
+        found.push(candidate(sheets, at, place, folio, speeches) else continue)
       }
     }
   }
@@ -53,7 +53,7 @@ fn Found.words_to(self, edge: Edge, sheets: [List<Row>]) -> Text? {
   // The notice for a run is a whole page by itself.
   if outer.any(row => wording.omitted_run(row.text) is not none) { return none }
   outer
-    .filter(row => mark_in(row) is none and wording.notice(row.text) is none)
+    .filter(row => folio_in(row) is none and wording.notice(row.text) is none)
     .map(row => row.text)
     .join("")
 }
@@ -70,8 +70,8 @@ fn fit_to_part(candidates: [Found], at_feeds: Numbering, sheets: [List<Row>]) ->
 
   lone = lone_titles(candidates)
   candidates.filter(found => {
-    is_in_line = (found.is_among_lines or found.mark.is_run_in)
-      and found.mark.title is some(title)
+    is_in_line = (found.is_among_lines or found.folio.is_run_in)
+      and found.folio.title is some(title)
       and lone.has(title)
     is_in_header =
       found.words_to(edge, sheets) is some(words) and (words.is_empty() or headers[words] > 1)
@@ -92,9 +92,9 @@ fn Run.new(sheets: [List<Row>], speeches: Speeches) -> Run {
 }
 
 // Whether `later` has the form and column of `earlier`, and the next number. Form feeds between
-// them may mark off pages that show none.
+// them may set off pages that show none.
 fn Run.goes_on(self, earlier: Found, later: Found) -> Bool {
-  (was, now) = (earlier.last_number(), later.mark.number)
+  (was, now) = (earlier.last_number(), later.folio.number)
   is_at_feed = earlier.is_at(:foot, @sheets) or later.is_at(:head, @sheets)
   most_pages = later.sheet - earlier.sheet + (if is_at_feed { 0 } else { 1 })
   is_next = if was.section == now.section {
@@ -107,8 +107,8 @@ fn Run.goes_on(self, earlier: Found, later: Found) -> Bool {
   drift = if earlier.is_in_speech_column == later.is_in_speech_column { @drift } else { 1 }
   is_next
     and earlier.is_above(later)
-    and earlier.mark.ornament.form() == later.mark.ornament.form()
-    and (earlier.mark.column - later.mark.column).abs() <= drift
+    and earlier.folio.ornament.form() == later.folio.ornament.form()
+    and (earlier.folio.column - later.folio.column).abs() <= drift
     and not (later.is_in_speech_column
       and later.titles.is_empty()
       and later.could_count_on_from(earlier))
@@ -132,7 +132,7 @@ fn Run.fill_in(self, known: [Found], others: [Found]) -> List<Found> {
     }
 
     is_missing = ahead.first_items(1).all(next => {
-      (own, shown) = (found.mark.number, next.mark.number)
+      (own, shown) = (found.folio.number, next.folio.number)
       found.is_above(next) and (own.is_before(shown) or own.section != shown.section)
     })
 
@@ -152,7 +152,7 @@ fn numbers_per_sheet(run: [Found], sheet_count: Size) -> List<Int> {
 // If the numbers at form feeds show nothing by themselves, a run may be the scenes', unless it
 // covers nearly the whole play.
 fn parts_the_play(run: [Found], sheets: [List<Row>]) -> Bool {
-  if run is [only] and only.mark.number.number != 2 { return false }
+  if run is [only] and only.folio.number.number != 2 { return false }
 
   // So may numbers that come one to a sheet, if all of them are in the midst of the text.
   lone = lone_titles(run)

@@ -33,7 +33,8 @@ pub data Layout {
   unspoken: Map<UnspokenLevel, Int> = Map(),  // how many rows stand at each level
 }
 
-// How far a row is from where a name would stand. A name may be centered with or without its marks.
+// How far a row is from where a name would stand. A name may be centered with or without its
+// extensions.
 fn NameLevel.distance(self, row: TextRow, margin: Int) -> Int {
   whole = (row.indent - margin - @start_of(row.text)).abs()
   if not @is_centered { return whole }

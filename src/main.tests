@@ -171,7 +171,7 @@ test "revise prints nothing if its pages couldn't be trusted" with scenarios {
   })
 }
 
-test "a new speaker or mark prints only the page that has the name" with scenarios {
+test "a new speaker or extension prints only the page that has the name" with scenarios {
   name = each("CARL", "BOB (V.O.)")
   expect_pages(
     gate_script,

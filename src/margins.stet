@@ -61,7 +61,7 @@ data Stretch {
   step: Int,
   previous_margin: Int,
   widest_drift: Int,
-  marks_breaks: Bool,  // an earlier speech was broken with a (MORE)
+  has_said_more: Bool,  // an earlier speech was broken with a (MORE)
   ending: Ending,
 }
 
@@ -89,7 +89,7 @@ fn Stretch.cue_worth(self, cue: Pair, margin: Int) -> Int {
     } else {
       0
     }
-    :name if wording.unmarked(text) != text => continued_name_worth
+    :name if wording.without_continued(text) != text => continued_name_worth
     :name if cue.gap != @levels.gap_below_name => 0
     :name if @levels.cue_count(text) > 1 and not text.has('!') and not @is_likely_shout(cue) =>
       known_name_worth
@@ -136,7 +136,7 @@ fn Stretch.opening_cost(self, margin: Int) -> Int {
       misplaced_row_cost
     (:mid_sentence, :elsewhere) | (:mid_direction, :dialogue) => broken_sentence_cost
     (:mid_sentence, :name) => interruption_cost
-    (:at_rest, :dialogue) if @marks_breaks or @levels.cue_count(first.text) > 0 =>
+    (:at_rest, :dialogue) if @has_said_more or @levels.cue_count(first.text) > 0 =>
       sudden_speech_cost
     else => 0
   }
@@ -210,7 +210,7 @@ pub fn place(bodies: [List<TextRow>], levels: Layout) -> List<Placed> {
   // Pages drift by a few columns, however close together or far apart their levels are.
   step = levels.step().clamp(4, 10)
   var placed = List<Placed>(), margin = first_margin(bodies, levels)
-  var widest_drift = 0, marks_breaks = false
+  var widest_drift = 0, has_said_more = false
   for page, body in bodies {
     spec above = placed.map(each => each.row)
     var rest = body[..]
@@ -227,12 +227,12 @@ pub fn place(bodies: [List<TextRow>], levels: Layout) -> List<Placed> {
         step,
         previous_margin: margin,
         widest_drift,
-        marks_breaks,
+        has_said_more,
         ending: ending_of(placed, levels),
       }.choose()
 
       widest_drift = max(widest_drift, (choice.margin - margin).abs())
-      marks_breaks = marks_breaks or wording.notice(rows[rows.size - 1].text) == :more
+      has_said_more = has_said_more or wording.notice(rows[rows.size - 1].text) == :more
       margin = choice.margin
       spec before = placed.map(each => each.row)
       for at, row in rows {

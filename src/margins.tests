@@ -42,7 +42,7 @@ test "a page with no names follows on from the one before" {
   expect positions(second_page("Hurry.", [(each(0..=3), "She climbs.")])) == [:elsewhere]
 }
 
-test "a page that's halfway between two levels is marked as a guess" {
+test "a page that's halfway between two levels is flagged as a guess" {
   expect second_page("Hurry.", [(5, "She climbs.")])[0].starts_guess
 }
 

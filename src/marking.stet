@@ -47,19 +47,19 @@ fn changes(original: Script, revised: Script, printed: Set<PageNumber>) -> List<
   found
 }
 
-// The name and the mark that each line stands under.
+// The name and the extension that each line stands under.
 fn cues_of(lines: [Content]) -> List<Text> {
   var cues = List<Text>(), cue = ""
   for line in lines {
-    if line.kind is :cue { cue = wording.unmarked(line.text) }
+    if line.kind is :cue { cue = wording.without_continued(line.text) }
     cues.push(copy cue)
   }
 
   cues
 }
 
-// For each line, whether its speech is new or now has another name or mark. That goes by the last
-// line of the speech that isn't new, since a name can be cut, or move to another page.
+// For each line, whether its speech is new or now has another name or extension. That goes by the
+// last line of the speech that isn't new, since a name can be cut, or move to another page.
 fn in_new_speech(was: [Content], now: [Content], changed: [Change]) -> List<Bool> {
   (old_cues, new_cues) = (cues_of(was), cues_of(now))
   var answers = List<Bool>(), is_new = true

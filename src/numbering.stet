@@ -92,8 +92,8 @@ pub fn Style.row(self, number: PageNumber) -> Text {
   "{" ".repeat(@column)}{@ornament.before}{number}{@ornament.after}"
 }
 
-// A row that reads like a page number.
-pub data Mark {
+// A folio is a page number as it's typed on a row, or anything that reads like one.
+pub data Folio {
   number: PageNumber,
   ornament: Ornament,
   column: Int,
@@ -125,29 +125,29 @@ fn before_total(text: Str) -> Str {
   start.strip_suffix(" of ") else start.strip_suffix(" OF ") else text
 }
 
-fn parse_mark(text: Str, column: Int) -> Mark? {
+fn parse_folio(text: Str, column: Int) -> Folio? {
   (_, worded) = unicode.split_prefix_where(text, char => is_flourish(char) and char != '.')
   rest = worded.trim_prefix("Page ").trim_prefix("PAGE ").trim_prefix("page ").trim_prefix("p. ")
   bare = before_total(unicode.split_suffix_where(rest, is_flourish).0)
   number = try page_number.parse(bare)
   ornament = Ornament { before: text[..text.size - rest.size], after: rest[bare.size..] }
-  Mark { number, ornament, column }
+  Folio { number, ornament, column }
 }
 
 // Reads a number that has its row to itself, or that stands far to the right of a running title.
-pub fn mark_in(row: Row) -> Mark? {
-  (title, some(last)) = row.text.cut_last_text("   ") else return parse_mark(row.text, row.indent)
-  mark = try parse_mark(last, rows.column_after(row.source.cut_last_text(last).0))
-  is_scene_number = mark.ornament == Ornament { before: "", after: "" }
+pub fn folio_in(row: Row) -> Folio? {
+  (title, some(last)) = row.text.cut_last_text("   ") else return parse_folio(row.text, row.indent)
+  folio = try parse_folio(last, rows.column_after(row.source.cut_last_text(last).0))
+  is_scene_number = folio.ornament == Ornament { before: "", after: "" }
     and (wording.is_heading(row.text) or row.text.starts_with("{last} "))
-  if mark.column < far_column or is_scene_number { return none }
-  Mark { ..mark, title: title.trim_end() }
+  if folio.column < far_column or is_scene_number { return none }
+  Folio { ..folio, title: title.trim_end() }
 }
 
 // Reads a number that stands to the left of a running title.
-fn mark_before_title(row: Row) -> Mark? {
+fn folio_before_title(row: Row) -> Folio? {
   (first, some(rest)) = row.text.cut_text("   ") else return none
-  mark = try parse_mark(first, row.indent)
+  folio = try parse_folio(first, row.indent)
   title = rest.trim_start()
   is_scene_number = wording.is_heading(row.text)
     or wording.notice(title) is not none
@@ -156,15 +156,15 @@ fn mark_before_title(row: Row) -> Mark? {
   if is_scene_number { return none }
 
   title_column = rows.column_after(row.source.cut_last_text(title).0)
-  Mark { ..mark, title, is_run_in: title_column < far_column }
+  Folio { ..folio, title, is_run_in: title_column < far_column }
 }
 
 // Each way to read the row in a script with form feeds. A title such as 1984 gives it two.
-pub fn marks_in(row: Row) -> List<Mark> {
-  var marks = List<Mark>()
-  if mark_in(row) is some(mark) { marks.push(mark) }
-  if mark_before_title(row) is some(mark) { marks.push(mark) }
-  marks
+pub fn folios_in(row: Row) -> List<Folio> {
+  var folios = List<Folio>()
+  if folio_in(row) is some(folio) { folios.push(folio) }
+  if folio_before_title(row) is some(folio) { folios.push(folio) }
+  folios
 }
 
 // The row without any label beside what reads as a number.
@@ -174,11 +174,11 @@ pub fn unlabeled(row: Row) -> Row {
 
   if row.label is not none { return row }
   bare = labels.take_off(row) else return row
-  if bare.is_blank() or marks_in(bare).is_empty() { row } else { bare }
+  if bare.is_blank() or folios_in(bare).is_empty() { row } else { bare }
 }
 
 spec fn reads_as(row: Row, number: PageNumber) -> Bool {
-  any mark in marks_in(row) { mark.number == number }
+  any folio in folios_in(row) { folio.number == number }
 }
 
 pub spec fn shows(row: Row, number: PageNumber) -> Bool {
@@ -213,7 +213,7 @@ fn starts_speech(row: Row, above: Row) -> Bool {
     and wording.name_likeness(above.text) >= 3
     and wording.name_likeness(row.text) < 3
     and not wording.is_heading(row.text)
-    and mark_in(row) is none
+    and folio_in(row) is none
 }
 
 // The columns in which a script's speeches start, and the names above them.
@@ -235,7 +235,7 @@ pub data Found {
   sheet: Size,
   row: Size,
   title_row: Size?,
-  mark: Mark,
+  folio: Folio,
   titles: List<Text>,    // on either of those rows
   is_among_lines: Bool,  // it touches other text, or the nearest row ends in a number too
   is_clear_of_text: Bool,
@@ -246,7 +246,7 @@ pub data Found {
   run: PageRun?,                // the notice beside it says that its page stands for these
 }
 
-fn Found.last_number(self) -> PageNumber { @mark.number.through(@run) }
+fn Found.last_number(self) -> PageNumber { @folio.number.through(@run) }
 
 // The first and the last of its rows.
 pub fn Found.top(self) -> Size { min(@row, @title_row else @row) }
@@ -254,7 +254,7 @@ pub fn Found.bottom(self) -> Size { max(@row, @title_row else @row) }
 
 // Whether the row that it points to reads as its number, with any title's row beside it.
 pub spec fn Found.is_on(self, sheet: [Row]) -> Bool {
-  Place { row: @row, title_row: @title_row }.is_in(sheet) and shows(sheet[@row], @mark.number)
+  Place { row: @row, title_row: @title_row }.is_in(sheet) and shows(sheet[@row], @folio.number)
 }
 
 pub spec fn Found.is_in(self, sheets: [List<Row>]) -> Bool {
@@ -265,30 +265,30 @@ fn candidate(
   sheets: [List<Row>],
   sheet: Size,
   place: Place,
-  mark: Mark,
+  folio: Folio,
   speeches: Speeches,
   may_touch_text: Bool = false,
 ) -> Found? {
   proved require sheet < sheets.size and place.is_in(sheets[sheet])
-  proved require marks_in(sheets[sheet][place.row]).has(mark)
+  proved require folios_in(sheets[sheet][place.row]).has(folio)
   claim if result is some(found) { found.is_in(sheets) }
 
   (all_rows, row) = (sheets[sheet], place.row)
   (top, bottom) = (min(row, place.title_row else row), max(row, place.title_row else row))
   (above, below) = (all_rows[..top].last_items(25), all_rows[bottom + 1..].first_items(25))
-  is_far = mark.column >= far_column
+  is_far = folio.column >= far_column
   is_clear_of_text =
-    is_far or not (uses_column(above, mark.column) or uses_column(below, mark.column))
+    is_far or not (uses_column(above, folio.column) or uses_column(below, folio.column))
 
   // A number that's directly under other text is most likely spoken.
   stands_alone = not rows.has_text(above.last_items(1))
     and (is_clear_of_text or not rows.has_text(below.first_items(1)))
-  if not (stands_alone or is_far or may_touch_text or mark.title is not none) { return none }
+  if not (stands_alone or is_far or may_touch_text or folio.title is not none) { return none }
 
   starts_as_speech = [-1, 0, 1].any(miss => speeches.columns.has(all_rows[row].indent + miss))
   is_in_speech_column = starts_as_speech and not is_far
   var titles = List<Text>()
-  if mark.title is some(title) { titles.push(title) }
+  if folio.title is some(title) { titles.push(title) }
   if place.title_row is some(at) {
     if is_in_speech_column and speeches.names.has(wording.name_in(all_rows[at].text)) {
       return none
@@ -298,19 +298,19 @@ fn candidate(
   }
 
   touches_text = rows.has_text(above.last_items(1)) or rows.has_text(below.first_items(1))
-  ends_line = starts_as_speech and mark.title is not none and touches_text
+  ends_line = starts_as_speech and folio.title is not none and touches_text
   is_alone = not (rows.has_text(all_rows[..top]) or rows.has_text(all_rows[bottom + 1..]))
   nearest = [
     above.last_where(near => not near.is_blank()),
     below.first_where(near => not near.is_blank()),
   ]
   is_among_lines =
-    touches_text or nearest.any(near => near is some(other) and mark_in(other) is not none)
+    touches_text or nearest.any(near => near is some(other) and folio_in(other) is not none)
   Found {
     sheet,
     row,
     title_row: place.title_row,
-    mark,
+    folio,
     titles,
     is_among_lines,
     is_clear_of_text,
@@ -321,13 +321,13 @@ fn candidate(
       and [0, 1].any(column => speeches.columns.has(column))
       and rows.has_text(above.last_items(1))
       and rows.has_text(below.first_items(1)),
-    run: run_beside(all_rows, :foot, bottom, mark) else run_beside(all_rows, :head, top, mark),
+    run: run_beside(all_rows, :foot, bottom, folio) else run_beside(all_rows, :head, top, folio),
   }
 }
 
-fn run_beside(sheet: [Row], edge: Edge, row: Size, mark: Mark) -> PageRun? {
+fn run_beside(sheet: [Row], edge: Edge, row: Size, folio: Folio) -> PageRun? {
   run = try wording.omitted_run(sheet[try edge.row_beyond(sheet, row)].text)
-  if run.starts_at(mark.number) { run } else { none }
+  if run.starts_at(folio.number) { run } else { none }
 }
 
 fn uses_column(near: [Row], column: Int) -> Bool {
@@ -342,9 +342,9 @@ fn candidates_at(edge: Edge, sheets: [List<Row>], speeches: Speeches) -> List<Fo
   for at, sheet in sheets {
     var forms = Set<Ornament>()
     for place in edge.places_in(sheet) {
-      for mark in marks_in(sheet[place.row]) {
-        next = candidate(sheets, at, place, mark, speeches) else continue
-        if forms.add(mark.ornament.form()) { found.push(next) }
+      for folio in folios_in(sheet[place.row]) {
+        next = candidate(sheets, at, place, folio, speeches) else continue
+        if forms.add(folio.ornament.form()) { found.push(next) }
       }
     }
   }
@@ -370,30 +370,30 @@ fn Found.has_title_among(self, titles: Set<Text>) -> Bool {
 fn Found.could_count_on_from(self, earlier: Found) -> Bool {
   is_close = @sheet == earlier.sheet and @row - earlier.row < min_page_rows
   is_plain =
-    @mark.ornament.before.is_empty() and (@is_in_speech_column or not @mark.ornament.has_total())
+    @folio.ornament.before.is_empty() and (@is_in_speech_column or not @folio.ornament.has_total())
   is_close and is_plain and earlier.run is none
 }
 
 fn Found.follows(self, earlier: Found) -> Bool {
   last = earlier.last_number()
   not @could_count_on_from(earlier)
-    and last.is_before(@mark.number)
-    and @mark.number.number - last.number <= 1
+    and last.is_before(@folio.number)
+    and @folio.number.number - last.number <= 1
 }
 
 fn Found.could_be_spoken(self) -> Bool {
   if @ends_line { return true }
 
   // "Page 2" or "- 2 -" is seldom spoken, but a page seldom has nothing but its number either.
-  if not @mark.ornament.before.is_empty() { return @is_in_speech_column and @is_alone }
+  if not @folio.ornament.before.is_empty() { return @is_in_speech_column and @is_alone }
 
   // A page that has drifted may have a speech where no other page does.
-  @is_in_speech_column or @mark.column < middle_column
+  @is_in_speech_column or @folio.column < middle_column
 }
 
 // Whether it could number an item of a list, with words of its own close by.
 fn Found.could_be_item(self, lone_titles: Set<Text>) -> Bool {
-  (@mark.is_run_in or @title_row is not none) and @has_title_among(lone_titles)
+  (@folio.is_run_in or @title_row is not none) and @has_title_among(lone_titles)
 }
 
 fn Found.is_unlike_speech(self) -> Bool { @is_clear_of_text and not @could_be_spoken() }
@@ -420,7 +420,7 @@ fn usual_column(series: [Found]) -> Int {
 
   has_sure = series.any(found => found.is_unlike_speech())
   trusted = series.filter(found => found.is_unlike_speech() or not has_sure)
-  trusted.map(found => found.mark.column).sorted()[trusted.size / 2]
+  trusted.map(found => found.folio.column).sorted()[trusted.size / 2]
 }
 
 fn is_in_sequence(series: [Found], at: Size) -> Bool {
@@ -437,21 +437,21 @@ fn without_other_numbers(series: [Found]) -> List<Found> {
   for at, found in series {
     // A scene that has only one page may have a number such as II-3-1, which is in no sequence.
     may_be_alone = if series.size > 1 {
-      not found.mark.number.section.is_empty()
+      not found.folio.number.section.is_empty()
     } else {
-      found.mark.column >= far_column and found.titles.size == 1
+      found.folio.column >= far_column and found.titles.size == 1
     }
 
     has_own_words = (found.has_title_among(lone) and not may_be_alone)
       or (found.is_among_lines
         and not found.titles.is_empty()
-        and found.mark.number.section.is_empty())
+        and found.folio.number.section.is_empty())
     interrupts_run = at > 0 and series.get(at + 1) is some(next) and next.follows(series[at - 1])
     is_suspect = found.ends_line
       or found.could_label_be_spoken
       or has_own_words
       or interrupts_run
-      or found.mark.number.number >= earliest_year
+      or found.folio.number.number >= earliest_year
     if not is_suspect or is_in_sequence(series, at) or found.run is not none { kept.push(found) }
   }
 
@@ -462,7 +462,7 @@ fn without_other_numbers(series: [Found]) -> List<Found> {
 fn likeliest_series(candidates: [Found], sheet_count: Int) -> List<Found> {
   claim every found in result { candidates.has(found) }
 
-  groups = candidates.group_by(found => found.mark.ornament.form()).values()
+  groups = candidates.group_by(found => found.folio.ornament.form()).values()
   likeliest =
     groups.max_by(group => evidence(without_other_numbers(group), sheet_count)) else return []
   series = without_other_numbers(likeliest)
@@ -475,15 +475,15 @@ fn without_strays(series: [Found]) -> List<Found> {
   claim every found in result { series.has(found) }
 
   column = usual_column(series)
-  taken = Set.of(series.filter(found => found.is_near(column)).map(found => found.mark.number))
+  taken = Set.of(series.filter(found => found.is_near(column)).map(found => found.folio.number))
   var kept = List<Found>()
   for at, found in series {
     fills_gap = is_in_sequence(series, at)
-      and not taken.has(found.mark.number)
+      and not taken.has(found.folio.number)
       and not (found.is_alone and found.could_be_spoken())
       and ((found.is_clear_of_text and not found.is_in_speech_column)
-        or not found.mark.ornament.before.is_empty()
-        or (found.mark.title is not none and not found.mark.is_run_in))
+        or not found.folio.ornament.before.is_empty()
+        or (found.folio.title is not none and not found.folio.is_run_in))
     if found.is_near(column) or fills_gap { kept.push(found) }
   }
 
@@ -491,7 +491,7 @@ fn without_strays(series: [Found]) -> List<Found> {
 }
 
 fn Found.is_near(self, column: Int) -> Bool {
-  @mark.column >= far_column or (@mark.column - column).abs() <= usual_drift
+  @folio.column >= far_column or (@folio.column - column).abs() <= usual_drift
 }
 
 pub data Numbering {
@@ -504,9 +504,9 @@ fn Numbering.new(edge: Edge, take found: List<Found>) -> Numbering {
   if found.is_empty() { return Numbering {} }
   style = Style {
     edge,
-    ornament: found[0].mark.ornament,
+    ornament: found[0].folio.ornament,
     column: usual_column(found),
-    columns: Set.of(found.map(each => each.mark.column)),
+    columns: Set.of(found.map(each => each.folio.column)),
   }
 
   Numbering { style, found }
@@ -527,7 +527,7 @@ fn by_ends(sheets: [List<Row>], take series: List<Found>) -> Numbering {
   first = series.first() else return Numbering {}
   if first.is_at(:head, sheets) { return Numbering(:head, series) }
   if series[series.size - 1].is_at(:foot, sheets) { return Numbering(:foot, series) }
-  if first.mark.number.number != 1 { return Numbering(:head, series) }
+  if first.folio.number.number != 1 { return Numbering(:head, series) }
 
   // What's above a 1 is either front matter or page 1 itself.
   sheet = sheets[first.sheet]
@@ -550,10 +550,10 @@ fn by_sequence(sheets: [List<Row>], speeches: Speeches) -> Numbering {
   if sheets is [only] {
     var anywhere = List<Found>()
     for row in 0..only.size {
-      for mark in marks_in(only[row]) {
+      for folio in folios_in(only[row]) {
         // A title to the right needs form feeds.
-        if mark_in(only[row]) != mark { continue }
-        anywhere.push(candidate(sheets, 0, Place { row }, mark, speeches) else continue)
+        if folio_in(only[row]) != folio { continue }
+        anywhere.push(candidate(sheets, 0, Place { row }, folio, speeches) else continue)
       }
     }
 
@@ -587,15 +587,15 @@ fn by_labels(edge: Edge, sheets: [List<Row>], speeches: Speeches) -> List<Found>
   for at, sheet in sheets {
     outer = try edge.row_in(sheet)
     if sheet[outer].label is none { return none }
-    own = try marks_in(sheet[outer]).first()
+    own = try folios_in(sheet[outer]).first()
     for row in 0..sheet.size {
       if sheet[row].label is none { continue }
-      mark = try marks_in(sheet[row]).first()
-      is_alike = mark.ornament.form() == own.ornament.form()
-        and mark.column == own.column
-        and mark.title is none
+      folio = try folios_in(sheet[row]).first()
+      is_alike = folio.ornament.form() == own.ornament.form()
+        and folio.column == own.column
+        and folio.title is none
       if row == outer or (is_alike and edge.sets_off(sheet, row)) {
-        found.push(try candidate(sheets, at, Place { row }, mark, speeches, row != outer))
+        found.push(try candidate(sheets, at, Place { row }, folio, speeches, row != outer))
       }
     }
   }
@@ -628,14 +628,14 @@ pub fn learn(typed: [List<Row>]) -> Numbering {
 }
 
 // Where a replacement page shows its number. Only the script's own form can be told from a title.
-pub fn Style.number_on(self, sheet: [Row]) -> (Place, Mark)? {
+pub fn Style.number_on(self, sheet: [Row]) -> (Place, Folio)? {
   for place in @edge.places_in(sheet) {
     if place.title_row is not none and sheet.count(row => not row.is_blank()) == 2 { continue }
-    for mark in marks_in(unlabeled(sheet[place.row])) {
-      if mark.ornament.form() == @ornament.form() { return (place, mark) }
+    for folio in folios_in(unlabeled(sheet[place.row])) {
+      if folio.ornament.form() == @ornament.form() { return (place, folio) }
     }
   }
 
   row = try @edge.row_in(sheet)
-  (Place { row }, try mark_in(unlabeled(sheet[row])))
+  (Place { row }, try folio_in(unlabeled(sheet[row])))
 }

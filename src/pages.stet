@@ -88,8 +88,8 @@ pub spec fn Page.sets_aside_only(self, title: Title?) -> Bool {
 pub fn Page.unlabeled_row(self) -> Row? { numbering.unlabeled(@rows[try @number_row]) }
 
 // How its number's row was read.
-pub fn Page.mark(self) -> numbering.Mark? {
-  numbering.marks_in(try @unlabeled_row()).first_where(mark => mark.number == @number)
+pub fn Page.folio(self) -> numbering.Folio? {
+  numbering.folios_in(try @unlabeled_row()).first_where(folio => folio.number == @number)
 }
 
 fn Page.sets_aside(self, at: Size) -> Bool {
@@ -171,7 +171,7 @@ fn Leaf.new(sheet: [Row], start: Size, end: Size, found: Found) -> Leaf {
   title_row: Size? = if found.title_row is some(row) { row - start } else { none }
   Leaf {
     rows: sheet[start..end],
-    shown: found.mark.number,
+    shown: found.folio.number,
     number_row: found.row - start,
     title_row,
   }
@@ -316,9 +316,9 @@ pub fn split(text: Str, reading: Reading = :as_typed) -> Book {
 
 // Reads one replacement for a page of this book. It's none if that shows no number.
 pub fn replacement(sheet: [Row], book: Book) -> Page? {
-  (place, mark) = try book.style.number_on(sheet)
+  (place, folio) = try book.style.number_on(sheet)
   page = Page {
-    number: mark.number,
+    number: folio.number,
     rows: sheet,
     number_row: place.row,
     title_row: place.title_row,

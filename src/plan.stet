@@ -117,7 +117,7 @@ fn reads_alike(was: SetLine, now: SetLine) -> Bool {
 // Whether a name that's repeated above the old line, if there is one, would do for the new line.
 fn keeps_cue(was: SetLine, now: SetLine) -> Bool {
   shown = was.repeated_cue else return true
-  now.cue == was.cue or now.cue == wording.unmarked(shown)
+  now.cue == was.cue or now.cue == wording.without_continued(shown)
 }
 
 // Whether the draft's lines from `start` up to `end` have this old page's words and kinds.
@@ -132,11 +132,13 @@ spec fn Planner.has_same_text(self, page: Int, start: Int, end: Int) -> Bool {
     }
 }
 
-// The same, with no new name or mark for a speech whose name the page repeats.
+// The same, with no new name or extension for a speech whose name the page repeats.
 spec fn Planner.is_unchanged(self, page: Int, share: Span) -> Bool {
   @has_same_text(page, share.start, share.end) and every at in 0..share.end - share.start {
     (was, cue) = (@before.lines[@old_breaks[page] + at], @after.lines[share.start + at].cue[..])
-    not (was.repeated_cue is some(shown) and cue != was.cue and cue != wording.unmarked(shown))
+    not (was.repeated_cue is some(shown)
+      and cue != was.cue
+      and cue != wording.without_continued(shown))
   }
 }
 

@@ -73,18 +73,18 @@ fn follows_dialogue(above: [Classified]) -> Bool {
 }
 
 // Whether the cue at `at`, which names the current speaker, only carries on the speech that
-// `opening_cue` began. One that adds a mark such as (V.O.) starts a new speech, and so does one
-// that drops it after a direction.
+// `opening_cue` began. One that adds an extension such as (V.O.) starts a new speech, and so does
+// one that drops it after a direction.
 fn carries_on(rows: [Classified], at: Size, opening_cue: Str) -> Bool {
   cue = rows[at].placed.row.text
   if follows_more(rows[..at]) {
-    return wording.marks_in(opening_cue).contains(wording.marks_in(cue))
+    return wording.extensions_in(opening_cue).contains(wording.extensions_in(cue))
   }
 
-  bare = wording.unmarked(cue)
-  is_marked = bare != cue or rows.get(at + 1)?.role == :notice(:continued)
-  is_marked
-    and (bare == wording.unmarked(opening_cue)
+  bare = wording.without_continued(cue)
+  is_continued = bare != cue or rows.get(at + 1)?.role == :notice(:continued)
+  is_continued
+    and (bare == wording.without_continued(opening_cue)
       or (bare == wording.name_in(cue) and follows_dialogue(rows[..at])))
 }
 

@@ -187,7 +187,7 @@ test "a jumble is read or refused, but never crashes" (
   _ = marked(original, draft, revision.text, "2.")
 }
 
-test "a cue's new mark reaches each page of its speech" {
+test "a cue's new extension reaches each page of its speech" {
   original = parsed("ANN\n    One,\n(MORE)\n\u{c}ANN (CONT'D)\n    two.\n")
   packet = replacement_pages(original, parsed("ANN (OFF)\n    One,\n    two.\n"), none).text
   expect packet.contains("ANN (OFF)\n") and packet.contains("ANN (OFF) (CONT'D)\n")
@@ -435,7 +435,7 @@ test "a draft isn't refused because the first remedy for it was a dead end" {
   expect is_faithful(original, replacement_pages(original, draft, none).text, draft)
 }
 
-type Recasting = new_name | new_mark
+type Recasting = new_name | new_extension
 
 // Returns false if a hand-typed script was misread.
 fn recast_one_speech(first: Habits?, recasting: Recasting, adds_scene: Bool, seed: Int) -> Bool {
@@ -467,7 +467,7 @@ fn recast_one_speech(first: Habits?, recasting: Recasting, adds_scene: Bool, see
   true
 }
 
-test "a new name or mark prints just the pages that show that name" (
+test "a new name or extension prints just the pages that show that name" (
   first: Habits?,
   recasting: Recasting,
   adds_scene: Bool,
@@ -476,7 +476,7 @@ test "a new name or mark prints just the pages that show that name" (
   _ = recast_one_speech(first, recasting, adds_scene, seed)
 }
 
-test "a mark that's dropped doesn't change a page that never repeated it" {
+test "an extension that's dropped doesn't change a page that never repeated it" {
   text = "ANN (OFF)\n    One,\n(MORE)\n\u{c}ANN (CONT'D)\n    two.\n"
   expect pages_for_word(text, " (OFF)", "") == ["1"]
 }

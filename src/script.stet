@@ -39,7 +39,7 @@ fn bodies_of(book: Book) -> List<List<TextRow>> {
 
   var bodies = List<List<TextRow>>()
   for page in book.pages { bodies.push(page.body()) }
-  brackets.marked(bodies)
+  brackets.flagged(bodies)
 }
 
 // It's none if there's no speech to learn the levels from.

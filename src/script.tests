@@ -16,7 +16,7 @@ fn summary(text: Str) -> Text {
     .join(" ")
 }
 
-test "a speech is rejoined, however the break is marked" {
+test "a speech is rejoined, however the break is shown" {
   foot_and_head = each(
     "{name}(MORE)\n\u{c}   {name}ANN (CONT'D)\n",
     "{speech}(more)\n\n{name}{name}(CONTINUED)\n\u{c}CONTINUED:\n\n   {name}ANN\n",
@@ -154,7 +154,7 @@ test "a line in brackets isn't dropped for having a notice's word in it" {
   expect summary("{name}ANN\n{speech}     (10 more)\n{speech}Go.") == "<ANN> [(10 more)] ANN: Go."
 }
 
-test "a mark that a speech gains after (MORE) is kept" {
+test "an extension that a speech gains after (MORE) is kept" {
   expect summary(
     "{name}ANN\n{speech}I saw\n{name}(MORE)\n\u{c}{name}ANN (O.S.) (CONT'D)\n{speech}a ship."
   ) == "<ANN> ANN: I saw <ANN (O.S.) (CONT'D)> ANN: a ship."
@@ -165,9 +165,9 @@ test "CONT'D without its brackets isn't part of a name" {
     == "<ANN> ANN: I saw ANN: a ship."
 }
 
-test "however a speech is resumed, it keeps its speaker, and is whole unless it gains a mark" {
+test "however a speech is resumed, it keeps its speaker, and is whole unless it gains an extension" {
   first = each("", " (V.O.)")
-  (second, mark) = each(
+  (second, extension) = each(
     (" (CONT'D)", ""),
     (" CONT'D", ""),
     (" - Cont’d.", ""),
@@ -179,7 +179,7 @@ test "however a speech is resumed, it keeps its speaker, and is whole unless it 
     (" (CONT'D) (whispering)", "whispering"),
   )
   foot = each(copy "", "{name}(MORE)\n")
-  cue: Text = if first.contains(mark) { "" } else { "<ANN{second}> " }
+  cue: Text = if first.contains(extension) { "" } else { "<ANN{second}> " }
   expect summary("{name}ANN{first}\n{speech}I saw\n{foot}\u{c}{name}ANN{second}\n{speech}a ship.")
     == "<ANN{first}> ANN: I saw {cue}ANN: a ship."
 }

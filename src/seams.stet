@@ -1,6 +1,6 @@
 // Finds where replacement pages part, if the form feeds between them have been lost. Their numbers
 // needn't run on, so those are only known by standing just as the script's own do.
-import ./numbering { Mark, Style }
+import ./numbering { Folio, Style }
 import ./pages { Book }
 import ./rows { Row }
 import ./wording
@@ -12,23 +12,23 @@ pub data Unclear { line_number: Int }
 data Seam {
   row: Size,
   cut: Size,
-  mark: Mark,
+  folio: Folio,
   is_labeled: Bool,
   is_apart: Bool,   // it has a blank row on its outer side too, as no printed page's number has
   is_jammed: Bool,  // it touches a row that it can't be in one direction with
 }
 
 fn seams_in(sheet: [Row], style: Style) -> List<Seam> {
-  (own, own_mark) = style.number_on(sheet) else return []
+  (own, own_folio) = style.number_on(sheet) else return []
   var found = List<Seam>()
   for at, row in sheet {
     if at == own.row or row.is_blank() or not style.edge.sets_off(sheet, at) { continue }
 
     bare = numbering.unlabeled(row)
-    mark = numbering.marks_in(bare).first_where(each => {
-      [style.ornament, own_mark.ornament].any(known => known.form() == each.ornament.form())
-        and (style.columns.has(each.column) or each.column == own_mark.column)
-        and (each.title is none or each.title == own_mark.title)
+    folio = numbering.folios_in(bare).first_where(each => {
+      [style.ornament, own_folio.ornament].any(known => known.form() == each.ornament.form())
+        and (style.columns.has(each.column) or each.column == own_folio.column)
+        and (each.title is none or each.title == own_folio.title)
     }) else continue
 
     var outer = at
@@ -41,7 +41,7 @@ fn seams_in(sheet: [Row], style: Style) -> List<Seam> {
     found.push(Seam {
       row: at,
       cut,
-      mark,
+      folio,
       is_labeled: bare.label is not none,
       is_apart: next.is_blank(),
       is_jammed: not next.is_blank()
@@ -102,20 +102,20 @@ fn Precedent.shows_as_text(self, seam: Seam, row: Row, rows_above: [Row]) -> Boo
 
   // A name that's shouted stands in the dialogue's column, and the page's own number isn't a name.
   starts = numbering.speech_starts(rows_above)
-    .filter(start => numbering.marks_in(numbering.unlabeled(start.name)).is_empty())
+    .filter(start => numbering.folios_in(numbering.unlabeled(start.name)).is_empty())
   starts.last()?.column == row.indent and starts.all(start => start.column != above.indent)
 }
 
 // Whether a line of the play could stand and read as this number does, on the pages around it.
 fn Precedent.could_be_text(self, seam: Seam, row: Row, around: [Row]) -> Bool {
-  column = seam.mark.column
+  column = seam.folio.column
   if seam.is_labeled { return false }
   if @lines.has(row.text) { return true }
   if column >= numbering.far_column { return false }
 
   // "Page 2" or "- 2 -" might be spoken, but is hardly a direction.
   numbering.speech_starts(around).any(start => (start.column - column).abs() <= 1)
-    or (seam.mark.ornament.before.is_empty()
+    or (seam.folio.ornament.before.is_empty()
       and not seam.is_jammed
       and [-1, 0, 1].any(miss => @columns.has(column + miss)))
 }

@@ -64,7 +64,7 @@ fn Typesetter.print_line(self, at: Size, is_first: Bool, bare: Bare = Bare {}) -
   needs_cue = line.restates_cue or (is_first and line.runs_on)
   if not needs_cue or (is_first and bare.head) { return [own] }
 
-  cue = @in_name_column(gap, "{line.cue} {wording.continued_mark}")
+  cue = @in_name_column(gap, "{line.cue} {wording.continued_suffix}")
   [cue, Printed { ..own, gap: line.gap_below_cue }]
 }
 

@@ -9,7 +9,7 @@ pub type Notice =
   | omitted    // The page keeps its number, or a run of them, but the text has been cut.
 
 pub const more_notice = "(MORE)"
-pub const continued_mark = "(CONT'D)"
+pub const continued_suffix = "(CONT'D)"
 pub const omitted_notice = "(PAGE OMITTED)"
 
 pub fn run_notice(run: PageRun) -> Text { "(PAGES {run.first} TO {run.last} OMITTED)" }
@@ -55,13 +55,15 @@ pub fn notice(text: Str) -> Notice? {
   }
 }
 
-fn is_continued_mark(word: Str) -> Bool { says_continued(word) or letters_of(word) == "CONTINUING" }
+fn is_continued_suffix(word: Str) -> Bool {
+  says_continued(word) or letters_of(word) == "CONTINUING"
+}
 
 fn is_separator(char: Char) -> Bool { char is ' ' | ',' | ';' | '/' | '-' | '–' | '—' }
 
 // Turns "ANN - CONT'D" into "ANN", and "V.O., CONT'D" into "V.O.". Only the short forms count,
 // since a spoken line may end in "continued".
-fn without_last_mark(text: Str) -> Str {
+fn without_bare_continued(text: Str) -> Str {
   (start, word) = unicode.split_suffix_where(text, char => not is_separator(char))
   if start.is_empty()
       or word.has(')')
@@ -74,18 +76,18 @@ fn without_last_mark(text: Str) -> Str {
 }
 
 // Turns "ANN (V.O.) (CONT'D)" into "ANN (V.O.)".
-pub fn unmarked(cue: Str) -> Text {
+pub fn without_continued(cue: Str) -> Text {
   var opened: Size? = none
   for at, byte in cue.bytes {
     if byte is '(' | '[' { opened = at }
     if byte is ')' | ']' and opened is some(start) {
-      if is_continued_mark(cue[start..at]) { return cue[..start].trim_end() + cue[at + 1..] }
-      kept = without_last_mark(cue[start..at])
+      if is_continued_suffix(cue[start..at]) { return cue[..start].trim_end() + cue[at + 1..] }
+      kept = without_bare_continued(cue[start..at])
       if kept.size < at - start { return cue[..start] + kept + cue[at..] }
     }
   }
 
-  without_last_mark(cue)
+  without_bare_continued(cue)
 }
 
 const opening_brackets = ascii_set("([")
@@ -101,12 +103,12 @@ fn before_margin_note(text: Str) -> Str {
 
 // The speaker that a cue names: ANN for "ANN (V.O.)", "ANN:" or "ANN.".
 pub fn name_in(cue: Str) -> Str {
-  without_last_mark(before_brackets(before_margin_note(cue))).trim_end_chars(name_endings)
+  without_bare_continued(before_brackets(before_margin_note(cue))).trim_end_chars(name_endings)
 }
 
-// What a cue has in brackets, apart from its (CONT'D).
-pub fn marks_in(cue: Str) -> Text {
-  bare = unmarked(cue)
+// An extension is what a cue has in brackets, such as (V.O.), apart from its (CONT'D).
+pub fn extensions_in(cue: Str) -> Text {
+  bare = without_continued(cue)
   bare[(bare.find_in(opening_brackets) else bare.size)..]
 }
 

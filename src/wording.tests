@@ -23,13 +23,13 @@ test "what only resembles the notice for a run is text" {
   expect notice(text) is none
 }
 
-test "a cue's marks aren't part of the name" {
+test "a cue's extensions aren't part of the name" {
   expect name_in(each("ANN", "ANN.", "ANN:", "ANN (V.O.) (CONT'D)", "ANN [aside]")) == "ANN"
   expect name_in("MRS. O'DAY") == "MRS. O'DAY"
-  expect unmarked(each("ANN (CONT'D)", "ANN (cont.)", "ANN[Continued]")) == "ANN"
-  expect unmarked(each("ZOË (V.O.) (CONT’D)", "ZOË (CONT'D) (V.O.)")) == "ZOË (V.O.)"
+  expect without_continued(each("ANN (CONT'D)", "ANN (cont.)", "ANN[Continued]")) == "ANN"
+  expect without_continued(each("ZOË (V.O.) (CONT’D)", "ZOË (CONT'D) (V.O.)")) == "ZOË (V.O.)"
   plain = each("ANN", "ANN (V.O.)", "CONT'D)", "TO BE CONTINUED")
-  expect unmarked(plain) == plain
+  expect without_continued(plain) == plain
 }
 
 test "names needn't be in capitals, but directions aren't names" {
