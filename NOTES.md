@@ -81,8 +81,9 @@ There are none.
 - Between form feeds, a number may drift 8 columns from the last, or 12 if the speeches drift so
   far.
 - If the numbers at form feeds show nothing by themselves, those between are page numbers only if
-  their sheets have over three quarters of the speeches. Otherwise they may be the scenes'.
-- With form feeds after only some pages, the row beside a number in the midst of a sheet is a
+  the parts of the file that they're in have over three quarters of the speeches. Otherwise they may
+  be the scenes'.
+- With form feeds after only some pages, the row beside a number that's between two of them is a
   running title if several pages have it, and one has it at a form feed. Otherwise it's text.
 - A number that could be spoken, going by its column, only starts a run of page numbers if its page
   has other text and about half of the pages have one. So a count that page breaks split is spoken.

@@ -6,9 +6,9 @@ import ./typist { Block, Entry, Format }
 // Each page as it was typed, by its number.
 pub type Binder { format: Format, pages: Map<Text, Text> }
 
-pub fn Binder.new(format: Format, sheets: [Text]) -> Binder {
+pub fn Binder.new(format: Format, typed: [Text]) -> Binder {
   var pages = Map<Text, Text>()
-  for at, sheet in sheets { pages["{at + 1}"] = sheet }
+  for at, page in typed { pages["{at + 1}"] = page }
   Binder { format, pages }
 }
 
@@ -25,26 +25,26 @@ pub fn Binder.numbers(self) -> List<Text> {
 fn is_omission(text: Str) -> Bool { text.starts_with("(PAGE") and text.ends_with(" OMITTED)") }
 
 // The last page that a sheet says to take out.
-fn end_of_run(sheet: Str) -> Str? { (try sheet.cut_text(" TO ").1).cut_text(" OMITTED)").0 }
+fn end_of_run(page: Str) -> Str? { (try page.cut_text(" TO ").1).cut_text(" OMITTED)").0 }
 
 pub fn Binder.file(edit self, packet: Str) {
   if packet.is_empty() { return }
 
   var numbers = List<Text>()
-  for sheet in packet.split_text("\u{c}") {
-    [row] = sheet.lines().filter(typist.is_number_row) else panic("a page has one number")
+  for page in packet.split_text("\u{c}") {
+    [row] = page.lines().filter(typist.is_number_row) else panic("a page has one number")
     number = row.trim_chars(ascii_set(" .-"))
     expect not numbers.has(number)
     numbers.push(number)
-    if end_of_run(sheet) is some(last) {
-      expect sheet.contains("(PAGES {number} TO {last} OMITTED)")
+    if end_of_run(page) is some(last) {
+      expect page.contains("(PAGES {number} TO {last} OMITTED)")
       expect @pages.has(number) and @pages.has(last) and filing_order(number) < filing_order(last)
       @pages.retain(
         (own, _) => not (filing_order(number) < filing_order(own) <= filing_order(last))
       )
     }
 
-    @pages[number] = sheet
+    @pages[number] = page
   }
 
   expect numbers == numbers.sorted_by(number => filing_order(number))
@@ -106,17 +106,17 @@ fn without_marks(row: Str, label: Str) -> Text {
 
 // Expects each marked page to be the plain one, with one label and with its stars in their column.
 pub fn expect_only_marks(marked: Str, plain: Str, label: Str) {
-  sheets = marked.split_text("\u{c}")
-  expect sheets
-      .map(sheet => sheet.split('\n').map(row => without_marks(row, label)).join("\n"))
+  pages = marked.split_text("\u{c}")
+  expect pages
+      .map(page => page.split('\n').map(row => without_marks(row, label)).join("\n"))
       .join("\u{c}")
     == plain
   if plain.is_empty() { return }
 
-  for sheet in sheets {
-    expect sheet.count("Revised: {label}") == 1
-    longest = sheet.lines().map(row => row.trim_suffix("*").trim_end().char_count()).max() else 0
-    expect sheet.lines()
+  for page in pages {
+    expect page.count("Revised: {label}") == 1
+    longest = page.lines().map(row => row.trim_suffix("*").trim_end().char_count()).max() else 0
+    expect page.lines()
       .all(row => not row.ends_with("*") or row.char_count() == max(72, longest + 4))
   }
 }
@@ -135,8 +135,8 @@ pub fn Binder.expect_changes_starred(self, marked: Str, label: Str) {
   if marked.is_empty() { return }
 
   var unstarred = Map<Text, List<Text>>(), has_star = Set<Text>(), replaced = Set<Text>()
-  for sheet in marked.split_text("\u{c}") {
-    rows = sheet.lines().map(row => (without_marks(row, label), row.ends_with("*")))
+  for page in marked.split_text("\u{c}") {
+    rows = page.lines().map(row => (without_marks(row, label), row.ends_with("*")))
     number = (rows.first_where(((row, _)) => typist.is_number_row(row))
       else panic("no number")).0.trim_chars(ascii_set(" .-"))
     parent =

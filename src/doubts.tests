@@ -197,15 +197,15 @@ test "however pages show their numbers, they're filed under them or there's a wa
   seed: u32,
 ) {
   var rng = random.new(seed)
-  var sheets = Habits { ..habits, numbers: :unshown }.type_sheets(typist.invent(edit rng), edit rng)
-  sheets.append(copy sheets)
-  for at, edit sheet in sheets { sheet = "{header.row(at + 12)}\n\n{sheet}" }
+  var typed = Habits { ..habits, numbers: :unshown }.type_pages(typist.invent(edit rng), edit rng)
+  typed.append(copy typed)
+  for at, edit page in typed { page = "{header.row(at + 12)}\n\n{page}" }
 
   play = parsed(
-    "THE LIGHT\n\u{c}{sheets.join(if header is :after_only_form_feed { "\n" } else { "\u{c}" })}"
+    "THE LIGHT\n\u{c}{typed.join(if header is :after_only_form_feed { "\n" } else { "\u{c}" })}"
   )
   expect play.book.pages.map(page => page.number.number)
-      == List.filled_by(sheets.size + 1, at => at + 11)
+      == List.filled_by(typed.size + 1, at => at + 11)
     or find(play).any(doubt => doubt.reason.contains("how the pages are numbered"))
 }
 

@@ -4,40 +4,42 @@ part of numbering
 // The furthest that a number is expected to drift with its page.
 const widest_drift = 12
 
-fn Found.is_above(self, other: Found) -> Bool { (@sheet, @bottom()) < (other.sheet, other.top()) }
-
-// The rows between it, or its title, and this edge of its sheet.
-fn Found.rows_to(self, edge: Edge, sheets: [List<Row>]) -> [Row] {
-  from sheets
-
-  if edge is :head { sheets[@sheet][..@top()] } else { sheets[@sheet][@bottom() + 1..] }
+fn Found.is_above(self, other: Found) -> Bool {
+  (@segment, @bottom()) < (other.segment, other.top())
 }
 
-pub fn Found.is_at(self, edge: Edge, sheets: [List<Row>]) -> Bool {
-  not rows.has_text(@rows_to(edge, sheets))
+// The rows between it, or its title, and this edge of its segment.
+fn Found.rows_to(self, edge: Edge, segments: [List<Row>]) -> [Row] {
+  from segments
+
+  if edge is :head { segments[@segment][..@top()] } else { segments[@segment][@bottom() + 1..] }
+}
+
+pub fn Found.is_at(self, edge: Edge, segments: [List<Row>]) -> Bool {
+  not rows.has_text(@rows_to(edge, segments))
 }
 
 // Every number in the script. The row beside one is a title only if it's one at a form feed too.
-fn candidates_anywhere(sheets: [List<Row>], speeches: Speeches) -> List<Found> {
-  claim every found in result { found.is_in(sheets) }
+fn candidates_anywhere(segments: [List<Row>], speeches: Speeches) -> List<Found> {
+  claim every found in result { found.is_in(segments) }
 
   var titles = Set<(Edge, Text)>(), found = List<Found>()
   for edge in Edge.all {
-    for outer in candidates_at(edge, sheets, speeches) {
-      titles.add((edge, sheets[outer.sheet][outer.title_row else continue].text))
+    for outer in candidates_at(edge, segments, speeches) {
+      titles.add((edge, segments[outer.segment][outer.title_row else continue].text))
     }
   }
 
-  for at, sheet in sheets {
-    for row in 0..sheet.size {
-      for folio in folios_in(sheet[row]) {
+  for at, segment in segments {
+    for row in 0..segment.size {
+      for folio in folios_in(segment[row]) {
         var place = Place { row }
         for edge in Edge.all {
-          beyond = edge.row_beyond(sheet, row) else continue
-          if titles.has((edge, sheet[beyond].text)) { place.title_row = beyond }
+          beyond = edge.row_beyond(segment, row) else continue
+          if titles.has((edge, segment[beyond].text)) { place.title_row = beyond }
         }
 
-        found.push(candidate(sheets, at, place, folio, speeches) else continue)
+        found.push(candidate(segments, at, place, folio, speeches) else continue)
       }
     }
   }
@@ -45,9 +47,9 @@ fn candidates_anywhere(sheets: [List<Row>], speeches: Speeches) -> List<Found> {
   found
 }
 
-// The words between a number and this edge of its sheet, if they're few enough to be a header.
-fn Found.words_to(self, edge: Edge, sheets: [List<Row>]) -> Text? {
-  outer = @rows_to(edge, sheets)
+// The words between a number and this edge of its segment, if they're few enough to be a header.
+fn Found.words_to(self, edge: Edge, segments: [List<Row>]) -> Text? {
+  outer = @rows_to(edge, segments)
   if outer.size > 2 * min_page_rows or not rows.has_text(outer) { return none }
 
   // The notice for a run is a whole page by itself.
@@ -59,13 +61,13 @@ fn Found.words_to(self, edge: Edge, sheets: [List<Row>]) -> Text? {
 }
 
 // Leaves out those that number a line, and those that would make a page of a header or of nothing.
-fn fit_to_part(candidates: [Found], at_feeds: Numbering, sheets: [List<Row>]) -> List<Found> {
+fn fit_to_part(candidates: [Found], at_feeds: Numbering, segments: [List<Row>]) -> List<Found> {
   claim every found in result { candidates.has(found) }
 
   edge = at_feeds.style.edge
   var headers = Map<Text, Int>()
   for found in candidates {
-    headers.increment(found.words_to(edge, sheets) else continue)
+    headers.increment(found.words_to(edge, segments) else continue)
   }
 
   lone = lone_titles(candidates)
@@ -74,29 +76,29 @@ fn fit_to_part(candidates: [Found], at_feeds: Numbering, sheets: [List<Row>]) ->
       and found.folio.title is some(title)
       and lone.has(title)
     is_in_header =
-      found.words_to(edge, sheets) is some(words) and (words.is_empty() or headers[words] > 1)
+      found.words_to(edge, segments) is some(words) and (words.is_empty() or headers[words] > 1)
     is_at_wrong_edge = not at_feeds.found.is_empty()
-      and found.is_at(edge.opposite(), sheets)
-      and found.sheet < sheets.size - 1
+      and found.is_at(edge.opposite(), segments)
+      and found.segment < segments.size - 1
     not (is_in_line or is_in_header or is_at_wrong_edge)
   })
 }
 
 // What says whether one number carries on from another.
-data Run { sheets: [List<Row>], drift: Int }
+data Run { segments: [List<Row>], drift: Int }
 
-fn Run.new(sheets: [List<Row>], speeches: Speeches) -> Run {
+fn Run.new(segments: [List<Row>], speeches: Speeches) -> Run {
   columns = speeches.columns.keys()
   spread = (columns.max() else 0) - (columns.min() else 0)
-  Run { sheets, drift: spread.clamp(usual_drift, widest_drift) }
+  Run { segments, drift: spread.clamp(usual_drift, widest_drift) }
 }
 
 // Whether `later` has the form and column of `earlier`, and the next number. Form feeds between
 // them may set off pages that show none.
 fn Run.goes_on(self, earlier: Found, later: Found) -> Bool {
   (was, now) = (earlier.last_number(), later.folio.number)
-  is_at_feed = earlier.is_at(:foot, @sheets) or later.is_at(:head, @sheets)
-  most_pages = later.sheet - earlier.sheet + (if is_at_feed { 0 } else { 1 })
+  is_at_feed = earlier.is_at(:foot, @segments) or later.is_at(:head, @segments)
+  most_pages = later.segment - earlier.segment + (if is_at_feed { 0 } else { 1 })
   is_next = if was.section == now.section {
     was.is_before(now) and now.number - was.number <= most_pages
   } else {
@@ -143,49 +145,49 @@ fn Run.fill_in(self, known: [Found], others: [Found]) -> List<Found> {
   run
 }
 
-fn numbers_per_sheet(run: [Found], sheet_count: Size) -> List<Int> {
-  var counts: List<Int> = List.filled(sheet_count, 0)
-  for found in run { counts[found.sheet] += 1 }
+fn numbers_per_segment(run: [Found], segment_count: Size) -> List<Int> {
+  var counts: List<Int> = List.filled(segment_count, 0)
+  for found in run { counts[found.segment] += 1 }
   counts
 }
 
 // If the numbers at form feeds show nothing by themselves, a run may be the scenes', unless it
 // covers nearly the whole play.
-fn parts_the_play(run: [Found], sheets: [List<Row>]) -> Bool {
+fn parts_the_play(run: [Found], segments: [List<Row>]) -> Bool {
   if run is [only] and only.folio.number.number != 2 { return false }
 
-  // So may numbers that come one to a sheet, if all of them are in the midst of the text.
+  // So may numbers that come one to a segment, if all of them are in the midst of the text.
   lone = lone_titles(run)
   touches_feed = run.any(found => {
-    not found.has_title_among(lone) and Edge.all.any(edge => found.is_at(edge, sheets))
+    not found.has_title_among(lone) and Edge.all.any(edge => found.is_at(edge, segments))
   })
 
   enough = if touches_feed { 1 } else { min(run.size, 2) }
   var inside = 0, outside = 0
-  for at, count in numbers_per_sheet(run, sheets.size) {
-    speeches = speech_starts(after_cast_list(sheets[at])).size
+  for at, count in numbers_per_segment(run, segments.size) {
+    speeches = speech_starts(after_cast_list(segments[at])).size
     if count >= enough { inside += speeches } else { outside += speeches }
   }
 
   inside > 3 * outside
 }
 
-// Where numbers part a sheet, a row beyond one is text unless other pages have it too.
-fn settle_edge(run: [Found], sheets: [List<Row>]) -> Numbering {
-  proved require every found in run { found.is_in(sheets) }
-  claim every found in result.found { found.is_in(sheets) }
+// Where numbers part a segment, a row beyond one is text unless other pages have it too.
+fn settle_edge(run: [Found], segments: [List<Row>]) -> Numbering {
+  proved require every found in run { found.is_in(segments) }
+  claim every found in result.found { found.is_in(segments) }
 
-  (lone, counts) = (lone_titles(run), numbers_per_sheet(run, sheets.size))
+  (lone, counts) = (lone_titles(run), numbers_per_segment(run, segments.size))
   var settled = copy run
   for edit found in settled {
-    title = sheets[found.sheet][found.title_row else continue]
-    if counts[found.sheet] > 1 and lone.has(title.text) { found.title_row = none }
+    title = segments[found.segment][found.title_row else continue]
+    if counts[found.segment] > 1 and lone.has(title.text) { found.title_row = none }
   }
 
-  lead = settled.count(found => found.is_at(:head, sheets))
-    - settled.count(found => found.is_at(:foot, sheets))
+  lead = settled.count(found => found.is_at(:head, segments))
+    - settled.count(found => found.is_at(:foot, segments))
   var numbers = if lead == 0 {
-    by_ends(sheets, settled)
+    by_ends(segments, settled)
   } else {
     Numbering(if lead > 0 { :head } else { :foot }, settled)
   }
@@ -200,21 +202,21 @@ fn settle_edge(run: [Found], sheets: [List<Row>]) -> Numbering {
 
 fn with_inner_numbers(
   take at_feeds: Numbering,
-  sheets: [List<Row>],
+  segments: [List<Row>],
   speeches: Speeches,
 ) -> Numbering {
-  proved require every found in at_feeds.found { found.is_in(sheets) }
-  claim every found in result.found { found.is_in(sheets) }
+  proved require every found in at_feeds.found { found.is_in(segments) }
+  claim every found in result.found { found.is_in(segments) }
 
-  others = fit_to_part(candidates_anywhere(sheets, speeches), at_feeds, sheets)
+  others = fit_to_part(candidates_anywhere(segments, speeches), at_feeds, segments)
   if not at_feeds.found.is_empty() {
-    run = Run(sheets, speeches).fill_in(at_feeds.found, others)
-    return if run.size > at_feeds.found.size { settle_edge(run, sheets) } else { at_feeds }
+    run = Run(segments, speeches).fill_in(at_feeds.found, others)
+    return if run.size > at_feeds.found.size { settle_edge(run, segments) } else { at_feeds }
   }
 
   series = likeliest_series(others, 1)
   if series.is_empty() { return at_feeds }
   start = List.filled_by(series.size, at => is_in_sequence(series, at)).find(true) else 0
-  run = Run(sheets, speeches).fill_in(series[start..=start], others)
-  if parts_the_play(run, sheets) { settle_edge(run, sheets) } else { at_feeds }
+  run = Run(segments, speeches).fill_in(series[start..=start], others)
+  if parts_the_play(run, segments) { settle_edge(run, segments) } else { at_feeds }
 }

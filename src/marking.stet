@@ -152,12 +152,12 @@ fn marked_rows(page: Page, label: Label, starred: [Bool]) -> List<Text> {
 // The text of the pages of `revised` that have these numbers, with their marks.
 pub fn mark(original: Script, revised: Script, printed: Set<PageNumber>, label: Label) -> Text {
   starred = starred_rows(original, revised, printed)
-  var sheets = List<Text>()
+  var marked_pages = List<Text>()
   for at, page in revised.book.pages {
     if not printed.has(page.number) { continue }
     stars = page.rows.map(row => starred.has((at, row.line_number)))
-    sheets.push(marked_rows(page, label, stars).map(row => "{row}\n").join(""))
+    marked_pages.push(marked_rows(page, label, stars).map(row => "{row}\n").join(""))
   }
 
-  sheets.join(rows.form_feed)
+  marked_pages.join(rows.form_feed)
 }

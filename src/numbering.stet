@@ -14,16 +14,16 @@ pub fn Edge.opposite(self) -> Edge {
 }
 
 // The row of text that's nearest this edge.
-pub fn Edge.row_in(self, sheet: [Row]) -> Size? {
+pub fn Edge.row_in(self, segment: [Row]) -> Size? {
   match self {
-    :head => sheet.find_where(row => not row.is_blank())
-    :foot => sheet.find_last_where(row => not row.is_blank())
+    :head => segment.find_where(row => not row.is_blank())
+    :foot => segment.find_last_where(row => not row.is_blank())
   }
 }
 
 // Whether a blank row stands between this one, at this edge of its page, and the rest of the page.
-pub fn Edge.sets_off(self, sheet: [Row], row: Size) -> Bool {
-  sheet.get(if self is :head { row + 1 } else { row - 1 }) is some(inner) and inner.is_blank()
+pub fn Edge.sets_off(self, segment: [Row], row: Size) -> Bool {
+  segment.get(if self is :head { row + 1 } else { row - 1 }) is some(inner) and inner.is_blank()
 }
 
 // A row that may show a page's number, and the row of any title between it and the page's edge.
@@ -39,33 +39,33 @@ pub spec fn is_beside(all_rows: [Row], title_row: Int, number_row: Int) -> Bool 
 }
 
 // The next row of text from this one, towards this edge.
-pub fn Edge.row_beyond(self, sheet: [Row], row: Size) -> Size? {
-  require row < sheet.size
-  claim if result is some(at) { is_beside(sheet, at, row) and is_beside(sheet, row, at) }
+pub fn Edge.row_beyond(self, segment: [Row], row: Size) -> Size? {
+  require row < segment.size
+  claim if result is some(at) { is_beside(segment, at, row) and is_beside(segment, row, at) }
 
   match self {
-    :head => sheet[..row].find_last_where(each => not each.is_blank())
-    :foot => row + 1 + try sheet[row + 1..].find_where(each => not each.is_blank())
+    :head => segment[..row].find_last_where(each => not each.is_blank())
+    :foot => row + 1 + try segment[row + 1..].find_where(each => not each.is_blank())
   }
 }
 
 // Between form feeds, a number is the nearest row to its edge, or the next one after a title.
-fn Edge.places_in(self, sheet: [Row]) -> List<Place> {
-  claim every place in result { place.is_in(sheet) }
+fn Edge.places_in(self, segment: [Row]) -> List<Place> {
+  claim every place in result { place.is_in(segment) }
 
-  outer = @row_in(sheet) else return []
+  outer = @row_in(segment) else return []
   var places: List<Place> = [Place { row: outer }]
-  if @opposite().row_beyond(sheet, outer) is some(row)
-      and wording.notice(sheet[outer].text) is none {
+  if @opposite().row_beyond(segment, outer) is some(row)
+      and wording.notice(segment[outer].text) is none {
     places.push(Place { row, title_row: outer })
   }
 
   places
 }
 
-spec fn Place.is_in(self, sheet: [Row]) -> Bool {
-  @row < sheet.size
-    and (if @title_row is some(title) { is_beside(sheet, title, @row) } else { true })
+spec fn Place.is_in(self, segment: [Row]) -> Bool {
+  @row < segment.size
+    and (if @title_row is some(title) { is_beside(segment, title, @row) } else { true })
 }
 
 // What's written around a number, as in "12.", "- 12 -" or "Page 12 of 90".
@@ -192,11 +192,11 @@ pub data SpeechStart { name: read Row, column: Int }
 
 pub fn SpeechStart.step(self) -> Int { @column - @name.indent }
 
-pub fn speech_starts(sheet: [Row]) -> List<SpeechStart> {
-  from sheet
+pub fn speech_starts(segment: [Row]) -> List<SpeechStart> {
+  from segment
 
   var starts = List<SpeechStart>(), above: read Row? = none
-  for row in sheet {
+  for row in segment {
     if row.is_blank() or wording.opens_bracket(row.text) { continue }
     if above is some(name) and starts_speech(row, name) {
       starts.push(SpeechStart { name, column: row.indent })
@@ -219,10 +219,10 @@ fn starts_speech(row: Row, above: Row) -> Bool {
 // The columns in which a script's speeches start, and the names above them.
 data Speeches { columns: Set<Int>, names: Set<Text> }
 
-fn Speeches.new(sheets: [List<Row>]) -> Speeches {
+fn Speeches.new(segments: [List<Row>]) -> Speeches {
   var columns = Set<Int>(), names = Set<Text>()
-  for sheet in sheets {
-    for start in speech_starts(sheet) {
+  for segment in segments {
+    for start in speech_starts(segment) {
       columns.add(start.column)
       names.add(wording.name_in(start.name.text))
     }
@@ -232,7 +232,7 @@ fn Speeches.new(sheets: [List<Row>]) -> Speeches {
 }
 
 pub data Found {
-  sheet: Size,
+  segment: Size,
   row: Size,
   title_row: Size?,
   folio: Folio,
@@ -241,7 +241,7 @@ pub data Found {
   is_clear_of_text: Bool,
   is_in_speech_column: Bool,
   ends_line: Bool,              // its row could be a line of a speech, and not a running title
-  is_alone: Bool,               // its sheet has no other text
+  is_alone: Bool,               // its segment has no other text
   could_label_be_spoken: Bool,  // it's between two lines, and speeches start at the left edge too
   run: PageRun?,                // the notice beside it says that its page stands for these
 }
@@ -253,27 +253,27 @@ pub fn Found.top(self) -> Size { min(@row, @title_row else @row) }
 pub fn Found.bottom(self) -> Size { max(@row, @title_row else @row) }
 
 // Whether the row that it points to reads as its number, with any title's row beside it.
-pub spec fn Found.is_on(self, sheet: [Row]) -> Bool {
-  Place { row: @row, title_row: @title_row }.is_in(sheet) and shows(sheet[@row], @folio.number)
+pub spec fn Found.is_on(self, segment: [Row]) -> Bool {
+  Place { row: @row, title_row: @title_row }.is_in(segment) and shows(segment[@row], @folio.number)
 }
 
-pub spec fn Found.is_in(self, sheets: [List<Row>]) -> Bool {
-  @sheet < sheets.size and @is_on(sheets[@sheet])
+pub spec fn Found.is_in(self, segments: [List<Row>]) -> Bool {
+  @segment < segments.size and @is_on(segments[@segment])
 }
 
 fn candidate(
-  sheets: [List<Row>],
-  sheet: Size,
+  segments: [List<Row>],
+  segment: Size,
   place: Place,
   folio: Folio,
   speeches: Speeches,
   may_touch_text: Bool = false,
 ) -> Found? {
-  proved require sheet < sheets.size and place.is_in(sheets[sheet])
-  proved require folios_in(sheets[sheet][place.row]).has(folio)
-  claim if result is some(found) { found.is_in(sheets) }
+  proved require segment < segments.size and place.is_in(segments[segment])
+  proved require folios_in(segments[segment][place.row]).has(folio)
+  claim if result is some(found) { found.is_in(segments) }
 
-  (all_rows, row) = (sheets[sheet], place.row)
+  (all_rows, row) = (segments[segment], place.row)
   (top, bottom) = (min(row, place.title_row else row), max(row, place.title_row else row))
   (above, below) = (all_rows[..top].last_items(25), all_rows[bottom + 1..].first_items(25))
   is_far = folio.column >= far_column
@@ -307,7 +307,7 @@ fn candidate(
   is_among_lines =
     touches_text or nearest.any(near => near is some(other) and folio_in(other) is not none)
   Found {
-    sheet,
+    segment,
     row,
     title_row: place.title_row,
     folio,
@@ -325,8 +325,8 @@ fn candidate(
   }
 }
 
-fn run_beside(sheet: [Row], edge: Edge, row: Size, folio: Folio) -> PageRun? {
-  run = try wording.omitted_run(sheet[try edge.row_beyond(sheet, row)].text)
+fn run_beside(segment: [Row], edge: Edge, row: Size, folio: Folio) -> PageRun? {
+  run = try wording.omitted_run(segment[try edge.row_beyond(segment, row)].text)
   if run.starts_at(folio.number) { run } else { none }
 }
 
@@ -334,16 +334,16 @@ fn uses_column(near: [Row], column: Int) -> Bool {
   near.any(row => not row.is_blank() and (row.indent - column).abs() <= 1)
 }
 
-// A sheet has at most one in each form, which is the nearest to the edge.
-fn candidates_at(edge: Edge, sheets: [List<Row>], speeches: Speeches) -> List<Found> {
-  claim every found in result { found.is_in(sheets) }
+// A segment has at most one in each form, which is the nearest to the edge.
+fn candidates_at(edge: Edge, segments: [List<Row>], speeches: Speeches) -> List<Found> {
+  claim every found in result { found.is_in(segments) }
 
   var found = List<Found>()
-  for at, sheet in sheets {
+  for at, segment in segments {
     var forms = Set<Ornament>()
-    for place in edge.places_in(sheet) {
-      for folio in folios_in(sheet[place.row]) {
-        next = candidate(sheets, at, place, folio, speeches) else continue
+    for place in edge.places_in(segment) {
+      for folio in folios_in(segment[place.row]) {
+        next = candidate(segments, at, place, folio, speeches) else continue
         if forms.add(folio.ornament.form()) { found.push(next) }
       }
     }
@@ -368,7 +368,7 @@ fn Found.has_title_among(self, titles: Set<Text>) -> Bool {
 }
 
 fn Found.could_count_on_from(self, earlier: Found) -> Bool {
-  is_close = @sheet == earlier.sheet and @row - earlier.row < min_page_rows
+  is_close = @segment == earlier.segment and @row - earlier.row < min_page_rows
   is_plain =
     @folio.ornament.before.is_empty() and (@is_in_speech_column or not @folio.ornament.has_total())
   is_close and is_plain and earlier.run is none
@@ -399,8 +399,8 @@ fn Found.could_be_item(self, lone_titles: Set<Text>) -> Bool {
 fn Found.is_unlike_speech(self) -> Bool { @is_clear_of_text and not @could_be_spoken() }
 
 // Numbers that could be spoken may be a count that a page break split, unless most pages have one.
-fn evidence(series: [Found], sheet_count: Int) -> Int {
-  is_on_most_pages = 2 * series.size + usual_unnumbered_pages >= sheet_count
+fn evidence(series: [Found], segment_count: Int) -> Int {
+  is_on_most_pages = 2 * series.size + usual_unnumbered_pages >= segment_count
   lone = lone_titles(series)
   var total = series.count(found => found.is_unlike_speech() or found.run is not none)
   for at in 1..series.size {
@@ -459,14 +459,14 @@ fn without_other_numbers(series: [Found]) -> List<Found> {
 }
 
 // The candidates that share the likeliest ornament, less any that are in a speech's column.
-fn likeliest_series(candidates: [Found], sheet_count: Int) -> List<Found> {
+fn likeliest_series(candidates: [Found], segment_count: Int) -> List<Found> {
   claim every found in result { candidates.has(found) }
 
   groups = candidates.group_by(found => found.folio.ornament.form()).values()
   likeliest =
-    groups.max_by(group => evidence(without_other_numbers(group), sheet_count)) else return []
+    groups.max_by(group => evidence(without_other_numbers(group), segment_count)) else return []
   series = without_other_numbers(likeliest)
-  if evidence(series, sheet_count) == 0 { return [] }
+  if evidence(series, segment_count) == 0 { return [] }
   without_strays(series)
 }
 
@@ -521,18 +521,18 @@ fn after_cast_list(opening: [Row]) -> [Row] {
 
 // Without form feeds, only the run's two ends show whether each number closes a page or opens the
 // next.
-fn by_ends(sheets: [List<Row>], take series: List<Found>) -> Numbering {
+fn by_ends(segments: [List<Row>], take series: List<Found>) -> Numbering {
   claim every found in result.found { series.has(found) }
 
   first = series.first() else return Numbering {}
-  if first.is_at(:head, sheets) { return Numbering(:head, series) }
-  if series[series.size - 1].is_at(:foot, sheets) { return Numbering(:foot, series) }
+  if first.is_at(:head, segments) { return Numbering(:head, series) }
+  if series[series.size - 1].is_at(:foot, segments) { return Numbering(:foot, series) }
   if first.folio.number.number != 1 { return Numbering(:head, series) }
 
   // What's above a 1 is either front matter or page 1 itself.
-  sheet = sheets[first.sheet]
-  opening = after_cast_list(sheet[..first.row])
-  later = speech_starts(sheet[first.row..])
+  segment = segments[first.segment]
+  opening = after_cast_list(segment[..first.row])
+  later = speech_starts(segment[first.row..])
   alike = speech_starts(opening).filter(start => later.any(next => next.step() == start.step()))
   has_heading = opening.any(row => wording.is_heading(row.text))
   has_begun =
@@ -544,58 +544,58 @@ fn by_ends(sheets: [List<Row>], take series: List<Found>) -> Numbering {
 }
 
 // The numbers at form feeds say what the others look like. With no form feeds, one may be any row.
-fn by_sequence(sheets: [List<Row>], speeches: Speeches) -> Numbering {
-  claim every found in result.found { found.is_in(sheets) }
+fn by_sequence(segments: [List<Row>], speeches: Speeches) -> Numbering {
+  claim every found in result.found { found.is_in(segments) }
 
-  if sheets is [only] {
+  if segments is [only] {
     var anywhere = List<Found>()
     for row in 0..only.size {
       for folio in folios_in(only[row]) {
         // A title to the right needs form feeds.
         if folio_in(only[row]) != folio { continue }
-        anywhere.push(candidate(sheets, 0, Place { row }, folio, speeches) else continue)
+        anywhere.push(candidate(segments, 0, Place { row }, folio, speeches) else continue)
       }
     }
 
-    return by_ends(sheets, likeliest_series(anywhere, 1))
+    return by_ends(segments, likeliest_series(anywhere, 1))
   }
 
-  heads = likeliest_series(candidates_at(:head, sheets, speeches), sheets.size)
-  feet = likeliest_series(candidates_at(:foot, sheets, speeches), sheets.size)
-  at_feeds = if merit(feet, sheets.size) > merit(heads, sheets.size) {
+  heads = likeliest_series(candidates_at(:head, segments, speeches), segments.size)
+  feet = likeliest_series(candidates_at(:foot, segments, speeches), segments.size)
+  at_feeds = if merit(feet, segments.size) > merit(heads, segments.size) {
     Numbering(:foot, feet)
   } else {
     Numbering(:head, heads)
   }
 
-  with_inner_numbers(at_feeds, sheets, speeches)
+  with_inner_numbers(at_feeds, segments, speeches)
 }
 
 // A page's only line can pass for a title at the wrong edge, so titles lose a tie.
-fn merit(series: [Found], sheet_count: Int) -> (Int, Int) {
-  (evidence(series, sheet_count), -series.count(found => found.title_row is not none))
+fn merit(series: [Found], segment_count: Int) -> (Int, Int) {
+  (evidence(series, segment_count), -series.count(found => found.title_row is not none))
 }
 
 // Pages that were printed with a label each have one at the same edge. That shows their numbers,
 // however few or far apart those are, and even if some of their form feeds have been lost.
-fn by_labels(edge: Edge, sheets: [List<Row>], speeches: Speeches) -> List<Found>? {
+fn by_labels(edge: Edge, segments: [List<Row>], speeches: Speeches) -> List<Found>? {
   claim if result is some(all) {
-    every found in all { found.is_in(sheets) }
+    every found in all { found.is_in(segments) }
   }
 
   var found = List<Found>()
-  for at, sheet in sheets {
-    outer = try edge.row_in(sheet)
-    if sheet[outer].label is none { return none }
-    own = try folios_in(sheet[outer]).first()
-    for row in 0..sheet.size {
-      if sheet[row].label is none { continue }
-      folio = try folios_in(sheet[row]).first()
+  for at, segment in segments {
+    outer = try edge.row_in(segment)
+    if segment[outer].label is none { return none }
+    own = try folios_in(segment[outer]).first()
+    for row in 0..segment.size {
+      if segment[row].label is none { continue }
+      folio = try folios_in(segment[row]).first()
       is_alike = folio.ornament.form() == own.ornament.form()
         and folio.column == own.column
         and folio.title is none
-      if row == outer or (is_alike and edge.sets_off(sheet, row)) {
-        found.push(try candidate(sheets, at, Place { row }, folio, speeches, row != outer))
+      if row == outer or (is_alike and edge.sets_off(segment, row)) {
+        found.push(try candidate(segments, at, Place { row }, folio, speeches, row != outer))
       }
     }
   }
@@ -603,13 +603,13 @@ fn by_labels(edge: Edge, sheets: [List<Row>], speeches: Speeches) -> List<Found>
   found
 }
 
-fn numbers_in(sheets: [List<Row>]) -> Numbering {
-  claim every found in result.found { found.is_in(sheets) }
+fn numbers_in(segments: [List<Row>]) -> Numbering {
+  claim every found in result.found { found.is_in(segments) }
 
-  speeches = Speeches(sheets)
-  numbers = by_sequence(sheets, speeches)
+  speeches = Speeches(segments)
+  numbers = by_sequence(segments, speeches)
   for edge in Edge.all {
-    labeled = by_labels(edge, sheets, speeches) else continue
+    labeled = by_labels(edge, segments, speeches) else continue
     if labeled.size >= numbers.found.size
         and labeled.map(found => found.row) != numbers.found.map(found => found.row) {
       return Numbering(edge, labeled)
@@ -623,19 +623,19 @@ fn numbers_in(sheets: [List<Row>]) -> Numbering {
 pub fn learn(typed: [List<Row>]) -> Numbering {
   claim every found in result.found { found.is_in(typed) }
 
-  if not typed.any(sheet => sheet.any(labels.may_have_label)) { return numbers_in(typed) }
-  numbers_in(typed.map(sheet => sheet.map(unlabeled)))
+  if not typed.any(segment => segment.any(labels.may_have_label)) { return numbers_in(typed) }
+  numbers_in(typed.map(segment => segment.map(unlabeled)))
 }
 
 // Where a replacement page shows its number. Only the script's own form can be told from a title.
-pub fn Style.number_on(self, sheet: [Row]) -> (Place, Folio)? {
-  for place in @edge.places_in(sheet) {
-    if place.title_row is not none and sheet.count(row => not row.is_blank()) == 2 { continue }
-    for folio in folios_in(unlabeled(sheet[place.row])) {
+pub fn Style.number_on(self, segment: [Row]) -> (Place, Folio)? {
+  for place in @edge.places_in(segment) {
+    if place.title_row is not none and segment.count(row => not row.is_blank()) == 2 { continue }
+    for folio in folios_in(unlabeled(segment[place.row])) {
       if folio.ornament.form() == @ornament.form() { return (place, folio) }
     }
   }
 
-  row = try @edge.row_in(sheet)
-  (Place { row }, try folio_in(unlabeled(sheet[row])))
+  row = try @edge.row_in(segment)
+  (Place { row }, try folio_in(unlabeled(segment[row])))
 }

@@ -162,71 +162,71 @@ spec fn Leaf.sets_aside_only_its_number(self) -> Bool {
   are_number_rows(@rows, @number_row, @title_row, @shown)
 }
 
-// The sheet's rows from `start` up to `end`, which have this number among them.
-fn Leaf.new(sheet: [Row], start: Size, end: Size, found: Found) -> Leaf {
-  require start <= found.top() and found.bottom() < end <= sheet.size
-  proved require found.is_on(sheet)
-  claim result.sets_aside_only_its_number() and result.rows == sheet[start..end]
+// The segment's rows from `start` up to `end`, which have this number among them.
+fn Leaf.new(segment: [Row], start: Size, end: Size, found: Found) -> Leaf {
+  require start <= found.top() and found.bottom() < end <= segment.size
+  proved require found.is_on(segment)
+  claim result.sets_aside_only_its_number() and result.rows == segment[start..end]
 
   title_row: Size? = if found.title_row is some(row) { row - start } else { none }
   Leaf {
-    rows: sheet[start..end],
+    rows: segment[start..end],
     shown: found.folio.number,
     number_row: found.row - start,
     title_row,
   }
 }
 
-fn leaves_between_numbers(sheet: [Row], numbers: [Found], edge: Edge) -> List<Leaf> {
-  proved require every found in numbers { found.is_on(sheet) }
+fn leaves_between_numbers(segment: [Row], numbers: [Found], edge: Edge) -> List<Leaf> {
+  proved require every found in numbers { found.is_on(segment) }
   claim every leaf in result { leaf.sets_aside_only_its_number() }
-  claim result.flat_map(leaf => rows.texts(leaf.rows)) == rows.texts(sheet)
+  claim result.flat_map(leaf => rows.texts(leaf.rows)) == rows.texts(segment)
 
   var done: Size = if edge is :head { numbers.first()?.top() else 0 } else { 0 }
-  var leaves: List<Leaf> = [Leaf { rows: sheet[..done] }]
+  var leaves: List<Leaf> = [Leaf { rows: segment[..done] }]
   for at, found in numbers {
     invariant every each in leaves { each.sets_aside_only_its_number() }
-    invariant done <= sheet.size
-    invariant leaves.flat_map(each => rows.texts(each.rows)) == rows.texts(sheet[..done])
+    invariant done <= segment.size
+    invariant leaves.flat_map(each => rows.texts(each.rows)) == rows.texts(segment[..done])
 
     end = if edge is :head {
-      numbers.get(at + 1)?.top() else sheet.size
+      numbers.get(at + 1)?.top() else segment.size
     } else {
       found.bottom() + 1
     }
 
-    leaves.push(Leaf(sheet, done, end, found))
+    leaves.push(Leaf(segment, done, end, found))
     done = end
   }
 
-  leaves.push(Leaf { rows: sheet[done..] })
+  leaves.push(Leaf { rows: segment[done..] })
   proof filter_flat_map(leaves, each => rows.has_text(each.rows), each => rows.texts(each.rows))
   leaves.retain(each => rows.has_text(each.rows))
   leaves
 }
 
 // Pages end at form feeds, and at any numbers between them.
-fn leaves_of(take sheets: List<List<Row>>, numbers: Numbering) -> List<Leaf> {
-  proved require every found in numbers.found { found.is_in(sheets) }
+fn leaves_of(take segments: List<List<Row>>, numbers: Numbering) -> List<Leaf> {
+  proved require every found in numbers.found { found.is_in(segments) }
   claim every leaf in result { leaf.sets_aside_only_its_number() }
   claim result.flat_map(leaf => rows.texts(leaf.rows))
-    == sheets.flat_map(sheet => rows.texts(sheet))
+    == segments.flat_map(segment => rows.texts(segment))
 
   edge = numbers.style.edge
-  if sheets is [only] { return leaves_between_numbers(only, numbers.found, edge) }
+  if segments is [only] { return leaves_between_numbers(only, numbers.found, edge) }
 
-  by_sheet = numbers.found.group_by(found => found.sheet)
+  by_segment = numbers.found.group_by(found => found.segment)
   var leaves = List<Leaf>()
-  for at, sheet in sheets {
-    own = by_sheet.get(at) else {
-      leaves.push(Leaf { rows: sheet })
+  for at, segment in segments {
+    own = by_segment.get(at) else {
+      leaves.push(Leaf { rows: segment })
       continue
     }
 
-    if own is [found] and found.is_at(edge, sheets) {
-      leaves.push(Leaf(sheet, 0, sheet.size, found))
+    if own is [found] and found.is_at(edge, segments) {
+      leaves.push(Leaf(segment, 0, segment.size, found))
     } else {
-      leaves.append(leaves_between_numbers(sheet, own, edge))
+      leaves.append(leaves_between_numbers(segment, own, edge))
     }
   }
 
@@ -298,10 +298,10 @@ pub fn split(text: Str, reading: Reading = :as_typed) -> Book {
   claim every page in result.pages { page.sets_aside_only(result.far_title) }
   claim result.pages.flat_map(page => rows.texts(page.rows)) == rows.texts_in_file(text)
 
-  sheets = rows.sheets(text)
-  numbers = numbering.learn(sheets)
-  (has_form_feeds, far_edge) = (sheets.size > 1, numbers.style.edge.opposite())
-  var pages = numbered(leaves_of(sheets, numbers))
+  segments = rows.segments(text)
+  numbers = numbering.learn(segments)
+  (has_form_feeds, far_edge) = (segments.size > 1, numbers.style.edge.opposite())
+  var pages = numbered(leaves_of(segments, numbers))
   may_have_title = reading is :as_filed or (has_form_feeds and not numbers.found.is_empty())
   far_title: Title? = if may_have_title { titles.find(pages, far_edge) } else { none }
   if far_title is some(title) { pages = all_without_title(pages, title, far_edge) }
@@ -315,14 +315,14 @@ pub fn split(text: Str, reading: Reading = :as_typed) -> Book {
 }
 
 // Reads one replacement for a page of this book. It's none if that shows no number.
-pub fn replacement(sheet: [Row], book: Book) -> Page? {
-  (place, folio) = try book.style.number_on(sheet)
+pub fn replacement(segment: [Row], book: Book) -> Page? {
+  (place, folio) = try book.style.number_on(segment)
   page = Page {
     number: folio.number,
-    rows: sheet,
+    rows: segment,
     number_row: place.row,
     title_row: place.title_row,
-    notice: only_notice(sheet, [place.row, place.title_row]),
+    notice: only_notice(segment, [place.row, place.title_row]),
   }
 
   without_title(page, book.far_title else return page, book.style.edge.opposite())
@@ -333,8 +333,8 @@ pub data Unnumbered {}
 // Reads replacements for this book's pages. Their numbers needn't run on.
 pub fn split_replacements(text: Str, book: Book) -> List<Page> {
   var pages = List<Page>()
-  for sheet in seams.parted(rows.sheets(text), book) {
-    pages.push(replacement(sheet, book) else fail Unnumbered {})
+  for segment in seams.parted(rows.segments(text), book) {
+    pages.push(replacement(segment, book) else fail Unnumbered {})
   }
 
   pages

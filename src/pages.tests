@@ -137,7 +137,7 @@ test "with no form feeds, each row is on the page whose number the cast know it 
   seed: u32,
 ) {
   var rng = random.new(seed)
-  var bodies = Habits { ..habits, numbers: :unshown }.type_sheets(typist.invent(edit rng), edit rng)
+  var bodies = Habits { ..habits, numbers: :unshown }.type_pages(typist.invent(edit rng), edit rng)
 
   // With a title above it, that would be just like a script whose title page has a 1 at its foot.
   if closing is :blank_page and (edge is :foot or opening is :bare) { bodies.push("") }

@@ -7,7 +7,7 @@ import ./typeset { Bare, PageLength, Printed, Span, Typesetter }
 import ./wording
 
 // A page to print, in place of old page `parent` or as overflow from it.
-pub data Sheet { number: PageNumber, parent: Size, span: Span, rows: List<Printed> }
+pub data PlannedPage { number: PageNumber, parent: Size, span: Span, rows: List<Printed> }
 
 // Whether a replacement gets notices where the old page broke a speech without them.
 pub type AddedNotices = if_room | left_off | always
@@ -306,7 +306,7 @@ fn Planner.lines_after_kept(self, page: Size, share: Span, length: PageLength) -
   says_more = @says_more.has(page) and goes_on(@before, @old_breaks[page + 1])
   if kept.end > share.end or (says_more and not goes_on(@after, kept.end)) { return none }
 
-  // It takes one sheet either way, so new lines go on the page itself if they fit.
+  // It takes one page either way, so new lines go on the page itself if they fit.
   added = Span { start: kept.end, end: share.end }
   if added.is_empty() { return added }
 
@@ -316,7 +316,7 @@ fn Planner.lines_after_kept(self, page: Size, share: Span, length: PageLength) -
 }
 
 // The pages to print so that an old page, with its overflow, has this share of the draft.
-fn Planner.sheets_for(self, parent: Size, share: Span, length: PageLength) -> List<Sheet> {
+fn Planner.pages_for(self, parent: Size, share: Span, length: PageLength) -> List<PlannedPage> {
   spec own = @before.target.book.pages[parent].number
 
   // With the old page if it stays, they hold each line of the share, once and in order.
@@ -330,13 +330,13 @@ fn Planner.sheets_for(self, parent: Size, share: Span, length: PageLength) -> Li
   claim if result.last() is some(last) { last.span.end == share.end }
 
   // Their numbers go up from the old page's, and stop short of the next page's.
-  claim every sheet in result {
-    own.shares_stem(sheet.number) and not sheet.number.is_before(own)
+  claim every page in result {
+    own.shares_stem(page.number) and not page.number.is_before(own)
   }
 
   claim every at in 1..result.size { result[at - 1].number.is_before(result[at].number) }
   claim if @before.target.book.pages.get(parent + 1) is some(next) and own.is_before(next.number) {
-    every sheet in result { sheet.number.is_before(next.number) }
+    every page in result { page.number.is_before(next.number) }
   }
 
   // A page that hasn't changed isn't printed again, unless that was asked for, or it has a (MORE)
@@ -349,83 +349,83 @@ fn Planner.sheets_for(self, parent: Size, share: Span, length: PageLength) -> Li
 
   // Lines that fit on the page never cost a lettered one.
   claim if @fit(parent, share, length) is not none {
-    result.size <= 1 and every sheet in result { sheet.number == own }
+    result.size <= 1 and every page in result { page.number == own }
   }
 
-  claim every sheet in result { typeset.height_of(sheet.rows) <= length }
+  claim every page in result { typeset.height_of(page.rows) <= length }
 
   old_pages = @before.target.book.pages
   added = @lines_after_kept(parent, share, length)
-  var number = copy old_pages[parent].number, sheets = List<Sheet>()
+  var number = copy old_pages[parent].number, planned = List<PlannedPage>()
   if added is none and @fit(parent, share, length) is some(rows) {
-    return [Sheet { number, parent, span: share, rows }]
+    return [PlannedPage { number, parent, span: share, rows }]
   }
 
-  pages = @after.paginate(added else share, length)
-  for at, (span, rows) in pages {
-    invariant sheets.size == at
+  parts = @after.paginate(added else share, length)
+  for at, (span, rows) in parts {
+    invariant planned.size == at
     invariant every i in 0..at {
-      sheets[i].span == pages[i].0 and sheets[i].rows == pages[i].1
+      planned[i].span == parts[i].0 and planned[i].rows == parts[i].1
     }
 
     invariant own.shares_stem(number) and not number.is_before(own)
-    invariant number == if at == 0 { own } else { sheets[at - 1].number }
-    invariant at == 0 or (sheets[0].number == own) == (added is none)
+    invariant number == if at == 0 { own } else { planned[at - 1].number }
+    invariant at == 0 or (planned[0].number == own) == (added is none)
 
     is_overflow = at > 0 or added is not none
     if is_overflow { number = number.overflow(old_pages.get(parent + 1)?.number) }
-    sheets.push(Sheet { number: copy number, parent, span, rows })
+    planned.push(PlannedPage { number: copy number, parent, span, rows })
   }
 
-  sheets
+  planned
 }
 
-pub fn Planner.sheets(self, length: PageLength) -> List<Sheet> {
+pub fn Planner.pages(self, length: PageLength) -> List<PlannedPage> {
   // No page is longer than the limit, with its blank rows and its notices.
-  claim every sheet in result { typeset.height_of(sheet.rows) <= length }
+  claim every page in result { typeset.height_of(page.rows) <= length }
 
   breaks = @new_breaks(length)
-  var sheets = List<Sheet>()
+  var planned = List<PlannedPage>()
   for parent in 0..@page_count() {
     share = Span { start: breaks[parent], end: breaks[parent + 1] }
-    sheets.append(@sheets_for(parent, share, length))
+    planned.append(@pages_for(parent, share, length))
   }
 
-  sheets
+  planned
 }
 
 // Whether the old page had text, and has lost it all.
-spec fn Planner.has_lost_all(self, sheet: Sheet) -> Bool {
-  sheet.span.start == sheet.span.end
-    and sheet.parent + 1 < @old_breaks.size
-    and @old_breaks[sheet.parent] < @old_breaks[sheet.parent + 1]
+spec fn Planner.has_lost_all(self, page: PlannedPage) -> Bool {
+  page.span.start == page.span.end
+    and page.parent + 1 < @old_breaks.size
+    and @old_breaks[page.parent] < @old_breaks[page.parent + 1]
 }
 
-fn Planner.is_cut(self, sheet: Sheet) -> Bool {
-  claim result == @has_lost_all(sheet)
+fn Planner.is_cut(self, page: PlannedPage) -> Bool {
+  claim result == @has_lost_all(page)
 
-  sheet.span.is_empty() and not @old_span(sheet.parent).is_empty()
+  page.span.is_empty() and not @old_span(page.parent).is_empty()
 }
 
 // How many of these pages the first is printed for: itself, or a run of cut pages in a row.
-pub fn Planner.run_size(self, sheets: [Sheet]) -> Size {
-  require not sheets.is_empty()
-  claim 1 <= result <= sheets.size
+pub fn Planner.run_size(self, planned: [PlannedPage]) -> Size {
+  require not planned.is_empty()
+  claim 1 <= result <= planned.size
 
   // No page with lines is left out for a run, and a run takes in no page that isn't printed.
   claim result == 1 or every at in 0..result {
-    @has_lost_all(sheets[at]) and sheets[at].parent == sheets[0].parent + at
+    @has_lost_all(planned[at]) and planned[at].parent == planned[0].parent + at
   }
 
   // It goes on for as long as the cut does.
-  claim if sheets.get(result) is some(next) and @has_lost_all(sheets[0]) and @has_lost_all(next) {
-    next.parent != sheets[result - 1].parent + 1
+  claim if planned.get(result) is some(next) and @has_lost_all(planned[0]) and @has_lost_all(next) {
+    next.parent != planned[result - 1].parent + 1
   }
 
   var size = 0
-  while sheets.get(size) is some(next)
+  while planned.get(size) is some(next)
       and @is_cut(next)
-      and next.parent == sheets[0].parent + size {
+      and next.parent == planned[0].parent + size {
     size += 1
   }
 

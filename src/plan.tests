@@ -3,12 +3,12 @@ import ./helpers { sketched }
 fn planned(before: Str, after: Str) -> Text {
   (original, draft) = (sketched(before), sketched(after))
   planner = Planner(original, draft)
-  sheets = planner.sheets(typeset.usual_length(original)).map(sheet => {
-    words = draft.lines[sheet.span.start..sheet.span.end].map(line => line.content.text.cut(' ').0)
-    "{sheet.number}: {words.join(" ")}"
+  described = planner.pages(typeset.usual_length(original)).map(page => {
+    words = draft.lines[page.span.start..page.span.end].map(line => line.content.text.cut(' ').0)
+    "{page.number}: {words.join(" ")}"
   })
 
-  sheets.join(" | ")
+  described.join(" | ")
 }
 
 const book = "ANN a BOB b ANN c | BOB d ANN e | BOB f ANN g BOB h"
@@ -26,7 +26,7 @@ test "what doesn't fit goes on lettered pages" {
     == "1: ANN a BOB x ANN y | 1A: BOB b ANN c"
 }
 
-test "a speech that's added between two pages takes one sheet" {
+test "a speech that's added between two pages takes one page" {
   expect planned(book, "ANN a BOB b ANN c BOB x BOB d ANN e BOB f ANN g BOB h") == "1A: BOB x"
   expect planned(book, "ANN a BOB b ANN c BOB d ANN e BOB x BOB f ANN g BOB h")
     == "2: BOB d ANN e BOB x"

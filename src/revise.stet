@@ -4,7 +4,7 @@ import ./labels { Label }
 import ./marking
 import ./page_number { PageNumber, PageRun }
 import ./pages { Page }
-import ./plan { AddedNotices, Planner, Sheet }
+import ./plan { AddedNotices, Planner, PlannedPage }
 import ./rows
 import ./script { Script }
 import ./seams
@@ -115,18 +115,18 @@ fn margin_of(original: Script, page: Size) -> Int {
 // margin, unless the page after it is one of the same sort that depends on its old margin.
 type SparsePage = follows_previous | keeps_margin
 
-fn usual_margins(planner: Planner, sheets: [Sheet], sparse: SparsePage) -> List<Int> {
+fn usual_margins(planner: Planner, planned: [PlannedPage], sparse: SparsePage) -> List<Int> {
   original = planner.before.target
   var margins = List<Int>(), margin = 0
-  for at, sheet in sheets {
-    is_overflow = sheet.number != original.book.pages[sheet.parent].number
-    old_lines_above = planner.old_breaks[if is_overflow { sheet.parent + 1 } else { sheet.parent }]
+  for at, page in planned {
+    is_overflow = page.number != original.book.pages[page.parent].number
+    old_lines_above = planner.old_breaks[if is_overflow { page.parent + 1 } else { page.parent }]
     above = original.lines[..old_lines_above].last()?.page else 0
-    if at == 0 or sheets[at - 1].parent < above { margin = margin_of(original, above) }
+    if at == 0 or planned[at - 1].parent < above { margin = margin_of(original, above) }
 
-    lines = planner.after.lines[sheet.span.start..sheet.span.end]
+    lines = planner.after.lines[page.span.start..page.span.end]
     if sparse is :keeps_margin or lines.count(line => line.content.kind is :cue) >= 2 {
-      margin = margin_of(original, sheet.parent)
+      margin = margin_of(original, page.parent)
     }
 
     margins.push(margin)
@@ -177,7 +177,7 @@ spec fn all_within(text: [u8], length: Int, original: Script) -> Bool {
 }
 
 // The planned pages, and their text, which has one sheet for each run of cut pages.
-data Packet { sheets: List<Sheet>, text: Text }
+data Packet { planned: List<PlannedPage>, text: Text }
 
 // Sets one draft's pages, in as many ways as it takes.
 data Press { planner: Planner, draft: read Script, length: PageLength }
@@ -199,30 +199,30 @@ fn Press.packet(edit self, setting: Setting) -> Packet {
 
   @planner.added_notices = setting.added_notices
   @planner.reprints = setting.reprints
-  sheets = @planner.sheets(@length)
-  margins = usual_margins(@planner, sheets, setting.sparse)
+  planned = @planner.pages(@length)
+  margins = usual_margins(@planner, planned, setting.sparse)
   var text = "", at = 0
-  while sheets.get(at) is some(sheet) {
+  while planned.get(at) is some(page) {
     invariant all_within(text, @length, @planner.after.target) and (at > 0 or text == "")
 
-    size = @planner.run_size(sheets[at..])
+    size = @planner.run_size(planned[at..])
     var printed = if size > 1 {
-      @planner.after.print_run(PageRun { first: sheet.number, last: sheets[at + size - 1].number })
-    } else if setting.apart.has(sheet.number) {
-      @planner.after.set_apart(sheet.rows)
+      @planner.after.print_run(PageRun { first: page.number, last: planned[at + size - 1].number })
+    } else if setting.apart.has(page.number) {
+      @planner.after.set_apart(page.rows)
     } else {
-      copy sheet.rows
+      copy page.rows
     }
 
     if setting.closed_up is some(line) { printed = @planner.after.closed_up(printed, line) }
-    margin = margins[at] + (setting.shifts.get(sheet.number) else 0)
-    page = @page(sheet.number, printed, margin)
+    margin = margins[at] + (setting.shifts.get(page.number) else 0)
+    written = @page(page.number, printed, margin)
     if at > 0 { text.add(rows.form_feed) }
-    text.add(page)
+    text.add(written)
     at += size
   }
 
-  Packet { sheets, text }
+  Packet { planned, text }
 }
 
 fn Press.misreading(self, packet: Packet) -> Misreading? {
@@ -235,7 +235,7 @@ fn Press.suspects(self, packet: Packet, misread: PageNumber) -> List<Size> {
   parent = book.find_last_where(
     page => page.number.shares_stem(misread) and not misread.is_before(page.number)
   ) else panic("each page is an old one, or overflows from one")
-  printed = Set.of(packet.sheets.map(sheet => sheet.number))
+  printed = Set.of(packet.planned.map(page => page.number))
   var kept = List<Size>()
   for at, page in book {
     if not printed.has(page.number) and page.run() is none { kept.push(at) }
@@ -245,7 +245,7 @@ fn Press.suspects(self, packet: Packet, misread: PageNumber) -> List<Size> {
   kept[..after].last_items(3).reversed() + kept[after..].first_items(1)
 }
 
-// What might get past a misreading. Printing a page again comes last, since it costs a sheet.
+// What might get past a misreading. Printing a page again comes last, since it costs paper.
 fn Press.remedies(self, setting: Setting, packet: Packet, misread: Misreading) -> List<Setting> {
   if misread.false_title is some(line) {
     closed = Setting { ..setting, closed_up: line }
@@ -253,12 +253,12 @@ fn Press.remedies(self, setting: Setting, packet: Packet, misread: Misreading) -
   }
 
   above =
-    packet.sheets.filter(sheet => not sheet.span.is_empty() and sheet.span.start <= misread.line)
+    packet.planned.filter(page => not page.span.is_empty() and page.span.start <= misread.line)
   suspects = @suspects(packet, misread.page)
   book = @planner.before.target.book.pages
   movable = above.last_items(if misread.joins_speeches { 0 } else { 2 })
-  movable.reversed().map(sheet => setting.with_directions_apart(sheet.number))
-    + movable.reversed().flat_map(sheet => setting.with_each_shift(sheet.number))
+  movable.reversed().map(page => setting.with_directions_apart(page.number))
+    + movable.reversed().flat_map(page => setting.with_each_shift(page.number))
     + setting.with_each_rule()
     + suspects.map(page => setting.with_reprints([page]))
     + suspects.flat_map(page => setting.with_reprints([page]).with_each_shift(book[page].number))

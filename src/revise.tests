@@ -79,8 +79,8 @@ fn check_pages(original: Script, packet: Str, revised: Script) {
 fn revise_twice(first: Habits, later: Habits, seed: Int) {
   var rng = random.new(seed)
   var play = typist.invent(edit rng)
-  sheets = first.type_sheets(play, edit rng)
-  var original = parsed(first.join(sheets)), binder = Binder(first.format, sheets)
+  first_pages = first.type_pages(play, edit rng)
+  var original = parsed(first.join(first_pages)), binder = Binder(first.format, first_pages)
   for _ in 0..2 {
     typist.rewrite(edit play, edit rng)
     draft = parsed(later.type_out(play, edit rng))
@@ -113,8 +113,8 @@ fn fullest(play: Script) -> Int {
 fn revise_within_limit(first: Habits, later: Habits, lines: Lines?, seed: Int) {
   var rng = random.new(seed)
   var play = typist.invent(edit rng)
-  sheets = first.type_sheets(play, edit rng)
-  var original = parsed(first.join(sheets)), binder = Binder(first.format, sheets)
+  first_pages = first.type_pages(play, edit rng)
+  var original = parsed(first.join(first_pages)), binder = Binder(first.format, first_pages)
   for _ in 0..3 {
     typist.rewrite(edit play, edit rng)
     limit = lines else max(fullest(original), 5)
@@ -537,9 +537,9 @@ test "no change goes unmarked, and marks change nothing else, draft after draft"
 ) {
   var rng = random.new(seed)
   var play = typist.invent(edit rng)
-  sheets = first.type_sheets(play, edit rng)
-  var plain = parsed(first.join(sheets)), original = parsed(first.join(sheets))
-  var copy_of_plain = Binder(first.format, sheets), latest = Map<PageNumber, Text>()
+  first_pages = first.type_pages(play, edit rng)
+  var plain = parsed(first.join(first_pages)), original = parsed(first.join(first_pages))
+  var copy_of_plain = Binder(first.format, first_pages), latest = Map<PageNumber, Text>()
   for label in revision_labels {
     typist.rewrite(edit play, edit rng)
     draft = parsed(later.type_out(play, edit rng))
@@ -584,8 +584,8 @@ test "each run of cut pages gets one sheet, and only once, draft after draft" {
   (first, later) = (typist.draw_habits(edit rng), typist.draw_habits(edit rng))
   var play = List<typist.Block>(), at = 0
   for _ in 0..5 { play.append(typist.invent(edit rng)) }
-  sheets = first.type_sheets(play, edit rng)
-  var original = parsed(first.join(sheets)), own_copy = Binder(first.format, sheets)
+  first_pages = first.type_pages(play, edit rng)
+  var original = parsed(first.join(first_pages)), own_copy = Binder(first.format, first_pages)
   for round, label in revision_labels[..3] {
     if round > 0 {
       for block in typist.invent(edit rng)[1..][..1 + rng.below(6)] { play.insert(at, block) }
@@ -632,9 +632,9 @@ fn type_numbered(
 
 fn lose_form_feeds(packet: Str, edit rng: random.Rng) -> Text {
   var text = ""
-  for sheet in packet.split_text("\u{c}") {
+  for page in packet.split_text("\u{c}") {
     if not text.is_empty() and rng.chance(0.3) { text.add("\u{c}") }
-    text.add(sheet)
+    text.add(page)
   }
 
   text

@@ -69,39 +69,40 @@ pub spec fn texts(rows: [Row]) -> [Str] {
 
 spec fn trimmed(line: Str) -> Str { text_of(line.trim_suffix("\n")) }
 
-spec fn texts_on_sheet(sheet: Str) -> [Str] {
-  sheet.split_inclusive('\n').map(trimmed).filter(text => text.size > 0)
+spec fn texts_on_segment(segment: Str) -> [Str] {
+  segment.split_inclusive('\n').map(trimmed).filter(text => text.size > 0)
 }
 
 // The same of a file, whose rows end at line feeds and form feeds.
 pub spec fn texts_in_file(file: Str) -> [Str] {
-  file.trim_prefix(byte_order_mark).split_text(form_feed).flat_map(texts_on_sheet)
+  file.trim_prefix(byte_order_mark).split_text(form_feed).flat_map(texts_on_segment)
 }
 
-fn rows_on(sheet: Str, first_line: Int) -> List<Row> {
-  claim texts(result) == texts_on_sheet(sheet)
+fn rows_on(segment: Str, first_line: Int) -> List<Row> {
+  claim texts(result) == texts_on_segment(segment)
 
-  sources = sheet.split_inclusive('\n')
+  sources = segment.split_inclusive('\n')
   var found = List<Row>()
   for at, source in sources { found.push(Row(source.trim_suffix("\n"), first_line + at)) }
   found
 }
 
 fn without_blank_ends(take found: List<List<Row>>) -> List<List<Row>> {
-  claim result.flat_map(sheet => texts(sheet)) == found.flat_map(sheet => texts(sheet))
+  claim result.flat_map(segment => texts(segment)) == found.flat_map(segment => texts(segment))
 
   spec all = found
   first = found.find_where(has_text) else return []
   last = found.find_last_where(has_text) else return []
-  prove all[..first].flat_map(sheet => texts(sheet)) == []
-  prove all[last + 1..].flat_map(sheet => texts(sheet)) == []
+  prove all[..first].flat_map(segment => texts(segment)) == []
+  prove all[last + 1..].flat_map(segment => texts(segment)) == []
   found.truncate(last + 1)
   found.split_off(first)
 }
 
-// The rows between each form feed and the next. A form feed at either end starts no sheet.
-pub fn sheets(text: Str) -> List<List<Row>> {
-  claim result.flat_map(sheet => texts(sheet)) == texts_in_file(text)
+// A segment is the rows between one form feed and the next, which may be one page or several. A
+// form feed at either end of the text starts none.
+pub fn segments(text: Str) -> List<List<Row>> {
+  claim result.flat_map(segment => texts(segment)) == texts_in_file(text)
 
   var found = List<List<Row>>(), first_line = 1
   parts = text.trim_prefix(byte_order_mark).split_text(form_feed)

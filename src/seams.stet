@@ -8,7 +8,8 @@ import ./wording
 // This row could be a page's number, or else a line of the play.
 pub data Unclear { line_number: Int }
 
-// A row in the midst of a sheet that may be a page's number, and where the sheet would be parted.
+// A row in the midst of a segment that may be a page's number, and where the segment would be
+// parted.
 data Seam {
   row: Size,
   cut: Size,
@@ -18,11 +19,11 @@ data Seam {
   is_jammed: Bool,  // it touches a row that it can't be in one direction with
 }
 
-fn seams_in(sheet: [Row], style: Style) -> List<Seam> {
-  (own, own_folio) = style.number_on(sheet) else return []
+fn seams_in(segment: [Row], style: Style) -> List<Seam> {
+  (own, own_folio) = style.number_on(segment) else return []
   var found = List<Seam>()
-  for at, row in sheet {
-    if at == own.row or row.is_blank() or not style.edge.sets_off(sheet, at) { continue }
+  for at, row in segment {
+    if at == own.row or row.is_blank() or not style.edge.sets_off(segment, at) { continue }
 
     bare = numbering.unlabeled(row)
     folio = numbering.folios_in(bare).first_where(each => {
@@ -32,12 +33,12 @@ fn seams_in(sheet: [Row], style: Style) -> List<Seam> {
     }) else continue
 
     var outer = at
-    if own.title_row is some(title) and style.edge.row_beyond(sheet, at) is some(beyond) {
-      if sheet[beyond].text == sheet[title].text { outer = beyond }
+    if own.title_row is some(title) and style.edge.row_beyond(segment, at) is some(beyond) {
+      if segment[beyond].text == segment[title].text { outer = beyond }
     }
 
     cut = if style.edge is :head { outer } else { outer + 1 }
-    next = sheet.get(if style.edge is :head { at - 1 } else { at + 1 }) else continue
+    next = segment.get(if style.edge is :head { at - 1 } else { at + 1 }) else continue
     found.push(Seam {
       row: at,
       cut,
@@ -129,36 +130,36 @@ fn Precedent.needs_cut(self, around: [Row], cut: Size, book: Book) -> Bool {
   lengths[0] > 0 and lengths[1] > 0 and lengths[2] > @fullest
 }
 
-fn Precedent.cuts_in(self, sheet: [Row], found: [Seam], book: Book) -> List<Size> {
+fn Precedent.cuts_in(self, segment: [Row], found: [Seam], book: Book) -> List<Size> {
   var seams = List<Seam>()
   for seam in found {
-    above = sheet[(seams.last()?.cut else 0)..seam.row]
-    if seam.is_labeled or not @shows_as_text(seam, sheet[seam.row], above) { seams.push(seam) }
+    above = segment[(seams.last()?.cut else 0)..seam.row]
+    if seam.is_labeled or not @shows_as_text(seam, segment[seam.row], above) { seams.push(seam) }
   }
 
   for at, seam in seams {
     start = seams.get(at - 1)?.cut else 0
-    around = sheet[start..(seams.get(at + 1)?.cut else sheet.size)]
-    if @could_be_text(seam, sheet[seam.row], around)
+    around = segment[start..(seams.get(at + 1)?.cut else segment.size)]
+    if @could_be_text(seam, segment[seam.row], around)
         and not @needs_cut(around, seam.cut - start, book) {
-      fail Unclear { line_number: sheet[seam.row].line_number }
+      fail Unclear { line_number: segment[seam.row].line_number }
     }
   }
 
   seams.map(seam => seam.cut)
 }
 
-// The rows of each page, with the sheets parted wherever a form feed is missing.
-pub fn parted(take sheets: List<List<Row>>, book: Book) -> List<List<Row>> {
-  found = sheets.map(sheet => seams_in(sheet, book.style))
-  if found.all(own => own.is_empty()) { return sheets }
+// The rows of each page, with the segments parted wherever a form feed is missing.
+pub fn parted(take segments: List<List<Row>>, book: Book) -> List<List<Row>> {
+  found = segments.map(segment => seams_in(segment, book.style))
+  if found.all(own => own.is_empty()) { return segments }
 
   known = Precedent(book)
   var parts = List<List<Row>>()
-  for at, sheet in sheets {
+  for at, segment in segments {
     var start = 0
-    for cut in known.cuts_in(sheet, found[at], book) + [sheet.size] {
-      parts.push(sheet[start..cut])
+    for cut in known.cuts_in(segment, found[at], book) + [segment.size] {
+      parts.push(segment[start..cut])
       start = cut
     }
   }
@@ -167,12 +168,12 @@ pub fn parted(take sheets: List<List<Row>>, book: Book) -> List<List<Row>> {
 }
 
 fn count_pages(text: Str, book: Book) -> Size? {
-  (parted(rows.sheets(text), book) catch _ { return none }).size
+  (parted(rows.segments(text), book) catch _ { return none }).size
 }
 
 // Whether a page's last line might be taken for a name, with a page's number for its speech.
 fn may_end_in_name(text: Str, book: Book) -> Bool {
-  page = pages.replacement(rows.sheets(text)[0], book) else return false
+  page = pages.replacement(rows.segments(text)[0], book) else return false
   page.body().last() is some(last)
     and last.indent != book.style.column
     and wording.could_be_name(last.text)

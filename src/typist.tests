@@ -176,25 +176,25 @@ pub fn Habits.type_bodies(self, play: [Block], edit rng: Rng) -> List<(Text, Tex
   bodies
 }
 
-pub fn Habits.type_sheets(self, play: [Block], edit rng: Rng) -> List<Text> {
-  var sheets = List<Text>()
+pub fn Habits.type_pages(self, play: [Block], edit rng: Rng) -> List<Text> {
+  var typed = List<Text>()
   for at, (margin, body) in @type_bodies(play, edit rng) {
-    sheets.push(match @numbers {
+    typed.push(match @numbers {
       :head | :head_alone if at > 0 => "{margin}{" ".repeat(55)}{at + 1}.\n\n{body}"
       :foot | :foot_alone => "{body}\n{margin}{" ".repeat(30)}- {at + 1} -\n"
       :head | :head_alone | :unshown => body
     })
   }
 
-  sheets
+  typed
 }
 
-pub fn Habits.join(self, sheets: [Text]) -> Text {
-  sheets.join(if @numbers is :head_alone | :foot_alone { "\n" } else { "\u{c}" })
+pub fn Habits.join(self, typed: [Text]) -> Text {
+  typed.join(if @numbers is :head_alone | :foot_alone { "\n" } else { "\u{c}" })
 }
 
 pub fn Habits.type_out(self, play: [Block], edit rng: Rng) -> Text {
-  @join(@type_sheets(play, edit rng))
+  @join(@type_pages(play, edit rng))
 }
 
 // A number at the head stands in this row, in place of the #.
