@@ -76,7 +76,8 @@ There are none.
 - `revise` takes a footer for a title even in a script with no form feeds, so `read` of the result
   lacks rows that `read` of such a draft has.
 - If new pages would make a title of a line of the play, they have no blank row to set it off.
-- Numbers at the left that each have other words close by, as in a list, don't start a run of pages.
+- Numbers at the left that each have other words close by, as in a list, don't start a series of
+  page numbers.
 - A form feed at either end of the file doesn't make it a script with form feeds.
 - Between form feeds, a number may drift 8 columns from the last, or 12 if the speeches drift so
   far.
@@ -85,10 +86,11 @@ There are none.
   be the scenes'.
 - With form feeds after only some pages, the row beside a number that's between two of them is a
   running title if several pages have it, and one has it at a form feed. Otherwise it's text.
-- A number that could be spoken, going by its column, only starts a run of page numbers if its page
-  has other text and about half of the pages have one. So a count that page breaks split is spoken.
+- A number that could be spoken, going by its column, only starts a series of page numbers if its
+  page has other text and about half of the pages have one. So a count that page breaks split is
+  spoken.
 - A number in the right margin that's in no sequence is kept as text, with its row, if that row has
-  words and is among other lines, or if the number is 1000 or more or interrupts a run of pages.
+  words and is among other lines, or if the number is 1000 or more or interrupts a sequence.
 - Pages that show no number are counted from their neighbors. Those before page 1 are 0, 0A and so
   on, and the one before II-2 is II-1. A script with neither form feeds nor numbers is one page.
 - `revise` and `insert` refuse a script whose page numbers repeat or run backwards.

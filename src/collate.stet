@@ -154,7 +154,7 @@ fn pages_in(original: [Page], run: PageRun) -> [Page]? {
 }
 
 // Whether a page with this number would be one of the run's, or be filed between two of them.
-fn is_within(number: PageNumber, run: PageRun, cut: [Page]) -> Bool {
+fn falls_in_run(number: PageNumber, run: PageRun, cut: [Page]) -> Bool {
   is_outside = number.is_before(run.first) or run.last.is_before(number)
   cut.any(page => page.number == number or (page.number.shares_stem(number) and not is_outside))
 }
@@ -188,7 +188,7 @@ fn taken_out(original: [Page], replacements: [Page]) -> Set<PageNumber> {
     if not run.starts_at(sheet.number) { fail WrongRun { number: sheet.number, run } }
     cut = pages_in(original, run) else fail NoRun { run }
     for other in replacements {
-      if other.number != sheet.number and is_within(other.number, run, cut) {
+      if other.number != sheet.number and falls_in_run(other.number, run, cut) {
         fail NoPlace { number: other.number }
       }
     }
@@ -256,7 +256,7 @@ pub fn reused_numbers(original: [Page], replacements: [Page]) -> List<(PageNumbe
   for at, sheet in original {
     run = sheet.run() else continue
     for page in replacements {
-      if page.notice is none and is_within(page.number, run, original[at..=at]) {
+      if page.notice is none and falls_in_run(page.number, run, original[at..=at]) {
         reused.push((page.number, run))
       }
     }

@@ -53,20 +53,20 @@ fn gaps(lines: [Line]) -> List<Int> {
   })
 }
 
-// A bracketed direction may run over several lines.
+// A bracketed direction may take several lines. Each has the sort of the one that opened it,
+// whether or not the bracket ever closes.
 fn unspoken_sorts(lines: [Line]) -> List<Unspoken?> {
-  var sorts = List<Unspoken?>(), is_in_brackets = false
+  var sorts = List<Unspoken?>(), has_opened = false
   for line in lines {
     text = line.content.text
-    is_in_brackets =
-      line.content.kind is :direction and (is_in_brackets or wording.opens_bracket(text))
+    has_opened = line.content.kind is :direction and (has_opened or wording.opens_bracket(text))
     sorts.push(match line.content.kind {
       :heading => :heading
-      :direction => if is_in_brackets { :bracketed_direction } else { :plain_direction }
+      :direction => if has_opened { :bracketed_direction } else { :plain_direction }
       :cue | :dialogue => none
     })
 
-    if text.ends_with(")") or text.ends_with("]") { is_in_brackets = false }
+    if text.ends_with(")") or text.ends_with("]") { has_opened = false }
   }
 
   sorts
@@ -149,12 +149,12 @@ fn flag_breaks(edit lines: [SetLine]) {
 fn must_stay_in_block(draft: Script) -> List<Bool> {
   typed = draft.lines.map(line => draft.rows[line.row].placed.row.is_in_brackets)
   var answers = List<Bool>()
-  for run in typed.chunks_by(is_in_brackets => is_in_brackets) {
-    has_heading = run[0] and draft.lines[answers.size..][..run.size].any(line => {
+  for chunk in typed.chunks_by(is_in_brackets => is_in_brackets) {
+    has_heading = chunk[0] and draft.lines[answers.size..][..chunk.size].any(line => {
       line.content.kind is :direction and wording.is_heading(line.content.text)
     })
 
-    answers.grow_by(run.size, has_heading)
+    answers.grow_by(chunk.size, has_heading)
   }
 
   answers

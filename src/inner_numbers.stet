@@ -85,17 +85,17 @@ fn fit_to_part(candidates: [Found], at_feeds: Numbering, segments: [List<Row>]) 
 }
 
 // What says whether one number carries on from another.
-data Run { segments: [List<Row>], drift: Int }
+data Succession { segments: [List<Row>], drift: Int }
 
-fn Run.new(segments: [List<Row>], speeches: Speeches) -> Run {
+fn Succession.new(segments: [List<Row>], speeches: Speeches) -> Succession {
   columns = speeches.columns.keys()
   spread = (columns.max() else 0) - (columns.min() else 0)
-  Run { segments, drift: spread.clamp(usual_drift, widest_drift) }
+  Succession { segments, drift: spread.clamp(usual_drift, widest_drift) }
 }
 
 // Whether `later` has the form and column of `earlier`, and the next number. Form feeds between
 // them may set off pages that show none.
-fn Run.goes_on(self, earlier: Found, later: Found) -> Bool {
+fn Succession.goes_on(self, earlier: Found, later: Found) -> Bool {
   (was, now) = (earlier.last_number(), later.folio.number)
   is_at_feed = earlier.is_at(:foot, @segments) or later.is_at(:head, @segments)
   most_pages = later.segment - earlier.segment + (if is_at_feed { 0 } else { 1 })
@@ -116,20 +116,20 @@ fn Run.goes_on(self, earlier: Found, later: Found) -> Bool {
       and later.could_count_on_from(earlier))
 }
 
-// The known numbers, with each of the others that's the next one missing from their run.
-fn Run.fill_in(self, known: [Found], others: [Found]) -> List<Found> {
+// The known numbers, with each of the others that's the next one missing from their series.
+fn Succession.fill_in(self, known: [Found], others: [Found]) -> List<Found> {
   require not known.is_empty()
   claim every found in result { known.has(found) or others.has(found) }
 
-  var run: List<Found> = [known[0]], ahead = known[1..]
+  var series: List<Found> = [known[0]], ahead = known[1..]
   for found in reverse others {
-    if @goes_on(found, run[run.size - 1]) { run.push(found) }
+    if @goes_on(found, series[series.size - 1]) { series.push(found) }
   }
 
-  run.reverse()
+  series.reverse()
   for found in others {
     while ahead.first() is some(next) and next.is_above(found) {
-      run.push(next)
+      series.push(next)
       ahead = ahead[1..]
     }
 
@@ -138,33 +138,33 @@ fn Run.fill_in(self, known: [Found], others: [Found]) -> List<Found> {
       found.is_above(next) and (own.is_before(shown) or own.section != shown.section)
     })
 
-    if is_missing and @goes_on(run[run.size - 1], found) { run.push(found) }
+    if is_missing and @goes_on(series[series.size - 1], found) { series.push(found) }
   }
 
-  run.extend(ahead)
-  run
+  series.extend(ahead)
+  series
 }
 
-fn numbers_per_segment(run: [Found], segment_count: Size) -> List<Int> {
+fn numbers_per_segment(series: [Found], segment_count: Size) -> List<Int> {
   var counts: List<Int> = List.filled(segment_count, 0)
-  for found in run { counts[found.segment] += 1 }
+  for found in series { counts[found.segment] += 1 }
   counts
 }
 
-// If the numbers at form feeds show nothing by themselves, a run may be the scenes', unless it
+// If the numbers at form feeds show nothing by themselves, a series may be the scenes', unless it
 // covers nearly the whole play.
-fn parts_the_play(run: [Found], segments: [List<Row>]) -> Bool {
-  if run is [only] and only.folio.number.number != 2 { return false }
+fn parts_the_play(series: [Found], segments: [List<Row>]) -> Bool {
+  if series is [only] and only.folio.number.number != 2 { return false }
 
   // So may numbers that come one to a segment, if all of them are in the midst of the text.
-  lone = lone_titles(run)
-  touches_feed = run.any(found => {
+  lone = lone_titles(series)
+  touches_feed = series.any(found => {
     not found.has_title_among(lone) and Edge.all.any(edge => found.is_at(edge, segments))
   })
 
-  enough = if touches_feed { 1 } else { min(run.size, 2) }
+  enough = if touches_feed { 1 } else { min(series.size, 2) }
   var inside = 0, outside = 0
-  for at, count in numbers_per_segment(run, segments.size) {
+  for at, count in numbers_per_segment(series, segments.size) {
     speeches = speech_starts(after_cast_list(segments[at])).size
     if count >= enough { inside += speeches } else { outside += speeches }
   }
@@ -173,12 +173,12 @@ fn parts_the_play(run: [Found], segments: [List<Row>]) -> Bool {
 }
 
 // Where numbers part a segment, a row beyond one is text unless other pages have it too.
-fn settle_edge(run: [Found], segments: [List<Row>]) -> Numbering {
-  proved require every found in run { found.is_in(segments) }
+fn settle_edge(series: [Found], segments: [List<Row>]) -> Numbering {
+  proved require every found in series { found.is_in(segments) }
   claim every found in result.found { found.is_in(segments) }
 
-  (lone, counts) = (lone_titles(run), numbers_per_segment(run, segments.size))
-  var settled = copy run
+  (lone, counts) = (lone_titles(series), numbers_per_segment(series, segments.size))
+  var settled = copy series
   for edit found in settled {
     title = segments[found.segment][found.title_row else continue]
     if counts[found.segment] > 1 and lone.has(title.text) { found.title_row = none }
@@ -210,13 +210,13 @@ fn with_inner_numbers(
 
   others = fit_to_part(candidates_anywhere(segments, speeches), at_feeds, segments)
   if not at_feeds.found.is_empty() {
-    run = Run(segments, speeches).fill_in(at_feeds.found, others)
-    return if run.size > at_feeds.found.size { settle_edge(run, segments) } else { at_feeds }
+    series = Succession(segments, speeches).fill_in(at_feeds.found, others)
+    return if series.size > at_feeds.found.size { settle_edge(series, segments) } else { at_feeds }
   }
 
-  series = likeliest_series(others, 1)
-  if series.is_empty() { return at_feeds }
-  start = List.filled_by(series.size, at => is_in_sequence(series, at)).find(true) else 0
-  run = Run(segments, speeches).fill_in(series[start..=start], others)
-  if parts_the_play(run, segments) { settle_edge(run, segments) } else { at_feeds }
+  likeliest = likeliest_series(others, 1)
+  if likeliest.is_empty() { return at_feeds }
+  start = List.filled_by(likeliest.size, at => is_in_sequence(likeliest, at)).find(true) else 0
+  series = Succession(segments, speeches).fill_in(likeliest[start..=start], others)
+  if parts_the_play(series, segments) { settle_edge(series, segments) } else { at_feeds }
 }

@@ -446,11 +446,12 @@ fn without_other_numbers(series: [Found]) -> List<Found> {
       or (found.is_among_lines
         and not found.titles.is_empty()
         and found.folio.number.section.is_empty())
-    interrupts_run = at > 0 and series.get(at + 1) is some(next) and next.follows(series[at - 1])
+    interrupts_sequence =
+      at > 0 and series.get(at + 1) is some(next) and next.follows(series[at - 1])
     is_suspect = found.ends_line
       or found.could_label_be_spoken
       or has_own_words
-      or interrupts_run
+      or interrupts_sequence
       or found.folio.number.number >= earliest_year
     if not is_suspect or is_in_sequence(series, at) or found.run is not none { kept.push(found) }
   }
@@ -519,8 +520,8 @@ fn after_cast_list(opening: [Row]) -> [Row] {
   rest[(rest.find_where(row => wording.is_heading(row.text)) else rest.size)..]
 }
 
-// Without form feeds, only the run's two ends show whether each number closes a page or opens the
-// next.
+// Without form feeds, only the two ends of the series show whether each number closes a page or
+// opens the next.
 fn by_ends(segments: [List<Row>], take series: List<Found>) -> Numbering {
   claim every found in result.found { series.has(found) }
 

@@ -21,9 +21,13 @@ fn Passage.new(lines: [Content]) -> Passage { Passage { lines: lines.map(line =>
 
 fn Speech.new(cue: Str, lines: [Content]) -> Speech {
   var parts = List<Part>()
-  for run in lines.chunks_by(line => line.kind) {
+  for passage in lines.chunks_by(line => line.kind) {
     parts.push(
-      if run[0].kind is :dialogue { :dialogue(Passage(run)) } else { :direction(Passage(run)) }
+      if passage[0].kind is :dialogue {
+        :dialogue(Passage(passage))
+      } else {
+        :direction(Passage(passage))
+      }
     )
   }
 

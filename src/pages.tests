@@ -28,7 +28,7 @@ test "numbers at the foot, with or without form feeds" {
   expect split(text).style.row(PageNumber { number: 5 }) == "{middle}- 5 -"
 }
 
-test "a spoken count isn't a run of pages" {
+test "a spoken count isn't a series of page numbers" {
   count = "        ANN\n    1.\n\n    2.\n\n    3.\n"
   expect summary(count) == "1: ANN/1./2./3."
   expect summary("{count}{each("\u{c}", "\n")}{right}2.\n\n{bob}")
@@ -55,7 +55,7 @@ test "a number drifts with its page" {
     == "4: ANN/Hello. | 5: BOB/Yes."
 }
 
-test "a spoken count isn't a run of pages, though each number has a page to itself" {
+test "a spoken count isn't a series of page numbers, though each number has a page to itself" {
   speech = " ".repeat(each(0, 4, 10, 25, 30))
   drift = " ".repeat(each(0, 1))
   (two, three) = each(("2.", "3."), ("2", "3"), ("Page 2", "Page 3"))
@@ -64,7 +64,7 @@ test "a spoken count isn't a run of pages, though each number has a page to itse
     == "1: ANN/Count with me. | 2: {two} | 3: {three}"
 }
 
-test "a spoken count isn't a run of pages, where its pages drift or the others show a number" {
+test "a spoken count isn't a series of page numbers, where its pages drift or the others show a number" {
   first = each("", "{right}1.\n\n")
   speech = " ".repeat(each(4, 7))
   expect summary("{first}{ann}\u{c}{speech}2.\n\u{c}{speech}3.\n")
@@ -121,7 +121,7 @@ test "an age, a line's number or a date in the right margin isn't a page number"
   expect book.pages.all(page => page.number_row is none)
 }
 
-test "a number that interrupts a run of pages is text" {
+test "a number that interrupts a series of page numbers is text" {
   expect summary("{right}- 1 -\n\n{ann}\n{right}- 21 -\n\n{bob}\n{right}- 2 -\n\n{ann}")
     == "1: ANN/Hello./- 21 -/BOB/Yes. | 2: ANN/Hello."
 }
@@ -182,7 +182,7 @@ test "a number may give the total, and one page's total may differ" {
   expect split(text).style.row(PageNumber { number: 7 }).trim() == seven
 }
 
-test "a spoken count isn't a run of pages, though it gives a total" {
+test "a spoken count isn't a series of page numbers, though it gives a total" {
   expect summary("{ann}\n    1 of 3.\n\n    2 of 3.\n\n{bob}")
     == "1: ANN/Hello./1 of 3./2 of 3./BOB/Yes."
 }
@@ -244,7 +244,7 @@ test "numbers part pages, though none is beside a form feed" {
     == "0: THE LIGHT/A play | 1: ANN/Hello. | 2: ANN/Hello. | 3: THE END"
 }
 
-test "lettered pages and a new act's carry the run on" {
+test "lettered pages and a new act's carry the series on" {
   numbers = each(["12", "12A", "13"], ["I-8", "I-9", "II-1"], ["I-8", "II-9", "II-10"])
   book = split(title_page + numbers.map(number => "{right}{number}\n\n{ann}\n").join(""))
   expect book.pages[1..].map(page => "{page.number}") == numbers.map(number => copy number)

@@ -82,7 +82,7 @@ pub fn invent(edit rng: Rng) -> List<Block> {
   play
 }
 
-// Adds and cuts runs of blocks, and lengthens and reassigns speeches.
+// Adds and cuts stretches of blocks, and lengthens and reassigns speeches.
 pub fn rewrite(edit play: List<Block>, edit rng: Rng) {
   for _ in 0..=rng.below(4) {
     at = 1 + rng.below(play.size - 1)
