@@ -2,8 +2,8 @@
 import unicode
 import ./classify
 import ./explain { name_of }
+import ./folios { Folio }
 import ./layout { Layout }
-import ./numbering
 import ./pages { Book, Page, TextRow }
 import ./rejoin { Classified }
 import ./rows { Row }
@@ -197,8 +197,8 @@ fn title_that_may_be_spoken(play: Script) -> Row? {
 }
 
 // The rows that were taken for page numbers, though they start in the dialogue's column.
-fn numbers_placed_as_dialogue(play: Script) -> List<(Row, numbering.Folio)> {
-  var found = List<(Row, numbering.Folio)>()
+fn numbers_placed_as_dialogue(play: Script) -> List<(Row, Folio)> {
+  var found = List<(Row, Folio)>()
   for at, page in play.book.pages {
     (row, folio) = (page.unlabeled_row() else continue, page.folio() else continue)
     if is_placed_as_dialogue(play, at, row) { found.push((row, folio)) }
@@ -278,14 +278,14 @@ fn could_number_page(play: Script, at: Size) -> Bool {
   }
 
   page = play.book.pages[placed.page]
-  folios = numbering.folios_in(page.rows[placed.row.line_number - page.rows[0].line_number])
+  readings = folios.all_in(page.rows[placed.row.line_number - page.rows[0].line_number])
   if page.number_row is not none {
-    return folios.any(folio => folio.ornament.form() == play.book.style.ornament.form())
+    return readings.any(folio => folio.ornament.form() == play.book.style.ornament.form())
   }
 
   // Where nothing else shows a page's edge, only its column sets a number apart.
-  not folios.is_empty()
-    or (placed.row.indent >= numbering.far_column and role is :text(:direction))
+  not readings.is_empty()
+    or (placed.row.indent >= folios.far_column and role is :text(:direction))
     or [at - 2, at + 2].any(near => play.rows.get(near)?.placed.page != placed.page)
 }
 

@@ -1,6 +1,7 @@
 // A script may be too odd to read for sure. It must then be read rightly, or else get a warning.
 import random
 import server/scenarios { CommandResult, run_command, write_file }
+import ./edges { Edge }
 import ./fixtures { ann, paged, right }
 import ./helpers { parsed, warnings }
 import ./main { with_samples }
@@ -243,7 +244,7 @@ table Lookalike | rows: Str {
 test "no spoken row is left out as a title or a page number without a warning" (
   habits: Habits,
   lookalike: Lookalike,
-  edge: numbering.Edge,
+  edge: Edge,
   seed: u32,
 ) {
   var rng = random.new(seed)

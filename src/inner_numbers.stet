@@ -32,7 +32,7 @@ fn candidates_anywhere(segments: [List<Row>], speeches: Speeches) -> List<Found>
 
   for at, segment in segments {
     for row in 0..segment.size {
-      for folio in folios_in(segment[row]) {
+      for folio in folios.all_in(segment[row]) {
         var place = Place { row }
         for edge in Edge.all {
           beyond = edge.row_beyond(segment, row) else continue
@@ -55,7 +55,7 @@ fn Found.words_to(self, edge: Edge, segments: [List<Row>]) -> Text? {
   // The notice for a run is a whole page by itself.
   if outer.any(row => wording.omitted_run(row.text) is not none) { return none }
   outer
-    .filter(row => folio_in(row) is none and wording.notice(row.text) is none)
+    .filter(row => folios.at_end_of(row) is none and wording.notice(row.text) is none)
     .map(row => row.text)
     .join("")
 }
@@ -165,7 +165,7 @@ fn parts_the_play(series: [Found], segments: [List<Row>]) -> Bool {
   enough = if touches_feed { 1 } else { min(series.size, 2) }
   var inside = 0, outside = 0
   for at, count in numbers_per_segment(series, segments.size) {
-    speeches = speech_starts(after_cast_list(segments[at])).size
+    speeches = speech_starts.find(speech_starts.after_cast_list(segments[at])).size
     if count >= enough { inside += speeches } else { outside += speeches }
   }
 

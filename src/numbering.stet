@@ -1,109 +1,16 @@
 // Learns how a script shows its page numbers, so that a spoken "12." isn't taken for one.
 part inner_numbers
 
-import unicode
+import ./edges { Edge, Place }
+import ./folios { Folio, Ornament, Style }
 import ./labels
 import ./page_number { PageNumber, PageRun }
 import ./rows { Row }
+import ./speech_starts { Speeches }
 import ./wording
 
-pub type Edge = head | foot
-
-pub fn Edge.opposite(self) -> Edge {
-  if self is :head { :foot } else { :head }
-}
-
-// The row of text that's nearest this edge.
-pub fn Edge.row_in(self, segment: [Row]) -> Size? {
-  match self {
-    :head => segment.find_where(row => not row.is_blank())
-    :foot => segment.find_last_where(row => not row.is_blank())
-  }
-}
-
-// Whether a blank row stands between this one, at this edge of its page, and the rest of the page.
-pub fn Edge.sets_off(self, segment: [Row], row: Size) -> Bool {
-  segment.get(if self is :head { row + 1 } else { row - 1 }) is some(inner) and inner.is_blank()
-}
-
-// A row that may show a page's number, and the row of any title between it and the page's edge.
-pub data Place { row: Size, title_row: Size? = none }
-
-// Whether a title's row has only blank ones between it and the number's.
-pub spec fn is_beside(all_rows: [Row], title_row: Int, number_row: Int) -> Bool {
-  0 <= title_row < all_rows.size
-    and 0 <= number_row < all_rows.size
-    and every at in min(title_row, number_row) + 1..max(title_row, number_row) {
-      all_rows[at].text.size == 0
-    }
-}
-
-// The next row of text from this one, towards this edge.
-pub fn Edge.row_beyond(self, segment: [Row], row: Size) -> Size? {
-  require row < segment.size
-  claim if result is some(at) { is_beside(segment, at, row) and is_beside(segment, row, at) }
-
-  match self {
-    :head => segment[..row].find_last_where(each => not each.is_blank())
-    :foot => row + 1 + try segment[row + 1..].find_where(each => not each.is_blank())
-  }
-}
-
-// Between form feeds, a number is the nearest row to its edge, or the next one after a title.
-fn Edge.places_in(self, segment: [Row]) -> List<Place> {
-  claim every place in result { place.is_in(segment) }
-
-  outer = @row_in(segment) else return []
-  var places: List<Place> = [Place { row: outer }]
-  if @opposite().row_beyond(segment, outer) is some(row)
-      and wording.notice(segment[outer].text) is none {
-    places.push(Place { row, title_row: outer })
-  }
-
-  places
-}
-
-spec fn Place.is_in(self, segment: [Row]) -> Bool {
-  @row < segment.size
-    and (if @title_row is some(title) { is_beside(segment, title, @row) } else { true })
-}
-
-// What's written around a number, as in "12.", "- 12 -" or "Page 12 of 90".
-pub data Ornament { before: Text, after: Text }
-
-const digits = ascii_set("0123456789")
-
-fn Ornament.has_total(self) -> Bool { @after.find_in(digits) is not none }
-
-// The same without its total, which may differ on a page from another printing.
-pub fn Ornament.form(self) -> Ornament {
-  Ornament { before: @before, after: @after.split_in(digits).join("") }
-}
-
-pub data Style {
-  edge: Edge = :head,
-  ornament: Ornament = Ornament { before: "", after: "." },
-  column: Int = 60,
-  // of all its numbers, any of which may come to be the usual one
-  columns: Set<Int> = Set.of([60]),
-}
-
-pub fn Style.row(self, number: PageNumber) -> Text {
-  "{" ".repeat(@column)}{@ornament.before}{number}{@ornament.after}"
-}
-
-// A folio is a page number as it's typed on a row, or anything that reads like one.
-pub data Folio {
-  number: PageNumber,
-  ornament: Ornament,
-  column: Int,
-  title: Text? = none,      // what else is on its row
-  is_run_in: Bool = false,  // that follows so closely that they could be one line, as in a list
-}
-
-// Speeches seldom start as far right as the first of these, and never as far as the second.
+// Speeches seldom start this far right.
 const middle_column = 25
-pub const far_column = 40
 
 // Two plain numbers with fewer rows than this between them are more likely a count than pages.
 const min_page_rows = 10
@@ -116,120 +23,6 @@ const earliest_year = 1000
 
 // A title page, a cast list and page 1 often show no number.
 const usual_unnumbered_pages = 3
-
-fn is_flourish(char: Char) -> Bool { char is ' ' | '.' | '-' | '–' | '—' | '=' | '[' | ']' }
-
-// Turns "12 of 90" into "12".
-fn before_total(text: Str) -> Str {
-  start = text.trim_end_chars(digits)
-  start.strip_suffix(" of ") else start.strip_suffix(" OF ") else text
-}
-
-fn parse_folio(text: Str, column: Int) -> Folio? {
-  (_, worded) = unicode.split_prefix_where(text, char => is_flourish(char) and char != '.')
-  rest = worded.trim_prefix("Page ").trim_prefix("PAGE ").trim_prefix("page ").trim_prefix("p. ")
-  bare = before_total(unicode.split_suffix_where(rest, is_flourish).0)
-  number = try page_number.parse(bare)
-  ornament = Ornament { before: text[..text.size - rest.size], after: rest[bare.size..] }
-  Folio { number, ornament, column }
-}
-
-// Reads a number that has its row to itself, or that stands far to the right of a running title.
-pub fn folio_in(row: Row) -> Folio? {
-  (title, some(last)) = row.text.cut_last_text("   ") else return parse_folio(row.text, row.indent)
-  folio = try parse_folio(last, rows.column_after(row.source.cut_last_text(last).0))
-  is_scene_number = folio.ornament == Ornament { before: "", after: "" }
-    and (wording.is_heading(row.text) or row.text.starts_with("{last} "))
-  if folio.column < far_column or is_scene_number { return none }
-  Folio { ..folio, title: title.trim_end() }
-}
-
-// Reads a number that stands to the left of a running title.
-fn folio_before_title(row: Row) -> Folio? {
-  (first, some(rest)) = row.text.cut_text("   ") else return none
-  folio = try parse_folio(first, row.indent)
-  title = rest.trim_start()
-  is_scene_number = wording.is_heading(row.text)
-    or wording.notice(title) is not none
-    or rest.ends_with("  {first}")
-    or title == first
-  if is_scene_number { return none }
-
-  title_column = rows.column_after(row.source.cut_last_text(title).0)
-  Folio { ..folio, title, is_run_in: title_column < far_column }
-}
-
-// Each way to read the row in a script with form feeds. A title such as 1984 gives it two.
-pub fn folios_in(row: Row) -> List<Folio> {
-  var folios = List<Folio>()
-  if folio_in(row) is some(folio) { folios.push(folio) }
-  if folio_before_title(row) is some(folio) { folios.push(folio) }
-  folios
-}
-
-// The row without any label beside what reads as a number.
-pub fn unlabeled(row: Row) -> Row {
-  claim result == row or (result.label is not none and result.text.size > 0)
-  claim row.label is none or result == row
-
-  if row.label is not none { return row }
-  bare = labels.take_off(row) else return row
-  if bare.is_blank() or folios_in(bare).is_empty() { row } else { bare }
-}
-
-spec fn reads_as(row: Row, number: PageNumber) -> Bool {
-  any folio in folios_in(row) { folio.number == number }
-}
-
-pub spec fn shows(row: Row, number: PageNumber) -> Bool {
-  opaque
-
-  reads_as(row, number) or (row.label is none and reads_as(unlabeled(row), number))
-}
-
-// Anything like a name, and the column of the speech below it.
-pub data SpeechStart { name: read Row, column: Int }
-
-pub fn SpeechStart.step(self) -> Int { @column - @name.indent }
-
-pub fn speech_starts(segment: [Row]) -> List<SpeechStart> {
-  from segment
-
-  var starts = List<SpeechStart>(), above: read Row? = none
-  for row in segment {
-    if row.is_blank() or wording.opens_bracket(row.text) { continue }
-    if above is some(name) and starts_speech(row, name) {
-      starts.push(SpeechStart { name, column: row.indent })
-    }
-
-    above = row
-  }
-
-  starts
-}
-
-fn starts_speech(row: Row, above: Row) -> Bool {
-  row.indent != above.indent
-    and wording.name_likeness(above.text) >= 3
-    and wording.name_likeness(row.text) < 3
-    and not wording.is_heading(row.text)
-    and folio_in(row) is none
-}
-
-// The columns in which a script's speeches start, and the names above them.
-data Speeches { columns: Set<Int>, names: Set<Text> }
-
-fn Speeches.new(segments: [List<Row>]) -> Speeches {
-  var columns = Set<Int>(), names = Set<Text>()
-  for segment in segments {
-    for start in speech_starts(segment) {
-      columns.add(start.column)
-      names.add(wording.name_in(start.name.text))
-    }
-  }
-
-  Speeches { columns, names }
-}
 
 pub data Found {
   segment: Size,
@@ -254,7 +47,8 @@ pub fn Found.bottom(self) -> Size { max(@row, @title_row else @row) }
 
 // Whether the row that it points to reads as its number, with any title's row beside it.
 pub spec fn Found.is_on(self, segment: [Row]) -> Bool {
-  Place { row: @row, title_row: @title_row }.is_in(segment) and shows(segment[@row], @folio.number)
+  Place { row: @row, title_row: @title_row }.is_in(segment)
+    and folios.shows(segment[@row], @folio.number)
 }
 
 pub spec fn Found.is_in(self, segments: [List<Row>]) -> Bool {
@@ -270,13 +64,13 @@ fn candidate(
   may_touch_text: Bool = false,
 ) -> Found? {
   proved require segment < segments.size and place.is_in(segments[segment])
-  proved require folios_in(segments[segment][place.row]).has(folio)
+  proved require folios.all_in(segments[segment][place.row]).has(folio)
   claim if result is some(found) { found.is_in(segments) }
 
   (all_rows, row) = (segments[segment], place.row)
   (top, bottom) = (min(row, place.title_row else row), max(row, place.title_row else row))
   (above, below) = (all_rows[..top].last_items(25), all_rows[bottom + 1..].first_items(25))
-  is_far = folio.column >= far_column
+  is_far = folio.column >= folios.far_column
   is_clear_of_text =
     is_far or not (uses_column(above, folio.column) or uses_column(below, folio.column))
 
@@ -305,7 +99,7 @@ fn candidate(
     below.first_where(near => not near.is_blank()),
   ]
   is_among_lines =
-    touches_text or nearest.any(near => near is some(other) and folio_in(other) is not none)
+    touches_text or nearest.any(near => near is some(other) and folios.at_end_of(other) is not none)
   Found {
     segment,
     row,
@@ -342,7 +136,7 @@ fn candidates_at(edge: Edge, segments: [List<Row>], speeches: Speeches) -> List<
   for at, segment in segments {
     var forms = Set<Ornament>()
     for place in edge.places_in(segment) {
-      for folio in folios_in(segment[place.row]) {
+      for folio in folios.all_in(segment[place.row]) {
         next = candidate(segments, at, place, folio, speeches) else continue
         if forms.add(folio.ornament.form()) { found.push(next) }
       }
@@ -439,7 +233,7 @@ fn without_other_numbers(series: [Found]) -> List<Found> {
     may_be_alone = if series.size > 1 {
       not found.folio.number.section.is_empty()
     } else {
-      found.folio.column >= far_column and found.titles.size == 1
+      found.folio.column >= folios.far_column and found.titles.size == 1
     }
 
     has_own_words = (found.has_title_among(lone) and not may_be_alone)
@@ -492,7 +286,7 @@ fn without_strays(series: [Found]) -> List<Found> {
 }
 
 fn Found.is_near(self, column: Int) -> Bool {
-  @folio.column >= far_column or (@folio.column - column).abs() <= usual_drift
+  @folio.column >= folios.far_column or (@folio.column - column).abs() <= usual_drift
 }
 
 pub data Numbering {
@@ -513,13 +307,6 @@ fn Numbering.new(edge: Edge, take found: List<Found>) -> Numbering {
   Numbering { style, found }
 }
 
-// A cast list may be set out just as speeches are, and runs to the next heading.
-fn after_cast_list(opening: [Row]) -> [Row] {
-  title = opening.find_last_where(row => wording.is_cast_title(row.text)) else return opening
-  rest = opening[title + 1..]
-  rest[(rest.find_where(row => wording.is_heading(row.text)) else rest.size)..]
-}
-
 // Without form feeds, only the two ends of the series show whether each number closes a page or
 // opens the next.
 fn by_ends(segments: [List<Row>], take series: List<Found>) -> Numbering {
@@ -532,9 +319,10 @@ fn by_ends(segments: [List<Row>], take series: List<Found>) -> Numbering {
 
   // What's above a 1 is either front matter or page 1 itself.
   segment = segments[first.segment]
-  opening = after_cast_list(segment[..first.row])
-  later = speech_starts(segment[first.row..])
-  alike = speech_starts(opening).filter(start => later.any(next => next.step() == start.step()))
+  opening = speech_starts.after_cast_list(segment[..first.row])
+  later = speech_starts.find(segment[first.row..])
+  alike =
+    speech_starts.find(opening).filter(start => later.any(next => next.step() == start.step()))
   has_heading = opening.any(row => wording.is_heading(row.text))
   has_begun =
     alike.any(start => has_heading or later.any(next => next.name.text == start.name.text))
@@ -551,9 +339,9 @@ fn by_sequence(segments: [List<Row>], speeches: Speeches) -> Numbering {
   if segments is [only] {
     var anywhere = List<Found>()
     for row in 0..only.size {
-      for folio in folios_in(only[row]) {
+      for folio in folios.all_in(only[row]) {
         // A title to the right needs form feeds.
-        if folio_in(only[row]) != folio { continue }
+        if folios.at_end_of(only[row]) != folio { continue }
         anywhere.push(candidate(segments, 0, Place { row }, folio, speeches) else continue)
       }
     }
@@ -588,10 +376,10 @@ fn by_labels(edge: Edge, segments: [List<Row>], speeches: Speeches) -> List<Foun
   for at, segment in segments {
     outer = try edge.row_in(segment)
     if segment[outer].label is none { return none }
-    own = try folios_in(segment[outer]).first()
+    own = try folios.all_in(segment[outer]).first()
     for row in 0..segment.size {
       if segment[row].label is none { continue }
-      folio = try folios_in(segment[row]).first()
+      folio = try folios.all_in(segment[row]).first()
       is_alike = folio.ornament.form() == own.ornament.form()
         and folio.column == own.column
         and folio.title is none
@@ -625,18 +413,5 @@ pub fn learn(typed: [List<Row>]) -> Numbering {
   claim every found in result.found { found.is_in(typed) }
 
   if not typed.any(segment => segment.any(labels.may_have_label)) { return numbers_in(typed) }
-  numbers_in(typed.map(segment => segment.map(unlabeled)))
-}
-
-// Where a replacement page shows its number. Only the script's own form can be told from a title.
-pub fn Style.number_on(self, segment: [Row]) -> (Place, Folio)? {
-  for place in @edge.places_in(segment) {
-    if place.title_row is not none and segment.count(row => not row.is_blank()) == 2 { continue }
-    for folio in folios_in(unlabeled(segment[place.row])) {
-      if folio.ornament.form() == @ornament.form() { return (place, folio) }
-    }
-  }
-
-  row = try @edge.row_in(segment)
-  (Place { row }, try folio_in(unlabeled(segment[row])))
+  numbers_in(typed.map(segment => segment.map(folios.unlabeled)))
 }

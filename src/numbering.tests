@@ -3,6 +3,7 @@ import random
 import server/scenarios { CommandResult, run_command, write_file }
 import ./binder
 import ./doubts
+import ./edges { Edge }
 import ./fixtures { far, far_row, gate_bodies, lamp_bodies, paged }
 import ./helpers { parsed, with_pages_in }
 import ./labels { Label }

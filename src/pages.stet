@@ -1,5 +1,7 @@
 // Splits a script into its numbered pages.
-import ./numbering { Edge, Found, Numbering, Style }
+import ./edges { Edge }
+import ./folios { Folio, Style }
+import ./numbering { Found, Numbering }
 import ./page_number { PageNumber, PageRun }
 import ./rows { Row }
 import ./seams
@@ -68,8 +70,8 @@ spec fn are_number_rows(
   at = number_row else return title_row is none
   at < all_rows.size
     and number is some(shown)
-    and numbering.shows(all_rows[at], shown)
-    and (if title_row is some(title) { numbering.is_beside(all_rows, title, at) } else { true })
+    and folios.shows(all_rows[at], shown)
+    and (if title_row is some(title) { edges.is_beside(all_rows, title, at) } else { true })
 }
 
 pub spec fn Page.sets_aside_only_its_number(self) -> Bool {
@@ -85,11 +87,11 @@ pub spec fn Page.sets_aside_only(self, title: Title?) -> Bool {
 }
 
 // The row that shows its number, with any label taken off.
-pub fn Page.unlabeled_row(self) -> Row? { numbering.unlabeled(@rows[try @number_row]) }
+pub fn Page.unlabeled_row(self) -> Row? { folios.unlabeled(@rows[try @number_row]) }
 
 // How its number's row was read.
-pub fn Page.folio(self) -> numbering.Folio? {
-  numbering.folios_in(try @unlabeled_row()).first_where(folio => folio.number == @number)
+pub fn Page.folio(self) -> Folio? {
+  folios.all_in(try @unlabeled_row()).first_where(folio => folio.number == @number)
 }
 
 fn Page.sets_aside(self, at: Size) -> Bool {

@@ -1,4 +1,5 @@
 import random
+import ./edges { Edge }
 import ./fixtures { ann, bob, middle, right }
 import ./typist { Habits }
 
@@ -131,7 +132,7 @@ type Closing = bare | the_end | last_number_missing | blank_page
 
 test "with no form feeds, each row is on the page whose number the cast know it by" (
   habits: Habits,
-  edge: numbering.Edge,
+  edge: Edge,
   opening: Opening,
   closing: Closing,
   seed: u32,

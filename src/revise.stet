@@ -8,7 +8,7 @@ import ./plan { AddedNotices, Planner, PlannedPage }
 import ./rows
 import ./script { Script }
 import ./seams
-import ./typeset { PageLength, Printed, Typesetter }
+import ./typeset { PageLength, Printed }
 
 // This page wouldn't read as the draft does, once the new ones were put in.
 pub data Unfaithful { page: PageNumber }

@@ -1,8 +1,9 @@
 // Finds where replacement pages part, if the form feeds between them have been lost. Their numbers
 // needn't run on, so those are only known by standing just as the script's own do.
-import ./numbering { Folio, Style }
+import ./folios { Folio, Style }
 import ./pages { Book }
 import ./rows { Row }
+import ./speech_starts
 import ./wording
 
 // This row could be a page's number, or else a line of the play.
@@ -25,8 +26,8 @@ fn seams_in(segment: [Row], style: Style) -> List<Seam> {
   for at, row in segment {
     if at == own.row or row.is_blank() or not style.edge.sets_off(segment, at) { continue }
 
-    bare = numbering.unlabeled(row)
-    folio = numbering.folios_in(bare).first_where(each => {
+    bare = folios.unlabeled(row)
+    folio = folios.all_in(bare).first_where(each => {
       [style.ornament, own_folio.ornament].any(known => known.form() == each.ornament.form())
         and (style.columns.has(each.column) or each.column == own_folio.column)
         and (each.title is none or each.title == own_folio.title)
@@ -79,7 +80,7 @@ fn Precedent.new(book: Book) -> Precedent {
 
     last_rows.add(wording.name_in(above))
     known.fullest = max(known.fullest, page.length())
-    for start in numbering.speech_starts(page.rows) {
+    for start in speech_starts.find(page.rows) {
       known.cues.add((wording.name_in(start.name.text), start.step()))
     }
   }
@@ -97,13 +98,13 @@ fn Precedent.new(book: Book) -> Precedent {
 // Whether the row follows the line that it does in the script, or a name as that name's speech.
 fn Precedent.shows_as_text(self, seam: Seam, row: Row, rows_above: [Row]) -> Bool {
   // That may be the page's own number, whose label mustn't change the answer.
-  above = numbering.unlabeled(rows_above.last_where(each => not each.is_blank()) else return false)
+  above = folios.unlabeled(rows_above.last_where(each => not each.is_blank()) else return false)
   if seam.is_apart and @pairs.has((above.text, row.text)) { return true }
   if not @cues.has((wording.name_in(above.text), row.indent - above.indent)) { return false }
 
   // A name that's shouted stands in the dialogue's column, and the page's own number isn't a name.
-  starts = numbering.speech_starts(rows_above)
-    .filter(start => numbering.folios_in(numbering.unlabeled(start.name)).is_empty())
+  starts = speech_starts.find(rows_above)
+    .filter(start => folios.all_in(folios.unlabeled(start.name)).is_empty())
   starts.last()?.column == row.indent and starts.all(start => start.column != above.indent)
 }
 
@@ -112,10 +113,10 @@ fn Precedent.could_be_text(self, seam: Seam, row: Row, around: [Row]) -> Bool {
   column = seam.folio.column
   if seam.is_labeled { return false }
   if @lines.has(row.text) { return true }
-  if column >= numbering.far_column { return false }
+  if column >= folios.far_column { return false }
 
   // "Page 2" or "- 2 -" might be spoken, but is hardly a direction.
-  numbering.speech_starts(around).any(start => (start.column - column).abs() <= 1)
+  speech_starts.find(around).any(start => (start.column - column).abs() <= 1)
     or (seam.folio.ornament.before.is_empty()
       and not seam.is_jammed
       and [-1, 0, 1].any(miss => @columns.has(column + miss)))
@@ -177,7 +178,7 @@ fn may_end_in_name(text: Str, book: Book) -> Bool {
   page.body().last() is some(last)
     and last.indent != book.style.column
     and wording.could_be_name(last.text)
-    and numbering.speech_starts(page.rows).any(start => start.column == book.style.column)
+    and speech_starts.find(page.rows).any(start => start.column == book.style.column)
 }
 
 // Whether none of a printed page's lines would be taken for a page's number, or be in doubt, and no

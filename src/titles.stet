@@ -1,8 +1,8 @@
 // Finds a running title that stands at the other edge of each page from its number.
 import ./classify
+import ./edges { Edge }
 import ./layout
 import ./margins
-import ./numbering { Edge }
 import ./pages { Page }
 import ./wording
 
