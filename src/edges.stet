@@ -24,6 +24,10 @@ pub fn Edge.sets_off(self, segment: [Row], row: Size) -> Bool {
 // A row that may show a page's number, and the row of any title between it and the page's edge.
 pub data Place { row: Size, title_row: Size? = none }
 
+// The first and the last of its rows.
+pub fn Place.top(self) -> Size { min(@row, @title_row else @row) }
+pub fn Place.bottom(self) -> Size { max(@row, @title_row else @row) }
+
 // Whether a title's row has only blank ones between it and the number's.
 pub spec fn is_beside(all_rows: [Row], title_row: Int, number_row: Int) -> Bool {
   0 <= title_row < all_rows.size

@@ -5,14 +5,18 @@ part of numbering
 const widest_drift = 12
 
 fn Found.is_above(self, other: Found) -> Bool {
-  (@segment, @bottom()) < (other.segment, other.top())
+  (@segment, @place.bottom()) < (other.segment, other.place.top())
 }
 
 // The rows between it, or its title, and this edge of its segment.
 fn Found.rows_to(self, edge: Edge, segments: [List<Row>]) -> [Row] {
   from segments
 
-  if edge is :head { segments[@segment][..@top()] } else { segments[@segment][@bottom() + 1..] }
+  if edge is :head {
+    segments[@segment][..@place.top()]
+  } else {
+    segments[@segment][@place.bottom() + 1..]
+  }
 }
 
 pub fn Found.is_at(self, edge: Edge, segments: [List<Row>]) -> Bool {
@@ -26,7 +30,7 @@ fn candidates_anywhere(segments: [List<Row>], speeches: Speeches) -> List<Found>
   var titles = Set<(Edge, Text)>(), found = List<Found>()
   for edge in Edge.all {
     for outer in candidates_at(edge, segments, speeches) {
-      titles.add((edge, segments[outer.segment][outer.title_row else continue].text))
+      titles.add((edge, segments[outer.segment][outer.place.title_row else continue].text))
     }
   }
 
@@ -39,7 +43,8 @@ fn candidates_anywhere(segments: [List<Row>], speeches: Speeches) -> List<Found>
           if titles.has((edge, segment[beyond].text)) { place.title_row = beyond }
         }
 
-        found.push(candidate(segments, at, place, folio, speeches) else continue)
+        site = Site { rows: segment, place, folio, speeches }
+        if not site.is_ruled_out() { found.push(Found(at, site)) }
       }
     }
   }
@@ -72,7 +77,7 @@ fn fit_to_part(candidates: [Found], at_feeds: Numbering, segments: [List<Row>]) 
 
   lone = lone_titles(candidates)
   candidates.filter(found => {
-    is_in_line = (found.is_among_lines or found.folio.is_run_in)
+    is_in_line = (found.signs.is_among_lines or found.folio.is_run_in)
       and found.folio.title is some(title)
       and lone.has(title)
     is_in_header =
@@ -106,12 +111,17 @@ fn Succession.goes_on(self, earlier: Found, later: Found) -> Bool {
       and (now.number <= most_pages or 0 < now.number - was.number <= most_pages)
   }
 
-  drift = if earlier.is_in_speech_column == later.is_in_speech_column { @drift } else { 1 }
+  drift = if earlier.signs.is_in_speech_column == later.signs.is_in_speech_column {
+    @drift
+  } else {
+    1
+  }
+
   is_next
     and earlier.is_above(later)
     and earlier.folio.ornament.form() == later.folio.ornament.form()
     and (earlier.folio.column - later.folio.column).abs() <= drift
-    and not (later.is_in_speech_column
+    and not (later.signs.is_in_speech_column
       and later.titles.is_empty()
       and later.could_count_on_from(earlier))
 }
@@ -180,8 +190,8 @@ fn settle_edge(series: [Found], segments: [List<Row>]) -> Numbering {
   (lone, counts) = (lone_titles(series), numbers_per_segment(series, segments.size))
   var settled = copy series
   for edit found in settled {
-    title = segments[found.segment][found.title_row else continue]
-    if counts[found.segment] > 1 and lone.has(title.text) { found.title_row = none }
+    title = segments[found.segment][found.place.title_row else continue]
+    if counts[found.segment] > 1 and lone.has(title.text) { found.place.title_row = none }
   }
 
   lead = settled.count(found => found.is_at(:head, segments))
@@ -194,7 +204,9 @@ fn settle_edge(series: [Found], segments: [List<Row>]) -> Numbering {
 
   is_head = numbers.style.edge is :head
   for edit found in numbers.found {
-    if found.title_row is some(title) and (title < found.row) != is_head { found.title_row = none }
+    if found.place.title_row is some(title) and (title < found.place.row) != is_head {
+      found.place.title_row = none
+    }
   }
 
   numbers

@@ -6,6 +6,7 @@ import ./folios { Folio, Ornament, Style }
 import ./labels
 import ./page_number { PageNumber, PageRun }
 import ./rows { Row }
+import ./sites { Signs, Site }
 import ./speech_starts { Speeches }
 import ./wording
 
@@ -24,108 +25,40 @@ const earliest_year = 1000
 // A title page, a cast list and page 1 often show no number.
 const usual_unnumbered_pages = 3
 
+// A folio that could be a page's number.
 pub data Found {
   segment: Size,
-  row: Size,
-  title_row: Size?,
+  place: Place,
   folio: Folio,
-  titles: List<Text>,    // on either of those rows
-  is_among_lines: Bool,  // it touches other text, or the nearest row ends in a number too
-  is_clear_of_text: Bool,
-  is_in_speech_column: Bool,
-  ends_line: Bool,              // its row could be a line of a speech, and not a running title
-  is_alone: Bool,               // its segment has no other text
-  could_label_be_spoken: Bool,  // it's between two lines, and speeches start at the left edge too
-  run: PageRun?,                // the notice beside it says that its page stands for these
+  titles: List<Text>,
+  run: PageRun?,  // the cut pages that its page would stand for
+  signs: Signs,
 }
 
 fn Found.last_number(self) -> PageNumber { @folio.number.through(@run) }
 
-// The first and the last of its rows.
-pub fn Found.top(self) -> Size { min(@row, @title_row else @row) }
-pub fn Found.bottom(self) -> Size { max(@row, @title_row else @row) }
-
 // Whether the row that it points to reads as its number, with any title's row beside it.
 pub spec fn Found.is_on(self, segment: [Row]) -> Bool {
-  Place { row: @row, title_row: @title_row }.is_in(segment)
-    and folios.shows(segment[@row], @folio.number)
+  @place.is_in(segment) and folios.shows(segment[@place.row], @folio.number)
 }
 
 pub spec fn Found.is_in(self, segments: [List<Row>]) -> Bool {
   @segment < segments.size and @is_on(segments[@segment])
 }
 
-fn candidate(
-  segments: [List<Row>],
-  segment: Size,
-  place: Place,
-  folio: Folio,
-  speeches: Speeches,
-  may_touch_text: Bool = false,
-) -> Found? {
-  proved require segment < segments.size and place.is_in(segments[segment])
-  proved require folios.all_in(segments[segment][place.row]).has(folio)
-  claim if result is some(found) { found.is_in(segments) }
+fn Found.new(segment: Size, site: Site) -> Found {
+  proved require site.place.is_in(site.rows)
+  proved require folios.all_in(site.rows[site.place.row]).has(site.folio)
+  claim result.segment == segment and result.is_on(site.rows)
 
-  (all_rows, row) = (segments[segment], place.row)
-  (top, bottom) = (min(row, place.title_row else row), max(row, place.title_row else row))
-  (above, below) = (all_rows[..top].last_items(25), all_rows[bottom + 1..].first_items(25))
-  is_far = folio.column >= folios.far_column
-  is_clear_of_text =
-    is_far or not (uses_column(above, folio.column) or uses_column(below, folio.column))
-
-  // A number that's directly under other text is most likely spoken.
-  stands_alone = not rows.has_text(above.last_items(1))
-    and (is_clear_of_text or not rows.has_text(below.first_items(1)))
-  if not (stands_alone or is_far or may_touch_text or folio.title is not none) { return none }
-
-  starts_as_speech = [-1, 0, 1].any(miss => speeches.columns.has(all_rows[row].indent + miss))
-  is_in_speech_column = starts_as_speech and not is_far
-  var titles = List<Text>()
-  if folio.title is some(title) { titles.push(title) }
-  if place.title_row is some(at) {
-    if is_in_speech_column and speeches.names.has(wording.name_in(all_rows[at].text)) {
-      return none
-    }
-
-    titles.push(all_rows[at].text)
-  }
-
-  touches_text = rows.has_text(above.last_items(1)) or rows.has_text(below.first_items(1))
-  ends_line = starts_as_speech and folio.title is not none and touches_text
-  is_alone = not (rows.has_text(all_rows[..top]) or rows.has_text(all_rows[bottom + 1..]))
-  nearest = [
-    above.last_where(near => not near.is_blank()),
-    below.first_where(near => not near.is_blank()),
-  ]
-  is_among_lines =
-    touches_text or nearest.any(near => near is some(other) and folios.at_end_of(other) is not none)
   Found {
     segment,
-    row,
-    title_row: place.title_row,
-    folio,
-    titles,
-    is_among_lines,
-    is_clear_of_text,
-    is_in_speech_column,
-    ends_line,
-    is_alone,
-    could_label_be_spoken: all_rows[row].label is not none
-      and [0, 1].any(column => speeches.columns.has(column))
-      and rows.has_text(above.last_items(1))
-      and rows.has_text(below.first_items(1)),
-    run: run_beside(all_rows, :foot, bottom, folio) else run_beside(all_rows, :head, top, folio),
+    place: site.place,
+    folio: site.folio,
+    titles: site.titles(),
+    run: site.run(),
+    signs: site.signs(),
   }
-}
-
-fn run_beside(segment: [Row], edge: Edge, row: Size, folio: Folio) -> PageRun? {
-  run = try wording.omitted_run(segment[try edge.row_beyond(segment, row)].text)
-  if run.starts_at(folio.number) { run } else { none }
-}
-
-fn uses_column(near: [Row], column: Int) -> Bool {
-  near.any(row => not row.is_blank() and (row.indent - column).abs() <= 1)
 }
 
 // A segment has at most one in each form, which is the nearest to the edge.
@@ -137,8 +70,10 @@ fn candidates_at(edge: Edge, segments: [List<Row>], speeches: Speeches) -> List<
     var forms = Set<Ornament>()
     for place in edge.places_in(segment) {
       for folio in folios.all_in(segment[place.row]) {
-        next = candidate(segments, at, place, folio, speeches) else continue
-        if forms.add(folio.ornament.form()) { found.push(next) }
+        site = Site { rows: segment, place, folio, speeches }
+        if not site.is_ruled_out() and forms.add(folio.ornament.form()) {
+          found.push(Found(at, site))
+        }
       }
     }
   }
@@ -162,9 +97,9 @@ fn Found.has_title_among(self, titles: Set<Text>) -> Bool {
 }
 
 fn Found.could_count_on_from(self, earlier: Found) -> Bool {
-  is_close = @segment == earlier.segment and @row - earlier.row < min_page_rows
-  is_plain =
-    @folio.ornament.before.is_empty() and (@is_in_speech_column or not @folio.ornament.has_total())
+  is_close = @segment == earlier.segment and @place.row - earlier.place.row < min_page_rows
+  is_plain = @folio.ornament.before.is_empty()
+    and (@signs.is_in_speech_column or not @folio.ornament.has_total())
   is_close and is_plain and earlier.run is none
 }
 
@@ -176,21 +111,21 @@ fn Found.follows(self, earlier: Found) -> Bool {
 }
 
 fn Found.could_be_spoken(self) -> Bool {
-  if @ends_line { return true }
+  if @signs.ends_line { return true }
 
   // "Page 2" or "- 2 -" is seldom spoken, but a page seldom has nothing but its number either.
-  if not @folio.ornament.before.is_empty() { return @is_in_speech_column and @is_alone }
+  if not @folio.ornament.before.is_empty() { return @signs.is_in_speech_column and @signs.is_alone }
 
   // A page that has drifted may have a speech where no other page does.
-  @is_in_speech_column or @folio.column < middle_column
+  @signs.is_in_speech_column or @folio.column < middle_column
 }
 
 // Whether it could number an item of a list, with words of its own close by.
 fn Found.could_be_item(self, lone_titles: Set<Text>) -> Bool {
-  (@folio.is_run_in or @title_row is not none) and @has_title_among(lone_titles)
+  (@folio.is_run_in or @place.title_row is not none) and @has_title_among(lone_titles)
 }
 
-fn Found.is_unlike_speech(self) -> Bool { @is_clear_of_text and not @could_be_spoken() }
+fn Found.is_unlike_speech(self) -> Bool { @signs.is_clear_of_text and not @could_be_spoken() }
 
 // Numbers that could be spoken may be a count that a page break split, unless most pages have one.
 fn evidence(series: [Found], segment_count: Int) -> Int {
@@ -202,7 +137,7 @@ fn evidence(series: [Found], segment_count: Int) -> Int {
     is_list = earlier.could_be_item(lone) and later.could_be_item(lone)
     is_count = earlier.could_be_spoken()
       and later.could_be_spoken()
-      and (earlier.is_alone or later.is_alone or is_list or not is_on_most_pages)
+      and (earlier.signs.is_alone or later.signs.is_alone or is_list or not is_on_most_pages)
     if later.follows(earlier) and not is_count { total += 1 }
   }
 
@@ -237,13 +172,13 @@ fn without_other_numbers(series: [Found]) -> List<Found> {
     }
 
     has_own_words = (found.has_title_among(lone) and not may_be_alone)
-      or (found.is_among_lines
+      or (found.signs.is_among_lines
         and not found.titles.is_empty()
         and found.folio.number.section.is_empty())
     interrupts_sequence =
       at > 0 and series.get(at + 1) is some(next) and next.follows(series[at - 1])
-    is_suspect = found.ends_line
-      or found.could_label_be_spoken
+    is_suspect = found.signs.ends_line
+      or found.signs.could_label_be_spoken
       or has_own_words
       or interrupts_sequence
       or found.folio.number.number >= earliest_year
@@ -275,8 +210,8 @@ fn without_strays(series: [Found]) -> List<Found> {
   for at, found in series {
     fills_gap = is_in_sequence(series, at)
       and not taken.has(found.folio.number)
-      and not (found.is_alone and found.could_be_spoken())
-      and ((found.is_clear_of_text and not found.is_in_speech_column)
+      and not (found.signs.is_alone and found.could_be_spoken())
+      and ((found.signs.is_clear_of_text and not found.signs.is_in_speech_column)
         or not found.folio.ornament.before.is_empty()
         or (found.folio.title is not none and not found.folio.is_run_in))
     if found.is_near(column) or fills_gap { kept.push(found) }
@@ -319,8 +254,8 @@ fn by_ends(segments: [List<Row>], take series: List<Found>) -> Numbering {
 
   // What's above a 1 is either front matter or page 1 itself.
   segment = segments[first.segment]
-  opening = speech_starts.after_cast_list(segment[..first.row])
-  later = speech_starts.find(segment[first.row..])
+  opening = speech_starts.after_cast_list(segment[..first.place.row])
+  later = speech_starts.find(segment[first.place.row..])
   alike =
     speech_starts.find(opening).filter(start => later.any(next => next.step() == start.step()))
   has_heading = opening.any(row => wording.is_heading(row.text))
@@ -342,7 +277,8 @@ fn by_sequence(segments: [List<Row>], speeches: Speeches) -> Numbering {
       for folio in folios.all_in(only[row]) {
         // A title to the right needs form feeds.
         if folios.at_end_of(only[row]) != folio { continue }
-        anywhere.push(candidate(segments, 0, Place { row }, folio, speeches) else continue)
+        site = Site { rows: only, place: Place { row }, folio, speeches }
+        if not site.is_ruled_out() { anywhere.push(Found(0, site)) }
       }
     }
 
@@ -362,7 +298,7 @@ fn by_sequence(segments: [List<Row>], speeches: Speeches) -> Numbering {
 
 // A page's only line can pass for a title at the wrong edge, so titles lose a tie.
 fn merit(series: [Found], segment_count: Int) -> (Int, Int) {
-  (evidence(series, segment_count), -series.count(found => found.title_row is not none))
+  (evidence(series, segment_count), -series.count(found => found.place.title_row is not none))
 }
 
 // Pages that were printed with a label each have one at the same edge. That shows their numbers,
@@ -383,9 +319,12 @@ fn by_labels(edge: Edge, segments: [List<Row>], speeches: Speeches) -> List<Foun
       is_alike = folio.ornament.form() == own.ornament.form()
         and folio.column == own.column
         and folio.title is none
-      if row == outer or (is_alike and edge.sets_off(segment, row)) {
-        found.push(try candidate(segments, at, Place { row }, folio, speeches, row != outer))
-      }
+      if row != outer and not (is_alike and edge.sets_off(segment, row)) { continue }
+
+      // Where a form feed has been lost, a number may well touch the text of the next page.
+      site = Site { rows: segment, place: Place { row }, folio, speeches }
+      if row == outer and site.is_ruled_out() { return none }
+      found.push(Found(at, site))
     }
   }
 
@@ -400,7 +339,7 @@ fn numbers_in(segments: [List<Row>]) -> Numbering {
   for edge in Edge.all {
     labeled = by_labels(edge, segments, speeches) else continue
     if labeled.size >= numbers.found.size
-        and labeled.map(found => found.row) != numbers.found.map(found => found.row) {
+        and labeled.map(found => found.place.row) != numbers.found.map(found => found.place.row) {
       return Numbering(edge, labeled)
     }
   }

@@ -166,15 +166,15 @@ spec fn Leaf.sets_aside_only_its_number(self) -> Bool {
 
 // The segment's rows from `start` up to `end`, which have this number among them.
 fn Leaf.new(segment: [Row], start: Size, end: Size, found: Found) -> Leaf {
-  require start <= found.top() and found.bottom() < end <= segment.size
+  require start <= found.place.top() and found.place.bottom() < end <= segment.size
   proved require found.is_on(segment)
   claim result.sets_aside_only_its_number() and result.rows == segment[start..end]
 
-  title_row: Size? = if found.title_row is some(row) { row - start } else { none }
+  title_row: Size? = if found.place.title_row is some(row) { row - start } else { none }
   Leaf {
     rows: segment[start..end],
     shown: found.folio.number,
-    number_row: found.row - start,
+    number_row: found.place.row - start,
     title_row,
   }
 }
@@ -184,7 +184,7 @@ fn leaves_between_numbers(segment: [Row], numbers: [Found], edge: Edge) -> List<
   claim every leaf in result { leaf.sets_aside_only_its_number() }
   claim result.flat_map(leaf => rows.texts(leaf.rows)) == rows.texts(segment)
 
-  var done: Size = if edge is :head { numbers.first()?.top() else 0 } else { 0 }
+  var done: Size = if edge is :head { numbers.first()?.place.top() else 0 } else { 0 }
   var leaves: List<Leaf> = [Leaf { rows: segment[..done] }]
   for at, found in numbers {
     invariant every each in leaves { each.sets_aside_only_its_number() }
@@ -192,9 +192,9 @@ fn leaves_between_numbers(segment: [Row], numbers: [Found], edge: Edge) -> List<
     invariant leaves.flat_map(each => rows.texts(each.rows)) == rows.texts(segment[..done])
 
     end = if edge is :head {
-      numbers.get(at + 1)?.top() else segment.size
+      numbers.get(at + 1)?.place.top() else segment.size
     } else {
-      found.bottom() + 1
+      found.place.bottom() + 1
     }
 
     leaves.push(Leaf(segment, done, end, found))
