@@ -4,58 +4,10 @@ part of numbering
 // The furthest that a number is expected to drift with its page.
 const widest_drift = 12
 
-fn Found.is_above(self, other: Found) -> Bool {
-  (@segment, @place.bottom()) < (other.segment, other.place.top())
-}
-
-// The rows between it, or its title, and this edge of its segment.
-fn Found.rows_to(self, edge: Edge, segments: [List<Row>]) -> [Row] {
-  from segments
-
-  if edge is :head {
-    segments[@segment][..@place.top()]
-  } else {
-    segments[@segment][@place.bottom() + 1..]
-  }
-}
-
-pub fn Found.is_at(self, edge: Edge, segments: [List<Row>]) -> Bool {
-  not rows.has_text(@rows_to(edge, segments))
-}
-
-// Every number in the script. The row beside one is a title only if it's one at a form feed too.
-fn candidates_anywhere(segments: [List<Row>], speeches: Speeches) -> List<Found> {
-  claim every found in result { found.is_in(segments) }
-
-  var titles = Set<(Edge, Text)>(), found = List<Found>()
-  for edge in Edge.all {
-    for outer in candidates_at(edge, segments, speeches) {
-      titles.add((edge, segments[outer.segment][outer.place.title_row else continue].text))
-    }
-  }
-
-  for at, segment in segments {
-    for row in 0..segment.size {
-      for folio in folios.all_in(segment[row]) {
-        var place = Place { row }
-        for edge in Edge.all {
-          beyond = edge.row_beyond(segment, row) else continue
-          if titles.has((edge, segment[beyond].text)) { place.title_row = beyond }
-        }
-
-        site = Site { rows: segment, place, folio, speeches }
-        if not site.is_ruled_out() { found.push(Found(at, site)) }
-      }
-    }
-  }
-
-  found
-}
-
 // The words between a number and this edge of its segment, if they're few enough to be a header.
-fn Found.words_to(self, edge: Edge, segments: [List<Row>]) -> Text? {
-  outer = @rows_to(edge, segments)
-  if outer.size > 2 * min_page_rows or not rows.has_text(outer) { return none }
+fn words_to(candidate: Candidate, edge: Edge, segments: [List<Row>]) -> Text? {
+  outer = candidate.rows_to(edge, segments)
+  if outer.size > 2 * candidates.min_page_rows or not rows.has_text(outer) { return none }
 
   // The notice for a run is a whole page by itself.
   if outer.any(row => wording.omitted_run(row.text) is not none) { return none }
@@ -66,25 +18,29 @@ fn Found.words_to(self, edge: Edge, segments: [List<Row>]) -> Text? {
 }
 
 // Leaves out those that number a line, and those that would make a page of a header or of nothing.
-fn fit_to_part(candidates: [Found], at_feeds: Numbering, segments: [List<Row>]) -> List<Found> {
-  claim every found in result { candidates.has(found) }
+fn fit_to_part(
+  gathered: [Candidate],
+  at_feeds: Numbering,
+  segments: [List<Row>],
+) -> List<Candidate> {
+  claim every candidate in result { gathered.has(candidate) }
 
   edge = at_feeds.style.edge
   var headers = Map<Text, Int>()
-  for found in candidates {
-    headers.increment(found.words_to(edge, segments) else continue)
+  for candidate in gathered {
+    headers.increment(words_to(candidate, edge, segments) else continue)
   }
 
-  lone = lone_titles(candidates)
-  candidates.filter(found => {
-    is_in_line = (found.signs.is_among_lines or found.folio.is_run_in)
-      and found.folio.title is some(title)
+  lone = candidates.lone_titles(gathered)
+  gathered.filter(candidate => {
+    is_in_line = (candidate.signs.is_among_lines or candidate.folio.is_run_in)
+      and candidate.folio.title is some(title)
       and lone.has(title)
-    is_in_header =
-      found.words_to(edge, segments) is some(words) and (words.is_empty() or headers[words] > 1)
+    is_in_header = words_to(candidate, edge, segments) is some(words)
+      and (words.is_empty() or headers[words] > 1)
     is_at_wrong_edge = not at_feeds.found.is_empty()
-      and found.is_at(edge.opposite(), segments)
-      and found.segment < segments.size - 1
+      and candidate.is_at(edge.opposite(), segments)
+      and candidate.segment < segments.size - 1
     not (is_in_line or is_in_header or is_at_wrong_edge)
   })
 }
@@ -100,7 +56,7 @@ fn Succession.new(segments: [List<Row>], speeches: Speeches) -> Succession {
 
 // Whether `later` has the form and column of `earlier`, and the next number. Form feeds between
 // them may set off pages that show none.
-fn Succession.goes_on(self, earlier: Found, later: Found) -> Bool {
+fn Succession.goes_on(self, earlier: Candidate, later: Candidate) -> Bool {
   (was, now) = (earlier.last_number(), later.folio.number)
   is_at_feed = earlier.is_at(:foot, @segments) or later.is_at(:head, @segments)
   most_pages = later.segment - earlier.segment + (if is_at_feed { 0 } else { 1 })
@@ -127,49 +83,49 @@ fn Succession.goes_on(self, earlier: Found, later: Found) -> Bool {
 }
 
 // The known numbers, with each of the others that's the next one missing from their series.
-fn Succession.fill_in(self, known: [Found], others: [Found]) -> List<Found> {
+fn Succession.fill_in(self, known: [Candidate], others: [Candidate]) -> List<Candidate> {
   require not known.is_empty()
-  claim every found in result { known.has(found) or others.has(found) }
+  claim every candidate in result { known.has(candidate) or others.has(candidate) }
 
-  var series: List<Found> = [known[0]], ahead = known[1..]
-  for found in reverse others {
-    if @goes_on(found, series[series.size - 1]) { series.push(found) }
+  var series: List<Candidate> = [known[0]], ahead = known[1..]
+  for candidate in reverse others {
+    if @goes_on(candidate, series[series.size - 1]) { series.push(candidate) }
   }
 
   series.reverse()
-  for found in others {
-    while ahead.first() is some(next) and next.is_above(found) {
+  for candidate in others {
+    while ahead.first() is some(next) and next.is_above(candidate) {
       series.push(next)
       ahead = ahead[1..]
     }
 
     is_missing = ahead.first_items(1).all(next => {
-      (own, shown) = (found.folio.number, next.folio.number)
-      found.is_above(next) and (own.is_before(shown) or own.section != shown.section)
+      (own, shown) = (candidate.folio.number, next.folio.number)
+      candidate.is_above(next) and (own.is_before(shown) or own.section != shown.section)
     })
 
-    if is_missing and @goes_on(series[series.size - 1], found) { series.push(found) }
+    if is_missing and @goes_on(series[series.size - 1], candidate) { series.push(candidate) }
   }
 
   series.extend(ahead)
   series
 }
 
-fn numbers_per_segment(series: [Found], segment_count: Size) -> List<Int> {
+fn numbers_per_segment(series: [Candidate], segment_count: Size) -> List<Int> {
   var counts: List<Int> = List.filled(segment_count, 0)
-  for found in series { counts[found.segment] += 1 }
+  for candidate in series { counts[candidate.segment] += 1 }
   counts
 }
 
 // If the numbers at form feeds show nothing by themselves, a series may be the scenes', unless it
 // covers nearly the whole play.
-fn parts_the_play(series: [Found], segments: [List<Row>]) -> Bool {
+fn parts_the_play(series: [Candidate], segments: [List<Row>]) -> Bool {
   if series is [only] and only.folio.number.number != 2 { return false }
 
   // So may numbers that come one to a segment, if all of them are in the midst of the text.
-  lone = lone_titles(series)
-  touches_feed = series.any(found => {
-    not found.has_title_among(lone) and Edge.all.any(edge => found.is_at(edge, segments))
+  lone = candidates.lone_titles(series)
+  touches_feed = series.any(candidate => {
+    not candidate.has_title_among(lone) and Edge.all.any(edge => candidate.is_at(edge, segments))
   })
 
   enough = if touches_feed { 1 } else { min(series.size, 2) }
@@ -183,19 +139,19 @@ fn parts_the_play(series: [Found], segments: [List<Row>]) -> Bool {
 }
 
 // Where numbers part a segment, a row beyond one is text unless other pages have it too.
-fn settle_edge(series: [Found], segments: [List<Row>]) -> Numbering {
-  proved require every found in series { found.is_in(segments) }
-  claim every found in result.found { found.is_in(segments) }
+fn settle_edge(series: [Candidate], segments: [List<Row>]) -> Numbering {
+  proved require every candidate in series { candidate.is_in(segments) }
+  claim every candidate in result.found { candidate.is_in(segments) }
 
-  (lone, counts) = (lone_titles(series), numbers_per_segment(series, segments.size))
+  (lone, counts) = (candidates.lone_titles(series), numbers_per_segment(series, segments.size))
   var settled = copy series
-  for edit found in settled {
-    title = segments[found.segment][found.place.title_row else continue]
-    if counts[found.segment] > 1 and lone.has(title.text) { found.place.title_row = none }
+  for edit candidate in settled {
+    title = segments[candidate.segment][candidate.place.title_row else continue]
+    if counts[candidate.segment] > 1 and lone.has(title.text) { candidate.place.title_row = none }
   }
 
-  lead = settled.count(found => found.is_at(:head, segments))
-    - settled.count(found => found.is_at(:foot, segments))
+  lead = settled.count(candidate => candidate.is_at(:head, segments))
+    - settled.count(candidate => candidate.is_at(:foot, segments))
   var numbers = if lead == 0 {
     by_ends(segments, settled)
   } else {
@@ -203,9 +159,9 @@ fn settle_edge(series: [Found], segments: [List<Row>]) -> Numbering {
   }
 
   is_head = numbers.style.edge is :head
-  for edit found in numbers.found {
-    if found.place.title_row is some(title) and (title < found.place.row) != is_head {
-      found.place.title_row = none
+  for edit candidate in numbers.found {
+    if candidate.place.title_row is some(title) and (title < candidate.place.row) != is_head {
+      candidate.place.title_row = none
     }
   }
 
@@ -217,10 +173,10 @@ fn with_inner_numbers(
   segments: [List<Row>],
   speeches: Speeches,
 ) -> Numbering {
-  proved require every found in at_feeds.found { found.is_in(segments) }
-  claim every found in result.found { found.is_in(segments) }
+  proved require every candidate in at_feeds.found { candidate.is_in(segments) }
+  claim every candidate in result.found { candidate.is_in(segments) }
 
-  others = fit_to_part(candidates_anywhere(segments, speeches), at_feeds, segments)
+  others = fit_to_part(candidates.anywhere(segments, speeches), at_feeds, segments)
   if not at_feeds.found.is_empty() {
     series = Succession(segments, speeches).fill_in(at_feeds.found, others)
     return if series.size > at_feeds.found.size { settle_edge(series, segments) } else { at_feeds }

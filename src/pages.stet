@@ -1,7 +1,8 @@
 // Splits a script into its numbered pages.
+import ./candidates { Candidate }
 import ./edges { Edge }
 import ./folios { Folio, Style }
-import ./numbering { Found, Numbering }
+import ./numbering { Numbering }
 import ./page_number { PageNumber, PageRun }
 import ./rows { Row }
 import ./seams
@@ -165,28 +166,28 @@ spec fn Leaf.sets_aside_only_its_number(self) -> Bool {
 }
 
 // The segment's rows from `start` up to `end`, which have this number among them.
-fn Leaf.new(segment: [Row], start: Size, end: Size, found: Found) -> Leaf {
-  require start <= found.place.top() and found.place.bottom() < end <= segment.size
-  proved require found.is_on(segment)
+fn Leaf.new(segment: [Row], start: Size, end: Size, candidate: Candidate) -> Leaf {
+  require start <= candidate.place.top() and candidate.place.bottom() < end <= segment.size
+  proved require candidate.is_on(segment)
   claim result.sets_aside_only_its_number() and result.rows == segment[start..end]
 
-  title_row: Size? = if found.place.title_row is some(row) { row - start } else { none }
+  title_row: Size? = if candidate.place.title_row is some(row) { row - start } else { none }
   Leaf {
     rows: segment[start..end],
-    shown: found.folio.number,
-    number_row: found.place.row - start,
+    shown: candidate.folio.number,
+    number_row: candidate.place.row - start,
     title_row,
   }
 }
 
-fn leaves_between_numbers(segment: [Row], numbers: [Found], edge: Edge) -> List<Leaf> {
-  proved require every found in numbers { found.is_on(segment) }
+fn leaves_between_numbers(segment: [Row], numbers: [Candidate], edge: Edge) -> List<Leaf> {
+  proved require every candidate in numbers { candidate.is_on(segment) }
   claim every leaf in result { leaf.sets_aside_only_its_number() }
   claim result.flat_map(leaf => rows.texts(leaf.rows)) == rows.texts(segment)
 
   var done: Size = if edge is :head { numbers.first()?.place.top() else 0 } else { 0 }
   var leaves: List<Leaf> = [Leaf { rows: segment[..done] }]
-  for at, found in numbers {
+  for at, candidate in numbers {
     invariant every each in leaves { each.sets_aside_only_its_number() }
     invariant done <= segment.size
     invariant leaves.flat_map(each => rows.texts(each.rows)) == rows.texts(segment[..done])
@@ -194,10 +195,10 @@ fn leaves_between_numbers(segment: [Row], numbers: [Found], edge: Edge) -> List<
     end = if edge is :head {
       numbers.get(at + 1)?.place.top() else segment.size
     } else {
-      found.place.bottom() + 1
+      candidate.place.bottom() + 1
     }
 
-    leaves.push(Leaf(segment, done, end, found))
+    leaves.push(Leaf(segment, done, end, candidate))
     done = end
   }
 
@@ -209,7 +210,7 @@ fn leaves_between_numbers(segment: [Row], numbers: [Found], edge: Edge) -> List<
 
 // Pages end at form feeds, and at any numbers between them.
 fn leaves_of(take segments: List<List<Row>>, numbers: Numbering) -> List<Leaf> {
-  proved require every found in numbers.found { found.is_in(segments) }
+  proved require every candidate in numbers.found { candidate.is_in(segments) }
   claim every leaf in result { leaf.sets_aside_only_its_number() }
   claim result.flat_map(leaf => rows.texts(leaf.rows))
     == segments.flat_map(segment => rows.texts(segment))
@@ -217,7 +218,7 @@ fn leaves_of(take segments: List<List<Row>>, numbers: Numbering) -> List<Leaf> {
   edge = numbers.style.edge
   if segments is [only] { return leaves_between_numbers(only, numbers.found, edge) }
 
-  by_segment = numbers.found.group_by(found => found.segment)
+  by_segment = numbers.found.group_by(candidate => candidate.segment)
   var leaves = List<Leaf>()
   for at, segment in segments {
     own = by_segment.get(at) else {
@@ -225,8 +226,8 @@ fn leaves_of(take segments: List<List<Row>>, numbers: Numbering) -> List<Leaf> {
       continue
     }
 
-    if own is [found] and found.is_at(edge, segments) {
-      leaves.push(Leaf(segment, 0, segment.size, found))
+    if own is [candidate] and candidate.is_at(edge, segments) {
+      leaves.push(Leaf(segment, 0, segment.size, candidate))
     } else {
       leaves.append(leaves_between_numbers(segment, own, edge))
     }

@@ -80,7 +80,7 @@ pub data Signs {
   is_in_speech_column: Bool,
   is_alone: Bool,               // its segment has no other text
   ends_line: Bool,              // its row could be a line of a speech, and not a running title
-  // These bear on whether it's kept if it's in no sequence.
+  // These bear on whether the rest of its row is a line of the play.
   is_among_lines: Bool,         // it touches other text, or the nearest row ends in a number too
   could_label_be_spoken: Bool,  // it's between two lines, and speeches start at the left edge too
 }
