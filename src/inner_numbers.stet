@@ -51,7 +51,7 @@ data Succession { segments: [List<Row>], drift: Int }
 fn Succession.new(segments: [List<Row>], speeches: Speeches) -> Succession {
   columns = speeches.columns.keys()
   spread = (columns.max() else 0) - (columns.min() else 0)
-  Succession { segments, drift: spread.clamp(usual_drift, widest_drift) }
+  Succession { segments, drift: spread.clamp(weighing.usual_drift, widest_drift) }
 }
 
 // Whether `later` has the form and column of `earlier`, and the next number. Form feeds between
@@ -182,9 +182,10 @@ fn with_inner_numbers(
     return if series.size > at_feeds.found.size { settle_edge(series, segments) } else { at_feeds }
   }
 
-  likeliest = likeliest_series(others, 1)
+  likeliest = weighing.likeliest_series(others, 1)
   if likeliest.is_empty() { return at_feeds }
-  start = List.filled_by(likeliest.size, at => is_in_sequence(likeliest, at)).find(true) else 0
+  start =
+    List.filled_by(likeliest.size, at => weighing.is_in_sequence(likeliest, at)).find(true) else 0
   series = Succession(segments, speeches).fill_in(likeliest[start..=start], others)
   if parts_the_play(series, segments) { settle_edge(series, segments) } else { at_feeds }
 }
