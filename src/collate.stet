@@ -134,7 +134,7 @@ spec fn is_later_in_run(book: [Page], run: PageRun, number: PageNumber) -> Bool 
 
 spec fn is_omitted(original: [Page], replacements: [Page], number: PageNumber) -> Bool {
   any sheet in replacements {
-    sheet.notice is some(run) and is_later_in_run(original, run, number)
+    sheet.named_run is some(run) and is_later_in_run(original, run, number)
   }
 }
 
@@ -174,17 +174,17 @@ fn taken_out(original: [Page], replacements: [Page]) -> Set<PageNumber> {
 
   claim if succeeds {
     every sheet in replacements {
-      if sheet.notice is some(run) { has_run(original, run) }
+      if sheet.named_run is some(run) { has_run(original, run) }
     }
   }
 
-  claim if every page in replacements { page.notice is none } { succeeds }
+  claim if every page in replacements { page.named_run is none } { succeeds }
 
   var taken = Set<PageNumber>()
   for sheet in replacements {
     invariant every page in replacements { not taken.has(page.number) }
 
-    run = sheet.notice else continue
+    run = sheet.named_run else continue
     if not run.starts_at(sheet.number) { fail WrongRun { number: sheet.number, run } }
     cut = pages_in(original, run) else fail NoRun { run }
     for other in replacements {
@@ -236,11 +236,13 @@ pub fn insert(original: [Page], replacements: [Page]) -> List<Page> {
   // that has no place.
   claim if succeeds {
     every sheet in replacements {
-      if sheet.notice is some(run) { has_run(original, run) }
+      if sheet.named_run is some(run) { has_run(original, run) }
     }
   }
 
-  claim if every page in replacements { page.notice is none and has_place(original, page.number) } {
+  claim if every page in replacements {
+    page.named_run is none and has_place(original, page.number)
+  } {
     succeeds
   }
 
@@ -256,7 +258,7 @@ pub fn reused_numbers(original: [Page], replacements: [Page]) -> List<(PageNumbe
   for at, sheet in original {
     run = sheet.run() else continue
     for page in replacements {
-      if page.notice is none and falls_in_run(page.number, run, original[at..=at]) {
+      if page.named_run is none and falls_in_run(page.number, run, original[at..=at]) {
         reused.push((page.number, run))
       }
     }

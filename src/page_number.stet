@@ -66,8 +66,8 @@ pub fn PageRun.starts_at(self, number: PageNumber) -> Bool {
 }
 
 // The number that the next page counts on from, given any run that this page says is omitted.
-pub fn PageNumber.through(self, notice: PageRun?) -> PageNumber {
-  if notice is some(run) and run.starts_at(self) { run.last } else { self }
+pub fn PageNumber.through(self, named_run: PageRun?) -> PageNumber {
+  if named_run is some(run) and run.starts_at(self) { run.last } else { self }
 }
 
 fn letters_between(low: Letters, high: Letters?) -> Letters {
@@ -103,7 +103,7 @@ pub fn PageNumber.overflow(self, next: PageNumber?) -> PageNumber {
 
 // Gives a number to each page that shows none. Pages count back from the next number that's shown,
 // or on from the last one. Those that don't fit are lettered, and front matter starts at 0.
-pub fn fill_in(shown: [PageNumber?], notices: [PageRun?]) -> List<PageNumber> {
+pub fn fill_in(shown: [PageNumber?], named_runs: [PageRun?]) -> List<PageNumber> {
   // A number that's shown is never changed.
   claim result.size == shown.size
   claim every at, own in shown { own is none or own == result[at] }
@@ -118,7 +118,7 @@ pub fn fill_in(shown: [PageNumber?], notices: [PageRun?]) -> List<PageNumber> {
     next_shown = max(next_shown, at)
     while next_shown < shown.size and shown[next_shown] is none { next_shown += 1 }
     next: PageNumber? = if next_shown < shown.size { shown[next_shown] } else { none }
-    previous = numbers.last().map(number => number.through(notices[at - 1]))
+    previous = numbers.last().map(number => number.through(named_runs[at - 1]))
     numbers.push(implied(previous, next, next_shown - at))
   }
 

@@ -14,27 +14,38 @@ pub data Page {
   rows: List<Row>,
   number_row: Size?,            // none if the page doesn't show its number
   title_row: Size?,             // a running title that has a row to itself
-  notice: PageRun?,             // if its only text says that these pages are omitted
+  named_run: PageRun?,          // if its only text says that these pages are omitted
   far_title_row: Size? = none,  // a running title at the other edge from the number
 }
 
 // The pages that it stands for, if it's the sheet for a run.
 pub fn Page.run(self) -> PageRun? {
-  if @notice is some(run) and run.starts_at(@number) { run } else { none }
+  if @named_run is some(run) and run.starts_at(@number) { run } else { none }
+}
+
+// The same, if it would be that sheet but for its other text. That's for a page whose title hasn't
+// been found yet, or that another may have been joined to.
+pub fn Page.run_despite_text(self) -> PageRun? {
+  for row in @rows {
+    if wording.run_starting_at(row.text, @number) is some(run) { return run }
+  }
+
+  none
 }
 
 // The last of the pages that it stands for, which is usually just itself.
-pub fn Page.last_number(self) -> PageNumber { @number.through(@notice) }
+pub fn Page.last_number(self) -> PageNumber { @number.through(@named_run) }
 
-fn only_notice(all_rows: [Row], set_aside: [Size?]) -> PageRun? {
-  var notice: PageRun? = none
+// The run in the notice that's these rows' only text, apart from those that are set aside.
+fn run_named_by(all_rows: [Row], set_aside: [Size?]) -> PageRun? {
+  var run: PageRun? = none
   for at, row in all_rows {
     if row.is_blank() or set_aside.has(at) { continue }
-    if notice is not none { return none }
-    notice = try wording.omitted_run(row.text)
+    if run is not none { return none }
+    run = try wording.omitted_run(row.text)
   }
 
-  notice
+  run
 }
 
 pub data Book {
@@ -245,8 +256,8 @@ fn numbered(take leaves: List<Leaf>) -> List<Page> {
   claim result.flat_map(page => rows.texts(page.rows))
     == leaves.flat_map(leaf => rows.texts(leaf.rows))
 
-  notices = leaves.map(leaf => only_notice(leaf.rows, [leaf.number_row, leaf.title_row]))
-  filled_in = page_number.fill_in(leaves.map(leaf => leaf.shown), notices)
+  named_runs = leaves.map(leaf => run_named_by(leaf.rows, [leaf.number_row, leaf.title_row]))
+  filled_in = page_number.fill_in(leaves.map(leaf => leaf.shown), named_runs)
   var pages = List<Page>()
   for at, leaf in take leaves {
     pages.push(Page {
@@ -254,7 +265,7 @@ fn numbered(take leaves: List<Leaf>) -> List<Page> {
       number_row: leaf.number_row,
       title_row: leaf.title_row,
       rows: leaf.rows,
-      notice: notices[at],
+      named_run: named_runs[at],
     })
   }
 
@@ -266,7 +277,7 @@ fn without_title(take page: Page, title: Title, edge: Edge) -> Page {
   at = titles.outer_row(page, edge) else return page
   if titles.words_of(page.rows[at].text) != titles.words_of(title.text) { return page }
   page.far_title_row = at
-  page.notice = only_notice(page.rows, [page.number_row, page.title_row, at])
+  page.named_run = run_named_by(page.rows, [page.number_row, page.title_row, at])
   page
 }
 
@@ -287,7 +298,7 @@ fn all_without_title(take book: List<Page>, title: Title, edge: Edge) -> List<Pa
   for page in take book { bare.push(without_title(page, title, edge)) }
   shown: List<PageNumber?> =
     bare.map(page => if page.number_row is none { none } else { page.number })
-  numbers = page_number.fill_in(shown, bare.map(page => page.notice))
+  numbers = page_number.fill_in(shown, bare.map(page => page.named_run))
   for at, edit page in bare { page.number = numbers[at] }
   bare
 }
@@ -325,7 +336,7 @@ pub fn replacement(segment: [Row], book: Book) -> Page? {
     rows: segment,
     number_row: place.row,
     title_row: place.title_row,
-    notice: only_notice(segment, [place.row, place.title_row]),
+    named_run: run_named_by(segment, [place.row, place.title_row]),
   }
 
   without_title(page, book.far_title else return page, book.style.edge.opposite())

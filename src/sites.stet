@@ -65,11 +65,11 @@ pub fn Site.titles(self) -> List<Text> {
 }
 
 fn Site.run_beyond(self, row: Size, edge: Edge) -> PageRun? {
-  run = try wording.omitted_run(@rows[try edge.row_beyond(@rows, row)].text)
-  if run.starts_at(@folio.number) { run } else { none }
+  wording.run_starting_at(@rows[try edge.row_beyond(@rows, row)].text, @folio.number)
 }
 
-// The pages that the notice next to it says that its page stands for.
+// The cut pages that its page would stand for. There's no Page to ask yet, and nothing to say where
+// that ends, so this goes by the next row of text on either side.
 pub fn Site.run(self) -> PageRun? {
   @run_beyond(@place.bottom(), :foot) else @run_beyond(@place.top(), :head)
 }

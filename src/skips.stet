@@ -2,7 +2,6 @@
 // or ends, so if it's there at all, it has been read as part of its neighbor.
 import ./page_number { PageNumber, PageRun }
 import ./pages { Book, Page }
-import ./wording
 
 // Those numbers, and the page that would hold their text.
 pub data Skip { numbers: PageRun, holder: Size }
@@ -35,10 +34,7 @@ fn between(was: PageNumber, now: PageNumber) -> PageRun? {
 }
 
 // A run's sheet still accounts for its numbers, if another page has been joined to it.
-fn last_accounted_for(page: Page) -> PageNumber {
-  notices = page.rows.filter_map(row => wording.omitted_run(row.text))
-  page.number.through(notices.first_where(run => run.starts_at(page.number)))
-}
+fn last_accounted_for(page: Page) -> PageNumber { page.number.through(page.run_despite_text()) }
 
 pub fn find(book: Book) -> List<Skip> {
   if book.has_form_feeds { return [] }

@@ -25,9 +25,7 @@ data Sighting { page: Size, row: Size }
 
 // Whether the page would be the sheet for a run, but for one row.
 fn is_sheet(page: Page) -> Bool {
-  body = page.body()
-  body.size == 2
-    and body.any(row => wording.omitted_run(row.text) is some(run) and run.starts_at(page.number))
+  page.run_despite_text() is not none and page.body().size == 2
 }
 
 fn is_on_enough_pages(words: Str, seen: [Sighting], book: [Page], with_text: Int) -> Bool {

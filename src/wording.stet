@@ -1,6 +1,6 @@
 // What a line's words suggest, wherever it stands. These are only hints: position decides.
 import unicode
-import ./page_number { PageRun }
+import ./page_number { PageNumber, PageRun }
 
 // A line that a typist adds at a page break, and that isn't part of the play.
 pub type Notice =
@@ -37,6 +37,12 @@ pub fn omitted_run(text: Str) -> PageRun? {
   [pages, first, to, last, omitted] = text[1..text.size - 1].words().list() else return none
   if not "{pages} {to} {omitted}".equals_no_case_ascii("PAGES TO OMITTED") { return none }
   PageRun { first: try page_number.parse(first), last: try page_number.parse(last) }
+}
+
+// The same, if it's a notice that the page with this number could have as the run's sheet.
+pub fn run_starting_at(text: Str, number: PageNumber) -> PageRun? {
+  run = try omitted_run(text)
+  if run.starts_at(number) { run } else { none }
 }
 
 // A notice needs its brackets or its colon, since a bare MORE could be a shout.
