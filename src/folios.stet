@@ -116,6 +116,10 @@ pub spec fn shows(row: Row, number: PageNumber) -> Bool {
 
 // Where a replacement page shows its number. Only the script's own form can be told from a title.
 pub fn Style.number_on(self, segment: [Row]) -> (Place, Folio)? {
+  claim if result is some((place, folio)) {
+    place.is_in(segment) and shows(segment[place.row], folio.number)
+  }
+
   for place in @edge.places_in(segment) {
     if place.title_row is not none and segment.count(row => not row.is_blank()) == 2 { continue }
     for folio in all_in(unlabeled(segment[place.row])) {

@@ -12,10 +12,10 @@ import ./wording
 pub data Page {
   number: PageNumber,
   rows: List<Row>,
-  number_row: Size?,            // none if the page doesn't show its number
-  title_row: Size?,             // a running title that has a row to itself
-  named_run: PageRun?,          // if its only text says that these pages are omitted
-  far_title_row: Size? = none,  // a running title at the other edge from the number
+  number_row: Size?,     // none if the page doesn't show its number
+  title_row: Size?,      // a running title that has a row to itself
+  named_run: PageRun?,   // if its only text says that these pages are omitted
+  far_title_row: Size?,  // a running title at the other edge from the number
 }
 
 // The pages that it stands for, if it's the sheet for a run.
@@ -176,6 +176,13 @@ spec fn Leaf.sets_aside_only_its_number(self) -> Bool {
   are_number_rows(@rows, @number_row, @title_row, @shown)
 }
 
+// The row on which it has this title.
+fn Leaf.row_of(self, far_title: Title?) -> Size? {
+  title = try far_title
+  at = try titles.outer_row(@rows, title.edge, [@number_row, @title_row])
+  if titles.words_of(@rows[at].text) == titles.words_of(title.text) { at } else { none }
+}
+
 // The segment's rows from `start` up to `end`, which have this number among them.
 fn Leaf.new(segment: [Row], start: Size, end: Size, candidate: Candidate) -> Leaf {
   require start <= candidate.place.top() and candidate.place.bottom() < end <= segment.size
@@ -247,60 +254,56 @@ fn leaves_of(take segments: List<List<Row>>, numbers: Numbering) -> List<Leaf> {
   leaves
 }
 
-fn numbered(take leaves: List<Leaf>) -> List<Page> {
+// Makes pages of leaves. It sets aside any title at the other edge first, since without that a page
+// may be a run's sheet, from whose last number the next pages are counted.
+fn numbered(take leaves: List<Leaf>, far_title: Title?) -> List<Page> {
   proved require every leaf in leaves { leaf.sets_aside_only_its_number() }
   claim every page in result {
-    page.sets_aside_only_its_number() and page.far_title_row is none
+    page.sets_aside_only_its_number() and page.sets_aside_only(far_title)
   }
 
   claim result.flat_map(page => rows.texts(page.rows))
     == leaves.flat_map(leaf => rows.texts(leaf.rows))
 
-  named_runs = leaves.map(leaf => run_named_by(leaf.rows, [leaf.number_row, leaf.title_row]))
-  filled_in = page_number.fill_in(leaves.map(leaf => leaf.shown), named_runs)
+  far_rows = leaves.map(leaf => leaf.row_of(far_title))
+  named_runs = List.filled_by(leaves.size, at => {
+    run_named_by(leaves[at].rows, [leaves[at].number_row, leaves[at].title_row, far_rows[at]])
+  })
+
+  numbers = page_number.fill_in(leaves.map(leaf => leaf.shown), named_runs)
   var pages = List<Page>()
   for at, leaf in take leaves {
     pages.push(Page {
-      number: filled_in[at],
+      number: numbers[at],
       number_row: leaf.number_row,
       title_row: leaf.title_row,
       rows: leaf.rows,
       named_run: named_runs[at],
+      far_title_row: far_rows[at],
     })
   }
 
   pages
 }
 
-// The page, with the title set aside if it has that at this edge.
-fn without_title(take page: Page, title: Title, edge: Edge) -> Page {
-  at = titles.outer_row(page, edge) else return page
-  if titles.words_of(page.rows[at].text) != titles.words_of(title.text) { return page }
-  page.far_title_row = at
-  page.named_run = run_named_by(page.rows, [page.number_row, page.title_row, at])
-  page
-}
-
-// Without its title a page may be a run's sheet, so those that show no number are counted again.
-fn all_without_title(take book: List<Page>, title: Title, edge: Edge) -> List<Page> {
-  proved require every page in book {
-    page.sets_aside_only_its_number() and page.far_title_row is none
-  }
-
-  claim every page in result {
-    page.sets_aside_only_its_number() and page.sets_aside_only(title)
-  }
-
-  claim result.flat_map(page => rows.texts(page.rows))
+// The leaves that these pages were made of.
+fn unnumbered(take book: List<Page>) -> List<Leaf> {
+  proved require every page in book { page.sets_aside_only_its_number() }
+  claim every leaf in result { leaf.sets_aside_only_its_number() }
+  claim result.flat_map(leaf => rows.texts(leaf.rows))
     == book.flat_map(page => rows.texts(page.rows))
 
-  var bare = List<Page>()
-  for page in take book { bare.push(without_title(page, title, edge)) }
-  shown: List<PageNumber?> =
-    bare.map(page => if page.number_row is none { none } else { page.number })
-  numbers = page_number.fill_in(shown, bare.map(page => page.named_run))
-  for at, edit page in bare { page.number = numbers[at] }
-  bare
+  var leaves = List<Leaf>()
+  for page in take book {
+    leaves.push(Leaf {
+      shown: if page.number_row is none { none } else { page.number },
+      number_row: page.number_row,
+      title_row: page.title_row,
+      rows: page.rows,
+    })
+  }
+
+  leaves
 }
 
 // A title at the other edge from the number needs form feeds and numbers. A script that lacks them
@@ -315,10 +318,12 @@ pub fn split(text: Str, reading: Reading = :as_typed) -> Book {
   segments = rows.segments(text)
   numbers = numbering.learn(segments)
   (has_form_feeds, far_edge) = (segments.size > 1, numbers.style.edge.opposite())
-  var pages = numbered(leaves_of(segments, numbers))
+  var pages = numbered(leaves_of(segments, numbers), none)
+
+  // It takes numbered pages to find a title, since a run's sheet counts for many.
   may_have_title = reading is :as_filed or (has_form_feeds and not numbers.found.is_empty())
   far_title: Title? = if may_have_title { titles.find(pages, far_edge) } else { none }
-  if far_title is some(title) { pages = all_without_title(pages, title, far_edge) }
+  if far_title is not none { pages = numbered(unnumbered(pages), far_title) }
   Book {
     pages,
     style: numbers.style,
@@ -331,15 +336,15 @@ pub fn split(text: Str, reading: Reading = :as_typed) -> Book {
 // Reads one replacement for a page of this book. It's none if that shows no number.
 pub fn replacement(segment: [Row], book: Book) -> Page? {
   (place, folio) = try book.style.number_on(segment)
-  page = Page {
-    number: folio.number,
+  leaf = Leaf {
     rows: segment,
+    shown: folio.number,
     number_row: place.row,
     title_row: place.title_row,
-    named_run: run_named_by(segment, [place.row, place.title_row]),
   }
 
-  without_title(page, book.far_title else return page, book.style.edge.opposite())
+  var pages = numbered([leaf], book.far_title)
+  pages.pop()
 }
 
 pub data Unnumbered {}

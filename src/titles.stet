@@ -4,20 +4,21 @@ import ./edges { Edge }
 import ./layout
 import ./margins
 import ./pages { Page }
+import ./rows { Row }
 import ./wording
 
 // As most of the pages have it typed.
-pub data Title { indent: Int, text: Text }
+pub data Title { edge: Edge, indent: Int, text: Text }
 
 const min_pages = 3
 
 pub fn words_of(text: Str) -> Text { text.words().list().join(" ") }
 
-// The page's row at this edge, if a blank row sets it off and it isn't the number's.
-pub fn outer_row(page: Page, edge: Edge) -> Size? {
-  at = try edge.row_in(page.rows)
-  is_taken = page.number_row == at or page.title_row == at
-  if edge.sets_off(page.rows, at) and not is_taken { at } else { none }
+// A page's row at this edge, if a blank row sets it off and it isn't taken for the number or the
+// title beside that.
+pub fn outer_row(page_rows: [Row], edge: Edge, taken: [Size?]) -> Size? {
+  at = try edge.row_in(page_rows)
+  if edge.sets_off(page_rows, at) and not taken.has(at) { at } else { none }
 }
 
 // A page that has such a row.
@@ -71,7 +72,7 @@ fn is_part_of_speech(words: Str, seen: [Sighting], book: [Page], edge: Edge) -> 
 pub fn find(book: [Page], edge: Edge) -> Title? {
   var sightings = Map<Text, List<Sighting>>()
   for at, page in book {
-    row = outer_row(page, edge) else continue
+    row = outer_row(page.rows, edge, [page.number_row, page.title_row]) else continue
     text = page.rows[row].text
     if wording.notice(text) is none and not wording.is_heading(text) {
       sightings.get_or_insert(words_of(text), []).push(Sighting { page: at, row })
@@ -89,7 +90,7 @@ pub fn find(book: [Page], edge: Edge) -> Title? {
     var typings = Map<Title, Int>()
     for sighting in seen {
       row = book[sighting.page].rows[sighting.row]
-      typings.increment(Title { indent: row.indent, text: row.text })
+      typings.increment(Title { edge, indent: row.indent, text: row.text })
     }
 
     return layout.ranked(typings)[0]
