@@ -23,14 +23,35 @@ spec fn is_no_false_notice(row: Classified) -> Bool {
   row.role is :text(_) or wording.notice(row.placed.row.text) is not none
 }
 
-fn classify_rows(placed: [Placed], levels: Layout) -> List<Classified> {
+fn classify_rows(take placed: List<Placed>, levels: Layout) -> List<Classified> {
   proved require every each in placed { each.goes_by_indent(levels) }
   claim result.map(row => row.placed) == placed
   claim every row in result { is_no_false_speaker(row, levels) }
   claim every row in result { is_no_false_notice(row) }
 
   roles = classify.roles(placed, levels)
-  List.filled_by(placed.size, at => Classified { placed: placed[at], role: roles[at] })
+  var classified = List<Classified>()
+  for at, each in take placed {
+    classified.push(Classified { placed: each, role: roles[at] })
+  }
+
+  classified
+}
+
+// Learns the levels and the margins of these pages, and gives each row its role. It's none if
+// there's no speech to learn the levels from.
+pub fn classify_bodies(bodies: [List<TextRow>]) -> (Layout, List<Classified>)? {
+  claim if result is some((levels, classified)) {
+    classified.map(row => row.placed.row.text[..])
+        == bodies.flat_map(body => body).map(row => row.text[..])
+      and every row in classified { is_no_false_speaker(row, levels) and is_no_false_notice(row) }
+  }
+
+  levels = try layout.learn(bodies)
+  classified = classify_rows(margins.place(bodies, levels), levels)
+  prove classified.map(row => row.placed.row.text[..])
+    == classified.map(row => row.placed).map(each => each.row).map(row => row.text[..])
+  (levels, classified)
 }
 
 fn bodies_of(book: Book) -> List<List<TextRow>> {
@@ -82,11 +103,7 @@ pub fn parse(text: Str, reading: pages.Reading = :as_typed) -> Script? {
   }
 
   book = pages.split(text, reading)
-  bodies = bodies_of(book)
-  levels = try layout.learn(bodies)
-  classified = classify_rows(margins.place(bodies, levels), levels)
-  prove classified.map(row => row.placed.row.text[..])
-    == classified.map(row => row.placed).map(each => each.row).map(row => row.text[..])
+  (levels, classified) = try classify_bodies(bodies_of(book))
   lines = rejoin.rejoin(classified)
   Script { book, levels, rows: classified, lines }
 }

@@ -1,10 +1,9 @@
 // Finds a running title that stands at the other edge of each page from its number.
-import ./classify
 import ./edges { Edge }
 import ./layout
-import ./margins
 import ./pages { Page }
 import ./rows { Row }
+import ./script
 import ./wording
 
 // As most of the pages have it typed.
@@ -42,22 +41,23 @@ fn is_on_enough_pages(words: Str, seen: [Sighting], book: [Page], with_text: Int
 // Whether these words name someone who speaks elsewhere. Where names have a blank row under them,
 // the words may also be a name at the head of each of these pages, or its speech at the foot.
 fn is_part_of_speech(words: Str, seen: [Sighting], book: [Page], edge: Edge) -> Bool {
-  bodies = book.map(page => page.body())
-  levels = layout.learn(bodies) else return false
-  placed = margins.place(bodies, levels)
-  roles = classify.roles(placed, levels)
+  // Unlike `script.parse`, this doesn't look for brackets. The row in question is still among the
+  // text, where it would cut off any that are open at a page break. So here a line within brackets
+  // may pass for a name, and a title with the same words is then kept as text.
+  (levels, classified) = script.classify_bodies(book.map(page => page.body())) else return false
   (name, sighted) = (wording.name_in(words), Set.of(seen.map(sighting => sighting.page)))
   var openings = 0
-  for at, role in roles {
-    if role is not :text(:cue) { continue }
+  for at, row in classified {
+    if row.role is not :text(:cue) { continue }
 
     // A title at the foot passes for a name, if a speech goes on overleaf.
-    (cue, below) = (placed[at], placed[at + 1])
+    (cue, below) = (row.placed, classified[at + 1].placed)
     if below.page != cue.page and edge is :foot { continue }
 
     is_at_edge = match edge {
       :head => cue.row.gap is none
-      :foot => roles[at + 1] is :text(:dialogue) and placed.get(at + 2)?.page != cue.page
+      :foot => classified[at + 1].role is :text(:dialogue)
+        and classified.get(at + 2)?.placed.page != cue.page
     }
 
     is_sighted = is_at_edge and sighted.has(cue.page) and below.row.gap == levels.gap_below_name
