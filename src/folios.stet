@@ -128,5 +128,7 @@ pub fn Style.number_on(self, segment: [Row]) -> (Place, Folio)? {
   }
 
   row = try @edge.row_in(segment)
-  (Place { row }, try at_end_of(unlabeled(segment[row])))
+  bare = unlabeled(segment[row])
+  folio = try all_in(bare).first()
+  if at_end_of(bare) == folio { (Place { row }, folio) } else { none }
 }
