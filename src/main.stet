@@ -7,6 +7,7 @@ import ./collate
 import ./doubts
 import ./explain
 import ./labels
+import ./marking
 import ./outline { Outline }
 import ./page_number
 import ./pages
@@ -98,7 +99,7 @@ fn revise_pages(original: Input, draft: Input, options: ReviseOptions) -> Text {
 
   if revision.text.is_empty() { io.print_error("promptbook: no page has changed") }
   label = options.mark else return revision.text
-  revise.marked(before, after, revision.text, label)
+  marking.marked(before, after, revision.text, label)
 }
 
 fn insert_pages(original: Input, packet: Input) -> Text {

@@ -1,6 +1,7 @@
 // Marks printed pages with their revision's label, and stars what has changed. It works on the
 // pages as they're read once they've been put into the script, so it has no say in how they're set.
 import ./compare
+import ./filing
 import ./labels { Label }
 import ./page_number { PageNumber }
 import ./pages { Page }
@@ -150,7 +151,7 @@ fn marked_rows(page: Page, label: Label, starred: [Bool]) -> List<Text> {
 }
 
 // The text of the pages of `revised` that have these numbers, with their marks.
-pub fn mark(original: Script, revised: Script, printed: Set<PageNumber>, label: Label) -> Text {
+fn with_marks(original: Script, revised: Script, printed: Set<PageNumber>, label: Label) -> Text {
   starred = starred_rows(original, revised, printed)
   var marked_pages = List<Text>()
   for at, page in revised.book.pages {
@@ -160,4 +161,19 @@ pub fn mark(original: Script, revised: Script, printed: Set<PageNumber>, label: 
   }
 
   marked_pages.join(rows.form_feed)
+}
+
+// The pages that `revise.replacement_pages` gave, with their marks.
+pub fn marked(original: Script, draft: Script, packet: Str, label: Label) -> Text {
+  // Putting these in gives exactly the draft's text too, and loses no page number.
+  claim filing.is_faithful(original, result, draft)
+
+  printed = pages.split_replacements(packet, original.book) catch _ {
+    panic("each page has its number")
+  }
+
+  revised = filing.collated(original, packet) else panic("the pages have been put in once already")
+  text = with_marks(original, revised, Set.of(printed.map(page => page.number)), label)
+  if not filing.is_faithful(original, text, draft) { panic("marks aren't text") }
+  text
 }

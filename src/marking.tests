@@ -7,7 +7,7 @@ import ./revise
 // The printed pages in the same shorthand as the scripts, with their numbers and stars.
 fn revised_shorthand(before: Str, after: Str) -> Text {
   (original, draft) = (sketched(before), sketched(after))
-  packet = revise.marked(original, draft, revise.replacement_pages(original, draft, 5).text, "Blue")
+  packet = marked(original, draft, revise.replacement_pages(original, draft, 5).text, "Blue")
   packet.lines()
     .filter(row => not row.is_blank())
     .map(row => {

@@ -8,6 +8,7 @@ import ./fixtures { far, far_row, gate_bodies, lamp_bodies, paged }
 import ./helpers { parsed, with_pages_in }
 import ./labels { Label }
 import ./main { expect_pages, with_samples }
+import ./marking
 import ./pages
 import ./revise
 import ./typist { Habits }
@@ -128,7 +129,7 @@ fn correct_each_page(habits: Habits, paper: Stationery, label: Label?, edit rng:
     expect printed[if paper.edge is :head { 0 } else { printed.size - 1 }] == paper.label(at)
 
     if label is some(own) {
-      marked = revise.marked(original, draft, packet, own)
+      marked = marking.marked(original, draft, packet, own)
       binder.expect_only_marks(marked, packet, own)
       packet = marked
     }

@@ -13,8 +13,8 @@ pub data PlannedPage { number: PageNumber, parent: Size, span: Span, rows: List<
 pub type AddedNotices = if_room | left_off | always
 
 pub data Planner {
-  before: Typesetter,
-  after: Typesetter,
+  before: Typesetter,      // has the old script's lines
+  after: Typesetter,       // has the draft's
   old_breaks: List<Size>,  // each page's first line, and then the end
   estimates: List<Size>,   // where those breaks seem to fall in the draft
   says_more: Set<Size>,    // the old pages that have a (MORE)
@@ -40,10 +40,13 @@ pub fn Planner.new(original: Script, draft: Script) -> Planner {
   }
 }
 
+// The old script. Both its own lines and the draft's are set in its levels.
+pub fn Planner.original(self) -> read Script { @after.target }
+
 fn Planner.page_count(self) -> Size { @old_breaks.size - 1 }
 
 // The sheet for a run gets no lines, since the run's other numbers would be lost with its notice.
-fn Planner.takes_lines(self, page: Size) -> Bool { @before.target.book.pages[page].run() is none }
+fn Planner.takes_lines(self, page: Size) -> Bool { @original().book.pages[page].run() is none }
 
 fn Planner.previous_taker(self, page: Size) -> Size? {
   for earlier in reverse 0..page {
@@ -59,7 +62,7 @@ fn Planner.old_span(self, page: Size) -> Span {
 
 // Where an old page began or ended in the middle of a speech, with no notice there.
 fn Planner.bare_ends(self, page: Size) -> Bare {
-  original = @before.target
+  original = @original()
   span = @old_span(page)
   if span.is_empty() { return Bare {} }
 
@@ -74,7 +77,7 @@ fn Planner.bare_ends(self, page: Size) -> Bare {
 // If the draft answers an old page line for line, those lines with the spacing that it was typed
 // in, so that they take no more rows than it did.
 fn Planner.respaced(self, page: Size, share: Span) -> Typesetter? {
-  original = @before.target
+  original = @original()
   was = original.lines[@old_breaks[page]..@old_breaks[page + 1]]
   if was.size != share.end - share.start { return none }
 
@@ -317,7 +320,7 @@ fn Planner.lines_after_kept(self, page: Size, share: Span, length: PageLength) -
 
 // The pages to print so that an old page, with its overflow, has this share of the draft.
 fn Planner.pages_for(self, parent: Size, share: Span, length: PageLength) -> List<PlannedPage> {
-  spec own = @before.target.book.pages[parent].number
+  spec own = @original().book.pages[parent].number
 
   // With the old page if it stays, they hold each line of the share, once and in order.
   claim match result.first() {
@@ -335,7 +338,7 @@ fn Planner.pages_for(self, parent: Size, share: Span, length: PageLength) -> Lis
   }
 
   claim every at in 1..result.size { result[at - 1].number.is_before(result[at].number) }
-  claim if @before.target.book.pages.get(parent + 1) is some(next) and own.is_before(next.number) {
+  claim if @original().book.pages.get(parent + 1) is some(next) and own.is_before(next.number) {
     every page in result { page.number.is_before(next.number) }
   }
 
@@ -354,7 +357,7 @@ fn Planner.pages_for(self, parent: Size, share: Span, length: PageLength) -> Lis
 
   claim every page in result { typeset.height_of(page.rows) <= length }
 
-  old_pages = @before.target.book.pages
+  old_pages = @original().book.pages
   added = @lines_after_kept(parent, share, length)
   var number = copy old_pages[parent].number, planned = List<PlannedPage>()
   if added is none and @fit(parent, share, length) is some(rows) {

@@ -1,9 +1,7 @@
 // Makes the replacement pages that bring an old script up to a new draft.
-import ./collate
-import ./labels { Label }
-import ./marking
+import ./filing
 import ./page_number { PageNumber, PageRun }
-import ./pages { Page }
+import ./pages
 import ./plan { AddedNotices, Planner, PlannedPage }
 import ./rows
 import ./script { Script }
@@ -19,45 +17,6 @@ pub data Reprint { page: PageNumber, misread: PageNumber }
 // The pages are parted by form feeds.
 pub data Revision { text: Text, reprints: List<Reprint> = [] }
 
-fn is_in_order(book: [Page]) -> Bool {
-  claim result == collate.in_order(book)
-
-  page_number.first_out_of_order(book.map(page => page.number)) is none
-}
-
-// Does what the cast will do: puts the printed pages into the old script.
-fn filed(original: Script, packet: Str) -> List<Page>? {
-  replacements = pages.split_replacements(packet, original.book) catch _ { return none }
-  if not (is_in_order(original.book.pages) and is_in_order(replacements)) { return none }
-  collate.insert(original.book.pages, replacements) catch _ { return none }
-}
-
-// Reads that. It's none unless each page is read as having the number that it was filed under.
-fn collated(original: Script, packet: Str) -> Script? {
-  book = try filed(original, packet)
-  revised = try script.parse(pages.join(book), :as_filed)
-  if revised.book.pages.map(page => page.number) != book.map(page => page.number) { return none }
-  revised
-}
-
-// Whether each old number is still a page's, or else among those that a sheet stands for.
-fn holds_numbers(revised: [Page], original: [Page]) -> Bool {
-  last_numbers = Map.of(revised, page => (page.number, page.last_number()))
-  var rest = original
-  while rest.first() is some(first) {
-    last = last_numbers.get(first.number) else return false
-    end = rest.find_where(page => page.last_number() == last) else return false
-    rest = rest[end + 1..]
-  }
-
-  true
-}
-
-fn is_faithful(original: Script, packet: Str, draft: Script) -> Bool {
-  revised = collated(original, packet) else return false
-  revised.text() == draft.text() and holds_numbers(revised.book.pages, original.book.pages)
-}
-
 // How many of the draft's lines would be read rightly, and the page on which that would stop.
 data Misreading {
   line: Size,
@@ -68,7 +27,7 @@ data Misreading {
 
 fn first_misreading(original: Script, packet: Str, draft: Script) -> Misreading? {
   at_once = Misreading { line: 0, page: original.book.pages[0].number }
-  book = filed(original, packet) else return at_once
+  book = filing.filed(original, packet) else return at_once
   revised = script.parse(pages.join(book), :as_filed) else return at_once
   found = revised.book.pages
 
@@ -116,7 +75,7 @@ fn margin_of(original: Script, page: Size) -> Int {
 type SparsePage = follows_previous | keeps_margin
 
 fn usual_margins(planner: Planner, planned: [PlannedPage], sparse: SparsePage) -> List<Int> {
-  original = planner.before.target
+  original = planner.original()
   var margins = List<Int>(), margin = 0
   for at, page in planned {
     is_overflow = page.number != original.book.pages[page.parent].number
@@ -184,18 +143,18 @@ data Press { planner: Planner, draft: read Script, length: PageLength }
 
 // Writes one page, moved to the right until no line of it stands as a page's number does.
 fn Press.page(self, number: PageNumber, printed: [Printed], margin: Int) -> Text {
-  claim typeset.is_within(result, @length, @planner.after.target) and not result.has('\u{c}')
+  claim typeset.is_within(result, @length, @planner.original()) and not result.has('\u{c}')
 
   var moved = margin
   loop {
     page = @planner.after.page(number, printed, moved, @length)
-    if seams.is_one_page(page, @planner.before.target.book) { return page }
+    if seams.is_one_page(page, @planner.original().book) { return page }
     moved += 2
   }
 }
 
 fn Press.packet(edit self, setting: Setting) -> Packet {
-  claim all_within(result.text, @length, @planner.after.target) and @length == old @length
+  claim all_within(result.text, @length, @planner.original()) and @length == old @length
 
   @planner.added_notices = setting.added_notices
   @planner.reprints = setting.reprints
@@ -203,7 +162,7 @@ fn Press.packet(edit self, setting: Setting) -> Packet {
   margins = usual_margins(@planner, planned, setting.sparse)
   var text = "", at = 0
   while planned.get(at) is some(page) {
-    invariant all_within(text, @length, @planner.after.target) and (at > 0 or text == "")
+    invariant all_within(text, @length, @planner.original()) and (at > 0 or text == "")
 
     size = @planner.run_size(planned[at..])
     var printed = if size > 1 {
@@ -226,12 +185,12 @@ fn Press.packet(edit self, setting: Setting) -> Packet {
 }
 
 fn Press.misreading(self, packet: Packet) -> Misreading? {
-  first_misreading(@planner.before.target, packet.text, @draft)
+  first_misreading(@planner.original(), packet.text, @draft)
 }
 
 // The unchanged pages that may be to blame: the misread one, a few before it, and the next.
 fn Press.suspects(self, packet: Packet, misread: PageNumber) -> List<Size> {
-  book = @planner.before.target.book.pages
+  book = @planner.original().book.pages
   parent = book.find_last_where(
     page => page.number.shares_stem(misread) and not misread.is_before(page.number)
   ) else panic("each page is an old one, or overflows from one")
@@ -255,7 +214,7 @@ fn Press.remedies(self, setting: Setting, packet: Packet, misread: Misreading) -
   above =
     packet.planned.filter(page => not page.span.is_empty() and page.span.start <= misread.line)
   suspects = @suspects(packet, misread.page)
-  book = @planner.before.target.book.pages
+  book = @planner.original().book.pages
   movable = above.last_items(if misread.joins_speeches { 0 } else { 2 })
   movable.reversed().map(page => setting.with_directions_apart(page.number))
     + movable.reversed().flat_map(page => setting.with_each_shift(page.number))
@@ -301,7 +260,7 @@ fn Press.justify(edit self, edit setting: Setting) -> List<Reprint> {
     without.reprints.retain(page => page != parent)
     packet = @packet(without)
     if @misreading(packet) is some(misread) {
-      page = @planner.before.target.book.pages[parent].number
+      page = @planner.original().book.pages[parent].number
       needed.push(Reprint { page, misread: misread.page })
     } else {
       setting = without
@@ -316,7 +275,7 @@ fn Press.justify(edit self, edit setting: Setting) -> List<Reprint> {
 // With no `length`, the pages are as long as the fullest old page.
 pub fn replacement_pages(original: Script, draft: Script, length: PageLength?) -> Revision {
   // Putting the pages in gives exactly the draft's text, and loses no page number.
-  claim if succeeds { is_faithful(original, result.text, draft) }
+  claim if succeeds { filing.is_faithful(original, result.text, draft) }
 
   // No page of the text that's printed is longer than `length`, or else the fullest old page.
   claim if succeeds {
@@ -327,28 +286,13 @@ pub fn replacement_pages(original: Script, draft: Script, length: PageLength?) -
   var press = Press { planner: Planner(original, draft), draft, length: limit }
   for setting in Setting {}.with_each_rule() {
     text = press.packet(setting).text
-    if is_faithful(original, text, draft) { return Revision { text } }
+    if filing.is_faithful(original, text, draft) { return Revision { text } }
   }
 
   // No one rule suits all of these pages, so those that are misread are dealt with one by one.
   var setting = press.mended(:first) catch _ { press.mended(:furthest) }
   reprints = press.justify(edit setting)
   text = press.packet(setting).text
-  if not is_faithful(original, text, draft) { panic("no misreading was left") }
+  if not filing.is_faithful(original, text, draft) { panic("no misreading was left") }
   Revision { text, reprints }
-}
-
-// The pages that `replacement_pages` gave, with their marks.
-pub fn marked(original: Script, draft: Script, packet: Str, label: Label) -> Text {
-  // Putting these in gives exactly the draft's text too, and loses no page number.
-  claim is_faithful(original, result, draft)
-
-  printed = pages.split_replacements(packet, original.book) catch _ {
-    panic("each page has its number")
-  }
-
-  revised = collated(original, packet) else panic("the pages have been put in once already")
-  text = marking.mark(original, revised, Set.of(printed.map(page => page.number)), label)
-  if not is_faithful(original, text, draft) { panic("marks aren't text") }
-  text
 }

@@ -4,34 +4,12 @@ import ./doubts
 import ./explain
 import ./fixtures { labeled, more, paged, right, scraps, starred, up_to }
 import ./helpers { parsed, reading }
+import ./labels { Label }
+import ./marking
 import ./outline { Outline }
 import ./page_number { PageNumber }
 import ./rejoin { Content }
 import ./typist { Habits }
-
-test "the last check turns down a wrong word, a wrong speaker and a missing or repeated page" {
-  original = parsed("ANN\n    One.\n\u{c}BOB\n    Two.\n")
-  draft = parsed("ANN\n    One.\nBOB\n    Three.\n")
-  head = "{" ".repeat(60)}2.\n\n"
-  expect is_faithful(original, "{head}BOB\n    Three.\n", draft)
-  wrong = each(
-    "",
-    "{head}BOB\n    Tree.\n",
-    "{head}    Three.\n",
-    "{head.replace("2", "2A")}BOB\n    Three.\n",
-    "{head}BOB\n    Tree.\n\u{c}{head}BOB\n    Three.\n",
-    "9.\nBOB\n    Three.\n",
-  )
-  expect not is_faithful(original, wrong, draft)
-}
-
-test "the last check turns down a page that takes away what stood for a run" {
-  head = "{" ".repeat(60)}2.\n\n"
-  original = parsed("ANN\n    One.\n\u{c}{head}(PAGES 2 TO 4 OMITTED)\n")
-  draft = parsed("ANN\n    One.\nBOB\n    Two.\n")
-  expect is_faithful(original, "{head.replace("2", "1A")}BOB\n    Two.\n", draft)
-  expect not is_faithful(original, "{head}BOB\n    Two.\n", draft)
-}
 
 fn lines_on(play: Script, number: PageNumber) -> List<Content> {
   play.lines.filter(line => play.book.pages[line.page].number == number).map(line => line.content)
@@ -43,7 +21,7 @@ fn pages_of_long_lines(play: Script) -> Map<Text, PageNumber> {
   Map.of(long, line => (line.content.text, play.book.pages[line.page].number))
 }
 
-fn is_taken_out(number: PageNumber, printed: [Page]) -> Bool {
+fn is_taken_out(number: PageNumber, printed: [pages.Page]) -> Bool {
   printed.any(
     sheet => sheet.run() is some(run)
       and run.first.is_before(number)
@@ -85,7 +63,7 @@ fn revise_twice(first: Habits, later: Habits, seed: Int) {
     typist.rewrite(edit play, edit rng)
     draft = parsed(later.type_out(play, edit rng))
     packet = replacement_pages(original, draft, none).text
-    revised = collated(original, packet) else panic("unreadable")
+    revised = filing.collated(original, packet) else panic("unreadable")
     expect reading(revised) == typist.reading(play)
     check_pages(original, packet, revised)
 
@@ -127,7 +105,7 @@ fn revise_within_limit(first: Habits, later: Habits, lines: Lines?, seed: Int) {
 
     binder.file(packet)
     binder.proofread(play)
-    original = collated(original, packet) else panic("unreadable")
+    original = filing.collated(original, packet) else panic("unreadable")
   }
 }
 
@@ -184,7 +162,7 @@ test "a jumble is read or refused, but never crashes" (
   _ = (Outline(original.text()).text(), explain.report(original), doubts.find(original))
   draft = script.parse(jumble(later)) else return
   revision = replacement_pages(original, draft, none) catch _ { return }
-  _ = marked(original, draft, revision.text, "2.")
+  _ = marking.marked(original, draft, revision.text, "2.")
 }
 
 test "a cue's new extension reaches each page of its speech" {
@@ -397,9 +375,13 @@ test "a good draft always gets its pages, however carelessly the script was type
 
   draft = parsed(habits.type_out(play, edit rng))
   revision = replacement_pages(original, draft, none)
-  revised = collated(original, revision.text) else panic("unreadable")
+  revised = filing.collated(original, revision.text) else panic("unreadable")
   expect reading(revised) == reading(draft)
-  binder.expect_only_marks(marked(original, draft, revision.text, "Blue"), revision.text, "Blue")
+  binder.expect_only_marks(
+    marking.marked(original, draft, revision.text, "Blue"),
+    revision.text,
+    "Blue",
+  )
 
   // A page that's printed with nothing changed is owned up to, and can't be done without.
   printed = pages.split_replacements(revision.text, original.book)
@@ -407,7 +389,7 @@ test "a good draft always gets its pages, however carelessly the script was type
     was = original.book.pages.first_where(each => each.number == page.number) else continue
     if revision.reprints.any(reprint => reprint.page == page.number) {
       others = printed.filter(other => other.number != page.number)
-      expect not is_faithful(original, pages.join(others), draft)
+      expect not filing.is_faithful(original, pages.join(others), draft)
     } else {
       lost_more = pages.join([was]).contains("(MORE)") and not pages.join([page]).contains("(MORE)")
       expect lines_on(revised, page.number) != lines_on(original, page.number) or lost_more
@@ -432,7 +414,7 @@ test "a draft isn't refused because the first remedy for it was a dead end" {
   added = "{name}BOB (V.O.)\n{speech}and so,\n{speech}Yes.\n{speech}NO\n\n"
     + "{name}CARL\n{speech}Well.\n{speech}and then,\n\n"
   draft = parsed("{added}{first}\n{name}ANN\n{speech}Four.\n{speech}Five.\n\nShe has 2.\n")
-  expect is_faithful(original, replacement_pages(original, draft, none).text, draft)
+  expect filing.is_faithful(original, replacement_pages(original, draft, none).text, draft)
 }
 
 type Recasting = new_name | new_extension
@@ -544,7 +526,8 @@ test "no change goes unmarked, and marks change nothing else, draft after draft"
     typist.rewrite(edit play, edit rng)
     draft = parsed(later.type_out(play, edit rng))
     packet = replacement_pages(plain, draft, lines).text
-    with_marks = marked(original, draft, replacement_pages(original, draft, lines).text, label)
+    with_marks =
+      marking.marked(original, draft, replacement_pages(original, draft, lines).text, label)
     binder.expect_only_marks(with_marks, packet, label)
     copy_of_plain.expect_changes_starred(with_marks, label)
     copy_of_plain.file(packet)
@@ -555,8 +538,8 @@ test "no change goes unmarked, and marks change nothing else, draft after draft"
     expect labels.checklist(pages.split(with_marks).pages)
       == if printed.is_empty() { "" } else { "{label}: {listed.join(", ")}\n" }
 
-    plain = collated(plain, packet) else panic("unreadable")
-    original = collated(original, with_marks) else panic("unreadable")
+    plain = filing.collated(plain, packet) else panic("unreadable")
+    original = filing.collated(original, with_marks) else panic("unreadable")
     expect reading(original) == typist.reading(play)
     expect original.book.pages.map(page => "{page.number}") == copy_of_plain.numbers()
     expect doubts.find(original) == doubts.find(plain)
@@ -596,13 +579,13 @@ test "each run of cut pages gets one sheet, and only once, draft after draft" {
     play.remove_range(at, at + size)
     draft = parsed(later.type_out(play, edit rng))
     packet = replacement_pages(original, draft, none).text
-    with_marks = marked(original, draft, packet, label)
+    with_marks = marking.marked(original, draft, packet, label)
     binder.expect_only_marks(with_marks, packet, label)
     own_copy.expect_changes_starred(with_marks, label)
     own_copy.file(packet)
     own_copy.proofread(play)
 
-    revised = collated(original, with_marks) else panic("unreadable")
+    revised = filing.collated(original, with_marks) else panic("unreadable")
     expect reading(revised) == typist.reading(play)
     expect revised.book.pages.map(page => "{page.number}") == own_copy.numbers()
     expect not doubts.find(revised).any(doubt => doubt.reason.contains("number"))
@@ -641,7 +624,9 @@ fn lose_form_feeds(packet: Str, edit rng: random.Rng) -> Text {
 }
 
 // The script with those pages in, or none if they're refused.
-fn filed_text(original: Script, packet: Str) -> Text? { pages.join(try filed(original, packet)) }
+fn filed_text(original: Script, packet: Str) -> Text? {
+  pages.join(try filing.filed(original, packet))
+}
 
 // Each play has speeches that end in a page's number, and its two revisions may clash.
 test "pages give just what they give with their form feeds, or are refused if that's in doubt" {
@@ -664,8 +649,8 @@ test "pages give just what they give with their form feeds, or are refused if th
 
     draft = parsed(type_numbered(habits, play, typist.number_row, edit rng))
     var packet = replacement_pages(latest, draft, none).text
-    if rng.chance(0.3) { packet = marked(latest, draft, packet, label) }
-    latest = collated(latest, packet) else panic("unreadable")
+    if rng.chance(0.3) { packet = marking.marked(latest, draft, packet, label) }
+    latest = filing.collated(latest, packet) else panic("unreadable")
     if not packet.is_empty() { packets.push(packet) }
   }
 
@@ -693,6 +678,6 @@ test "a direction that a draft's page break splits is set as one block, if it re
 test "a line that reads like a labeled number stays text on a marked page" {
   original = parsed("ANN\n     So.\n")
   draft = parsed("(low)\n3.   Revised: 2.\n\n2.\n     3.   THE LIGHT\n")
-  packet = marked(original, draft, replacement_pages(original, draft, none).text, "2.")
+  packet = marking.marked(original, draft, replacement_pages(original, draft, none).text, "2.")
   expect labels.checklist(pages.split(packet).pages) == "2.: 1\n"
 }

@@ -7,6 +7,7 @@ import ./fixtures {
 import ./helpers { parsed, reading, with_pages_in }
 import ./labels
 import ./main { with_samples }
+import ./marking
 import ./pages
 import ./revise
 import ./script { Script }
@@ -19,7 +20,7 @@ fn type_out(bodies: [(Text, Text)], title_row: Str, is_head: Bool) -> Text {
 
 fn revised(original: Script, draft: Script) -> (Script, Text) {
   plain = revise.replacement_pages(original, draft, none).text
-  packet = revise.marked(original, draft, plain, "Blue")
+  packet = marking.marked(original, draft, plain, "Blue")
   (with_pages_in(original, packet.replace("\u{c}", "")), packet)
 }
 
