@@ -1,12 +1,13 @@
 // Makes the replacement pages that bring an old script up to a new draft.
 import ./filing
+import ./misreadings { Misreading }
 import ./page_number { PageNumber, PageRun }
-import ./pages
+import ./pages { Page }
 import ./plan { AddedNotices, Planner, PlannedPage }
 import ./rows
 import ./script { Script }
 import ./seams
-import ./typeset { PageLength, Printed }
+import ./typeset { PageLength, Printed, Typesetter }
 
 // This page wouldn't read as the draft does, once the new ones were put in.
 pub data Unfaithful { page: PageNumber }
@@ -16,53 +17,6 @@ pub data Reprint { page: PageNumber, misread: PageNumber }
 
 // The pages are parted by form feeds.
 pub data Revision { text: Text, reprints: List<Reprint> = [] }
-
-// How many of the draft's lines would be read rightly, and the page on which that would stop.
-data Misreading {
-  line: Size,
-  page: PageNumber,
-  joins_speeches: Bool = false,  // a name is taken for a repeat, wherever its page's margin is
-  false_title: Text? = none,     // that line is taken for a running title
-}
-
-fn first_misreading(original: Script, packet: Str, draft: Script) -> Misreading? {
-  at_once = Misreading { line: 0, page: original.book.pages[0].number }
-  book = filing.filed(original, packet) else return at_once
-  revised = script.parse(pages.join(book), :as_filed) else return at_once
-  found = revised.book.pages
-
-  var page = 0, line = 0
-  while page < book.size and found.get(page)?.number == book[page].number { page += 1 }
-  while revised.lines.get(line) is some(own)
-      and own.page < page
-      and draft.lines.get(line)?.content == own.content {
-    line += 1
-  }
-
-  if page == max(book.size, found.size) and line == max(draft.lines.size, revised.lines.size) {
-    return none
-  }
-
-  // If a page is read as two, it's the second half that has the wrong number.
-  misnumbered = if found.size > book.size { max(page - 1, 0) } else { min(page, book.size - 1) }
-  joins_speeches = draft.lines[line..] is [name, next, ..]
-    and name.content.kind is :cue
-    and next.content.kind is :dialogue
-    and revised.lines.get(line)?.content == next.content
-
-  if original.book.far_title is none
-      and revised.book.far_title is some(title)
-      and draft.lines.get(line)?.content.text == title.text
-      and found[..page].first_where(each => each.far_title_row is not none) is some(first) {
-    return Misreading { line, page: first.number, false_title: title.text }
-  }
-
-  Misreading {
-    line,
-    page: book[min(revised.lines.get(line)?.page else page, misnumbered)].number,
-    joins_speeches,
-  }
-}
 
 // The margin that an old page starts with. A blank page takes that of the next page with text.
 fn margin_of(original: Script, page: Size) -> Int {
@@ -130,6 +84,12 @@ fn Setting.with_reprints(self, parents: [Size]) -> Setting {
   Setting { ..self, reprints: @reprints.union(Set.of(parents)) }
 }
 
+// A planned page's rows, with whatever this setting changes among them.
+fn Setting.rows_of(self, page: PlannedPage, setter: Typesetter) -> List<Printed> {
+  printed = if @apart.has(page.number) { setter.set_apart(page.rows) } else { copy page.rows }
+  if @closed_up is some(line) { setter.closed_up(printed, line) } else { printed }
+}
+
 // Whether no page of this text, between one form feed and the next, is longer than the limit.
 spec fn all_within(text: [u8], length: Int, original: Script) -> Bool {
   every page in text.parts('\u{c}') { typeset.is_within(page, length, original) }
@@ -165,15 +125,12 @@ fn Press.packet(edit self, setting: Setting) -> Packet {
     invariant all_within(text, @length, @planner.original()) and (at > 0 or text == "")
 
     size = @planner.run_size(planned[at..])
-    var printed = if size > 1 {
+    printed = if size > 1 {
       @planner.after.print_run(PageRun { first: page.number, last: planned[at + size - 1].number })
-    } else if setting.apart.has(page.number) {
-      @planner.after.set_apart(page.rows)
     } else {
-      copy page.rows
+      setting.rows_of(page, @planner.after)
     }
 
-    if setting.closed_up is some(line) { printed = @planner.after.closed_up(printed, line) }
     margin = margins[at] + (setting.shifts.get(page.number) else 0)
     written = @page(page.number, printed, margin)
     if at > 0 { text.add(rows.form_feed) }
@@ -185,7 +142,7 @@ fn Press.packet(edit self, setting: Setting) -> Packet {
 }
 
 fn Press.misreading(self, packet: Packet) -> Misreading? {
-  first_misreading(@planner.original(), packet.text, @draft)
+  misreadings.first(@planner.original(), packet.text, @draft)
 }
 
 // The unchanged pages that may be to blame: the misread one, a few before it, and the next.
@@ -204,24 +161,34 @@ fn Press.suspects(self, packet: Packet, misread: PageNumber) -> List<Size> {
   kept[..after].last_items(3).reversed() + kept[after..].first_items(1)
 }
 
-// What might get past a misreading. Printing a page again comes last, since it costs paper.
-fn Press.remedies(self, setting: Setting, packet: Packet, misread: Misreading) -> List<Setting> {
-  if misread.false_title is some(line) {
-    closed = Setting { ..setting, closed_up: line }
-    return [closed] + @suspects(packet, misread.page).map(page => closed.with_reprints([page]))
-  }
+// Moves one of the last two new pages up to this line of the draft, or only its directions.
+fn moves(setting: Setting, packet: Packet, line: Size) -> List<Setting> {
+  above = packet.planned.filter(page => not page.span.is_empty() and page.span.start <= line)
+  movable = above.last_items(2).map(page => page.number).reversed()
+  movable.map(page => setting.with_directions_apart(page))
+    + movable.flat_map(page => setting.with_each_shift(page))
+}
 
-  above =
-    packet.planned.filter(page => not page.span.is_empty() and page.span.start <= misread.line)
-  suspects = @suspects(packet, misread.page)
-  book = @planner.original().book.pages
-  movable = above.last_items(if misread.joins_speeches { 0 } else { 2 })
-  movable.reversed().map(page => setting.with_directions_apart(page.number))
-    + movable.reversed().flat_map(page => setting.with_each_shift(page.number))
-    + setting.with_each_rule()
-    + suspects.map(page => setting.with_reprints([page]))
+// Prints one of the suspects again, as it is or moved, or else all of them.
+fn reprintings(setting: Setting, suspects: [Size], book: [Page]) -> List<Setting> {
+  suspects.map(page => setting.with_reprints([page]))
     + suspects.flat_map(page => setting.with_reprints([page]).with_each_shift(book[page].number))
     + [setting.with_reprints(suspects)]
+}
+
+// What might get past a misreading. Printing a page again comes last, since it costs paper.
+fn Press.remedies(self, setting: Setting, packet: Packet, misread: Misreading) -> List<Setting> {
+  (suspects, book) = (@suspects(packet, misread.page), @planner.original().book.pages)
+  match misread.cause {
+    :position => moves(setting, packet, misread.line)
+      + setting.with_each_rule()
+      + reprintings(setting, suspects, book)
+    :joined_speeches => setting.with_each_rule() + reprintings(setting, suspects, book)
+    :false_title(line) => {
+      closed = Setting { ..setting, closed_up: line }
+      [closed] + suspects.map(page => closed.with_reprints([page]))
+    }
+  }
 }
 
 // The first remedy that gets any further is the least, but it can lead to a dead end.
