@@ -8,6 +8,7 @@ import ./labels { Label }
 import ./marking
 import ./outline { Outline }
 import ./page_number { PageNumber }
+import ./pages { Page }
 import ./rejoin { Content }
 import ./typist { Habits }
 
@@ -21,7 +22,7 @@ fn pages_of_long_lines(play: Script) -> Map<Text, PageNumber> {
   Map.of(long, line => (line.content.text, play.book.pages[line.page].number))
 }
 
-fn is_taken_out(number: PageNumber, printed: [pages.Page]) -> Bool {
+fn is_taken_out(number: PageNumber, printed: [Page]) -> Bool {
   printed.any(
     sheet => sheet.run() is some(run)
       and run.first.is_before(number)
