@@ -1,8 +1,13 @@
 // Calls into the program that many tests make. The typist and the binder mustn't use these.
 import ./collate
 import ./doubts
+import ./labels { Label }
+import ./page_number { PageNumber }
 import ./pages
+import ./rejoin { Content }
+import ./revise
 import ./script { Script }
+import ./typist
 
 pub fn parsed(text: Str) -> Script { script.parse(text) else panic("no layout") }
 
@@ -36,3 +41,31 @@ pub fn sketched(shorthand: Str) -> Script {
 
   parsed(text.join(""))
 }
+
+pub fn lines_on(play: Script, number: PageNumber) -> List<Content> {
+  play.lines.filter(line => play.book.pages[line.page].number == number).map(line => line.content)
+}
+
+pub fn fullest(play: Script) -> Int {
+  typist.page_lengths(pages.join(play.book.pages)).max() else panic("no pages")
+}
+
+pub fn printed_numbers(original: Script, draft: Script) -> List<Text> {
+  packet = revise.replacement_pages(original, draft, none).text
+  printed = pages.split_replacements(packet, original.book)
+  printed.map(page => "{page.number}")
+}
+
+pub fn pages_for_word(text: Str, was: Str, now: Str) -> List<Text> {
+  printed_numbers(parsed(text), parsed(text.replace(was, now)))
+}
+
+// What --lines may be in a drawn test.
+pub type Lines = Int where 5 <= it <= 40
+
+pub const revision_labels: List<Label> = [
+  "Blue 8 Jan",
+  "2 of 3",
+  "12.",
+  "Second Goldenrod, 8 Février 27",
+]

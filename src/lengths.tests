@@ -1,9 +1,15 @@
 // How long `revise` lets a page be, and when it adds notices to one.
+import random
 import server/scenarios { CommandResult, run_command, write_file }
+import ./binder { Binder }
+import ./filing
 import ./fixtures {
   bob_continues, far, far_row, gate_bodies, gate_draft, gate_script, more, paged, voyage,
 }
+import ./helpers { Lines, fullest, parsed }
 import ./main { expect_pages, refusal, with_samples }
+import ./revise
+import ./typist { Habits }
 
 test "--lines sets the page length" with scenarios {
   with_samples(() => {
@@ -101,4 +107,48 @@ test "a page that's too long to write out above its number is refused" with scen
     expect run_command("revise footed new --lines 92337203685477580")
       == refusal("footed: its numbers are at the foot, so --lines can't be over a million")
   })
+}
+
+fn revise_within_limit(first: Habits, later: Habits, lines: Lines?, seed: Int) {
+  var rng = random.new(seed)
+  var play = typist.invent(edit rng)
+  first_pages = first.type_pages(play, edit rng)
+  var original = parsed(first.join(first_pages)), binder = Binder(first.format, first_pages)
+  for _ in 0..3 {
+    typist.rewrite(edit play, edit rng)
+    limit = lines else max(fullest(original), 5)
+    draft = parsed(later.type_out(play, edit rng))
+    packet = revise.replacement_pages(original, draft, lines).text
+    expect typist.page_lengths(packet).all(length => length <= limit)
+    if first.numbers is :foot | :foot_alone and not packet.is_empty() {
+      expect packet.split_text("\u{c}").all(page => page.lines().size == limit + 2)
+    }
+
+    binder.file(packet)
+    binder.proofread(play)
+    original = filing.collated(original, packet) else panic("unreadable")
+  }
+}
+
+test "no page outgrows the script or --lines, draft after draft" (
+  first: Habits,
+  later: Habits,
+  lines: Lines?,
+  seed: u32,
+) {
+  revise_within_limit(first, later, lines, seed)
+}
+
+test "none of 180 drafts is refused, though the pages have only five to nine rows" {
+  seed = each(0..60)
+  var rng = random.new(seed)
+  (first, later) = (typist.draw_habits(edit rng), typist.draw_habits(edit rng))
+  revise_within_limit(first, later, 5 + seed % 5, seed)
+}
+
+test "wide spacing under names doesn't push a page past the limit" {
+  original = parsed("ANN\n\n\n\n    One.\n")
+  packet =
+    revise.replacement_pages(original, parsed("ANN\n    One,\n    two,\n    three.\n"), none).text
+  expect typist.page_lengths(packet).max() == 5
 }

@@ -1,10 +1,7 @@
 // These tests run the real main on a simulated machine. The tests of other subjects do so too, by
 // the pub helpers here.
 import server/scenarios { CommandResult, run_command, write_file }
-import ./fixtures {
-  boat, door, exchange, far_row, gate_bodies, gate_draft, gate_script, lamp, more, oil, paged, rope,
-  scraps, walk,
-}
+import ./fixtures { boat, door, exchange, lamp, more, oil, paged, rope, scraps, walk }
 
 const old_script: [u8] = embed "../samples/old.txt"
 const new_draft: [u8] = embed "../samples/new.txt"
@@ -169,15 +166,6 @@ test "revise prints nothing if its pages couldn't be trusted" with scenarios {
     write_file("twice", concat([old_script, "\u{c}", old_script]))
     expect run_command("revise twice new") == refusal("twice: page 2 is repeated or out of order")
   })
-}
-
-test "a new speaker or extension prints only the page that has the name" with scenarios {
-  name = each("CARL", "BOB (V.O.)")
-  expect_pages(
-    gate_script,
-    gate_draft.replace("BOB", name),
-    paged("1", [gate_bodies[0].replace("BOB", name)], far_row),
-  )
 }
 
 const drifting_pages = paged("1 2", [

@@ -3,18 +3,15 @@ import ./binder { Binder }
 import ./doubts
 import ./explain
 import ./fixtures { labeled, more, paged, right, scraps, starred, up_to }
-import ./helpers { parsed, reading }
+import ./helpers {
+  Lines, lines_on, pages_for_word, parsed, printed_numbers, reading, revision_labels,
+}
 import ./labels { Label }
 import ./marking
 import ./outline { Outline }
 import ./page_number { PageNumber }
 import ./pages { Page }
-import ./rejoin { Content }
 import ./typist { Habits }
-
-fn lines_on(play: Script, number: PageNumber) -> List<Content> {
-  play.lines.filter(line => play.book.pages[line.page].number == number).map(line => line.content)
-}
 
 // The page of each line that's long enough not to have been made up twice.
 fn pages_of_long_lines(play: Script) -> Map<Text, PageNumber> {
@@ -83,49 +80,6 @@ test "two rounds of revisions give the draft's text, on the old pages" (
   revise_twice(first, later, seed)
 }
 
-type Lines = Int where 5 <= it <= 40
-
-fn fullest(play: Script) -> Int {
-  typist.page_lengths(pages.join(play.book.pages)).max() else panic("no pages")
-}
-
-fn revise_within_limit(first: Habits, later: Habits, lines: Lines?, seed: Int) {
-  var rng = random.new(seed)
-  var play = typist.invent(edit rng)
-  first_pages = first.type_pages(play, edit rng)
-  var original = parsed(first.join(first_pages)), binder = Binder(first.format, first_pages)
-  for _ in 0..3 {
-    typist.rewrite(edit play, edit rng)
-    limit = lines else max(fullest(original), 5)
-    draft = parsed(later.type_out(play, edit rng))
-    packet = replacement_pages(original, draft, lines).text
-    expect typist.page_lengths(packet).all(length => length <= limit)
-    if first.numbers is :foot | :foot_alone and not packet.is_empty() {
-      expect packet.split_text("\u{c}").all(page => page.lines().size == limit + 2)
-    }
-
-    binder.file(packet)
-    binder.proofread(play)
-    original = filing.collated(original, packet) else panic("unreadable")
-  }
-}
-
-test "no page outgrows the script or --lines, draft after draft" (
-  first: Habits,
-  later: Habits,
-  lines: Lines?,
-  seed: u32,
-) {
-  revise_within_limit(first, later, lines, seed)
-}
-
-test "none of 180 drafts is refused, though the pages have only five to nine rows" {
-  seed = each(0..60)
-  var rng = random.new(seed)
-  (first, later) = (typist.draw_habits(edit rng), typist.draw_habits(edit rng))
-  revise_within_limit(first, later, 5 + seed % 5, seed)
-}
-
 test "a play that's only typed again needs no pages" (first: Habits, later: Habits, seed: u32) {
   var rng = random.new(seed)
   play = typist.invent(edit rng)
@@ -164,96 +118,6 @@ test "a jumble is read or refused, but never crashes" (
   draft = script.parse(jumble(later)) else return
   revision = replacement_pages(original, draft, none) catch _ { return }
   _ = marking.marked(original, draft, revision.text, "2.")
-}
-
-test "a cue's new extension reaches each page of its speech" {
-  original = parsed("ANN\n    One,\n(MORE)\n\u{c}ANN (CONT'D)\n    two.\n")
-  packet = replacement_pages(original, parsed("ANN (OFF)\n    One,\n    two.\n"), none).text
-  expect packet.contains("ANN (OFF)\n") and packet.contains("ANN (OFF) (CONT'D)\n")
-}
-
-test "wide spacing under names doesn't push a page past the limit" {
-  original = parsed("ANN\n\n\n\n    One.\n")
-  packet = replacement_pages(original, parsed("ANN\n    One,\n    two,\n    three.\n"), none).text
-  expect typist.page_lengths(packet).max() == 5
-}
-
-fn printed_numbers(original: Script, draft: Script) -> List<Text> {
-  packet = replacement_pages(original, draft, none).text
-  printed = pages.split_replacements(packet, original.book)
-  printed.map(page => "{page.number}")
-}
-
-fn pages_for_word(text: Str, was: Str, now: Str) -> List<Text> {
-  printed_numbers(parsed(text), parsed(text.replace(was, now)))
-}
-
-test "a corrected word costs one page, however the draft is spaced" {
-  original = parsed("ANN\n    One.\nBOB\n        (low)\n    Two.\n\u{c}ANN\n    Three.\n")
-  middle = each("\nBOB\n        (low)\n", "BOB\n        (low)\n\u{c}BOB (CONT'D)\n")
-  draft = parsed("ANN\n    Won.\n{middle}    Two.\nANN\n    Three.\n")
-  expect printed_numbers(original, draft) == ["1"]
-}
-
-test "a corrected word costs one page, though that page was typed tighter than the rest" {
-  airy = "ANN\n\n    One.\n\u{c}BOB\n\n    Two.\n\u{c}".repeat(2)
-  tight = each("ANN\n    Three,\n", "(CONTINUED)\n    Three,\n")
-  expect pages_for_word("{airy}{tight}    four,\n    five,\n    six.\n", "five", "jive") == ["5"]
-}
-
-test "a corrected word costs one page, in a heading at the foot or in a chorus" {
-  stranded = "ANN\n    One.\n\n        SCENE 2\n\u{c}BOB\n    Two.\n"
-  expect pages_for_word(stranded, "SCENE 2", "SCENE 3") == ["1"]
-
-  chorus = "ANN\n    Row, row.\nBOB\n    Your boat.\n\u{c}"
-  draft = parsed(chorus.replace("boat", "goat") + chorus)
-  expect printed_numbers(parsed(chorus + chorus), draft) == ["1"]
-}
-
-// With no habits, the play is typed by hand. That can leave a page with hardly any names, which has
-// two readings, and it's none if the other one was taken.
-fn typed(play: [typist.Block], habits: Habits?, edit rng: random.Rng) -> Script? {
-  if habits is some(usual) { return parsed(usual.type_out(play, edit rng)) }
-
-  read = parsed(typist.type_unevenly(play, edit rng))
-  if reading(read) == typist.reading(play) { read } else { none }
-}
-
-// Returns false if a script was misread, so that the correction couldn't be tried.
-fn correct_one_word(first: Habits?, later: Habits?, is_song: Bool, seed: Int) -> Bool {
-  var rng = random.new(seed)
-  var play = if is_song { typist.invent_song(edit rng) } else { typist.invent(edit rng) }
-  original = typed(play, first, edit rng) else return false
-  line = typist.correct(edit play, edit rng)
-  draft = typed(play, later, edit rng) else return false
-  page = original.book.pages[original.lines[line].page]
-  expect printed_numbers(original, draft) == ["{page.number}"]
-  expect typist.page_lengths(replacement_pages(original, draft, none).text)[0]
-    <= max(fullest(original), 5)
-  true
-}
-
-test "changing any one word prints just its page, within the limit" (
-  first: Habits?,
-  later: Habits?,
-  is_song: Bool,
-  seed: u32,
-) {
-  _ = correct_one_word(first, later, is_song, seed)
-}
-
-// The test above has to pass over a rare misreading. These plays never change, so none can creep
-// in.
-test "none of 150 corrections to hand-typed plays is passed over" {
-  seed = each(0..150)
-  expect correct_one_word(none, none, seed % 2 == 0, seed)
-}
-
-test "a blank row in the draft doesn't turn a shout into a heading, and stop a correction" {
-  (name, speech) = (" ".repeat(20), " ".repeat(10))
-  original = parsed("{name}ACT ONE\n\n\n{name}ANN\nWhat's next?\nACT TWO\n")
-  draft = parsed("ACT ONE\n\n{name}ANN\n{speech}What's left?\n\n{speech}ACT TWO\n")
-  expect printed_numbers(original, draft) == ["1"]
 }
 
 test "a correction goes without its added (MORE), if that would get a later page misread" {
@@ -418,65 +282,6 @@ test "a draft isn't refused because the first remedy for it was a dead end" {
   expect filing.is_faithful(original, replacement_pages(original, draft, none).text, draft)
 }
 
-type Recasting = new_name | new_extension
-
-// Returns false if a hand-typed script was misread.
-fn recast_one_speech(first: Habits?, recasting: Recasting, adds_scene: Bool, seed: Int) -> Bool {
-  var rng = random.new(seed)
-  var play = typist.invent(edit rng)
-  var speech: List<typist.Entry> = [typist.Entry { sort: :name, text: "EVE" }]
-  for line in 0..1 + rng.below(60) {
-    speech.push(typist.Entry { sort: :dialogue, text: "So I say it {line} times." })
-  }
-
-  at = 1 + rng.below(play.size - 10)
-  play.insert(at, typist.Block { entries: speech })
-  original = typed(play, first, edit rng) else return false
-  play[at].entries[0].text = if recasting is :new_name { "IDA" } else { "EVE (V.O.)" }
-  if adds_scene {
-    play.push(typist.Block { entries: [typist.Entry { sort: :heading, text: "SCENE 100" }] })
-  }
-
-  // The last page may have to take the new scene.
-  book = original.book.pages
-  last = book[book.size - 1].number.number
-  draft = parsed(typist.draw_habits(edit rng).type_out(play, edit rng))
-  printed = printed_numbers(original, draft)
-  for page in book[..book.size - (if adds_scene { 1 } else { 0 })] {
-    expect printed.has("{page.number}") == pages.join([page]).contains("EVE")
-  }
-
-  expect printed.all(number => number.to_int() is not none or number == "{last}A")
-  true
-}
-
-test "a new name or extension prints just the pages that show that name" (
-  first: Habits?,
-  recasting: Recasting,
-  adds_scene: Bool,
-  seed: u32,
-) {
-  _ = recast_one_speech(first, recasting, adds_scene, seed)
-}
-
-test "an extension that's dropped doesn't change a page that never repeated it" {
-  text = "ANN (OFF)\n    One,\n(MORE)\n\u{c}ANN (CONT'D)\n    two.\n"
-  expect pages_for_word(text, " (OFF)", "") == ["1"]
-}
-
-test "a new name in a chorus costs one page" {
-  chorus = "ANN\n    Row, row.\nBOB\n    Your boat.\n\u{c}"
-  draft = parsed(chorus.replace("ANN", "EVE") + chorus)
-  expect printed_numbers(parsed(chorus + chorus), draft) == ["1"]
-}
-
-// The drawn test has to pass over a rare misreading. These plays never change, so none can creep
-// in.
-test "none of 60 new names in hand-typed plays is passed over" {
-  seed = each(0..60)
-  expect recast_one_speech(none, :new_name, seed % 2 == 0, seed)
-}
-
 fn scatter_stars(text: Str, edit rng: random.Rng) -> Text {
   var rows: List<Text> = text.split('\n').map(row => copy row)
   for edit row in rows {
@@ -503,13 +308,6 @@ test "a page is moved if a star in its text would come to stand in the margin" {
   packet = replacement_pages(original, parsed("          ANN\n{line}\n"), none).text
   expect packet.ends_with("\n{" ".repeat(10)}{line}\n")
 }
-
-const revision_labels: List<Label> = [
-  "Blue 8 Jan",
-  "2 of 3",
-  "12.",
-  "Second Goldenrod, 8 Février 27",
-]
 
 // One copy of the script gets the marked pages, and another the plain ones.
 test "no change goes unmarked, and marks change nothing else, draft after draft" (
