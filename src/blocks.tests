@@ -196,3 +196,9 @@ test "a name with only an aside under it keeps its speech, though a blank row fo
     expect run_command("read -", input: input) == CommandResult { stdout: expected }
   })
 }
+
+test "a direction that a draft's page break splits is set as one block, if it reads like a heading" {
+  opening = "ACT I\n\n        ANN\n    One.\n\n        BOB\n    Two.\n\n"
+  draft = parsed("{opening}(as in\n\u{c}        BOB (CONT'D)\nAct One.)\n\n    Three.\n")
+  expect revise.replacement_pages(parsed(opening), draft, 40).text.contains("\n(as in\nAct One.)\n")
+}

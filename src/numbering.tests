@@ -4,8 +4,8 @@ import server/scenarios { CommandResult, run_command, write_file }
 import ./binder
 import ./doubts
 import ./edges { Edge }
-import ./fixtures { far, far_row, gate_bodies, lamp_bodies, paged }
-import ./helpers { parsed, with_pages_in }
+import ./fixtures { far, far_row, gate_bodies, lamp_bodies, paged, right }
+import ./helpers { pages_for_word, parsed, with_pages_in }
 import ./labels { Label }
 import ./main { expect_pages, with_samples }
 import ./marking
@@ -207,4 +207,22 @@ test "numbers part pages, though only the title page has a form feed" with scena
   title = "THE GATE\n\nA play in one act\n"
   rest = paged("1 2 3", lamp_bodies.map(body => "{body}\n\n\n\n"), far_row, between: "\n")
   expect_pages("{title}\u{c}{rest}", "{title}\n{lamp_draft}", paged("2", [lamp_out], far_row))
+}
+
+// Three pages with no form feeds, whose numbers are at the foot.
+const footed =
+  [1, 2, 3].map(page => "        ANN\n    Line {page}.\n\n{" ".repeat(30)}- {page} -\n\n").join("")
+
+test "a word after the last page's number doesn't move every page to the number before" {
+  expect pages_for_word("{footed}            THE END\n", "Line 2", "Verse 2") == ["2"]
+}
+
+test "a last page that's blank doesn't move every page to the number after" {
+  headed = "{" ".repeat(30)}- 0 -\n\n{footed}"
+  expect pages_for_word(headed, "Line 2", "Verse 2") == ["1"]
+}
+
+test "an act's first page is replaced under its own number, though it doesn't show it" {
+  text = "{right}I-9\n\nANN\n    One.\n\u{c}BOB\n    Two.\n\u{c}{right}II-2\n\nANN\n    Three.\n"
+  expect pages_for_word(text, "Two", "Too") == ["II-1"]
 }
