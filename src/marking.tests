@@ -1,8 +1,12 @@
+import random
 import server/scenarios { CommandResult, run_command, write_file }
+import ./binder { Binder }
+import ./doubts
 import ./fixtures { bob_continues, labeled, more, paged, right, starred }
-import ./helpers { sketched }
+import ./helpers { Lines, parsed, reading, revision_labels, sketched }
 import ./main { expect_pages }
 import ./revise
+import ./typist { Habits }
 
 // The printed pages in the same shorthand as the scripts, with their numbers and stars.
 fn revised_shorthand(before: Str, after: Str) -> Text {
@@ -287,4 +291,75 @@ test "a new page has neither the old page's marks nor the draft's" with scenario
 
     """
   expect_pages(original, draft, expected, " --mark 'Pink 15 Jan'")
+}
+
+fn scatter_stars(text: Str, edit rng: random.Rng) -> Text {
+  var rows: List<Text> = text.split('\n').map(row => copy row)
+  for edit row in rows {
+    if rng.chance(0.4) { row = "{row.pad_end(57 + rng.below(20))}   *" }
+  }
+
+  rows.join("\n")
+}
+
+test "stars in a script or a draft change no page" (first: Habits, later: Habits, seed: u32) {
+  var rng = random.new(seed)
+  var play = typist.invent(edit rng)
+  original = first.type_out(play, edit rng)
+  typist.rewrite(edit play, edit rng)
+  draft = later.type_out(play, edit rng)
+  with_stars = parsed(scatter_stars(original, edit rng))
+  expect revise.replacement_pages(with_stars, parsed(scatter_stars(draft, edit rng)), none)
+    == revise.replacement_pages(parsed(original), parsed(draft), none)
+}
+
+test "a page is moved if a star in its text would come to stand in the margin" {
+  line = "{"See the note.".pad_end(48)}*"
+  original = parsed("{" ".repeat(24)}ANN\n{" ".repeat(14)}One.\n")
+  packet = revise.replacement_pages(original, parsed("          ANN\n{line}\n"), none).text
+  expect packet.ends_with("\n{" ".repeat(10)}{line}\n")
+}
+
+// One copy of the script gets the marked pages, and another the plain ones.
+test "no change goes unmarked, and marks change nothing else, draft after draft" (
+  first: Habits,
+  later: Habits,
+  lines: Lines?,
+  seed: u32,
+) {
+  var rng = random.new(seed)
+  var play = typist.invent(edit rng)
+  first_pages = first.type_pages(play, edit rng)
+  var plain = parsed(first.join(first_pages)), original = parsed(first.join(first_pages))
+  var copy_of_plain = Binder(first.format, first_pages), latest = Map<PageNumber, Text>()
+  for label in revision_labels {
+    typist.rewrite(edit play, edit rng)
+    draft = parsed(later.type_out(play, edit rng))
+    packet = revise.replacement_pages(plain, draft, lines).text
+    with_marks =
+      marked(original, draft, revise.replacement_pages(original, draft, lines).text, label)
+    binder.expect_only_marks(with_marks, packet, label)
+    copy_of_plain.expect_changes_starred(with_marks, label)
+    copy_of_plain.file(packet)
+
+    printed = pages.split_replacements(packet, plain.book)
+    for page in printed { latest[page.number] = label }
+    listed = printed.map(page => page.run().map(run => "{run}") else "{page.number}")
+    expect labels.checklist(pages.split(with_marks).pages)
+      == if printed.is_empty() { "" } else { "{label}: {listed.join(", ")}\n" }
+
+    plain = filing.collated(plain, packet) else panic("unreadable")
+    original = filing.collated(original, with_marks) else panic("unreadable")
+    expect reading(original) == typist.reading(play)
+    expect original.book.pages.map(page => "{page.number}") == copy_of_plain.numbers()
+    expect doubts.find(original) == doubts.find(plain)
+    expect original.book.pages.all(page => page.unlabeled_row()?.label == latest.get(page.number))
+  }
+}
+
+test "a line that reads like a labeled number stays text on a marked page" {
+  original = parsed("ANN\n     So.\n")
+  draft = parsed("(low)\n3.   Revised: 2.\n\n2.\n     3.   THE LIGHT\n")
+  packet = marked(original, draft, revise.replacement_pages(original, draft, none).text, "2.")
+  expect labels.checklist(pages.split(packet).pages) == "2.: 1\n"
 }

@@ -1,8 +1,15 @@
+import random
 import server/scenarios { CommandResult, run_command, write_file }
+import ./filing
 import ./fixtures {
-  boat, doctor, door, dusk, exchange, lamp, oil, omits, paged, right, rope, voyage, walk,
+  boat, doctor, door, dusk, exchange, lamp, oil, omits, paged, right, rope, up_to, voyage, walk,
 }
+import ./helpers { parsed, revision_labels }
 import ./main { inserted, refusal, with_samples }
+import ./marking
+import ./revise
+import ./script { Script }
+import ./typist { Habits }
 
 const plain = exchange("Who is it?", "Only me.")
 
@@ -154,4 +161,62 @@ test "short pages that are run together are refused, if their numbers stand as s
     result = inserted(paged("1 2 3", bodies, "    #."), packet)
     expect (result.exit_code, result.stdout[..]) == (1, "") and result.stderr.contains("can't tell")
   })
+}
+
+// A play whose pages show their numbers in this form and column, and are parted by form feeds.
+fn type_numbered(
+  habits: Habits,
+  play: [typist.Block],
+  number_row: Str,
+  edit rng: random.Rng,
+) -> Text {
+  bodies = habits.type_bodies(play, edit rng).map(((_, body)) => body)
+  paged(up_to(bodies.size), bodies, number_row, is_head: habits.numbers is not :foot | :foot_alone)
+}
+
+fn lose_form_feeds(packet: Str, edit rng: random.Rng) -> Text {
+  var text = ""
+  for page in packet.split_text("\u{c}") {
+    if not text.is_empty() and rng.chance(0.3) { text.add("\u{c}") }
+    text.add(page)
+  }
+
+  text
+}
+
+// The script with those pages in, or none if they're refused.
+fn filed_text(original: Script, packet: Str) -> Text? {
+  pages.join(try filing.filed(original, packet))
+}
+
+// Each play has speeches that end in a page's number, and its two revisions may clash.
+test "pages give just what they give with their form feeds, or are refused if that's in doubt" {
+  set_time_limit(300s)
+  var rng = random.new(each(0..200))
+  habits = typist.draw_habits(edit rng)
+  form = ["#.", "#", "- # -", "Page # of 90"][rng.below(4)]
+  column = [55, 55, 20, 0, habits.format.dialogue][rng.below(5)]
+  var play = typist.invent(edit rng) + typist.invent(edit rng)
+  original = parsed(type_numbered(habits, play, " ".repeat(column) + form, edit rng))
+  var latest = copy original, packets = List<Text>()
+  for label in revision_labels[..2] {
+    typist.rewrite(edit play, edit rng)
+    for edit block in play {
+      if block.entries[0].sort is :name and rng.chance(0.03) {
+        text = form.replace("#", "{1 + rng.below(9)}")
+        block.entries.push(typist.Entry { sort: :dialogue, text })
+      }
+    }
+
+    draft = parsed(type_numbered(habits, play, typist.number_row, edit rng))
+    var packet = revise.replacement_pages(latest, draft, none).text
+    if rng.chance(0.3) { packet = marking.marked(latest, draft, packet, label) }
+    latest = filing.collated(latest, packet) else panic("unreadable")
+    if not packet.is_empty() { packets.push(packet) }
+  }
+
+  for packet in [packets.first() else "", packets.join("\u{c}"), packets.reversed().join("\u{c}")] {
+    result = filed_text(original, lose_form_feeds(packet, edit rng))
+    expect result == filed_text(original, packet) or (result is none and column < 55)
+  }
 }

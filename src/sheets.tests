@@ -1,9 +1,20 @@
 // The one sheet that stands for a run of cut pages, in each command.
+import random
 import server/scenarios { CommandResult, run_command, write_file }
+import ./binder { Binder }
+import ./doubts
+import ./filing
 import ./fixtures {
   boat, doctor, door, dusk, labeled, lamp, oil, omits, paged, right, rope, starred, voyage, walk,
 }
+import ./helpers { lines_on, parsed, reading, revision_labels }
 import ./main { expect_pages, inserted, refusal, with_samples }
+import ./marking
+import ./page_number { PageNumber }
+import ./pages
+import ./revise
+import ./script { Script }
+import ./typist
 
 fn pink_sheet(number: Str, run: Str) -> Text {
   paged(number, ["{starred(omits(run).trim_end())}\n"], labeled("Pink"))
@@ -198,4 +209,59 @@ test "lines that are added where a run was cut are all starred" with scenarios {
     paged("1A", [stars.join("")], labeled("Green")),
     " --mark Green",
   )
+}
+
+// The first and last of each stretch of old pages that had lines, and now have none or are gone.
+fn cut_stretches(original: Script, revised: Script) -> List<(PageNumber, PageNumber)> {
+  numbers = original.book.pages.map(page => page.number)
+  cut = Set.of(numbers.filter(number => {
+    not lines_on(original, number).is_empty() and lines_on(revised, number).is_empty()
+  }))
+
+  numbers
+    .chunks_by(number => cut.has(number))
+    .filter(stretch => cut.has(stretch[0]))
+    .map(stretch => (stretch[0], stretch[stretch.size - 1]))
+}
+
+// Each draft cuts a long scene, and the later ones add lines where the one before made its cut.
+test "each run of cut pages gets one sheet, and only once, draft after draft" {
+  set_time_limit(300s)
+  var rng = random.new(each(0..60))
+  (first, later) = (typist.draw_habits(edit rng), typist.draw_habits(edit rng))
+  var play = List<typist.Block>(), at = 0
+  for _ in 0..5 { play.append(typist.invent(edit rng)) }
+  first_pages = first.type_pages(play, edit rng)
+  var original = parsed(first.join(first_pages)), own_copy = Binder(first.format, first_pages)
+  for round, label in revision_labels[..3] {
+    if round > 0 {
+      for block in typist.invent(edit rng)[1..][..1 + rng.below(6)] { play.insert(at, block) }
+    }
+
+    size = 10 + rng.below(20)
+    at = rng.below(play.size - size + 1)
+    play.remove_range(at, at + size)
+    draft = parsed(later.type_out(play, edit rng))
+    packet = revise.replacement_pages(original, draft, none).text
+    with_marks = marking.marked(original, draft, packet, label)
+    binder.expect_only_marks(with_marks, packet, label)
+    own_copy.expect_changes_starred(with_marks, label)
+    own_copy.file(packet)
+    own_copy.proofread(play)
+
+    revised = filing.collated(original, with_marks) else panic("unreadable")
+    expect reading(revised) == typist.reading(play)
+    expect revised.book.pages.map(page => "{page.number}") == own_copy.numbers()
+    expect not doubts.find(revised).any(doubt => doubt.reason.contains("number"))
+    expect packet.lines().filter(row => row.contains("OMITTED")).map(row => copy row.trim())
+      == cut_stretches(original, revised).map(((start, end)) => {
+        if start == end { copy "(PAGE OMITTED)" } else { "(PAGES {start} TO {end} OMITTED)" }
+      })
+
+    for page in original.book.pages.filter(page => page.run() is not none) {
+      expect pages.join(revised.book.pages).contains(pages.join([page]))
+    }
+
+    original = revised
+  }
 }
