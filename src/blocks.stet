@@ -25,12 +25,14 @@ fn block_size(rows: [Placed], levels: Layout) -> Size {
   size
 }
 
-// The names, as typed, that stand directly over a speech or over an aside that does.
+// The names, as typed, that stand directly over a speech or over an aside that does. Unlike
+// `classify.stands_as_cue`, this allows no blank row, since that's the sign that's being tested,
+// and it takes an aside that wraps.
 fn direct_cues(rows: [Placed]) -> Set<Text> {
   var cues = Set<Text>()
   for at, name in rows {
     if name.position is not :name { continue }
-    below = rows[at + 1..].first_items(4)
+    below = layout.under_name(rows, at)
     speech = below.find_where(placed => placed.position is :dialogue) else continue
     if below[..=speech].all(placed => placed.row.gap == 0)
         and (speech == 0 or wording.opens_bracket(below[0].row.text)) {
@@ -72,7 +74,7 @@ fn is_alone(block: [Placed]) -> Bool {
 pub fn ruled_out_as_names(rows: [Placed], levels: Layout) -> List<Bool> {
   // Names that are repeated at page breaks may stand directly over their speeches, and no others.
   cues = direct_cues(rows)
-  if levels.gap_below_name > 0 or cues.all(cue => wording.without_continued(cue) != cue) {
+  if levels.gap_below_name > 0 or cues.all(cue => wording.has_continued(cue)) {
     return List.filled(rows.size, false)
   }
 
@@ -90,7 +92,7 @@ pub fn ruled_out_as_names(rows: [Placed], levels: Layout) -> List<Bool> {
       }
 
       // A new page that starts with a direction has NAME (CONT'D) directly over it.
-      if under is :text or wording.without_continued(text) != text {
+      if under is :text or wording.has_continued(text) {
         ruled_out.push(false)
         continue
       }

@@ -43,8 +43,8 @@ fn enclosed(bodies: [List<TextRow>]) -> Set<Spot> {
           continue
         }
 
-        is_repeated_name = wording.without_continued(row.text) != row.text
-          or (says_more and wording.name_likeness(row.text) == 5)
+        is_repeated_name =
+          wording.has_continued(row.text) or (says_more and wording.is_plainly_name(row.text))
         says_more = false
         if is_at_break and is_repeated_name { continue }
 

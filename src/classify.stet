@@ -29,9 +29,12 @@ fn may_be_cue(placed: Placed, is_in_paragraph: Bool, levels: Layout) -> Bool {
 }
 
 // Whether the row stands as a name does, with a speech directly below it or below its aside.
+// `below` is what `layout.under_name` gives. This lets a row speak against its words, or warns that
+// it might have, so each row of the aside has to be in brackets, and the name spaced as the others
+// are.
 pub fn stands_as_cue(placed: Placed, below: [Placed], levels: Layout) -> Bool {
-  speech = below.first_items(4)
-    .first_where(next => next.position is :dialogue or not wording.is_bracketed(next.row.text))
+  speech =
+    below.first_where(next => next.position is :dialogue or not wording.is_bracketed(next.row.text))
   placed.position is :name
     and speech?.position == :dialogue
     and below[0].row.gap == levels.gap_below_name
@@ -88,7 +91,7 @@ fn hint_at(rows: [Placed], at: Size, levels: Layout, headings: Headings, is_no_n
     :name
       if headings.are_apart_from_names
         and wording.is_unnumbered_division(text)
-        and stands_as_cue(placed, rows[at + 1..], levels) => :name(text)
+        and stands_as_cue(placed, layout.under_name(rows, at), levels) => :name(text)
     _ if wording.is_heading(text) => :heading
     :name if is_no_name => :other
     :name => {
@@ -105,7 +108,7 @@ fn leads_to_speech(cue: Str, below: [Hint]) -> Bool {
   next = below.find_where(hint => hint is :speech | :name(_) | :heading) else return false
   :name(repeat) = below[next] else return below[next] is :speech
   wording.name_in(repeat) == wording.name_in(cue)
-    and (wording.without_continued(repeat) != repeat or below[..next].has(:notice(:more)))
+    and (wording.has_continued(repeat) or below[..next].has(:notice(:more)))
 }
 
 fn settle(hints: [Hint]) -> List<Role> {

@@ -20,7 +20,7 @@ fn is_missed_cue(name: Classified, below: Classified, levels: Layout) -> Bool {
   name.role is :text(:direction)
     and below.role is :text(:direction)
     and levels.cue_count(row.text) > 0
-    and wording.name_likeness(row.text) >= 3
+    and wording.looks_like_name(row.text)
     and below.placed.row.gap == levels.gap_below_name
     and levels.position(row, below.placed.row.indent) is :name
 }
@@ -34,10 +34,10 @@ fn may_be_odd_name(play: Script, at: Size) -> Bool {
     and play.rows[at - 1].placed.position is :name
     and play.rows[at - 1].role is :text(:direction)
   (role is :text(:direction) or (role is :text(:heading) and wording.is_unnumbered_division(text)))
-    and not (is_in_paragraph or wording.opens_bracket(text) or text.words().count() > 4)
+    and not (is_in_paragraph or wording.opens_bracket(text) or wording.is_too_long_for_name(text))
     and classify.stands_as_cue(
       placed,
-      play.rows[at + 1..].first_items(4).map(row => row.placed),
+      layout.under_name(play.rows, at).map(row => row.placed),
       play.levels,
     )
 }
@@ -50,7 +50,7 @@ fn is_name_over_direction(play: Script, at: Size) -> Bool {
     and below.placed.row.gap == 0
     and not wording.starts_in_lower_case(below.placed.row.text)
     and not (name.placed.row.gap == 0 and play.rows[at - 1].role is :text(:direction))
-    and wording.name_likeness(text) >= 3
+    and wording.looks_like_name(text)
     and play.levels.cue_count(text) > 0
     and play.rows[at..].first_where(row => row.role is not :text(:direction))?.role
       == :text(:dialogue)
@@ -66,7 +66,7 @@ fn may_be_only_name(play: Script, at: Size) -> Bool {
       or speech.gap != play.levels.gap_below_name
       or name.row.indent - speech.indent != play.levels.names.start_of(name.row.text)
       or [name.row, speech].any(row => wording.opens_bracket(row.text))
-      or name.row.text.words().count() > 4 {
+      or wording.is_too_long_for_name(name.row.text) {
     return false
   }
 

@@ -104,6 +104,15 @@ pub fn Layout.allows_edge_headings(self) -> Bool {
 // A row that may be a name, with the column of the row that would start its speech.
 pub data Pair { name: read TextRow, margin: Int, gap: Int, weight: Int }
 
+// An aside may stand between a name and its speech. A longer one than this is rare, and without a
+// limit any line above a long direction would pair up with whatever came after that.
+const most_aside_rows = 3
+
+// The rows among which a name's speech has to start, if the name is the one at `at`.
+pub fn under_name<T>(rows: [T], at: Size) -> [T] { rows[at + 1..].first_items(most_aside_rows + 1) }
+
+// No column is known to be the dialogue's yet, so the speech is the first row that doesn't read as
+// part of an aside.
 fn pair_at(body: [TextRow], at: Size) -> Pair? {
   name = body[at]
   likeness = wording.name_likeness(name.text)
@@ -113,7 +122,7 @@ fn pair_at(body: [TextRow], at: Size) -> Pair? {
     and not body[at - 1].reads_as_heading()
   if likeness == 0 or continues_paragraph or name.is_in_brackets { return none }
 
-  below = body[at + 1..].first_items(4)
+  below = under_name(body, at)
   speech = try below.first_where(
     row => not (wording.opens_bracket(row.text) or row.is_in_brackets or row.text.ends_with(")"))
   )

@@ -80,7 +80,7 @@ fn Stretch.is_likely_shout(self, cue: Pair) -> Bool {
 
 fn Stretch.cue_worth(self, cue: Pair, margin: Int) -> Int {
   text = cue.name.text
-  is_typical = cue.gap == @levels.gap_below_name and wording.name_likeness(text) >= 3
+  is_typical = cue.gap == @levels.gap_below_name and wording.looks_like_name(text)
   match @levels.position(cue.name, margin) {
     :dialogue => 0
     :elsewhere => if is_typical { -misplaced_row_cost } else { 0 }
@@ -89,7 +89,7 @@ fn Stretch.cue_worth(self, cue: Pair, margin: Int) -> Int {
     } else {
       0
     }
-    :name if wording.without_continued(text) != text => continued_name_worth
+    :name if wording.has_continued(text) => continued_name_worth
     :name if cue.gap != @levels.gap_below_name => 0
     :name if @levels.cue_count(text) > 1 and not text.has('!') and not @is_likely_shout(cue) =>
       known_name_worth

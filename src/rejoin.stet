@@ -82,7 +82,7 @@ fn carries_on(rows: [Classified], at: Size, opening_cue: Str) -> Bool {
   }
 
   bare = wording.without_continued(cue)
-  is_continued = bare != cue or rows.get(at + 1)?.role == :notice(:continued)
+  is_continued = wording.has_continued(cue) or rows.get(at + 1)?.role == :notice(:continued)
   is_continued
     and (bare == wording.without_continued(opening_cue)
       or (bare == wording.name_in(cue) and follows_dialogue(rows[..at])))

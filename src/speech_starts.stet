@@ -26,8 +26,8 @@ pub fn find(segment: [Row]) -> List<SpeechStart> {
 
 fn starts_speech(row: Row, above: Row) -> Bool {
   row.indent != above.indent
-    and wording.name_likeness(above.text) >= 3
-    and wording.name_likeness(row.text) < 3
+    and wording.looks_like_name(above.text)
+    and not wording.looks_like_name(row.text)
     and not wording.is_heading(row.text)
     and folios.at_end_of(row) is none
 }

@@ -96,6 +96,9 @@ pub fn without_continued(cue: Str) -> Text {
   without_bare_continued(cue)
 }
 
+// Whether a cue says (CONT'D), in any of the ways that it can.
+pub fn has_continued(cue: Str) -> Bool { without_continued(cue) != cue }
+
 const opening_brackets = ascii_set("([")
 const name_endings = ascii_set(" .:")
 
@@ -175,17 +178,29 @@ pub fn could_be_sentence(text: Str) -> Bool {
     and not ends_in_abbreviation(text)
 }
 
-// How much a line looks like a name, from 0 to 5.
+pub fn is_too_long_for_name(text: Str) -> Bool { text.words().count() > 4 }
+
+// A line that could be a name at all gets a point. It gets this many more for each of two signs:
+// it's in capitals, and it doesn't end as a sentence or a clause does.
+const sign_worth = 2
+
+// How much a line looks like a name, in points.
 pub fn name_likeness(text: Str) -> Int {
   name = before_brackets(text)
   if not could_be_name(text) { return 0 }
-  if name.words().count() > 4 or name.has('!') or name.has('?') { return 1 }
+  if is_too_long_for_name(name) or name.has('!') or name.has('?') { return 1 }
 
   var likeness = 1
-  if is_in_capitals(name) { likeness += 2 }
-  if not ends_sentence(name) and not name.ends_with(",") { likeness += 2 }
+  if is_in_capitals(name) { likeness += sign_worth }
+  if not ends_sentence(name) and not name.ends_with(",") { likeness += sign_worth }
   likeness
 }
+
+// Whether it has either sign, as "Ann" and "ANN." do. That's enough if its position agrees.
+pub fn looks_like_name(text: Str) -> Bool { name_likeness(text) > sign_worth }
+
+// Whether it has both, as "ANN" does. It takes that where only its words can tell.
+pub fn is_plainly_name(text: Str) -> Bool { name_likeness(text) > 2 * sign_worth }
 
 const sluglines: List<Text> = ["INT.", "EXT.", "INT ", "EXT ", "INT/", "EXT/", "I/E"]
 const divisions: List<Text> = ["ACT", "SCENE"]

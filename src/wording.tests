@@ -29,7 +29,8 @@ test "a cue's extensions aren't part of the name" {
   expect without_continued(each("ANN (CONT'D)", "ANN (cont.)", "ANN[Continued]")) == "ANN"
   expect without_continued(each("ZOË (V.O.) (CONT’D)", "ZOË (CONT'D) (V.O.)")) == "ZOË (V.O.)"
   plain = each("ANN", "ANN (V.O.)", "CONT'D)", "TO BE CONTINUED")
-  expect without_continued(plain) == plain
+  expect without_continued(plain) == plain and not has_continued(plain)
+  expect has_continued(each("ANN (CONT'D)", "ANN CONT'D", "ANN (V.O., CONT'D)"))
 }
 
 test "names needn't be in capitals, but directions aren't names" {
@@ -46,4 +47,11 @@ test "headings" {
   )
   expect is_edge_heading(each("ACT ONE SCENE TWO.", "SCENE 2 THE FIELD", "Scene 3. A field."))
   expect not is_heading(each("ACT NOW", "ACT", "INTO THE BOAT", "scene two was better", "12", ""))
+}
+
+test "a line looks like a name with either sign of one, and is plainly one with both" {
+  expect is_plainly_name(each("ANN", "ANN (V.O.)", "THE OLD HARBOR MASTER"))
+  either = each("Ann", "ANN.", "ANN,")
+  expect looks_like_name(either) and not is_plainly_name(either)
+  expect not looks_like_name(each("Ann.", "ANN!", "THE VERY OLD HARBOR MASTER", "(ANN)"))
 }
