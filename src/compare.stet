@@ -67,12 +67,10 @@ fn kept_lines(was: [Content], now: [Content]) -> List<Bool> {
   kept_items(old_items, new_items, common)
 }
 
-fn reads_alike(was: Content, now: Content) -> Bool { was.kind == now.kind and was.text == now.text }
-
 fn starts_with(was: [Content], lines: [Content]) -> Bool {
   if lines.size > was.size { return false }
   for at, line in lines {
-    if not reads_alike(was[at], line) { return false }
+    if not was[at].reads_like(line) { return false }
   }
 
   true
@@ -105,7 +103,7 @@ fn latest_origins(was: [Content], now: [Content]) -> List<Size?> {
     }
 
     if not kept[at] { continue }
-    end = was[..end].find_last_where(each => reads_alike(each, line))
+    end = was[..end].find_last_where(each => each.reads_like(line))
       else panic("the kept lines are on the old page, in order")
     origins[at] = end
   }
@@ -132,7 +130,7 @@ pub fn origins(was: [Content], now: [Content]) -> List<Size?> {
 
     is_moved_up = origin > next
       and (at == 0 or found[at - 1] is not none)
-      and reads_alike(was[next], line)
+      and was[next].reads_like(line)
       and (is_moved_up
         or (found[at..].find_where(each => each is none) is some(count)
           and starts_with(was[next..], now[at..at + count])))

@@ -71,8 +71,7 @@ fn may_be_only_name(play: Script, at: Size) -> Bool {
   }
 
   if role is :text(:heading) { return wording.is_unnumbered_division(name.row.text) }
-  start = play.rows.partition_point(row => row.placed.page < name.page)
-  end = play.rows.partition_point(row => row.placed.page <= name.page)
+  (start, end) = (play.first_row_of(name.page), play.first_row_of(name.page + 1))
   role is :text(_) and not play.rows[start..end].any(row => row.role is :text(:cue))
 }
 
@@ -179,7 +178,7 @@ fn doubts_of_roles(play: Script) -> List<Doubt> {
 // Whether a row that was left out of this page starts in the dialogue's column.
 fn is_placed_as_dialogue(play: Script, page: Size, row: Row) -> Bool {
   // A page with nothing else on it goes by the margin of the one before.
-  end = play.rows.partition_point(each => each.placed.page <= page)
+  end = play.first_row_of(page + 1)
   (row.indent - play.rows[max(end - 1, 0)].placed.margin).abs() <= play.levels.slack()
 }
 

@@ -10,10 +10,6 @@ import ./rows
 import ./script { Script }
 import ./wording
 
-fn first_line_of(play: Script, page: Size) -> Size {
-  play.lines.partition_point(line => line.page < page)
-}
-
 // The old script's line that a line is, if any, and whether it gets a star.
 data Change { origin: Size?, is_starred: Bool }
 
@@ -27,16 +23,16 @@ fn changes(original: Script, revised: Script, printed: Set<PageNumber>) -> List<
     if revised.book.pages.get(next_page)?.number != page.number { continue }
 
     next_page += 1
-    own_end = first_line_of(revised, next_page)
+    own_end = revised.first_line_of(next_page)
     while revised.book.pages.get(next_page) is some(next) and not old_numbers.has(next.number) {
       next_page += 1
     }
 
-    end = first_line_of(revised, next_page)
+    end = revised.first_line_of(next_page)
 
     // Overflow from a page that stays is all new.
     compared = now[found.size..(if printed.has(page.number) { end } else { own_end })]
-    (old_start, old_end) = (first_line_of(original, parent), first_line_of(original, parent + 1))
+    (old_start, old_end) = (original.first_line_of(parent), original.first_line_of(parent + 1))
     origins = compare.origins(was[old_start..old_end], compared)
     for at, is_starred in compare.stars(origins, old_end - old_start) {
       found.push(Change { origin: origins[at].map(own => old_start + own), is_starred })

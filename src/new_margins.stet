@@ -4,8 +4,7 @@ import ./script { Script }
 
 // The margin that an old page starts with. A blank page takes that of the next page with text.
 fn margin_of(original: Script, page: Size) -> Int {
-  first = original.rows.partition_point(row => row.placed.page < page)
-  original.rows[min(first, original.rows.size - 1)].placed.margin
+  original.rows[min(original.first_row_of(page), original.rows.size - 1)].placed.margin
 }
 
 // A page with hardly any names is read by the margin of the page before. So it's safest with that

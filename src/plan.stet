@@ -23,9 +23,8 @@ pub data Planner {
 }
 
 pub fn Planner.new(original: Script, draft: Script) -> Planner {
-  old_breaks: List<Size> = List.filled_by(original.book.pages.size + 1, page => {
-    original.lines.partition_point(line => line.page < page)
-  })
+  old_breaks: List<Size> =
+    List.filled_by(original.book.pages.size + 1, page => original.first_line_of(page))
 
   Planner {
     before: Typesetter(original, original),
@@ -112,11 +111,6 @@ fn Planner.fit(self, page: Size, share: Span, length: PageLength) -> List<Printe
   @after.fit(share, choices, length) else (try @respaced(page, share)).fit(whole, choices, length)
 }
 
-// Whether two lines have the same kind and words. Who speaks them is up to the cue above.
-fn reads_alike(was: SetLine, now: SetLine) -> Bool {
-  was.content.kind == now.content.kind and was.content.text == now.content.text
-}
-
 // Whether a name that's repeated above the old line, if there is one, would do for the new line.
 fn keeps_cue(was: SetLine, now: SetLine) -> Bool {
   shown = was.repeated_cue else return true
@@ -156,7 +150,7 @@ fn Planner.copy_at(self, page: Size, start: Size) -> Span? {
   if was.size > @after.lines.size - start { return none }
   for at, line in was {
     now = @after.lines[start + at]
-    if not (reads_alike(line, now) and keeps_cue(line, now)) { return none }
+    if not (line.content.reads_like(now.content) and keeps_cue(line, now)) { return none }
   }
 
   Span { start, end: start + was.size }
@@ -199,7 +193,7 @@ fn Planner.unstranded(self, page: Size, estimate: Size, is_copy: Bool) -> Size {
   if not @reprints.has(page) and @before.strands(old_break) and @after.strands(estimate) {
     (was, now) = (@before.lines[old_break - 1], @after.lines[estimate - 1])
     is_new_name = is_copy and was.content.kind is :cue and now.content.kind is :cue
-    if is_new_name or reads_alike(was, now) { return estimate }
+    if is_new_name or was.content.reads_like(now.content) { return estimate }
   }
 
   var at = estimate

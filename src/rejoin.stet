@@ -8,6 +8,11 @@ pub data Classified { placed: Placed, role: Role }
 // One line of the play's text, which is the same however the play is laid out.
 pub data Content { kind: Kind, text: Text, speaker: Text }  // Only dialogue has a speaker.
 
+// Whether two lines have the same kind and words. Who speaks them is up to the cue above.
+pub fn Content.reads_like(self, other: Content) -> Bool {
+  @kind == other.kind and @text == other.text
+}
+
 pub data Line {
   content: Content,
   page: Size,

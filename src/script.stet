@@ -109,3 +109,14 @@ pub fn parse(text: Str, reading: pages.Reading = :as_typed) -> Script? {
 }
 
 pub fn Script.text(self) -> List<Content> { @lines.map(line => line.content) }
+
+// Where this page starts among `rows`. If it has none, that's where the next one with any starts,
+// or else their end.
+pub fn Script.first_row_of(self, page: Size) -> Size {
+  @rows.partition_point(row => row.placed.page < page)
+}
+
+// The same, among `lines`.
+pub fn Script.first_line_of(self, page: Size) -> Size {
+  @lines.partition_point(line => line.page < page)
+}
