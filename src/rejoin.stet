@@ -86,11 +86,13 @@ fn carries_on(rows: [Classified], at: Size, opening_cue: Str) -> Bool {
     return wording.extensions_in(opening_cue).contains(wording.extensions_in(cue))
   }
 
+  if not (wording.has_continued(cue) or rows.get(at + 1)?.role == :notice(:continued)) {
+    return false
+  }
+
   bare = wording.without_continued(cue)
-  is_continued = wording.has_continued(cue) or rows.get(at + 1)?.role == :notice(:continued)
-  is_continued
-    and (bare == wording.without_continued(opening_cue)
-      or (bare == wording.name_in(cue) and follows_dialogue(rows[..at])))
+  bare == wording.without_continued(opening_cue)
+    or (bare == wording.name_in(cue) and follows_dialogue(rows[..at]))
 }
 
 pub fn rejoin(rows: [Classified]) -> List<Line> {
