@@ -1,6 +1,6 @@
 // Directions that read like names or headings, in the midst of the speeches of made-up plays.
 import random
-import server/scenarios { CommandResult, run_command, write_file }
+import server/scenarios { CommandResult, run_command }
 import ./fixtures { exchange }
 import ./helpers { parsed, reading, with_pages_in }
 import ./main { with_samples }

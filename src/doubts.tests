@@ -1,6 +1,6 @@
 // A script may be too odd to read for sure. It must then be read rightly, or else get a warning.
 import random
-import server/scenarios { CommandResult, run_command, write_file }
+import server/scenarios { run_command }
 import ./edges { Edge }
 import ./fixtures { ann, paged, right }
 import ./helpers { parsed, warnings }

@@ -1,6 +1,6 @@
 // How long `revise` lets a page be, and when it adds notices to one.
 import random
-import server/scenarios { CommandResult, run_command, write_file }
+import server/scenarios { run_command, write_file }
 import ./binder { Binder }
 import ./filing
 import ./fixtures {

@@ -147,7 +147,22 @@ test "revise prints only the pages that bring the script up to the draft" with s
   with_samples(() => {
     revised = run_command("revise old new")
     expect revised.exit_code == 0 and revised.stderr == ""
-    expect revised.stdout.split_text("\u{c}").map(page => page.lines()[0].trim()) == ["2A."]
+
+    // README.md shows this page.
+    expect revised.stdout == """
+                                                             2A.
+
+                                 MARTA
+                       Then why are you standing there?
+
+                                 TOMAS
+                       Because I sold the oil. All but
+                       the one can, and that is in the
+                       lamp. It paid for the doctor.
+
+             The flame goes out.
+
+      """
 
     write_file("both", run_command("insert old -", input: revised.stdout).stdout)
     expect run_command("read both") == run_command("read new")

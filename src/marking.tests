@@ -1,5 +1,5 @@
 import random
-import server/scenarios { CommandResult, run_command, write_file }
+import server/scenarios
 import ./binder { Binder }
 import ./doubts
 import ./fixtures { bob_continues, labeled, more, paged, right, starred }

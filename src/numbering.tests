@@ -210,8 +210,13 @@ test "numbers part pages, though only the title page has a form feed" with scena
 }
 
 // Three pages with no form feeds, whose numbers are at the foot.
-const footed =
-  [1, 2, 3].map(page => "        ANN\n    Line {page}.\n\n{" ".repeat(30)}- {page} -\n\n").join("")
+const footed = paged(
+  "1 2 3",
+  [1, 2, 3].map(page => "        ANN\n    Line {page}.\n"),
+  "{" ".repeat(30)}- # -",
+  is_head: false,
+  between: "\n",
+) + "\n"
 
 test "a word after the last page's number doesn't move every page to the number before" {
   expect pages_for_word("{footed}            THE END\n", "Line 2", "Verse 2") == ["2"]

@@ -1,5 +1,5 @@
 import random
-import server/scenarios { CommandResult, run_command, write_file }
+import server/scenarios { run_command, write_file }
 import ./binder
 import ./filing
 import ./fixtures { far_row, lamp_bodies, more, paged, up_to }

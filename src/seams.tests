@@ -1,5 +1,5 @@
 import random
-import server/scenarios { CommandResult, run_command, write_file }
+import server/scenarios { CommandResult, run_command }
 import ./filing
 import ./fixtures {
   boat, doctor, door, dusk, exchange, lamp, oil, omits, paged, right, rope, up_to, voyage, walk,

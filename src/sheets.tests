@@ -1,6 +1,6 @@
 // The one sheet that stands for a run of cut pages, in each command.
 import random
-import server/scenarios { CommandResult, run_command, write_file }
+import server/scenarios { CommandResult, run_command }
 import ./binder { Binder }
 import ./doubts
 import ./filing

@@ -1,5 +1,5 @@
 import random
-import server/scenarios { CommandResult, run_command, write_file }
+import server/scenarios { run_command, write_file }
 import ./doubts
 import ./fixtures {
   ann, boat, bob, doctor, dusk, exchange, lamp, oil, paged, rope, up_to, voyage, walk,
@@ -11,7 +11,7 @@ import ./marking
 import ./pages
 import ./revise
 import ./script { Script }
-import ./typist { Habits }
+import ./typist
 
 // With the title's row, unless that's empty, at the other edge from each page's number.
 fn type_out(bodies: [(Text, Text)], title_row: Str, is_head: Bool) -> Text {
