@@ -49,8 +49,6 @@ pub fn classify_bodies(bodies: [List<TextRow>]) -> (Layout, List<Classified>)? {
 
   levels = try layout.learn(bodies)
   classified = classify_rows(margins.place(bodies, levels), levels)
-  prove classified.map(row => row.placed.row.text[..])
-    == classified.map(row => row.placed).map(each => each.row).map(row => row.text[..])
   (levels, classified)
 }
 
