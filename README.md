@@ -219,9 +219,10 @@ and each direction in the names' column is in brackets.
   the script has no form feeds, or shows no numbers. `insert` gives it both, so `revise` takes the
   row for a title even then, in the script and in its draft. Add the form feeds and the numbers
   yourself to have them agree.
-- **Some titles at the other edge are read as part of the play.** One such is a speaker's name, such
-  as HAMLET. Another is on too few pages, as in a draft of two pages, or if it changes with each
-  act. Delete those rows, or give every page the same title, with other words than a name.
+- **Some titles at the other edge are read as part of the play.** That happens to a speaker's name,
+  such as HAMLET, and to words that stand as a name does within a direction's brackets. It also
+  happens to a title that's on too few pages, as in a draft of two pages, or if it changes with each
+  act. Delete those rows, or give every page the same title, in words that the play doesn't have.
 
 ### Names, speeches and directions
 
